@@ -1,0 +1,37 @@
+// What people draw.
+
+// An alpha of 255 is opaque, and one of 0 is invisible.
+pub data Color { red: u8, green: u8, blue: u8, alpha: u8 = 255 }
+
+Color is Ordered
+
+// A pixel, counted from the top left. It may be off the canvas.
+pub data Point { x: i16, y: i16 }
+
+Point is Ordered
+
+// The track of a round brush. It covers each pixel that's within `radius` + 1/2 of the straight
+// segments between its points, so it's 2 * `radius` + 1 pixels wide. One point makes a dot.
+pub data Line { points: List<Point>, radius: u8 }
+
+Line is Ordered
+
+pub type Mark = stroke(Line, Color) | eraser(Line)
+
+// An arbitrary order of all marks, which every device agrees on.
+pub fn sorts_before(a: Mark, b: Mark) -> Bool {
+  match (a, b) {
+    (:stroke(line, color), :stroke(other_line, other_color)) => if line == other_line {
+      color < other_color
+    } else {
+      line < other_line
+    }
+    (:eraser(line), :eraser(other_line)) => line < other_line
+    else => kind_number(a) < kind_number(b)
+  }
+}
+
+table kind_number(mark: Mark) -> Int {
+  :stroke(_, _) => 0
+  :eraser(_)    => 1
+}
