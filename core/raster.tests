@@ -1,0 +1,80 @@
+import /tests/plain
+
+fn line_of(radius: u8, points: [(i16, i16)]) -> Line {
+  Line { points: points.map(((x, y)) => Point { x, y }), radius }
+}
+
+fn covers(patches: [Patch], x: Int, y: Int) -> Bool {
+  patches.any(patch => {
+    patch.column == x / 32 and patch.row == y / 32 and grid.has_bit(patch.mask[y % 32], x % 32)
+  })
+}
+
+fn check_against_plain(line: Line, extent: Extent) {
+  patches = line_patches(line, extent)
+  var covered = 0
+  for y in 0..extent.height {
+    for x in 0..extent.width {
+      is_covered = plain.line_covers(line, x, y)
+      expect covers(patches, x, y) == is_covered
+      covered += Int(is_covered)
+    }
+  }
+
+  // No patch is empty, and no pixel is off the canvas or in two patches.
+  expect patches.all(patch => patch.mask != grid.no_pixels)
+  expect patches.sum(patch => patch.mask.sum(bits => Int(bits.count_ones()))) == covered
+}
+
+test "a line has round ends" {
+  patches = line_patches(line_of(2, [(2, 2), (7, 3)]), Extent { width: 10, height: 6 })
+  rows = List.filled_by(6, y => {
+    List.filled_by(10, x => if covers(patches, x, y) { "#" } else { "." }).join("")
+  })
+
+  expect rows == [
+    ".####.....",
+    "#########.",
+    "##########",
+    "##########",
+    ".#########",
+    ".....####.",
+  ]
+}
+
+test "a line with no points, or off the canvas, covers nothing" {
+  extent = Extent { width: 40, height: 40 }
+  expect line_patches(line_of(9, []), extent) == []
+  expect line_patches(line_of(9, [(-10, 0), (-10, 50)]), extent) == []
+  expect line_patches(line_of(0, [(-9, 1), (1, -9)]), extent) == []
+}
+
+test "every short segment matches the plain version" {
+  for radius in [u8(0), 1, 2, 5] {
+    for x in 0..=12 {
+      for y in 0..=12 {
+        line = line_of(radius, [(6, 6), (i16(x), i16(y))])
+        check_against_plain(line, Extent { width: 14, height: 14 })
+      }
+    }
+  }
+}
+
+type Nearby = i16 where -20 <= it <= 90
+type FewPoints = List<(Nearby, Nearby)> where it.size <= 5
+
+test "lines across tiles and edges match the plain version" (points: FewPoints, radius: u8) {
+  line = Line { points: points.map(((x, y)) => Point { x, y }), radius: radius % 24 }
+  check_against_plain(line, Extent { width: 70, height: 45 })
+}
+
+test "any segment matches the plain version" (a: Point, b: Point, radius: u8) {
+  check_against_plain(Line { points: [a, b], radius }, Extent { width: 40, height: 40 })
+}
+
+test "the longest segments match the plain version" {
+  radius = each(u8(0), 255)
+  shift = each(i16(0), 700)
+  line = line_of(radius, [(-32_768 + shift, -32_768), (32_767, 32_767)])
+  check_against_plain(line, Extent { width: 40, height: 40 })
+}

@@ -1,0 +1,23 @@
+// A slow and obvious painter, written from the rules. It shares only its types with the package.
+
+import /core/marks { Line, Point }
+
+pub fn line_covers(line: Line, x: Int, y: Int) -> Bool {
+  for i, point in line.points {
+    if segment_covers(line.points[max(i - 1, 0)], point, line.radius, x, y) { return true }
+  }
+
+  false
+}
+
+// Whether the pixel is within radius + 1/2 of the nearest point of the segment.
+fn segment_covers(a: Point, b: Point, radius: Int, x: Int, y: Int) -> Bool {
+  limit = (2 * radius + 1) * (2 * radius + 1)
+  (dx, dy) = (Int(b.x) - a.x, Int(b.y) - a.y)
+  along = (x - a.x) * dx + (y - a.y) * dy
+  length_squared = dx * dx + dy * dy
+  if along <= 0 { return 4 * ((x - a.x).pow(2) + (y - a.y).pow(2)) <= limit }
+  if along >= length_squared { return 4 * ((x - b.x).pow(2) + (y - b.y).pow(2)) <= limit }
+  across = i128((x - a.x) * dy - (y - a.y) * dx)
+  4 * across * across <= i128(limit) * length_squared
+}
