@@ -1,6 +1,23 @@
 // A slow and obvious painter, written from the rules. It shares only its types with the package.
 
-import /core/marks { Line, Point }
+import /doodles { Color, Line, Message, Point }
+
+// Paints the marks one after another, oldest first, and returns the pixels row by row.
+pub fn paint(messages: [Message], width: Int, height: Int, paper: Color) -> List<Color> {
+  var picture = List.filled(width * height, paper)
+  for message in messages.sorted_by(message => (message.stamp.time, message.stamp.author)) {
+    :draw(mark) = message.action
+    for at, edit pixel in picture {
+      (x, y) = (at % width, at / width)
+      match mark {
+        :stroke(line, color) => if line_covers(line, x, y) { pixel = color }
+        :eraser(line) => if line_covers(line, x, y) { pixel = paper }
+      }
+    }
+  }
+
+  picture
+}
 
 pub fn line_covers(line: Line, x: Int, y: Int) -> Bool {
   for i, point in line.points {

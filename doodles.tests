@@ -1,0 +1,48 @@
+import ./tests/helpers { across, blue, child, drawn, green, letters_of, red, seafarer }
+
+// A drawing of one row of eight pixels.
+fn strip_with(messages: [Message]) -> Drawing {
+  var drawing = Drawing.new(child, 8, 1)
+  for message in messages { drawing.receive(message) }
+  drawing
+}
+
+test "a late stroke slips beneath newer work, and over older work" {
+  drawing = strip_with([
+    drawn(1, child, :stroke(across(0, 2), green)),
+    drawn(3, child, :stroke(across(4, 5), red)),
+    drawn(2, seafarer, :stroke(across(2, 6), blue)),
+  ])
+
+  expect letters_of(drawing) == "ggbbrrb."
+}
+
+test "of two marks made at the same time, the higher author's is on top" {
+  first = drawn(5, seafarer, :stroke(across(0, 4), blue))
+  second = drawn(5, child, :stroke(across(3, 7), red))
+  expect letters_of(strip_with(each([first, second], [second, first]))) == "bbbrrrrr"
+}
+
+test "a late eraser rubs out only older marks" {
+  drawing = strip_with([
+    drawn(1, child, :stroke(across(0, 7), green)),
+    drawn(3, child, :stroke(across(3, 4), red)),
+    drawn(2, seafarer, :eraser(across(1, 6))),
+  ])
+
+  expect letters_of(drawing) == "g..rr..g"
+}
+
+test "a stroke that arrives after its eraser is still rubbed out" {
+  drawing = strip_with([
+    drawn(2, child, :eraser(across(2, 5))),
+    drawn(1, seafarer, :stroke(across(0, 7), blue)),
+  ])
+
+  expect letters_of(drawing) == "bb....bb"
+}
+
+test "there are no pixels off the canvas" {
+  (x, y) = each((-1, 0), (8, 0), (0, -1), (0, 1), (Int.max_value(), Int.min_value()))
+  expect strip_with([]).pixel(x, y) is none
+}
