@@ -2,6 +2,7 @@
 
 pub module
 
+import ./core/areas
 import ./core/canvas { Canvas }
 import ./core/grid { Extent }
 import ./core/ledger { Ledger }
@@ -19,6 +20,7 @@ pub type Mark = marks.Mark
 pub type Action = ledger.Action
 pub type Message = ledger.Message
 pub type Side = grid.Side
+pub type Area = areas.Area
 
 pub type Paper = Color where it.alpha == 255
 
@@ -35,17 +37,27 @@ pub fn Drawing.new(author: Author, width: Side, height: Side, paper: Paper = whi
 
 pub fn Drawing.width(self) -> Side { @canvas.extent.width }
 pub fn Drawing.height(self) -> Side { @canvas.extent.height }
+pub fn Drawing.whole_area(self) -> Area { Area { x: 0, y: 0, width: @width(), height: @height() } }
 
-// Paints a message from any device, in its place in the agreed order.
-pub fn Drawing.receive(edit self, message: Message) {
-  if @ledger.record(message) is :ignored { return }
+// Paints a message from any device, in its place in the agreed order. Returns the areas that need
+// showing again.
+pub fn Drawing.receive(edit self, message: Message) -> List<Area> {
+  if @ledger.record(message) is :ignored { return [] }
   match message.action {
     :draw(mark) => @canvas.add(stamps.rank_of(message.stamp), mark)
   }
+
+  @canvas.finish()
 }
 
 // Returns none if the pixel is off the canvas.
 pub fn Drawing.pixel(self, x: Int, y: Int) -> Color? {
   if not (0 <= x < @width() and 0 <= y < @height()) { return none }
   pixels.unpack(@canvas.pixel(x, y))
+}
+
+// Returns an area's pixels row by row, as bytes of red, green, blue and alpha. The alpha is always
+// 255. Returns none if any of the area is off the canvas.
+pub fn Drawing.rgba(self, area: Area) -> List<u8>? {
+  if areas.is_inside(area, @canvas.extent) { @canvas.rgba(area) } else { none }
 }

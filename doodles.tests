@@ -3,7 +3,7 @@ import ./tests/helpers { across, blue, child, drawn, green, letters_of, red, sea
 // A drawing of one row of eight pixels.
 fn strip_with(messages: [Message]) -> Drawing {
   var drawing = Drawing.new(child, 8, 1)
-  for message in messages { drawing.receive(message) }
+  for message in messages { _ = drawing.receive(message) }
   drawing
 }
 
@@ -45,4 +45,29 @@ test "a stroke that arrives after its eraser is still rubbed out" {
 test "there are no pixels off the canvas" {
   (x, y) = each((-1, 0), (8, 0), (0, -1), (0, 1), (Int.max_value(), Int.min_value()))
   expect strip_with([]).pixel(x, y) is none
+}
+
+test "a late stroke reports only the part of it that shows" {
+  var drawing = strip_with([drawn(3, child, :stroke(across(0, 4), red))])
+  expect drawing.receive(drawn(1, seafarer, :stroke(across(1, 3), blue))) == []
+  expect drawing.receive(drawn(2, seafarer, :stroke(across(2, 6), blue)))
+    == [Area { x: 5, y: 0, width: 2, height: 1 }]
+}
+
+test "a wide mark reports one strip for each row of tiles" {
+  var drawing = Drawing.new(child, 100, 40)
+  line = Line { points: [Point { x: 0, y: 30 }, Point { x: 99, y: 30 }], radius: 3 }
+  expect drawing.receive(drawn(1, child, :stroke(line, red)))
+    == [Area { x: 0, y: 27, width: 100, height: 5 }, Area { x: 0, y: 32, width: 100, height: 2 }]
+}
+
+test "an area reads as red, green, blue and alpha" {
+  drawing = strip_with([drawn(1, child, :stroke(across(0, 2), red))])
+  expect drawing.rgba(Area { x: 2, y: 0, width: 2, height: 1 })
+    == [255, 0, 0, 255, 255, 255, 255, 255]
+  expect drawing.rgba(Area { x: 7, y: 0, width: 2, height: 1 }) is none
+}
+
+test "any area is either read in full or refused" (area: Area) {
+  if strip_with([]).rgba(area) is some(rgba) { expect rgba.size == area.width * area.height * 4 }
 }

@@ -1,5 +1,6 @@
 // Hands the parts of each mark to the tiles that they lie in.
 
+import ./areas { Area }
 import ./grid { Extent, Patch, tile_size }
 import ./marks { Line, Mark }
 import ./pixels { Pixel }
@@ -13,6 +14,8 @@ pub type Canvas {
   columns: Int,
   // Row by row. A tile takes no memory until something is drawn in it.
   tiles: List<Box<Tile>?>,
+  // The tiles that marks have reached since the last `finish`.
+  touched: Set<Int> = Set(),
 }
 
 pub fn Canvas.new(extent: Extent, paper: Pixel) -> Canvas {
@@ -31,10 +34,26 @@ pub fn Canvas.add(edit self, rank: Rank, mark: Mark) {
 
 fn Canvas.add_line(edit self, rank: Rank, line: Line, color: Pixel) {
   for patch in raster.line_patches(line, @extent) {
-    edit place = @tiles[patch.row * @columns + patch.column]
+    index = patch.row * @columns + patch.column
+    @touched.add(index)
+    edit place = @tiles[index]
     if place is none { place = Box.of(Tile.new(@paper)) }
     if edit place is some(tile) { tile.add_solid(Layer { rank, mask: patch.mask, color }) }
   }
+}
+
+// Returns the areas that need showing again, which don't overlap.
+pub fn Canvas.finish(edit self) -> List<Area> {
+  var changed = List<Area>()
+  for index in replace(edit @touched, Set()).keys().sorted() {
+    edit tile = @tiles[index] else panic("a tile is made when it's first touched")
+    (left, top) = (index % @columns * tile_size, index / @columns * tile_size)
+    if areas.around(tile.finish(), left, top) is some(area) {
+      areas.push_joined(edit changed, area)
+    }
+  }
+
+  changed
 }
 
 pub fn Canvas.pixel(self, x: Int, y: Int) -> Pixel {
@@ -42,4 +61,31 @@ pub fn Canvas.pixel(self, x: Int, y: Int) -> Pixel {
 
   tile = @tiles[y / tile_size * @columns + x / tile_size] else return @paper
   tile.shown[y % tile_size][x % tile_size]
+}
+
+// Returns an area's pixels row by row, as four bytes each.
+pub fn Canvas.rgba(self, area: Area) -> List<u8> {
+  require areas.is_inside(area, @extent)
+
+  var out = List.filled(area.width * area.height * 4, u8(0)), at = 0
+  blank = [@paper; tile_size]
+  right = area.x + area.width
+  for y in area.y..area.y + area.height {
+    var x = area.x
+    while x < right {
+      start = x % tile_size
+      count = min(tile_size - start, right - x)
+      row = if @tiles[y / tile_size * @columns + x / tile_size] is some(tile) {
+        tile.shown[y % tile_size][..]
+      } else {
+        blank[..]
+      }
+
+      pixels.store(row[start..start + count], edit out[at..at + count * 4])
+      x += count
+      at += count * 4
+    }
+  }
+
+  out
 }

@@ -19,3 +19,9 @@ pub fn unpack(pixel: Pixel) -> Color {
     alpha: u8.wrap(pixel >> 24),
   }
 }
+
+pub fn store(row: [Pixel], edit rgba: [u8]) {
+  require rgba.size == row.size * 4
+
+  for x, pixel in row { rgba.store_le32(x * 4, pixel) }
+}

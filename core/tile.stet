@@ -14,7 +14,12 @@ type RankRow = [Rank; tile_size]
 // The part of a mark that lies in one tile.
 pub data Layer { rank: Rank, mask: Mask, color: Pixel }
 
-pub type Tile { ranks: [RankRow; tile_size], pub readonly shown: [PixelRow; tile_size] }
+pub type Tile {
+  ranks: [RankRow; tile_size],
+  pub readonly shown: [PixelRow; tile_size],
+  // The pixels that have been painted since the last `finish`.
+  changed: Mask = grid.no_pixels,
+}
 
 pub fn Tile.new(paper: Pixel) -> Tile {
   Tile {
@@ -23,11 +28,15 @@ pub fn Tile.new(paper: Pixel) -> Tile {
   }
 }
 
+// Returns the pixels that need showing again.
+pub fn Tile.finish(edit self) -> Mask { replace(edit @changed, grid.no_pixels) }
+
 pub simd fn Tile.add_solid(edit self, layer: Layer) {
   for y, bits in layer.mask {
     if bits == 0 { continue }
     won = slip_beneath(edit @ranks[y], bits, layer.rank)
     copy_where(edit @shown[y], won, [layer.color; tile_size])
+    @changed[y] |= won
   }
 }
 

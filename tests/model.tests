@@ -1,7 +1,7 @@
 // Compares the package with the plain painter, on random histories.
 
 import random { Rng }
-import /doodles { Color, Drawing, Line, Mark, Message, Point }
+import /doodles { Area, Color, Drawing, Line, Mark, Message, Point }
 import ./helpers { drawn, picture_of }
 import ./plain
 
@@ -48,6 +48,41 @@ fn shuffled_with_repeats(messages: [Message], edit rng: Rng) -> List<Message> {
 test "any order of arrival, with repeats, gives the plain painter's picture" (seed: u32) {
   var rng = random.new(seed), drawing = Drawing.new(1, width, height, paper)
   history = any_history(edit rng)
-  for message in shuffled_with_repeats(history, edit rng) { drawing.receive(message) }
+  for message in shuffled_with_repeats(history, edit rng) { _ = drawing.receive(message) }
   expect picture_of(drawing) == plain.paint(history, width, height, paper)
+}
+
+// Copies the areas to the screen, as a host would.
+fn show(drawing: Drawing, areas: [Area], edit screen: [Color]) {
+  var shown = Set<Int>()
+  for area in areas {
+    rgba = drawing.rgba(area) else panic("a returned area is on the canvas")
+    expect not rgba.is_empty()
+    for i in 0..area.width * area.height {
+      at = (area.y + i / area.width) * width + area.x + i % area.width
+      expect not shown.has(at)
+      shown.add(at)
+      [red, green, blue, alpha] = rgba[i * 4..i * 4 + 4] else panic("that's four bytes")
+      screen[at] = Color { red, green, blue, alpha }
+    }
+  }
+}
+
+test "a screen that copies only the returned areas is never stale" (seed: u32) {
+  var rng = random.new(seed), drawing = Drawing.new(1, width, height, paper)
+  var screen = picture_of(drawing)
+  for message in shuffled_with_repeats(any_history(edit rng), edit rng) {
+    areas = drawing.receive(message)
+    show(drawing, areas, edit screen)
+    expect screen == picture_of(drawing)
+  }
+}
+
+test "a repeat changes nothing, and reports nothing" (seed: u32) {
+  var rng = random.new(seed), drawing = Drawing.new(1, width, height, paper)
+  history = any_history(edit rng)
+  for message in history { _ = drawing.receive(message) }
+  before = copy drawing
+  for message in shuffled_with_repeats(history, edit rng) { expect drawing.receive(message) == [] }
+  expect drawing == before
 }
