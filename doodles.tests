@@ -71,3 +71,29 @@ test "an area reads as red, green, blue and alpha" {
 test "any area is either read in full or refused" (area: Area) {
   if strip_with([]).rgba(area) is some(rgba) { expect rgba.size == area.width * area.height * 4 }
 }
+
+const pale_blue = Color { ..blue, alpha: 128 }
+
+test "a late opaque stroke shows through a newer translucent one" {
+  drawing = strip_with([
+    drawn(2, child, :stroke(across(2, 5), pale_blue)),
+    drawn(1, seafarer, :stroke(across(0, 3), red)),
+  ])
+
+  expect letters_of(drawing) == "rr????.."
+  expect drawing.pixel(3, 0) == Color { red: 127, green: 0, blue: 128 }
+  expect drawing.pixel(4, 0) == Color { red: 127, green: 127, blue: 255 }
+}
+
+test "a late translucent stroke is hidden by a newer opaque one" {
+  var drawing = strip_with([drawn(2, child, :stroke(across(0, 3), red))])
+  expect drawing.receive(drawn(1, seafarer, :stroke(across(2, 5), pale_blue)))
+    == [Area { x: 4, y: 0, width: 2, height: 1 }]
+  expect letters_of(drawing) == "rrrr??.."
+}
+
+test "a translucent stroke doesn't darken where it doubles back" {
+  there_and_back = Line { points: across(0, 7).points + across(7, 0).points, radius: 0 }
+  expect strip_with([drawn(1, child, :stroke(there_and_back, pale_blue))]).pixel(3, 0)
+    == Color { red: 127, green: 127, blue: 255 }
+}

@@ -38,7 +38,9 @@ fn Canvas.add_line(edit self, rank: Rank, line: Line, color: Pixel) {
     @touched.add(index)
     edit place = @tiles[index]
     if place is none { place = Box.of(Tile.new(@paper)) }
-    if edit place is some(tile) { tile.add_solid(Layer { rank, mask: patch.mask, color }) }
+    edit tile = place else panic("it was just made")
+    layer = Layer { rank, mask: patch.mask, color }
+    if pixels.unpack(color).alpha == 255 { tile.add_solid(layer) } else { tile.add_glaze(layer) }
   }
 }
 

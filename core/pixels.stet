@@ -20,6 +20,21 @@ pub fn unpack(pixel: Pixel) -> Color {
   }
 }
 
+// Lays `top` over `under`, and rounds each channel to the nearest value. The result is opaque.
+pub inline fn blend(top: Pixel, under: Pixel) -> Pixel {
+  alpha = top >> 24
+  red_and_blue = mix_pair(top & 0xff_00ff, under & 0xff_00ff, alpha)
+  green = mix_pair((top >> 8) & 0xff, (under >> 8) & 0xff, alpha)
+  red_and_blue | (green <<% 8) | 0xff00_0000
+}
+
+// Mixes two channels at once, one in each half of the word. No sum carries out of its half, and
+// adding a sum's high byte before the shift makes that a division by 255.
+inline fn mix_pair(top: u32, under: u32, alpha: u32) -> u32 {
+  sums = top *% alpha +% under *% (255 -% alpha) +% 0x80_0080
+  ((sums +% ((sums >> 8) & 0xff_00ff)) >> 8) & 0xff_00ff
+}
+
 pub fn store(row: [Pixel], edit rgba: [u8]) {
   require rgba.size == row.size * 4
 

@@ -1,7 +1,12 @@
 // One square of the canvas.
 //
-// Each pixel holds the color and the rank of the newest opaque mark that covers it. An opaque mark
-// takes the pixels whose rank is below its own, so one that comes late slips beneath newer work.
+// Each pixel holds the color and the rank of the newest opaque mark, or "solid", that covers it. A
+// solid takes the pixels whose rank is below its own, so one that comes late slips beneath newer
+// work, with no replay.
+//
+// A translucent mark, or "glaze", depends on what's beneath it, so the tile keeps its glazes in
+// order. A pixel shows its solid color under the glazes that are newer than its rank. When
+// something beneath a glaze changes, the glazes are replayed on just those pixels.
 
 import masks
 import ./grid { Mask, tile_size }
@@ -16,28 +21,83 @@ pub data Layer { rank: Rank, mask: Mask, color: Pixel }
 
 pub type Tile {
   ranks: [RankRow; tile_size],
+  solid_colors: [PixelRow; tile_size],
   pub readonly shown: [PixelRow; tile_size],
+  // Oldest first.
+  glazes: List<Layer> = [],
   // The pixels that have been painted since the last `finish`.
   changed: Mask = grid.no_pixels,
+  // The pixels whose `shown` is wrong until `finish` replays the glazes on them.
+  stale: Mask = grid.no_pixels,
 }
 
 pub fn Tile.new(paper: Pixel) -> Tile {
-  Tile {
-    ranks: [[stamps.paper_rank; tile_size]; tile_size],
-    shown: [[paper; tile_size]; tile_size],
-  }
+  blank = [[paper; tile_size]; tile_size]
+  Tile { ranks: [[stamps.paper_rank; tile_size]; tile_size], solid_colors: blank, shown: blank }
 }
 
-// Returns the pixels that need showing again.
-pub fn Tile.finish(edit self) -> Mask { replace(edit @changed, grid.no_pixels) }
-
 pub simd fn Tile.add_solid(edit self, layer: Layer) {
+  is_under_glaze = @glazes.last() is some(glaze) and glaze.rank > layer.rank
   for y, bits in layer.mask {
     if bits == 0 { continue }
     won = slip_beneath(edit @ranks[y], bits, layer.rank)
-    copy_where(edit @shown[y], won, [layer.color; tile_size])
+    colors = [layer.color; tile_size]
+    copy_where(edit @solid_colors[y], won, colors)
+    if is_under_glaze { @stale[y] |= won } else { copy_where(edit @shown[y], won, colors) }
     @changed[y] |= won
   }
+}
+
+pub simd fn Tile.add_glaze(edit self, take layer: Layer) {
+  position = @first_glaze_after(layer.rank)
+  is_under_glaze = position < @glazes.size
+  for y, bits in layer.mask {
+    if bits == 0 { continue }
+    visible = bits & older_than(@ranks[y], layer.rank)
+    if is_under_glaze {
+      @stale[y] |= visible
+    } else {
+      blend_where(edit @shown[y], visible, [layer.color; tile_size])
+    }
+
+    @changed[y] |= visible
+  }
+
+  @glazes.insert(position, layer)
+}
+
+// Brings `shown` up to date, and returns the pixels that need showing again.
+pub fn Tile.finish(edit self) -> Mask {
+  if @stale != grid.no_pixels { @replay_glazes(replace(edit @stale, grid.no_pixels)) }
+  replace(edit @changed, grid.no_pixels)
+}
+
+simd fn Tile.replay_glazes(edit self, mask: Mask) {
+  var oldest = Int.max_value()
+  for y, bits in mask {
+    if bits == 0 { continue }
+    copy_where(edit @shown[y], bits, @solid_colors[y])
+    for x in 0..tile_size {
+      oldest = min(oldest, if grid.has_bit(bits, x) { @ranks[y][x] } else { oldest })
+    }
+  }
+
+  // The glazes before these are hidden at every pixel of the mask.
+  for glaze in @glazes[@first_glaze_after(oldest)..] {
+    for y in 0..tile_size {
+      bits = mask[y] & glaze.mask[y]
+      if bits == 0 { continue }
+      blend_where(
+        edit @shown[y],
+        bits & older_than(@ranks[y], glaze.rank),
+        [glaze.color; tile_size],
+      )
+    }
+  }
+}
+
+fn Tile.first_glaze_after(self, rank: Rank) -> Size {
+  @glazes.partition_point(glaze => glaze.rank <= rank)
 }
 
 // Gives `rank` to those of the pixels in `bits` that hold an older one, and returns which they
@@ -56,5 +116,12 @@ inline fn older_than(ranks: RankRow, rank: Rank) -> u32 { masks.bitmask_x32(x =>
 inline fn copy_where(edit row: PixelRow, bits: u32, from: PixelRow) {
   for x in 0..tile_size {
     row[x] = if grid.has_bit(bits, x) { from[x] } else { row[x] }
+  }
+}
+
+inline fn blend_where(edit row: PixelRow, bits: u32, top: PixelRow) {
+  for x in 0..tile_size {
+    blended = pixels.blend(top[x], row[x])
+    row[x] = if grid.has_bit(bits, x) { blended } else { row[x] }
   }
 }

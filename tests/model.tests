@@ -23,8 +23,21 @@ fn any_line(edit rng: Rng) -> Line {
   }
 }
 
+fn any_alpha(edit rng: Rng) -> u8 {
+  match rng.below(8) {
+    0..=3 => 255
+    4 => [u8(0), 1, 254][rng.below(3)]
+    else => any_byte(edit rng)
+  }
+}
+
 fn any_color(edit rng: Rng) -> Color {
-  Color { red: any_byte(edit rng), green: any_byte(edit rng), blue: any_byte(edit rng) }
+  Color {
+    red: any_byte(edit rng),
+    green: any_byte(edit rng),
+    blue: any_byte(edit rng),
+    alpha: any_alpha(edit rng),
+  }
 }
 
 fn any_mark(edit rng: Rng) -> Mark {

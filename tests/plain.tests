@@ -10,13 +10,25 @@ pub fn paint(messages: [Message], width: Int, height: Int, paper: Color) -> List
     for at, edit pixel in picture {
       (x, y) = (at % width, at / width)
       match mark {
-        :stroke(line, color) => if line_covers(line, x, y) { pixel = color }
+        :stroke(line, color) => if line_covers(line, x, y) { pixel = over(color, pixel) }
         :eraser(line) => if line_covers(line, x, y) { pixel = paper }
       }
     }
   }
 
   picture
+}
+
+pub fn over(top: Color, under: Color) -> Color {
+  Color {
+    red: mix(top.red, under.red, top.alpha),
+    green: mix(top.green, under.green, top.alpha),
+    blue: mix(top.blue, under.blue, top.alpha),
+  }
+}
+
+fn mix(top: Int, under: Int, alpha: Int) -> u8 {
+  u8((top * alpha + under * (255 - alpha) + 127) / 255)
 }
 
 pub fn line_covers(line: Line, x: Int, y: Int) -> Bool {
