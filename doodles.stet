@@ -42,11 +42,14 @@ pub fn Drawing.whole_area(self) -> Area { Area { x: 0, y: 0, width: @width(), he
 // Paints a message from any device, in its place in the agreed order. Returns the areas that need
 // showing again.
 pub fn Drawing.receive(edit self, message: Message) -> List<Area> {
-  if @ledger.record(message) is :ignored { return [] }
-  match message.action {
-    :draw(mark) => @canvas.add(stamps.rank_of(message.stamp), mark)
+  rank = stamps.rank_of(message.stamp)
+  match @ledger.record(message) {
+    :ignored => return []
+    :added => {}
+    :replaced(mark) => @canvas.remove(rank, mark)
   }
 
+  if message.action is :draw(mark) { @canvas.add(rank, mark) }
   @canvas.finish()
 }
 

@@ -1,4 +1,4 @@
-import ./tests/helpers { across, blue, child, drawn, green, letters_of, red, seafarer }
+import ./tests/helpers { across, blue, child, drawn, green, letters_of, red, seafarer, undone }
 
 // A drawing of one row of eight pixels.
 fn strip_with(messages: [Message]) -> Drawing {
@@ -96,4 +96,37 @@ test "a translucent stroke doesn't darken where it doubles back" {
   there_and_back = Line { points: across(0, 7).points + across(7, 0).points, radius: 0 }
   expect strip_with([drawn(1, child, :stroke(there_and_back, pale_blue))]).pixel(3, 0)
     == Color { red: 127, green: 127, blue: 255 }
+}
+
+test "undoing a stroke leaves the other person's work above and beneath it" {
+  var drawing = strip_with([
+    drawn(1, child, :stroke(across(0, 2), green)),
+    drawn(2, seafarer, :stroke(across(1, 6), blue)),
+    drawn(3, child, :stroke(across(5, 7), red)),
+  ])
+
+  expect drawing.receive(undone(2, seafarer)) == [Area { x: 1, y: 0, width: 4, height: 1 }]
+  expect letters_of(drawing) == "ggg..rrr"
+}
+
+test "an undo leaves the other person's mark of the same time" {
+  drawing = strip_with([drawn(1, child, :stroke(across(0, 2), green)), undone(1, seafarer)])
+  expect letters_of(drawing) == "ggg....."
+}
+
+test "undoing an eraser brings back what it rubbed out, even what arrived after it" {
+  drawing = strip_with([
+    drawn(3, seafarer, :eraser(across(0, 7))),
+    drawn(2, child, :stroke(across(2, 5), pale_blue)),
+    drawn(1, child, :stroke(across(0, 2), green)),
+    undone(3, seafarer),
+  ])
+
+  expect letters_of(drawing) == "gg????.."
+}
+
+test "a mark stays undone if it arrives after its undo" {
+  mark = drawn(1, seafarer, :stroke(across(0, 7), blue))
+  undo = undone(1, seafarer)
+  expect letters_of(strip_with(each([undo, mark, mark], [mark, undo, mark]))) == "........"
 }

@@ -33,15 +33,33 @@ pub fn Canvas.add(edit self, rank: Rank, mark: Mark) {
 }
 
 fn Canvas.add_line(edit self, rank: Rank, line: Line, color: Pixel) {
+  is_opaque = pixels.unpack(color).alpha == 255
   for patch in raster.line_patches(line, @extent) {
-    index = patch.row * @columns + patch.column
-    @touched.add(index)
-    edit place = @tiles[index]
-    if place is none { place = Box.of(Tile.new(@paper)) }
-    edit tile = place else panic("it was just made")
     layer = Layer { rank, mask: patch.mask, color }
-    if pixels.unpack(color).alpha == 255 { tile.add_solid(layer) } else { tile.add_glaze(layer) }
+    @edit_tile(patch, (edit tile) => if is_opaque {
+      tile.add_solid(layer)
+    } else {
+      tile.add_glaze(layer)
+    })
   }
+}
+
+// Takes out a mark that was added with this rank.
+pub fn Canvas.remove(edit self, rank: Rank, mark: Mark) {
+  patches = match mark {
+    :stroke(line, _) | :eraser(line) => raster.line_patches(line, @extent)
+  }
+
+  paper = @paper
+  for patch in patches { @edit_tile(patch, (edit tile) => tile.remove(rank, paper)) }
+}
+
+// Changes the tile that a patch lies in, which is made if this is its first mark.
+fn Canvas.edit_tile(edit self, patch: Patch, change: fn(edit Tile)) {
+  index = patch.row * @columns + patch.column
+  @touched.add(index)
+  if @tiles[index] is none { @tiles[index] = Box.of(Tile.new(@paper)) }
+  if edit @tiles[index] is some(tile) { change(edit tile) }
 }
 
 // Returns the areas that need showing again, which don't overlap.

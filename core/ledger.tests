@@ -23,7 +23,7 @@ test "a late message doesn't turn the clock back" {
 
 test "of two marks with one stamp, the same one counts whichever came first" {
   var ledger = ledger_of([erasing(7, 1)])
-  expect ledger.record(erasing(7, 2)) == :replaced(erasing(7, 1).action)
+  expect ledger.record(erasing(7, 2)) == :replaced(:eraser(Line { points: [], radius: 1 }))
   expect ledger.record(erasing(7, 1)) == :ignored
 }
 

@@ -7,6 +7,8 @@
 // A translucent mark, or "glaze", depends on what's beneath it, so the tile keeps its glazes in
 // order. A pixel shows its solid color under the glazes that are newer than its rank. When
 // something beneath a glaze changes, the glazes are replayed on just those pixels.
+//
+// The solids are kept too, but only so that removing one can uncover the others.
 
 import masks
 import ./grid { Mask, tile_size }
@@ -23,6 +25,8 @@ pub type Tile {
   ranks: [RankRow; tile_size],
   solid_colors: [PixelRow; tile_size],
   pub readonly shown: [PixelRow; tile_size],
+  // In no particular order.
+  solids: List<Layer> = [],
   // Oldest first.
   glazes: List<Layer> = [],
   // The pixels that have been painted since the last `finish`.
@@ -36,7 +40,7 @@ pub fn Tile.new(paper: Pixel) -> Tile {
   Tile { ranks: [[stamps.paper_rank; tile_size]; tile_size], solid_colors: blank, shown: blank }
 }
 
-pub simd fn Tile.add_solid(edit self, layer: Layer) {
+pub simd fn Tile.add_solid(edit self, take layer: Layer) {
   is_under_glaze = @glazes.last() is some(glaze) and glaze.rank > layer.rank
   for y, bits in layer.mask {
     if bits == 0 { continue }
@@ -46,6 +50,8 @@ pub simd fn Tile.add_solid(edit self, layer: Layer) {
     if is_under_glaze { @stale[y] |= won } else { copy_where(edit @shown[y], won, colors) }
     @changed[y] |= won
   }
+
+  @solids.push(layer)
 }
 
 pub simd fn Tile.add_glaze(edit self, take layer: Layer) {
@@ -64,6 +70,48 @@ pub simd fn Tile.add_glaze(edit self, take layer: Layer) {
   }
 
   @glazes.insert(position, layer)
+}
+
+// Takes a mark out, as if it had never been added.
+pub fn Tile.remove(edit self, rank: Rank, paper: Pixel) {
+  if @solids.find_last_where(solid => solid.rank == rank) is some(position) {
+    removed = @solids.swap_remove(position)
+    @replay_solids(@expose(removed), paper)
+  }
+
+  position = @first_glaze_after(rank) - 1
+  if @glazes.get(position)?.rank == rank { _ = @expose(@glazes.remove(position)) }
+}
+
+// Marks the pixels where a removed layer could be seen as stale, and returns them.
+simd fn Tile.expose(edit self, removed: Layer) -> Mask {
+  var exposed = grid.no_pixels
+  for y, bits in removed.mask {
+    exposed[y] = bits & masks.bitmask_x32(x => @ranks[y][x] <= removed.rank)
+    @stale[y] |= exposed[y]
+    @changed[y] |= exposed[y]
+  }
+
+  exposed
+}
+
+simd fn Tile.replay_solids(edit self, mask: Mask, paper: Pixel) {
+  for y, bits in mask {
+    set_where(edit @ranks[y], bits, stamps.paper_rank)
+    copy_where(edit @solid_colors[y], bits, [paper; tile_size])
+  }
+
+  // Any order would do. The last to arrive are mostly the newest, so this one paints the least.
+  for solid in reverse @solids {
+    for y in 0..tile_size {
+      bits = mask[y] & solid.mask[y]
+      if bits == 0 { continue }
+      won = slip_beneath(edit @ranks[y], bits, solid.rank)
+      if won != 0 {
+        copy_where(edit @solid_colors[y], won, [solid.color; tile_size])
+      }
+    }
+  }
 }
 
 // Brings `shown` up to date, and returns the pixels that need showing again.
@@ -104,11 +152,14 @@ fn Tile.first_glaze_after(self, rank: Rank) -> Size {
 // were.
 inline fn slip_beneath(edit ranks: RankRow, bits: u32, rank: Rank) -> u32 {
   won = bits & older_than(ranks, rank)
-  for x in 0..tile_size {
-    ranks[x] = if grid.has_bit(won, x) { rank } else { ranks[x] }
-  }
-
+  set_where(edit ranks, won, rank)
   won
+}
+
+inline fn set_where(edit ranks: RankRow, bits: u32, rank: Rank) {
+  for x in 0..tile_size {
+    ranks[x] = if grid.has_bit(bits, x) { rank } else { ranks[x] }
+  }
 }
 
 inline fn older_than(ranks: RankRow, rank: Rank) -> u32 { masks.bitmask_x32(x => ranks[x] < rank) }

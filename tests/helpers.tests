@@ -16,6 +16,10 @@ pub fn drawn(time: Time, author: Author, mark: Mark) -> Message {
   Message { stamp: Stamp { time, author }, action: :draw(mark) }
 }
 
+pub fn undone(time: Time, author: Author) -> Message {
+  Message { stamp: Stamp { time, author }, action: :undo }
+}
+
 // The drawing's pixels, row by row.
 pub fn picture_of(drawing: Drawing) -> List<Color> {
   List.filled_by(drawing.width() * drawing.height(), at => {

@@ -47,9 +47,10 @@ fn any_mark(edit rng: Rng) -> Mark {
   }
 }
 
-// Both authors make a mark at each time.
+// Both authors make a mark at each time, and undo about a quarter of them.
 fn any_history(edit rng: Rng) -> List<Message> {
-  List.filled_by(rng.below(20), i => drawn(1 + i / 2, u8(1 + i % 2), any_mark(edit rng)))
+  marks = List.filled_by(rng.below(20), i => drawn(1 + i / 2, u8(1 + i % 2), any_mark(edit rng)))
+  marks + marks.filter(_ => rng.chance(0.25)).map(mark => Message { ..mark, action: :undo })
 }
 
 fn shuffled_with_repeats(messages: [Message], edit rng: Rng) -> List<Message> {
@@ -98,4 +99,16 @@ test "a repeat changes nothing, and reports nothing" (seed: u32) {
   before = copy drawing
   for message in shuffled_with_repeats(history, edit rng) { expect drawing.receive(message) == [] }
   expect drawing == before
+}
+
+test "marks that share stamps give one picture in any order" (seed: u32) {
+  var rng = random.new(seed)
+  history = any_history(edit rng) + any_history(edit rng)
+  pictures = List.filled_by(2, _ => {
+    var drawing = Drawing.new(1, width, height, paper)
+    for message in shuffled_with_repeats(history, edit rng) { _ = drawing.receive(message) }
+    picture_of(drawing)
+  })
+
+  expect pictures[0] == pictures[1]
 }

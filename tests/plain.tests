@@ -2,11 +2,12 @@
 
 import /doodles { Color, Line, Message, Point }
 
-// Paints the marks one after another, oldest first, and returns the pixels row by row.
+// Paints the marks that weren't undone, oldest first, and returns the pixels row by row.
 pub fn paint(messages: [Message], width: Int, height: Int, paper: Color) -> List<Color> {
   var picture = List.filled(width * height, paper)
   for message in messages.sorted_by(message => (message.stamp.time, message.stamp.author)) {
-    :draw(mark) = message.action
+    :draw(mark) = message.action else continue
+    if messages.has(Message { stamp: message.stamp, action: :undo }) { continue }
     for at, edit pixel in picture {
       (x, y) = (at % width, at / width)
       match mark {
