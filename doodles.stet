@@ -26,6 +26,29 @@ pub type Paper = Color where it.alpha == 255
 
 pub const white: Paper = Color { red: 255, green: 255, blue: 255 }
 
+// What this device's own drawing or undoing did: the message to send to the others, and the areas
+// to show again here.
+pub data Change { message: Message, areas: List<Area> }
+
+// A message has used the last time that there is. No clock gets that far, so it was damaged or
+// forged.
+pub data OutOfStamps {}
+
+OutOfStamps is Shown {
+  fn text(self) -> Text { "the drawing has no stamps left" }
+}
+
+pub type UndoRefusal = not_yours | no_such_mark
+
+UndoRefusal is Shown {
+  fn text(self) -> Text {
+    match self {
+      :not_yours => "only the author of a mark can undo it"
+      :no_such_mark => "no mark has that stamp"
+    }
+  }
+}
+
 // One device's copy of the drawing.
 pub type Drawing { pub readonly author: Author, ledger: Ledger, canvas: Canvas }
 
@@ -38,6 +61,26 @@ pub fn Drawing.new(author: Author, width: Side, height: Side, paper: Paper = whi
 pub fn Drawing.width(self) -> Side { @canvas.extent.width }
 pub fn Drawing.height(self) -> Side { @canvas.extent.height }
 pub fn Drawing.whole_area(self) -> Area { Area { x: 0, y: 0, width: @width(), height: @height() } }
+
+// Adds a mark by this device's author, on top of every mark that the device has received.
+pub fn Drawing.draw(edit self, take mark: Mark, now: Moment) -> Change fails OutOfStamps {
+  time = stamps.next_time(@ledger.latest, now) else fail OutOfStamps {}
+  message = Message { stamp: Stamp { time, author: @author }, action: :draw(mark) }
+  areas = @receive(message)
+  Change { message, areas }
+}
+
+// Takes back one of this author's marks for good. Undoing it again changes nothing.
+pub fn Drawing.undo(edit self, stamp: Stamp) -> Change fails UndoRefusal {
+  if stamp.author != @author { fail :not_yours }
+  if not @ledger.actions.has(stamp) { fail :no_such_mark }
+  message = Message { stamp, action: :undo }
+  Change { message, areas: @receive(message) }
+}
+
+// Returns this author's newest mark that hasn't been undone, which is the one for an undo button.
+// It looks at every mark.
+pub fn Drawing.newest_own_mark(self) -> Stamp? { @ledger.newest_mark_by(@author) }
 
 // Paints a message from any device, in its place in the agreed order. Returns the areas that need
 // showing again.

@@ -130,3 +130,59 @@ test "a mark stays undone if it arrives after its undo" {
   undo = undone(1, seafarer)
   expect letters_of(strip_with(each([undo, mark, mark], [mark, undo, mark]))) == "........"
 }
+
+const noon = Moment.from_seconds(1_800_014_400)
+
+test "marks made apart are ordered by when they were made" {
+  var ship = Drawing.new(seafarer, 8, 1), home = Drawing.new(child, 8, 1)
+  first = ship.draw(:stroke(across(0, 7), blue), noon)
+  second = ship.draw(:eraser(across(2, 5)), noon + 1s)
+  third = home.draw(:stroke(across(3, 4), red), noon + 1h)
+  _ = ship.receive(third.message)
+  for change in [second, first] { _ = home.receive(change.message) }
+  expect letters_of(ship) == "bb.rr.bb" and letters_of(home) == "bb.rr.bb"
+}
+
+test "a new mark goes on top, even if the other side's clock is years ahead" {
+  var drawing = strip_with([drawn((noon + 100_000h).ms(), 255, :stroke(across(0, 7), blue))])
+  expect drawing.draw(:stroke(across(0, 3), red), noon).areas
+    == [Area { x: 0, y: 0, width: 4, height: 1 }]
+  _ = drawing.draw(:stroke(across(0, 1), green), noon - 1h)
+  expect letters_of(drawing) == "ggrrbbbb"
+}
+
+test "a new mark doesn't take the stamp of an undo that came without its mark" {
+  var drawing = strip_with([undone(noon.ms(), child)])
+  _ = drawing.draw(:stroke(across(0, 3), red), noon)
+  expect letters_of(drawing) == "rrrr...."
+}
+
+test "drawing is refused once a forged message has used the last time" {
+  var drawing = strip_with([undone((1 << 55) - 1, seafarer)])
+  expect drawing.draw(:stroke(across(0, 3), red), noon) fails OutOfStamps {}
+  expect letters_of(drawing) == "........"
+}
+
+test "an undo button steps back through its own author's marks" {
+  var drawing = strip_with([
+    drawn(2, child, :stroke(across(2, 3), red)),
+    drawn(1, child, :stroke(across(0, 3), green)),
+    drawn(3, seafarer, :stroke(across(3, 5), blue)),
+  ])
+
+  var seen = List<Text>()
+  while drawing.newest_own_mark() is some(stamp) {
+    expect drawing.undo(stamp).message == undone(stamp.time, child)
+    expect drawing.undo(stamp).areas == []
+    seen.push(letters_of(drawing))
+  }
+
+  expect seen == ["gggbbb..", "...bbb.."]
+}
+
+test "nobody can undo the other person's mark, or one that isn't there" {
+  var drawing = strip_with([drawn(1, seafarer, :stroke(across(0, 7), blue))])
+  expect drawing.undo(Stamp { time: 1, author: seafarer }) fails :not_yours
+  expect drawing.undo(Stamp { time: 1, author: child }) fails :no_such_mark
+  expect letters_of(drawing) == "bbbbbbbb"
+}

@@ -112,3 +112,23 @@ test "marks that share stamps give one picture in any order" (seed: u32) {
 
   expect pictures[0] == pictures[1]
 }
+
+test "two people who draw at once over a bad connection end with one picture" (seed: u32) {
+  var rng = random.new(seed), sent = List<Message>()
+  var sides = [Drawing.new(1, width, height, paper), Drawing.new(2, width, height, paper)]
+  for _ in 0..40 {
+    edit side = sides[rng.below(2)]
+    match rng.below(6) {
+      // The clocks jump about, and often agree.
+      0 | 1 => sent.push(side.draw(any_mark(edit rng), Moment.from_ms(rng.below(12))).message)
+      2 => if side.newest_own_mark() is some(stamp) { sent.push(side.undo(stamp).message) }
+      else => if rng.choice(sent) is some(message) { _ = side.receive(message) }
+    }
+  }
+
+  expected = plain.paint(sent, width, height, paper)
+  for edit side in sides {
+    for message in shuffled_with_repeats(sent, edit rng) { _ = side.receive(message) }
+    expect picture_of(side) == expected
+  }
+}
