@@ -16,6 +16,7 @@ pub type Stamp = stamps.Stamp
 pub type Color = marks.Color
 pub type Point = marks.Point
 pub type Line = marks.Line
+pub type Picture = marks.Picture
 pub type Mark = marks.Mark
 pub type Action = ledger.Action
 pub type Message = ledger.Message

@@ -186,3 +186,29 @@ test "nobody can undo the other person's mark, or one that isn't there" {
   expect drawing.undo(Stamp { time: 1, author: child }) fails :no_such_mark
   expect letters_of(drawing) == "bbbbbbbb"
 }
+
+// A red pixel, a hole and a pale blue pixel.
+const badge = Picture { width: 3, height: 1, rgba: [255, 0, 0, 255, 9, 9, 9, 0, 0, 0, 255, 128] }
+
+test "a late sticker has opaque, clear and translucent pixels" {
+  var drawing = strip_with([
+    drawn(2, seafarer, :sticker(Point { x: 1, y: 0 }, badge)),
+    drawn(1, child, :stroke(across(0, 7), green)),
+  ])
+
+  expect letters_of(drawing) == "grg?gggg"
+  expect drawing.pixel(3, 0) == Color { red: 0, green: 127, blue: 128 }
+  _ = drawing.receive(undone(2, seafarer))
+  expect letters_of(drawing) == "gggggggg"
+}
+
+test "a sticker is cut off at the canvas's edges" {
+  (x, y, letters) = each(
+    (i16(-2), i16(0), "?......."),
+    (7, 0, ".......r"),
+    (0, -1, "........"),
+    (-32_768, 32_767, "........"),
+  )
+
+  expect letters_of(strip_with([drawn(1, child, :sticker(Point { x, y }, badge))])) == letters
+}

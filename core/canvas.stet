@@ -2,9 +2,9 @@
 
 import ./areas { Area }
 import ./grid { Extent, Patch, tile_size }
-import ./marks { Line, Mark }
+import ./marks { Mark }
+import ./pieces
 import ./pixels { Pixel }
-import ./raster
 import ./stamps { Rank }
 import ./tile { Layer, Tile }
 
@@ -25,33 +25,22 @@ pub fn Canvas.new(extent: Extent, paper: Pixel) -> Canvas {
 }
 
 pub fn Canvas.add(edit self, rank: Rank, mark: Mark) {
-  match mark {
-    :stroke(line, color) => @add_line(rank, line, pixels.pack(color))
-    // Since an eraser is just a stroke of paper, it can't affect a newer mark.
-    :eraser(line) => @add_line(rank, line, @paper)
-  }
-}
-
-fn Canvas.add_line(edit self, rank: Rank, line: Line, color: Pixel) {
-  is_opaque = pixels.unpack(color).alpha == 255
-  for patch in raster.line_patches(line, @extent) {
-    layer = Layer { rank, mask: patch.mask, color }
-    @edit_tile(patch, (edit tile) => if is_opaque {
-      tile.add_solid(layer)
-    } else {
-      tile.add_glaze(layer)
+  for piece in pieces.cut(mark, @extent, @paper) {
+    @edit_tile(piece.patch, (edit tile) => {
+      layer = Layer { rank, mask: piece.patch.mask, paint: piece.paint }
+      if piece.is_opaque { tile.add_solid(layer) } else { tile.add_glaze(layer) }
     })
   }
 }
 
 // Takes out a mark that was added with this rank.
 pub fn Canvas.remove(edit self, rank: Rank, mark: Mark) {
-  patches = match mark {
-    :stroke(line, _) | :eraser(line) => raster.line_patches(line, @extent)
-  }
-
   paper = @paper
-  for patch in patches { @edit_tile(patch, (edit tile) => tile.remove(rank, paper)) }
+  for piece in pieces.cut(mark, @extent, paper) {
+    @edit_tile(piece.patch, (edit tile) => {
+      if piece.is_opaque { tile.remove_solid(rank, paper) } else { tile.remove_glaze(rank) }
+    })
+  }
 }
 
 // Changes the tile that a patch lies in, which is made if this is its first mark.

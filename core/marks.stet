@@ -16,7 +16,14 @@ pub data Line { points: List<Point>, radius: u8 }
 
 Line is Ordered
 
-pub type Mark = stroke(Line, Color) | eraser(Line)
+// Pixels row by row, as bytes of red, green, blue and alpha. The colors aren't premultiplied.
+pub data Picture { width: u16, height: u16, rgba: List<u8> }
+  where rgba.size == Int(width) * height * 4
+
+Picture is Ordered
+
+// A sticker's point is where its top left corner goes.
+pub type Mark = stroke(Line, Color) | eraser(Line) | sticker(Point, Picture)
 
 // An arbitrary order of all marks, which every device agrees on.
 pub fn sorts_before(a: Mark, b: Mark) -> Bool {
@@ -27,11 +34,18 @@ pub fn sorts_before(a: Mark, b: Mark) -> Bool {
       line < other_line
     }
     (:eraser(line), :eraser(other_line)) => line < other_line
+    (:sticker(corner, picture), :sticker(other_corner, other_picture)) => if corner
+        == other_corner {
+      picture < other_picture
+    } else {
+      corner < other_corner
+    }
     else => kind_number(a) < kind_number(b)
   }
 }
 
 table kind_number(mark: Mark) -> Int {
-  :stroke(_, _) => 0
-  :eraser(_)    => 1
+  :stroke(_, _)  => 0
+  :eraser(_)     => 1
+  :sticker(_, _) => 2
 }

@@ -20,9 +20,11 @@ pub fn unpack(pixel: Pixel) -> Color {
   }
 }
 
+pub inline fn alpha_of(pixel: Pixel) -> u32 { pixel >> 24 }
+
 // Lays `top` over `under`, and rounds each channel to the nearest value. The result is opaque.
 pub inline fn blend(top: Pixel, under: Pixel) -> Pixel {
-  alpha = top >> 24
+  alpha = alpha_of(top)
   red_and_blue = mix_pair(top & 0xff_00ff, under & 0xff_00ff, alpha)
   green = mix_pair((top >> 8) & 0xff, (under >> 8) & 0xff, alpha)
   red_and_blue | (green <<% 8) | 0xff00_0000
@@ -33,6 +35,12 @@ pub inline fn blend(top: Pixel, under: Pixel) -> Pixel {
 inline fn mix_pair(top: u32, under: u32, alpha: u32) -> u32 {
   sums = top *% alpha +% under *% (255 -% alpha) +% 0x80_0080
   ((sums +% ((sums >> 8) & 0xff_00ff)) >> 8) & 0xff_00ff
+}
+
+pub fn load(rgba: [u8], edit row: [Pixel]) {
+  require rgba.size == row.size * 4
+
+  for x, edit pixel in row { pixel = rgba.load_le32(x * 4) }
 }
 
 pub fn store(row: [Pixel], edit rgba: [u8]) {

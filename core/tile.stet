@@ -15,11 +15,21 @@ import ./grid { Mask, tile_size }
 import ./pixels { Pixel }
 import ./stamps { Rank }
 
-type PixelRow = [Pixel; tile_size]
+pub type PixelRow = [Pixel; tile_size]
 type RankRow = [Rank; tile_size]
 
+// One color, or one for each pixel of the tile.
+pub type Paint = flat(Pixel) | block(Frozen<[PixelRow; tile_size]>)
+
 // The part of a mark that lies in one tile.
-pub data Layer { rank: Rank, mask: Mask, color: Pixel }
+pub data Layer { rank: Rank, mask: Mask, paint: Paint }
+
+inline fn Layer.colors(self, y: Int) -> PixelRow {
+  match @paint {
+    :flat(color) => [color; tile_size]
+    :block(rows) => rows.value[y]
+  }
+}
 
 pub type Tile {
   ranks: [RankRow; tile_size],
@@ -45,7 +55,7 @@ pub simd fn Tile.add_solid(edit self, take layer: Layer) {
   for y, bits in layer.mask {
     if bits == 0 { continue }
     won = slip_beneath(edit @ranks[y], bits, layer.rank)
-    colors = [layer.color; tile_size]
+    colors = layer.colors(y)
     copy_where(edit @solid_colors[y], won, colors)
     if is_under_glaze { @stale[y] |= won } else { copy_where(edit @shown[y], won, colors) }
     @changed[y] |= won
@@ -63,7 +73,7 @@ pub simd fn Tile.add_glaze(edit self, take layer: Layer) {
     if is_under_glaze {
       @stale[y] |= visible
     } else {
-      blend_where(edit @shown[y], visible, [layer.color; tile_size])
+      blend_where(edit @shown[y], visible, layer.colors(y))
     }
 
     @changed[y] |= visible
@@ -72,15 +82,14 @@ pub simd fn Tile.add_glaze(edit self, take layer: Layer) {
   @glazes.insert(position, layer)
 }
 
-// Takes a mark out, as if it had never been added.
-pub fn Tile.remove(edit self, rank: Rank, paper: Pixel) {
-  if @solids.find_last_where(solid => solid.rank == rank) is some(position) {
-    removed = @solids.swap_remove(position)
-    @replay_solids(@expose(removed), paper)
-  }
+pub fn Tile.remove_solid(edit self, rank: Rank, paper: Pixel) {
+  position = @solids.find_last_where(solid => solid.rank == rank) else panic("it was added")
+  @replay_solids(@expose(@solids.swap_remove(position)), paper)
+}
 
-  position = @first_glaze_after(rank) - 1
-  if @glazes.get(position)?.rank == rank { _ = @expose(@glazes.remove(position)) }
+pub fn Tile.remove_glaze(edit self, rank: Rank) {
+  position = @glazes.find_last_where(glaze => glaze.rank == rank) else panic("it was added")
+  _ = @expose(@glazes.remove(position))
 }
 
 // Marks the pixels where a removed layer could be seen as stale, and returns them.
@@ -107,9 +116,7 @@ simd fn Tile.replay_solids(edit self, mask: Mask, paper: Pixel) {
       bits = mask[y] & solid.mask[y]
       if bits == 0 { continue }
       won = slip_beneath(edit @ranks[y], bits, solid.rank)
-      if won != 0 {
-        copy_where(edit @solid_colors[y], won, [solid.color; tile_size])
-      }
+      if won != 0 { copy_where(edit @solid_colors[y], won, solid.colors(y)) }
     }
   }
 }
@@ -135,11 +142,7 @@ simd fn Tile.replay_glazes(edit self, mask: Mask) {
     for y in 0..tile_size {
       bits = mask[y] & glaze.mask[y]
       if bits == 0 { continue }
-      blend_where(
-        edit @shown[y],
-        bits & older_than(@ranks[y], glaze.rank),
-        [glaze.color; tile_size],
-      )
+      blend_where(edit @shown[y], bits & older_than(@ranks[y], glaze.rank), glaze.colors(y))
     }
   }
 }

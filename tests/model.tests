@@ -1,7 +1,7 @@
 // Compares the package with the plain painter, on random histories.
 
 import random { Rng }
-import /doodles { Area, Color, Drawing, Line, Mark, Message, Point }
+import /doodles { Area, Color, Drawing, Line, Mark, Message, Picture, Point }
 import ./helpers { drawn, picture_of }
 import ./plain
 
@@ -40,9 +40,17 @@ fn any_color(edit rng: Rng) -> Color {
   }
 }
 
+fn any_picture(edit rng: Rng) -> Picture {
+  (columns, rows) = (rng.below(36), rng.below(20))
+  var rgba = rng.bytes(columns * rows * 4)
+  for at in 3..rgba.size by 4 { rgba[at] = any_alpha(edit rng) }
+  Picture { width: u16(columns), height: u16(rows), rgba }
+}
+
 fn any_mark(edit rng: Rng) -> Mark {
   match rng.below(5) {
     0 => :eraser(any_line(edit rng))
+    1 => :sticker(any_point(edit rng), any_picture(edit rng))
     else => :stroke(any_line(edit rng), any_color(edit rng))
   }
 }

@@ -1,6 +1,6 @@
 // A slow and obvious painter, written from the rules. It shares only its types with the package.
 
-import /doodles { Color, Line, Message, Point }
+import /doodles { Color, Line, Message, Picture, Point }
 
 // Paints the marks that weren't undone, oldest first, and returns the pixels row by row.
 pub fn paint(messages: [Message], width: Int, height: Int, paper: Color) -> List<Color> {
@@ -13,11 +13,21 @@ pub fn paint(messages: [Message], width: Int, height: Int, paper: Color) -> List
       match mark {
         :stroke(line, color) => if line_covers(line, x, y) { pixel = over(color, pixel) }
         :eraser(line) => if line_covers(line, x, y) { pixel = paper }
+        :sticker(corner, image) => if color_at(image, x - corner.x, y - corner.y) is some(color) {
+          pixel = over(color, pixel)
+        }
       }
     }
   }
 
   picture
+}
+
+fn color_at(image: Picture, x: Int, y: Int) -> Color? {
+  if x < 0 or y < 0 or x >= image.width or y >= image.height { return none }
+  at = (y * image.width + x) * 4
+  rgba = image.rgba
+  Color { red: rgba[at], green: rgba[at + 1], blue: rgba[at + 2], alpha: rgba[at + 3] }
 }
 
 pub fn over(top: Color, under: Color) -> Color {
