@@ -84,17 +84,36 @@ pub fn Drawing.undo(edit self, stamp: Stamp) -> Change fails UndoRefusal {
 pub fn Drawing.newest_own_mark(self) -> Stamp? { @ledger.newest_mark_by(@author) }
 
 // Paints a message from any device, in its place in the agreed order. Returns the areas that need
-// showing again.
+// showing again, which don't overlap.
 pub fn Drawing.receive(edit self, message: Message) -> List<Area> {
+  @apply(message)
+  @canvas.finish()
+}
+
+// The same as receiving each message, but it replays each tile's translucent marks at most once,
+// and reports each pixel at most once. Use it when a connection comes back.
+pub fn Drawing.receive_all(edit self, messages: [Message]) -> List<Area> {
+  for message in messages { @apply(message) }
+  @canvas.finish()
+}
+
+fn Drawing.apply(edit self, message: Message) {
   rank = stamps.rank_of(message.stamp)
   match @ledger.record(message) {
-    :ignored => return []
+    :ignored => return
     :added => {}
     :replaced(mark) => @canvas.remove(rank, mark)
   }
 
   if message.action is :draw(mark) { @canvas.add(rank, mark) }
-  @canvas.finish()
+}
+
+// Returns the messages that make up the drawing, oldest first, to save or to send again. A mark
+// that was undone is left out, and its undo is kept.
+pub fn Drawing.history(self) -> List<Message> {
+  var messages = @ledger.actions.map((stamp, action) => Message { stamp, action })
+  messages.sort_by_int(message => stamps.rank_of(message.stamp))
+  messages
 }
 
 // Returns none if the pixel is off the canvas.

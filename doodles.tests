@@ -212,3 +212,17 @@ test "a sticker is cut off at the canvas's edges" {
 
   expect letters_of(strip_with([drawn(1, child, :sticker(Point { x, y }, badge))])) == letters
 }
+
+test "a batch reports a pixel once, however many marks cross it" {
+  var drawing = strip_with([])
+  expect drawing.receive_all([
+    drawn(2, seafarer, :stroke(across(1, 4), pale_blue)),
+    drawn(1, seafarer, :stroke(across(3, 6), red)),
+  ]) == [Area { x: 1, y: 0, width: 6, height: 1 }]
+}
+
+test "the history is in order, and keeps an undo in place of its mark" {
+  kept = drawn(1, child, :stroke(across(0, 2), green))
+  drawing = strip_with([drawn(2, seafarer, :eraser(across(0, 7))), kept, undone(2, seafarer)])
+  expect drawing.history() == [kept, undone(2, seafarer)]
+}

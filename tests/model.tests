@@ -100,6 +100,33 @@ test "a screen that copies only the returned areas is never stale" (seed: u32) {
   }
 }
 
+test "batches of any size give the same picture, and leave no screen stale" (seed: u32) {
+  var rng = random.new(seed), drawing = Drawing.new(1, width, height, paper)
+  var screen = picture_of(drawing)
+  history = any_history(edit rng)
+  for batch in shuffled_with_repeats(history, edit rng).chunks(1 + rng.below(30)) {
+    areas = drawing.receive_all(batch)
+    show(drawing, areas, edit screen)
+  }
+
+  expect screen == picture_of(drawing)
+  expect screen == plain.paint(history, width, height, paper)
+}
+
+test "a drawing that's rebuilt from its history carries on like the original" (seed: u32) {
+  var rng = random.new(seed), original = Drawing.new(1, width, height, paper)
+  history = any_history(edit rng)
+  _ = original.receive_all(history.filter(_ => rng.chance(0.6)))
+  var rebuilt = Drawing.new(1, width, height, paper)
+  _ = rebuilt.receive_all(original.history())
+  expect picture_of(rebuilt) == picture_of(original)
+
+  mark = any_mark(edit rng)
+  expect rebuilt.draw(mark, Moment.epoch()) == original.draw(mark, Moment.epoch())
+  expect rebuilt.receive_all(history) == original.receive_all(history)
+  expect picture_of(rebuilt) == picture_of(original)
+}
+
 test "a repeat changes nothing, and reports nothing" (seed: u32) {
   var rng = random.new(seed), drawing = Drawing.new(1, width, height, paper)
   history = any_history(edit rng)
