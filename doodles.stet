@@ -2,6 +2,7 @@
 
 pub module
 
+import bytes
 import ./core/areas
 import ./core/canvas { Canvas }
 import ./core/grid { Extent }
@@ -127,3 +128,13 @@ pub fn Drawing.pixel(self, x: Int, y: Int) -> Color? {
 pub fn Drawing.rgba(self, area: Area) -> List<u8>? {
   if areas.is_inside(area, @canvas.extent) { @canvas.rgba(area) } else { none }
 }
+
+// Turns messages into bytes, to send or to save. The bytes have no checksum.
+pub fn encode(messages: List<Message>) -> List<u8> {
+  claim decode(result) == messages
+
+  bytes.encode(messages)
+}
+
+// Returns none if the bytes are cut short, or don't hold messages.
+pub fn decode(encoded: [u8]) -> List<Message>? { bytes.try_decode<List<Message>>(encoded) }

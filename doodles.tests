@@ -226,3 +226,29 @@ test "the history is in order, and keeps an undo in place of its mark" {
   drawing = strip_with([drawn(2, seafarer, :eraser(across(0, 7))), kept, undone(2, seafarer)])
   expect drawing.history() == [kept, undone(2, seafarer)]
 }
+
+fn one_of_each() -> List<Message> {
+  [
+    drawn(noon.ms(), seafarer, :stroke(across(-3, 7), pale_blue)),
+    drawn(2, child, :eraser(across(0, 1))),
+    drawn(3, child, :sticker(Point { x: 4, y: 0 }, badge)),
+    undone(4, seafarer),
+  ]
+}
+
+test "messages read back from their bytes" { expect decode(encode(one_of_each())) == one_of_each() }
+
+test "bytes that were cut short are refused" {
+  encoded = encode(one_of_each())
+  for size in 0..encoded.size { expect decode(encoded[..size]) is none }
+}
+
+test "a damaged byte never causes a panic" {
+  for at in 0..encode(one_of_each()).size {
+    for byte in [u8(0), 1, 0x7f, 0x80, 0xff] {
+      var encoded = encode(one_of_each())
+      encoded[at] = byte
+      if decode(encoded) is some(messages) { expect strip_with(messages).history().size <= 4 }
+    }
+  }
+}

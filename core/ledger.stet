@@ -1,5 +1,6 @@
 // Remembers the messages that have arrived, and decides which of them count.
 
+import bytes { Bytes }
 import ./marks { Mark }
 import ./stamps { Author, Stamp, Time }
 
@@ -9,6 +10,8 @@ pub type Action = draw(Mark) | undo
 
 // What one device tells another.
 pub data Message { stamp: Stamp, action: Action }
+
+pub Message is Bytes
 
 pub type Ledger { pub readonly actions: Map<Stamp, Action>, pub readonly latest: Time? }
   claim every stamp, _ in @actions { @latest is some(time) and stamp.time <= time }
