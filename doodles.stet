@@ -94,7 +94,10 @@ pub fn Drawing.receive(edit self, message: Message) -> List<Area> {
 // The same as receiving each message, but it replays each tile's translucent marks at most once,
 // and reports each pixel at most once. Use it when a connection comes back.
 pub fn Drawing.receive_all(edit self, messages: [Message]) -> List<Area> {
-  for message in messages { @apply(message) }
+  // Any order would do, but this one adds each translucent mark at the end of its tiles' lists.
+  var order = List.filled_by(messages.size, i => i)
+  order.sort_by_int(i => stamps.rank_of(messages[i].stamp))
+  for i in order { @apply(messages[i]) }
   @canvas.finish()
 }
 

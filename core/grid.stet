@@ -1,5 +1,7 @@
 // The canvas is cut into square tiles, and a set of pixels in a tile is a mask of bits.
 
+import masks
+
 pub const tile_size = 32
 
 // The length of a canvas's side. A Point can't reach any further.
@@ -27,4 +29,21 @@ pub inline fn has_bit(bits: u32, x: Int) -> Bool {
   require 0 <= x < tile_size
 
   bits & (u32(1) << x) != 0
+}
+
+// Calls `visit` with each row that has a pixel. One vector test finds them all, which is faster
+// than a branch for each row.
+pub inline fn each_row(mask: Mask, visit: fn(masks.Lane32, u32)) {
+  var rows = masks.bitmask_x32(y => mask[y] != 0)
+  while rows != 0 {
+    y = rows.trailing_zeros()
+    visit(y, mask[y])
+    rows &= rows - 1
+  }
+}
+
+pub inline fn overlap(a: Mask, b: Mask) -> Mask {
+  var both = no_pixels
+  for y in 0..tile_size { both[y] = a[y] & b[y] }
+  both
 }

@@ -51,40 +51,39 @@ pub fn Tile.new(paper: Pixel) -> Tile {
 }
 
 pub simd fn Tile.add_solid(edit self, take layer: Layer) {
-  is_under_glaze = @glazes.last() is some(glaze) and glaze.rank > layer.rank
-  for y, bits in layer.mask {
-    if bits == 0 { continue }
+  is_under_glaze = @has_glaze_after(layer.rank)
+  grid.each_row(layer.mask, (y, bits) => {
     won = slip_beneath(edit @ranks[y], bits, layer.rank)
+    if won == 0 { return }
     colors = layer.colors(y)
     copy_where(edit @solid_colors[y], won, colors)
     if is_under_glaze { @stale[y] |= won } else { copy_where(edit @shown[y], won, colors) }
     @changed[y] |= won
-  }
+  })
 
   @solids.push(layer)
 }
 
 pub simd fn Tile.add_glaze(edit self, take layer: Layer) {
-  position = @first_glaze_after(layer.rank)
-  is_under_glaze = position < @glazes.size
-  for y, bits in layer.mask {
-    if bits == 0 { continue }
-    visible = bits & older_than(@ranks[y], layer.rank)
-    if is_under_glaze {
-      @stale[y] |= visible
-    } else {
-      blend_where(edit @shown[y], visible, layer.colors(y))
-    }
-
-    @changed[y] |= visible
+  if @has_glaze_after(layer.rank) {
+    _ = @expose(layer)
+    @glazes.insert(@first_glaze_after(layer.rank), layer)
+    return
   }
 
-  @glazes.insert(position, layer)
+  grid.each_row(layer.mask, (y, bits) => {
+    visible = bits & older_than(@ranks[y], layer.rank)
+    blend_where(edit @shown[y], visible, layer.colors(y))
+    @changed[y] |= visible
+  })
+
+  @glazes.push(layer)
 }
 
 pub fn Tile.remove_solid(edit self, rank: Rank, paper: Pixel) {
   position = @solids.find_last_where(solid => solid.rank == rank) else panic("it was added")
-  @replay_solids(@expose(@solids.swap_remove(position)), paper)
+  exposed = @expose(@solids.swap_remove(position))
+  if exposed != grid.no_pixels { @replay_solids(exposed, paper) }
 }
 
 pub fn Tile.remove_glaze(edit self, rank: Rank) {
@@ -92,32 +91,30 @@ pub fn Tile.remove_glaze(edit self, rank: Rank) {
   _ = @expose(@glazes.remove(position))
 }
 
-// Marks the pixels where a removed layer could be seen as stale, and returns them.
-simd fn Tile.expose(edit self, removed: Layer) -> Mask {
+// Marks those of a layer's pixels that no newer solid hides as stale, and returns them.
+simd fn Tile.expose(edit self, layer: Layer) -> Mask {
   var exposed = grid.no_pixels
-  for y, bits in removed.mask {
-    exposed[y] = bits & masks.bitmask_x32(x => @ranks[y][x] <= removed.rank)
+  grid.each_row(layer.mask, (y, bits) => {
+    exposed[y] = bits & masks.bitmask_x32(x => @ranks[y][x] <= layer.rank)
     @stale[y] |= exposed[y]
     @changed[y] |= exposed[y]
-  }
+  })
 
   exposed
 }
 
 simd fn Tile.replay_solids(edit self, mask: Mask, paper: Pixel) {
-  for y, bits in mask {
+  grid.each_row(mask, (y, bits) => {
     set_where(edit @ranks[y], bits, stamps.paper_rank)
     copy_where(edit @solid_colors[y], bits, [paper; tile_size])
-  }
+  })
 
   // Any order would do. The last to arrive are mostly the newest, so this one paints the least.
   for solid in reverse @solids {
-    for y in 0..tile_size {
-      bits = mask[y] & solid.mask[y]
-      if bits == 0 { continue }
+    grid.each_row(grid.overlap(mask, solid.mask), (y, bits) => {
       won = slip_beneath(edit @ranks[y], bits, solid.rank)
       if won != 0 { copy_where(edit @solid_colors[y], won, solid.colors(y)) }
-    }
+    })
   }
 }
 
@@ -129,22 +126,21 @@ pub fn Tile.finish(edit self) -> Mask {
 
 simd fn Tile.replay_glazes(edit self, mask: Mask) {
   var oldest = Int.max_value()
-  for y, bits in mask {
-    if bits == 0 { continue }
+  grid.each_row(mask, (y, bits) => {
     copy_where(edit @shown[y], bits, @solid_colors[y])
-    for x in 0..tile_size {
-      oldest = min(oldest, if grid.has_bit(bits, x) { @ranks[y][x] } else { oldest })
-    }
-  }
+    oldest = min(oldest, oldest_where(@ranks[y], bits))
+  })
 
   // The glazes before these are hidden at every pixel of the mask.
   for glaze in @glazes[@first_glaze_after(oldest)..] {
-    for y in 0..tile_size {
-      bits = mask[y] & glaze.mask[y]
-      if bits == 0 { continue }
+    grid.each_row(grid.overlap(mask, glaze.mask), (y, bits) => {
       blend_where(edit @shown[y], bits & older_than(@ranks[y], glaze.rank), glaze.colors(y))
-    }
+    })
   }
+}
+
+fn Tile.has_glaze_after(self, rank: Rank) -> Bool {
+  @glazes.last() is some(last) and last.rank > rank
 }
 
 fn Tile.first_glaze_after(self, rank: Rank) -> Size {
@@ -166,6 +162,15 @@ inline fn set_where(edit ranks: RankRow, bits: u32, rank: Rank) {
 }
 
 inline fn older_than(ranks: RankRow, rank: Rank) -> u32 { masks.bitmask_x32(x => ranks[x] < rank) }
+
+inline fn oldest_where(ranks: RankRow, bits: u32) -> Rank {
+  var oldest = Int.max_value()
+  for x in 0..tile_size {
+    oldest = min(oldest, if grid.has_bit(bits, x) { ranks[x] } else { Int.max_value() })
+  }
+
+  oldest
+}
 
 inline fn copy_where(edit row: PixelRow, bits: u32, from: PixelRow) {
   for x in 0..tile_size {
