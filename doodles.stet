@@ -53,6 +53,14 @@ UndoRefusal is Shown {
 
 // One device's copy of the drawing.
 pub type Drawing { pub readonly author: Author, ledger: Ledger, canvas: Canvas }
+  claim every pub method {
+    if (old self).canvas.is_finished() { @canvas.is_finished() }
+  }
+
+// Whether this is the message that counts for its stamp.
+spec fn Drawing.holds(self, message: Message) -> Bool {
+  @ledger.actions.get(message.stamp) == message.action
+}
 
 // Every device needs the same paper, and an author that no other device has.
 pub fn Drawing.new(author: Author, width: Side, height: Side, paper: Paper = white) -> Drawing {
@@ -66,6 +74,16 @@ pub fn Drawing.whole_area(self) -> Area { Area { x: 0, y: 0, width: @width(), he
 
 // Adds a mark by this device's author, on top of every mark that the device has received.
 pub fn Drawing.draw(edit self, take mark: Mark, now: Moment) -> Change fails OutOfStamps {
+  claim fails == (old @ledger.latest == stamps.last_time)
+  claim if fails { identical(self, old self) }
+  claim if succeeds {
+    result.message.stamp.author == @author and @holds(result.message)
+  }
+
+  claim if succeeds {
+    every stamp, _ in old @ledger.actions { stamp < result.message.stamp }
+  }
+
   time = stamps.next_time(@ledger.latest, now) else fail OutOfStamps {}
   message = Message { stamp: Stamp { time, author: @author }, action: :draw(mark) }
   areas = @receive(message)
@@ -74,6 +92,13 @@ pub fn Drawing.draw(edit self, take mark: Mark, now: Moment) -> Change fails Out
 
 // Takes back one of this author's marks for good. Undoing it again changes nothing.
 pub fn Drawing.undo(edit self, stamp: Stamp) -> Change fails UndoRefusal {
+  claim fails == (stamp.author != @author or not (old @ledger.actions).has(stamp))
+  claim if fails { identical(self, old self) } else { @holds(result.message) }
+  claim if succeeds { result.message == Message { stamp, action: :undo } }
+  claim every other: Stamp {
+    other == stamp or @ledger.actions.get(other) == (old @ledger.actions).get(other)
+  }
+
   if stamp.author != @author { fail :not_yours }
   if not @ledger.actions.has(stamp) { fail :no_such_mark }
   message = Message { stamp, action: :undo }
@@ -87,6 +112,10 @@ pub fn Drawing.newest_own_mark(self) -> Stamp? { @ledger.newest_mark_by(@author)
 // Paints a message from any device, in its place in the agreed order. Returns the areas that need
 // showing again, which don't overlap.
 pub fn Drawing.receive(edit self, message: Message) -> List<Area> {
+  claim if (old self).canvas.is_finished() and (old self).holds(message) {
+    identical(self, old self) and result.is_empty()
+  }
+
   @apply(message)
   @canvas.finish()
 }

@@ -53,6 +53,10 @@ fn Canvas.edit_tile(edit self, patch: Patch, change: fn(edit Tile)) {
 
 // Returns the areas that need showing again, which don't overlap.
 pub fn Canvas.finish(edit self) -> List<Area> {
+  claim @is_finished()
+  claim if (old self).is_finished() { identical(self, old self) and result.is_empty() }
+
+  if @touched.is_empty() { return [] }
   var changed = List<Area>()
   for index in replace(edit @touched, Set()).keys().sorted() {
     edit tile = @tiles[index] else panic("a tile is made when it's first touched")
@@ -64,6 +68,8 @@ pub fn Canvas.finish(edit self) -> List<Area> {
 
   changed
 }
+
+pub spec fn Canvas.is_finished(self) -> Bool { @touched.is_empty() }
 
 pub fn Canvas.pixel(self, x: Int, y: Int) -> Pixel {
   require 0 <= x < @extent.width, 0 <= y < @extent.height

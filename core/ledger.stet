@@ -22,9 +22,24 @@ pub type Outcome = ignored | added | replaced(Mark)
 pub fn Ledger.new() -> Ledger { Ledger { actions: Map(), latest: none } }
 
 pub fn Ledger.record(edit self, message: Message) -> Outcome {
-  if edit @actions.get(message.stamp) is some(known) {
-    if not overrules(message.action, known) { return :ignored }
-    :draw(mark) = replace(edit known, message.action) else panic("nothing overrules an undo")
+  spec known = (old @actions).get(message.stamp)
+
+  claim (result is :ignored) == (known is some(action) and not overrules(message.action, action))
+  claim if result is :ignored {
+    identical(self, old self)
+  } else {
+    @actions.get(message.stamp) == message.action
+  }
+
+  claim if result is :replaced(mark) { known is some(:draw(before)) and before == mark }
+  claim (result is :added) == (known is none)
+  claim every other: Stamp {
+    other == message.stamp or @actions.get(other) == (old @actions).get(other)
+  }
+
+  if edit @actions.get(message.stamp) is some(action) {
+    if not overrules(message.action, action) { return :ignored }
+    :draw(mark) = replace(edit action, message.action) else panic("nothing overrules an undo")
     return :replaced(mark)
   }
 
@@ -46,10 +61,23 @@ pub fn Ledger.newest_mark_by(self, author: Author) -> Stamp? {
 // Decides between two actions with the same stamp. An undo beats any mark. Two different marks can
 // share one if a device is restored from an old backup. Keeping whichever came first would leave
 // the two sides with different pictures for good, so the choice depends only on the marks.
-fn overrules(action: Action, known: Action) -> Bool {
+pub fn overrules(action: Action, known: Action) -> Bool {
   match (action, known) {
     (:draw(mark), :draw(known_mark)) => marks.sorts_before(known_mark, mark)
     (:undo, :draw(_)) => true
     (_, :undo) => false
   }
+}
+
+pub proof fn actions_are_comparable(a: Action, b: Action) {
+  claim overrules(a, b) or overrules(b, a) or a == b
+  claim not (overrules(a, b) and overrules(b, a))
+
+  if a is :draw(x) and b is :draw(y) { marks.marks_are_comparable(x, y) }
+}
+
+pub proof fn overruling_is_transitive(a: Action, b: Action, c: Action) {
+  claim if overrules(a, b) and overrules(b, c) { overrules(a, c) }
+
+  if a is :draw(x) and b is :draw(y) and c is :draw(z) { marks.marks_sort_transitively(z, y, x) }
 }

@@ -7,7 +7,7 @@ pub type Author = u8
 // an author beside it in one Int.
 pub type Time = Int where 0 < it <= last_time
 
-const last_time = (1 << 55) - 1
+pub const last_time = (1 << 55) - 1
 
 // A mark's name, and its place in the order: by time, and then by author.
 pub data Stamp { time: Time, author: Author }

@@ -1,0 +1,52 @@
+// Laws about several calls. This file is only here for its proofs, and can't be imported.
+
+import ./core/ledger {
+  Ledger, Message, actions_are_comparable, overrules, overruling_is_transitive,
+}
+import ./core/stamps { Stamp }
+
+// Any order of arrival can be reached by swapping neighbors, so this covers them all.
+pub fn swap_arrivals(ledger: Ledger, a: Message, b: Message) -> ProofOnly<Bool> {
+  claim result
+
+  proof actions_are_comparable(a.action, b.action)
+  if ledger.actions.get(a.stamp) is some(known) {
+    proof overruling_is_transitive(a.action, b.action, known)
+    proof overruling_is_transitive(b.action, a.action, known)
+  }
+
+  var one = copy ledger, other = copy ledger
+  _ = one.record(a)
+  _ = one.record(b)
+  _ = other.record(b)
+  _ = other.record(a)
+  proof_only(every stamp: Stamp { one.actions.get(stamp) == other.actions.get(stamp) })
+}
+
+// A repeat is ignored, whatever has come since the original.
+pub fn repeat_after(edit ledger: Ledger, message: Message, others: [Message]) -> Bool {
+  claim result
+
+  proof actions_are_comparable(message.action, message.action)
+  _ = ledger.record(message)
+  for other in others {
+    invariant ledger.actions.get(message.stamp) is some(known)
+      and not overrules(message.action, known)
+
+    if ledger.actions.get(message.stamp) is some(known) {
+      proof overruling_is_transitive(message.action, other.action, known)
+    }
+
+    _ = ledger.record(other)
+  }
+
+  ledger.record(message) is :ignored
+}
+
+// A mark that was undone never comes back.
+pub fn undo_before(edit ledger: Ledger, stamp: Stamp, others: [Message]) {
+  claim ledger.actions.get(stamp) == :undo
+
+  _ = ledger.record(Message { stamp, action: :undo })
+  for other in others { _ = ledger.record(other) }
+}
