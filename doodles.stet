@@ -64,6 +64,8 @@ spec fn Drawing.holds(self, message: Message) -> Bool {
 
 // Every device needs the same paper, and an author that no other device has.
 pub fn Drawing.new(author: Author, width: Side, height: Side, paper: Paper = white) -> Drawing {
+  claim result.canvas.is_finished()
+
   canvas = Canvas.new(Extent { width, height }, pixels.pack(paper))
   Drawing { author, ledger: Ledger.new(), canvas }
 }
@@ -112,7 +114,7 @@ pub fn Drawing.newest_own_mark(self) -> Stamp? { @ledger.newest_mark_by(@author)
 // Paints a message from any device, in its place in the agreed order. Returns the areas that need
 // showing again, which don't overlap.
 pub fn Drawing.receive(edit self, message: Message) -> List<Area> {
-  claim if (old self).canvas.is_finished() and (old self).holds(message) {
+  claim if (old self).canvas.is_finished() and (old @ledger).ignores(message) {
     identical(self, old self) and result.is_empty()
   }
 

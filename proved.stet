@@ -1,8 +1,6 @@
 // Laws about several calls. This file is only here for its proofs, and can't be imported.
 
-import ./core/ledger {
-  Ledger, Message, actions_are_comparable, overrules, overruling_is_transitive,
-}
+import ./core/ledger { Ledger, Message, actions_are_comparable, overruling_is_transitive }
 import ./core/stamps { Stamp }
 
 // Any order of arrival can be reached by swapping neighbors, so this covers them all.
@@ -30,8 +28,7 @@ pub fn repeat_after(edit ledger: Ledger, message: Message, others: [Message]) ->
   proof actions_are_comparable(message.action, message.action)
   _ = ledger.record(message)
   for other in others {
-    invariant ledger.actions.get(message.stamp) is some(known)
-      and not overrules(message.action, known)
+    invariant ledger.ignores(message)
 
     if ledger.actions.get(message.stamp) is some(known) {
       proof overruling_is_transitive(message.action, other.action, known)

@@ -14,10 +14,31 @@ pub fn is_inside(area: Area, extent: Extent) -> Bool {
 // Returns the smallest area that holds the pixels of a mask whose top left corner is at (left,
 // top).
 pub fn around(mask: Mask, left: Int, top: Int) -> Area? {
+  claim every y in 0..tile_size {
+    every x in 0..tile_size {
+      if grid.has_bit(mask[y], x) { result is some(area) and holds(area, left + x, top + y) }
+    }
+  }
+
   first = try mask.find_where(bits => bits != 0)
   last = try mask.find_last_where(bits => bits != 0)
   var columns: u32 = 0
-  for bits in mask { columns |= bits }
+  for y, bits in mask {
+    invariant every above in 0..y { mask[above] & columns == mask[above] }
+
+    columns |= bits
+  }
+
+  prove every y in 0..tile_size {
+    every x in 0..tile_size {
+      if grid.has_bit(mask[y], x) { grid.has_bit(columns, x) }
+    }
+  }
+
+  prove every x in 0..tile_size {
+    if grid.has_bit(columns, x) { columns.trailing_zeros() <= x < columns.bit_width() }
+  } by bits
+
   start = Int(columns.trailing_zeros())
   Area {
     x: left + start,
@@ -42,4 +63,8 @@ pub fn push_joined(edit areas: List<Area>, area: Area) {
 
 fn continues(left: Area, right: Area) -> Bool {
   left.x + left.width == right.x and left.y / tile_size == right.y / tile_size
+}
+
+spec fn holds(area: Area, x: Int, y: Int) -> Bool {
+  area.x <= x < area.x + area.width and area.y <= y < area.y + area.height
 }

@@ -21,10 +21,14 @@ pub type Outcome = ignored | added | replaced(Mark)
 
 pub fn Ledger.new() -> Ledger { Ledger { actions: Map(), latest: none } }
 
+pub spec fn Ledger.ignores(self, message: Message) -> Bool {
+  @actions.get(message.stamp) is some(known) and not overrules(message.action, known)
+}
+
 pub fn Ledger.record(edit self, message: Message) -> Outcome {
   spec known = (old @actions).get(message.stamp)
 
-  claim (result is :ignored) == (known is some(action) and not overrules(message.action, action))
+  claim (result is :ignored) == (old self).ignores(message)
   claim if result is :ignored {
     identical(self, old self)
   } else {

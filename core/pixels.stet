@@ -24,10 +24,18 @@ pub inline fn alpha_of(pixel: Pixel) -> u32 { pixel >> 24 }
 
 // Lays `top` over `under`, and rounds each channel to the nearest value. The result is opaque.
 pub inline fn blend(top: Pixel, under: Pixel) -> Pixel {
+  tested claim every shift in [0, 8, 16] {
+    (result >> shift) & 0xff == mixed((top >> shift) & 0xff, (under >> shift) & 0xff, top >> 24)
+  }
+
   alpha = alpha_of(top)
   red_and_blue = mix_pair(top & 0xff_00ff, under & 0xff_00ff, alpha)
   green = mix_pair((top >> 8) & 0xff, (under >> 8) & 0xff, alpha)
   red_and_blue | (green <<% 8) | 0xff00_0000
+}
+
+spec fn mixed(top: Int, under: Int, alpha: Int) -> Int {
+  (top * alpha + under * (255 - alpha) + 127) / 255
 }
 
 // Mixes two channels at once, one in each half of the word. No sum carries out of its half, and

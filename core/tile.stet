@@ -51,6 +51,12 @@ pub fn Tile.new(paper: Pixel) -> Tile {
 }
 
 pub simd fn Tile.add_solid(edit self, take layer: Layer) {
+  claim every y in 0..tile_size {
+    every x in 0..tile_size {
+      if (old @ranks)[y][x] > (old layer).rank { @keeps_pixel(old self, x, y) }
+    }
+  }
+
   is_under_glaze = @has_glaze_after(layer.rank)
   grid.each_row(layer.mask, (y, bits) => {
     won = slip_beneath(edit @ranks[y], bits, layer.rank)
@@ -62,6 +68,12 @@ pub simd fn Tile.add_solid(edit self, take layer: Layer) {
   })
 
   @solids.push(layer)
+}
+
+spec fn Tile.keeps_pixel(self, before: Tile, x: Int, y: Int) -> Bool {
+  @ranks[y][x] == before.ranks[y][x]
+    and @solid_colors[y][x] == before.solid_colors[y][x]
+    and @shown[y][x] == before.shown[y][x]
 }
 
 pub simd fn Tile.add_glaze(edit self, take layer: Layer) {
@@ -81,6 +93,12 @@ pub simd fn Tile.add_glaze(edit self, take layer: Layer) {
 }
 
 pub fn Tile.remove_solid(edit self, rank: Rank, paper: Pixel) {
+  claim every y in 0..tile_size {
+    every x in 0..tile_size {
+      if (old @ranks)[y][x] > rank { @keeps_pixel(old self, x, y) }
+    }
+  }
+
   position = @solids.find_last_where(solid => solid.rank == rank) else panic("it was added")
   exposed = @expose(@solids.swap_remove(position))
   if exposed != grid.no_pixels { @replay_solids(exposed, paper) }
@@ -93,6 +111,12 @@ pub fn Tile.remove_glaze(edit self, rank: Rank) {
 
 // Marks those of a layer's pixels that no newer solid hides as stale, and returns them.
 simd fn Tile.expose(edit self, layer: Layer) -> Mask {
+  claim every y in 0..tile_size {
+    every x in 0..tile_size {
+      if grid.has_bit(result[y], x) { @ranks[y][x] <= layer.rank }
+    }
+  }
+
   var exposed = grid.no_pixels
   grid.each_row(layer.mask, (y, bits) => {
     exposed[y] = bits & masks.bitmask_x32(x => @ranks[y][x] <= layer.rank)
@@ -104,6 +128,10 @@ simd fn Tile.expose(edit self, layer: Layer) -> Mask {
 }
 
 simd fn Tile.replay_solids(edit self, mask: Mask, paper: Pixel) {
+  claim every y in 0..tile_size {
+    every x in 0..tile_size { grid.has_bit(mask[y], x) or @keeps_pixel(old self, x, y) }
+  }
+
   grid.each_row(mask, (y, bits) => {
     set_where(edit @ranks[y], bits, stamps.paper_rank)
     copy_where(edit @solid_colors[y], bits, [paper; tile_size])
@@ -150,6 +178,11 @@ fn Tile.first_glaze_after(self, rank: Rank) -> Size {
 // Gives `rank` to those of the pixels in `bits` that hold an older one, and returns which they
 // were.
 inline fn slip_beneath(edit ranks: RankRow, bits: u32, rank: Rank) -> u32 {
+  claim every x in 0..tile_size {
+    grid.has_bit(result, x) == (grid.has_bit(bits, x) and (old ranks)[x] < rank)
+      and ranks[x] == if grid.has_bit(result, x) { rank } else { (old ranks)[x] }
+  }
+
   won = bits & older_than(ranks, rank)
   set_where(edit ranks, won, rank)
   won
