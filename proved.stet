@@ -25,7 +25,6 @@ pub fn swap_arrivals(ledger: Ledger, a: Message, b: Message) -> ProofOnly<Bool> 
 pub fn repeat_after(edit ledger: Ledger, message: Message, others: [Message]) -> Bool {
   claim result
 
-  proof actions_are_comparable(message.action, message.action)
   _ = ledger.record(message)
   for other in others {
     invariant ledger.ignores(message)

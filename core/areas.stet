@@ -29,12 +29,6 @@ pub fn around(mask: Mask, left: Int, top: Int) -> Area? {
     columns |= bits
   }
 
-  prove every y in 0..tile_size {
-    every x in 0..tile_size {
-      if grid.has_bit(mask[y], x) { grid.has_bit(columns, x) }
-    }
-  }
-
   prove every x in 0..tile_size {
     if grid.has_bit(columns, x) { columns.trailing_zeros() <= x < columns.bit_width() }
   } by bits

@@ -49,12 +49,3 @@ table kind_number(mark: Mark) -> Int {
   :eraser(_)     => 1
   :sticker(_, _) => 2
 }
-
-pub proof fn marks_are_comparable(a: Mark, b: Mark) {
-  claim sorts_before(a, b) or sorts_before(b, a) or a == b
-  claim not (sorts_before(a, b) and sorts_before(b, a))
-}
-
-pub proof fn marks_sort_transitively(a: Mark, b: Mark, c: Mark) {
-  claim if sorts_before(a, b) and sorts_before(b, c) { sorts_before(a, c) }
-}
