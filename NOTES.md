@@ -11,3 +11,15 @@
 4. Undoing my stroke never takes away your work. The picture is as if I had never drawn it.
 5. What I draw now goes on top of everything that I can see, even if my clock is wrong.
 6. The screen never goes stale: every pixel that a call changes is in an area that it returns.
+
+## Other rules
+- Of two marks made in the same millisecond, the one with the higher author number is on top.
+- If one device's clock is far ahead, then until real time catches up, marks made apart are ordered by how many each side has made, and not by when.
+- If two different marks have one stamp, as when two devices share an author number, every device keeps the same one and drops the other.
+- An undo is for good, even if it arrives before its mark. To redo, draw the mark again, which puts it on top.
+- Undoing an eraser brings back what it rubbed out, whoever drew it.
+- A line is 2 * radius + 1 pixels wide, with round ends and hard edges. One point makes a dot, and a line with none draws nothing.
+- A translucent stroke doesn't get darker where it crosses itself. Each translucent mark is blended in turn, on the color values as they are, rounded to the nearest.
+- What lies off the canvas isn't painted, but stays in the history.
+- A returned area may include pixels that didn't change.
+- If a forged message uses the last possible time, over a million years away, `draw` fails with `OutOfStamps` from then on. Receiving and undoing still work.
