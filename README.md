@@ -63,8 +63,8 @@ That puts 100,000 mixed marks on a 1920 x 1080 canvas. On one core of a server, 
 A pixel takes 16 bytes once its tile has been drawn in. Every mark is kept until it's undone, because undoing another may uncover it. The benchmark's marks take about 3 KB each.
 
 ## What's proved
-- Which marks count doesn't depend on the order in which messages arrive, and a mark that was undone never counts again.
-- A message that's given to `receive` a second time changes nothing and returns no areas, whatever came in between.
+- Which marks count doesn't depend on the order in which `receive` gets the messages, and a mark that was undone never counts again.
+- A message that's given to `receive` a second time changes nothing and returns no areas, whatever it was given in between.
 - A new mark's stamp comes after every stamp that the device has seen, whatever its clock says.
 - `undo` refuses exactly the stamps that are someone else's or unknown, and every other mark still counts after it.
 - Within a tile, adding or removing an opaque mark or an eraser leaves alone each pixel that holds a newer opaque mark.

@@ -118,6 +118,17 @@ pub fn Drawing.receive(edit self, message: Message) -> List<Area> {
     identical(self, old self) and result.is_empty()
   }
 
+  // These carry the ledger's laws, in proved.stet, over to a drawing.
+  claim if (old @ledger).ignores(message) {
+    identical(@ledger, old @ledger)
+  } else {
+    @holds(message)
+  }
+
+  claim every other: Stamp {
+    other == message.stamp or @ledger.actions.get(other) == (old @ledger.actions).get(other)
+  }
+
   @apply(message)
   @canvas.finish()
 }
