@@ -1,0 +1,8 @@
+#!/bin/sh
+# Runs the long voyage. The digests cover every returned area, its pixels and the saved bytes. They
+# come from the version before tuning, which painted and kept every piece of every mark.
+set -e
+folder=$(mktemp -d)
+trap 'rm -rf "$folder"' EXIT
+stet build bench/voyage/main.stet -o "$folder/voyage"
+test "$("$folder/voyage" 100000 check)" = 25daf8b2a7ba339c
