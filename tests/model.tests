@@ -113,6 +113,16 @@ test "batches of any size give the same picture, and leave no screen stale" (see
   expect screen == plain.paint(history, width, height, paper)
 }
 
+test "each call returns exactly the plain tracker's areas" (seed: u32, is_batched: Bool) {
+  var rng = random.new(seed), drawing = Drawing.new(1, width, height, paper)
+  var tracker = plain.Tracker { width, height }
+  arrivals = shuffled_with_repeats(any_history(edit rng), edit rng)
+  for batch in arrivals.chunks(if is_batched { 1 + rng.below(12) } else { 1 }) {
+    areas = if is_batched { drawing.receive_all(batch) } else { drawing.receive(batch[0]) }
+    expect areas == tracker.receive_all(batch)
+  }
+}
+
 test "a drawing that's rebuilt from its history carries on like the original" (seed: u32) {
   var rng = random.new(seed), original = Drawing.new(1, width, height, paper)
   history = any_history(edit rng)

@@ -1,6 +1,6 @@
 // A slow and obvious painter, written from the rules. It shares only its types with the package.
 
-import /doodles { Color, Line, Message, Picture, Point }
+import /doodles { Action, Area, Color, Line, Mark, Message, Picture, Point, Stamp }
 
 // Paints the marks that weren't undone, oldest first, and returns the pixels row by row.
 pub fn paint(messages: [Message], width: Int, height: Int, paper: Color) -> List<Color> {
@@ -21,6 +21,74 @@ pub fn paint(messages: [Message], width: Int, height: Int, paper: Color) -> List
   }
 
   picture
+}
+
+// Follows a drawing call by call, to say which areas each one returns. It doesn't know how to
+// choose between two marks with one stamp.
+pub data Tracker { width: Int, height: Int, actions: Map<Stamp, Action> = Map() }
+
+// A pixel is reported if a mark is added or undone there, and no newer opaque mark hides it.
+pub fn Tracker.receive_all(edit self, messages: [Message]) -> List<Area> {
+  var reported = Set<(Int, Int)>()
+  for message in messages.sorted_by(message => (message.stamp.time, message.stamp.author)) {
+    known = copy @actions.get(message.stamp)
+    if known == :undo or known == message.action { continue }
+    @actions[message.stamp] = message.action
+    :draw(mark) = (known else message.action) else continue
+    for y in 0..@height {
+      for x in 0..@width {
+        if alpha_at(mark, x, y) is not none and not @hides(message.stamp, x, y) {
+          reported.add((x, y))
+        }
+      }
+    }
+  }
+
+  areas_around(reported.keys())
+}
+
+fn Tracker.hides(self, stamp: Stamp, x: Int, y: Int) -> Bool {
+  @actions.any((other, action) => {
+    other > stamp and action is :draw(mark) and alpha_at(mark, x, y) == 255
+  })
+}
+
+// Returns none if the mark doesn't cover the pixel.
+fn alpha_at(mark: Mark, x: Int, y: Int) -> u8? {
+  match mark {
+    :stroke(line, color) => if line_covers(line, x, y) { color.alpha } else { none }
+    :eraser(line) => if line_covers(line, x, y) { 255 } else { none }
+    :sticker(corner, image) => {
+      color = try color_at(image, x - corner.x, y - corner.y)
+      if color.alpha > 0 { color.alpha } else { none }
+    }
+  }
+}
+
+// Puts a box around the pixels in each square of 32, and joins the boxes that meet side by side.
+fn areas_around(pixels: [(Int, Int)]) -> List<Area> {
+  var groups = List<List<(Int, Int)>>()
+  squares = pixels.group_by(((x, y)) => (y / 32, x / 32)).entry_list()
+  for square in squares.sorted_by(square => square.key) {
+    next = box_around(square.value)
+    if edit groups.last() is some(group) and meet(box_around(group), next) {
+      group.extend(square.value)
+    } else {
+      groups.push(square.value)
+    }
+  }
+
+  groups.map(group => box_around(group))
+}
+
+fn meet(left: Area, right: Area) -> Bool {
+  left.x + left.width == right.x and left.y / 32 == right.y / 32
+}
+
+fn box_around(pixels: [(Int, Int)]) -> Area {
+  (xs, ys) = (pixels.map(pixel => pixel.0).sorted(), pixels.map(pixel => pixel.1).sorted())
+  last = pixels.size - 1
+  Area { x: xs[0], y: ys[0], width: xs[last] - xs[0] + 1, height: ys[last] - ys[0] + 1 }
 }
 
 fn color_at(image: Picture, x: Int, y: Int) -> Color? {
