@@ -5,6 +5,7 @@ import ./grid { Extent, Patch, tile_size }
 import ./marks { Mark }
 import ./pieces
 import ./pixels { Pixel }
+import ./raster { Tracer }
 import ./stamps { Rank }
 import ./tile { Layer, Tile }
 
@@ -16,6 +17,7 @@ pub type Canvas {
   tiles: List<Box<Tile>?>,
   // The tiles that marks have reached since the last `finish`.
   touched: Set<Int> = Set(),
+  tracer: Tracer = Tracer.new(),
 }
 
 pub fn Canvas.new(extent: Extent, paper: Pixel) -> Canvas {
@@ -25,7 +27,7 @@ pub fn Canvas.new(extent: Extent, paper: Pixel) -> Canvas {
 }
 
 pub fn Canvas.add(edit self, rank: Rank, mark: Mark) {
-  for piece in pieces.cut(mark, @extent, @paper) {
+  for piece in pieces.cut(mark, @extent, @paper, edit @tracer) {
     @edit_tile(piece.patch, (edit tile) => {
       layer = Layer { rank, mask: piece.patch.mask, paint: piece.paint }
       if piece.is_opaque { tile.add_solid(layer) } else { tile.add_glaze(layer) }
@@ -36,7 +38,7 @@ pub fn Canvas.add(edit self, rank: Rank, mark: Mark) {
 // Takes out a mark that was added with this rank.
 pub fn Canvas.remove(edit self, rank: Rank, mark: Mark) {
   paper = @paper
-  for piece in pieces.cut(mark, @extent, paper) {
+  for piece in pieces.cut(mark, @extent, paper, edit @tracer) {
     @edit_tile(piece.patch, (edit tile) => {
       if piece.is_opaque { tile.remove_solid(rank, paper) } else { tile.remove_glaze(rank) }
     })

@@ -9,6 +9,42 @@ pub type Side = Int where 1 <= it <= 32_768
 
 pub data Extent { width: Side, height: Side }
 
+// The column or the row of a tile.
+pub type Place = u16 where it < 1024
+
+// A rectangle of tiles, which includes all four of its sides.
+pub data Window { left: Place, top: Place, right: Place, bottom: Place }
+
+// Returns the tiles under a rectangle of pixels, which includes all four of its sides. Returns none
+// if none of those pixels is on the canvas.
+pub inline fn Extent.window(self, left: Int, top: Int, right: Int, bottom: Int) -> Window? {
+  (first_x, last_x) = (max(left, 0), min(right, @width - 1))
+  (first_y, last_y) = (max(top, 0), min(bottom, @height - 1))
+  if first_x > last_x or first_y > last_y { return none }
+  Window {
+    left: u16(first_x / tile_size),
+    top: u16(first_y / tile_size),
+    right: u16(last_x / tile_size),
+    bottom: u16(last_y / tile_size),
+  }
+}
+
+pub inline fn Extent.has_whole_tile(self, column: Int, row: Int) -> Bool {
+  column < @width / tile_size and row < @height / tile_size
+}
+
+// Returns those of a tile's pixels that are on the canvas.
+pub inline fn Extent.pixels_in(self, column: Int, row: Int) -> Mask {
+  bits = bits_between(0, min(@width - column * tile_size, tile_size) - 1)
+  rows = i32(@height - row * tile_size)
+  var mask = no_pixels
+  for y in 0..tile_size {
+    mask[y] = if i32(y) < rows { bits } else { 0 }
+  }
+
+  mask
+}
+
 // Bit x of row y stands for the tile's pixel (x, y).
 pub type Mask = [u32; tile_size]
 
@@ -29,6 +65,18 @@ pub inline fn has_bit(bits: u32, x: Int) -> Bool {
   require 0 <= x < tile_size
 
   bits & (u32(1) << x) != 0
+}
+
+pub inline fn each_bit(bits: u64, visit: fn(masks.Lane64)) {
+  var left = bits
+  while left != 0 {
+    visit(left.trailing_zeros())
+    left &= left - 1
+  }
+}
+
+pub inline fn is_empty(mask: Mask) -> Bool {
+  masks.bitmask_x16(y => mask[y] | mask[y + 16] != 0) == 0
 }
 
 // Calls `visit` with each row that has a pixel. One vector test finds them all, which is faster

@@ -4,24 +4,27 @@ import masks
 import ./grid { Extent, Patch, tile_size }
 import ./marks { Line, Mark, Picture, Point }
 import ./pixels { Pixel }
-import ./raster
+import ./raster { Tracer }
 import ./tile { Paint }
 
 pub data Piece { patch: Patch, paint: Paint, is_opaque: Bool }
 
 // A tile gets at most one piece of each kind, and those two have no pixel in common.
-pub fn cut(mark: Mark, extent: Extent, paper: Pixel) -> List<Piece> {
+pub fn cut(mark: Mark, extent: Extent, paper: Pixel, edit tracer: Tracer) -> List<Piece> {
   match mark {
-    :stroke(line, color) => cut_line(line, pixels.pack(color), extent)
+    :stroke(line, color) => cut_line(line, pixels.pack(color), extent, edit tracer)
     // Since an eraser is just a stroke of paper, it can't affect a newer mark.
-    :eraser(line) => cut_line(line, paper, extent)
+    :eraser(line) => cut_line(line, paper, extent, edit tracer)
     :sticker(corner, picture) => cut_sticker(corner, picture, extent)
   }
 }
 
-fn cut_line(line: Line, color: Pixel, extent: Extent) -> List<Piece> {
+fn cut_line(line: Line, color: Pixel, extent: Extent, edit tracer: Tracer) -> List<Piece> {
   is_opaque = pixels.alpha_of(color) == 255
-  raster.line_patches(line, extent).map(patch => Piece { patch, paint: :flat(color), is_opaque })
+  window = raster.window_of(line, extent) else return []
+  var patches = List<Patch>()
+  tracer.trace(line, extent, window, edit patches)
+  patches.map(patch => Piece { patch, paint: :flat(color), is_opaque })
 }
 
 simd fn cut_sticker(corner: Point, picture: Picture, extent: Extent) -> List<Piece> {

@@ -1,116 +1,150 @@
-// Works out which pixels a mark covers. It uses only whole numbers, so every device agrees.
+// Works out which pixels a line covers, one band at a time.
+//
+// Neighboring segments overlap, so their spans usually merge into one span for each row. Only when
+// a segment's don't are the merged spans turned into masks.
 
-import ./grid { Extent, Patch, tile_size }
+import masks
+import ./grid { Extent, Mask, Patch, Window, tile_size }
 import ./marks { Line, Point }
+import ./spans { Brush, Spans, Sweep, no_spans }
 
-// Returns one patch for each tile of the canvas in which the line covers a pixel.
-pub fn line_patches(line: Line, extent: Extent) -> List<Patch> {
-  var stencil = Stencil.around(line, extent) else return []
-  brush = Brush.new(line.radius)
-  var from = line.points[0]
-  for to in line.points {
-    if from.y <= to.y { stencil.sweep(brush, from, to) } else { stencil.sweep(brush, to, from) }
-    from = to
-  }
-
-  stencil.patches
-}
-
-// A disc. `half_widths` says how far it reaches to each side, for each row from its center out.
-type Brush { radius: u8, half_widths: List<Int> }
-
-fn Brush.new(radius: u8) -> Brush {
-  // A whole number is at most (r + 1/2)^2 exactly when it's at most r^2 + r.
-  limit: Int = radius * (radius + 1)
-  Brush { radius, half_widths: List.filled_by(Int(radius) + 1, y => (limit - y * y).isqrt()) }
-}
-
-// Gathers a line's pixels into patches, so that a pixel which it crosses twice is painted once.
-type Stencil {
-  extent: Extent,
-  first_column: Int,
-  first_row: Int,
-  columns: Int,
-  // For each tile that the line might reach: its position in `patches` plus 1, or 0 if it has none.
-  slots: List<u32>,
-  patches: List<Patch> = [],
-}
-
-// Returns none if the line has no points, or lies wholly to one side of the canvas.
-fn Stencil.around(line: Line, extent: Extent) -> Stencil? {
-  var low = try line.points.first(), high = low
+// Returns the tiles that a line might reach, or none if that's no tile of the canvas.
+pub simd fn window_of(line: Line, extent: Extent) -> Window? {
+  first = try line.points.first()
+  var left = first.x, right = first.x, top = first.y, bottom = first.y
   for point in line.points {
-    low = Point { x: min(low.x, point.x), y: min(low.y, point.y) }
-    high = Point { x: max(high.x, point.x), y: max(high.y, point.y) }
+    (left, right) = (min(left, point.x), max(right, point.x))
+    (top, bottom) = (min(top, point.y), max(bottom, point.y))
   }
 
   radius = Int(line.radius)
-  (left, right) = (max(low.x - radius, 0), min(high.x + radius, extent.width - 1))
-  (top, bottom) = (max(low.y - radius, 0), min(high.y + radius, extent.height - 1))
-  if left > right or top > bottom { return none }
-
-  (first_column, first_row) = (left / tile_size, top / tile_size)
-  columns = right / tile_size - first_column + 1
-  rows = bottom / tile_size - first_row + 1
-  Stencil { extent, first_column, first_row, columns, slots: List.filled(columns * rows, u32(0)) }
+  extent.window(left - radius, top - radius, right + radius, bottom + radius)
 }
 
-// Adds what the brush covers on its way from `top` down to `bottom`. Each side of that shape
-// follows the disc at the top, then a straight edge for `dy` rows, and then the disc at the bottom.
-fn Stencil.sweep(edit self, brush: Brush, top: Point, bottom: Point) {
-  require top.y <= bottom.y
+const group_size = 64
 
-  (dx, dy) = (Int(bottom.x) - top.x, Int(bottom.y) - top.y)
-  radius = Int(brush.radius)
-  diameter_squared = (2 * radius + 1) * (2 * radius + 1)
-  length_squared = dx * dx + dy * dy
+// Consecutive segments, with the top and bottom rows that each one's center runs through.
+data Group { tops: [i16; group_size], bottoms: [i16; group_size], is_used: u64 }
 
-  // From here on, x and y are relative to `top`. A pixel is between the two straight edges if
-  // |x * dy - y * dx| <= reach.
-  reach = (diameter_squared * length_squared / 4).isqrt()
+// Working space, which is kept to save allocating it for each line.
+pub type Tracer {
+  groups: List<Group> = [],
+  sweeps: List<Sweep> = [],
+  // One for each column of the window. They're empty between bands.
+  band: List<Mask> = [],
+}
 
-  // The last row on which each side follows the top disc.
-  slant = if dx == 0 { 0 } else { (diameter_squared * dx * dx / (4 * length_squared)).isqrt() }
-  (left_turn, right_turn) = if dx >= 0 { (slant, -slant - 1) } else { (-slant - 1, slant) }
+pub fn Tracer.new() -> Tracer { Tracer {} }
 
-  for y in max(-radius, -Int(top.y))..=min(dy + radius, @extent.height - 1 - top.y) {
-    left = if y <= left_turn {
-      -brush.half_widths[y.abs()]
-    } else if y <= left_turn + dy {
-      (y * dx - reach).ceil_div(dy)
-    } else {
-      dx - brush.half_widths[(y - dy).abs()]
+// Adds a patch for each tile of the window in which the line covers a pixel, row by row.
+pub simd fn Tracer.trace(
+  edit self,
+  line: Line,
+  extent: Extent,
+  window: Window,
+  edit patches: List<Patch>,
+) {
+  @split(line)
+  @band.grow_to(Int(window.right) - window.left + 1, grid.no_pixels)
+  brush = Brush.new(line.radius)
+  for row in Int(window.top)..=Int(window.bottom) {
+    band_top = i16(row * tile_size)
+    highest = band_top - line.radius
+    lowest = band_top.saturating_add(tile_size - 1 + i16(line.radius))
+    var merged = no_spans, reached = no_columns
+    for number, group in @groups {
+      near = masks.bitmask_x64(k => (group.bottoms[k] >= highest) & (group.tops[k] <= lowest))
+      grid.each_bit(near & group.is_used, k => {
+        next = @sweeps[number * group_size + k].spans(brush, band_top)
+        merge(edit merged, next, edit @band, window, edit reached)
+      })
     }
 
-    right = if y <= right_turn {
-      brush.half_widths[y.abs()]
-    } else if y <= right_turn + dy {
-      (y * dx + reach).floor_div(dy)
-    } else {
-      dx + brush.half_widths[(y - dy).abs()]
-    }
+    flush(merged, edit @band, window, edit reached)
+    for column in reached.first..=reached.last {
+      var mask = replace(edit @band[column - window.left], grid.no_pixels)
+      if not extent.has_whole_tile(column, row) {
+        mask = grid.overlap(mask, extent.pixels_in(column, row))
+      }
 
-    @add_span(top.y + y, max(top.x + left, 0), min(top.x + right, @extent.width - 1))
+      if not grid.is_empty(mask) { patches.push(Patch { column, row, mask }) }
+    }
   }
 }
 
-// Adds the pixels of row `y` from `left` to `right`, including both.
-inline fn Stencil.add_span(edit self, y: Int, left: Int, right: Int) {
-  require y >= 0, left >= 0
+inline fn Tracer.split(edit self, line: Line) {
+  @groups.clear()
+  @sweeps.clear()
+  last = line.points.last() else return
 
-  row = y / tile_size
-  var x = left
-  while x <= right {
-    column = x / tile_size
-    edit slot = @slots[(row - @first_row) * @columns + column - @first_column]
-    if slot == 0 {
-      @patches.push(Patch { column, row, mask: grid.no_pixels })
-      slot = u32(@patches.size)
+  // A dot is one segment of no length.
+  count = max(line.points.size - 1, 1)
+  for start in 0..count by group_size {
+    size = min(count - start, group_size)
+    given = line.points[start..].first_items(group_size + 1)
+    var points = [last; group_size + 1]
+    points[..given.size].copy_from(given)
+    var tops = [i16(0); group_size], bottoms = tops
+    for k in 0..group_size {
+      (a, b) = (points[k], points[k + 1])
+      (tops[k], bottoms[k]) = (min(a.y, b.y), max(a.y, b.y))
     }
 
-    start = column * tile_size
-    bits = grid.bits_between(x - start, min(right - start, tile_size - 1))
-    @patches[slot - 1].mask[y % tile_size] |= bits
-    x = start + tile_size
+    @groups.push(Group { tops, bottoms, is_used: u64.max_value() >> (group_size - size) })
+    for k in 0..size {
+      @sweeps.push(Sweep.new(points[k], points[k + 1], line.radius))
+    }
+  }
+}
+
+// The columns of tiles from `first` to `last`, including both.
+data Columns { first: Int, last: Int }
+
+const no_columns = Columns { first: Int.max_value(), last: -1 }
+
+// Adds `next` to `merged`, after flushing that if they'd leave a gap in some row.
+inline fn merge(
+  edit merged: Spans,
+  next: Spans,
+  edit band: [Mask],
+  window: Window,
+  edit reached: Columns,
+) {
+  gaps = masks.bitmask_x32(y => {
+    (next.left[y] <= next.right[y])
+      & (merged.left[y] <= merged.right[y])
+      & (max(next.left[y], merged.left[y]) > min(next.right[y], merged.right[y]))
+  })
+
+  if gaps != 0 {
+    flush(replace(edit merged, no_spans), edit band, window, edit reached)
+  }
+
+  for y in 0..tile_size {
+    merged.left[y] = min(merged.left[y], next.left[y])
+    merged.right[y] = max(merged.right[y], next.right[y])
+  }
+}
+
+// Adds the spans' pixels to the band's masks.
+inline fn flush(merged: Spans, edit band: [Mask], window: Window, edit reached: Columns) {
+  var left = i16.max_value(), right = i16.min_value()
+  for y in 0..tile_size {
+    (left, right) = (min(left, merged.left[y]), max(right, merged.right[y]))
+  }
+
+  first = max(Int(left).floor_div(tile_size), window.left)
+  last = min(Int(right).floor_div(tile_size), window.right)
+  reached = Columns { first: min(reached.first, first), last: max(reached.last, last) }
+  for column in first..last + 1 {
+    x = i32(column * tile_size)
+    edit mask = band[column - window.left]
+    for y in 0..tile_size {
+      before = u32(max(i32(merged.left[y]) - x, 0))
+      after = u32(max(x + (tile_size - 1) - merged.right[y], 0))
+      from_left = if before < 32 { u32.max_value() <<% before } else { 0 }
+      to_right = if after < 32 { u32.max_value() >> after } else { 0 }
+      mask[y] |= from_left & to_right
+    }
   }
 }

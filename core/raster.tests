@@ -1,7 +1,14 @@
+import random
 import /tests/plain
 
 fn line_of(radius: u8, points: [(i16, i16)]) -> Line {
   Line { points: points.map(((x, y)) => Point { x, y }), radius }
+}
+
+fn line_patches(line: Line, extent: Extent) -> List<Patch> {
+  var tracer = Tracer.new(), patches = List<Patch>()
+  if window_of(line, extent) is some(window) { tracer.trace(line, extent, window, edit patches) }
+  patches
 }
 
 fn covers(patches: [Patch], x: Int, y: Int) -> Bool {
@@ -77,4 +84,42 @@ test "the longest segments match the plain version" {
   shift = each(i16(0), 700)
   line = line_of(radius, [(-32_768 + shift, -32_768), (32_767, 32_767)])
   check_against_plain(line, Extent { width: 40, height: 40 })
+}
+
+// Compares just the tile that holds the pixel (x, y), on the largest canvas.
+fn check_tile_against_plain(line: Line, x: Int, y: Int) {
+  extent = Extent { width: 32_768, height: 32_768 }
+  window = extent.window(x, y, x, y) else return
+  var tracer = Tracer.new(), patches = List<Patch>()
+  tracer.trace(line, extent, window, edit patches)
+  expect patches.size <= 1
+  for at in 0..1024 {
+    (column, row) = (x / 32 * 32 + at % 32, y / 32 * 32 + at / 32)
+    expect covers(patches, column, row) == plain.line_covers(line, column, row)
+  }
+}
+
+test "the edges of long segments match the plain version" (seed: u32) {
+  var rng = random.new(seed)
+  (x, y) = (rng.below(32_768), rng.below(32_768))
+  (dx, dy) = (rng.between(-32_767, 32_767) >> rng.below(12), rng.below(32_768) >> rng.below(16))
+  ends = [(x - dx, y - dy), (x + dx, y + dy)].map(((a, b)) => {
+    (i16(min(a, 32_767)), i16(min(b, 32_767)))
+  })
+
+  radius = rng.below(256) >> rng.below(8)
+  check_tile_against_plain(line_of(u8(radius), ends), x + radius * 2 / 3, y + radius * 2 / 3)
+}
+
+test "scribbles match the plain version, in the middle and in the corners" (seed: u32) {
+  var rng = random.new(seed)
+  center = each(0, 16_000, 32_767)
+  (step, radius) = (1 + rng.below(14), rng.below(40) >> rng.below(4))
+  var x = center, y = center
+  points = List.filled_by([2, 9, 64, 65, 66, 130][rng.below(6)], _ => {
+    (x, y) = (min(x + rng.between(-step, step), 32_767), min(y + rng.between(-step, step), 32_767))
+    (i16(x), i16(y))
+  })
+
+  check_tile_against_plain(line_of(u8(radius), points), max(x - radius, 0), max(y, 0))
 }
