@@ -7,6 +7,7 @@ import masks
 import ./grid { Extent, Mask, Patch, Window, tile_size }
 import ./marks { Line, Point }
 import ./spans { Brush, Spans, Sweep, no_spans }
+import ./steps { Step }
 
 // Returns the tiles that a line might reach, or none if that's no tile of the canvas.
 pub simd fn window_of(line: Line, extent: Extent) -> Window? {
@@ -23,18 +24,30 @@ pub simd fn window_of(line: Line, extent: Extent) -> Window? {
 
 const group_size = 64
 
-// Consecutive segments, with the top and bottom rows that each one's center runs through.
-data Group { tops: [i16; group_size], bottoms: [i16; group_size], is_used: u64 }
+// Consecutive segments. Each one is either a Step, whose fields are here, or a Sweep.
+data Group {
+  // The rows of each segment's two ends.
+  tops: [i16; group_size],
+  bottoms: [i16; group_size],
+  xs: [i16; group_size],
+  lefts: [i32; group_size],
+  rights: [i32; group_size],
+  is_step: u64,
+  is_sweep: u64,
+  // The number of sweeps in the groups before this one.
+  first_sweep: Size,
+}
 
 // Working space, which is kept to save allocating it for each line.
 pub type Tracer {
   groups: List<Group> = [],
   sweeps: List<Sweep> = [],
+  brush: Brush,
   // One for each column of the window. They're empty between bands.
   band: List<Mask> = [],
 }
 
-pub fn Tracer.new() -> Tracer { Tracer {} }
+pub fn Tracer.new() -> Tracer { Tracer { brush: Brush.new(0) } }
 
 // Adds a patch for each tile of the window in which the line covers a pixel, row by row.
 pub simd fn Tracer.trace(
@@ -46,7 +59,7 @@ pub simd fn Tracer.trace(
 ) {
   @split(line)
   @band.grow_to(Int(window.right) - window.left + 1, grid.no_pixels)
-  brush = Brush.new(line.radius)
+  if not @sweeps.is_empty() and @brush.radius != line.radius { @brush = Brush.new(line.radius) }
   for row in Int(window.top)..=Int(window.bottom) {
     band_top = i16(row * tile_size)
     highest = band_top - line.radius
@@ -54,9 +67,14 @@ pub simd fn Tracer.trace(
     var merged = no_spans, reached = no_columns
     for number, group in @groups {
       near = masks.bitmask_x64(k => (group.bottoms[k] >= highest) & (group.tops[k] <= lowest))
-      grid.each_bit(near & group.is_used, k => {
-        next = @sweeps[number * group_size + k].spans(brush, band_top)
-        merge(edit merged, next, edit @band, window, edit reached)
+      grid.each_bit(near & group.is_step, k => {
+        step = Step { x: group.xs[k], left: group.lefts[k], right: group.rights[k] }
+        merge(edit merged, step.spans(band_top), edit @band, window, edit reached)
+      })
+
+      grid.each_bit(near & group.is_sweep, k => {
+        sweep = @sweeps[group.first_sweep + (group.is_sweep & ((u64(1) << k) - 1)).count_ones()]
+        merge(edit merged, sweep.spans(@brush, band_top), edit @band, window, edit reached)
       })
     }
 
@@ -76,6 +94,7 @@ inline fn Tracer.split(edit self, line: Line) {
   @groups.clear()
   @sweeps.clear()
   last = line.points.last() else return
+  radius = line.radius
 
   // A dot is one segment of no length.
   count = max(line.points.size - 1, 1)
@@ -84,16 +103,25 @@ inline fn Tracer.split(edit self, line: Line) {
     given = line.points[start..].first_items(group_size + 1)
     var points = [last; group_size + 1]
     points[..given.size].copy_from(given)
-    var tops = [i16(0); group_size], bottoms = tops
+    var tops = [i16(0); group_size], bottoms = tops, xs = tops
     for k in 0..group_size {
       (a, b) = (points[k], points[k + 1])
       (tops[k], bottoms[k]) = (min(a.y, b.y), max(a.y, b.y))
     }
 
-    @groups.push(Group { tops, bottoms, is_used: u64.max_value() >> (group_size - size) })
-    for k in 0..size {
-      @sweeps.push(Sweep.new(points[k], points[k + 1], line.radius))
+    is_used = u64.max_value() >> (group_size - size)
+    var lefts = [i32(0); group_size], rights = lefts, is_step: u64 = 0
+    if radius <= steps.max_radius {
+      is_step = is_used & masks.bitmask_x64(k => steps.is_listed(points[k], points[k + 1]))
+      for k in 0..group_size {
+        step = Step.new(points[k], points[k + 1], radius)
+        (xs[k], lefts[k], rights[k]) = (step.x, step.left, step.right)
+      }
     }
+
+    (is_sweep, first_sweep) = (is_used & ~is_step, @sweeps.size)
+    @groups.push(Group { tops, bottoms, xs, lefts, rights, is_step, is_sweep, first_sweep })
+    grid.each_bit(is_sweep, k => @sweeps.push(Sweep.new(points[k], points[k + 1], radius)))
   }
 }
 

@@ -17,7 +17,7 @@ pub const no_spans = Spans {
 
 // A disc. `half_widths` says how far it reaches to each side, from its top row down, with a band of
 // padding at each end.
-pub type Brush { radius: u8, half_widths: List<u8> }
+pub type Brush { pub readonly radius: u8, half_widths: List<u8> }
 
 pub fn Brush.new(radius: u8) -> Brush {
   // A whole number is at most (r + 1/2)^2 exactly when it's at most r^2 + r.
