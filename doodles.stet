@@ -8,6 +8,7 @@ import ./core/canvas { Canvas }
 import ./core/grid { Extent }
 import ./core/ledger { Ledger }
 import ./core/marks
+import ./core/pile { Pile }
 import ./core/pixels
 import ./core/stamps
 
@@ -52,7 +53,13 @@ UndoRefusal is Shown {
 }
 
 // One device's copy of the drawing.
-pub type Drawing { pub readonly author: Author, ledger: Ledger, canvas: Canvas }
+pub type Drawing {
+  pub readonly author: Author,
+  ledger: Ledger,
+  canvas: Canvas,
+  // This author's marks, for the undo button. One that's undone stays until it's the newest.
+  own_marks: Pile<Stamp> = Pile {},
+}
   claim every pub method {
     if (old self).canvas.is_finished() { @canvas.is_finished() }
   }
@@ -108,8 +115,7 @@ pub fn Drawing.undo(edit self, stamp: Stamp) -> Change fails UndoRefusal {
 }
 
 // Returns this author's newest mark that hasn't been undone, which is the one for an undo button.
-// It looks at every mark.
-pub fn Drawing.newest_own_mark(self) -> Stamp? { @ledger.newest_mark_by(@author) }
+pub fn Drawing.newest_own_mark(self) -> Stamp? { @own_marks.sorted.last() }
 
 // Paints a message from any device, in its place in the agreed order. Returns the areas that need
 // showing again, which don't overlap.
@@ -152,6 +158,19 @@ fn Drawing.apply(edit self, message: Message) {
   }
 
   if message.action is :draw(mark) { @canvas.add(rank, mark) }
+  if message.stamp.author == @author { @update_own_marks(message) }
+}
+
+fn Drawing.update_own_marks(edit self, message: Message) {
+  if message.action is :draw(_) {
+    @own_marks.add(message.stamp)
+    return
+  }
+
+  while @own_marks.sorted.last() is some(stamp) and @ledger.actions.get(stamp) is some(:undo) {
+    _ = @own_marks.settle()
+    @own_marks.sorted.pop()
+  }
 }
 
 // Returns the messages that make up the drawing, oldest first, to save or to send again. A mark

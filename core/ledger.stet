@@ -2,7 +2,7 @@
 
 import bytes { Bytes }
 import ./marks { Mark }
-import ./stamps { Author, Stamp, Time }
+import ./stamps { Stamp, Time }
 
 // An undo carries the stamp of the mark that it takes back. It stays in the ledger in that mark's
 // place, so the mark can't return by arriving later.
@@ -50,16 +50,6 @@ pub fn Ledger.record(edit self, message: Message) -> Outcome {
   @actions[message.stamp] = message.action
   @latest = max(message.stamp.time, @latest else message.stamp.time)
   :added
-}
-
-pub fn Ledger.newest_mark_by(self, author: Author) -> Stamp? {
-  var newest: Stamp? = none
-  for stamp, action in @actions {
-    if stamp.author != author or action is :undo { continue }
-    if stamp >= (newest else stamp) { newest = stamp }
-  }
-
-  newest
 }
 
 // Decides between two actions with the same stamp. An undo beats any mark. Two different marks can

@@ -26,6 +26,13 @@ pub fn rank_of(stamp: Stamp) -> Rank {
   stamp.time * 256 + stamp.author
 }
 
+// Anything that has a place in the order.
+pub trait Ranked { order(self) -> Rank }
+
+pub Stamp is Ranked {
+  fn order(self) -> Rank { rank_of(self) }
+}
+
 pub proof fn ranks_keep_the_order(a: Stamp, b: Stamp) {
   claim (rank_of(a) < rank_of(b)) == (a < b)
   claim (rank_of(a) == rank_of(b)) == (a == b)

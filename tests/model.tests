@@ -123,6 +123,16 @@ test "each call returns exactly the plain tracker's areas" (seed: u32, is_batche
   }
 }
 
+test "the newest own mark is the last of them in the history" (seed: u32) {
+  var rng = random.new(seed), drawing = Drawing.new(1, 1, 1, paper)
+  history = any_history(edit rng) + any_history(edit rng)
+  for batch in shuffled_with_repeats(history, edit rng).chunks(1 + rng.below(3)) {
+    _ = drawing.receive_all(batch)
+    own = drawing.history().filter(message => message.stamp.author == 1 and message.action != :undo)
+    expect drawing.newest_own_mark() == own.last()?.stamp
+  }
+}
+
 test "a drawing that's rebuilt from its history carries on like the original" (seed: u32) {
   var rng = random.new(seed), original = Drawing.new(1, width, height, paper)
   history = any_history(edit rng)

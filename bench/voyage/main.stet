@@ -10,6 +10,8 @@ import ./artist { Artist, Hand }
 
 type Packet = List<u8>
 
+type Job = drawing | receiving_singly | receiving_batches | saving | loading
+
 data LoadedPictureDiffers {}
 
 type Voyage {
@@ -18,10 +20,10 @@ type Voyage {
   checks_every_byte: Bool,
   now: Moment = Moment.from_seconds(1_800_000_000),
   digest: u64 = 0,
-  times: Map<Text, Duration> = Map(),
+  times: Map<Job, Duration> = Map(),
 }
 
-fn Voyage.charge(edit self, job: Str, start: MonotonicTime) {
+fn Voyage.charge(edit self, job: Job, start: MonotonicTime) {
   @times.get_or_insert(job, 0s) += Clock.monotonic() - start
 }
 
@@ -59,7 +61,7 @@ fn Voyage.draw_here(edit self, take marks: List<Mark>) {
     }
   }
 
-  @charge("draw and undo", start)
+  @charge(:drawing, start)
 }
 
 // Returns what the other device's sitting looks like by the time that it arrives. About half of the
@@ -94,10 +96,10 @@ fn Voyage.deliver(edit self, packets: [Packet]) {
     messages = doodles.decode(packet) else panic("this connection doesn't damage packets")
     if messages is [message] {
       @show(@drawing.receive(message))
-      @charge("receive singly", start)
+      @charge(:receiving_singly, start)
     } else {
       @show(@drawing.receive_all(messages))
-      @charge("receive batches", start)
+      @charge(:receiving_batches, start)
     }
   }
 }
@@ -105,7 +107,7 @@ fn Voyage.deliver(edit self, packets: [Packet]) {
 fn Voyage.save_and_load(edit self) {
   var start = Clock.monotonic()
   saved = doodles.encode(@drawing.history())
-  @charge("save", start)
+  @charge(:saving, start)
   @note_bytes(saved)
 
   start = Clock.monotonic()
@@ -113,7 +115,7 @@ fn Voyage.save_and_load(edit self) {
   areas = loaded.receive_all(doodles.decode(saved) else panic("it was just encoded"))
   original = replace(edit @drawing, loaded)
   @show(areas)
-  @charge("load", start)
+  @charge(:loading, start)
   whole = original.whole_area()
   if @drawing.rgba(whole) != original.rgba(whole) { fail LoadedPictureDiffers {} }
 }
