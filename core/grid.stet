@@ -9,6 +9,9 @@ pub type Side = Int where 1 <= it <= 32_768
 
 pub data Extent { width: Side, height: Side }
 
+pub fn Extent.columns(self) -> Int { @width.ceil_div(tile_size) }
+pub fn Extent.tile_count(self) -> Int { @columns() * @height.ceil_div(tile_size) }
+
 // The column or the row of a tile.
 pub type Place = u16 where it < 1024
 
@@ -88,6 +91,17 @@ pub inline fn each_row(mask: Mask, visit: fn(masks.Lane32, u32)) {
     visit(y, mask[y])
     rows &= rows - 1
   }
+}
+
+// Calls `visit` with each half of a row that has a pixel. One vector test finds them all, which is
+// faster than a branch for each.
+pub inline fn each_half_row(mask: Mask, visit: fn(masks.Lane64, u16)) {
+  var halves = [u16(0); tile_size * 2]
+  for y in 0..tile_size {
+    (halves[2 * y], halves[2 * y + 1]) = (u16.wrap(mask[y]), u16(mask[y] >> 16))
+  }
+
+  each_bit(masks.bitmask_x64(k => halves[k] != 0), k => visit(k, halves[k]))
 }
 
 pub inline fn overlap(a: Mask, b: Mask) -> Mask {

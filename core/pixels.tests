@@ -12,3 +12,14 @@ test "blending the lightest and darkest values matches it at every alpha" {
     }
   }
 }
+
+test "a tint matches blending, at every alpha and over every value" (color: u32) {
+  for alpha in 0..256 {
+    top = (color & 0xff_ffff) | (u32(alpha) << 24)
+    for first in 0..256 by strip_size {
+      var under = [Pixel(0); strip_size]
+      for x, edit pixel in under { pixel = (u32(first + x) * 0x01_0101) | 0xff00_0000 }
+      expect Tint.new(top).over(under)[..] == under.map(pixel => blend(top, pixel))
+    }
+  }
+}

@@ -1,0 +1,120 @@
+// The pixels as they're shown, in a block for each tile, and the loops that paint and read them.
+
+import ./areas { Area }
+import ./grid { Extent, Mask, tile_size }
+import ./marks { Picture }
+import ./pixels { Pixel, Strip, Tint, strip_size }
+
+// A block is a tile's pixels, row by row.
+pub const block_size = tile_size * tile_size
+
+pub type Screen {
+  columns: Int,
+  // The number of each tile's block. Tiles that haven't been painted share block 0, which is blank.
+  numbers: List<u32>,
+  // The blocks, and then a spare strip, so that a whole strip can be read from any pixel.
+  pixels: List<Pixel>,
+}
+
+pub fn Screen.new(extent: Extent, paper: Pixel) -> Screen {
+  Screen {
+    columns: extent.columns(),
+    numbers: List.filled(extent.tile_count(), u32(0)),
+    pixels: List.filled(block_size + strip_size, paper),
+  }
+}
+
+// Returns a tile's block, to paint in.
+pub inline fn Screen.block(edit self, tile: Int) -> edit [Pixel] {
+  if @numbers[tile] == 0 {
+    @numbers[tile] = u32(@pixels.size / block_size)
+    @pixels.grow_by(block_size, @pixels[0])
+  }
+
+  start = Int(@numbers[tile]) * block_size
+  @pixels[start..start + block_size]
+}
+
+pub fn Screen.pixel(self, x: Size, y: Size) -> Pixel {
+  number: Int = @numbers[y / tile_size * @columns + x / tile_size]
+  @pixels[number * block_size + y % tile_size * tile_size + x % tile_size]
+}
+
+// Returns an area's pixels row by row, as four bytes each. It copies whole strips, and then cuts
+// off what it didn't need.
+pub simd fn Screen.rgba(self, area: Area) -> List<u8> {
+  require 0 <= area.x <= 32_768, 0 <= area.width <= 32_768
+  require 0 <= area.y <= 32_768, 0 <= area.height <= 32_768
+
+  var out = List<u8>()
+  if area.width == 0 { return out }
+  out.reserve_exact((area.width * area.height + strip_size) * 4)
+  (second, end) = (area.x / strip_size + 1, (area.x + area.width).ceil_div(strip_size))
+  for y in area.y..area.y + area.height {
+    numbers = @numbers[y / tile_size * @columns..]
+    (row, start) = (y % tile_size * tile_size, out.size)
+    @copy_strip(Int(numbers[area.x / tile_size]) * block_size + row + area.x % tile_size, edit out)
+    out.truncate(start + (second * strip_size - area.x) * 4)
+    for strip in second..end {
+      @copy_strip(Int(numbers[strip / 2]) * block_size + row + strip % 2 * strip_size, edit out)
+    }
+
+    out.truncate(start + area.width * 4)
+  }
+
+  out
+}
+
+inline fn Screen.copy_strip(self, at: Int, edit out: List<u8>) {
+  var bytes = [u8(0); strip_size * 4]
+  pixels.store(@pixels[at..at + strip_size], edit bytes)
+  out.extend(bytes)
+}
+
+// Gives the mask's pixels an opaque color.
+pub inline fn fill(edit block: [Pixel], mask: Mask, color: Pixel) {
+  paint(edit block, mask, (_, _) => [color; strip_size])
+}
+
+// Lays a translucent color over the mask's pixels.
+pub inline fn tint(edit block: [Pixel], mask: Mask, color: Pixel) {
+  top = Tint.new(color)
+  paint(edit block, mask, (_, under) => top.over(under))
+}
+
+// Lays a picture over the mask's pixels. The block starts at the picture's pixel (left, top).
+pub inline fn stick(edit block: [Pixel], mask: Mask, picture: Picture, left: i32, top: i32) {
+  paint(edit block, mask, (number, under) => {
+    var strip = strip_of(picture, left + number % 2 * strip_size, top + number / 2)
+    for x in 0..strip_size { strip[x] = pixels.blend(strip[x], under[x]) }
+    strip
+  })
+}
+
+// Returns the strip that starts at (x, y). Its pixels that are outside the picture mean nothing.
+pub inline fn strip_of(picture: Picture, x: Int, y: Int) -> Strip {
+  at = (y * picture.width + x) * 4
+  if not (0 <= at <= picture.rgba.size - strip_size * 4) { return cut_strip(picture.rgba, at) }
+  var strip = [Pixel(0); strip_size]
+  pixels.load(picture.rgba[at..at + strip_size * 4], edit strip)
+  strip
+}
+
+fn cut_strip(rgba: [u8], at: Int) -> Strip {
+  var strip = [Pixel(0); strip_size]
+  for x in 0..strip_size { strip[x] = rgba.le32(at + x * 4) else 0 }
+  strip
+}
+
+inline fn paint(edit block: [Pixel], mask: Mask, painted: fn(Int, Strip) -> Strip) {
+  require block.size == block_size
+
+  grid.each_half_row(mask, (number, bits) => {
+    var under = [Pixel(0); strip_size]
+    for x in 0..strip_size { under[x] = block[number * strip_size + x] }
+    over = painted(number, under)
+    for x in 0..strip_size {
+      block[number * strip_size + x] = if bits & (u16(1) << x) != 0 { over[x] } else { under[x] }
+    }
+  })
+}
