@@ -66,7 +66,7 @@ pub type Drawing {
 
 // Whether this is the message that counts for its stamp.
 spec fn Drawing.holds(self, message: Message) -> Bool {
-  @ledger.actions.get(message.stamp) == message.action
+  @ledger.action_at(message.stamp) == message.action
 }
 
 // Every device needs the same paper, and an author that no other device has.
@@ -90,7 +90,7 @@ pub fn Drawing.draw(edit self, take mark: Mark, now: Moment) -> Change fails Out
   }
 
   claim if succeeds {
-    every stamp, _ in old @ledger.actions { stamp < result.message.stamp }
+    every stamp, _ in old @ledger.entries { stamp < result.message.stamp }
   }
 
   time = stamps.next_time(@ledger.latest, now) else fail OutOfStamps {}
@@ -101,15 +101,15 @@ pub fn Drawing.draw(edit self, take mark: Mark, now: Moment) -> Change fails Out
 
 // Takes back one of this author's marks for good. Undoing it again changes nothing.
 pub fn Drawing.undo(edit self, stamp: Stamp) -> Change fails UndoRefusal {
-  claim fails == (stamp.author != @author or not (old @ledger.actions).has(stamp))
+  claim fails == (stamp.author != @author or not (old @ledger.entries).has(stamp))
   claim if fails { identical(self, old self) } else { @holds(result.message) }
   claim if succeeds { result.message == Message { stamp, action: :undo } }
   claim every other: Stamp {
-    other == stamp or @ledger.actions.get(other) == (old @ledger.actions).get(other)
+    other == stamp or @ledger.entries.get(other) == (old @ledger.entries).get(other)
   }
 
   if stamp.author != @author { fail :not_yours }
-  if not @ledger.actions.has(stamp) { fail :no_such_mark }
+  if not @ledger.entries.has(stamp) { fail :no_such_mark }
   message = Message { stamp, action: :undo }
   Change { message, areas: @receive(message) }
 }
@@ -132,7 +132,7 @@ pub fn Drawing.receive(edit self, message: Message) -> List<Area> {
   }
 
   claim every other: Stamp {
-    other == message.stamp or @ledger.actions.get(other) == (old @ledger.actions).get(other)
+    other == message.stamp or @ledger.entries.get(other) == (old @ledger.entries).get(other)
   }
 
   @apply(message)
@@ -167,7 +167,7 @@ fn Drawing.update_own_marks(edit self, message: Message) {
     return
   }
 
-  while @own_marks.sorted.last() is some(stamp) and @ledger.actions.get(stamp) is some(:undo) {
+  while @own_marks.sorted.last() is some(stamp) and @ledger.entries.get(stamp) is some(:undo) {
     _ = @own_marks.settle()
     @own_marks.sorted.pop()
   }
@@ -176,7 +176,7 @@ fn Drawing.update_own_marks(edit self, message: Message) {
 // Returns the messages that make up the drawing, oldest first, to save or to send again. A mark
 // that was undone is left out, and its undo is kept.
 pub fn Drawing.history(self) -> List<Message> {
-  var messages = @ledger.actions.map((stamp, action) => Message { stamp, action })
+  var messages = @ledger.entries.map((stamp, entry) => Message { stamp, action: entry.action() })
   messages.sort_by_int(message => stamps.rank_of(message.stamp))
   messages
 }

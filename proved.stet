@@ -8,7 +8,7 @@ pub fn swap_arrivals(ledger: Ledger, a: Message, b: Message) -> ProofOnly<Bool> 
   claim result
 
   proof actions_are_comparable(a.action, b.action)
-  if ledger.actions.get(a.stamp) is some(known) {
+  if ledger.action_at(a.stamp) is some(known) {
     proof overruling_is_transitive(a.action, b.action, known)
     proof overruling_is_transitive(b.action, a.action, known)
   }
@@ -18,7 +18,7 @@ pub fn swap_arrivals(ledger: Ledger, a: Message, b: Message) -> ProofOnly<Bool> 
   _ = one.record(b)
   _ = other.record(b)
   _ = other.record(a)
-  proof_only(every stamp: Stamp { one.actions.get(stamp) == other.actions.get(stamp) })
+  proof_only(every stamp: Stamp { one.action_at(stamp) == other.action_at(stamp) })
 }
 
 // A repeat is ignored, whatever has come since the original.
@@ -29,7 +29,7 @@ pub fn repeat_after(edit ledger: Ledger, message: Message, others: [Message]) ->
   for other in others {
     invariant ledger.ignores(message)
 
-    if ledger.actions.get(message.stamp) is some(known) {
+    if ledger.action_at(message.stamp) is some(known) {
       proof overruling_is_transitive(message.action, other.action, known)
     }
 
@@ -41,7 +41,7 @@ pub fn repeat_after(edit ledger: Ledger, message: Message, others: [Message]) ->
 
 // A mark that was undone never comes back.
 pub fn undo_before(edit ledger: Ledger, stamp: Stamp, others: [Message]) {
-  claim ledger.actions.get(stamp) == :undo
+  claim ledger.action_at(stamp) == :undo
 
   _ = ledger.record(Message { stamp, action: :undo })
   for other in others { _ = ledger.record(other) }

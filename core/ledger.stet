@@ -1,7 +1,9 @@
 // Remembers the messages that have arrived, and decides which of them count.
 
 import bytes { Bytes }
-import ./marks { Mark }
+import ./album { Album }
+import ./marks { Color, Mark, Picture, Point }
+import ./packed { PackedLine }
 import ./stamps { Stamp, Time }
 
 // An undo carries the stamp of the mark that it takes back. It stays in the ledger in that mark's
@@ -13,41 +15,78 @@ pub data Message { stamp: Stamp, action: Action }
 
 pub Message is Bytes
 
-pub type Ledger { pub readonly actions: Map<Stamp, Action>, pub readonly latest: Time? }
-  claim every stamp, _ in @actions { @latest is some(time) and stamp.time <= time }
+// An action as it's stored.
+pub type Entry =
+  | stroke(PackedLine, Color)
+  | eraser(PackedLine)
+  | sticker(Point, Frozen<Picture>)
+  | undo
+
+fn Entry.new(action: Action, edit album: Album) -> Entry {
+  tested claim result.action() == action
+
+  match action {
+    :draw(:stroke(line, color)) => :stroke(PackedLine.new(line), color)
+    :draw(:eraser(line)) => :eraser(PackedLine.new(line))
+    :draw(:sticker(corner, picture)) => :sticker(corner, album.share(picture))
+    :undo => :undo
+  }
+}
+
+pub fn Entry.action(self) -> Action {
+  match self {
+    :stroke(line, color) => :draw(:stroke(line.unpack(), color))
+    :eraser(line) => :draw(:eraser(line.unpack()))
+    :sticker(corner, picture) => :draw(:sticker(corner, picture.value))
+    :undo => :undo
+  }
+}
+
+pub type Ledger {
+  pub readonly entries: Map<Stamp, Entry>,
+  pub readonly latest: Time?,
+  album: Album,
+}
+  claim every stamp, _ in @entries { @latest is some(time) and stamp.time <= time }
 
 // What a message did to the ledger. `replaced` holds the mark that no longer counts.
 pub type Outcome = ignored | added | replaced(Mark)
 
-pub fn Ledger.new() -> Ledger { Ledger { actions: Map(), latest: none } }
+pub fn Ledger.new() -> Ledger { Ledger { entries: Map(), latest: none, album: Album.new() } }
+
+// Returns the action that counts for a stamp.
+pub fn Ledger.action_at(self, stamp: Stamp) -> Action? { @entries.get(stamp)?.action() }
 
 pub spec fn Ledger.ignores(self, message: Message) -> Bool {
-  @actions.get(message.stamp) is some(known) and not overrules(message.action, known)
+  @action_at(message.stamp) is some(known) and not overrules(message.action, known)
 }
 
 pub fn Ledger.record(edit self, message: Message) -> Outcome {
-  spec known = (old @actions).get(message.stamp)
+  spec known = (old self).action_at(message.stamp)
 
-  claim (result is :ignored) == (old self).ignores(message)
-  claim if result is :ignored {
+  tested claim (result is :ignored) == (old self).ignores(message)
+  tested claim if result is :ignored {
     identical(self, old self)
   } else {
-    @actions.get(message.stamp) == message.action
+    @action_at(message.stamp) == message.action
   }
 
-  claim if result is :replaced(mark) { known is some(:draw(before)) and before == mark }
-  claim (result is :added) == (known is none)
-  claim every other: Stamp {
-    other == message.stamp or @actions.get(other) == (old @actions).get(other)
+  tested claim if result is :replaced(mark) { known is some(:draw(before)) and before == mark }
+  tested claim (result is :added) == (known is none)
+  tested claim every other: Stamp {
+    other == message.stamp or @entries.get(other) == (old @entries).get(other)
   }
 
-  if edit @actions.get(message.stamp) is some(action) {
+  if edit @entries.get(message.stamp) is some(entry) {
+    action = entry.action()
     if not overrules(message.action, action) { return :ignored }
-    :draw(mark) = replace(edit action, message.action) else panic("nothing overrules an undo")
+    :draw(mark) = action else panic("nothing overrules an undo")
+    if mark is :sticker(_, picture) { @album.release(picture) }
+    entry = Entry.new(message.action, edit @album)
     return :replaced(mark)
   }
 
-  @actions[message.stamp] = message.action
+  @entries[message.stamp] = Entry.new(message.action, edit @album)
   @latest = max(message.stamp.time, @latest else message.stamp.time)
   :added
 }

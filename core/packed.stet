@@ -1,0 +1,62 @@
+// Lines as they're stored. A point usually takes one byte, since it's near the one before.
+
+import ./marks { Line, Point }
+
+// A step is the difference between two neighboring points, plus `bias`, modulo 2^16. `digits` has
+// `depth` bytes for each step: first the lowest hex digits of every step's x and y, then the next.
+pub type PackedLine { first: Point?, radius: u8, depth: Depth, digits: List<u8> }
+
+type Depth = u8 where 1 <= it <= 4
+
+inline fn bias(depth: Depth) -> u16 { u16(1) << (4 * depth - 1) }
+
+pub simd fn PackedLine.new(line: Line) -> PackedLine {
+  tested claim result.unpack() == line
+
+  count = max(line.points.size - 1, 0)
+  (from, to) = (line.points.first_items(count), line.points.last_items(count))
+  var longest: i16 = 0
+  for i in 0..count {
+    (dx, dy) = (to[i].x -% from[i].x, to[i].y -% from[i].y)
+    longest |= (dx ^ (dx >> 15)) | (dy ^ (dy >> 15))
+  }
+
+  depth: Depth = u8(longest.bit_width() / 4 + 1)
+  var digits = List.filled(count * depth, u8(0))
+  for place in 0..Int(depth) {
+    edit row = digits[place * count..(place + 1) * count]
+    for i in 0..count {
+      x = u16.wrap(to[i].x -% from[i].x) +% bias(depth)
+      y = u16.wrap(to[i].y -% from[i].y) +% bias(depth)
+      row[i] = u8(((x >> (4 * place)) & 0xf) | (((y >> (4 * place)) & 0xf) << 4))
+    }
+  }
+
+  PackedLine { first: line.points.first(), radius: line.radius, depth, digits }
+}
+
+pub simd fn PackedLine.unpack(self) -> Line {
+  first = @first else return Line { points: [], radius: @radius }
+  count = @digits.size / @depth
+  unbiased = i16.wrap(0 -% bias(@depth))
+  var points = List.filled(count + 1, Point { x: unbiased, y: unbiased })
+  points[0] = first
+  edit steps = points[1..]
+  for place in 0..Int(@depth) {
+    row = @digits[place * count..(place + 1) * count]
+    for i in 0..count {
+      steps[i] = Point {
+        x: steps[i].x +% (i16(row[i] & 0xf) <<% (4 * place)),
+        y: steps[i].y +% (i16(row[i] >> 4) <<% (4 * place)),
+      }
+    }
+  }
+
+  var at = first
+  for edit step in steps {
+    at = Point { x: at.x +% step.x, y: at.y +% step.y }
+    step = at
+  }
+
+  Line { points, radius: @radius }
+}
