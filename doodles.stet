@@ -6,7 +6,7 @@ import bytes
 import ./core/areas
 import ./core/canvas { Canvas }
 import ./core/grid { Extent }
-import ./core/ledger { Ledger }
+import ./core/ledger { Ledger, Outcome }
 import ./core/marks
 import ./core/pile { Pile }
 import ./core/pixels
@@ -135,30 +135,40 @@ pub fn Drawing.receive(edit self, message: Message) -> List<Area> {
     other == message.stamp or @ledger.entries.get(other) == (old @ledger.entries).get(other)
   }
 
-  @apply(message)
-  @canvas.finish()
-}
-
-// The same as receiving each message, but it replays each tile's translucent marks at most once,
-// and reports each pixel at most once. Use it when a connection comes back.
-pub fn Drawing.receive_all(edit self, messages: [Message]) -> List<Area> {
-  // Any order would do, but this one adds each translucent mark at the end of its tiles' lists.
-  var order = List.filled_by(messages.size, i => i)
-  order.sort_by_int(i => stamps.rank_of(messages[i].stamp))
-  for i in order { @apply(messages[i]) }
-  @canvas.finish()
-}
-
-fn Drawing.apply(edit self, message: Message) {
   rank = stamps.rank_of(message.stamp)
-  match @ledger.record(message) {
+  outcome = @record(message)
+  if outcome is :added and message.action is :draw(mark) { return @canvas.add(rank, mark, @ledger) }
+  @stage(message, outcome)
+  @canvas.finish(@ledger)
+}
+
+// The same as receiving each message, but it replays each tile at most once, and reports each pixel
+// at most once. Use it when a connection comes back.
+pub fn Drawing.receive_all(edit self, messages: [Message]) -> List<Area> {
+  if messages is [only] { return @receive(only) }
+
+  // The canvas takes a batch newest first.
+  var order = List.filled_by(messages.size, i => i)
+  order.sort_by_int(i => -stamps.rank_of(messages[i].stamp))
+  for i in order { @stage(messages[i], @record(messages[i])) }
+  @canvas.finish(@ledger)
+}
+
+fn Drawing.record(edit self, message: Message) -> Outcome {
+  outcome = @ledger.record(message)
+  if outcome is not :ignored and message.stamp.author == @author { @update_own_marks(message) }
+  outcome
+}
+
+fn Drawing.stage(edit self, message: Message, outcome: Outcome) {
+  rank = stamps.rank_of(message.stamp)
+  match outcome {
     :ignored => return
     :added => {}
     :replaced(mark) => @canvas.remove(rank, mark)
   }
 
-  if message.action is :draw(mark) { @canvas.add(rank, mark) }
-  if message.stamp.author == @author { @update_own_marks(message) }
+  if message.action is :draw(mark) { @canvas.stage(rank, mark) }
 }
 
 fn Drawing.update_own_marks(edit self, message: Message) {
@@ -184,13 +194,13 @@ pub fn Drawing.history(self) -> List<Message> {
 // Returns none if the pixel is off the canvas.
 pub fn Drawing.pixel(self, x: Int, y: Int) -> Color? {
   if not (0 <= x < @width() and 0 <= y < @height()) { return none }
-  pixels.unpack(@canvas.pixel(x, y))
+  pixels.unpack(@canvas.screen.pixel(x, y))
 }
 
 // Returns an area's pixels row by row, as bytes of red, green, blue and alpha. The alpha is always
 // 255. Returns none if any of the area is off the canvas.
 pub fn Drawing.rgba(self, area: Area) -> List<u8>? {
-  if areas.is_inside(area, @canvas.extent) { @canvas.rgba(area) } else { none }
+  if areas.is_inside(area, @canvas.extent) { @canvas.screen.rgba(area) } else { none }
 }
 
 // Turns messages into bytes, to send or to save. The bytes have no checksum.

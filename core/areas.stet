@@ -1,5 +1,6 @@
 // Rectangles of pixels that need showing again.
 
+import masks
 import ./grid { Extent, Mask, tile_size }
 
 pub data Area { x: Int, y: Int, width: Int, height: Int }
@@ -13,15 +14,16 @@ pub fn is_inside(area: Area, extent: Extent) -> Bool {
 
 // Returns the smallest area that holds the pixels of a mask whose top left corner is at (left,
 // top).
-pub fn around(mask: Mask, left: Int, top: Int) -> Area? {
+pub inline fn around(mask: Mask, left: Int, top: Int) -> Area? {
   claim every y in 0..tile_size {
     every x in 0..tile_size {
       if grid.has_bit(mask[y], x) { result is some(area) and holds(area, left + x, top + y) }
     }
   }
 
-  first = try mask.find_where(bits => bits != 0)
-  last = try mask.find_last_where(bits => bits != 0)
+  rows = masks.bitmask_x32(y => mask[y] != 0)
+  if rows == 0 { return none }
+  (first, last) = (rows.trailing_zeros(), rows.bit_width() - 1)
   var columns: u32 = 0
   for y, bits in mask {
     invariant every above in 0..y { mask[above] & columns == mask[above] }

@@ -53,9 +53,6 @@ pub type Mask = [u32; tile_size]
 
 pub const no_pixels: Mask = [0; tile_size]
 
-// The pixels that a mark covers in one tile. `column` and `row` count tiles.
-pub data Patch { column: Int, row: Int, mask: Mask }
-
 // Returns the bits of a mask's row from `first` to `last`, including both.
 pub fn bits_between(first: Int, last: Int) -> u32 {
   require 0 <= first <= last < tile_size
@@ -82,17 +79,6 @@ pub inline fn is_empty(mask: Mask) -> Bool {
   masks.bitmask_x16(y => mask[y] | mask[y + 16] != 0) == 0
 }
 
-// Calls `visit` with each row that has a pixel. One vector test finds them all, which is faster
-// than a branch for each row.
-pub inline fn each_row(mask: Mask, visit: fn(masks.Lane32, u32)) {
-  var rows = masks.bitmask_x32(y => mask[y] != 0)
-  while rows != 0 {
-    y = rows.trailing_zeros()
-    visit(y, mask[y])
-    rows &= rows - 1
-  }
-}
-
 // Calls `visit` with each half of a row that has a pixel. One vector test finds them all, which is
 // faster than a branch for each.
 pub inline fn each_half_row(mask: Mask, visit: fn(masks.Lane64, u16)) {
@@ -108,4 +94,16 @@ pub inline fn overlap(a: Mask, b: Mask) -> Mask {
   var both = no_pixels
   for y in 0..tile_size { both[y] = a[y] & b[y] }
   both
+}
+
+pub inline fn union(a: Mask, b: Mask) -> Mask {
+  var either = no_pixels
+  for y in 0..tile_size { either[y] = a[y] | b[y] }
+  either
+}
+
+pub inline fn without(a: Mask, b: Mask) -> Mask {
+  var rest = no_pixels
+  for y in 0..tile_size { rest[y] = a[y] & ~b[y] }
+  rest
 }

@@ -1,59 +1,89 @@
 // Cuts a mark into pieces that each lie in one tile, and are either opaque or translucent.
 
 import masks
-import ./grid { Extent, Patch, tile_size }
+import ./grid { Extent, Place, Window, tile_size }
+import ./layers { MaskPool, Paint, Slot }
 import ./marks { Line, Mark, Picture, Point }
-import ./pixels { Pixel }
+import ./pixels { Pixel, strip_size }
 import ./raster { Tracer }
-import ./tile { Paint }
+import ./screen
 
-pub data Piece { patch: Patch, paint: Paint, is_opaque: Bool }
+pub data Piece { column: Place, row: Place, slot: Slot, paint: Paint }
 
-// A tile gets at most one piece of each kind, and those two have no pixel in common.
-pub fn cut(mark: Mark, extent: Extent, paper: Pixel, edit tracer: Tracer) -> List<Piece> {
+// Returns the tiles that a mark might reach, or none if that's no tile of the canvas.
+pub fn window_of(mark: Mark, extent: Extent) -> Window? {
   match mark {
-    :stroke(line, color) => cut_line(line, pixels.pack(color), extent, edit tracer)
-    // Since an eraser is just a stroke of paper, it can't affect a newer mark.
-    :eraser(line) => cut_line(line, paper, extent, edit tracer)
-    :sticker(corner, picture) => cut_sticker(corner, picture, extent)
+    :stroke(line, _) | :eraser(line) => raster.window_of(line, extent)
+    :sticker(corner, picture) => {
+      (left, top) = (Int(corner.x), Int(corner.y))
+      extent.window(left, top, left + picture.width - 1, top + picture.height - 1)
+    }
   }
 }
 
-fn cut_line(line: Line, color: Pixel, extent: Extent, edit tracer: Tracer) -> List<Piece> {
-  is_opaque = pixels.alpha_of(color) == 255
-  window = raster.window_of(line, extent) else return []
-  var patches = List<Patch>()
-  tracer.trace(line, extent, window, edit patches)
-  patches.map(patch => Piece { patch, paint: :flat(color), is_opaque })
+pub type Cutter {
+  extent: Extent,
+  paper: Pixel,
+  tracer: Tracer = Tracer.new(),
+  // Those of the last mark that was cut, row by row. If a tile has two, the translucent one is
+  // first, and they have no pixel in common.
+  pub readonly pieces: List<Piece> = [],
 }
 
-simd fn cut_sticker(corner: Point, picture: Picture, extent: Extent) -> List<Piece> {
-  (left, right) = (max(Int(corner.x), 0), min(Int(corner.x) + picture.width, extent.width))
-  (top, bottom) = (max(Int(corner.y), 0), min(Int(corner.y) + picture.height, extent.height))
-  if left >= right or top >= bottom { return [] }
+pub fn Cutter.new(extent: Extent, paper: Pixel) -> Cutter { Cutter { extent, paper } }
 
-  var pieces = List<Piece>()
-  for row in top / tile_size..bottom.ceil_div(tile_size) {
-    for column in left / tile_size..right.ceil_div(tile_size) {
-      (tile_left, tile_top) = (column * tile_size, row * tile_size)
-      (first, end) = (max(left, tile_left), min(right, tile_left + tile_size))
-      var block = [[Pixel(0); tile_size]; tile_size]
+// The window has to lie within the mark's own.
+pub fn Cutter.cut(edit self, mark: Mark, window: Window, edit pool: MaskPool) {
+  @pieces.clear()
+  match mark {
+    :stroke(line, color) => @cut_line(line, layers.paint_of(pixels.pack(color)), window, edit pool)
+    // Since an eraser is just a stroke of paper, it can't affect a newer mark.
+    :eraser(line) => @cut_line(line, @paper, window, edit pool)
+    :sticker(corner, picture) => @cut_sticker(corner, picture, window, edit pool)
+  }
+}
+
+simd fn Cutter.cut_line(edit self, line: Line, paint: Paint, window: Window, edit pool: MaskPool) {
+  edit pieces = @pieces
+  @tracer.trace(line, @extent, window, (column, row, mask) => {
+    pieces.push(Piece { column, row, slot: pool.add(mask), paint })
+  })
+}
+
+simd fn Cutter.cut_sticker(
+  edit self,
+  corner: Point,
+  picture: Picture,
+  window: Window,
+  edit pool: MaskPool,
+) {
+  for row in window.top..=window.bottom {
+    for column in window.left..=window.right {
+      // This is the tile's corner, as a pixel of the picture.
+      (left, top) = (Int(column) * tile_size - corner.x, Int(row) * tile_size - corner.y)
+      inside = grid.bits_between(max(-left, 0), min(picture.width - left, tile_size) - 1)
       var opaque = grid.no_pixels, translucent = grid.no_pixels
-      for y in max(top - tile_top, 0)..min(bottom - tile_top, tile_size) {
-        at = ((tile_top + y - corner.y) * picture.width + first - corner.x) * 4
-        rgba = picture.rgba[at..at + (end - first) * 4]
-        pixels.load(rgba, edit block[y][first - tile_left..end - tile_left])
-        opaque[y] = masks.bitmask_x32(x => pixels.alpha_of(block[y][x]) == 255)
-        translucent[y] = masks.bitmask_x32(x => pixels.alpha_of(block[y][x]) > 0) & ~opaque[y]
+      for y in max(-top, 0)..min(picture.height - top, tile_size) {
+        var full: u32 = 0, any: u32 = 0
+        for start in 0..tile_size by strip_size {
+          strip = screen.strip_of(picture, left + start, top + y)
+          full |= u32(masks.bitmask_x16(x => pixels.alpha_of(strip[x]) == 255)) << start
+          any |= u32(masks.bitmask_x16(x => pixels.alpha_of(strip[x]) > 0)) << start
+        }
+
+        (opaque[y], translucent[y]) = (full & inside, any & ~full & inside)
       }
 
-      paint = Paint.block(Frozen.of(block))
-      for (mask, is_opaque) in [(opaque, true), (translucent, false)] {
-        if mask == grid.no_pixels { continue }
-        pieces.push(Piece { patch: Patch { column, row, mask }, paint, is_opaque })
+      on_canvas = @extent.pixels_in(column, row)
+      for (mask, paint) in [
+        (translucent, layers.translucent_sticker),
+        (opaque, layers.opaque_sticker),
+      ] {
+        kept = grid.overlap(mask, on_canvas)
+        if not grid.is_empty(kept) {
+          @pieces.push(Piece { column, row, slot: pool.add(kept), paint })
+        }
       }
     }
   }
-
-  pieces
 }

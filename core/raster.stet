@@ -4,7 +4,7 @@
 // a segment's don't are the merged spans turned into masks.
 
 import masks
-import ./grid { Extent, Mask, Patch, Window, tile_size }
+import ./grid { Extent, Mask, Place, Window, tile_size }
 import ./marks { Line, Point }
 import ./spans { Brush, Spans, Sweep, no_spans }
 import ./steps { Step }
@@ -49,13 +49,14 @@ pub type Tracer {
 
 pub fn Tracer.new() -> Tracer { Tracer { brush: Brush.new(0) } }
 
-// Adds a patch for each tile of the window in which the line covers a pixel, row by row.
-pub simd fn Tracer.trace(
+// Calls `visit` with the column, row and mask of each tile of the window in which the line covers a
+// pixel, row by row.
+pub inline fn Tracer.trace(
   edit self,
   line: Line,
   extent: Extent,
   window: Window,
-  edit patches: List<Patch>,
+  visit: fn(Place, Place, Mask),
 ) {
   @split(line)
   @band.grow_to(Int(window.right) - window.left + 1, grid.no_pixels)
@@ -85,7 +86,7 @@ pub simd fn Tracer.trace(
         mask = grid.overlap(mask, extent.pixels_in(column, row))
       }
 
-      if not grid.is_empty(mask) { patches.push(Patch { column, row, mask }) }
+      if not grid.is_empty(mask) { visit(u16(column), u16(row), mask) }
     }
   }
 }

@@ -1,13 +1,22 @@
 import random
 import /tests/plain
 
+data Patch { column: Int, row: Int, mask: Mask }
+
 fn line_of(radius: u8, points: [(i16, i16)]) -> Line {
   Line { points: points.map(((x, y)) => Point { x, y }), radius }
 }
 
 fn line_patches(line: Line, extent: Extent) -> List<Patch> {
   var tracer = Tracer.new(), patches = List<Patch>()
-  if window_of(line, extent) is some(window) { tracer.trace(line, extent, window, edit patches) }
+  if window_of(line, extent) is some(window) {
+    tracer.trace(line, extent, window, (column, row, mask) => patches.push(Patch {
+      column,
+      row,
+      mask,
+    }))
+  }
+
   patches
 }
 
@@ -91,7 +100,12 @@ fn check_tile_against_plain(line: Line, x: Int, y: Int) {
   extent = Extent { width: 32_768, height: 32_768 }
   window = extent.window(x, y, x, y) else return
   var tracer = Tracer.new(), patches = List<Patch>()
-  tracer.trace(line, extent, window, edit patches)
+  tracer.trace(line, extent, window, (column, row, mask) => patches.push(Patch {
+    column,
+    row,
+    mask,
+  }))
+
   expect patches.size <= 1
   for at in 0..1024 {
     (column, row) = (x / 32 * 32 + at % 32, y / 32 * 32 + at / 32)

@@ -14,7 +14,7 @@ pub data Stamp { time: Time, author: Author }
 
 Stamp is Ordered
 
-// A stamp as one number, which is how a pixel stores it.
+// A stamp as one number.
 pub type Rank = Int where it >= 0
 
 // The rank of a pixel that nothing has been drawn on.
@@ -24,6 +24,13 @@ pub fn rank_of(stamp: Stamp) -> Rank {
   claim result > paper_rank
 
   stamp.time * 256 + stamp.author
+}
+
+pub fn stamp_of(rank: Rank) -> Stamp {
+  require rank >= 256
+  claim rank_of(result) == rank
+
+  Stamp { time: rank / 256, author: u8(rank % 256) }
 }
 
 // Anything that has a place in the order.

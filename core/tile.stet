@@ -1,219 +1,228 @@
 // One square of the canvas.
 //
-// Each pixel holds the color and the rank of the newest opaque mark, or "solid", that covers it. A
-// solid takes the pixels whose rank is below its own, so one that comes late slips beneath newer
-// work, with no replay.
+// A tile keeps its layers in order. Each pixel's stamp is the position, from 1, of the newest
+// opaque layer, or "solid", that covers it. A solid that comes late takes just the pixels whose
+// stamp is below its own, so it slips beneath newer work.
 //
-// A translucent mark, or "glaze", depends on what's beneath it, so the tile keeps its glazes in
-// order. A pixel shows its solid color under the glazes that are newer than its rank. When
-// something beneath a glaze changes, the glazes are replayed on just those pixels.
-//
-// The solids are kept too, but only so that removing one can uncover the others.
+// A translucent layer, or "glaze", depends on what's beneath it. When that changes, the layers are
+// replayed on just those pixels, from the newest solid there upward.
 
-import masks
-import ./grid { Mask, tile_size }
+import ./grid { Mask }
+import ./layers { Layer, MaskPool }
+import ./ledger { Ledger }
+import ./pile { Pile }
+import ./pixel_stamps { PixelStamps }
 import ./pixels { Pixel }
+import ./screen
 import ./stamps { Rank }
 
-pub type PixelRow = [Pixel; tile_size]
-type RankRow = [Rank; tile_size]
-
-// One color, or one for each pixel of the tile.
-pub type Paint = flat(Pixel) | block(Frozen<[PixelRow; tile_size]>)
-
-// The part of a mark that lies in one tile.
-pub data Layer { rank: Rank, mask: Mask, paint: Paint }
-
-inline fn Layer.colors(self, y: Int) -> PixelRow {
-  match @paint {
-    :flat(color) => [color; tile_size]
-    :block(rows) => rows.value[y]
-  }
-}
-
 pub type Tile {
-  ranks: [RankRow; tile_size],
-  solid_colors: [PixelRow; tile_size],
-  pub readonly shown: [PixelRow; tile_size],
-  // In no particular order.
-  solids: List<Layer> = [],
-  // Oldest first.
-  glazes: List<Layer> = [],
-  // The pixels that have been painted since the last `finish`.
-  changed: Mask = grid.no_pixels,
-  // The pixels whose `shown` is wrong until `finish` replays the glazes on them.
+  pub readonly left: u16,
+  pub readonly top: u16,
+  // A layer is only left loose if newer solids hide all of it.
+  layers: Pile<Layer> = Pile {},
+  // A mark that goes on top doesn't need the stamps, so they only catch up when a late one comes.
+  // They take account of the first `stamped` sorted layers.
+  stamps: PixelStamps = PixelStamps.new(),
+  stamped: Size = 0,
+  // Layers that wait for `finish`, newest first.
+  staged: List<Layer> = [],
+  // The pixels that are wrong until `finish` replays the layers on them.
   stale: Mask = grid.no_pixels,
 }
 
-pub fn Tile.new(paper: Pixel) -> Tile {
-  blank = [[paper; tile_size]; tile_size]
-  Tile { ranks: [[stamps.paper_rank; tile_size]; tile_size], solid_colors: blank, shown: blank }
+// What a tile paints from.
+pub data Supplies { masks: [Mask], ledger: read Ledger, paper: Pixel }
+
+// A glaze, and the pixels that a replay has to blend it on.
+pub data Coat { layer: Layer, mask: Mask }
+
+pub fn Tile.new(left: u16, top: u16) -> Tile { Tile { left, top } }
+
+// Paints a layer at once, and returns the pixels that no newer solid hides.
+pub inline fn Tile.add(
+  edit self,
+  layer: Layer,
+  supplies: Supplies,
+  edit block: [Pixel],
+  edit coats: List<Coat>,
+) -> Mask {
+  if layer.rank < @newest() { return @slip_in(layer, supplies, edit block, edit coats) }
+  mask = supplies.masks[layer.slot]
+  @layers.sorted.push(layer)
+  @paint(layer, mask, supplies, edit block)
+  mask
 }
 
-pub simd fn Tile.add_solid(edit self, take layer: Layer) {
-  claim every y in 0..tile_size {
-    every x in 0..tile_size {
-      if (old @ranks)[y][x] > (old layer).rank { @keeps_pixel(old self, x, y) }
+simd fn Tile.slip_in(
+  edit self,
+  layer: Layer,
+  supplies: Supplies,
+  edit block: [Pixel],
+  edit coats: List<Coat>,
+) -> Mask {
+  @update_stamps(supplies.masks)
+  position = @count_up_to(layer.rank)
+  hidden = @stamps.above(position)
+  visible = grid.without(supplies.masks[layer.slot], hidden)
+  if grid.is_empty(visible) {
+    @layers.loose.push(layer)
+    return visible
+  }
+
+  @layers.sorted.insert(position, layer)
+  @stamps.increment(hidden)
+  @stamped += 1
+  if layer.is_solid() {
+    @stamps.set(visible, position + 1)
+    @paint(layer, visible, supplies, edit block)
+    for above in @layers.sorted[position + 1..] {
+      if above.is_solid() { continue }
+      @paint(above, grid.overlap(visible, supplies.masks[above.slot]), supplies, edit block)
+    }
+  } else {
+    // Glazes of one color can be blended in any order, so only the others call for a replay.
+    var others = grid.no_pixels
+    for above in @layers.sorted[position + 1..] {
+      if above.paint != layer.paint or layers.is_sticker(layer.paint) {
+        others = grid.union(others, supplies.masks[above.slot])
+      }
+    }
+
+    @paint(layer, grid.without(visible, others), supplies, edit block)
+    stale = grid.overlap(visible, others)
+    @replay(stale, stale, stamps.paper_rank, supplies, edit block, edit coats)
+  }
+
+  visible
+}
+
+// Adds a layer that's no newer than any other since the last `finish`.
+pub inline fn Tile.stage(edit self, layer: Layer) { @staged.push(layer) }
+
+// Takes out the layers of this rank, if there are any. The pixels are wrong until `finish`.
+pub simd fn Tile.remove(edit self, rank: Rank, edit pool: MaskPool) {
+  var gone = grid.no_pixels
+  while @staged.last() is some(last) and last.rank == rank {
+    gone = grid.union(gone, pool.masks[last.slot])
+    pool.release(last.slot)
+    @staged.pop()
+  }
+
+  var position = @count_up_to(rank)
+  while position > 0 and @layers.sorted[position - 1].rank == rank {
+    position -= 1
+    slot = @layers.sorted.remove(position).slot
+    gone = grid.union(gone, pool.masks[slot])
+    pool.release(slot)
+    @forget_stamps_from(position)
+  }
+
+  while @layers.loose.find_last_where(layer => layer.rank == rank) is some(at) {
+    pool.release(@layers.loose.swap_remove(at).slot)
+  }
+
+  for above in @layers.sorted[position..] {
+    if grid.is_empty(gone) { return }
+    if above.is_solid() { gone = grid.without(gone, pool.masks[above.slot]) }
+  }
+
+  @stale = grid.union(@stale, gone)
+}
+
+// Brings the block up to date, and returns the pixels that need showing again.
+pub simd fn Tile.finish(
+  edit self,
+  supplies: Supplies,
+  edit block: [Pixel],
+  edit coats: List<Coat>,
+) -> Mask {
+  var stale = replace(edit @stale, grid.no_pixels), on_top = grid.no_pixels
+  painted = @newest()
+  if @staged.last() is some(oldest) and oldest.rank < painted { @update_stamps(supplies.masks) }
+  for layer in @staged {
+    mask = supplies.masks[layer.slot]
+    if layer.rank > painted {
+      on_top = grid.union(on_top, mask)
+    } else if not grid.is_empty(grid.without(mask, stale)) {
+      stale = grid.union(stale, grid.without(mask, @stamps.above(@count_up_to(layer.rank))))
     }
   }
 
-  is_under_glaze = @has_glaze_after(layer.rank)
-  grid.each_row(layer.mask, (y, bits) => {
-    won = slip_beneath(edit @ranks[y], bits, layer.rank)
-    if won == 0 { return }
-    colors = layer.colors(y)
-    copy_where(edit @solid_colors[y], won, colors)
-    if is_under_glaze { @stale[y] |= won } else { copy_where(edit @shown[y], won, colors) }
-    @changed[y] |= won
-  })
-
-  @solids.push(layer)
+  @layers.loose.append(@staged.take())
+  changed = grid.union(stale, on_top)
+  if grid.is_empty(changed) { return changed }
+  @forget_stamps_from(@layers.settle())
+  @replay(changed, stale, painted, supplies, edit block, edit coats)
+  changed
 }
 
-spec fn Tile.keeps_pixel(self, before: Tile, x: Int, y: Int) -> Bool {
-  @ranks[y][x] == before.ranks[y][x]
-    and @solid_colors[y][x] == before.solid_colors[y][x]
-    and @shown[y][x] == before.shown[y][x]
-}
-
-pub simd fn Tile.add_glaze(edit self, take layer: Layer) {
-  if @has_glaze_after(layer.rank) {
-    _ = @expose(layer)
-    @glazes.insert(@first_glaze_after(layer.rank), layer)
-    return
-  }
-
-  grid.each_row(layer.mask, (y, bits) => {
-    visible = bits & older_than(@ranks[y], layer.rank)
-    blend_where(edit @shown[y], visible, layer.colors(y))
-    @changed[y] |= visible
-  })
-
-  @glazes.push(layer)
-}
-
-pub fn Tile.remove_solid(edit self, rank: Rank, paper: Pixel) {
-  claim every y in 0..tile_size {
-    every x in 0..tile_size {
-      if (old @ranks)[y][x] > rank { @keeps_pixel(old self, x, y) }
+// Paints the `changed` pixels. Apart from those that are `stale`, they already show the layers up
+// to the rank `painted`.
+simd fn Tile.replay(
+  self,
+  changed: Mask,
+  stale: Mask,
+  painted: Rank,
+  supplies: Supplies,
+  edit block: [Pixel],
+  edit coats: List<Coat>,
+) {
+  // Going down, each pixel takes the first solid that it meets, and the glazes on the way are
+  // noted.
+  var open = changed
+  coats.clear()
+  for layer in reverse @layers.sorted {
+    if layer.rank <= painted { open = grid.overlap(open, stale) }
+    if grid.is_empty(open) { break }
+    mask = grid.overlap(open, supplies.masks[layer.slot])
+    if grid.is_empty(mask) { continue }
+    if layer.is_solid() {
+      @paint(layer, mask, supplies, edit block)
+      open = grid.without(open, mask)
+    } else {
+      coats.push(Coat { layer, mask })
     }
   }
 
-  position = @solids.find_last_where(solid => solid.rank == rank) else panic("it was added")
-  exposed = @expose(@solids.swap_remove(position))
-  if exposed != grid.no_pixels { @replay_solids(exposed, paper) }
+  screen.fill(edit block, open, supplies.paper)
+  for coat in reverse coats { @paint(coat.layer, coat.mask, supplies, edit block) }
 }
 
-pub fn Tile.remove_glaze(edit self, rank: Rank) {
-  position = @glazes.find_last_where(glaze => glaze.rank == rank) else panic("it was added")
-  _ = @expose(@glazes.remove(position))
-}
-
-// Marks those of a layer's pixels that no newer solid hides as stale, and returns them.
-simd fn Tile.expose(edit self, layer: Layer) -> Mask {
-  claim every y in 0..tile_size {
-    every x in 0..tile_size {
-      if grid.has_bit(result[y], x) { @ranks[y][x] <= layer.rank }
-    }
-  }
-
-  var exposed = grid.no_pixels
-  grid.each_row(layer.mask, (y, bits) => {
-    exposed[y] = bits & masks.bitmask_x32(x => @ranks[y][x] <= layer.rank)
-    @stale[y] |= exposed[y]
-    @changed[y] |= exposed[y]
-  })
-
-  exposed
-}
-
-simd fn Tile.replay_solids(edit self, mask: Mask, paper: Pixel) {
-  claim every y in 0..tile_size {
-    every x in 0..tile_size { grid.has_bit(mask[y], x) or @keeps_pixel(old self, x, y) }
-  }
-
-  grid.each_row(mask, (y, bits) => {
-    set_where(edit @ranks[y], bits, stamps.paper_rank)
-    copy_where(edit @solid_colors[y], bits, [paper; tile_size])
-  })
-
-  // Any order would do. The last to arrive are mostly the newest, so this one paints the least.
-  for solid in reverse @solids {
-    grid.each_row(grid.overlap(mask, solid.mask), (y, bits) => {
-      won = slip_beneath(edit @ranks[y], bits, solid.rank)
-      if won != 0 { copy_where(edit @solid_colors[y], won, solid.colors(y)) }
-    })
+inline fn Tile.paint(self, layer: Layer, mask: Mask, supplies: Supplies, edit block: [Pixel]) {
+  if pixels.alpha_of(layer.paint) == 255 {
+    screen.fill(edit block, mask, layer.paint)
+  } else if layers.is_sticker(layer.paint) {
+    @paint_sticker(layer.rank, mask, supplies.ledger, edit block)
+  } else {
+    screen.tint(edit block, mask, layer.paint)
   }
 }
 
-// Brings `shown` up to date, and returns the pixels that need showing again.
-pub fn Tile.finish(edit self) -> Mask {
-  if @stale != grid.no_pixels { @replay_glazes(replace(edit @stale, grid.no_pixels)) }
-  replace(edit @changed, grid.no_pixels)
+simd fn Tile.paint_sticker(self, rank: Rank, mask: Mask, marks: Ledger, edit block: [Pixel]) {
+  some(:sticker(corner, picture)) =
+    marks.entries.get(stamps.stamp_of(rank)) else panic("a sticker's layers go when it does")
+  screen.stick(edit block, mask, picture.value, i32(@left) - corner.x, i32(@top) - corner.y)
 }
 
-simd fn Tile.replay_glazes(edit self, mask: Mask) {
-  var oldest = Int.max_value()
-  grid.each_row(mask, (y, bits) => {
-    copy_where(edit @shown[y], bits, @solid_colors[y])
-    oldest = min(oldest, oldest_where(@ranks[y], bits))
-  })
-
-  // The glazes before these are hidden at every pixel of the mask.
-  for glaze in @glazes[@first_glaze_after(oldest)..] {
-    grid.each_row(grid.overlap(mask, glaze.mask), (y, bits) => {
-      blend_where(edit @shown[y], bits & older_than(@ranks[y], glaze.rank), glaze.colors(y))
-    })
-  }
-}
-
-fn Tile.has_glaze_after(self, rank: Rank) -> Bool {
-  @glazes.last() is some(last) and last.rank > rank
-}
-
-fn Tile.first_glaze_after(self, rank: Rank) -> Size {
-  @glazes.partition_point(glaze => glaze.rank <= rank)
-}
-
-// Gives `rank` to those of the pixels in `bits` that hold an older one, and returns which they
-// were.
-inline fn slip_beneath(edit ranks: RankRow, bits: u32, rank: Rank) -> u32 {
-  claim every x in 0..tile_size {
-    grid.has_bit(result, x) == (grid.has_bit(bits, x) and (old ranks)[x] < rank)
-      and ranks[x] == if grid.has_bit(result, x) { rank } else { (old ranks)[x] }
+// Also makes room for one more layer's stamp.
+inline fn Tile.update_stamps(edit self, masks: [Mask]) {
+  @stamps.make_room(@layers.sorted.size + 1)
+  for position in @stamped..@layers.sorted.size {
+    layer = @layers.sorted[position]
+    if layer.is_solid() { @stamps.set(masks[layer.slot], position + 1) }
   }
 
-  won = bits & older_than(ranks, rank)
-  set_where(edit ranks, won, rank)
-  won
+  @stamped = @layers.sorted.size
 }
 
-inline fn set_where(edit ranks: RankRow, bits: u32, rank: Rank) {
-  for x in 0..tile_size {
-    ranks[x] = if grid.has_bit(bits, x) { rank } else { ranks[x] }
-  }
+// Call this when the sorted layers from this position on have moved.
+fn Tile.forget_stamps_from(edit self, position: Int) {
+  if position < @stamped { (@stamps, @stamped) = (PixelStamps.new(), 0) }
 }
 
-inline fn older_than(ranks: RankRow, rank: Rank) -> u32 { masks.bitmask_x32(x => ranks[x] < rank) }
+inline fn Tile.newest(self) -> Rank { @layers.sorted.last()?.rank else stamps.paper_rank }
 
-inline fn oldest_where(ranks: RankRow, bits: u32) -> Rank {
-  var oldest = Int.max_value()
-  for x in 0..tile_size {
-    oldest = min(oldest, if grid.has_bit(bits, x) { ranks[x] } else { Int.max_value() })
-  }
-
-  oldest
-}
-
-inline fn copy_where(edit row: PixelRow, bits: u32, from: PixelRow) {
-  for x in 0..tile_size {
-    row[x] = if grid.has_bit(bits, x) { from[x] } else { row[x] }
-  }
-}
-
-inline fn blend_where(edit row: PixelRow, bits: u32, top: PixelRow) {
-  for x in 0..tile_size {
-    blended = pixels.blend(top[x], row[x])
-    row[x] = if grid.has_bit(bits, x) { blended } else { row[x] }
-  }
+inline fn Tile.count_up_to(self, rank: Rank) -> Size {
+  @layers.sorted.partition_point(layer => layer.rank <= rank)
 }

@@ -187,3 +187,16 @@ test "two people who draw at once over a bad connection end with one picture" (s
     expect picture_of(side) == expected
   }
 }
+
+test "adding or undoing a mark leaves alone each pixel of a newer opaque one" (seed: u32) {
+  var rng = random.new(seed), drawing = Drawing.new(1, width, height, paper)
+  (line, color) = (any_line(edit rng), Color { ..any_color(edit rng), alpha: 255 })
+  _ = drawing.receive(drawn(1000, 1, :stroke(line, color)))
+  covered = List
+    .filled_by(width * height, at => (at % width, at / width))
+    .filter(((x, y)) => plain.line_covers(line, x, y))
+  for message in shuffled_with_repeats(any_history(edit rng), edit rng) {
+    _ = drawing.receive(message)
+    expect covered.all(((x, y)) => drawing.pixel(x, y) == color)
+  }
+}
