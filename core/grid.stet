@@ -18,6 +18,12 @@ pub type Place = u16 where it < 1024
 // A rectangle of tiles, which includes all four of its sides.
 pub data Window { left: Place, top: Place, right: Place, bottom: Place }
 
+pub inline fn Window.overlap(self, other: Window) -> Window? {
+  (left, right) = (max(@left, other.left), min(@right, other.right))
+  (top, bottom) = (max(@top, other.top), min(@bottom, other.bottom))
+  if (left <= right) & (top <= bottom) { Window { left, top, right, bottom } } else { none }
+}
+
 // Returns the tiles under a rectangle of pixels, which includes all four of its sides. Returns none
 // if none of those pixels is on the canvas.
 pub inline fn Extent.window(self, left: Int, top: Int, right: Int, bottom: Int) -> Window? {

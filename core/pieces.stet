@@ -2,13 +2,20 @@
 
 import masks
 import ./grid { Extent, Place, Window, tile_size }
-import ./layers { MaskPool, Paint, Slot }
+import ./layers { Layer, MaskPool, Paint, Slot }
 import ./marks { Line, Mark, Picture, Point }
 import ./pixels { Pixel, strip_size }
 import ./raster { Tracer }
 import ./screen
+import ./stamps { Rank }
 
 pub data Piece { column: Place, row: Place, slot: Slot, paint: Paint }
+
+pub inline fn Piece.layer(self, rank: Rank) -> Layer { Layer { rank, slot: @slot, paint: @paint } }
+
+pub inline fn Piece.shares_tile(self, other: Piece) -> Bool {
+  (@column == other.column) & (@row == other.row)
+}
 
 // Returns the tiles that a mark might reach, or none if that's no tile of the canvas.
 pub fn window_of(mark: Mark, extent: Extent) -> Window? {

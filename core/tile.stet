@@ -6,7 +6,12 @@
 //
 // A translucent layer, or "glaze", depends on what's beneath it. When that changes, the layers are
 // replayed on just those pixels, from the newest solid there upward.
+//
+// Once solids cover the whole tile, the layers beneath them are dropped. The rank of the oldest
+// layer that's kept is the tile's "floor". If an undo opens a hole down to it, the canvas digs up
+// older marks to fill that.
 
+import ./areas { Area }
 import ./grid { Mask }
 import ./layers { Layer, MaskPool }
 import ./ledger { Ledger }
@@ -29,7 +34,17 @@ pub type Tile {
   staged: List<Layer> = [],
   // The pixels that are wrong until `finish` replays the layers on them.
   stale: Mask = grid.no_pixels,
+  // The pixels that a batch or a dig has yet to cover, on its way down.
+  open: Mask = grid.no_pixels,
+  on_canvas: Mask,
+  // The number of layers at which it's worth looking for some to drop.
+  limit: Size = min_growth,
 }
+
+const min_growth = 48
+
+// The top few layers are the likeliest to be undone, so nothing is dropped for being beneath those.
+const undo_margin = 4
 
 // What a tile paints from.
 pub data Supplies { masks: [Mask], ledger: read Ledger, paper: Pixel }
@@ -37,7 +52,7 @@ pub data Supplies { masks: [Mask], ledger: read Ledger, paper: Pixel }
 // A glaze, and the pixels that a replay has to blend it on.
 pub data Coat { layer: Layer, mask: Mask }
 
-pub fn Tile.new(left: u16, top: u16) -> Tile { Tile { left, top } }
+pub fn Tile.new(left: u16, top: u16, on_canvas: Mask) -> Tile { Tile { left, top, on_canvas } }
 
 // Paints a layer at once, and returns the pixels that no newer solid hides.
 pub inline fn Tile.add(
@@ -91,22 +106,74 @@ simd fn Tile.slip_in(
 
     @paint(layer, grid.without(visible, others), supplies, edit block)
     stale = grid.overlap(visible, others)
-    @replay(stale, stale, stamps.paper_rank, supplies, edit block, edit coats)
+    _ = @replay(stale, stale, stamps.paper_rank, supplies, edit block, edit coats)
   }
 
   visible
 }
 
-// Adds a layer that's no newer than any other since the last `finish`.
-pub inline fn Tile.stage(edit self, layer: Layer) { @staged.push(layer) }
+// Adds a layer that's no newer than any other since the last `finish`. Returns whether it's a new
+// floor.
+pub inline fn Tile.stage(edit self, layer: Layer, mask: Mask) -> Bool {
+  @staged.push(layer)
+  if @staged.size == undo_margin { @open = @on_canvas }
+  @staged.size > undo_margin and @closes(layer, mask)
+}
 
-// Takes out the layers of this rank, if there are any. The pixels are wrong until `finish`.
-pub simd fn Tile.remove(edit self, rank: Rank, edit pool: MaskPool) {
+// Puts back a layer from beneath the floor. Returns whether it fills the last hole.
+pub inline fn Tile.restore(edit self, layer: Layer, mask: Mask) -> Bool {
+  @layers.loose.push(layer)
+  @closes(layer, mask)
+}
+
+inline fn Tile.closes(edit self, layer: Layer, mask: Mask) -> Bool {
+  if not layer.is_solid() { return false }
+  @open = grid.without(@open, mask)
+  grid.is_empty(@open)
+}
+
+pub inline fn Tile.is_crowded(self) -> Bool { @layers.sorted.size + @layers.loose.size >= @limit }
+
+// Drops the layers that solids have buried, on a tile that's finished.
+pub simd fn Tile.bury(edit self, edit floor: Rank, edit pool: MaskPool) {
+  var open = @on_canvas
+  for layer in reverse @layers.sorted[..max(@layers.sorted.size - undo_margin, 0)] {
+    if not layer.is_solid() { continue }
+    open = grid.without(open, pool.masks[layer.slot])
+    if grid.is_empty(open) {
+      floor = layer.rank
+      break
+    }
+  }
+
+  @drop_below(floor, edit pool)
+  count = @layers.sorted.size + @layers.loose.size
+  @limit = count + max(count / 2, min_growth)
+}
+
+pub fn Tile.drop_below(edit self, floor: Rank, edit pool: MaskPool) {
+  count = @layers.sorted.partition_point(layer => layer.rank < floor)
+  if count > 0 {
+    for layer in @layers.sorted[..count] { pool.release(layer.slot) }
+    @layers.sorted.remove_range(0, count)
+    @forget_stamps_from(0)
+  }
+
+  @layers.loose.retain(layer => {
+    if layer.rank < floor { pool.release(layer.slot) }
+    layer.rank >= floor
+  })
+}
+
+// Takes out the layers of this rank, if there are any. Returns whether that leaves pixels to
+// `finish`.
+pub simd fn Tile.remove(edit self, rank: Rank, edit pool: MaskPool) -> Bool {
   var gone = grid.no_pixels
   while @staged.last() is some(last) and last.rank == rank {
     gone = grid.union(gone, pool.masks[last.slot])
     pool.release(last.slot)
     @staged.pop()
+    @open = @on_canvas
   }
 
   var position = @count_up_to(rank)
@@ -123,20 +190,27 @@ pub simd fn Tile.remove(edit self, rank: Rank, edit pool: MaskPool) {
   }
 
   for above in @layers.sorted[position..] {
-    if grid.is_empty(gone) { return }
+    if grid.is_empty(gone) { break }
     if above.is_solid() { gone = grid.without(gone, pool.masks[above.slot]) }
   }
 
+  if grid.is_empty(gone) { return false }
   @stale = grid.union(@stale, gone)
+  true
 }
 
-// Brings the block up to date, and returns the pixels that need showing again.
+// `area` needs showing again. If the tile `has_holes`, those stay stale, and it
+// needs older layers and another `finish`.
+pub data Finished { area: Area?, has_holes: Bool }
+
+// Brings the block up to date. The layers below the floor have to have been dropped.
 pub simd fn Tile.finish(
   edit self,
+  floor: Rank,
   supplies: Supplies,
   edit block: [Pixel],
   edit coats: List<Coat>,
-) -> Mask {
+) -> Finished {
   var stale = replace(edit @stale, grid.no_pixels), on_top = grid.no_pixels
   painted = @newest()
   if @staged.last() is some(oldest) and oldest.rank < painted { @update_stamps(supplies.masks) }
@@ -151,14 +225,16 @@ pub simd fn Tile.finish(
 
   @layers.loose.append(@staged.take())
   changed = grid.union(stale, on_top)
-  if grid.is_empty(changed) { return changed }
+  area = areas.around(changed, @left, @top) else return Finished { area: none, has_holes: false }
   @forget_stamps_from(@layers.settle())
-  @replay(changed, stale, painted, supplies, edit block, edit coats)
-  changed
+  bare = @replay(changed, stale, painted, supplies, edit block, edit coats)
+  has_holes = floor > stamps.paper_rank and not grid.is_empty(bare)
+  if has_holes { (@stale, @open) = (bare, bare) }
+  Finished { area, has_holes }
 }
 
 // Paints the `changed` pixels. Apart from those that are `stale`, they already show the layers up
-// to the rank `painted`.
+// to the rank `painted`. Returns the stale pixels that have no solid.
 simd fn Tile.replay(
   self,
   changed: Mask,
@@ -167,7 +243,7 @@ simd fn Tile.replay(
   supplies: Supplies,
   edit block: [Pixel],
   edit coats: List<Coat>,
-) {
+) -> Mask {
   // Going down, each pixel takes the first solid that it meets, and the glazes on the way are
   // noted.
   var open = changed
@@ -185,8 +261,10 @@ simd fn Tile.replay(
     }
   }
 
-  screen.fill(edit block, open, supplies.paper)
+  bare = grid.overlap(open, stale)
+  screen.fill(edit block, bare, supplies.paper)
   for coat in reverse coats { @paint(coat.layer, coat.mask, supplies, edit block) }
+  bare
 }
 
 inline fn Tile.paint(self, layer: Layer, mask: Mask, supplies: Supplies, edit block: [Pixel]) {

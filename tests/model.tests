@@ -200,3 +200,51 @@ test "adding or undoing a mark leaves alone each pixel of a newer opaque one" (s
     expect covered.all(((x, y)) => drawing.pixel(x, y) == color)
   }
 }
+
+// Enough broad marks to bury the older ones several times over, on a canvas of two low tiles.
+fn deep_history(edit rng: Rng) -> List<Message> {
+  List.filled_by(60 + rng.below(120), i => {
+    mark = match any_mark(edit rng) {
+      :stroke(line, color) => Mark.stroke(flattened(line), color)
+      :eraser(line) => :eraser(flattened(line))
+      :sticker(corner, picture) => :sticker(Point { x: corner.x, y: -2 }, picture)
+    }
+
+    drawn(1 + i / 2, u8(1 + i % 2), mark)
+  })
+}
+
+fn flattened(line: Line) -> Line {
+  Line { ..line, points: line.points.map(point => Point { x: point.x, y: point.y / 8 }) }
+}
+
+test "undoing digs up buried marks, with the plain pixels and areas" (seed: u32) {
+  set_time_limit(120s)
+  var rng = random.new(seed), drawing = Drawing.new(1, width, 1, paper)
+  var tracker = plain.Tracker { width, height: 1 }, arrivals = deep_history(edit rng)
+  undos =
+    arrivals.reversed().filter(_ => rng.chance(0.9)).map(mark => Message { ..mark, action: :undo })
+  arrivals.extend(undos.first_items(rng.below(200)))
+
+  // The marks come oldest first and their undos newest first, each moved by some way or by none.
+  reach = [1, 10, 1000][rng.below(3)]
+  for i in 0..arrivals.size {
+    arrivals.swap(i, i + rng.below(min(reach, arrivals.size - i)))
+  }
+
+  for batch in arrivals.chunks([1, 1, 3, 25, 90][rng.below(5)]) {
+    expect drawing.receive_all(batch) == tracker.receive_all(batch)
+  }
+
+  expect picture_of(drawing) == plain.paint(arrivals, width, 1, paper)
+}
+
+test "marks that replace others under a stamp are buried and dug up too" (seed: u32) {
+  var rng = random.new(seed), drawing = Drawing.new(1, width, 2, paper)
+  marks = shuffled_with_repeats(deep_history(edit rng) + deep_history(edit rng), edit rng)
+  undos = marks.filter(mark => mark.stamp.time > 12).map(mark => Message { ..mark, action: :undo })
+  for messages in [marks, undos] {
+    for batch in messages.chunks([1, 30, 500][rng.below(3)]) { _ = drawing.receive_all(batch) }
+    expect picture_of(drawing) == plain.paint(drawing.history(), width, 2, paper)
+  }
+}
