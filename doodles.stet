@@ -11,6 +11,7 @@ import ./core/marks
 import ./core/pile { Pile }
 import ./core/pixels
 import ./core/stamps
+import ./core/writer
 
 pub type Author = stamps.Author
 pub type Time = stamps.Time
@@ -205,9 +206,9 @@ pub fn Drawing.rgba(self, area: Area) -> List<u8>? {
 
 // Turns messages into bytes, to send or to save. The bytes have no checksum.
 pub fn encode(messages: List<Message>) -> List<u8> {
-  claim decode(result) == messages
+  tested claim decode(result) == messages
 
-  bytes.encode(messages)
+  writer.encode(messages)
 }
 
 // Returns none if the bytes are cut short, or don't hold messages.

@@ -1,4 +1,4 @@
-import /doodles { Author, Color, Drawing, Line, Mark, Message, Point, Stamp, Time }
+import /doodles { Author, Color, Drawing, Line, Mark, Message, Picture, Point, Stamp, Time }
 
 pub const seafarer: Author = 1
 pub const child: Author = 2
@@ -31,4 +31,30 @@ pub fn picture_of(drawing: Drawing) -> List<Color> {
 pub fn letters_of(drawing: Drawing) -> Text {
   letters = Map.of_pairs([(red, "r"), (green, "g"), (blue, "b"), (doodles.white, ".")])
   picture_of(drawing).map(color => letters.get(color) else "?").join("")
+}
+
+// Messages of every kind, whose numbers lie on each side of the sizes at which their bytes change.
+pub fn awkward_messages() -> List<Message> {
+  limits: List<i16> = [0, 23, 24, 255, 256, 32_767]
+  coordinates = limits + limits.map(limit => -1 - limit)
+  points = coordinates.flat_map(x => coordinates.map(y => Point { x, y })).repeat(2)
+  var messages = List<Message>()
+  for bits in 8..55 by 8 {
+    messages.extend([undone((1 << bits) - 1, 23), undone(1 << bits, 24)])
+  }
+
+  for count in [0, 1, 5, 6, 23, 24, 64, 65, 255, 256] {
+    line = Line { points: points[..count], radius: u8.wrap(count) }
+    picture = Picture {
+      width: u16(count),
+      height: 1,
+      rgba: List.filled_by(count * 4, i => u8.wrap(i)),
+    }
+
+    messages.push(drawn(1 + count, 0, :stroke(line, Color { red: 1, green: 23, blue: 24 })))
+    messages.push(drawn((1 << 55) - 1, 255, :eraser(line)))
+    messages.push(drawn(1, 1, :sticker(points[count], picture)))
+  }
+
+  messages
 }
