@@ -2,7 +2,6 @@
 
 pub module
 
-import bytes
 import ./core/areas
 import ./core/canvas { Canvas }
 import ./core/grid { Extent }
@@ -10,6 +9,7 @@ import ./core/ledger { Ledger, Outcome }
 import ./core/marks
 import ./core/pile { Pile }
 import ./core/pixels
+import ./core/reader
 import ./core/stamps
 import ./core/writer
 
@@ -212,4 +212,4 @@ pub fn encode(messages: List<Message>) -> List<u8> {
 }
 
 // Returns none if the bytes are cut short, or don't hold messages.
-pub fn decode(encoded: [u8]) -> List<Message>? { bytes.try_decode<List<Message>>(encoded) }
+pub fn decode(encoded: [u8]) -> List<Message>? { reader.decode(encoded) }

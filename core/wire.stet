@@ -12,6 +12,11 @@ pub const records: u8 = 0xa0
 // less 1.
 pub const one_byte_follows: u8 = 24
 
+// A number has to use as few bytes as it can.
+pub inline fn extra_bytes(number: Size) -> Int {
+  if number < one_byte_follows { 0 } else { (number.bit_width() + 7) / 8 }
+}
+
 // Two fields: stamp and action.
 pub const message_names: [u8; 5] = [0x02, 0xc6, 0x0d, 0x9b, 0xea]
 

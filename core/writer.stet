@@ -100,14 +100,10 @@ inline fn put(edit out: [u8], edit at: Size, part: [u8]) {
 
 // Puts a value's kind and its number.
 inline fn put_head(edit out: [u8], edit at: Size, kind: u8, number: Size) {
-  extra = extra_bytes(number)
+  extra = wire.extra_bytes(number)
   out[at] = kind | u8(if extra == 0 { number } else { wire.one_byte_follows + extra - 1 })
   for i in 0..extra { out[at + 1 + i] = u8.wrap(number >> (8 * i)) }
   at += 1 + extra
-}
-
-inline fn extra_bytes(number: Size) -> Int {
-  if number < wire.one_byte_follows { 0 } else { (number.bit_width() + 7) / 8 }
 }
 
 const run_size = 64
@@ -179,7 +175,7 @@ inline fn list_head_size(count: Size) -> Int {
   if count == 0 { 1 } else { head_size(count) + wire.point_names.size }
 }
 
-inline fn head_size(number: Size) -> Int { 1 + extra_bytes(number) }
+inline fn head_size(number: Size) -> Int { 1 + wire.extra_bytes(number) }
 
 simd fn points_size(points: [Point]) -> Int {
   var size = 0
