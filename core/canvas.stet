@@ -52,6 +52,7 @@ pub fn Canvas.new(extent: Extent, paper: Pixel) -> Canvas {
 // Paints a mark at once on a canvas that's finished, and returns the areas that need showing again.
 pub simd fn Canvas.add(edit self, rank: Rank, mark: Mark, ledger: Ledger) -> List<Area> {
   if not @cut(rank, mark) { return [] }
+  for piece in @cutter.pieces { @tiles.at(piece.column, piece.row).prefetch() }
   var found = List<Area>(), changed = grid.no_pixels
   for i, piece in @cutter.pieces {
     index = @tiles.index(piece.column, piece.row)

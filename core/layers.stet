@@ -42,6 +42,7 @@ pub fn MaskPool.new() -> MaskPool { MaskPool {} }
 
 pub inline fn MaskPool.add(edit self, mask: Mask) -> Slot {
   if @free.pop() is some(slot) {
+    if @free.get(@free.size - 8) is some(later) { prefetch(@masks, later) }
     @masks[slot] = mask
     return slot
   }
@@ -51,3 +52,21 @@ pub inline fn MaskPool.add(edit self, mask: Mask) -> Slot {
 }
 
 pub inline fn MaskPool.release(edit self, slot: Slot) { @free.push(slot) }
+
+// Masks are scattered through the pool, so a loop over layers asks for each one ahead of its turn.
+pub inline fn prefetch(masks: [Mask], slot: Slot) {
+  masks[slot].prefetch(0)
+  masks[slot].prefetch(16)
+}
+
+const lookahead = 8
+
+// Calls `visit` with each layer from the last to the first, until it returns false.
+pub inline fn descend(stack: [Layer], masks: [Mask], visit: fn(Layer) -> Bool) {
+  for layer in stack.last_items(lookahead) { prefetch(masks, layer.slot) }
+  for at, layer in reverse stack {
+    stack.prefetch(at - 3 * lookahead)
+    if at >= lookahead { prefetch(masks, stack[at - lookahead].slot) }
+    if not visit(layer) { return }
+  }
+}

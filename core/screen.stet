@@ -49,17 +49,34 @@ pub simd fn Screen.rgba(self, area: Area) -> List<u8> {
   var out = List<u8>()
   if area.width == 0 { return out }
   out.reserve_exact((area.width * area.height + strip_size) * 4)
-  (second, end) = (area.x / strip_size + 1, (area.x + area.width).ceil_div(strip_size))
-  for y in area.y..area.y + area.height {
-    numbers = @numbers[y / tile_size * @columns..]
-    (row, start) = (y % tile_size * tile_size, out.size)
-    @copy_strip(Int(numbers[area.x / tile_size]) * block_size + row + area.x % tile_size, edit out)
-    out.truncate(start + (second * strip_size - area.x) * 4)
-    for strip in second..end {
-      @copy_strip(Int(numbers[strip / 2]) * block_size + row + strip % 2 * strip_size, edit out)
-    }
+  (first, skipped) = (area.x / tile_size, area.x % tile_size)
+  last = (area.x + area.width - 1) / tile_size
+  in_first = min(tile_size - skipped, area.width)
+  in_last = area.x + area.width - last * tile_size
+  bottom = area.y + area.height
+  for band in area.y / tile_size..bottom.ceil_div(tile_size) {
+    numbers = @numbers[band * @columns..][first..=last]
+    middle = numbers[1..max(numbers.size - 1, 1)]
+    (left, right) = (Int(numbers[0]) * block_size, Int(numbers[numbers.size - 1]) * block_size)
+    for y in max(area.y - band * tile_size, 0)..min(bottom - band * tile_size, tile_size) {
+      (row, start) = (y * tile_size, out.size)
+      @copy_strip(left + row + skipped, edit out)
+      if in_first > strip_size { @copy_strip(left + row + skipped + strip_size, edit out) }
+      if last > first {
+        out.truncate(start + in_first * 4)
+        for number in middle {
+          var bytes = [u8(0); tile_size * 4]
+          at = Int(number) * block_size + row
+          pixels.store(@pixels[at..at + tile_size], edit bytes)
+          out.extend(bytes)
+        }
 
-    out.truncate(start + area.width * 4)
+        @copy_strip(right + row, edit out)
+        if in_last > strip_size { @copy_strip(right + row + strip_size, edit out) }
+      }
+
+      out.truncate(start + area.width * 4)
+    }
   }
 
   out

@@ -54,6 +54,9 @@ pub data Coat { layer: Layer, mask: Mask }
 
 pub fn Tile.new(left: u16, top: u16, on_canvas: Mask) -> Tile { Tile { left, top, on_canvas } }
 
+// Asks for the newest layers ahead of an `add` or a `finish`.
+pub inline fn Tile.prefetch(self) { @layers.sorted.prefetch(@layers.sorted.size - 1) }
+
 // Paints a layer at once, and returns the pixels that no newer solid hides.
 pub inline fn Tile.add(
   edit self,
@@ -88,6 +91,10 @@ simd fn Tile.slip_in(
   @layers.sorted.insert(position, layer)
   @stamps.increment(hidden)
   @stamped += 1
+  for above in @layers.sorted[position + 1..] {
+    if not above.is_solid() { layers.prefetch(supplies.masks, above.slot) }
+  }
+
   if layer.is_solid() {
     @stamps.set(visible, position + 1)
     @paint(layer, visible, supplies, edit block)
@@ -99,6 +106,7 @@ simd fn Tile.slip_in(
     // Glazes of one color can be blended in any order, so only the others call for a replay.
     var others = grid.no_pixels
     for above in @layers.sorted[position + 1..] {
+      if above.is_solid() { continue }
       if above.paint != layer.paint or layers.is_sticker(layer.paint) {
         others = grid.union(others, supplies.masks[above.slot])
       }
@@ -106,7 +114,9 @@ simd fn Tile.slip_in(
 
     @paint(layer, grid.without(visible, others), supplies, edit block)
     stale = grid.overlap(visible, others)
-    _ = @replay(stale, stale, stamps.paper_rank, supplies, edit block, edit coats)
+    if not grid.is_empty(stale) {
+      _ = @replay(stale, stale, stamps.paper_rank, supplies, edit block, edit coats)
+    }
   }
 
   visible
@@ -137,14 +147,12 @@ pub inline fn Tile.is_crowded(self) -> Bool { @layers.sorted.size + @layers.loos
 // Drops the layers that solids have buried, on a tile that's finished.
 pub simd fn Tile.bury(edit self, edit floor: Rank, edit pool: MaskPool) {
   var open = @on_canvas
-  for layer in reverse @layers.sorted[..max(@layers.sorted.size - undo_margin, 0)] {
-    if not layer.is_solid() { continue }
-    open = grid.without(open, pool.masks[layer.slot])
-    if grid.is_empty(open) {
-      floor = layer.rank
-      break
-    }
-  }
+  below_margin = @layers.sorted[..max(@layers.sorted.size - undo_margin, 0)]
+  layers.descend(below_margin, pool.masks, layer => {
+    if layer.is_solid() { open = grid.without(open, pool.masks[layer.slot]) }
+    if grid.is_empty(open) { floor = layer.rank }
+    not grid.is_empty(open)
+  })
 
   @drop_below(floor, edit pool)
   count = @layers.sorted.size + @layers.loose.size
@@ -152,7 +160,7 @@ pub simd fn Tile.bury(edit self, edit floor: Rank, edit pool: MaskPool) {
 }
 
 pub fn Tile.drop_below(edit self, floor: Rank, edit pool: MaskPool) {
-  count = @layers.sorted.partition_point(layer => layer.rank < floor)
+  count = @layers.sorted.find_where(layer => layer.rank >= floor) else @layers.sorted.size
   if count > 0 {
     for layer in @layers.sorted[..count] { pool.release(layer.slot) }
     @layers.sorted.remove_range(0, count)
@@ -248,18 +256,20 @@ simd fn Tile.replay(
   // noted.
   var open = changed
   coats.clear()
-  for layer in reverse @layers.sorted {
+  layers.descend(@layers.sorted, supplies.masks, layer => {
     if layer.rank <= painted { open = grid.overlap(open, stale) }
-    if grid.is_empty(open) { break }
     mask = grid.overlap(open, supplies.masks[layer.slot])
-    if grid.is_empty(mask) { continue }
-    if layer.is_solid() {
-      @paint(layer, mask, supplies, edit block)
-      open = grid.without(open, mask)
-    } else {
-      coats.push(Coat { layer, mask })
+    if not grid.is_empty(mask) {
+      if layer.is_solid() {
+        @paint(layer, mask, supplies, edit block)
+        open = grid.without(open, mask)
+      } else {
+        coats.push(Coat { layer, mask })
+      }
     }
-  }
+
+    not grid.is_empty(open)
+  })
 
   bare = grid.overlap(open, stale)
   screen.fill(edit block, bare, supplies.paper)
@@ -286,6 +296,10 @@ simd fn Tile.paint_sticker(self, rank: Rank, mask: Mask, marks: Ledger, edit blo
 // Also makes room for one more layer's stamp.
 inline fn Tile.update_stamps(edit self, masks: [Mask]) {
   @stamps.make_room(@layers.sorted.size + 1)
+  for layer in @layers.sorted[@stamped..] {
+    if layer.is_solid() { layers.prefetch(masks, layer.slot) }
+  }
+
   for position in @stamped..@layers.sorted.size {
     layer = @layers.sorted[position]
     if layer.is_solid() { @stamps.set(masks[layer.slot], position + 1) }
