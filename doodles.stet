@@ -151,7 +151,14 @@ pub fn Drawing.receive_all(edit self, messages: [Message]) -> List<Area> {
   // The canvas takes a batch newest first.
   var order = List.filled_by(messages.size, i => i)
   order.sort_by_int(i => -stamps.rank_of(messages[i].stamp))
-  for i in order { @stage(messages[i], @record(messages[i])) }
+  for turn, i in order {
+    if order.get(turn + 2) is some(later) and messages[later].action is :draw(mark) {
+      marks.prefetch(mark)
+    }
+
+    @stage(messages[i], @record(messages[i]))
+  }
+
   @canvas.finish(@ledger)
 }
 
@@ -186,11 +193,7 @@ fn Drawing.update_own_marks(edit self, message: Message) {
 
 // Returns the messages that make up the drawing, oldest first, to save or to send again. A mark
 // that was undone is left out, and its undo is kept.
-pub fn Drawing.history(self) -> List<Message> {
-  var messages = @ledger.entries.map((stamp, entry) => Message { stamp, action: entry.action() })
-  messages.sort_by_int(message => stamps.rank_of(message.stamp))
-  messages
-}
+pub fn Drawing.history(self) -> List<Message> { @ledger.messages() }
 
 // Returns none if the pixel is off the canvas.
 pub fn Drawing.pixel(self, x: Int, y: Int) -> Color? {

@@ -1,6 +1,7 @@
 // Remembers the messages that have arrived, and decides which of them count.
 
 import bytes { Bytes }
+import parallel
 import ./album { Album }
 import ./marks { Color, Mark, Picture, Point }
 import ./packed { PackedLine }
@@ -89,6 +90,18 @@ pub fn Ledger.record(edit self, message: Message) -> Outcome {
   @entries[message.stamp] = Entry.new(message.action, edit @album)
   @latest = max(message.stamp.time, @latest else message.stamp.time)
   :added
+}
+
+// Returns the messages that count, oldest first.
+pub fn Ledger.messages(self) -> List<Message> {
+  var order = List.filled_by(@entries.size, i => i)
+  order.sort_by_int(i => stamps.rank_of(@entries.key_at(i)))
+  if order.size < 2048 { return order.map(i => @message_at(i)) }
+  parallel.map(order, i => @message_at(i))
+}
+
+fn Ledger.message_at(self, position: Int) -> Message {
+  Message { stamp: @entries.key_at(position), action: @entries.value_at(position).action() }
 }
 
 // Decides between two actions with the same stamp. An undo beats any mark. Two different marks can

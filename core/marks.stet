@@ -25,6 +25,13 @@ Picture is Ordered
 // A sticker's point is where its top left corner goes.
 pub type Mark = stroke(Line, Color) | eraser(Line) | sticker(Point, Picture)
 
+// Asks for the start of a line's points, ahead of reading them.
+pub inline fn prefetch(mark: Mark) {
+  if mark is :stroke(line, _) | :eraser(line) {
+    for at in 0..min(line.points.size, 256) by 16 { line.points.prefetch(at) }
+  }
+}
+
 // An arbitrary order of all marks, which every device agrees on.
 pub fn sorts_before(a: Mark, b: Mark) -> Bool {
   match (a, b) {

@@ -15,25 +15,35 @@ pub simd fn PackedLine.new(line: Line) -> PackedLine {
 
   count = max(line.points.size - 1, 0)
   (from, to) = (line.points.first_items(count), line.points.last_items(count))
-  var longest: i16 = 0
+  var longest: u32 = 0
   for i in 0..count {
-    (dx, dy) = (to[i].x -% from[i].x, to[i].y -% from[i].y)
-    longest |= (dx ^ (dx >> 15)) | (dy ^ (dy >> 15))
+    // Each bit says whether two neighboring bits differ, so the highest shows what the step needs.
+    step = difference(to[i], from[i])
+    longest |= (step ^ (step >> 1)) & 0x7fff_7fff
   }
 
-  depth: Depth = u8(longest.bit_width() / 4 + 1)
+  depth: Depth = u8(u16.wrap(longest | (longest >> 16)).bit_width() / 4 + 1)
   var digits = List.filled(count * depth, u8(0))
   for place in 0..Int(depth) {
     edit row = digits[place * count..(place + 1) * count]
     for i in 0..count {
-      x = u16.wrap(to[i].x -% from[i].x) +% bias(depth)
-      y = u16.wrap(to[i].y -% from[i].y) +% bias(depth)
-      row[i] = u8(((x >> (4 * place)) & 0xf) | (((y >> (4 * place)) & 0xf) << 4))
+      step = difference(to[i], from[i])
+      x = ((step +% bias(depth)) >> (4 * place)) & 0xf
+      y = (((step >> 16) +% bias(depth)) >> (4 * place)) & 0xf
+      row[i] = u8(x | (y << 4))
     }
   }
 
   PackedLine { first: line.points.first(), radius: line.radius, depth, digits }
 }
+
+// Returns the step in x in the low half, and that in y in the high half.
+inline fn difference(to: Point, from: Point) -> u32 {
+  (a, b) = (as_word(to), as_word(from))
+  ((a -% b) & 0xffff) | ((a & 0xffff_0000) -% (b & 0xffff_0000))
+}
+
+inline fn as_word(point: Point) -> u32 { u32(u16.wrap(point.x)) | (u32(u16.wrap(point.y)) << 16) }
 
 pub simd fn PackedLine.unpack(self) -> Line {
   first = @first else return Line { points: [], radius: @radius }

@@ -101,6 +101,16 @@ inline fn Reader.line(edit self) -> Line? {
 }
 
 inline fn point_at(input: [u8], edit at: Size) -> Point? {
+  // On a large canvas, most points are two positive numbers of two bytes.
+  if input.le64(at) is some(word)
+      and word & 0xff00_00ff == (u64(wire.one_byte_follows) + 1) * 0x100_0001 {
+    point = Point { x: i16.wrap(word >> 8), y: i16.wrap(word >> 32) }
+    if min(point.x, point.y) >= 256 {
+      at += 6
+      return point
+    }
+  }
+
   x = try coordinate_at(input, edit at)
   Point { x, y: try coordinate_at(input, edit at) }
 }
