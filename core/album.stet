@@ -41,7 +41,7 @@ simd fn fingerprint(picture: Picture) -> u64 {
     at += 256
   }
 
-  var hash = u64(picture.width)
+  var hash = mix(picture.width, picture.height)
   for lane in lanes { hash = mix(hash, lane) }
   for rest in at..picture.rgba.size by 4 { hash = mix(hash, picture.rgba.load_le32(rest)) }
   hash

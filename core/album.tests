@@ -19,3 +19,12 @@ test "a picture isn't mistaken for another with its fingerprint" {
   album.release(square(1))
   expect album.pages.values() == [other]
 }
+
+test "pictures with no pixels are told apart by their sides" {
+  var album = Album.new()
+  for (width, height) in [(u16(0), u16(0)), (0, 1), (1, 0)] {
+    _ = album.share(Picture { width, height, rgba: [] })
+  }
+
+  expect album.pages.size == 3
+}
