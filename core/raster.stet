@@ -66,7 +66,7 @@ pub inline fn Tracer.trace(
     highest = band_top - line.radius
     lowest = band_top.saturating_add(tile_size - 1 + i16(line.radius))
     var merged = no_spans, reached = no_columns
-    for number, group in @groups {
+    for group in @groups {
       near = masks.bitmask_x64(k => (group.bottoms[k] >= highest) & (group.tops[k] <= lowest))
       grid.each_bit(near & group.is_step, k => {
         step = Step { x: group.xs[k], left: group.lefts[k], right: group.rights[k] }
