@@ -54,6 +54,7 @@ pub simd fn Canvas.add(edit self, rank: Rank, mark: Mark, ledger: Ledger) -> Lis
   if not @cut(rank, mark) { return [] }
   for piece in @cutter.pieces { @tiles.at(piece.column, piece.row).prefetch() }
   var found = List<Area>(), changed = grid.no_pixels
+  found.reserve(@cutter.pieces.size)
   for i, piece in @cutter.pieces {
     index = @tiles.index(piece.column, piece.row)
     if rank < @floors[index] {

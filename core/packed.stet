@@ -1,5 +1,6 @@
 // Lines as they're stored. A point usually takes one byte, since it's near the one before.
 
+import masks
 import ./marks { Line, Point }
 
 // A step is the difference between two neighboring points, plus `bias`, modulo 2^16. `digits` has
@@ -15,26 +16,42 @@ pub simd fn PackedLine.new(line: Line) -> PackedLine {
 
   count = max(line.points.size - 1, 0)
   (from, to) = (line.points.first_items(count), line.points.last_items(count))
-  var longest: u32 = 0
-  for i in 0..count {
+  var lanes = [u32(0); run_size], longest: u32 = 0
+  each_index(count, (i, lane) => {
     // Each bit says whether two neighboring bits differ, so the highest shows what the step needs.
     step = difference(to[i], from[i])
-    longest |= (step ^ (step >> 1)) & 0x7fff_7fff
-  }
+    lanes[lane] |= step ^ (step >> 1)
+  })
 
+  for bits in lanes { longest |= bits & 0x7fff_7fff }
   depth: Depth = u8(u16.wrap(longest | (longest >> 16)).bit_width() / 4 + 1)
   var digits = List.filled(count * depth, u8(0))
   for place in 0..Int(depth) {
     edit row = digits[place * count..(place + 1) * count]
-    for i in 0..count {
+    each_index(count, (i, _) => {
       step = difference(to[i], from[i])
       x = ((step +% bias(depth)) >> (4 * place)) & 0xf
       y = (((step >> 16) +% bias(depth)) >> (4 * place)) & 0xf
       row[i] = u8(x | (y << 4))
-    }
+    })
   }
 
   PackedLine { first: line.points.first(), radius: line.radius, depth, digits }
+}
+
+const run_size = 16
+
+// Visits each index below `count`, some of them twice, so that the last few fill a vector too.
+inline fn each_index(count: Size, visit: fn(Size, masks.Lane16)) {
+  if count < run_size {
+    for i in 0..count { visit(i, i) }
+    return
+  }
+
+  for next in 0..count by run_size {
+    start = min(next, count - run_size)
+    for lane in 0..run_size { visit(start + lane, lane) }
+  }
 }
 
 // Returns the step in x in the low half, and that in y in the high half.

@@ -1,5 +1,7 @@
 // The pixels as they're shown, in a block for each tile, and the loops that paint and read them.
 
+import hint
+import masks
 import ./areas { Area }
 import ./grid { Extent, Mask, tile_size }
 import ./marks { Picture }
@@ -103,7 +105,10 @@ pub inline fn tint(edit block: [Pixel], mask: Mask, color: Pixel) {
 pub inline fn stick(edit block: [Pixel], mask: Mask, picture: Picture, left: i32, top: i32) {
   paint(edit block, mask, (number, under) => {
     var strip = strip_of(picture, left + number % 2 * strip_size, top + number / 2)
-    for x in 0..strip_size { strip[x] = pixels.blend(strip[x], under[x]) }
+    if masks.bitmask_x16(x => pixels.alpha_of(strip[x]) < 255) != 0 {
+      for x in 0..strip_size { strip[x] = pixels.blend(strip[x], under[x]) }
+    }
+
     strip
   })
 }
@@ -111,13 +116,20 @@ pub inline fn stick(edit block: [Pixel], mask: Mask, picture: Picture, left: i32
 // Returns the strip that starts at (x, y). Its pixels that are outside the picture mean nothing.
 pub inline fn strip_of(picture: Picture, x: Int, y: Int) -> Strip {
   at = (y * picture.width + x) * 4
-  if not (0 <= at <= picture.rgba.size - strip_size * 4) { return cut_strip(picture.rgba, at) }
+  rgba = picture.rgba[..]
   var strip = [Pixel(0); strip_size]
-  pixels.load(picture.rgba[at..at + strip_size * 4], edit strip)
+  if 0 <= at <= rgba.size - strip_size * 4 {
+    for k in 0..strip_size { strip[k] = rgba.load_le32(at + k * 4) }
+  } else {
+    cut = cut_strip(rgba, at)
+    for k in 0..strip_size { strip[k] = cut[k] }
+  }
+
   strip
 }
 
 fn cut_strip(rgba: [u8], at: Int) -> Strip {
+  hint.no_inline()
   var strip = [Pixel(0); strip_size]
   for x in 0..strip_size { strip[x] = rgba.le32(at + x * 4) else 0 }
   strip

@@ -41,7 +41,7 @@ pub type Tile {
   limit: Size = min_growth,
 }
 
-const min_growth = 48
+const min_growth = 24
 
 // The top few layers are the likeliest to be undone, so nothing is dropped for being beneath those.
 const undo_margin = 4
