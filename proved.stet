@@ -8,7 +8,7 @@ pub fn swap_arrivals(ledger: Ledger, a: Message, b: Message) -> ProofOnly<Bool> 
   claim result
 
   proof actions_are_comparable(a.action, b.action)
-  if ledger.action_at(a.stamp) is some(known) {
+  proof if ledger.action_at(a.stamp) is some(known) {
     proof overruling_is_transitive(a.action, b.action, known)
     proof overruling_is_transitive(b.action, a.action, known)
   }
@@ -29,7 +29,7 @@ pub fn repeat_after(edit ledger: Ledger, message: Message, others: [Message]) ->
   for other in others {
     invariant ledger.ignores(message)
 
-    if ledger.action_at(message.stamp) is some(known) {
+    proof if ledger.action_at(message.stamp) is some(known) {
       proof overruling_is_transitive(message.action, other.action, known)
     }
 

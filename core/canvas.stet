@@ -155,7 +155,7 @@ fn Canvas.dig(edit self, holed: [u32], ledger: Ledger) {
     // A mark that replaced another has two sites, so its own window is the one to go by.
     if site.window.overlap(bounds) is none or site.rank == previous { continue }
     previous = site.rank
-    some(:draw(mark)) = ledger.action_at(stamps.stamp_of(site.rank)) else continue
+    some(:draw(mark)) = ledger.entries.get(stamps.stamp_of(site.rank))?.unpack() else continue
     near = pieces.window_of(mark, @extent)?.overlap(bounds) else continue
     window =
       @tiles.narrow(near, index => site.rank < @floors[index] and digging.has(index)) else continue

@@ -24,7 +24,7 @@ pub type Entry =
   | undo
 
 fn Entry.new(action: Action, edit album: Album) -> Entry {
-  tested claim result.action() == action
+  claim result.action() == action
 
   match action {
     :draw(:stroke(line, color)) => :stroke(PackedLine.new(line), color)
@@ -34,7 +34,18 @@ fn Entry.new(action: Action, edit album: Album) -> Entry {
   }
 }
 
-pub fn Entry.action(self) -> Action {
+spec fn Entry.action(self) -> Action {
+  match self {
+    :stroke(packed, color) => :draw(:stroke(packed.line(), color))
+    :eraser(packed) => :draw(:eraser(packed.line()))
+    :sticker(corner, picture) => :draw(:sticker(corner, picture.value))
+    :undo => :undo
+  }
+}
+
+pub fn Entry.unpack(self) -> Action {
+  claim result == @action()
+
   match self {
     :stroke(line, color) => :draw(:stroke(line.unpack(), color))
     :eraser(line) => :draw(:eraser(line.unpack()))
@@ -55,8 +66,8 @@ pub type Outcome = ignored | added | replaced(Mark)
 
 pub fn Ledger.new() -> Ledger { Ledger { entries: Map(), latest: none, album: Album.new() } }
 
-// Returns the action that counts for a stamp.
-pub fn Ledger.action_at(self, stamp: Stamp) -> Action? { @entries.get(stamp)?.action() }
+// The action that counts for a stamp.
+pub spec fn Ledger.action_at(self, stamp: Stamp) -> Action? { @entries.get(stamp)?.action() }
 
 pub spec fn Ledger.ignores(self, message: Message) -> Bool {
   @action_at(message.stamp) is some(known) and not overrules(message.action, known)
@@ -65,21 +76,21 @@ pub spec fn Ledger.ignores(self, message: Message) -> Bool {
 pub fn Ledger.record(edit self, message: Message) -> Outcome {
   spec known = (old self).action_at(message.stamp)
 
-  tested claim (result is :ignored) == (old self).ignores(message)
-  tested claim if result is :ignored {
+  claim (result is :ignored) == (old self).ignores(message)
+  claim if result is :ignored {
     identical(self, old self)
   } else {
     @action_at(message.stamp) == message.action
   }
 
-  tested claim if result is :replaced(mark) { known is some(:draw(before)) and before == mark }
-  tested claim (result is :added) == (known is none)
-  tested claim every other: Stamp {
+  claim if result is :replaced(mark) { known is some(:draw(before)) and before == mark }
+  claim (result is :added) == (known is none)
+  claim every other: Stamp {
     other == message.stamp or @entries.get(other) == (old @entries).get(other)
   }
 
   if edit @entries.get(message.stamp) is some(entry) {
-    action = entry.action()
+    action = entry.unpack()
     if not overrules(message.action, action) { return :ignored }
     :draw(mark) = action else panic("nothing overrules an undo")
     if mark is :sticker(_, picture) { @album.release(picture) }
@@ -101,7 +112,7 @@ pub fn Ledger.messages(self) -> List<Message> {
 }
 
 fn Ledger.message_at(self, position: Int) -> Message {
-  Message { stamp: @entries.key_at(position), action: @entries.value_at(position).action() }
+  Message { stamp: @entries.key_at(position), action: @entries.value_at(position).unpack() }
 }
 
 // Decides between two actions with the same stamp. An undo beats any mark. Two different marks can
