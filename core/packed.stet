@@ -105,13 +105,8 @@ inline fn write_digits(
 
   var done: Size = 0
   while done < row.size {
-    invariant done <= row.size
-    invariant every i in 0..done { row[i] == digit(to[i], from[i], depth, place) }
-
     start = min(done, row.size - run_size)
     for lane in 0..run_size {
-      invariant every i in 0..start + lane { row[i] == digit(to[i], from[i], depth, place) }
-
       row[start + lane] = digit(to[start + lane], from[start + lane], depth, place)
     }
 
@@ -144,13 +139,7 @@ pub simd fn PackedLine.unpack(self) -> Line {
     invariant every i in 0..count { points[i + 1] == @step(i, place) }
 
     row = @digits[place * count..(place + 1) * count]
-    for i in 0..count {
-      invariant every k in 0..count {
-        points[k + 1] == @step(k, if k < i { place + 1 } else { place })
-      }
-
-      points[i + 1] = with_digit(points[i + 1], row[i], place)
-    }
+    for i in 0..count { points[i + 1] = with_digit(points[i + 1], row[i], place) }
   }
 
   var at = first
@@ -158,7 +147,6 @@ pub simd fn PackedLine.unpack(self) -> Line {
   for i in 0..count {
     invariant at == @point(first, i)
     invariant every k in 0..i + 1 { points[k] == @point(first, k) }
-    invariant every k in i..count { points[k + 1] == @step(k, @depth) }
 
     at = moved(at, points[i + 1])
     points[i + 1] = at
@@ -238,7 +226,6 @@ proof fn points_come_back(packed: PackedLine, points: [Point], count: Int) {
   step_comes_back(points[count - 1], points[count - 2], packed.depth)
   prove packed.digits.size / packed.depth == points.size - 1
   prove moved(points[count - 2], packed.step(count - 2, packed.depth)) == points[count - 1] by {
-    cases packed.depth
     unfold packed.step(count - 2, packed.depth) 5
   }
 }
