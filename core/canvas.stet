@@ -152,13 +152,14 @@ fn Canvas.dig(edit self, holed: [u32], ledger: Ledger) {
   _ = @sites.settle()
   var previous = highest
   for site in reverse @sites.sorted[..@sites.sorted.partition_point(site => site.rank < highest)] {
+    nearby = site.window.overlap(bounds) else continue
+    if site.rank == previous or @buried_part(site.rank, nearby, digging) is none { continue }
+
     // A mark that replaced another has two sites, so its own window is the one to go by.
-    if site.window.overlap(bounds) is none or site.rank == previous { continue }
     previous = site.rank
     some(:draw(mark)) = ledger.entries.get(stamps.stamp_of(site.rank))?.unpack() else continue
     near = pieces.window_of(mark, @extent)?.overlap(bounds) else continue
-    window =
-      @tiles.narrow(near, index => site.rank < @floors[index] and digging.has(index)) else continue
+    window = @buried_part(site.rank, near, digging) else continue
 
     @cutter.cut(mark, window, edit @pool)
     count = digging.size
@@ -180,6 +181,11 @@ fn Canvas.dig(edit self, holed: [u32], ledger: Ledger) {
   }
 
   for index in digging { @floors[index] = stamps.paper_rank }
+}
+
+// Narrows a window to those of the tiles being dug that lack the mark of this rank.
+fn Canvas.buried_part(self, rank: Rank, window: Window, digging: Set<u32>) -> Window? {
+  @tiles.narrow(window, index => rank < @floors[index] and digging.has(index))
 }
 
 pub spec fn Canvas.is_finished(self) -> Bool { @touched.is_empty() }

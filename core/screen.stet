@@ -1,6 +1,5 @@
 // The pixels as they're shown, in a block for each tile, and the loops that paint and read them.
 
-import hint
 import masks
 import ./areas { Area }
 import ./grid { Extent, Mask, tile_size }
@@ -129,7 +128,6 @@ pub inline fn strip_of(picture: Picture, x: Int, y: Int) -> Strip {
 }
 
 fn cut_strip(rgba: [u8], at: Int) -> Strip {
-  hint.no_inline()
   var strip = [Pixel(0); strip_size]
   for x in 0..strip_size { strip[x] = rgba.le32(at + x * 4) else 0 }
   strip

@@ -54,7 +54,7 @@ pub data Coat { layer: Layer, mask: Mask }
 
 pub fn Tile.new(left: u16, top: u16, on_canvas: Mask) -> Tile { Tile { left, top, on_canvas } }
 
-// Asks for the newest layers ahead of an `add` or a `finish`.
+// Asks for the newest layers ahead of an `add`.
 pub inline fn Tile.prefetch(self) { @layers.sorted.prefetch(@layers.sorted.size - 1) }
 
 // Paints a layer at once, and returns the pixels that no newer solid hides.
@@ -207,8 +207,8 @@ pub simd fn Tile.remove(edit self, rank: Rank, edit pool: MaskPool) -> Bool {
   true
 }
 
-// `area` needs showing again. If the tile `has_holes`, those stay stale, and it
-// needs older layers and another `finish`.
+// `area` needs showing again. If the tile `has_holes`, those stay stale, and it needs older layers
+// and another `finish`.
 pub data Finished { area: Area?, has_holes: Bool }
 
 // Brings the block up to date. The layers below the floor have to have been dropped.
