@@ -1,6 +1,6 @@
 #!/bin/sh
-# Runs the long voyage. The digests cover every returned area, its pixels and the saved bytes. They
-# come from the version before tuning, which painted and kept every piece of every mark.
+# Runs the long voyage. The digest covers every returned area, its pixels and the saved bytes. It
+# comes from the version before tuning, which painted and kept every piece of every mark.
 set -e
 folder=$(mktemp -d)
 trap 'rm -rf "$folder"' EXIT
