@@ -54,20 +54,37 @@ Messages are trusted. They have no checksum or signature, so carry them over a c
 Two people draw for three days with no connection, and then get each other's messages shuffled and twice over. It writes voyage.bmp, with the ship's copy, the child's copy, and the picture that they then share.
 
 ## How it works
-A mark's stamp is its time and its author. The canvas is cut into tiles of 32 x 32, and each pixel holds the stamp and color of the newest opaque mark on it. An opaque stroke or an eraser takes only the pixels that have an older stamp, so it's drawn once, however late it is. Translucent marks are kept in order in each tile, and are replayed on just the pixels where something changed beneath them. Undo replays just the pixels where the mark could be seen.
+A mark's stamp is its time and its author. The canvas is cut into tiles of 32 x 32, and each tile keeps the parts of marks that lie in it, in order. Each pixel has an order stamp, which is the place in that list of the newest opaque mark on it. A late opaque stroke or eraser takes only the pixels that have an older stamp, so it's drawn once, however late it is. The stamps are stored as bit planes, and are brought up to date when a late mark needs them.
 
-    stet build bench/main.stet -o tmp/bench && tmp/bench 100000
+Translucent marks are replayed on just the pixels where something changed beneath them, and undo replays just the pixels where the mark could be seen. The worst case is a mark that arrives beneath many translucent ones, since each of those is blended again. `receive_all` does that once for a whole batch.
 
-That puts 100,000 mixed marks on a 1920 x 1080 canvas. On one core of a server, a mark takes 15 to 20 µs in any order of arrival, an undo 33 µs, and a repeat 0.2 µs. The worst case is a mark that arrives beneath many translucent ones, since each of those is blended again. `receive_all` does that once for a whole batch.
+Once opaque marks cover a whole tile, it drops what's beneath them, and a late mark that's buried everywhere isn't traced at all. Every mark is still kept until it's undone, because undoing another may uncover it. A point usually takes one byte, and stickers share their pictures. A pixel takes about 5 bytes once its tile has been drawn in.
 
-A pixel takes 16 bytes once its tile has been drawn in. Every mark is kept until it's undone, because undoing another may uncover it. The benchmark's marks take about 3 KB each.
+`history`, `encode` and `decode` use several cores for thousands of messages. Everything else runs on the caller's thread.
+
+## Speed
+    stet build bench/voyage/main.stet -o tmp/voyage && tmp/voyage 100000
+
+That's a long voyage of 100,000 marks on a 1920 x 1080 canvas, with every returned area read. On a shared server with four cores, it takes about 1 s, or 1.4 s without AVX-512:
+
+| Job | Time |
+|-|-|
+| Draw and encode 50,000 marks, and undo one in twenty | 540 ms |
+| Decode and receive the other 50,000, late and shuffled, with their undos and repeats | 270 ms |
+| Save the history as bytes | 55 ms |
+| Load those into a new drawing | 85 ms |
+
+The run peaks at about 400 MB. Most of that is the history and its bytes, in which each sticker has its own copy of its picture.
+
+bench/main.stet times other orders of arrival, and bench/unusual.stet times tiny drawings, dots, long runs of undo and crowded spots.
 
 ## What's proved
 - Which marks count doesn't depend on the order in which `receive` gets the messages, and a mark that was undone never counts again.
 - A message that's given to `receive` a second time changes nothing and returns no areas, whatever it was given in between.
 - A new mark's stamp comes after every stamp that the device has seen, whatever its clock says.
 - `undo` refuses exactly the stamps that are someone else's or unknown, and every other mark still counts after it.
-- Within a tile, adding or removing an opaque mark or an eraser leaves alone each pixel that holds a newer opaque mark.
-- `decode` gives back what `encode` was given.
+- Packing a mark for storage loses nothing.
 
-That the *pixels* are those of the marks that count is only tested. So are the brush's shape, blending, the replays, `receive_all`, `history` and the returned areas. The tests compare the package with a plain painter (tests/plain.tests) on random histories that are shuffled and repeated, and check that a screen which copies only the returned areas is never stale. Indexes and sums are checked at run time.
+That the *pixels* are those of the marks that count is only tested, and so is that a mark leaves alone the pixels of a newer opaque one. So are the brush's shape, blending, the replays, `receive_all`, `history`, `newest_own_mark` and the returned areas. The tests compare the package with a plain painter (tests/plain.tests) on random histories that are shuffled and repeated, and check that a screen which copies only the returned areas is never stale.
+
+That `decode` gives back what `encode` was given is only tested too. It's proved of their plain versions, which the tests compare them with. Indexes and sums are checked at run time.
