@@ -3,69 +3,9 @@
 //
 // Its one argument is the number of histories.
 
-import doodles { Color, Drawing, Line, Mark, Message, Picture, Point, Stamp }
-import random { Rng }
-
-fn any_alpha(edit rng: Rng) -> u8 { [u8(255), 255, 255, 255, 0, 60, 60, 254][rng.below(8)] }
-
-fn any_mark(edit rng: Rng, drawing: Drawing, max_radius: Int) -> Mark {
-  var x = rng.between(-20, drawing.width() + 9), y = rng.between(-20, drawing.height() + 9)
-  if rng.below(8) == 0 {
-    (width, height) = (rng.below(70), rng.below(70))
-    var rgba = rng.bytes(width * height * 4)
-    is_opaque = rng.chance(0.5)
-    for at in 3..rgba.size by 4 {
-      rgba[at] = if is_opaque { 255 } else { any_alpha(edit rng) }
-    }
-
-    return :sticker(
-      Point { x: i16(x), y: i16(y) },
-      Picture { width: u16(width), height: u16(height), rgba },
-    )
-  }
-
-  step = [3, 9, 12, 90][rng.below(4)]
-  count = rng.below(140) >> rng.below(7)
-  points = List.filled_by(count, _ => {
-    (x, y) = (x + rng.between(-step, step), y + rng.between(-step, step))
-    Point { x: i16(x), y: i16(y) }
-  })
-
-  line = Line { points, radius: u8(rng.below(max_radius + 1)) }
-  if rng.below(8) == 0 { return :eraser(line) }
-  :stroke(line, Color {
-    red: u8(rng.below(3) * 99),
-    green: 200,
-    blue: 7,
-    alpha: any_alpha(edit rng),
-  })
-}
-
-// Marks and undos come in waves, and then each is moved by some way or by none.
-fn any_arrivals(edit rng: Rng, drawing: Drawing) -> List<Message> {
-  max_radius = [2, 12, 40, 255][rng.below(4)]
-  var arrivals = List<Message>(), standing = List<Stamp>(), time = 1
-  for _ in 0..3 {
-    for _ in 0..rng.below(150) {
-      time += Int(rng.chance(0.9))
-      stamp = Stamp { time, author: u8(1 + rng.below(2)) }
-      standing.push(stamp)
-      arrivals.push(Message { stamp, action: :draw(any_mark(edit rng, drawing, max_radius)) })
-    }
-
-    for stamp in reverse standing.split_off(rng.below(standing.size + 1)) {
-      if rng.chance(0.95) { arrivals.push(Message { stamp, action: :undo }) }
-    }
-  }
-
-  arrivals.append(arrivals.filter(_ => rng.chance(0.1)))
-  reach = [1, 8, 60, 10_000][rng.below(4)]
-  for i in 0..arrivals.size {
-    arrivals.swap(i, i + rng.below(min(reach, arrivals.size - i)))
-  }
-
-  arrivals
-}
+import doodles { Drawing }
+import random
+import /tests/histories
 
 fn note(edit digest: u64, bytes: [u8]) {
   for at in 0..=bytes.size by 8 {
@@ -75,12 +15,7 @@ fn note(edit digest: u64, bytes: [u8]) {
 
 fn play(seed: Int, edit digest: u64) {
   var rng = random.new(seed), drawing = Drawing.new(1, 1 + rng.below(170), 1 + rng.below(130))
-  arrivals = any_arrivals(edit rng, drawing)
-  largest = [1, 4, 40, 600][rng.below(4)]
-  var rest = arrivals[..]
-  while not rest.is_empty() {
-    batch = rest.first_items(1 + rng.below(largest) * rng.below(2))
-    rest = rest[batch.size..]
+  for batch in histories.any_batches(edit rng, drawing) {
     for area in drawing.receive_all(batch) {
       note(edit digest, "{area}")
       note(edit digest, drawing.rgba(area) else panic("a returned area is on the canvas"))

@@ -113,13 +113,14 @@ test "batches of any size give the same picture, and leave no screen stale" (see
   expect screen == plain.paint(history, width, height, paper)
 }
 
-test "each call returns exactly the plain tracker's areas" (seed: u32, is_batched: Bool) {
+test "each call gives exactly the plain tracker's areas and pixels" (seed: u32, is_batched: Bool) {
   var rng = random.new(seed), drawing = Drawing.new(1, width, height, paper)
-  var tracker = plain.Tracker { width, height }
+  var tracker = plain.Tracker.new(width, height, paper)
   arrivals = shuffled_with_repeats(any_history(edit rng), edit rng)
   for batch in arrivals.chunks(if is_batched { 1 + rng.below(12) } else { 1 }) {
     areas = if is_batched { drawing.receive_all(batch) } else { drawing.receive(batch[0]) }
     expect areas == tracker.receive_all(batch)
+    expect picture_of(drawing) == tracker.picture
   }
 }
 
@@ -221,7 +222,7 @@ fn flattened(line: Line) -> Line {
 test "undoing digs up buried marks, with the plain pixels and areas" (seed: u32) {
   set_time_limit(120s)
   var rng = random.new(seed), drawing = Drawing.new(1, width, 1, paper)
-  var tracker = plain.Tracker { width, height: 1 }, arrivals = deep_history(edit rng)
+  var tracker = plain.Tracker.new(width, 1, paper), arrivals = deep_history(edit rng)
   undos =
     arrivals.reversed().filter(_ => rng.chance(0.9)).map(mark => Message { ..mark, action: :undo })
   arrivals.extend(undos.first_items(rng.below(200)))
@@ -234,6 +235,7 @@ test "undoing digs up buried marks, with the plain pixels and areas" (seed: u32)
 
   for batch in arrivals.chunks([1, 1, 3, 25, 90][rng.below(5)]) {
     expect drawing.receive_all(batch) == tracker.receive_all(batch)
+    expect picture_of(drawing) == tracker.picture
   }
 
   expect picture_of(drawing) == plain.paint(arrivals, width, 1, paper)

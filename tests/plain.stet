@@ -23,44 +23,86 @@ pub fn paint(messages: [Message], width: Int, height: Int, paper: Color) -> List
   picture
 }
 
-// Follows a drawing call by call, to say which areas each one returns. It doesn't know how to
-// choose between two marks with one stamp.
-pub data Tracker { width: Int, height: Int, actions: Map<Stamp, Action> = Map() }
+// Follows a drawing call by call. Each pixel has a list of the marks on it, oldest first.
+pub type Tracker {
+  width: Int,
+  paper: Color,
+  actions: Map<Stamp, Action> = Map(),
+  dabs: List<List<Dab>>,
+  pub readonly picture: List<Color>,
+}
+
+data Dab { stamp: Stamp, color: Color }
+
+pub fn Tracker.new(width: Int, height: Int, paper: Color) -> Tracker {
+  count = width * height
+  Tracker {
+    width,
+    paper,
+    dabs: List.filled(count, List<Dab>()),
+    picture: List.filled(count, paper),
+  }
+}
 
 // A pixel is reported if a mark is added or undone there, and no newer opaque mark hides it.
 pub fn Tracker.receive_all(edit self, messages: [Message]) -> List<Area> {
-  var reported = Set<(Int, Int)>()
+  var reported = Set<Int>()
   for message in messages.sorted_by(message => (message.stamp.time, message.stamp.author)) {
-    known = copy @actions.get(message.stamp)
-    if known == :undo or known == message.action { continue }
+    if @actions.get(message.stamp) is some(known) and not beats(message.action, known) { continue }
     @actions[message.stamp] = message.action
-    :draw(mark) = (known else message.action) else continue
-    for y in 0..@height {
-      for x in 0..@width {
-        if alpha_at(mark, x, y) is not none and not @hides(message.stamp, x, y) {
-          reported.add((x, y))
-        }
-      }
+    for at, edit dabs in @dabs {
+      color = color_of(message.action, at % @width, at / @width, @paper)
+      if put(edit dabs, message.stamp, color) { reported.add(at) }
     }
   }
 
-  areas_around(reported.keys())
+  for at in reported {
+    @picture[at] = @paper
+    for dab in @dabs[at] { @picture[at] = over(dab.color, @picture[at]) }
+  }
+
+  areas_around(reported.map(at => (at % @width, at / @width)))
 }
 
-fn Tracker.hides(self, stamp: Stamp, x: Int, y: Int) -> Bool {
-  @actions.any((other, action) => {
-    other > stamp and action is :draw(mark) and alpha_at(mark, x, y) == 255
-  })
+pub fn Tracker.history(self) -> List<Message> {
+  messages = @actions.map((stamp, action) => Message { stamp, action })
+  messages.sorted_by(message => (message.stamp.time, message.stamp.author))
 }
 
-// Returns none if the mark doesn't cover the pixel.
-fn alpha_at(mark: Mark, x: Int, y: Int) -> u8? {
-  match mark {
-    :stroke(line, color) => if line_covers(line, x, y) { color.alpha } else { none }
-    :eraser(line) => if line_covers(line, x, y) { 255 } else { none }
-    :sticker(corner, image) => {
+// Sets or clears one stamp's color on a pixel. Returns whether the pixel has to be reported.
+fn put(edit dabs: List<Dab>, stamp: Stamp, color: Color?) -> Bool {
+  at = dabs.partition_point(dab => dab.stamp < stamp)
+  had_one = dabs.get(at)?.stamp == stamp
+  if not had_one and color is none { return false }
+  if had_one { dabs.remove(at) }
+  is_hidden = dabs[at..].any(dab => dab.color.alpha == 255)
+  if color is some(new) { dabs.insert(at, Dab { stamp, color: new }) }
+  not is_hidden
+}
+
+// Decides between two actions with one stamp. The choice is arbitrary, but every version has to
+// make the same one.
+fn beats(action: Action, known: Action) -> Bool {
+  match (action, known) {
+    (_, :undo) => false
+    (:undo, _) => true
+    (:draw(:sticker(a, b)), :draw(:sticker(c, d))) => (a, b) > (c, d)
+    (:draw(:eraser(a)), :draw(:eraser(b))) => a > b
+    (:draw(:stroke(a, b)), :draw(:stroke(c, d))) => (a, b) > (c, d)
+    (:draw(:sticker(_, _)), _) | (_, :draw(:stroke(_, _))) => true
+    else => false
+  }
+}
+
+// Returns none if the action puts nothing on the pixel.
+fn color_of(action: Action, x: Int, y: Int, paper: Color) -> Color? {
+  match action {
+    :undo => none
+    :draw(:stroke(line, color)) => if line_covers(line, x, y) { color } else { none }
+    :draw(:eraser(line)) => if line_covers(line, x, y) { paper } else { none }
+    :draw(:sticker(corner, image)) => {
       color = try color_at(image, x - corner.x, y - corner.y)
-      if color.alpha > 0 { color.alpha } else { none }
+      if color.alpha > 0 { color } else { none }
     }
   }
 }

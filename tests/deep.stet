@@ -1,0 +1,64 @@
+// Plays random deep histories on canvases of up to 6 x 5 tiles, and compares every answer with the
+// plain painter's after each call. It's too slow for a test that isn't optimized, so test/deep.sh
+// builds it.
+
+import bytes
+import doodles { Area, Color, Drawing }
+import random
+import ./histories
+import ./plain { Tracker }
+
+const history_count = 60
+const paper: doodles.Paper = Color { red: 250, green: 240, blue: 220 }
+
+data Differs { what: Text }
+
+fn check(what: Str, is_same: Bool) {
+  if not is_same { fail Differs { what } }
+}
+
+// Copies an area to the screen, as a host would.
+fn show(drawing: Drawing, area: Area, edit screen: [Color]) {
+  rgba = drawing.rgba(area) else panic("a returned area is on the canvas")
+  for i in 0..area.width * area.height {
+    [red, green, blue, alpha] = rgba[i * 4..i * 4 + 4] else panic("that's four bytes")
+    (x, y) = (area.x + i % area.width, area.y + i / area.width)
+    screen[y * drawing.width() + x] = Color { red, green, blue, alpha }
+  }
+}
+
+fn play(seed: Int) {
+  var rng = random.new(seed)
+  (width, height) = (1 + rng.below(170), 1 + rng.below(130))
+  var drawing = Drawing.new(1, width, height, paper), tracker = Tracker.new(width, height, paper)
+  var screen = copy tracker.picture
+  for batch in histories.any_batches(edit rng, drawing) {
+    areas = drawing.receive_all(batch)
+    check("the areas", areas == tracker.receive_all(batch))
+    for area in areas { show(drawing, area, edit screen) }
+    check("a screen that copies only the areas", screen == tracker.picture)
+    show(drawing, drawing.whole_area(), edit screen)
+    check("the whole picture", screen == tracker.picture)
+    own = tracker.history()
+      .last_where(sent => sent.stamp.author == 1 and sent.action != :undo)?.stamp
+    check("the newest own mark", drawing.newest_own_mark() == own)
+  }
+
+  saved = doodles.encode(drawing.history())
+  check("the saved history", saved == bytes.encode(tracker.history()))
+  var loaded = Drawing.new(1, width, height, paper)
+  _ = loaded.receive_all(doodles.decode(saved) else fail Differs { what: "the decoded history" })
+  show(loaded, loaded.whole_area(), edit screen)
+  check("the loaded picture", screen == tracker.picture)
+}
+
+fn main() -> u8 {
+  for seed in 0..history_count {
+    play(seed) catch e {
+      Log.line("history {seed} differs from the plain painter in {e.what}")
+      return 1
+    }
+  }
+
+  0
+}
