@@ -7,7 +7,7 @@ import ./core/canvas { Canvas }
 import ./core/grid { Extent }
 import ./core/ledger { Ledger, Outcome }
 import ./core/marks
-import ./core/pile { Pile }
+import ./core/own_marks { OwnMarks }
 import ./core/pixels
 import ./core/reader
 import ./core/stamps
@@ -58,9 +58,9 @@ pub type Drawing {
   pub readonly author: Author,
   ledger: Ledger,
   canvas: Canvas,
-  // This author's marks, for the undo button. One that's undone stays until it's the newest.
-  own_marks: Pile<Stamp> = Pile {},
+  own_marks: OwnMarks = OwnMarks.new(),
 }
+  claim @own_marks.agrees_with(@ledger, @author)
   claim every pub method {
     if (old self).canvas.is_finished() { @canvas.is_finished() }
   }
@@ -116,7 +116,19 @@ pub fn Drawing.undo(edit self, stamp: Stamp) -> Change fails UndoRefusal {
 }
 
 // Returns this author's newest mark that hasn't been undone, which is the one for an undo button.
-pub fn Drawing.newest_own_mark(self) -> Stamp? { @own_marks.sorted.last() }
+pub fn Drawing.newest_own_mark(self) -> Stamp? {
+  claim if result is some(stamp) {
+    stamp.author == @author and @ledger.action_at(stamp) is some(:draw(_))
+  }
+
+  claim every stamp: Stamp {
+    if stamp.author == @author and @ledger.action_at(stamp) is some(:draw(_)) {
+      result is some(newest) and stamp <= newest
+    }
+  }
+
+  @own_marks.newest()
+}
 
 // Paints a message from any device, in its place in the agreed order. Returns the areas that need
 // showing again, which don't overlap.
@@ -126,6 +138,7 @@ pub fn Drawing.receive(edit self, message: Message) -> List<Area> {
   }
 
   // These carry the ledger's laws, in proved.stet, over to a drawing.
+  claim @ledger.has_taken([message], old @ledger)
   claim if (old @ledger).ignores(message) {
     identical(@ledger, old @ledger)
   } else {
@@ -146,25 +159,52 @@ pub fn Drawing.receive(edit self, message: Message) -> List<Area> {
 // The same as receiving each message, but it replays each tile at most once, and reports each pixel
 // at most once. Use it when a connection comes back.
 pub fn Drawing.receive_all(edit self, messages: [Message]) -> List<Area> {
+  claim @ledger.has_taken(messages, old @ledger)
+  claim if (old self).canvas.is_finished()
+      and every message in messages { (old @ledger).ignores(message) } {
+    identical(self, old self) and result.is_empty()
+  }
+
   if messages is [only] { return @receive(only) }
 
   // The canvas takes a batch newest first.
   var order = List.filled_by(messages.size, i => i)
   order.sort_by_int(i => -stamps.rank_of(messages[i].stamp))
+  spec batch = order.map(i => messages[i])
   for turn, i in order {
+    invariant @own_marks.agrees_with(@ledger, @author)
+    invariant @ledger.has_taken(batch[..turn], old @ledger)
+    invariant if every message in messages { (old @ledger).ignores(message) } {
+      identical(self, old self)
+    }
+
     if order.get(turn + 2) is some(later) and messages[later].action is :draw(mark) {
       marks.prefetch(mark)
     }
 
+    spec before = @ledger
     @stage(messages[i], @record(messages[i]))
+    proof ledger.batches_join(old @ledger, batch[..turn], before, [messages[i]], @ledger)
   }
+
+  prove every i in 0..messages.size { order.has(i) and batch.has(messages[i]) }
 
   @canvas.finish(@ledger)
 }
 
 fn Drawing.record(edit self, message: Message) -> Outcome {
+  claim @ledger.has_taken([message], old @ledger)
+  claim (result is :ignored) == (old @ledger).ignores(message)
+  claim if result is :ignored { identical(self, old self) } else { @holds(message) }
+  claim every other: Stamp {
+    other == message.stamp or @ledger.entries.get(other) == (old @ledger.entries).get(other)
+  }
+
   outcome = @ledger.record(message)
-  if outcome is not :ignored and message.stamp.author == @author { @update_own_marks(message) }
+  if outcome is not :ignored and message.stamp.author == @author {
+    @own_marks.update(message, @ledger, proof_only(old @ledger))
+  }
+
   outcome
 }
 
@@ -179,21 +219,18 @@ fn Drawing.stage(edit self, message: Message, outcome: Outcome) {
   if message.action is :draw(mark) { @canvas.stage(rank, mark) }
 }
 
-fn Drawing.update_own_marks(edit self, message: Message) {
-  if message.action is :draw(_) {
-    @own_marks.add(message.stamp)
-    return
-  }
-
-  while @own_marks.sorted.last() is some(stamp) and @ledger.entries.get(stamp) is some(:undo) {
-    _ = @own_marks.settle()
-    @own_marks.sorted.pop()
-  }
-}
-
 // Returns the messages that make up the drawing, oldest first, to save or to send again. A mark
 // that was undone is left out, and its undo is kept.
-pub fn Drawing.history(self) -> List<Message> { @ledger.messages() }
+pub fn Drawing.history(self) -> List<Message> {
+  claim every message in result { @holds(message) }
+  claim every stamp, _ in @ledger.entries {
+    any message in result { message.stamp == stamp }
+  }
+
+  claim every i in 1..result.size { result[i - 1].stamp < result[i].stamp }
+
+  @ledger.messages()
+}
 
 // Returns none if the pixel is off the canvas.
 pub fn Drawing.pixel(self, x: Int, y: Int) -> Color? {

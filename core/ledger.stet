@@ -69,8 +69,22 @@ pub fn Ledger.new() -> Ledger { Ledger { entries: Map(), latest: none, album: Al
 // The action that counts for a stamp.
 pub spec fn Ledger.action_at(self, stamp: Stamp) -> Action? { @entries.get(stamp)?.action() }
 
+pub spec fn Ledger.has_mark(self, stamp: Stamp) -> Bool {
+  @entries.get(stamp) is some(entry) and entry is not :undo
+}
+
 pub spec fn Ledger.ignores(self, message: Message) -> Bool {
   @action_at(message.stamp) is some(known) and not overrules(message.action, known)
+}
+
+// Whether this is what `before` becomes on getting these messages. For each stamp, the action that
+// counts is the one that overrules the rest. Nothing here depends on their order, or on repeats.
+pub spec fn Ledger.has_taken(self, messages: [Message], before: Ledger) -> Bool {
+  (every message in messages { @ignores(message) }) and every stamp: Stamp {
+    @action_at(stamp) == before.action_at(stamp) or any message in messages {
+      message.stamp == stamp and @action_at(stamp) == message.action and not before.ignores(message)
+    }
+  }
 }
 
 pub fn Ledger.record(edit self, message: Message) -> Outcome {
@@ -105,6 +119,13 @@ pub fn Ledger.record(edit self, message: Message) -> Outcome {
 
 // Returns the messages that count, oldest first.
 pub fn Ledger.messages(self) -> List<Message> {
+  claim every message in result { @action_at(message.stamp) == message.action }
+  claim every stamp, _ in @entries {
+    any message in result { message.stamp == stamp }
+  }
+
+  claim every i in 1..result.size { result[i - 1].stamp < result[i].stamp }
+
   var order = List.filled_by(@entries.size, i => i)
   order.sort_by_int(i => stamps.rank_of(@entries.key_at(i)))
   if order.size < 2048 { return order.map(i => @message_at(i)) }
@@ -135,4 +156,55 @@ pub proof fn actions_are_comparable(a: Action, b: Action) {
 
 pub proof fn overruling_is_transitive(a: Action, b: Action, c: Action) {
   claim if overrules(a, b) and overrules(b, c) { overrules(a, c) }
+}
+
+// Getting two batches in turn is the same as getting them as one.
+pub proof fn batches_join(
+  start: Ledger,
+  first: [Message],
+  middle: Ledger,
+  second: [Message],
+  end: Ledger,
+) {
+  require middle.has_taken(first, start) and end.has_taken(second, middle)
+  claim end.has_taken(first + second, start)
+
+  prove every message in first { end.ignores(message) } by {
+    stays_ignored(middle, second, end, message)
+  }
+
+  prove every message in second {
+    if start.ignores(message) { middle.ignores(message) }
+  } by {
+    stays_ignored(start, first, middle, message)
+  }
+}
+
+// A repeat is ignored, whatever has come since the original.
+pub proof fn stays_ignored(before: Ledger, others: [Message], after: Ledger, message: Message) {
+  require before.ignores(message) and after.has_taken(others, before)
+  claim after.ignores(message)
+
+  if before.action_at(message.stamp) is some(known)
+      and after.action_at(message.stamp) is some(now) {
+    overruling_is_transitive(message.action, now, known)
+  }
+}
+
+// The same messages give the same ledger, in any order and however often each comes.
+pub proof fn order_is_ignored(
+  start: Ledger,
+  mine: [Message],
+  one: Ledger,
+  yours: [Message],
+  other: Ledger,
+) {
+  require one.has_taken(mine, start) and other.has_taken(yours, start)
+  require every message in mine { yours.has(message) }
+  require every message in yours { mine.has(message) }
+  claim every stamp: Stamp { one.action_at(stamp) == other.action_at(stamp) } by {
+    if one.action_at(stamp) is some(a) and other.action_at(stamp) is some(b) {
+      actions_are_comparable(a, b)
+    }
+  }
 }
