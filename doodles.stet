@@ -246,10 +246,14 @@ pub fn Drawing.rgba(self, area: Area) -> List<u8>? {
 
 // Turns messages into bytes, to send or to save. The bytes have no checksum.
 pub fn encode(messages: List<Message>) -> List<u8> {
-  tested claim decode(result) == messages
+  claim decode(result) == messages
 
   writer.encode(messages)
 }
 
 // Returns none if the bytes are cut short, or don't hold messages.
-pub fn decode(encoded: [u8]) -> List<Message>? { reader.decode(encoded) }
+pub fn decode(encoded: [u8]) -> List<Message>? {
+  claim never panics
+
+  reader.decode(encoded)
+}

@@ -14,7 +14,8 @@ test "a picture that looks like the start of a message isn't misread" {
   inner = writer.plain_encode([undone(300, 1)])[6..].list()
   picture = Picture { width: 3, height: 1, rgba: inner }
   messages: List<Message> = [drawn(1, 1, :sticker(Point { x: 0, y: 0 }, picture))]
-  expect decode_in_parts(writer.plain_encode(messages), 1) is none
+  expect read_parts(writer.plain_encode(messages)[6..], 1) is none
+  expect decode_in_parts(writer.plain_encode(messages), 1) == messages
   expect decode(writer.plain_encode(messages)) == messages
 }
 

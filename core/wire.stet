@@ -119,11 +119,12 @@ pub spec fn head(kind: u8, number: Int) -> List<u8> {
 
   claim result.size == 1 + size_of(number)
 
-  [first_byte(kind, number)] + range_list(0, size_of(number)).map(i => byte_of(number, i))
+  [kind | low_bits(number)] + range_list(0, size_of(number)).map(i => byte_of(number, i))
 }
 
-pub spec fn first_byte(kind: u8, number: Int) -> u8 {
-  kind | u8(
+// What a number puts in the first byte.
+pub spec fn low_bits(number: Int) -> u8 {
+  u8(
     if number < one_byte_follows { max(number, 0) } else { one_byte_follows + size_of(number) - 1 }
   )
 }
