@@ -59,6 +59,20 @@ pub type Mask = [u32; tile_size]
 
 pub const no_pixels: Mask = [0; tile_size]
 
+// One of a tile's pixels, counted row by row.
+pub type Spot = Int where 0 <= it < tile_size * tile_size
+
+pub spec fn has(mask: Mask, spot: Spot) -> Bool {
+  opaque
+
+  has_bit(mask[spot / tile_size], spot % tile_size)
+}
+
+pub proof fn no_pixels_has_none(spot: Spot) {
+  about has(no_pixels, spot)
+  claim not has(no_pixels, spot)
+}
+
 // Returns the bits of a mask's row from `first` to `last`, including both.
 pub fn bits_between(first: Int, last: Int) -> u32 {
   require 0 <= first <= last < tile_size
@@ -73,42 +87,87 @@ pub inline fn has_bit(bits: u32, x: Int) -> Bool {
   bits & (u32(1) << x) != 0
 }
 
+// Clears the lowest bit that's set, and returns which it was.
+pub inline fn take_lowest(edit bits: u64) -> masks.Lane64 {
+  require bits != 0
+  claim ((old bits) >> result) & 1 == 1
+  claim every k in 0..64 {
+    ((bits >> k) & 1 == 1) == (((old bits) >> k) & 1 == 1 and k != result)
+  }
+
+  lowest = bits.trailing_zeros()
+  bits &= bits - 1
+  lowest
+}
+
 pub inline fn each_bit(bits: u64, visit: fn(masks.Lane64)) {
   var left = bits
-  while left != 0 {
-    visit(left.trailing_zeros())
-    left &= left - 1
-  }
+  while left != 0 { visit(take_lowest(edit left)) }
 }
 
 pub inline fn is_empty(mask: Mask) -> Bool {
+  claim result == every spot: Spot { not has(mask, spot) }
+
+  prove every y in 0..tile_size {
+    if mask[y] != 0 { has(mask, y * tile_size + mask[y].trailing_zeros()) }
+  }
+
   masks.bitmask_x16(y => mask[y] | mask[y + 16] != 0) == 0
 }
 
-// Calls `visit` with each half of a row that has a pixel. One vector test finds them all, which is
-// faster than a branch for each.
-pub inline fn each_half_row(mask: Mask, visit: fn(masks.Lane64, u16)) {
+// Returns each half of each row.
+pub inline fn half_rows(mask: Mask) -> [u16; tile_size * 2] {
+  claim every spot: Spot {
+    has(mask, spot) == (result[spot / 16] & (u16(1) << (spot % 16)) != 0)
+  }
+
   var halves = [u16(0); tile_size * 2]
   for y in 0..tile_size {
+    invariant every k in 0..y {
+      halves[2 * k] == u16.wrap(mask[k]) and halves[2 * k + 1] == mask[k] >> 16
+    }
+
     (halves[2 * y], halves[2 * y + 1]) = (u16.wrap(mask[y]), u16(mask[y] >> 16))
   }
 
-  each_bit(masks.bitmask_x64(k => halves[k] != 0), k => visit(k, halves[k]))
+  prove every spot: Spot {
+    has(mask, spot) == (halves[spot / 16] & (u16(1) << (spot % 16)) != 0)
+  } by {
+    bit_is_in_a_half(mask[spot / 32], spot % 16)
+    prove halves[2 * (spot / 32)] == u16.wrap(mask[spot / 32])
+    prove halves[2 * (spot / 32) + 1] == mask[spot / 32] >> 16
+    unfold has(mask, spot)
+    cases spot % 32 < 16
+  }
+
+  halves
+}
+
+proof fn bit_is_in_a_half(bits: u32, x: Int) {
+  require 0 <= x < 16
+  claim has_bit(bits, x) == (u16.wrap(bits) & (u16(1) << x) != 0)
+  claim has_bit(bits, x + 16) == (u16(bits >> 16) & (u16(1) << x) != 0)
 }
 
 pub inline fn overlap(a: Mask, b: Mask) -> Mask {
+  claim every spot: Spot { has(result, spot) == (has(a, spot) and has(b, spot)) }
+
   var both = no_pixels
   for y in 0..tile_size { both[y] = a[y] & b[y] }
   both
 }
 
 pub inline fn union(a: Mask, b: Mask) -> Mask {
+  claim every spot: Spot { has(result, spot) == (has(a, spot) or has(b, spot)) }
+
   var either = no_pixels
   for y in 0..tile_size { either[y] = a[y] | b[y] }
   either
 }
 
 pub inline fn without(a: Mask, b: Mask) -> Mask {
+  claim every spot: Spot { has(result, spot) == (has(a, spot) and not has(b, spot)) }
+
   var rest = no_pixels
   for y in 0..tile_size { rest[y] = a[y] & ~b[y] }
   rest

@@ -7,6 +7,11 @@ pub type Pixel = u32
 
 pub fn pack(color: Color) -> Pixel {
   claim unpack(result) == color
+  claim result
+    == color.red
+      + 0x100 * Int(color.green)
+      + 0x1_0000 * Int(color.blue)
+      + 0x100_0000 * Int(color.alpha)
 
   u32(color.red) | (u32(color.green) << 8) | (u32(color.blue) << 16) | (u32(color.alpha) << 24)
 }
@@ -23,10 +28,25 @@ pub fn unpack(pixel: Pixel) -> Color {
 pub inline fn alpha_of(pixel: Pixel) -> u32 { pixel >> 24 }
 
 // Lays `top` over `under`, and rounds each channel to the nearest value. The result is opaque.
+pub spec fn over(top: Pixel, under: Pixel) -> Pixel {
+  opaque
+
+  claim is_opaque(result)
+  claim if is_opaque(top) { result == top }
+  claim if alpha_of(top) == 0 and is_opaque(under) { result == under }
+
+  (a, b) = (unpack(top), unpack(under))
+  pack(Color {
+    red: mixed(a.red, b.red, a.alpha),
+    green: mixed(a.green, b.green, a.alpha),
+    blue: mixed(a.blue, b.blue, a.alpha),
+  })
+}
+
+pub spec fn is_opaque(pixel: Pixel) -> Bool { alpha_of(pixel) == 255 }
+
 pub inline fn blend(top: Pixel, under: Pixel) -> Pixel {
-  tested claim every shift in [0, 8, 16] {
-    (result >> shift) & 0xff == mixed((top >> shift) & 0xff, (under >> shift) & 0xff, top >> 24)
-  }
+  claim result == over(top, under) by { unfold over(top, under) }
 
   alpha = alpha_of(top)
   red_and_blue = mix_pair(top & 0xff_00ff, under & 0xff_00ff, alpha)
@@ -34,15 +54,43 @@ pub inline fn blend(top: Pixel, under: Pixel) -> Pixel {
   red_and_blue | (green <<% 8) | 0xff00_0000
 }
 
-spec fn mixed(top: Int, under: Int, alpha: Int) -> Int {
-  (top * alpha + under * (255 - alpha) + 127) / 255
+spec fn mixed(top: u8, under: u8, alpha: u8) -> u8 { u8((weighted(top, under, alpha) + 127) / 255) }
+
+spec fn weighted(top: u8, under: u8, alpha: u8) -> Int {
+  claim 0 <= result <= 255 * 255
+
+  Int(top) * alpha + Int(under) * (255 - alpha)
 }
 
-// Mixes two channels at once, one in each half of the word. No sum carries out of its half, and
-// adding a sum's high byte before the shift makes that a division by 255.
+// Mixes two channels at once, one in each half of the word. No sum carries out of its half.
 inline fn mix_pair(top: u32, under: u32, alpha: u32) -> u32 {
+  proved require top & 0xff_00ff == top, under & 0xff_00ff == under, alpha <= 255
+  claim result
+    == mixed(u8.wrap(top), u8.wrap(under), u8(alpha))
+      + 65_536 * Int(mixed(u8.wrap(top >> 16), u8.wrap(under >> 16), u8(alpha)))
+
+  spec low = weighted(u8.wrap(top), u8.wrap(under), u8(alpha))
+  spec high = weighted(u8.wrap(top >> 16), u8.wrap(under >> 16), u8(alpha))
+  prove top == u8.wrap(top) + 65_536 * Int(u8.wrap(top >> 16))
+  prove under == u8.wrap(under) + 65_536 * Int(u8.wrap(under >> 16))
+  prove top * alpha + under * (255 - alpha) == low + 65_536 * high
   sums = top *% alpha +% under *% (255 -% alpha) +% 0x80_0080
-  ((sums +% ((sums >> 8) & 0xff_00ff)) >> 8) & 0xff_00ff
+  prove sums == low + 65_536 * high + 0x80_0080
+  prove sums % 65_536 == low + 128 and sums / 65_536 == high + 128
+  divide_pair(sums)
+}
+
+// Adding each sum's high byte before the shift makes that a division by 255.
+inline fn divide_pair(sums: u32) -> u32 {
+  spec low = sums % 65_536
+  spec high = sums / 65_536
+
+  proved require 128 <= low <= 65_153, 128 <= high <= 65_153
+  claim result == (low - 1) / 255 + 65_536 * ((high - 1) / 255)
+
+  pair = ((sums +% ((sums >> 8) & 0xff_00ff)) >> 8) & 0xff_00ff
+  prove pair == (low + low / 256) / 256 + 65_536 * ((high + high / 256) / 256) by bits
+  pair
 }
 
 // Half of a tile's row, which fills one vector and one line of the cache.
@@ -52,7 +100,20 @@ pub type Strip = [Pixel; strip_size]
 
 // A translucent color that's ready to blend. `low` and `high` are its share of the two bytes in
 // each half of a pixel, with 128 added for the rounding.
-pub type Tint { clearness: u16, low: Halves, high: Halves }
+pub type Tint { clearness: u16, low: Halves, high: Halves, pub readonly color: ProofOnly<Pixel> }
+  claim @clearness == 255 - alpha_of(@color)
+  claim every x in 0..strip_size {
+    @low[2 * x] == share(unpack(@color).red, @color)
+      and @low[2 * x + 1] == share(unpack(@color).blue, @color)
+      and @high[2 * x] == share(unpack(@color).green, @color)
+      and @high[2 * x + 1] == share(255, @color)
+  }
+
+spec fn share(channel: u8, color: Pixel) -> Int {
+  claim 128 <= result <= 255 * 255 + 128
+
+  Int(channel) * alpha_of(color) + 128
+}
 
 type Halves = [u16; strip_size * 2]
 
@@ -60,29 +121,106 @@ pub inline fn Tint.new(color: Pixel) -> Tint {
   alpha = alpha_of(color)
   red_and_blue = (color & 0xff_00ff) * alpha + 0x80_0080
   green_and_alpha = (((color >> 8) & 0xff) | 0xff_0000) * alpha + 0x80_0080
+  spec parts = unpack(color)
+  prove color & 0xff_00ff == parts.red + 65_536 * Int(parts.blue)
+  prove ((color >> 8) & 0xff) | 0xff_0000 == Int(parts.green) + 65_536 * 255
+  prove red_and_blue == share(parts.red, color) + 65_536 * share(parts.blue, color)
+  prove green_and_alpha == share(parts.green, color) + 65_536 * share(255, color)
   Tint {
     clearness: u16(255 - alpha),
     low: halves([red_and_blue; strip_size]),
     high: halves([green_and_alpha; strip_size]),
+    color: proof_only(color),
   }
 }
 
 // The same as `blend` on each pixel of an opaque strip.
 pub inline fn Tint.over(self, under: Strip) -> Strip {
-  var mixes = halves(under), strip = under
-  for k in 0..strip_size * 2 {
-    low = divide_by_255((mixes[k] & 0xff) *% @clearness +% @low[k])
-    high = divide_by_255((mixes[k] >> 8) *% @clearness +% @high[k])
-    mixes[k] = low | (high <<% 8)
+  claim every x in 0..strip_size {
+    if is_opaque(under[x]) { result[x] == over(@color, under[x]) }
   }
 
-  for x in 0..strip_size { strip[x] = u32(mixes[2 * x]) | (u32(mixes[2 * x + 1]) << 16) }
+  var mixes = halves(under), strip = under
+  spec before = mixes
+  for k in 0..strip_size * 2 {
+    invariant every i in 0..strip_size * 2 {
+      mixes[i] == if i < k { tinted(before[i], @clearness, @low[i], @high[i]) } else { before[i] }
+    }
+
+    mixes[k] = tinted(mixes[k], @clearness, @low[k], @high[k])
+  }
+
+  for x in 0..strip_size {
+    invariant every i in 0..x {
+      if is_opaque(under[i]) { strip[i] == over(@color, under[i]) }
+    }
+
+    proof if is_opaque(under[x]) {
+      halves_blend(@color, under[x], mixes[2 * x], mixes[2 * x + 1])
+    }
+
+    strip[x] = u32(mixes[2 * x]) | (u32(mixes[2 * x + 1]) << 16)
+  }
+
   strip
+}
+
+inline fn tinted(half: u16, clearness: u16, low: u16, high: u16) -> u16 {
+  divide_by_255((half & 0xff) *% clearness +% low)
+    | (divide_by_255((half >> 8) *% clearness +% high) <<% 8)
+}
+
+proof fn halves_blend(color: Pixel, under: Pixel, low: u16, high: u16) {
+  spec top = unpack(color)
+  spec below = unpack(under)
+  spec clearness = u16(255 - alpha_of(color))
+
+  require is_opaque(under)
+  require low
+    == tinted(u16.wrap(under), clearness, u16(share(top.red, color)), u16(share(top.green, color)))
+  require high
+    == tinted(u16(under >> 16), clearness, u16(share(top.blue, color)), u16(share(255, color)))
+
+  claim u32(low) | (u32(high) << 16) == over(color, under)
+
+  half_blends(color, top.red, top.green, u16.wrap(under))
+  half_blends(color, top.blue, 255, u16(under >> 16))
+  prove low
+    == mixed(top.red, below.red, top.alpha) + 256 * Int(mixed(top.green, below.green, top.alpha))
+  prove mixed(255, 255, top.alpha) == 255
+  prove high == Int(mixed(top.blue, below.blue, top.alpha)) + 256 * 255
+  unfold over(color, under)
+}
+
+proof fn half_blends(color: Pixel, low: u8, high: u8, half: u16) {
+  spec alpha = unpack(color).alpha
+
+  claim tinted(half, u16(255 - alpha_of(color)), u16(share(low, color)), u16(share(high, color)))
+    == mixed(low, u8.wrap(half), alpha) + 256 * Int(mixed(high, u8.wrap(half >> 8), alpha))
+
+  channel_blends(color, low, half & 0xff)
+  channel_blends(color, high, half >> 8)
+}
+
+proof fn channel_blends(color: Pixel, top: u8, under: u16) {
+  spec sum = under *% u16(255 - alpha_of(color)) +% u16(share(top, color))
+
+  require under <= 255
+
+  claim divide_by_255(sum) == mixed(top, u8(under), unpack(color).alpha)
+
+  prove under * (255 - alpha_of(color)) + share(top, color)
+    == weighted(top, u8(under), unpack(color).alpha) + 128
+  prove sum == weighted(top, u8(under), unpack(color).alpha) + 128
 }
 
 inline fn divide_by_255(sum: u16) -> u16 { u16((u32(sum) * 257) >> 16) }
 
 inline fn halves(strip: Strip) -> Halves {
+  claim every x in 0..strip_size {
+    result[2 * x] == strip[x] % 65_536 and result[2 * x + 1] == strip[x] / 65_536
+  }
+
   var both = [u16(0); strip_size * 2]
   for x in 0..strip_size {
     (both[2 * x], both[2 * x + 1]) = (u16.wrap(strip[x]), u16(strip[x] >> 16))

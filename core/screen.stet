@@ -2,9 +2,9 @@
 
 import masks
 import ./areas { Area }
-import ./grid { Extent, Mask, tile_size }
+import ./grid { Extent, Mask, Spot, has, tile_size }
 import ./marks { Picture }
-import ./pixels { Pixel, Strip, Tint, strip_size }
+import ./pixels { Pixel, Strip, Tint, is_opaque, over, strip_size }
 
 // A block is a tile's pixels, row by row.
 pub const block_size = tile_size * tile_size
@@ -91,29 +91,65 @@ inline fn Screen.copy_strip(self, at: Int, edit out: List<u8>) {
 
 // Gives the mask's pixels an opaque color.
 pub inline fn fill(edit block: [Pixel], mask: Mask, color: Pixel) {
+  require block.size == block_size
+  claim every spot: Spot {
+    block[spot] == if has(mask, spot) { color } else { (old block)[spot] }
+  }
+
   paint(edit block, mask, (_, _) => [color; strip_size])
 }
 
 // Lays a translucent color over the mask's pixels.
 pub inline fn tint(edit block: [Pixel], mask: Mask, color: Pixel) {
+  require block.size == block_size
+  claim every spot: Spot { has(mask, spot) or block[spot] == (old block)[spot] }
+  claim every spot: Spot {
+    if has(mask, spot) and is_opaque((old block)[spot]) {
+      block[spot] == over(color, (old block)[spot])
+    }
+  }
+
   top = Tint.new(color)
   paint(edit block, mask, (_, under) => top.over(under))
 }
 
 // Lays a picture over the mask's pixels. The block starts at the picture's pixel (left, top).
 pub inline fn stick(edit block: [Pixel], mask: Mask, picture: Picture, left: i32, top: i32) {
-  paint(edit block, mask, (number, under) => {
-    var strip = strip_of(picture, left + number % 2 * strip_size, top + number / 2)
-    if masks.bitmask_x16(x => pixels.alpha_of(strip[x]) < 255) != 0 {
-      for x in 0..strip_size { strip[x] = pixels.blend(strip[x], under[x]) }
-    }
+  require block.size == block_size
+  claim every spot: Spot {
+    spec color = pixel_of(picture, left + spot % tile_size, top + spot / tile_size)
+    block[spot] == if has(mask, spot) { over(color, (old block)[spot]) } else { (old block)[spot] }
+  }
 
-    strip
+  paint(edit block, mask, (number, under) => {
+    blended(strip_of(picture, left + number % 2 * strip_size, top + number / 2), under)
   })
+}
+
+inline fn blended(take strip: Strip, under: Strip) -> Strip {
+  claim every x in 0..strip_size { result[x] == over(strip[x], under[x]) }
+
+  if masks.bitmask_x16(x => pixels.alpha_of(strip[x]) < 255) != 0 {
+    for x in 0..strip_size { strip[x] = pixels.blend(strip[x], under[x]) }
+  }
+
+  strip
+}
+
+pub spec fn pixel_of(picture: Picture, x: Int, y: Int) -> Pixel {
+  word_at(picture.rgba, (y * picture.width + x) * 4)
+}
+
+spec fn word_at(rgba: [u8], at: Int) -> Pixel {
+  if 0 <= at <= rgba.size - 4 { rgba.load_le32(at) } else { 0 }
 }
 
 // Returns the strip that starts at (x, y). Its pixels that are outside the picture mean nothing.
 pub inline fn strip_of(picture: Picture, x: Int, y: Int) -> Strip {
+  require -(1 << 32) <= x <= 1 << 32, -(1 << 32) <= y <= 1 << 32
+  claim never panics
+  claim every k in 0..strip_size { result[k] == pixel_of(picture, x + k, y) }
+
   at = (y * picture.width + x) * 4
   rgba = picture.rgba[..]
   var strip = [Pixel(0); strip_size]
@@ -128,20 +164,79 @@ pub inline fn strip_of(picture: Picture, x: Int, y: Int) -> Strip {
 }
 
 fn cut_strip(rgba: [u8], at: Int) -> Strip {
+  require at <= 1 << 60
+  claim every x in 0..strip_size { result[x] == word_at(rgba, at + x * 4) }
+
   var strip = [Pixel(0); strip_size]
   for x in 0..strip_size { strip[x] = rgba.le32(at + x * 4) else 0 }
   strip
 }
 
+// One vector test finds all the strips that have a pixel, which is faster than a branch for each.
 inline fn paint(edit block: [Pixel], mask: Mask, painted: fn(Int, Strip) -> Strip) {
   require block.size == block_size
+  claim every spot: Spot {
+    block[spot]
+      == if has(mask, spot) {
+        painted(spot / strip_size, strip_at(old block, spot / strip_size))[spot % strip_size]
+      } else {
+        (old block)[spot]
+      }
+  }
 
-  grid.each_half_row(mask, (number, bits) => {
-    var under = [Pixel(0); strip_size]
-    for x in 0..strip_size { under[x] = block[number * strip_size + x] }
-    over = painted(number, under)
-    for x in 0..strip_size {
-      block[number * strip_size + x] = if bits & (u16(1) << x) != 0 { over[x] } else { under[x] }
+  halves = grid.half_rows(mask)
+  var left = masks.bitmask_x64(k => halves[k] != 0)
+  while left != 0 {
+    invariant every spot: Spot {
+      block[spot]
+        == if has(mask, spot) and not has_bit(left, spot / strip_size) {
+          painted(spot / strip_size, strip_at(old block, spot / strip_size))[spot % strip_size]
+        } else {
+          (old block)[spot]
+        }
     }
-  })
+
+    number = grid.take_lowest(edit left)
+    (bits, under) = (halves[number], strip_at(block, number))
+    prove every x in 0..strip_size {
+      block[number * strip_size + x] == (old block)[number * strip_size + x]
+    }
+
+    prove under == strip_at(old block, number)
+    put_strip(edit block, number, bits, painted(number, under), under)
+  }
+}
+
+inline fn strip_at(block: [Pixel], number: masks.Lane64) -> Strip {
+  require block.size == block_size
+  claim every x in 0..strip_size { result[x] == block[number * strip_size + x] }
+
+  var strip = [Pixel(0); strip_size]
+  for x in 0..strip_size { strip[x] = block[number * strip_size + x] }
+  strip
+}
+
+inline fn put_strip(
+  edit block: [Pixel],
+  number: masks.Lane64,
+  bits: u16,
+  top: Strip,
+  under: Strip,
+) {
+  require block.size == block_size
+  claim every spot: Spot {
+    spec x = spot % strip_size
+    block[spot]
+      == if spot / strip_size != number {
+        (old block)[spot]
+      } else if bits & (u16(1) << x) != 0 {
+        top[x]
+      } else {
+        under[x]
+      }
+  }
+
+  for x in 0..strip_size {
+    block[number * strip_size + x] = if bits & (u16(1) << x) != 0 { top[x] } else { under[x] }
+  }
 }
