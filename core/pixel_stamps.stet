@@ -4,52 +4,165 @@
 // few vector operations compare or set all 1,024 of them, and there are only as many planes as
 // needed.
 
-import ./grid { Mask, tile_size }
+import ./grid { Mask, Spot, has, tile_size }
 
 pub type PixelStamps { planes: List<Mask> = [] }
 
-// Every stamp starts at 0.
-pub fn PixelStamps.new() -> PixelStamps { PixelStamps {} }
+type Bit = u32 where it <= 1
+
+pub spec fn PixelStamps.at(self, spot: Spot) -> Int { number(@planes, @planes.size, spot) }
+
+pub spec fn PixelStamps.has_room_for(self, stamp: Int) -> Bool { stamp < weight(@planes.size) }
+
+// A pixel's stamp, as far as the first few planes give it.
+spec fn number(planes: [Mask], count: Int, spot: Spot) -> Int {
+  claim 0 <= result < weight(count)
+
+  if count <= 0 or count > planes.size { return 0 }
+  number(planes, count - 1, spot) + if has(planes[count - 1], spot) { weight(count - 1) } else { 0 }
+}
+
+// What a bit in this plane is worth.
+spec fn weight(plane: Int) -> Int {
+  claim result >= 1
+
+  if plane <= 0 { 1 } else { 2 * weight(plane - 1) }
+}
+
+pub fn PixelStamps.new() -> PixelStamps {
+  claim every spot: Spot { result.at(spot) == 0 }
+
+  PixelStamps {}
+}
 
 // Call this before any stamp might reach `highest`.
 pub inline fn PixelStamps.make_room(edit self, highest: Size) {
+  claim @has_room_for(highest)
+  claim every spot: Spot { @at(spot) == (old self).at(spot) }
+
   @planes.grow_to(highest.bit_width(), grid.no_pixels)
+  proof fits_its_width(highest, @planes.size)
+  proof same_planes(@planes, old @planes, old @planes.size)
+  prove every count in old @planes.size..@planes.size + 1 {
+    every spot: Spot { number(@planes, count, spot) == (old self).at(spot) }
+  }
 }
 
 pub inline fn PixelStamps.set(edit self, mask: Mask, stamp: Size) {
   require stamp.bit_width() <= @planes.size
+  claim every spot: Spot {
+    @at(spot) == if has(mask, spot) { stamp } else { (old self).at(spot) }
+  }
 
+  proof fits_its_width(stamp, @planes.size)
   var rest = stamp
-  for edit plane in @planes {
-    bit = 0 -% u32(rest & 1)
-    for y in 0..tile_size { plane[y] = (plane[y] & ~mask[y]) | (bit & mask[y]) }
+  spec var low = 0
+  for done, edit plane in @planes {
+    invariant stamp == low + rest * weight(done) and 0 <= low < weight(done)
+    invariant every spot: Spot {
+      number(@planes, done, spot)
+        == if has(mask, spot) { low } else { number(old @planes, done, spot) }
+    }
+
+    set_plane(edit plane, mask, u32(rest & 1))
+    spec low += (rest & 1) * weight(done)
     rest >>= 1
   }
 }
 
+inline fn set_plane(edit plane: Mask, mask: Mask, bit: Bit) {
+  claim every spot: Spot {
+    has(plane, spot) == if has(mask, spot) { bit == 1 } else { has(old plane, spot) }
+  }
+
+  for y in 0..tile_size { plane[y] = (plane[y] & ~mask[y]) | ((0 -% bit) & mask[y]) }
+}
+
 // Adds 1 to the stamps of the mask's pixels.
 pub inline fn PixelStamps.increment(edit self, mask: Mask) {
+  claim every spot: Spot {
+    spec sum = (old self).at(spot) + Int(has(mask, spot))
+    if (old self).has_room_for(sum) { @at(spot) == sum }
+  }
+
   var carry = mask
-  for edit plane in @planes {
-    for y in 0..tile_size {
-      (plane[y], carry[y]) = (plane[y] ^ carry[y], plane[y] & carry[y])
+  for done, edit plane in @planes {
+    invariant every spot: Spot {
+      number(@planes, done, spot) + (if has(carry, spot) { weight(done) } else { 0 })
+        == number(old @planes, done, spot) + Int(has(mask, spot))
     }
+
+    add_to_plane(edit plane, edit carry)
+  }
+}
+
+inline fn add_to_plane(edit plane: Mask, edit carry: Mask) {
+  claim every spot: Spot {
+    has(plane, spot) == (has(old plane, spot) != has(old carry, spot))
+  }
+
+  claim every spot: Spot {
+    has(carry, spot) == (has(old plane, spot) and has(old carry, spot))
+  }
+
+  for y in 0..tile_size {
+    invariant every k in 0..y {
+      plane[k] == (old plane)[k] ^ (old carry)[k] and carry[k] == (old plane)[k] & (old carry)[k]
+    }
+
+    invariant every k in y..tile_size { plane[k] == (old plane)[k] and carry[k] == (old carry)[k] }
+
+    (plane[y], carry[y]) = (plane[y] ^ carry[y], plane[y] & carry[y])
   }
 }
 
 // Returns the pixels whose stamp is higher than this one.
 pub inline fn PixelStamps.above(self, stamp: Size) -> Mask {
   require stamp.bit_width() <= @planes.size
+  claim every spot: Spot { has(result, spot) == (@at(spot) > stamp) }
 
+  proof fits_its_width(stamp, @planes.size)
   var higher = grid.no_pixels, rest = stamp
-  for plane in @planes {
-    is_clear = u32(rest & 1) -% 1
-    for y in 0..tile_size {
-      higher[y] = (plane[y] & higher[y]) | (is_clear & (plane[y] | higher[y]))
-    }
+  spec var low = 0
+  for done, plane in @planes {
+    invariant stamp == low + rest * weight(done) and 0 <= low < weight(done)
+    invariant every spot: Spot { has(higher, spot) == (number(@planes, done, spot) > low) }
 
+    compare_plane(plane, u32(rest & 1), edit higher)
+    spec low += (rest & 1) * weight(done)
     rest >>= 1
   }
 
   higher
+}
+
+inline fn compare_plane(plane: Mask, bit: Bit, edit higher: Mask) {
+  claim every spot: Spot {
+    has(higher, spot)
+      == if bit == 1 {
+        has(plane, spot) and has(old higher, spot)
+      } else {
+        has(plane, spot) or has(old higher, spot)
+      }
+  }
+
+  is_clear = bit -% 1
+  for y in 0..tile_size {
+    higher[y] = (plane[y] & higher[y]) | (is_clear & (plane[y] | higher[y]))
+  }
+}
+
+proof fn fits_its_width(stamp: Size, planes: Int) {
+  require stamp.bit_width() <= planes
+  claim stamp < weight(planes)
+
+  prove every n in 0..planes + 1 { weight(n) == 1 << n }
+  prove stamp < 1 << stamp.bit_width()
+}
+
+proof fn same_planes(a: [Mask], b: [Mask], count: Int) {
+  require 0 <= count <= min(a.size, b.size), a[..count] == b[..count]
+  claim every spot: Spot { number(a, count, spot) == number(b, count, spot) }
+
+  if count > 0 { same_planes(a, b, count - 1) }
 }
