@@ -18,6 +18,10 @@ pub type Place = u16 where it < 1024
 // A rectangle of tiles, which includes all four of its sides.
 pub data Window { left: Place, top: Place, right: Place, bottom: Place }
 
+pub spec fn Window.has(self, column: Int, row: Int) -> Bool {
+  @left <= column <= @right and @top <= row <= @bottom
+}
+
 pub inline fn Window.overlap(self, other: Window) -> Window? {
   (left, right) = (max(@left, other.left), min(@right, other.right))
   (top, bottom) = (max(@top, other.top), min(@bottom, other.bottom))
@@ -38,12 +42,21 @@ pub inline fn Extent.window(self, left: Int, top: Int, right: Int, bottom: Int) 
   }
 }
 
+// Whether a tile's pixel is on the canvas.
+pub spec fn Extent.has(self, column: Int, row: Int, spot: Spot) -> Bool {
+  x_of(column, spot) < @width and y_of(row, spot) < @height
+}
+
 pub inline fn Extent.has_whole_tile(self, column: Int, row: Int) -> Bool {
   column < @width / tile_size and row < @height / tile_size
 }
 
 // Returns those of a tile's pixels that are on the canvas.
 pub inline fn Extent.pixels_in(self, column: Int, row: Int) -> Mask {
+  claim every spot: Spot { has(result, spot) == @has(column, row, spot) } by {
+    unfold has(result, spot)
+  }
+
   bits = bits_between(0, min(@width - column * tile_size, tile_size) - 1)
   rows = i32(@height - row * tile_size)
   var mask = no_pixels
@@ -61,6 +74,9 @@ pub const no_pixels: Mask = [0; tile_size]
 
 // One of a tile's pixels, counted row by row.
 pub type Spot = Int where 0 <= it < tile_size * tile_size
+
+pub spec fn x_of(column: Int, spot: Spot) -> Int { column * tile_size + spot % tile_size }
+pub spec fn y_of(row: Int, spot: Spot) -> Int { row * tile_size + spot / tile_size }
 
 pub spec fn has(mask: Mask, spot: Spot) -> Bool {
   opaque
@@ -92,17 +108,16 @@ pub inline fn take_lowest(edit bits: u64) -> masks.Lane64 {
   require bits != 0
   claim ((old bits) >> result) & 1 == 1
   claim every k in 0..64 {
+    if k < result { ((old bits) >> k) & 1 == 0 }
+  }
+
+  claim every k in 0..64 {
     ((bits >> k) & 1 == 1) == (((old bits) >> k) & 1 == 1 and k != result)
   }
 
   lowest = bits.trailing_zeros()
   bits &= bits - 1
   lowest
-}
-
-pub inline fn each_bit(bits: u64, visit: fn(masks.Lane64)) {
-  var left = bits
-  while left != 0 { visit(take_lowest(edit left)) }
 }
 
 pub inline fn is_empty(mask: Mask) -> Bool {

@@ -1,6 +1,7 @@
 // Cuts a mark into pieces that each lie in one tile, and are either opaque or translucent.
 
 import masks
+import ./band { Band }
 import ./grid { Extent, Place, Window, tile_size }
 import ./layers { Layer, MaskPool, Paint, Slot }
 import ./marks { Line, Mark, Picture, Point }
@@ -32,10 +33,12 @@ pub type Cutter {
   extent: Extent,
   paper: Pixel,
   tracer: Tracer = Tracer.new(),
+  band: Band = Band {},
   // Those of the last mark that was cut, row by row. If a tile has two, the translucent one is
   // first, and they have no pixel in common.
   pub readonly pieces: List<Piece> = [],
 }
+  claim @band.is_blank()
 
 pub fn Cutter.new(extent: Extent, paper: Pixel) -> Cutter { Cutter { extent, paper } }
 
@@ -51,10 +54,28 @@ pub fn Cutter.cut(edit self, mark: Mark, window: Window, edit pool: MaskPool) {
 }
 
 simd fn Cutter.cut_line(edit self, line: Line, paint: Paint, window: Window, edit pool: MaskPool) {
-  edit pieces = @pieces
-  @tracer.trace(line, @extent, window, (column, row, mask) => {
-    pieces.push(Piece { column, row, slot: pool.add(mask), paint })
-  })
+  @tracer.start(line)
+  @band.masks.grow_to(Int(window.right) - window.left + 1, grid.no_pixels)
+  for row in Int(window.top)..window.bottom + 1 {
+    invariant @band.is_blank()
+
+    @tracer.trace(line, window, u16(row), edit @band)
+    for column in @band.first..@band.last + 1 {
+      invariant every i, mask in @band.masks {
+        column <= window.left + i <= @band.last or mask == grid.no_pixels
+      }
+
+      var mask = replace(edit @band.masks[column - window.left], grid.no_pixels)
+      if not @extent.has_whole_tile(column, row) {
+        mask = grid.overlap(mask, @extent.pixels_in(column, row))
+      }
+
+      if grid.is_empty(mask) { continue }
+      @pieces.push(Piece { column: u16(column), row: u16(row), slot: pool.add(mask), paint })
+    }
+
+    (@band.first, @band.last) = (Int.max_value(), -1)
+  }
 }
 
 simd fn Cutter.cut_sticker(

@@ -1,5 +1,7 @@
 import random
 import /tests/plain
+import ./layers { MaskPool }
+import ./pieces { Cutter }
 
 data Patch { column: Int, row: Int, mask: Mask }
 
@@ -8,19 +10,20 @@ fn line_of(radius: u8, points: [(i16, i16)]) -> Line {
 }
 
 fn line_patches(line: Line, extent: Extent) -> List<Patch> {
-  var tracer = Tracer.new(), patches = List<Patch>()
-  if window_of(line, extent) is some(window) {
-    tracer.trace(line, extent, window, (column, row, mask) => patches.push(Patch {
-      column,
-      row,
-      mask,
-    }))
-  }
-
-  patches
+  patches_in(line, extent, window_of(line, extent) else return [])
 }
 
-fn covers(patches: [Patch], x: Int, y: Int) -> Bool {
+fn patches_in(line: Line, extent: Extent, window: Window) -> List<Patch> {
+  var cutter = Cutter.new(extent, 0xffff_ffff), pool = MaskPool.new()
+  cutter.cut(:eraser(line), window, edit pool)
+  cutter.pieces.map(piece => Patch {
+    column: piece.column,
+    row: piece.row,
+    mask: pool.masks[piece.slot],
+  })
+}
+
+fn have_pixel(patches: [Patch], x: Int, y: Int) -> Bool {
   patches.any(patch => {
     patch.column == x / 32 and patch.row == y / 32 and grid.has_bit(patch.mask[y % 32], x % 32)
   })
@@ -32,7 +35,7 @@ fn check_against_plain(line: Line, extent: Extent) {
   for y in 0..extent.height {
     for x in 0..extent.width {
       is_covered = plain.line_covers(line, x, y)
-      expect covers(patches, x, y) == is_covered
+      expect have_pixel(patches, x, y) == is_covered
       covered += Int(is_covered)
     }
   }
@@ -45,7 +48,7 @@ fn check_against_plain(line: Line, extent: Extent) {
 test "a line has round ends" {
   patches = line_patches(line_of(2, [(2, 2), (7, 3)]), Extent { width: 10, height: 6 })
   rows = List.filled_by(6, y => {
-    List.filled_by(10, x => if covers(patches, x, y) { "#" } else { "." }).join("")
+    List.filled_by(10, x => if have_pixel(patches, x, y) { "#" } else { "." }).join("")
   })
 
   expect rows == [
@@ -99,17 +102,11 @@ test "the longest segments match the plain version" {
 fn check_tile_against_plain(line: Line, x: Int, y: Int) {
   extent = Extent { width: 32_768, height: 32_768 }
   window = extent.window(x, y, x, y) else return
-  var tracer = Tracer.new(), patches = List<Patch>()
-  tracer.trace(line, extent, window, (column, row, mask) => patches.push(Patch {
-    column,
-    row,
-    mask,
-  }))
-
+  patches = patches_in(line, extent, window)
   expect patches.size <= 1
   for at in 0..1024 {
     (column, row) = (x / 32 * 32 + at % 32, y / 32 * 32 + at / 32)
-    expect covers(patches, column, row) == plain.line_covers(line, column, row)
+    expect have_pixel(patches, column, row) == plain.line_covers(line, column, row)
   }
 }
 

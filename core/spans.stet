@@ -1,7 +1,7 @@
 // The shape that a round brush makes along one straight segment, as a span of pixels in each row.
 // It uses only whole numbers, so every device agrees.
 
-import ./grid { tile_size }
+import ./grid { Spot, tile_size }
 import ./marks { Point }
 
 // A number for each row of a band, which is a row of tiles.
@@ -15,11 +15,26 @@ pub const no_spans = Spans {
   right: [i16.min_value(); tile_size],
 }
 
+pub spec fn Spans.has(self, column: Int, spot: Spot) -> Bool {
+  @left[spot / tile_size] <= grid.x_of(column, spot) <= @right[spot / tile_size]
+}
+
+// Whether each empty row is that of `no_spans`, so that merging it with another adds nothing.
+pub spec fn Spans.is_tidy(self) -> Bool {
+  every y in 0..tile_size {
+    @left[y] <= @right[y] or (@left[y] == 32_767 and @right[y] == -32_768)
+  }
+}
+
 // A disc. `half_widths` says how far it reaches to each side, from its top row down, with a band of
 // padding at each end.
 pub type Brush { pub readonly radius: u8, half_widths: List<u8> }
+  claim @half_widths.size >= tile_size
 
 pub fn Brush.new(radius: u8) -> Brush {
+  claim never panics
+  claim result.radius == radius
+
   // A whole number is at most (r + 1/2)^2 exactly when it's at most r^2 + r.
   limit: Int = radius * (radius + 1)
   center = tile_size + Int(radius)
@@ -56,18 +71,28 @@ pub type Sweep {
 }
 
 pub inline fn Sweep.new(a: Point, b: Point, radius: u8) -> Sweep {
+  claim never panics
+
   (top, bottom) = if a.y <= b.y { (a, b) } else { (b, a) }
   (dx, dy) = (Int(bottom.x) - top.x, Int(bottom.y) - top.y)
   diameter_squared: Int = (2 * radius + 1) * (2 * radius + 1)
   length_squared = dx * dx + dy * dy
   reach = (diameter_squared * length_squared / 4).isqrt()
-  slant = if dx == 0 { 0 } else { (diameter_squared * dx * dx / (4 * length_squared)).isqrt() }
+  prove diameter_squared * dx * dx <= 511 * 511 * length_squared
+  slant_squared = if dx == 0 { 0 } else { diameter_squared * dx * dx / (4 * length_squared) }
+  prove slant_squared < 65_536
+  slant = slant_squared.isqrt()
+  prove slant * slant < 65_536
+  prove slant < 256
   Sweep { top, dx, dy, reach: u32(reach), slant: u8(slant) }
 }
 
 // Returns the spans in the band that starts at `band_top`, cut to the columns that a canvas can
 // have.
 pub inline fn Sweep.spans(self, brush: Brush, band_top: i16) -> Spans {
+  claim never panics
+  claim result.is_tidy()
+
   y = Int(band_top) - @top.y
   leftward = @side(brush, y, -@dx)
   rightward = @side(brush, y, @dx)

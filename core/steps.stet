@@ -3,7 +3,7 @@
 
 import ./grid { tile_size }
 import ./marks { Point }
-import ./spans { Brush, Spans, Sweep, no_spans }
+import ./spans { Brush, Edge, Spans, Sweep, no_spans }
 
 pub const max_radius = 32
 pub const max_step = 9
@@ -60,6 +60,9 @@ pub data Step { x: i16, left: i32, right: i32 }
 
 // The result means nothing unless the segment is listed.
 pub inline fn Step.new(a: Point, b: Point, radius: u8) -> Step {
+  require radius <= max_radius
+  claim never panics
+
   is_downward = a.y <= b.y
   dx = if is_downward { i32(b.x) - a.x } else { i32(a.x) - b.x }
   (top, bottom) = (i32(min(a.y, b.y)), i32(max(a.y, b.y)))
@@ -74,18 +77,39 @@ pub inline fn Step.new(a: Point, b: Point, radius: u8) -> Step {
 
 // Returns the spans in the band that starts at `band_top`, which the shape has to reach.
 pub inline fn Step.spans(self, band_top: i16) -> Spans {
-  leftward = band_at(Int(@left) + band_top)
-  rightward = band_at(Int(@right) + band_top)
+  claim result == @spans_at(band_top) and result.is_tidy() by { unfold @spans_at(band_top) }
+
+  spans_around(@x, band_at(Int(@left) + band_top), band_at(Int(@right) + band_top))
+}
+
+// The same, for any band.
+pub spec fn Step.spans_at(self, band_top: i16) -> Spans {
+  opaque
+
+  (left, right) = (Int(@left) + band_top, Int(@right) + band_top)
+  if min(left, right) < 0 or max(left, right) + tile_size > sides.size { return no_spans }
+  spans_around(@x, band_at(left), band_at(right))
+}
+
+inline fn spans_around(x: i16, leftward: Edge, rightward: Edge) -> Spans {
+  claim never panics
+  claim result.is_tidy()
+
   var spans = no_spans
   for k in 0..tile_size {
-    spans.left[k] = if rightward[k] != absent { @x -% leftward[k] } else { spans.left[k] }
-    spans.right[k] = if rightward[k] != absent { @x +% rightward[k] } else { spans.right[k] }
+    (left, right) = (x -% leftward[k], x +% rightward[k])
+    has_pixels = (rightward[k] != absent) & (left <= right)
+    spans.left[k] = if has_pixels { left } else { spans.left[k] }
+    spans.right[k] = if has_pixels { right } else { spans.right[k] }
   }
 
   spans
 }
 
-inline fn band_at(at: Int) -> [i16; tile_size] {
+inline fn band_at(at: Int) -> Edge {
+  require 0 <= at <= sides.size - tile_size
+  claim never panics
+
   window = sides[at..at + tile_size]
   var band = [i16(0); tile_size]
   for k in 0..tile_size { band[k] = window[k] }
