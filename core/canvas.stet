@@ -58,13 +58,13 @@ pub simd fn Canvas.add(edit self, rank: Rank, mark: Mark, ledger: Ledger) -> Lis
   for i, piece in @cutter.pieces {
     index = @tiles.index(piece.column, piece.row)
     if rank < @floors[index] {
-      @pool.release(piece.slot)
+      @pool.release(piece.layer)
       continue
     }
 
     edit tile = @tiles.at(piece.column, piece.row)
     supplies = Supplies { masks: @pool.masks, ledger, paper: @paper }
-    visible = tile.add(piece.layer(rank), supplies, edit @screen.block(index), edit @coats)
+    visible = tile.add(piece.layer, supplies, edit @screen.block(index), edit @coats)
     changed = grid.union(changed, visible)
     if @cutter.pieces.get(i + 1) is some(next) and next.shares_tile(piece) { continue }
     if areas.around(replace(edit changed, grid.no_pixels), tile.left, tile.top) is some(area) {
@@ -83,12 +83,12 @@ pub simd fn Canvas.stage(edit self, rank: Rank, mark: Mark) {
   for piece in @cutter.pieces {
     index = @tiles.index(piece.column, piece.row)
     if rank < @floors[index] {
-      @pool.release(piece.slot)
+      @pool.release(piece.layer)
       continue
     }
 
     edit tile = @tiles.at(piece.column, piece.row)
-    if tile.stage(piece.layer(rank), @pool.masks[piece.slot]) { @floors[index] = rank }
+    if tile.stage(piece.layer, @pool.masks[piece.layer.slot]) { @floors[index] = rank }
     if not replace(edit @is_touched[index], true) { @touched.push(index) }
   }
 }
@@ -98,7 +98,7 @@ fn Canvas.cut(edit self, rank: Rank, mark: Mark) -> Bool {
   window = pieces.window_of(mark, @extent) else return false
   @sites.add(Site { rank, window })
   unburied = @tiles.narrow(window, index => rank >= @floors[index]) else return false
-  @cutter.cut(mark, unburied, edit @pool)
+  @cutter.cut(rank, mark, unburied, edit @pool)
   true
 }
 
@@ -161,17 +161,17 @@ fn Canvas.dig(edit self, holed: [u32], ledger: Ledger) {
     near = pieces.window_of(mark, @extent)?.overlap(bounds) else continue
     window = @buried_part(site.rank, near, digging) else continue
 
-    @cutter.cut(mark, window, edit @pool)
+    @cutter.cut(site.rank, mark, window, edit @pool)
     count = digging.size
     for piece in @cutter.pieces {
       index = @tiles.index(piece.column, piece.row)
       if site.rank >= @floors[index] or not digging.has(index) {
-        @pool.release(piece.slot)
+        @pool.release(piece.layer)
         continue
       }
 
       edit tile = @tiles.at(piece.column, piece.row)
-      if tile.restore(piece.layer(site.rank), @pool.masks[piece.slot]) {
+      if tile.restore(piece.layer, @pool.masks[piece.layer.slot]) {
         @floors[index] = site.rank
         _ = digging.swap_remove(index)
       }

@@ -22,6 +22,10 @@ pub spec fn Window.has(self, column: Int, row: Int) -> Bool {
   @left <= column <= @right and @top <= row <= @bottom
 }
 
+pub spec fn Window.lies_in(self, other: Window) -> Bool {
+  other.left <= @left and @right <= other.right and other.top <= @top and @bottom <= other.bottom
+}
+
 pub inline fn Window.overlap(self, other: Window) -> Window? {
   (left, right) = (max(@left, other.left), min(@right, other.right))
   (top, bottom) = (max(@top, other.top), min(@bottom, other.bottom))
@@ -44,6 +48,8 @@ pub inline fn Extent.window(self, left: Int, top: Int, right: Int, bottom: Int) 
 
 // Whether a tile's pixel is on the canvas.
 pub spec fn Extent.has(self, column: Int, row: Int, spot: Spot) -> Bool {
+  opaque
+
   x_of(column, spot) < @width and y_of(row, spot) < @height
 }
 
@@ -128,6 +134,16 @@ pub inline fn is_empty(mask: Mask) -> Bool {
   }
 
   masks.bitmask_x16(y => mask[y] | mask[y + 16] != 0) == 0
+}
+
+// Returns the row that has these two halves.
+pub inline fn joined(low: u16, high: u16) -> u32 {
+  claim every x in 0..32 {
+    has_bit(result, x)
+      == if x < 16 { (u64(low) >> x) & 1 == 1 } else { (u64(high) >> (x - 16)) & 1 == 1 }
+  }
+
+  u32(low) | (u32(high) << 16)
 }
 
 // Returns each half of each row.

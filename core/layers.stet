@@ -2,6 +2,7 @@
 
 import ./grid { Mask }
 import ./pixels { Pixel }
+import ./scene { Part }
 import ./stamps { Rank, Ranked }
 
 // A color, or one of the two values below, which say to use the pixels of the layer's sticker.
@@ -24,34 +25,96 @@ pub inline fn is_sticker(paint: Paint) -> Bool {
 // The place of a mask in a MaskPool.
 pub type Slot = u32
 
-pub data Layer { rank: Rank, slot: Slot, paint: Paint }
+pub type Layer {
+  pub readonly rank: Rank,
+  pub readonly slot: Slot,
+  pub readonly paint: Paint,
+  pub readonly part: ProofOnly<Part>,
+}
+  claim @rank == @part.rank and @paint == paint_for(@part) and is_solid(@paint) == @part.is_solid
+  claim not @part.is_empty()
+
+pub spec fn paint_for(part: Part) -> Paint {
+  opaque
+
+  match part.mark {
+    :stroke(_, color) => paint_of(pixels.pack(color))
+    :eraser(_) => part.square.paper
+    :sticker(_, _) => if part.is_solid { opaque_sticker } else { translucent_sticker }
+  }
+}
 
 pub Layer is Ranked {
   fn order(self) -> Rank { @rank }
 }
 
-pub inline fn Layer.is_solid(self) -> Bool {
-  (pixels.alpha_of(@paint) == 255) | (@paint == opaque_sticker)
+pub inline fn Layer.is_solid(self) -> Bool { is_solid(@paint) }
+
+pub inline fn is_solid(paint: Paint) -> Bool {
+  (pixels.alpha_of(paint) == 255) | (paint == opaque_sticker)
 }
 
 // Holds the masks of all of a canvas's layers, so that a list of layers is quick to search and
 // shift.
-pub type MaskPool { pub readonly masks: List<Mask> = [], free: List<Slot> = [] }
+pub type MaskPool {
+  pub readonly masks: List<Mask> = [],
+  free: List<Slot> = [],
+  // What each slot that's in use holds the mask of.
+  pub readonly parts: ProofOnly<SpecMap<Slot, Part>> = proof_only(SpecMap<Slot, Part>()),
+}
+  claim every slot: Slot {
+    if @parts.get(slot) is some(part) { @masks.get(slot) is some(mask) and part.has_mask(mask) }
+  }
+  claim every slot in @free { not @parts.has(slot) }
+  claim every j in 0..@free.size {
+    every i in 0..j { @free[i] != @free[j] }
+  }
 
 pub fn MaskPool.new() -> MaskPool { MaskPool {} }
 
-pub inline fn MaskPool.add(edit self, mask: Mask) -> Slot {
-  if @free.pop() is some(slot) {
-    if @free.get(@free.size - 8) is some(later) { prefetch(@masks, later) }
-    @masks[slot] = mask
-    return slot
-  }
+pub spec fn MaskPool.backs(self, layer: Layer) -> Bool { @parts.get(layer.slot) == layer.part }
 
-  @masks.push(mask)
-  u32(@masks.size - 1)
+// Whether it still has every mask that `before` had.
+pub spec fn MaskPool.extends(self, before: MaskPool) -> Bool {
+  every slot: Slot {
+    if before.parts.get(slot) is some(part) { @parts.get(slot) == part }
+  }
 }
 
-pub inline fn MaskPool.release(edit self, slot: Slot) { @free.push(slot) }
+// Stores a part's mask, and returns its layer.
+pub inline fn MaskPool.add(
+  edit self,
+  rank: Rank,
+  paint: Paint,
+  mask: Mask,
+  part: ProofOnly<Part>,
+) -> Layer {
+  proved require rank == part.rank and paint == paint_for(part) and is_solid(paint) == part.is_solid
+  proved require part.has_mask(mask) and not part.is_empty()
+  claim result.part == part and @backs(result) and @extends(old self)
+
+  var slot = u32(@masks.size)
+  if @free.pop() is some(spare) {
+    if @free.get(@free.size - 8) is some(later) { prefetch(@masks, later) }
+    slot = spare
+    @masks[slot] = mask
+  } else {
+    @masks.push(mask)
+  }
+
+  @parts = proof_only(@parts.with_entry(slot, part))
+  Layer { rank, slot, paint, part }
+}
+
+pub inline fn MaskPool.release(edit self, layer: Layer) {
+  proved require @backs(layer)
+  claim every slot: Slot {
+    slot == layer.slot or @parts.get(slot) == (old @parts).get(slot)
+  }
+
+  @free.push(layer.slot)
+  @parts = proof_only(@parts.without(layer.slot))
+}
 
 // Masks are scattered through the pool, so a loop over layers asks for each one ahead of its turn.
 pub inline fn prefetch(masks: [Mask], slot: Slot) {

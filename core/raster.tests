@@ -15,11 +15,11 @@ fn line_patches(line: Line, extent: Extent) -> List<Patch> {
 
 fn patches_in(line: Line, extent: Extent, window: Window) -> List<Patch> {
   var cutter = Cutter.new(extent, 0xffff_ffff), pool = MaskPool.new()
-  cutter.cut(:eraser(line), window, edit pool)
+  cutter.cut(256, :eraser(line), window, edit pool)
   cutter.pieces.map(piece => Patch {
     column: piece.column,
     row: piece.row,
-    mask: pool.masks[piece.slot],
+    mask: pool.masks[piece.layer.slot],
   })
 }
 

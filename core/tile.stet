@@ -162,13 +162,13 @@ pub simd fn Tile.bury(edit self, edit floor: Rank, edit pool: MaskPool) {
 pub fn Tile.drop_below(edit self, floor: Rank, edit pool: MaskPool) {
   count = @layers.sorted.find_where(layer => layer.rank >= floor) else @layers.sorted.size
   if count > 0 {
-    for layer in @layers.sorted[..count] { pool.release(layer.slot) }
+    for layer in @layers.sorted[..count] { pool.release(layer) }
     @layers.sorted.remove_range(0, count)
     @forget_stamps_from(0)
   }
 
   @layers.loose.retain(layer => {
-    if layer.rank < floor { pool.release(layer.slot) }
+    if layer.rank < floor { pool.release(layer) }
     layer.rank >= floor
   })
 }
@@ -179,7 +179,7 @@ pub simd fn Tile.remove(edit self, rank: Rank, edit pool: MaskPool) -> Bool {
   var gone = grid.no_pixels
   while @staged.last() is some(last) and last.rank == rank {
     gone = grid.union(gone, pool.masks[last.slot])
-    pool.release(last.slot)
+    pool.release(last)
     @staged.pop()
     @open = @on_canvas
   }
@@ -187,14 +187,14 @@ pub simd fn Tile.remove(edit self, rank: Rank, edit pool: MaskPool) -> Bool {
   var position = @count_up_to(rank)
   while position > 0 and @layers.sorted[position - 1].rank == rank {
     position -= 1
-    slot = @layers.sorted.remove(position).slot
-    gone = grid.union(gone, pool.masks[slot])
-    pool.release(slot)
+    layer = @layers.sorted.remove(position)
+    gone = grid.union(gone, pool.masks[layer.slot])
+    pool.release(layer)
     @forget_stamps_from(position)
   }
 
   while @layers.loose.find_last_where(layer => layer.rank == rank) is some(at) {
-    pool.release(@layers.loose.swap_remove(at).slot)
+    pool.release(@layers.loose.swap_remove(at))
   }
 
   for above in @layers.sorted[position..] {

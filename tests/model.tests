@@ -152,9 +152,17 @@ test "a repeat changes nothing, and reports nothing" (seed: u32) {
   var rng = random.new(seed), drawing = Drawing.new(1, width, height, paper)
   history = any_history(edit rng)
   for message in history { _ = drawing.receive(message) }
-  before = copy drawing
+  var before = copy drawing
   for message in shuffled_with_repeats(history, edit rng) { expect drawing.receive(message) == [] }
-  expect drawing == before
+  expect picture_of(drawing) == picture_of(before) and drawing.history() == before.history()
+
+  // A hidden second copy of a mark would show once the first was undone.
+  for message in reverse history {
+    undo = Message { ..message, action: :undo }
+    expect drawing.newest_own_mark() == before.newest_own_mark()
+    expect drawing.receive(undo) == before.receive(undo)
+    expect picture_of(drawing) == picture_of(before)
+  }
 }
 
 test "marks that share stamps give one picture in any order" (seed: u32) {
