@@ -10,13 +10,13 @@ import ./pile { Pile }
 import ./pixels { Pixel }
 import ./screen { Screen }
 import ./stamps { Rank, Ranked }
-import ./tile { Coat, Finished, Supplies }
+import ./painter { Coat, Supplies }
+import ./tile { Finished }
 import ./tiles { Tiles }
 
 pub type Canvas {
   pub readonly extent: Extent,
   pub readonly screen: Screen,
-  paper: Pixel,
   tiles: Tiles,
   // A tile has the layers of every mark from its floor up, and those hide all the rest.
   floors: List<Rank>,
@@ -41,8 +41,7 @@ pub fn Canvas.new(extent: Extent, paper: Pixel) -> Canvas {
   Canvas {
     extent,
     screen: Screen.new(extent, paper),
-    paper,
-    tiles: Tiles.new(extent),
+    tiles: Tiles.new(extent, paper),
     floors: List.filled(extent.tile_count(), stamps.paper_rank),
     is_touched: List.filled(extent.tile_count(), false),
     cutter: Cutter.new(extent, paper),
@@ -63,11 +62,12 @@ pub simd fn Canvas.add(edit self, rank: Rank, mark: Mark, ledger: Ledger) -> Lis
     }
 
     edit tile = @tiles.at(piece.column, piece.row)
-    supplies = Supplies { masks: @pool.masks, ledger, paper: @paper }
+    supplies = Supplies { masks: @pool.masks, ledger }
     visible = tile.add(piece.layer, supplies, edit @screen.block(index), edit @coats)
     changed = grid.union(changed, visible)
     if @cutter.pieces.get(i + 1) is some(next) and next.shares_tile(piece) { continue }
-    if areas.around(replace(edit changed, grid.no_pixels), tile.left, tile.top) is some(area) {
+    if areas.around(replace(edit changed, grid.no_pixels), tile.square.left(), tile.square.top())
+        is some(area) {
       areas.push_joined(edit found, area)
     }
 
@@ -138,7 +138,7 @@ pub simd fn Canvas.finish(edit self, ledger: Ledger) -> List<Area> {
 fn Canvas.finish_tile(edit self, index: u32, ledger: Ledger) -> Finished {
   edit tile = @tiles.all[index] else panic("a tile is made before it's touched")
   tile.drop_below(@floors[index], edit @pool)
-  supplies = Supplies { masks: @pool.masks, ledger, paper: @paper }
+  supplies = Supplies { masks: @pool.masks, ledger }
   finished = tile.finish(@floors[index], supplies, edit @screen.block(index), edit @coats)
   if not finished.has_holes and tile.is_crowded() { tile.bury(edit @floors[index], edit @pool) }
   finished

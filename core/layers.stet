@@ -1,6 +1,6 @@
 // The part of a mark that lies in one tile, and is either opaque or translucent.
 
-import ./grid { Mask }
+import ./grid { Mask, Spot }
 import ./pixels { Pixel }
 import ./scene { Part }
 import ./stamps { Rank, Ranked }
@@ -52,6 +52,54 @@ pub inline fn Layer.is_solid(self) -> Bool { is_solid(@paint) }
 
 pub inline fn is_solid(paint: Paint) -> Bool {
   (pixels.alpha_of(paint) == 255) | (paint == opaque_sticker)
+}
+
+pub spec fn Layer.covers(self, spot: Spot) -> Bool {
+  opaque
+
+  claim if result {
+    @part.square.has(spot) and pixels.is_opaque(@color(spot)) == @part.is_solid
+  }
+
+  claim if result and not is_sticker(@paint) { @color(spot) == @paint } by {
+    unfold paint_for(@part)
+    unfold @part.square.color(@part.mark, spot)
+  }
+
+  @part.covers(spot)
+}
+
+pub spec fn Layer.hides(self, spot: Spot) -> Bool { @part.is_solid and @covers(spot) }
+pub spec fn Layer.color(self, spot: Spot) -> Pixel { @part.color(spot) }
+
+pub spec fn has_mask(masks: [Mask], layer: Layer) -> Bool {
+  masks.get(layer.slot) is some(mask) and layer.part.has_mask(mask)
+}
+
+pub inline fn Layer.mask_in(self, masks: [Mask]) -> Mask {
+  proved require has_mask(masks, self)
+  claim every spot: Spot { grid.has(result, spot) == @covers(spot) } by {
+    unfold @part.has_mask(masks[@slot])
+    unfold @covers(spot)
+  }
+
+  masks[@slot]
+}
+
+// Returns how many of these layers, which are oldest first, are no newer than the rank.
+pub inline fn count_up_to(stack: [Layer], rank: Rank) -> Size {
+  claim result <= stack.size
+  claim if is_rising(stack) {
+    every i, layer in stack { (layer.rank <= rank) == (i < result) }
+  }
+
+  stack.partition_point(layer => layer.rank <= rank)
+}
+
+pub spec fn is_rising(stack: [Layer]) -> Bool {
+  every j in 0..stack.size {
+    every i in 0..j { stack[i].rank <= stack[j].rank }
+  }
 }
 
 // Holds the masks of all of a canvas's layers, so that a list of layers is quick to search and
@@ -124,12 +172,12 @@ pub inline fn prefetch(masks: [Mask], slot: Slot) {
 
 const lookahead = 8
 
-// Calls `visit` with each layer from the last to the first, until it returns false.
-pub inline fn descend(stack: [Layer], masks: [Mask], visit: fn(Layer) -> Bool) {
+// A loop down the layers calls this first, and then `prefetch_below` at each one.
+pub inline fn prefetch_top(stack: [Layer], masks: [Mask]) {
   for layer in stack.last_items(lookahead) { prefetch(masks, layer.slot) }
-  for at, layer in reverse stack {
-    stack.prefetch(at - 3 * lookahead)
-    if at >= lookahead { prefetch(masks, stack[at - lookahead].slot) }
-    if not visit(layer) { return }
-  }
+}
+
+pub inline fn prefetch_below(stack: [Layer], at: Size, masks: [Mask]) {
+  stack.prefetch(at - 3 * lookahead)
+  if at >= lookahead { prefetch(masks, stack[at - lookahead].slot) }
 }

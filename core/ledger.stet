@@ -5,7 +5,7 @@ import parallel
 import ./album { Album }
 import ./marks { Color, Mark, Picture, Point }
 import ./packed { PackedLine }
-import ./stamps { Stamp, Time }
+import ./stamps { Rank, Stamp, Time }
 
 // An undo carries the stamp of the mark that it takes back. It stays in the ledger in that mark's
 // place, so the mark can't return by arriving later.
@@ -68,6 +68,11 @@ pub fn Ledger.new() -> Ledger { Ledger { entries: Map(), latest: none, album: Al
 
 // The action that counts for a stamp.
 pub spec fn Ledger.action_at(self, stamp: Stamp) -> Action? { @entries.get(stamp)?.action() }
+
+// The mark that counts for a rank.
+pub spec fn Ledger.mark_at(self, rank: Rank) -> Mark? {
+  if rank >= 256 and @action_at(stamps.stamp_of(rank)) is some(:draw(mark)) { mark } else { none }
+}
 
 pub spec fn Ledger.has_mark(self, stamp: Stamp) -> Bool {
   @entries.get(stamp) is some(entry) and entry is not :undo

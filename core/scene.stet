@@ -1,4 +1,5 @@
-// What the picture should be. It's only for proofs, so it's written to be plain and not fast.
+// What the picture should be. The spec functions are only for proofs, so they're written to be
+// plain and not fast.
 
 import ./grid { Extent, Mask, Place, Spot, has }
 import ./marks { Mark, Picture, Point }
@@ -12,6 +13,9 @@ pub type Scene = SpecMap<Rank, Mark>
 
 // Where a tile is.
 pub data Square { extent: Extent, paper: Pixel, column: Place, row: Place }
+
+pub inline fn Square.left(self) -> i32 { i32(@column) * grid.tile_size }
+pub inline fn Square.top(self) -> i32 { i32(@row) * grid.tile_size }
 
 // A pixel's color, once the marks up to this rank have been laid on the paper, oldest first.
 pub spec fn Square.painted(self, scene: Scene, rank: Int, spot: Spot) -> Pixel {

@@ -14,16 +14,15 @@
 import ./areas { Area }
 import ./grid { Mask }
 import ./layers { Layer, MaskPool }
-import ./ledger { Ledger }
 import ./pile { Pile }
+import ./painter { Coat, Supplies }
+import ./scene { Square }
 import ./pixel_stamps { PixelStamps }
 import ./pixels { Pixel }
-import ./screen
 import ./stamps { Rank }
 
 pub type Tile {
-  pub readonly left: u16,
-  pub readonly top: u16,
+  pub readonly square: Square,
   // A layer is only left loose if newer solids hide all of it.
   layers: Pile<Layer> = Pile {},
   // A mark that goes on top doesn't need the stamps, so they only catch up when a late one comes.
@@ -46,13 +45,9 @@ const min_growth = 24
 // The top few layers are the likeliest to be undone, so nothing is dropped for being beneath those.
 const undo_margin = 4
 
-// What a tile paints from.
-pub data Supplies { masks: [Mask], ledger: read Ledger, paper: Pixel }
-
-// A glaze, and the pixels that a replay has to blend it on.
-pub data Coat { layer: Layer, mask: Mask }
-
-pub fn Tile.new(left: u16, top: u16, on_canvas: Mask) -> Tile { Tile { left, top, on_canvas } }
+pub fn Tile.new(square: Square) -> Tile {
+  Tile { square, on_canvas: square.extent.pixels_in(square.column, square.row) }
+}
 
 // Asks for the newest layers ahead of an `add`.
 pub inline fn Tile.prefetch(self) { @layers.sorted.prefetch(@layers.sorted.size - 1) }
@@ -68,7 +63,7 @@ pub inline fn Tile.add(
   if layer.rank < @newest() { return @slip_in(layer, supplies, edit block, edit coats) }
   mask = supplies.masks[layer.slot]
   @layers.sorted.push(layer)
-  @paint(layer, mask, supplies, edit block)
+  painter.paint(layer, mask, @square, supplies, edit block)
   mask
 }
 
@@ -80,7 +75,7 @@ simd fn Tile.slip_in(
   edit coats: List<Coat>,
 ) -> Mask {
   @update_stamps(supplies.masks)
-  position = @count_up_to(layer.rank)
+  position = layers.count_up_to(@layers.sorted, layer.rank)
   hidden = @stamps.above(position)
   visible = grid.without(supplies.masks[layer.slot], hidden)
   if grid.is_empty(visible) {
@@ -97,11 +92,8 @@ simd fn Tile.slip_in(
 
   if layer.is_solid() {
     @stamps.set(visible, position + 1)
-    @paint(layer, visible, supplies, edit block)
-    for above in @layers.sorted[position + 1..] {
-      if above.is_solid() { continue }
-      @paint(above, grid.overlap(visible, supplies.masks[above.slot]), supplies, edit block)
-    }
+    painter.paint(layer, visible, @square, supplies, edit block)
+    painter.glaze(@layers.sorted[position + 1..], visible, @square, supplies, edit block)
   } else {
     // Glazes of one color can be blended in any order, so only the others call for a replay.
     var others = grid.no_pixels
@@ -112,10 +104,19 @@ simd fn Tile.slip_in(
       }
     }
 
-    @paint(layer, grid.without(visible, others), supplies, edit block)
+    painter.paint(layer, grid.without(visible, others), @square, supplies, edit block)
     stale = grid.overlap(visible, others)
     if not grid.is_empty(stale) {
-      _ = @replay(stale, stale, stamps.paper_rank, supplies, edit block, edit coats)
+      _ = painter.replay(
+        @layers.sorted,
+        stale,
+        stale,
+        stamps.paper_rank,
+        @square,
+        supplies,
+        edit block,
+        edit coats,
+      )
     }
   }
 
@@ -148,11 +149,15 @@ pub inline fn Tile.is_crowded(self) -> Bool { @layers.sorted.size + @layers.loos
 pub simd fn Tile.bury(edit self, edit floor: Rank, edit pool: MaskPool) {
   var open = @on_canvas
   below_margin = @layers.sorted[..max(@layers.sorted.size - undo_margin, 0)]
-  layers.descend(below_margin, pool.masks, layer => {
-    if layer.is_solid() { open = grid.without(open, pool.masks[layer.slot]) }
-    if grid.is_empty(open) { floor = layer.rank }
-    not grid.is_empty(open)
-  })
+  layers.prefetch_top(below_margin, pool.masks)
+  for at, layer in reverse below_margin {
+    layers.prefetch_below(below_margin, at, pool.masks)
+    if layer.is_solid() { open = grid.without(open, layer.mask_in(pool.masks)) }
+    if grid.is_empty(open) {
+      floor = layer.rank
+      break
+    }
+  }
 
   @drop_below(floor, edit pool)
   count = @layers.sorted.size + @layers.loose.size
@@ -184,7 +189,7 @@ pub simd fn Tile.remove(edit self, rank: Rank, edit pool: MaskPool) -> Bool {
     @open = @on_canvas
   }
 
-  var position = @count_up_to(rank)
+  var position = layers.count_up_to(@layers.sorted, rank)
   while position > 0 and @layers.sorted[position - 1].rank == rank {
     position -= 1
     layer = @layers.sorted.remove(position)
@@ -227,70 +232,31 @@ pub simd fn Tile.finish(
     if layer.rank > painted {
       on_top = grid.union(on_top, mask)
     } else if not grid.is_empty(grid.without(mask, stale)) {
-      stale = grid.union(stale, grid.without(mask, @stamps.above(@count_up_to(layer.rank))))
+      stale = grid.union(
+        stale,
+        grid.without(mask, @stamps.above(layers.count_up_to(@layers.sorted, layer.rank))),
+      )
     }
   }
 
   @layers.loose.append(@staged.take())
   changed = grid.union(stale, on_top)
-  area = areas.around(changed, @left, @top) else return Finished { area: none, has_holes: false }
+  area = areas.around(changed, @square.left(), @square.top())
+    else return Finished { area: none, has_holes: false }
   @forget_stamps_from(@layers.settle())
-  bare = @replay(changed, stale, painted, supplies, edit block, edit coats)
+  bare = painter.replay(
+    @layers.sorted,
+    changed,
+    stale,
+    painted,
+    @square,
+    supplies,
+    edit block,
+    edit coats,
+  )
   has_holes = floor > stamps.paper_rank and not grid.is_empty(bare)
   if has_holes { (@stale, @open) = (bare, bare) }
   Finished { area, has_holes }
-}
-
-// Paints the `changed` pixels. Apart from those that are `stale`, they already show the layers up
-// to the rank `painted`. Returns the stale pixels that have no solid.
-simd fn Tile.replay(
-  self,
-  changed: Mask,
-  stale: Mask,
-  painted: Rank,
-  supplies: Supplies,
-  edit block: [Pixel],
-  edit coats: List<Coat>,
-) -> Mask {
-  // Going down, each pixel takes the first solid that it meets, and the glazes on the way are
-  // noted.
-  var open = changed
-  coats.clear()
-  layers.descend(@layers.sorted, supplies.masks, layer => {
-    if layer.rank <= painted { open = grid.overlap(open, stale) }
-    mask = grid.overlap(open, supplies.masks[layer.slot])
-    if not grid.is_empty(mask) {
-      if layer.is_solid() {
-        @paint(layer, mask, supplies, edit block)
-        open = grid.without(open, mask)
-      } else {
-        coats.push(Coat { layer, mask })
-      }
-    }
-
-    not grid.is_empty(open)
-  })
-
-  bare = grid.overlap(open, stale)
-  screen.fill(edit block, bare, supplies.paper)
-  for coat in reverse coats { @paint(coat.layer, coat.mask, supplies, edit block) }
-  bare
-}
-
-inline fn Tile.paint(self, layer: Layer, mask: Mask, supplies: Supplies, edit block: [Pixel]) {
-  if pixels.alpha_of(layer.paint) == 255 {
-    screen.fill(edit block, mask, layer.paint)
-  } else if layers.is_sticker(layer.paint) {
-    @paint_sticker(layer.rank, mask, supplies.ledger, edit block)
-  } else {
-    screen.tint(edit block, mask, layer.paint)
-  }
-}
-
-simd fn Tile.paint_sticker(self, rank: Rank, mask: Mask, marks: Ledger, edit block: [Pixel]) {
-  some(:sticker(corner, picture)) =
-    marks.entries.get(stamps.stamp_of(rank)) else panic("a sticker's layers go when it does")
-  screen.stick(edit block, mask, picture.value, i32(@left) - corner.x, i32(@top) - corner.y)
 }
 
 // Also makes room for one more layer's stamp.
@@ -314,7 +280,3 @@ fn Tile.forget_stamps_from(edit self, position: Int) {
 }
 
 inline fn Tile.newest(self) -> Rank { @layers.sorted.last()?.rank else stamps.paper_rank }
-
-inline fn Tile.count_up_to(self, rank: Rank) -> Size {
-  @layers.sorted.partition_point(layer => layer.rank <= rank)
-}

@@ -1,19 +1,23 @@
 // All the tiles of a canvas, row by row.
 
-import ./grid { Extent, Place, Window, tile_size }
+import ./grid { Extent, Place, Window }
+import ./pixels { Pixel }
+import ./scene { Square }
 import ./tile { Tile }
 
 pub data Tiles {
   extent: Extent,
   columns: u16,
+  paper: Pixel,
   // A tile takes no memory until something is drawn in it.
   all: List<Box<Tile>?>,
 }
 
-pub fn Tiles.new(extent: Extent) -> Tiles {
+pub fn Tiles.new(extent: Extent, paper: Pixel) -> Tiles {
   Tiles {
     extent,
     columns: u16(extent.columns()),
+    paper,
     all: List.filled_by(extent.tile_count(), _ => none),
   }
 }
@@ -23,14 +27,15 @@ pub inline fn Tiles.index(self, column: Place, row: Place) -> u32 { u32(row) * @
 // Returns a tile, which is made if this is its first mark.
 pub inline fn Tiles.at(edit self, column: Place, row: Place) -> edit Tile {
   edit place = @all[@index(column, row)]
-  if place is none { place = new_tile(@extent, column, row) }
+  if place is none {
+    place = new_tile(Square { extent: @extent, paper: @paper, column, row })
+  }
+
   edit tile = place else panic("it was just made")
   tile.value
 }
 
-fn new_tile(extent: Extent, column: Place, row: Place) -> Box<Tile> {
-  Box.of(Tile.new(column * tile_size, row * tile_size, extent.pixels_in(column, row)))
-}
+fn new_tile(square: Square) -> Box<Tile> { Box.of(Tile.new(square)) }
 
 // Returns the smallest window that holds the tiles of this one whose index passes a test.
 pub inline fn Tiles.narrow(self, window: Window, is_wanted: fn(u32) -> Bool) -> Window? {

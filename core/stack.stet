@@ -1,0 +1,171 @@
+// What a list of layers looks like at one pixel. This file is only for proofs.
+
+import ./grid { Spot }
+import ./layers { Layer, is_rising }
+import ./pixels { Pixel, is_opaque, over }
+
+// The color that the layers give a pixel, if they're laid on `base` from first to last.
+pub spec fn shade(stack: [Layer], spot: Spot, base: Pixel) -> Pixel {
+  claim if is_opaque(base) { is_opaque(result) }
+
+  last = stack.last() else return base
+  laid(last, spot, shade(stack[..stack.size - 1], spot, base))
+}
+
+pub spec fn laid(layer: Layer, spot: Spot, under: Pixel) -> Pixel {
+  if layer.covers(spot) { over(layer.color(spot), under) } else { under }
+}
+
+// Whether a solid that's newer than this rank covers the pixel.
+pub spec fn is_hidden(stack: [Layer], rank: Int, spot: Spot) -> Bool {
+  any layer in stack { layer.rank > rank and layer.hides(spot) }
+}
+
+// Two layers only share a rank if they're the solid and the glaze of one mark.
+pub spec fn are_apart(a: Layer, b: Layer) -> Bool {
+  a.part.square == b.part.square
+    and (a.rank != b.rank or (a.part.mark == b.part.mark and a.part.is_solid != b.part.is_solid))
+}
+
+pub spec fn are_distinct(stack: [Layer]) -> Bool {
+  opaque
+
+  (every layer: Layer { stack.count_of(layer) <= 1 }) and every a in stack {
+    every b in stack { a == b or are_apart(a, b) }
+  }
+}
+
+pub spec fn is_part_of(fewer: [Layer], all: [Layer]) -> Bool {
+  every layer: Layer { fewer.count_of(layer) <= all.count_of(layer) }
+}
+
+pub spec fn is_stack(stack: [Layer]) -> Bool { are_distinct(stack) and is_rising(stack) }
+
+pub proof fn fewer_are_distinct(fewer: [Layer], all: [Layer]) {
+  require are_distinct(all) and is_part_of(fewer, all)
+  claim are_distinct(fewer)
+  claim every layer in fewer { all.has(layer) }
+
+  prove every layer in fewer { all.has(layer) } by { prove fewer.count_of(layer) > 0 }
+
+  unfold are_distinct(all)
+  unfold are_distinct(fewer)
+}
+
+pub proof fn one_more_is_distinct(before: [Layer], layer: Layer, after: [Layer]) {
+  require are_distinct(before) and every other in before { are_apart(other, layer) }
+  require every other: Layer {
+    after.count_of(other) == before.count_of(other) + Int(other == layer)
+  }
+
+  claim are_distinct(after)
+  claim every other: Layer { after.has(other) == (before.has(other) or other == layer) }
+
+  prove every other: Layer { after.has(other) == (before.has(other) or other == layer) } by {
+    prove after.count_of(other) == before.count_of(other) + Int(other == layer)
+  }
+
+  prove before.count_of(layer) == 0
+
+  unfold are_distinct(before)
+  unfold are_distinct(after)
+}
+
+pub proof fn one_less_is_distinct(before: [Layer], layer: Layer, after: [Layer]) {
+  require are_distinct(before)
+  require every other: Layer {
+    before.count_of(other) == after.count_of(other) + Int(other == layer)
+  }
+
+  claim are_distinct(after) and before.has(layer)
+  claim every other in after { before.has(other) and other.part != layer.part }
+  claim every other in before { other == layer or after.has(other) }
+
+  fewer_are_distinct(after, before)
+  unfold are_distinct(before)
+  prove before.count_of(layer) == 1 and after.count_of(layer) == 0
+  prove every other in before { other == layer or after.has(other) } by {
+    prove before.count_of(other) > 0
+  }
+}
+
+pub proof fn shades_join(low: [Layer], high: [Layer], spot: Spot, base: Pixel) {
+  decreases high.size
+  claim shade(low + high, spot, base) == shade(high, spot, shade(low, spot, base))
+
+  if high.size == 0 { return }
+  shades_join(low, high[..high.size - 1], spot, base)
+  prove (low + high)[..low.size + high.size - 1] == low + high[..high.size - 1]
+}
+
+pub proof fn a_solid_hides_the_base(stack: [Layer], spot: Spot, one: Pixel, other: Pixel) {
+  require any layer in stack { layer.hides(spot) }
+  decreases stack.size
+  claim shade(stack, spot, one) == shade(stack, spot, other)
+
+  if not stack[stack.size - 1].hides(spot) {
+    a_solid_hides_the_base(stack[..stack.size - 1], spot, one, other)
+  }
+}
+
+pub proof fn one_color_blends_in_any_order(stack: [Layer], spot: Spot, color: Pixel, base: Pixel) {
+  require every layer in stack {
+    if layer.covers(spot) { layer.color(spot) == color }
+  }
+
+  decreases stack.size
+  claim shade(stack, spot, over(color, base)) == over(color, shade(stack, spot, base))
+
+  if stack.size > 0 {
+    one_color_blends_in_any_order(stack[..stack.size - 1], spot, color, base)
+  }
+}
+
+// Whether `other` has each of the stack's layers that can be seen at the pixel.
+pub spec fn shows_only(stack: [Layer], other: [Layer], spot: Spot) -> Bool {
+  every layer in stack {
+    if layer.covers(spot) { other.has(layer) or is_hidden(stack, layer.rank, spot) }
+  }
+}
+
+pub proof fn only_what_shows_counts(a: [Layer], b: [Layer], spot: Spot, base: Pixel) {
+  require is_stack(a) and is_stack(b) and shows_only(a, b, spot) and shows_only(b, a, spot)
+  decreases a.size + b.size
+  claim shade(a, spot, base) == shade(b, spot, base)
+
+  if a.size > 0 { the_last_is_on_top(a, spot) }
+  if b.size > 0 { the_last_is_on_top(b, spot) }
+  if a.size > 0 and not a[a.size - 1].covers(spot) {
+    only_what_shows_counts(a[..a.size - 1], b, spot, base)
+    return
+  }
+
+  if b.size > 0 and not b[b.size - 1].covers(spot) {
+    only_what_shows_counts(a, b[..b.size - 1], spot, base)
+    return
+  }
+
+  if a.size == 0 and b.size == 0 { return }
+  prove if a.size > 0 { b.has(a[a.size - 1]) }
+  prove if b.size > 0 { a.has(b[b.size - 1]) }
+  prove a.size > 0 and b.size > 0 and a[a.size - 1] == b[b.size - 1]
+  if not a[a.size - 1].hides(spot) {
+    only_what_shows_counts(a[..a.size - 1], b[..b.size - 1], spot, base)
+  }
+}
+
+pub proof fn the_last_is_on_top(stack: [Layer], spot: Spot) {
+  require is_stack(stack) and stack.size > 0
+
+  spec rest = stack[..stack.size - 1]
+  spec last = stack[stack.size - 1]
+
+  claim is_stack(rest)
+  claim every layer in rest {
+    if layer.covers(spot) and last.covers(spot) { layer.rank < last.rank }
+  }
+
+  prove stack == rest + [last]
+  one_less_is_distinct(stack, last, rest)
+  prove every layer in rest { are_apart(layer, last) } by { unfold are_distinct(stack) }
+}
