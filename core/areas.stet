@@ -1,7 +1,8 @@
 // Rectangles of pixels that need showing again.
 
 import masks
-import ./grid { Extent, Mask, tile_size }
+import ./grid { Extent, Mask, Spot, tile_size }
+import ./scene { Square }
 
 pub data Area { x: Int, y: Int, width: Int, height: Int }
 
@@ -12,36 +13,104 @@ pub fn is_inside(area: Area, extent: Extent) -> Bool {
     and 0 <= area.height <= extent.height - area.y
 }
 
-// Returns the smallest area that holds the pixels of a mask whose top left corner is at (left,
-// top).
-pub inline fn around(mask: Mask, left: Int, top: Int) -> Area? {
-  claim every y in 0..tile_size {
-    every x in 0..tile_size {
-      if grid.has_bit(mask[y], x) { result is some(area) and holds(area, left + x, top + y) }
-    }
+pub spec fn holds(area: Area, x: Int, y: Int) -> Bool {
+  area.x <= x < area.x + area.width and area.y <= y < area.y + area.height
+}
+
+pub spec fn has(area: Area, square: Square, spot: Spot) -> Bool {
+  holds(area, grid.x_of(square.column, spot), grid.y_of(square.row, spot))
+}
+
+// Whether it has a pixel, and all of them are in this tile and on the canvas.
+pub spec fn lies_in(area: Area, square: Square) -> Bool {
+  square.left()
+      <= area.x
+      < area.x + area.width
+      <= min(square.left() + tile_size, square.extent.width)
+    and square.top()
+      <= area.y
+      < area.y + area.height
+      <= min(square.top() + tile_size, square.extent.height)
+}
+
+// Returns the smallest area that holds these pixels of a tile.
+pub inline fn around(mask: Mask, square: Square) -> Area? {
+  proved require every spot: Spot {
+    if grid.has(mask, spot) { square.has(spot) }
   }
 
-  rows = masks.bitmask_x32(y => mask[y] != 0)
-  if rows == 0 { return none }
-  (first, last) = (rows.trailing_zeros(), rows.bit_width() - 1)
+  claim every spot: Spot {
+    if grid.has(mask, spot) { result is some(area) and has(area, square, spot) }
+  } by {
+    unfold grid.has(mask, spot)
+  }
+
+  claim if result is some(area) { lies_in(area, square) }
+
+  prove every y in 0..tile_size {
+    every x in 0..tile_size {
+      if grid.has_bit(mask[y], x) {
+        square.left() + x < square.extent.width and square.top() + y < square.extent.height
+      }
+    }
+  } by {
+    unfold grid.has(mask, y * tile_size + x)
+    unfold square.extent.has(square.column, square.row, y * tile_size + x)
+  }
+
+  (top, bottom) = try ends(masks.bitmask_x32(y => mask[y] != 0))
+  prove grid.has_bit(mask[bottom], mask[bottom].trailing_zeros())
+  columns = columns_of(mask)
+  prove every spot: Spot {
+    if grid.has(mask, spot) { grid.has_bit(columns, spot % tile_size) }
+  } by {
+    unfold grid.has(mask, spot)
+  }
+
+  (left, right) = try ends(columns)
+  prove every spot: Spot {
+    if grid.has(mask, spot) { left <= spot % tile_size <= right }
+  }
+
+  Area {
+    x: square.left() + left,
+    y: square.top() + top,
+    width: right - left + 1,
+    height: bottom - top + 1,
+  }
+}
+
+// Returns the first and the last bit that's set.
+inline fn ends(bits: u32) -> (masks.Lane32, masks.Lane32)? {
+  claim every x in 0..32 {
+    if grid.has_bit(bits, x) { result is some((first, last)) and first <= x <= last }
+  }
+
+  claim if result is some((first, last)) { first <= last and grid.has_bit(bits, last) }
+
+  if bits == 0 { return none }
+  prove every x in 0..32 {
+    if grid.has_bit(bits, x) { bits.trailing_zeros() <= x < bits.bit_width() }
+  } by bits
+
+  (bits.trailing_zeros(), bits.bit_width() - 1)
+}
+
+inline fn columns_of(mask: Mask) -> u32 {
+  claim every x in 0..tile_size {
+    grid.has_bit(result, x) == any y in 0..tile_size { grid.has_bit(mask[y], x) }
+  }
+
   var columns: u32 = 0
-  for y, bits in mask {
-    invariant every above in 0..y { mask[above] & columns == mask[above] }
+  for done, bits in mask {
+    invariant every x in 0..tile_size {
+      grid.has_bit(columns, x) == any y in 0..done { grid.has_bit(mask[y], x) }
+    }
 
     columns |= bits
   }
 
-  prove every x in 0..tile_size {
-    if grid.has_bit(columns, x) { columns.trailing_zeros() <= x < columns.bit_width() }
-  } by bits
-
-  start = Int(columns.trailing_zeros())
-  Area {
-    x: left + start,
-    y: top + first,
-    width: columns.bit_width() - start,
-    height: last - first + 1,
-  }
+  columns
 }
 
 // Adds a tile's area to those of the tiles before it. It's joined to the last one if that's in the
@@ -59,8 +128,4 @@ pub fn push_joined(edit areas: List<Area>, area: Area) {
 
 fn continues(left: Area, right: Area) -> Bool {
   left.x + left.width == right.x and left.y / tile_size == right.y / tile_size
-}
-
-spec fn holds(area: Area, x: Int, y: Int) -> Bool {
-  area.x <= x < area.x + area.width and area.y <= y < area.y + area.height
 }

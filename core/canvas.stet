@@ -66,8 +66,7 @@ pub simd fn Canvas.add(edit self, rank: Rank, mark: Mark, ledger: Ledger) -> Lis
     visible = tile.add(piece.layer, supplies, edit @screen.block(index), edit @coats)
     changed = grid.union(changed, visible)
     if @cutter.pieces.get(i + 1) is some(next) and next.shares_tile(piece) { continue }
-    if areas.around(replace(edit changed, grid.no_pixels), tile.square.left(), tile.square.top())
-        is some(area) {
+    if areas.around(replace(edit changed, grid.no_pixels), tile.square) is some(area) {
       areas.push_joined(edit found, area)
     }
 
@@ -88,7 +87,7 @@ pub simd fn Canvas.stage(edit self, rank: Rank, mark: Mark) {
     }
 
     edit tile = @tiles.at(piece.column, piece.row)
-    if tile.stage(piece.layer, @pool.masks[piece.layer.slot]) { @floors[index] = rank }
+    if tile.stage(piece.layer, @pool.masks) { @floors[index] = rank }
     if not replace(edit @is_touched[index], true) { @touched.push(index) }
   }
 }
@@ -171,7 +170,7 @@ fn Canvas.dig(edit self, holed: [u32], ledger: Ledger) {
       }
 
       edit tile = @tiles.at(piece.column, piece.row)
-      if tile.restore(piece.layer, @pool.masks[piece.layer.slot]) {
+      if tile.restore(piece.layer, @pool.masks) {
         @floors[index] = site.rank
         _ = digging.swap_remove(index)
       }

@@ -2,7 +2,8 @@
 
 import ./grid { Mask, Spot }
 import ./pixels { Pixel }
-import ./scene { Part }
+import ./scene { Part, Square }
+import ./stack as stacks
 import ./stamps { Rank, Ranked }
 
 // A color, or one of the two values below, which say to use the pixels of the layer's sticker.
@@ -129,6 +130,13 @@ pub spec fn MaskPool.extends(self, before: MaskPool) -> Bool {
   }
 }
 
+// Whether it still has every mask that `before` had for other tiles.
+pub spec fn MaskPool.keeps_all_but(self, square: Square, before: MaskPool) -> Bool {
+  every slot: Slot {
+    if before.parts.get(slot) is some(part) and part.square != square { @parts.get(slot) == part }
+  }
+}
+
 // Stores a part's mask, and returns its layer.
 pub inline fn MaskPool.add(
   edit self,
@@ -162,6 +170,32 @@ pub inline fn MaskPool.release(edit self, layer: Layer) {
 
   @free.push(layer.slot)
   @parts = proof_only(@parts.without(layer.slot))
+}
+
+// Releases those of the layers that are older than `floor`.
+pub inline fn MaskPool.release_below(edit self, floor: Rank, list: [Layer]) {
+  proved require stacks.are_distinct(list) and every layer in list { @backs(layer) }
+  claim every slot: Slot {
+    @parts.get(slot) == (old @parts).get(slot)
+      or any layer in list { layer.slot == slot and layer.rank < floor }
+  }
+
+  prove every j in 0..list.size {
+    every i in 0..j { list[i].slot != list[j].slot }
+  } by {
+    prove list[..j + 1] == list[..j] + [list[j]]
+    stacks.fewer_are_distinct(list[..j + 1], list)
+    stacks.one_less_is_distinct(list[..j + 1], list[j], list[..j])
+  }
+
+  for done, layer in list {
+    invariant every slot: Slot {
+      @parts.get(slot) == (old @parts).get(slot)
+        or any i in 0..done { list[i].slot == slot and list[i].rank < floor }
+    }
+
+    if layer.rank < floor { @release(layer) }
+  }
 }
 
 // Masks are scattered through the pool, so a loop over layers asks for each one ahead of its turn.

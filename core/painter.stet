@@ -80,8 +80,98 @@ simd fn paint_sticker(
   screen.stick(edit block, mask, picture.value, square.left() - corner.x, square.top() - corner.y)
 }
 
+// Paints the layer at this position on a block that shows all the others. It's `visible` wherever
+// no later solid hides it.
+pub inline fn slip_in(
+  stack: [Layer],
+  position: Size,
+  visible: Mask,
+  square: Square,
+  supplies: Supplies,
+  edit block: [Pixel],
+  edit coats: List<Coat>,
+) {
+  proved require block.size == block_size and is_opaque(square.paper) and is_rising(stack)
+  proved require position < stack.size
+    and every layer in stack { supplies.can_paint(layer, square) }
+  proved require every spot: Spot {
+    block[spot] == shade(stack.without(position), spot, square.paper)
+  }
+
+  proved require every spot: Spot {
+    has(visible, spot)
+      == (stack[position].covers(spot)
+        and every later in stack[position + 1..] { not later.hides(spot) })
+  }
+
+  claim every spot: Spot { block[spot] == shade(stack, spot, square.paper) }
+  claim every spot: Spot { has(visible, spot) or block[spot] == (old block)[spot] }
+
+  (layer, above) = (stack[position], stack[position + 1..])
+  prove every spot: Spot {
+    has(visible, spot) or block[spot] == shade(stack, spot, square.paper)
+  } by {
+    stacks.one_slips_in(stack, position, spot, square.paper)
+  }
+
+  for later in above {
+    if not later.is_solid() { layers.prefetch(supplies.masks, later.slot) }
+  }
+
+  if layer.is_solid() {
+    paint(layer, visible, square, supplies, edit block)
+    glaze(above, visible, square, supplies, edit block)
+    prove every spot: Spot { block[spot] == shade(stack, spot, square.paper) } by {
+      stacks.one_slips_in(stack, position, spot, square.paper)
+    }
+
+    return
+  }
+
+  // Glazes of one color can be blended in any order, so only the others call for a replay.
+  others = other_glazes(above, layer.paint, supplies.masks)
+  paint(layer, grid.without(visible, others), square, supplies, edit block)
+  stale = grid.overlap(visible, others)
+  prove every spot: Spot {
+    has(stale, spot) or block[spot] == shade(stack, spot, square.paper)
+  } by {
+    stacks.one_slips_in(stack, position, spot, square.paper)
+  }
+
+  if not grid.is_empty(stale) {
+    _ = replay(stack, stale, stale, stamps.paper_rank, square, supplies, edit block, edit coats)
+  }
+}
+
+// Returns the pixels of the glazes that may not be of this color.
+inline fn other_glazes(stack: [Layer], color: layers.Paint, masks: [Mask]) -> Mask {
+  proved require every layer in stack { layers.has_mask(masks, layer) }
+  claim every layer in stack {
+    every spot: Spot {
+      if is_other_glaze(layer, color) and layer.covers(spot) { has(result, spot) }
+    }
+  }
+
+  var others = grid.no_pixels
+  for at, layer in stack {
+    invariant every seen in stack[..at] {
+      every spot: Spot {
+        if is_other_glaze(seen, color) and seen.covers(spot) { has(others, spot) }
+      }
+    }
+
+    if is_other_glaze(layer, color) { others = grid.union(others, layer.mask_in(masks)) }
+  }
+
+  others
+}
+
+inline fn is_other_glaze(layer: Layer, color: layers.Paint) -> Bool {
+  not layer.is_solid() and (layer.paint != color or layers.is_sticker(color))
+}
+
 // Blends these layers, oldest first, on pixels that none of their solids covers.
-pub inline fn glaze(
+inline fn glaze(
   stack: [Layer],
   mask: Mask,
   square: Square,

@@ -10,7 +10,11 @@ pub type PixelStamps { planes: List<Mask> = [] }
 
 type Bit = u32 where it <= 1
 
-pub spec fn PixelStamps.at(self, spot: Spot) -> Int { number(@planes, @planes.size, spot) }
+pub spec fn PixelStamps.at(self, spot: Spot) -> Int {
+  opaque
+
+  number(@planes, @planes.size, spot)
+}
 
 pub spec fn PixelStamps.has_room_for(self, stamp: Int) -> Bool { stamp < weight(@planes.size) }
 

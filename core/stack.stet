@@ -89,7 +89,21 @@ pub proof fn one_less_is_distinct(before: [Layer], layer: Layer, after: [Layer])
   }
 }
 
-pub proof fn shades_join(low: [Layer], high: [Layer], spot: Spot, base: Pixel) {
+pub proof fn more_layers_hide_more(fewer: [Layer], more: [Layer]) {
+  require every layer: Layer {
+    if fewer.has(layer) { more.has(layer) }
+  }
+
+  claim every rank: Int {
+    every spot: Spot {
+      if is_hidden(fewer, rank, spot) { is_hidden(more, rank, spot) }
+    }
+  }
+
+  prove every layer in fewer { fewer.has(layer) and more.has(layer) }
+}
+
+proof fn shades_join(low: [Layer], high: [Layer], spot: Spot, base: Pixel) {
   decreases high.size
   claim shade(low + high, spot, base) == shade(high, spot, shade(low, spot, base))
 
@@ -98,7 +112,7 @@ pub proof fn shades_join(low: [Layer], high: [Layer], spot: Spot, base: Pixel) {
   prove (low + high)[..low.size + high.size - 1] == low + high[..high.size - 1]
 }
 
-pub proof fn a_solid_hides_the_base(stack: [Layer], spot: Spot, one: Pixel, other: Pixel) {
+proof fn a_solid_hides_the_base(stack: [Layer], spot: Spot, one: Pixel, other: Pixel) {
   require any layer in stack { layer.hides(spot) }
   decreases stack.size
   claim shade(stack, spot, one) == shade(stack, spot, other)
@@ -108,7 +122,7 @@ pub proof fn a_solid_hides_the_base(stack: [Layer], spot: Spot, one: Pixel, othe
   }
 }
 
-pub proof fn one_color_blends_in_any_order(stack: [Layer], spot: Spot, color: Pixel, base: Pixel) {
+proof fn one_color_blends_in_any_order(stack: [Layer], spot: Spot, color: Pixel, base: Pixel) {
   require every layer in stack {
     if layer.covers(spot) { layer.color(spot) == color }
   }
@@ -118,6 +132,38 @@ pub proof fn one_color_blends_in_any_order(stack: [Layer], spot: Spot, color: Pi
 
   if stack.size > 0 {
     one_color_blends_in_any_order(stack[..stack.size - 1], spot, color, base)
+  }
+}
+
+// What one layer adds to the others' color.
+pub proof fn one_slips_in(stack: [Layer], position: Size, spot: Spot, base: Pixel) {
+  require position < stack.size
+
+  spec layer = stack[position]
+  spec above = stack[position + 1..]
+  spec before = shade(stack.without(position), spot, base)
+  spec after = shade(stack, spot, base)
+  spec is_beneath_a_solid = any later in above { later.hides(spot) }
+  spec is_one_color = every later in above {
+    if later.covers(spot) { later.color(spot) == layer.color(spot) }
+  }
+
+  claim if is_beneath_a_solid or not layer.covers(spot) { after == before }
+  claim if layer.hides(spot) { after == shade(above, spot, layer.color(spot)) }
+  claim if layer.covers(spot) and is_one_color { after == over(layer.color(spot), before) }
+
+  spec under = shade(stack[..position], spot, base)
+  prove stack == stack[..position + 1] + above
+    and stack.without(position) == stack[..position] + above
+  shades_join(stack[..position], above, spot, base)
+  shades_join(stack[..position + 1], above, spot, base)
+  prove shade(stack[..position + 1], spot, base) == laid(layer, spot, under)
+  if is_beneath_a_solid {
+    a_solid_hides_the_base(above, spot, under, laid(layer, spot, under))
+  }
+
+  if is_one_color {
+    one_color_blends_in_any_order(above, spot, layer.color(spot), under)
   }
 }
 

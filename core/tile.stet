@@ -11,14 +11,18 @@
 // layer that's kept is the tile's "floor". If an undo opens a hole down to it, the canvas digs up
 // older marks to fill that.
 
+part proofs/tile
+
 import ./areas { Area }
-import ./grid { Mask }
-import ./layers { Layer, MaskPool }
-import ./pile { Pile }
+import ./grid { Mask, Spot, has }
+import ./layers { Layer, MaskPool, is_rising }
 import ./painter { Coat, Supplies }
-import ./scene { Square }
+import ./pile { Pile }
 import ./pixel_stamps { PixelStamps }
-import ./pixels { Pixel }
+import ./pixels { Pixel, is_opaque, over }
+import ./scene { Square }
+import ./screen { block_size }
+import ./stack { are_apart, are_distinct, is_hidden, laid, shade }
 import ./stamps { Rank }
 
 pub type Tile {
@@ -30,7 +34,7 @@ pub type Tile {
   stamps: PixelStamps = PixelStamps.new(),
   stamped: Size = 0,
   // Layers that wait for `finish`, newest first.
-  staged: List<Layer> = [],
+  pub readonly staged: List<Layer> = [],
   // The pixels that are wrong until `finish` replays the layers on them.
   stale: Mask = grid.no_pixels,
   // The pixels that a batch or a dig has yet to cover, on its way down.
@@ -39,6 +43,7 @@ pub type Tile {
   // The number of layers at which it's worth looking for some to drop.
   limit: Size = min_growth,
 }
+  claim every spot: Spot { has(@on_canvas, spot) == @square.has(spot) }
 
 const min_growth = 24
 
@@ -46,6 +51,10 @@ const min_growth = 24
 const undo_margin = 4
 
 pub fn Tile.new(square: Square) -> Tile {
+  claim result.square == square and result.is_finished() and result.all().is_empty()
+  claim if is_opaque(square.paper) { result.is_valid() }
+  claim every spot: Spot { result.color(spot) == square.paper }
+
   Tile { square, on_canvas: square.extent.pixels_in(square.column, square.row) }
 }
 
@@ -60,9 +69,17 @@ pub inline fn Tile.add(
   edit block: [Pixel],
   edit coats: List<Coat>,
 ) -> Mask {
+  proved require @is_ready_for(layer, supplies, block)
+  claim @has_added(layer, old self) and @is_finished() and @is_shown_in(block)
+  claim every spot: Spot {
+    if has(result, spot) { layer.covers(spot) } else { block[spot] == (old block)[spot] }
+  }
+
   if layer.rank < @newest() { return @slip_in(layer, supplies, edit block, edit coats) }
-  mask = supplies.masks[layer.slot]
+  mask = layer.mask_in(supplies.masks)
   @layers.sorted.push(layer)
+  proof stack.one_more_is_distinct((old self).all(), layer, @all())
+  prove @layers.sorted[..@stamped] == (old @layers.sorted)[..@stamped]
   painter.paint(layer, mask, @square, supplies, edit block)
   mask
 }
@@ -74,86 +91,120 @@ simd fn Tile.slip_in(
   edit block: [Pixel],
   edit coats: List<Coat>,
 ) -> Mask {
+  proved require @is_ready_for(layer, supplies, block)
+  claim @has_added(layer, old self) and @is_finished() and @is_shown_in(block)
+  claim every spot: Spot {
+    if has(result, spot) { layer.covers(spot) } else { block[spot] == (old block)[spot] }
+  }
+
   @update_stamps(supplies.masks)
   position = layers.count_up_to(@layers.sorted, layer.rank)
   hidden = @stamps.above(position)
-  visible = grid.without(supplies.masks[layer.slot], hidden)
+  prove every spot: Spot {
+    has(hidden, spot) == is_hidden(@layers.sorted, layer.rank, spot)
+  } by {
+    stamps_tell_what_is_hidden(self, layer.rank, spot)
+  }
+
+  visible = grid.without(layer.mask_in(supplies.masks), hidden)
   if grid.is_empty(visible) {
     @layers.loose.push(layer)
+    proof stack.one_more_is_distinct((old self).all(), layer, @all())
     return visible
   }
+
+  @insert(layer, position, visible, hidden)
+  prove @layers.sorted.without(position) == old @layers.sorted
+  painter.slip_in(@layers.sorted, position, visible, @square, supplies, edit block, edit coats)
+  visible
+}
+
+inline fn Tile.insert(edit self, layer: Layer, position: Size, visible: Mask, hidden: Mask) {
+  proved require @is_valid()
+    and @lacks(layer)
+    and position == layers.count_up_to(@layers.sorted, layer.rank)
+  proved require @stamped == @layers.sorted.size and @stamps.has_room_for(@stamped + 1)
+  proved require every spot: Spot {
+    has(hidden, spot) == (@stamps.at(spot) > position)
+      and has(visible, spot) == (layer.covers(spot) and not has(hidden, spot))
+  }
+
+  claim @has_added(layer, old self)
+  claim @layers.sorted
+    == (old @layers.sorted)[..position] + [layer] + (old @layers.sorted)[position..]
 
   @layers.sorted.insert(position, layer)
   @stamps.increment(hidden)
   @stamped += 1
-  for above in @layers.sorted[position + 1..] {
-    if not above.is_solid() { layers.prefetch(supplies.masks, above.slot) }
-  }
-
-  if layer.is_solid() {
-    @stamps.set(visible, position + 1)
-    painter.paint(layer, visible, @square, supplies, edit block)
-    painter.glaze(@layers.sorted[position + 1..], visible, @square, supplies, edit block)
-  } else {
-    // Glazes of one color can be blended in any order, so only the others call for a replay.
-    var others = grid.no_pixels
-    for above in @layers.sorted[position + 1..] {
-      if above.is_solid() { continue }
-      if above.paint != layer.paint or layers.is_sticker(layer.paint) {
-        others = grid.union(others, supplies.masks[above.slot])
-      }
-    }
-
-    painter.paint(layer, grid.without(visible, others), @square, supplies, edit block)
-    stale = grid.overlap(visible, others)
-    if not grid.is_empty(stale) {
-      _ = painter.replay(
-        @layers.sorted,
-        stale,
-        stale,
-        stamps.paper_rank,
-        @square,
-        supplies,
-        edit block,
-        edit coats,
-      )
-    }
-  }
-
-  visible
+  if layer.is_solid() { @stamps.set(visible, position + 1) }
+  proof stack.one_more_is_distinct((old self).all(), layer, @all())
+  proof stamps_make_way(old @stamps, old @layers.sorted, layer, position, @stamps, @layers.sorted)
 }
 
 // Adds a layer that's no newer than any other since the last `finish`. Returns whether it's a new
 // floor.
-pub inline fn Tile.stage(edit self, layer: Layer, mask: Mask) -> Bool {
+pub inline fn Tile.stage(edit self, layer: Layer, masks: [Mask]) -> Bool {
+  proved require @is_valid() and @lacks(layer) and layers.has_mask(masks, layer)
+  proved require every other in @staged { other.rank >= layer.rank }
+  claim @has_added(layer, old self) and @looks_like(old self) and @staged == old @staged + [layer]
+  claim if result { @rests_on(layer.rank) }
+
   @staged.push(layer)
+  proof stack.one_more_is_distinct((old self).all(), layer, @all())
   if @staged.size == undo_margin { @open = @on_canvas }
-  @staged.size > undo_margin and @closes(layer, mask)
+  @staged.size > undo_margin and close(edit @open, layer, masks)
 }
 
 // Puts back a layer from beneath the floor. Returns whether it fills the last hole.
-pub inline fn Tile.restore(edit self, layer: Layer, mask: Mask) -> Bool {
+pub inline fn Tile.restore(edit self, layer: Layer, masks: [Mask]) -> Bool {
+  proved require @is_valid() and @lacks(layer) and layers.has_mask(masks, layer)
+  proved require @is_digging() and @rests_on(layer.rank + 1)
+  claim @has_added(layer, old self) and @looks_like(old self) and @is_digging()
+  claim every spot: Spot { @is_stale(spot) == (old self).is_stale(spot) }
+  claim if result { @is_covered() and layer.part.is_solid }
+
   @layers.loose.push(layer)
-  @closes(layer, mask)
+  proof stack.one_more_is_distinct((old self).all(), layer, @all())
+  close(edit @open, layer, masks)
 }
 
-inline fn Tile.closes(edit self, layer: Layer, mask: Mask) -> Bool {
+// Takes a solid's pixels out of the open ones. Returns whether it leaves none.
+inline fn close(edit open: Mask, layer: Layer, masks: [Mask]) -> Bool {
+  proved require layers.has_mask(masks, layer)
+  claim every spot: Spot {
+    has(open, spot) == (has(old open, spot) and not layer.hides(spot))
+  }
+
+  claim if result {
+    every spot: Spot { not has(open, spot) }
+  }
+
   if not layer.is_solid() { return false }
-  @open = grid.without(@open, mask)
-  grid.is_empty(@open)
+  open = grid.without(open, layer.mask_in(masks))
+  grid.is_empty(open)
 }
 
 pub inline fn Tile.is_crowded(self) -> Bool { @layers.sorted.size + @layers.loose.size >= @limit }
 
 // Drops the layers that solids have buried, on a tile that's finished.
 pub simd fn Tile.bury(edit self, edit floor: Rank, edit pool: MaskPool) {
-  var open = @on_canvas
+  proved require @is_valid() and @is_finished() and @is_backed_by(pool)
+  proved require @rests_on(floor) and @starts_at(floor)
+  claim floor >= old floor and @has_dropped_below(floor, old self, pool, old pool)
+
+  var open = copy @on_canvas
   below_margin = @layers.sorted[..max(@layers.sorted.size - undo_margin, 0)]
   layers.prefetch_top(below_margin, pool.masks)
   for at, layer in reverse below_margin {
+    invariant floor == old floor
+    invariant every spot: Spot {
+      if @square.has(spot) {
+        has(open, spot) or any i in at..below_margin.size { @layers.sorted[i].hides(spot) }
+      }
+    }
+
     layers.prefetch_below(below_margin, at, pool.masks)
-    if layer.is_solid() { open = grid.without(open, layer.mask_in(pool.masks)) }
-    if grid.is_empty(open) {
+    if close(edit open, layer, pool.masks) {
       floor = layer.rank
       break
     }
@@ -165,58 +216,172 @@ pub simd fn Tile.bury(edit self, edit floor: Rank, edit pool: MaskPool) {
 }
 
 pub fn Tile.drop_below(edit self, floor: Rank, edit pool: MaskPool) {
+  proved require @is_valid() and @is_backed_by(pool) and @rests_on(floor)
+  proved require every layer in @staged { layer.rank >= floor }
+  claim @has_dropped_below(floor, old self, pool, old pool)
+
   count = @layers.sorted.find_where(layer => layer.rank >= floor) else @layers.sorted.size
+  proof lists_share_nothing(self, count)
+  pool.release_below(floor, @layers.sorted[..count])
+  pool.release_below(floor, @layers.loose)
   if count > 0 {
-    for layer in @layers.sorted[..count] { pool.release(layer) }
     @layers.sorted.remove_range(0, count)
     @forget_stamps_from(0)
   }
 
-  @layers.loose.retain(layer => {
-    if layer.rank < floor { pool.release(layer) }
-    layer.rank >= floor
-  })
+  @layers.loose.retain(layer => layer.rank >= floor)
+  proof buried_layers_are_not_missed(old self, floor, self)
+  prove @has_stamps()
+  prove every layer in @layers.loose {
+    every spot: Spot {
+      if layer.covers(spot) {
+        @is_stale(spot) or is_hidden(@layers.sorted, layer.rank, spot)
+      }
+    }
+  } by {
+    prove (old @layers.loose).has(layer) and layer.rank >= floor
+  }
+
+  prove every layer: Layer {
+    @has(layer) == ((old self).has(layer) and layer.rank >= floor)
+  }
+
+  prove @is_valid()
+  prove @is_backed_by(pool)
 }
 
 // Takes out the layers of this rank, if there are any. Returns whether that leaves pixels to
 // `finish`.
 pub simd fn Tile.remove(edit self, rank: Rank, edit pool: MaskPool) -> Bool {
-  var gone = grid.no_pixels
-  while @staged.last() is some(last) and last.rank == rank {
-    gone = grid.union(gone, pool.masks[last.slot])
-    pool.release(last)
-    @staged.pop()
-    @open = @on_canvas
+  proved require @is_valid() and @is_backed_by(pool)
+  proved require every layer in @staged { layer.rank >= rank }
+  claim @is_valid() and @looks_like(old self) and @is_backed_by(pool)
+  claim every layer: Layer {
+    @has(layer) == ((old self).has(layer) and layer.rank != rank)
   }
 
+  claim every layer in @staged { (old @staged).has(layer) }
+  claim pool.keeps_all_but(@square, old pool)
+  claim every floor: Rank {
+    if floor <= rank and (old self).rests_on(floor) { @rests_on(floor) }
+  }
+
+  claim if (old self).is_finished() and not result { @is_finished() }
+
+  var gone = grid.no_pixels
+  @remove_staged(rank, edit gone, edit pool)
+  position = @remove_sorted(rank, edit gone, edit pool)
+  @remove_loose(rank, edit pool)
+  drop_hidden(edit gone, @layers.sorted[position..], pool.masks)
+  @stale = grid.union(@stale, gone)
+  proof removed_layers_leave_stale_pixels(old self, rank, self)
+  not grid.is_empty(gone)
+}
+
+inline fn Tile.remove_staged(edit self, rank: Rank, edit gone: Mask, edit pool: MaskPool) {
+  proved require @owns_masks_in(pool)
+    and @is_staging()
+    and every layer in @staged { layer.rank >= rank }
+  claim @owns_masks_in(pool) and pool.keeps_all_but(@square, old pool) and @is_staging()
+  claim is_without(rank, @staged, old @staged) and has_gone(gone, old gone, old @staged, rank)
+
+  while @staged.last() is some(last) and last.rank == rank {
+    invariant @owns_masks_in(pool) and pool.keeps_all_but(@square, old pool) and @is_staging()
+    invariant @staged.is_prefix_of(old @staged)
+    invariant every i in @staged.size..old @staged.size { (old @staged)[i].rank == rank }
+    invariant every spot: Spot {
+      has(gone, spot)
+        == (has(old gone, spot)
+          or any i in @staged.size..old @staged.size { (old @staged)[i].covers(spot) })
+    }
+
+    spec before = @all()
+    layer = @staged.remove(@staged.size - 1)
+    proof stack.one_less_is_distinct(before, layer, @all())
+    gone = grid.union(gone, layer.mask_in(pool.masks))
+    pool.release(layer)
+    @open = @on_canvas
+  }
+}
+
+// Returns where the layers were.
+inline fn Tile.remove_sorted(edit self, rank: Rank, edit gone: Mask, edit pool: MaskPool) -> Size {
+  proved require @owns_masks_in(pool) and is_rising(@layers.sorted) and @has_stamps()
+  claim @owns_masks_in(pool)
+    and pool.keeps_all_but(@square, old pool)
+    and is_rising(@layers.sorted)
+    and @has_stamps()
+  claim is_without(rank, @layers.sorted, old @layers.sorted)
+    and has_gone(gone, old gone, old @layers.sorted, rank)
+  claim result <= @layers.sorted.size
+    and every layer in @layers.sorted[result..] { layer.rank > rank }
+
   var position = layers.count_up_to(@layers.sorted, rank)
+  spec end = position
   while position > 0 and @layers.sorted[position - 1].rank == rank {
+    invariant @owns_masks_in(pool) and pool.keeps_all_but(@square, old pool) and @has_stamps()
+    invariant position <= end
+      and @layers.sorted == (old @layers.sorted)[..position] + (old @layers.sorted)[end..]
+    invariant every i in position..end { (old @layers.sorted)[i].rank == rank }
+    invariant every spot: Spot {
+      has(gone, spot)
+        == (has(old gone, spot) or any i in position..end { (old @layers.sorted)[i].covers(spot) })
+    }
+
     position -= 1
+    spec before = self
     layer = @layers.sorted.remove(position)
-    gone = grid.union(gone, pool.masks[layer.slot])
+    proof stack.one_less_is_distinct(before.all(), layer, @all())
+    prove if position >= @stamped {
+      @layers.sorted[..@stamped] == before.layers.sorted[..@stamped]
+    }
+
+    gone = grid.union(gone, layer.mask_in(pool.masks))
     pool.release(layer)
     @forget_stamps_from(position)
   }
 
+  position
+}
+
+inline fn Tile.remove_loose(edit self, rank: Rank, edit pool: MaskPool) {
+  proved require @owns_masks_in(pool)
+  claim @owns_masks_in(pool) and pool.keeps_all_but(@square, old pool)
+  claim is_without(rank, @layers.loose, old @layers.loose)
+
   while @layers.loose.find_last_where(layer => layer.rank == rank) is some(at) {
-    pool.release(@layers.loose.swap_remove(at))
+    invariant @owns_masks_in(pool) and pool.keeps_all_but(@square, old pool)
+    invariant every layer in @layers.loose { (old @layers.loose).has(layer) }
+    invariant every layer in old @layers.loose { layer.rank == rank or @layers.loose.has(layer) }
+
+    spec before = @all()
+    found = @layers.loose.swap_remove(at)
+    proof stack.one_less_is_distinct(before, found, @all())
+    pool.release(found)
+  }
+}
+
+inline fn drop_hidden(edit mask: Mask, above: [Layer], masks: [Mask]) {
+  proved require every layer in above { layers.has_mask(masks, layer) }
+  claim every spot: Spot {
+    has(mask, spot) == (has(old mask, spot) and every layer in above { not layer.hides(spot) })
   }
 
-  for above in @layers.sorted[position..] {
-    if grid.is_empty(gone) { break }
-    if above.is_solid() { gone = grid.without(gone, pool.masks[above.slot]) }
-  }
+  if grid.is_empty(mask) { return }
+  for at, layer in above {
+    invariant every spot: Spot {
+      has(mask, spot) == (has(old mask, spot) and every i in 0..at { not above[i].hides(spot) })
+    }
 
-  if grid.is_empty(gone) { return false }
-  @stale = grid.union(@stale, gone)
-  true
+    if close(edit mask, layer, masks) { return }
+  }
 }
 
 // `area` needs showing again. If the tile `has_holes`, those stay stale, and it needs older layers
 // and another `finish`.
 pub data Finished { area: Area?, has_holes: Bool }
 
-// Brings the block up to date. The layers below the floor have to have been dropped.
+// Brings the block up to date.
 pub simd fn Tile.finish(
   edit self,
   floor: Rank,
@@ -224,26 +389,57 @@ pub simd fn Tile.finish(
   edit block: [Pixel],
   edit coats: List<Coat>,
 ) -> Finished {
-  var stale = replace(edit @stale, grid.no_pixels), on_top = grid.no_pixels
-  painted = @newest()
-  if @staged.last() is some(oldest) and oldest.rank < painted { @update_stamps(supplies.masks) }
-  for layer in @staged {
-    mask = supplies.masks[layer.slot]
-    if layer.rank > painted {
-      on_top = grid.union(on_top, mask)
-    } else if not grid.is_empty(grid.without(mask, stale)) {
-      stale = grid.union(
-        stale,
-        grid.without(mask, @stamps.above(layers.count_up_to(@layers.sorted, layer.rank))),
-      )
+  proved require @is_valid() and @is_shown_in(block) and @can_paint_from(supplies)
+  proved require @rests_on(floor) and @starts_at(floor)
+  claim @is_valid() and @is_shown_in(block) and @rests_on(floor)
+  claim every layer: Layer { @has(layer) == (old self).has(layer) }
+  claim if result.has_holes {
+    @is_digging() and floor > stamps.paper_rank and not (old self).is_covered()
+  } else {
+    @is_finished()
+  }
+
+  claim every spot: Spot {
+    if block[spot] != (old block)[spot] or @is_stale(spot) {
+      result.area is some(area) and areas.has(area, @square, spot)
     }
   }
 
+  claim if result.area is some(area) { areas.lies_in(area, @square) }
+  claim if (old @staged).is_empty() {
+    every spot: Spot {
+      (old self).is_stale(spot) or block[spot] == (old block)[spot]
+    }
+  }
+
+  painted = @newest()
+  if @staged.last() is some(oldest) and oldest.rank < painted { @update_stamps(supplies.masks) }
+  (stale, changed) = @survey(supplies.masks)
+  spec before = self
+  @stale = grid.no_pixels
   @layers.loose.append(@staged.take())
-  changed = grid.union(stale, on_top)
-  area = areas.around(changed, @square.left(), @square.top())
-    else return Finished { area: none, has_holes: false }
-  @forget_stamps_from(@layers.settle())
+  prove @all() == before.all()
+  prove every spot: Spot { has(changed, spot) or block[spot] == @color(spot) }
+  area = areas.around(changed, @square) else return Finished { area: none, has_holes: false }
+  @settle()
+  proof stack.more_layers_hide_more(before.layers.sorted, @layers.sorted)
+  proof stack.more_layers_hide_more(before.layers.loose, @layers.sorted)
+  proof stack.more_layers_hide_more(before.staged, @layers.sorted)
+  prove every layer in @layers.sorted { layer.rank >= floor } by { prove @layers.sorted.has(layer) }
+  prove every spot: Spot {
+    has(stale, spot)
+      or is_ready_to_replay(
+        @layers.sorted,
+        painted,
+        has(changed, spot),
+        spot,
+        @square.paper,
+        block[spot],
+      )
+  } by {
+    settling_shows_nothing_new(before, @layers.sorted, has(changed, spot), spot, block[spot])
+  }
+
   bare = painter.replay(
     @layers.sorted,
     changed,
@@ -254,21 +450,88 @@ pub simd fn Tile.finish(
     edit block,
     edit coats,
   )
+  prove every spot: Spot { block[spot] == @color(spot) }
+  prove every spot: Spot {
+    if floor > 0 and @square.has(spot) {
+      has(bare, spot) or is_hidden(@layers.sorted, floor - 1, spot)
+    }
+  }
+
   has_holes = floor > stamps.paper_rank and not grid.is_empty(bare)
   if has_holes { (@stale, @open) = (bare, bare) }
   Finished { area, has_holes }
 }
 
+// Returns the pixels that have to be replayed from their newest solid, and then those together with
+// the ones that staged layers only go on top of.
+inline fn Tile.survey(self, masks: [Mask]) -> (Mask, Mask) {
+  proved require @is_valid() and every layer in @staged { layers.has_mask(masks, layer) }
+  claim every spot: Spot {
+    @is_surveyed(@staged, has(result.0, spot), has(result.1, spot), spot)
+  }
+
+  var stale = @stale, on_top = grid.no_pixels
+  painted = @newest()
+  for done, layer in @staged {
+    invariant every spot: Spot {
+      @is_surveyed(@staged[..done], has(stale, spot), has(stale, spot) or has(on_top, spot), spot)
+    }
+
+    mask = layer.mask_in(masks)
+    if layer.rank > painted {
+      on_top = grid.union(on_top, mask)
+    } else if not grid.is_empty(grid.without(mask, stale)) {
+      hidden = @stamps.above(layers.count_up_to(@layers.sorted, layer.rank))
+      prove every spot: Spot {
+        if has(hidden, spot) { is_hidden(@layers.sorted, layer.rank, spot) }
+      } by {
+        stamps_tell_what_is_hidden(self, layer.rank, spot)
+      }
+
+      stale = grid.union(stale, grid.without(mask, hidden))
+    }
+  }
+
+  (stale, grid.union(stale, on_top))
+}
+
+inline fn Tile.settle(edit self) {
+  proved require are_distinct(@all())
+    and is_rising(@layers.sorted)
+    and @has_stamps()
+    and @staged.is_empty()
+  claim are_distinct(@layers.sorted)
+    and is_rising(@layers.sorted)
+    and @has_stamps()
+    and @layers.loose.is_empty()
+  claim every layer: Layer { @layers.sorted.has(layer) == (old self).has(layer) }
+
+  kept = @layers.settle()
+  prove if kept >= @stamped {
+    @layers.sorted[..@stamped] == (old @layers.sorted)[..@stamped]
+  }
+
+  @forget_stamps_from(kept)
+  prove is_permutation(@layers.sorted, (old self).all())
+  proof stack.fewer_are_distinct(@layers.sorted, (old self).all())
+}
+
 // Also makes room for one more layer's stamp.
 inline fn Tile.update_stamps(edit self, masks: [Mask]) {
+  proved require @has_stamps() and every layer in @layers.sorted { layers.has_mask(masks, layer) }
+  claim @has_stamps() and @stamped == @layers.sorted.size and @stamps.has_room_for(@stamped + 1)
+
   @stamps.make_room(@layers.sorted.size + 1)
   for layer in @layers.sorted[@stamped..] {
     if layer.is_solid() { layers.prefetch(masks, layer.slot) }
   }
 
   for position in @stamped..@layers.sorted.size {
+    invariant @stamps.has_room_for(@layers.sorted.size + 1)
+    invariant every spot: Spot { is_stamp(@stamps.at(spot), @layers.sorted[..position], spot) }
+
     layer = @layers.sorted[position]
-    if layer.is_solid() { @stamps.set(masks[layer.slot], position + 1) }
+    if layer.is_solid() { @stamps.set(layer.mask_in(masks), position + 1) }
   }
 
   @stamped = @layers.sorted.size

@@ -1,0 +1,405 @@
+// The terms that a tile's claims use, and the lemmas behind them.
+
+part of tile
+
+pub spec fn Tile.all(self) -> [Layer] { @layers.sorted + @layers.loose + @staged }
+
+pub spec fn Tile.has(self, layer: Layer) -> Bool {
+  @layers.sorted.has(layer) or @layers.loose.has(layer) or @staged.has(layer)
+}
+
+pub spec fn Tile.is_stale(self, spot: Spot) -> Bool { has(@stale, spot) }
+pub spec fn Tile.color(self, spot: Spot) -> Pixel { shade(@layers.sorted, spot, @square.paper) }
+
+// What's true of a tile between any two calls.
+pub spec fn Tile.is_valid(self) -> Bool {
+  is_opaque(@square.paper)
+    and are_distinct(@all())
+    and is_rising(@layers.sorted)
+    and @has_stamps()
+    and @is_staging()
+    and (every layer: Layer {
+      if @has(layer) { layer.part.square == @square }
+    })
+    and (every spot: Spot {
+      if @is_stale(spot) { @square.has(spot) }
+    })
+    and every layer in @layers.loose {
+      every spot: Spot {
+        if layer.covers(spot) {
+          @is_stale(spot) or is_hidden(@layers.sorted, layer.rank, spot)
+        }
+      }
+    }
+}
+
+spec fn Tile.has_stamps(self) -> Bool {
+  @stamped <= @layers.sorted.size
+    and every spot: Spot { is_stamp(@stamps.at(spot), @layers.sorted[..@stamped], spot) }
+}
+
+// Whether this is the position, from 1, of the last solid on the pixel, or 0 if there's none.
+spec fn is_stamp(stamp: Int, sorted: [Layer], spot: Spot) -> Bool {
+  opaque
+
+  0 <= stamp <= sorted.size
+    and (stamp == 0 or sorted[stamp - 1].hides(spot))
+    and every i in stamp..sorted.size { not sorted[i].hides(spot) }
+}
+
+spec fn Tile.is_staging(self) -> Bool {
+  (every j in 0..@staged.size {
+    every i in 0..j { @staged[i].rank >= @staged[j].rank }
+  })
+    and every spot: Spot {
+      if @staged.size >= undo_margin and @square.has(spot) {
+        has(@open, spot) or is_hidden(@staged, -1, spot)
+      }
+    }
+}
+
+pub spec fn Tile.is_finished(self) -> Bool {
+  @staged.is_empty() and every spot: Spot { not @is_stale(spot) }
+}
+
+pub spec fn Tile.is_digging(self) -> Bool {
+  @staged.is_empty() and every spot: Spot {
+    if @square.has(spot) { has(@open, spot) or @has_solid_on(spot) }
+  }
+}
+
+pub spec fn Tile.is_covered(self) -> Bool {
+  every spot: Spot {
+    if @square.has(spot) { @has_solid_on(spot) }
+  }
+}
+
+spec fn Tile.has_solid_on(self, spot: Spot) -> Bool {
+  is_hidden(@layers.sorted, -1, spot) or is_hidden(@layers.loose, -1, spot)
+}
+
+// Whether `finish` will paint the pixel without looking at what's there.
+spec fn Tile.is_pending(self, spot: Spot) -> Bool {
+  @is_stale(spot) or any layer in @staged {
+    layer.hides(spot) and not is_hidden(@layers.sorted, layer.rank, spot)
+  }
+}
+
+pub spec fn Tile.is_shown_in(self, block: [Pixel]) -> Bool {
+  block.size == block_size and every spot: Spot { @is_pending(spot) or block[spot] == @color(spot) }
+}
+
+// Whether a block that showed `before` shows this tile too.
+pub spec fn Tile.looks_like(self, before: Tile) -> Bool {
+  every spot: Spot {
+    @is_pending(spot) or (not before.is_pending(spot) and @color(spot) == before.color(spot))
+  }
+}
+
+// Whether the solids from this rank up hide all that's beneath them, apart from the stale pixels.
+pub spec fn Tile.rests_on(self, floor: Int) -> Bool {
+  every spot: Spot {
+    if floor > stamps.paper_rank and @square.has(spot) {
+      @is_stale(spot)
+        or is_hidden(@layers.sorted, floor - 1, spot)
+        or is_hidden(@staged, floor - 1, spot)
+    }
+  }
+}
+
+pub spec fn Tile.starts_at(self, floor: Int) -> Bool {
+  every layer: Layer {
+    if @has(layer) { layer.rank >= floor }
+  }
+}
+
+pub spec fn Tile.is_backed_by(self, pool: MaskPool) -> Bool {
+  every layer: Layer {
+    if @has(layer) { pool.backs(layer) }
+  }
+}
+
+spec fn Tile.owns_masks_in(self, pool: MaskPool) -> Bool {
+  are_distinct(@all())
+    and every layer in @all() { pool.backs(layer) and layer.part.square == @square }
+}
+
+pub spec fn Tile.can_paint_from(self, supplies: Supplies) -> Bool {
+  every layer: Layer {
+    if @has(layer) { supplies.can_paint(layer, @square) }
+  }
+}
+
+// Whether the layer belongs in this tile, and isn't there yet.
+pub spec fn Tile.lacks(self, layer: Layer) -> Bool {
+  layer.part.square == @square and every other: Layer {
+    if @has(other) { are_apart(other, layer) }
+  }
+}
+
+pub spec fn Tile.is_ready_for(self, layer: Layer, supplies: Supplies, block: [Pixel]) -> Bool {
+  @is_valid()
+    and @is_finished()
+    and @is_shown_in(block)
+    and @lacks(layer)
+    and @can_paint_from(supplies)
+    and supplies.can_paint(layer, @square)
+}
+
+pub spec fn Tile.has_added(self, layer: Layer, before: Tile) -> Bool {
+  @is_valid()
+    and (every other: Layer { @has(other) == (before.has(other) or other == layer) })
+    and every floor: Rank {
+      if before.rests_on(floor) { @rests_on(floor) }
+    }
+}
+
+pub spec fn Tile.has_dropped_below(
+  self,
+  floor: Rank,
+  before: Tile,
+  pool: MaskPool,
+  pool_before: MaskPool,
+) -> Bool {
+  @is_valid()
+    and @looks_like(before)
+    and @rests_on(floor)
+    and @staged == before.staged
+    and @stale == before.stale
+    and (every layer: Layer { @has(layer) == (before.has(layer) and layer.rank >= floor) })
+    and @is_backed_by(pool)
+    and pool.keeps_all_but(@square, pool_before)
+}
+
+spec fn is_without(rank: Rank, after: [Layer], before: [Layer]) -> Bool {
+  every layer: Layer {
+    after.has(layer) == (before.has(layer) and layer.rank != rank)
+  }
+}
+
+// Whether the mask has gained just the pixels of the layers of this rank.
+spec fn has_gone(gone: Mask, before: Mask, list: [Layer], rank: Rank) -> Bool {
+  every spot: Spot {
+    has(gone, spot)
+      == (has(before, spot) or any layer in list { layer.rank == rank and layer.covers(spot) })
+  }
+}
+
+// Whether a pixel is marked wherever these staged layers call for that.
+spec fn Tile.is_surveyed(
+  self,
+  staged: [Layer],
+  is_stale: Bool,
+  is_changed: Bool,
+  spot: Spot,
+) -> Bool {
+  (is_stale or not @is_stale(spot))
+    and (is_changed or not is_stale)
+    and (not is_changed or (@square.has(spot) and (@is_stale(spot) or not staged.is_empty())))
+    and every layer in staged {
+      if layer.covers(spot) {
+        is_stale
+          or is_hidden(@layers.sorted, layer.rank, spot)
+          or (is_changed and layer.rank > @newest())
+      }
+    }
+}
+
+spec fn is_ready_to_replay(
+  sorted: [Layer],
+  painted: Rank,
+  is_changed: Bool,
+  spot: Spot,
+  paper: Pixel,
+  pixel: Pixel,
+) -> Bool {
+  if not is_changed { return pixel == shade(sorted, spot, paper) }
+  is_hidden(sorted, painted, spot)
+    or pixel == shade(sorted[..layers.count_up_to(sorted, painted)], spot, paper)
+}
+
+proof fn stamps_tell_what_is_hidden(tile: Tile, rank: Rank, spot: Spot) {
+  spec sorted = tile.layers.sorted
+  spec is_above = tile.stamps.at(spot) > layers.count_up_to(sorted, rank)
+
+  require tile.has_stamps() and is_rising(sorted)
+
+  claim if is_above { is_hidden(sorted, rank, spot) }
+  claim if tile.stamped == sorted.size and is_hidden(sorted, rank, spot) { is_above }
+
+  unfold is_stamp(tile.stamps.at(spot), sorted[..tile.stamped], spot)
+}
+
+proof fn stamps_make_way(
+  was: PixelStamps,
+  before: [Layer],
+  layer: Layer,
+  position: Size,
+  now: PixelStamps,
+  after: [Layer],
+) {
+  require position <= before.size and after == before[..position] + [layer] + before[position..]
+  require every spot: Spot { is_stamp(was.at(spot), before, spot) }
+  require every spot: Spot {
+    now.at(spot)
+      == if was.at(spot) > position {
+        was.at(spot) + 1
+      } else if layer.hides(spot) {
+        position + 1
+      } else {
+        was.at(spot)
+      }
+  }
+
+  claim every spot: Spot { is_stamp(now.at(spot), after, spot) } by {
+    unfold is_stamp(was.at(spot), before, spot)
+    unfold is_stamp(now.at(spot), after, spot)
+  }
+}
+
+proof fn lists_share_nothing(tile: Tile, count: Size) {
+  require are_distinct(tile.all()) and count <= tile.layers.sorted.size
+  claim are_distinct(tile.layers.sorted[..count]) and are_distinct(tile.layers.loose)
+  claim every a in tile.layers.sorted {
+    every b in tile.layers.loose { a.part != b.part }
+  }
+
+  stack.fewer_are_distinct(tile.layers.sorted[..count], tile.all())
+  stack.fewer_are_distinct(tile.layers.loose, tile.all())
+  unfold are_distinct(tile.all())
+  prove every layer in tile.layers.sorted { not tile.layers.loose.has(layer) } by {
+    prove tile.all().count_of(layer) <= 1
+  }
+}
+
+proof fn sorted_is_a_stack(tile: Tile) {
+  require are_distinct(tile.all()) and is_rising(tile.layers.sorted)
+  claim stack.is_stack(tile.layers.sorted)
+
+  stack.fewer_are_distinct(tile.layers.sorted, tile.all())
+}
+
+proof fn buried_layers_are_not_missed(before: Tile, floor: Rank, after: Tile) {
+  require before.is_valid() and before.rests_on(floor)
+  require after.square == before.square
+    and after.staged == before.staged
+    and after.stale == before.stale
+  require stack.is_part_of(after.all(), before.all()) and is_rising(after.layers.sorted)
+  require every layer: Layer {
+    after.layers.sorted.has(layer) == (before.layers.sorted.has(layer) and layer.rank >= floor)
+  }
+
+  claim are_distinct(after.all()) and after.looks_like(before) and after.rests_on(floor)
+
+  stack.fewer_are_distinct(after.all(), before.all())
+  sorted_is_a_stack(before)
+  sorted_is_a_stack(after)
+  prove every spot: Spot {
+    after.is_pending(spot) or after.color(spot) == before.color(spot)
+  } by {
+    prove if floor > 0 and before.square.has(spot) {
+      is_hidden(before.layers.sorted, floor - 1, spot)
+    }
+
+    stack.only_what_shows_counts(
+      before.layers.sorted, after.layers.sorted, spot, before.square.paper,
+    )
+  }
+}
+
+proof fn removed_layers_leave_stale_pixels(before: Tile, rank: Rank, after: Tile) {
+  require before.is_valid() and after.square == before.square
+  require are_distinct(after.all()) and is_rising(after.layers.sorted)
+  require is_without(rank, after.layers.sorted, before.layers.sorted)
+    and is_without(rank, after.staged, before.staged)
+  require every spot: Spot {
+    if before.is_stale(spot) { after.is_stale(spot) }
+  }
+
+  require every layer: Layer {
+    every spot: Spot {
+      if (before.layers.sorted.has(layer) or before.staged.has(layer))
+          and layer.rank == rank
+          and layer.covers(spot) {
+        after.is_stale(spot) or is_hidden(after.layers.sorted, rank, spot)
+      }
+    }
+  }
+
+  claim after.looks_like(before)
+  claim every floor: Rank {
+    if before.rests_on(floor) { after.rests_on(floor) }
+  }
+
+  claim every layer in before.layers.loose {
+    every spot: Spot {
+      if layer.covers(spot) {
+        after.is_stale(spot) or is_hidden(after.layers.sorted, layer.rank, spot)
+      }
+    }
+  }
+
+  sorted_is_a_stack(before)
+  sorted_is_a_stack(after)
+  stack.more_layers_hide_more(after.layers.sorted, before.layers.sorted)
+  prove every layer in before.staged {
+    every spot: Spot {
+      if layer.hides(spot) and not is_hidden(before.layers.sorted, layer.rank, spot) {
+        after.is_pending(spot)
+      }
+    }
+  } by {
+    prove before.staged.has(layer)
+    cases layer.rank == rank
+  }
+
+  prove every spot: Spot {
+    after.is_stale(spot) or after.color(spot) == before.color(spot)
+  } by {
+    stack.only_what_shows_counts(
+      before.layers.sorted, after.layers.sorted, spot, before.square.paper,
+    )
+  }
+}
+
+// On a pixel that isn't stale, the layers that join the sorted ones are hidden or go on top.
+proof fn settling_shows_nothing_new(
+  tile: Tile,
+  settled: [Layer],
+  is_changed: Bool,
+  spot: Spot,
+  pixel: Pixel,
+) {
+  require tile.is_valid() and tile.is_surveyed(tile.staged, false, is_changed, spot)
+  require tile.is_pending(spot) or pixel == tile.color(spot)
+  require stack.is_stack(settled) and every layer: Layer { settled.has(layer) == tile.has(layer) }
+  claim is_ready_to_replay(settled, tile.newest(), is_changed, spot, tile.square.paper, pixel)
+
+  if is_changed and is_hidden(settled, tile.newest(), spot) { return }
+  prove pixel == tile.color(spot)
+  stack.more_layers_hide_more(tile.layers.sorted, settled)
+  prove every layer in settled {
+    if layer.covers(spot) {
+      tile.layers.sorted.has(layer)
+        or is_hidden(tile.layers.sorted, layer.rank, spot)
+        or (is_changed and layer.rank > tile.newest())
+    }
+  } by {
+    prove settled.has(layer) and tile.has(layer)
+  }
+
+  sorted_is_a_stack(tile)
+  if not is_changed {
+    stack.only_what_shows_counts(tile.layers.sorted, settled, spot, tile.square.paper)
+    return
+  }
+
+  spec low = settled[..layers.count_up_to(settled, tile.newest())]
+  prove every layer: Layer {
+    low.has(layer) == (tile.has(layer) and layer.rank <= tile.newest())
+  }
+
+  prove every layer in tile.layers.sorted { low.has(layer) }
+  stack.fewer_are_distinct(low, settled)
+  stack.only_what_shows_counts(tile.layers.sorted, low, spot, tile.square.paper)
+}
