@@ -78,8 +78,8 @@ pub fn Drawing.new(author: Author, width: Side, height: Side, paper: Paper = whi
   Drawing { author, ledger: Ledger.new(), canvas }
 }
 
-pub fn Drawing.width(self) -> Side { @canvas.extent.width }
-pub fn Drawing.height(self) -> Side { @canvas.extent.height }
+pub fn Drawing.width(self) -> Side { @canvas.tiles.extent.width }
+pub fn Drawing.height(self) -> Side { @canvas.tiles.extent.height }
 pub fn Drawing.whole_area(self) -> Area { Area { x: 0, y: 0, width: @width(), height: @height() } }
 
 // Adds a mark by this device's author, on top of every mark that the device has received.
@@ -235,13 +235,13 @@ pub fn Drawing.history(self) -> List<Message> {
 // Returns none if the pixel is off the canvas.
 pub fn Drawing.pixel(self, x: Int, y: Int) -> Color? {
   if not (0 <= x < @width() and 0 <= y < @height()) { return none }
-  pixels.unpack(@canvas.screen.pixel(x, y))
+  pixels.unpack(@canvas.tiles.screen.pixel(x, y))
 }
 
 // Returns an area's pixels row by row, as bytes of red, green, blue and alpha. The alpha is always
 // 255. Returns none if any of the area is off the canvas.
 pub fn Drawing.rgba(self, area: Area) -> List<u8>? {
-  if areas.is_inside(area, @canvas.extent) { @canvas.screen.rgba(area) } else { none }
+  if areas.is_inside(area, @canvas.tiles.extent) { @canvas.tiles.screen.rgba(area) } else { none }
 }
 
 // Turns messages into bytes, to send or to save. The bytes have no checksum.

@@ -81,6 +81,10 @@ pub const no_pixels: Mask = [0; tile_size]
 // One of a tile's pixels, counted row by row.
 pub type Spot = Int where 0 <= it < tile_size * tile_size
 
+pub spec fn spot_of(x: Int, y: Int) -> Spot {
+  y.floor_mod(tile_size) * tile_size + x.floor_mod(tile_size)
+}
+
 pub spec fn x_of(column: Int, spot: Spot) -> Int { column * tile_size + spot % tile_size }
 pub spec fn y_of(row: Int, spot: Spot) -> Int { row * tile_size + spot / tile_size }
 

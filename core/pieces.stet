@@ -108,6 +108,8 @@ pub type Cutter {
 
 pub fn Cutter.new(extent: Extent, paper: Pixel) -> Cutter { Cutter { extent, paper } }
 
+pub fn Cutter.clear(edit self) { @pieces.clear() }
+
 pub fn Cutter.cut(edit self, rank: Rank, mark: Mark, window: Window, edit pool: MaskPool) {
   spec job = Job { extent: old @extent, paper: old @paper, rank, mark, window }
 

@@ -10,14 +10,41 @@ import ./pixels { Pixel, Strip, Tint, is_opaque, over, strip_size }
 pub const block_size = tile_size * tile_size
 
 pub type Screen {
-  columns: Int,
+  pub readonly columns: Int,
   // The number of each tile's block. Tiles that haven't been painted share block 0, which is blank.
   numbers: List<u32>,
   // The blocks, and then a spare strip, so that a whole strip can be read from any pixel.
   pixels: List<Pixel>,
 }
+  claim @pixels.size % block_size == strip_size and @pixels.size > block_size
+  claim every number in @numbers { number < @pixels.size / block_size }
+  claim every i, a in @numbers {
+    every j, b in @numbers { i == j or a == 0 or a != b }
+  }
+  claim every at in 0..block_size { @pixels[at] == @pixels[0] }
+  claim every at in @pixels.size - strip_size..@pixels.size { @pixels[at] == @pixels[0] }
+
+pub spec fn Screen.tile_count(self) -> Int { @numbers.size }
+
+pub spec fn Screen.owns_block(self, tile: Int) -> Bool {
+  @numbers.get(tile) is some(number) and number > 0
+}
+
+pub spec fn Screen.block_of(self, tile: Int) -> List<Pixel> {
+  opaque
+
+  claim result.size == block_size
+
+  start = Int(@numbers.get(tile) else 0) * block_size
+  @pixels[start..start + block_size]
+}
 
 pub fn Screen.new(extent: Extent, paper: Pixel) -> Screen {
+  claim result.columns == extent.columns() and result.tile_count() == extent.tile_count()
+  claim every tile: Int {
+    every spot: Spot { result.block_of(tile)[spot] == paper }
+  }
+
   Screen {
     columns: extent.columns(),
     numbers: List.filled(extent.tile_count(), u32(0)),
@@ -25,18 +52,55 @@ pub fn Screen.new(extent: Extent, paper: Pixel) -> Screen {
   }
 }
 
-// Returns a tile's block, to paint in.
-pub inline fn Screen.block(edit self, tile: Int) -> edit [Pixel] {
-  if @numbers[tile] == 0 {
-    @numbers[tile] = u32(@pixels.size / block_size)
-    @pixels.grow_by(block_size, @pixels[0])
+// Gives a tile a block of its own, unless it has one.
+pub inline fn Screen.make_block(edit self, tile: Int) {
+  claim @owns_block(tile) and @tile_count() == (old self).tile_count()
+  claim every other: Int { @block_of(other) == (old self).block_of(other) }
+
+  if @numbers[tile] > 0 { return }
+  @numbers[tile] = u32(@pixels.size / block_size)
+  @pixels.grow_by(block_size, @pixels[0])
+  prove every other: Int { @block_of(other) == (old self).block_of(other) } by {
+    unfold @block_of(other)
+    unfold (old self).block_of(other)
+    cases other == tile
   }
+}
+
+// Returns a tile's own block, to paint in.
+pub inline fn Screen.block(self, tile: Int) -> edit [Pixel] {
+  require @numbers[tile] > 0
 
   start = Int(@numbers[tile]) * block_size
   @pixels[start..start + block_size]
 }
 
+// Painting in one tile's block leaves the others alone.
+pub proof fn other_blocks_are_apart(before: Screen, tile: Int, after: Screen) {
+  require before.owns_block(tile)
+    and after.numbers == before.numbers
+    and after.pixels.size == before.pixels.size
+  require every at in 0..before.pixels.size {
+    at / block_size == before.numbers[tile] or after.pixels[at] == before.pixels[at]
+  }
+
+  claim every other: Int {
+    other == tile or after.block_of(other) == before.block_of(other)
+  } by {
+    unfold after.block_of(other)
+    unfold before.block_of(other)
+  }
+}
+
+pub spec fn Screen.at(self, x: Int, y: Int) -> Pixel {
+  require x >= 0, y >= 0
+
+  @block_of(y / tile_size * @columns + x / tile_size)[grid.spot_of(x, y)]
+}
+
 pub fn Screen.pixel(self, x: Size, y: Size) -> Pixel {
+  claim result == @at(x, y)
+
   number: Int = @numbers[y / tile_size * @columns + x / tile_size]
   @pixels[number * block_size + y % tile_size * tile_size + x % tile_size]
 }

@@ -5,7 +5,9 @@ const extent = Extent { width: 70, height: 40 }
 test "an area reads as its pixels do, in painted tiles and blank ones" (seed: u32) {
   var rng = random.new(seed), screen = Screen.new(extent, 7)
   for _ in 0..4 {
-    for edit pixel in screen.block(rng.below(6)) { pixel = u32.wrap(rng.next()) }
+    tile = rng.below(6)
+    screen.make_block(tile)
+    for edit pixel in screen.block(tile) { pixel = u32.wrap(rng.next()) }
   }
 
   (x, y) = (rng.below(71), rng.below(41))

@@ -43,7 +43,6 @@ pub type Tile {
   // The number of layers at which it's worth looking for some to drop.
   limit: Size = min_growth,
 }
-  claim every spot: Spot { has(@on_canvas, spot) == @square.has(spot) }
 
 const min_growth = 24
 

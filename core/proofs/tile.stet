@@ -48,9 +48,10 @@ spec fn is_stamp(stamp: Int, sorted: [Layer], spot: Spot) -> Bool {
 }
 
 spec fn Tile.is_staging(self) -> Bool {
-  (every j in 0..@staged.size {
-    every i in 0..j { @staged[i].rank >= @staged[j].rank }
-  })
+  (every spot: Spot { has(@on_canvas, spot) == @square.has(spot) })
+    and (every j in 0..@staged.size {
+      every i in 0..j { @staged[i].rank >= @staged[j].rank }
+    })
     and every spot: Spot {
       if @staged.size >= undo_margin and @square.has(spot) {
         has(@open, spot) or is_hidden(@staged, -1, spot)
@@ -69,7 +70,7 @@ pub spec fn Tile.is_digging(self) -> Bool {
 }
 
 pub spec fn Tile.is_covered(self) -> Bool {
-  every spot: Spot {
+  @staged.is_empty() and every spot: Spot {
     if @square.has(spot) { @has_solid_on(spot) }
   }
 }
@@ -270,6 +271,18 @@ proof fn lists_share_nothing(tile: Tile, count: Size) {
   prove every layer in tile.layers.sorted { not tile.layers.loose.has(layer) } by {
     prove tile.all().count_of(layer) <= 1
   }
+}
+
+pub proof fn stays_covered(before: Tile, after: Tile) {
+  require before.is_covered() and after.staged.is_empty() and after.square == before.square
+  require every layer: Layer {
+    if before.has(layer) { after.has(layer) }
+  }
+
+  claim after.is_covered()
+
+  prove every layer in before.layers.sorted { before.has(layer) and after.has(layer) }
+  prove every layer in before.layers.loose { before.has(layer) and after.has(layer) }
 }
 
 proof fn sorted_is_a_stack(tile: Tile) {
