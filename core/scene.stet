@@ -86,3 +86,8 @@ pub spec fn Part.has_mask(self, mask: Mask) -> Bool {
 
   every spot: Spot { has(mask, spot) == @covers(spot) }
 }
+
+// Whether the part is one of this tile's, of a mark in the scene.
+pub spec fn Part.counts(self, scene: Scene, square: Square) -> Bool {
+  @square == square and scene.get(@rank) == @mark and not @is_empty()
+}

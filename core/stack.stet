@@ -3,6 +3,7 @@
 import ./grid { Spot }
 import ./layers { Layer, is_rising }
 import ./pixels { Pixel, is_opaque, over }
+import ./scene { Scene, Square }
 
 // The color that the layers give a pixel, if they're laid on `base` from first to last.
 pub spec fn shade(stack: [Layer], spot: Spot, base: Pixel) -> Pixel {
@@ -214,4 +215,54 @@ pub proof fn the_last_is_on_top(stack: [Layer], spot: Spot) {
   prove stack == rest + [last]
   one_less_is_distinct(stack, last, rest)
   prove every layer in rest { are_apart(layer, last) } by { unfold are_distinct(stack) }
+}
+
+// A tile's layers give a pixel the scene's color, if they're all of the marks on it from a floor
+// up, and hide what's beneath that.
+pub proof fn layers_show_the_scene(
+  stack: [Layer],
+  scene: Scene,
+  square: Square,
+  floor: Int,
+  top: Int,
+  spot: Spot,
+) {
+  require is_stack(stack) and top >= 0
+  require every layer in stack {
+    0 < layer.rank and floor <= layer.rank and layer.part.counts(scene, square)
+  }
+
+  require every layer in stack {
+    if layer.covers(spot) { layer.rank <= top }
+  }
+
+  require every rank in max(floor, 1)..top + 1 {
+    if scene.get(rank) is some(mark) and square.is_reached(mark, spot) {
+      is_hidden(stack, rank, spot)
+        or any layer in stack { layer.rank == rank and layer.covers(spot) }
+    }
+  }
+
+  require floor == 0 or is_hidden(stack, floor - 1, spot)
+  decreases stack.size + top
+  claim shade(stack, spot, square.paper) == square.painted(scene, top, spot)
+
+  if stack.size > 0 { the_last_is_on_top(stack, spot) }
+  if stack.size > 0 and not stack[stack.size - 1].covers(spot) {
+    layers_show_the_scene(stack[..stack.size - 1], scene, square, floor, top, spot)
+    return
+  }
+
+  if stack.size > 0 and stack[stack.size - 1].rank == top {
+    unfold stack[stack.size - 1].covers(spot)
+    if not stack[stack.size - 1].hides(spot) {
+      layers_show_the_scene(stack[..stack.size - 1], scene, square, floor, top - 1, spot)
+    }
+
+    return
+  }
+
+  if top > 0 {
+    layers_show_the_scene(stack, scene, square, floor, top - 1, spot)
+  }
 }

@@ -20,6 +20,8 @@ pub type Rank = Int where it >= 0
 // The rank of a pixel that nothing has been drawn on.
 pub const paper_rank: Rank = 0
 
+pub const last_rank: Rank = Int.max_value()
+
 pub fn rank_of(stamp: Stamp) -> Rank {
   claim result > paper_rank
 

@@ -20,7 +20,7 @@ import ./painter { Coat, Supplies }
 import ./pile { Pile }
 import ./pixel_stamps { PixelStamps }
 import ./pixels { Pixel, is_opaque, over }
-import ./scene { Square }
+import ./scene { Part, Scene, Square }
 import ./screen { block_size }
 import ./stack { are_apart, are_distinct, is_hidden, laid, shade }
 import ./stamps { Rank }

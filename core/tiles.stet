@@ -9,11 +9,11 @@ import ./layers { Layer, MaskPool }
 import ./ledger { Ledger }
 import ./painter { Coat, Supplies }
 import ./pixels { Pixel }
-import ./scene { Part, Square }
+import ./scene { Part, Scene, Square }
 import ./screen { Screen }
 import ./stack
 import ./stamps { Rank }
-import ./tile { Finished, Tile, stays_covered }
+import ./tile { Finished, Tile, stays_covered, tile_shows_the_scene }
 
 pub type Tiles {
   pub readonly extent: Extent,

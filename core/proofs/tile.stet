@@ -416,3 +416,58 @@ proof fn settling_shows_nothing_new(
   stack.fewer_are_distinct(low, settled)
   stack.only_what_shows_counts(tile.layers.sorted, low, spot, tile.square.paper)
 }
+
+pub proof fn tile_shows_the_scene(
+  tile: Tile,
+  block: [Pixel],
+  scene: Scene,
+  floor: Rank,
+  spot: Spot,
+) {
+  require tile.is_valid()
+    and tile.is_finished()
+    and tile.is_shown_in(block)
+    and tile.rests_on(floor)
+  require tile.square.has(spot) and not scene.has(stamps.paper_rank)
+  require every layer: Layer {
+    if tile.has(layer) {
+      layer.rank >= floor and scene.get(layer.rank) == layer.part.mark
+    }
+  }
+
+  require every part: Part {
+    if part.counts(scene, tile.square) and part.rank >= floor {
+      any layer: Layer { tile.has(layer) and layer.part == part }
+    }
+  }
+
+  claim block[spot] == tile.square.painted(scene, stamps.last_rank, spot)
+
+  spec sorted = tile.layers.sorted
+  sorted_is_a_stack(tile)
+  prove every layer in sorted { tile.has(layer) }
+  prove every rank: Rank {
+    if rank >= floor and scene.get(rank) is some(mark) and tile.square.is_reached(mark, spot) {
+      is_hidden(sorted, rank, spot)
+        or any layer in sorted { layer.rank == rank and layer.covers(spot) }
+    }
+  } by {
+    spec part = Part {
+      square: tile.square,
+      rank,
+      mark: scene[rank],
+      is_solid: is_opaque(tile.square.color(scene[rank], spot)),
+    }
+
+    prove part.covers(spot) and not part.is_empty() by { unfold part.is_empty() }
+    prove every layer: Layer {
+      if layer.part == part { layer.covers(spot) }
+    } by {
+      unfold layer.covers(spot)
+    }
+
+    prove any layer: Layer { tile.has(layer) and layer.part == part }
+  }
+
+  stack.layers_show_the_scene(sorted, scene, tile.square, floor, stamps.last_rank, spot)
+}

@@ -204,3 +204,68 @@ proof fn open_up(cell: Cell) {
       }
   }
 }
+
+// Whether its layers from the floor up are exactly the parts of the scene's marks.
+pub spec fn Cell.matches(self, scene: Scene) -> Bool {
+  @has_only(scene) and every part: Part {
+    if part.counts(scene, @square) and part.rank >= @floor { @has_part(part) }
+  }
+}
+
+pub spec fn Cell.has_only(self, scene: Scene) -> Bool {
+  every layer: Layer {
+    if @has(layer) and layer.rank >= @floor { scene.get(layer.rank) == layer.part.mark }
+  }
+}
+
+pub proof fn cell_shows_the_scene(tiles: Tiles, index: Int, scene: Scene, spot: Spot) {
+  spec cell = tiles.cell(index)
+
+  require 0 <= index < tiles.count() and cell.is_at_rest() and cell.matches(scene)
+  require cell.square.has(spot) and not scene.has(stamps.paper_rank)
+
+  claim cell.block[spot] == cell.square.painted(scene, stamps.last_rank, spot)
+
+  open_up(cell)
+  if cell.tile is some(tile) {
+    tile_shows_the_scene(tile, cell.block, scene, cell.floor, spot)
+    return
+  }
+
+  unfold cell.is_sound()
+  prove every rank: Rank {
+    if scene.get(rank) is some(mark) { not cell.square.is_reached(mark, spot) }
+  } by {
+    spec part = Part {
+      square: cell.square,
+      rank,
+      mark: scene[rank],
+      is_solid: pixels.is_opaque(cell.square.color(scene[rank], spot)),
+    }
+
+    prove part.is_empty() and not part.covers(spot) by { unfold part.is_empty() }
+  }
+
+  stack.layers_show_the_scene([], scene, cell.square, 0, stamps.last_rank, spot)
+}
+
+// The tile that a pixel is in.
+pub spec fn Tiles.index_of(self, x: Int, y: Int) -> Int {
+  y / grid.tile_size * @columns + x / grid.tile_size
+}
+
+pub proof fn finds_the_pixel(tiles: Tiles, x: Int, y: Int) {
+  spec cell = tiles.cell(tiles.index_of(x, y))
+  spec spot = grid.spot_of(x, y)
+
+  require 0 <= x < tiles.extent.width and 0 <= y < tiles.extent.height
+
+  claim 0 <= tiles.index_of(x, y) < tiles.count() and tiles.screen.at(x, y) == cell.block[spot]
+  claim cell.square == tiles.square(u16(x / grid.tile_size), u16(y / grid.tile_size))
+    and cell.square.has(spot)
+  claim grid.x_of(cell.square.column, spot) == x and grid.y_of(cell.square.row, spot) == y
+
+  prove 0 <= tiles.index_of(x, y) < tiles.count()
+  prove tiles.index(u16(x / grid.tile_size), u16(y / grid.tile_size)) == tiles.index_of(x, y)
+  unfold tiles.extent.has(x / grid.tile_size, y / grid.tile_size, spot)
+}
