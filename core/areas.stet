@@ -113,6 +113,9 @@ inline fn columns_of(mask: Mask) -> u32 {
   columns
 }
 
+// How far along a tile starts, if the rows of tiles are laid end to end.
+pub spec fn start_of(square: Square) -> Int { Int(square.row) * 32_768 + square.left() }
+
 // Adds a tile's area to those of the tiles before it. It's joined to the last one if that's in the
 // same row of tiles and reaches its left side, so a wide mark makes a few strips and not many
 // squares.

@@ -1,24 +1,28 @@
 // Hands the parts of each mark to the tiles that they lie in.
 
+part proofs/canvas
+
 import ./areas { Area }
-import ./grid { Extent, Window }
-import ./layers { MaskPool }
+import ./grid { Extent, Spot, Window, has, tile_size }
+import ./layers { Layer, MaskPool }
 import ./ledger { Ledger }
 import ./marks { Mark }
-import ./pieces { Cutter }
+import ./pieces { Cutter, Piece }
 import ./pile { Pile }
 import ./pixels { Pixel }
+import ./scene { Part, Scene, Square }
 import ./stamps { Rank, Ranked }
-import ./tiles { Tiles }
+import ./tiles { Cell, Tiles }
+import ./touched { Touched }
 
 pub type Canvas {
+  // The marks that have been added and not removed.
+  pub readonly scene: ProofOnly<Scene> = proof_only(SpecMap<Rank, Mark>()),
   pub readonly tiles: Tiles,
   pool: MaskPool = MaskPool.new(),
   // Where each mark went, for digging it up. That includes marks that no longer count.
   sites: Pile<Site> = Pile {},
-  // The tiles that have something to finish.
-  touched: List<u32> = [],
-  is_touched: List<Bool>,
+  touched: Touched,
   cutter: Cutter,
 }
 
@@ -29,9 +33,15 @@ Site is Ranked {
 }
 
 pub fn Canvas.new(extent: Extent, paper: Pixel) -> Canvas {
+  proved require pixels.is_opaque(paper)
+  claim result.is_valid()
+    and result.is_finished()
+    and every rank: Rank { not result.scene.has(rank) }
+  claim result.tiles.extent == extent and result.tiles.paper == paper
+
   Canvas {
     tiles: Tiles.new(extent, paper),
-    is_touched: List.filled(extent.tile_count(), false),
+    touched: Touched.new(extent.tile_count()),
     cutter: Cutter.new(extent, paper),
   }
 }
@@ -64,36 +74,105 @@ pub simd fn Canvas.add(edit self, rank: Rank, mark: Mark, ledger: Ledger) -> Lis
 
 // Adds a mark for `finish` to paint. Until then, no later call may be for a newer rank.
 pub simd fn Canvas.stage(edit self, rank: Rank, mark: Mark) {
+  proved require @is_valid() and @can_stage(rank) and not @scene.has(rank)
+  claim @is_valid() and @can_stage(rank) and identical(@scene, (old @scene).with_entry(rank, mark))
+
   @cut(rank, mark)
-  for piece in @cutter.pieces {
+  for done, piece in @cutter.pieces {
+    invariant @has_dealt(done, old @tiles) and @notes_its_work() and @can_stage(rank)
+
     index = @tiles.index(piece.column, piece.row)
-    if rank < @tiles.floors[index] {
+    is_buried = rank < @tiles.floors[index]
+    spec before = @tiles
+    proof next_piece_is_new(self, old self, rank, mark, done, index)
+    if is_buried {
       @pool.release(piece.layer)
-      continue
+    } else {
+      @tiles.stage(index, piece.layer, @pool)
+      @touched.add(index)
     }
 
-    @tiles.stage(index, piece.layer, @pool)
-    if not replace(edit @is_touched[index], true) { @touched.push(index) }
+    proof one_more_is_dealt(old @tiles, before, @tiles, @cutter.pieces, done, index)
   }
+
+  proof dealing_adds_the_mark(old self, rank, mark, self)
 }
 
 // Notes where a new mark is, and cuts it into pieces. It may leave out those that are buried.
 fn Canvas.cut(edit self, rank: Rank, mark: Mark) {
+  proved require @is_tidy()
+  claim identical(@scene, (old @scene).with_entry(rank, mark))
+  claim @has_dealt(0, @tiles) and are_all_pieces_of(rank, mark, @cutter.pieces, @tiles) by {
+    none_is_dealt(@tiles, @cutter.pieces)
+    unfold are_all_pieces_of(rank, mark, @cutter.pieces, @tiles)
+    unfold has_sites(old @sites, old @scene, @tiles.extent)
+    unfold has_sites(@sites, @scene, @tiles.extent)
+  }
+
+  @scene = proof_only(@scene.with_entry(rank, mark))
+  prove every part: Part {
+    part.is_empty()
+      or (pieces.window_of(part.mark, part.square.extent) is some(own)
+        and own.has(part.square.column, part.square.row))
+  } by {
+    pieces.lies_in_its_window(part)
+  }
+
   @cutter.clear()
   window = pieces.window_of(mark, @tiles.extent) else return
   @sites.add(Site { rank, window })
   unburied = @tiles.narrow(window, index => rank >= @tiles.floors[index]) else return
-  @cutter.cut(rank, mark, unburied, edit @pool)
+  @cut_in(unburied, rank, mark)
+}
+
+inline fn Canvas.cut_in(edit self, window: Window, rank: Rank, mark: Mark) {
+  proved require @is_tidy()
+    and pieces.window_of(mark, @tiles.extent) is some(whole)
+    and window.lies_in(whole)
+  claim @is_tidy() and are_pieces_of(rank, mark, @cutter.pieces, @tiles)
+  claim every piece in @cutter.pieces { @pool.backs(piece.layer) }
+  claim every i in 0..@tiles.count() {
+    if @tiles.is_in(i, window) {
+      has_pieces_for(@tiles.cell(i).square, rank, mark, @cutter.pieces)
+    }
+  }
+
+  @cutter.cut(rank, mark, window, edit @pool)
 }
 
 // Takes out a mark that was added with this rank. The pixels are wrong until `finish`.
 pub fn Canvas.remove(edit self, rank: Rank, mark: Mark) {
+  proved require @is_valid() and @can_stage(rank) and @scene.get(rank) == mark
+  claim @is_valid() and @can_stage(rank) and identical(@scene, (old @scene).without(rank))
+
+  @scene = proof_only(@scene.without(rank))
+  prove has_sites(@sites, @scene, @tiles.extent) by {
+    unfold has_sites(@sites, old @scene, @tiles.extent)
+    unfold has_sites(@sites, @scene, @tiles.extent)
+  }
+
+  prove every i in 0..@tiles.count() {
+    @tiles.cell(i).matches(@scene)
+      or (pieces.window_of(mark, @tiles.extent) is some(own) and @tiles.is_in(i, own))
+  } by {
+    prove every layer: Layer { not (@tiles.cell(i).has(layer) and layer.part.mark == mark) } by {
+      pieces.lies_in_its_window(layer.part)
+    }
+  }
+
   window = pieces.window_of(mark, @tiles.extent) else return
-  for row in window.top..=window.bottom {
-    for column in window.left..=window.right {
+  for row in window.top..window.bottom + 1 {
+    invariant @has_removed(rank, window, window.left, row, old @scene)
+
+    for column in window.left..window.right + 1 {
+      invariant @has_removed(rank, window, column, row, old @scene)
+
       index = @tiles.index(column, row)
-      if rank < @tiles.floors[index] or not @tiles.remove(index, rank, edit @pool) { continue }
-      if not replace(edit @is_touched[index], true) { @touched.push(index) }
+      if rank >= @tiles.floors[index] and @tiles.remove(index, rank, edit @pool) {
+        @touched.add(index)
+      }
+
+      prove @tiles.cell(index).matches(@scene)
     }
   }
 }
@@ -105,8 +184,7 @@ pub simd fn Canvas.finish(edit self, ledger: Ledger) -> List<Area> {
 
   if @touched.is_empty() { return [] }
   var found = List<Area>(), holed = List<u32>()
-  for index in @touched.take().sorted() {
-    @is_touched[index] = false
+  for index in @touched.take_all() {
     finished = @tiles.finish(index, edit @pool, ledger)
     if finished.has_holes { holed.push(index) } else { @tiles.bury_if_crowded(index, edit @pool) }
     if finished.area is some(area) { areas.push_joined(edit found, area) }
@@ -159,5 +237,3 @@ fn Canvas.dig(edit self, holed: [u32], ledger: Ledger) {
 fn Canvas.buried_part(self, rank: Rank, window: Window, digging: Set<u32>) -> Window? {
   @tiles.narrow(window, index => rank < @tiles.floors[index] and digging.has(index))
 }
-
-pub spec fn Canvas.is_finished(self) -> Bool { @touched.is_empty() }

@@ -148,6 +148,7 @@ pub inline fn MaskPool.add(
   proved require rank == part.rank and paint == paint_for(part) and is_solid(paint) == part.is_solid
   proved require part.has_mask(mask) and not part.is_empty()
   claim result.part == part and @backs(result) and @extends(old self)
+  claim not (old @parts).has(result.slot)
 
   var slot = u32(@masks.size)
   if @free.pop() is some(spare) {

@@ -95,6 +95,11 @@ pub spec fn Job.is_cut(self, pieces: [Piece], pool: MaskPool) -> Bool {
   @is_cut_up_to(turn_at(0, 1024), pieces, pool)
 }
 
+// Whether the pool has only grown, and the pieces are in slots that weren't in use.
+pub spec fn are_new(pieces: [Piece], pool: MaskPool, before: MaskPool) -> Bool {
+  pool.extends(before) and every piece in pieces { not before.parts.has(piece.layer.slot) }
+}
+
 // Working space.
 pub type Cutter {
   pub readonly extent: Extent,
@@ -115,7 +120,7 @@ pub fn Cutter.cut(edit self, rank: Rank, mark: Mark, window: Window, edit pool: 
 
   proved require pixels.is_opaque(@paper)
   proved require window_of(mark, @extent) is some(whole) and window.lies_in(whole)
-  claim job.is_cut(@pieces, pool) and pool.extends(old pool)
+  claim job.is_cut(@pieces, pool) and are_new(@pieces, pool, old pool)
 
   @pieces.clear()
   match mark {
@@ -164,12 +169,12 @@ simd fn Cutter.cut_line(
 ) {
   proved require job.extent == @extent and job.rank == rank and job.window == window
   proved require job.is_line(line, paint) and @pieces.is_empty()
-  claim job.is_cut(@pieces, pool) and pool.extends(old pool)
+  claim job.is_cut(@pieces, pool) and are_new(@pieces, pool, old pool)
 
   @tracer.start(line)
   @band.masks.grow_to(Int(window.right) - window.left + 1, grid.no_pixels)
   for row in Int(window.top)..window.bottom + 1 {
-    invariant @band.is_blank() and pool.extends(old pool)
+    invariant @band.is_blank() and are_new(@pieces, pool, old pool)
     invariant job.is_cut_up_to(turn_at(0, row), @pieces, pool)
 
     @tracer.trace(line, window, u16(row), edit @band)
@@ -193,7 +198,7 @@ simd fn Cutter.cut_line(
         mask == if column <= window.left + i { traced.masks[i] } else { grid.no_pixels }
       }
 
-      invariant pool.extends(old pool)
+      invariant are_new(@pieces, pool, old pool)
       invariant job.is_cut_up_to(turn_at(min(column, 1024), row), @pieces, pool)
 
       var mask = replace(edit @band.masks[column - window.left], grid.no_pixels)
@@ -240,6 +245,9 @@ inline fn push_piece(
   proved require every spot: Spot { has(mask, spot) == part.covers(spot) }
   proved require job.is_cut_up_to(turn_of(part), pieces, pool)
   claim job.is_cut_up_to(turn_of(part) + 1, pieces, pool) and pool.extends(old pool)
+  claim every piece in pieces {
+    (old pieces).has(piece) or not (old pool.parts).has(piece.layer.slot)
+  }
 
   prove part.has_mask(mask) by { unfold part.has_mask(mask) }
   prove part.is_empty() == grid.is_empty(mask) by { unfold part.is_empty() }
@@ -259,13 +267,14 @@ simd fn Cutter.cut_sticker(
   proved require job
     == Job { extent: @extent, paper: @paper, rank, mark: :sticker(corner, picture), window }
   proved require @pieces.is_empty()
-  claim job.is_cut(@pieces, pool) and pool.extends(old pool)
+  claim job.is_cut(@pieces, pool) and are_new(@pieces, pool, old pool)
 
   for row in Int(window.top)..window.bottom + 1 {
-    invariant job.is_cut_up_to(turn_at(0, row), @pieces, pool) and pool.extends(old pool)
+    invariant job.is_cut_up_to(turn_at(0, row), @pieces, pool) and are_new(@pieces, pool, old pool)
 
     for column in Int(window.left)..window.right + 1 {
-      invariant job.is_cut_up_to(turn_at(column, row), @pieces, pool) and pool.extends(old pool)
+      invariant job.is_cut_up_to(turn_at(column, row), @pieces, pool)
+        and are_new(@pieces, pool, old pool)
 
       square = Square { extent: @extent, paper: @paper, column: u16(column), row: u16(row) }
       (translucent, opaque) = sticker_masks(corner, picture, square)
