@@ -116,10 +116,80 @@ inline fn columns_of(mask: Mask) -> u32 {
 // How far along a tile starts, if the rows of tiles are laid end to end.
 pub spec fn start_of(square: Square) -> Int { Int(square.row) * 32_768 + square.left() }
 
+spec fn mileage(x: Int, y: Int) -> Int { y / tile_size * 32_768 + x }
+
+pub spec fn any_has(areas: [Area], square: Square, spot: Spot) -> Bool {
+  opaque
+
+  any area in areas { has(area, square, spot) }
+}
+
+// Whether each area is on the canvas and in one row of tiles, and comes after the one before it and
+// before `end`.
+pub spec fn are_in_order(areas: [Area], extent: Extent, end: Int) -> Bool {
+  opaque
+
+  (every area in areas {
+    area.x >= 0
+      and area.y >= 0
+      and 0 < area.width <= extent.width - area.x
+      and 0 < area.height <= extent.height - area.y
+      and area.y / tile_size == (area.y + area.height - 1) / tile_size
+      and mileage(area.x + area.width, area.y) <= end
+  })
+    and every j in 0..areas.size {
+      every i in 0..j {
+        mileage(areas[i].x + areas[i].width, areas[i].y) <= mileage(areas[j].x, areas[j].y)
+      }
+    }
+}
+
+pub proof fn order_lasts(areas: [Area], extent: Extent, end: Int, later: Int) {
+  require areas.is_empty() or (are_in_order(areas, extent, end) and end <= later)
+  claim are_in_order(areas, extent, later)
+}
+
+// Whether each area is on the canvas, and no pixel is in two of them.
+pub spec fn are_apart(areas: [Area], extent: Extent) -> Bool {
+  opaque
+
+  (every area in areas { is_inside(area, extent) }) and every j in 0..areas.size {
+    every i in 0..j { not overlap(areas[i], areas[j]) }
+  }
+}
+
+spec fn overlap(a: Area, b: Area) -> Bool {
+  a.x < b.x + b.width and b.x < a.x + a.width and a.y < b.y + b.height and b.y < a.y + a.height
+}
+
+pub proof fn order_keeps_apart(areas: [Area], extent: Extent, end: Int) {
+  require areas.is_empty() or are_in_order(areas, extent, end)
+  claim are_apart(areas, extent)
+
+  unfold are_in_order(areas, extent, end)
+  unfold are_apart(areas, extent)
+}
+
 // Adds a tile's area to those of the tiles before it. It's joined to the last one if that's in the
 // same row of tiles and reaches its left side, so a wide mark makes a few strips and not many
 // squares.
-pub fn push_joined(edit areas: List<Area>, area: Area) {
+pub fn push_joined(edit areas: List<Area>, area: Area, square: ProofOnly<Square>) {
+  proved require lies_in(area, square) and are_in_order(areas, square.extent, start_of(square))
+  claim are_in_order(areas, square.extent, start_of(square) + tile_size) by {
+    unfold are_in_order(areas, square.extent, start_of(square) + tile_size)
+  }
+
+  claim every other: Square {
+    every spot: Spot {
+      if any_has(old areas, other, spot) or has(area, other, spot) { any_has(areas, other, spot) }
+    }
+  } by {
+    unfold any_has(old areas, other, spot)
+    unfold any_has(areas, other, spot)
+    prove not has(areas[areas.size - 1], other, spot)
+  }
+
+  proof unfold are_in_order(areas, square.extent, start_of(square))
   if edit areas.last() is some(last) and continues(last, area) {
     top = min(last.y, area.y)
     bottom = max(last.y + last.height, area.y + area.height)

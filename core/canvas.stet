@@ -1,9 +1,9 @@
 // Hands the parts of each mark to the tiles that they lie in.
 
-part proofs/canvas
+part digging, proofs/canvas, proofs/digging
 
 import ./areas { Area }
-import ./grid { Extent, Spot, Window, has, tile_size }
+import ./grid { Extent, Mask, Spot, Window, has, tile_size }
 import ./layers { Layer, MaskPool }
 import ./ledger { Ledger }
 import ./marks { Mark }
@@ -12,7 +12,7 @@ import ./pile { Pile }
 import ./pixels { Pixel }
 import ./scene { Part, Scene, Square }
 import ./stamps { Rank, Ranked }
-import ./tiles { Cell, Tiles }
+import ./tiles { Cell, Tiles, indexes_go_row_by_row }
 import ./touched { Touched }
 
 pub type Canvas {
@@ -46,30 +46,70 @@ pub fn Canvas.new(extent: Extent, paper: Pixel) -> Canvas {
   }
 }
 
-// Paints a mark at once on a canvas that's finished, and returns the areas that need showing again.
+// Paints a mark at once, and returns the areas that need showing again.
 pub simd fn Canvas.add(edit self, rank: Rank, mark: Mark, ledger: Ledger) -> List<Area> {
+  proved require @is_valid() and @is_finished() and not @scene.has(rank)
+  proved require is_scene_of(@scene.with_entry(rank, mark), ledger)
+  claim @is_valid() and @is_finished() and @follows(ledger) and @is_reported(result, old self)
+
   @cut(rank, mark)
   for piece in @cutter.pieces { @tiles.prefetch(piece.column, piece.row) }
   var found = List<Area>(), changed = grid.no_pixels
   found.reserve(@cutter.pieces.size)
-  for done, piece in @cutter.pieces {
-    index = @tiles.index(piece.column, piece.row)
-    if rank < @tiles.floors[index] {
-      @pool.release(piece.layer)
-      continue
-    }
+  proof areas.order_lasts(found, @tiles.extent, 0, start_of_rest(@cutter.pieces, 0))
+  for done in 0..@cutter.pieces.size {
+    invariant @has_painted(done, rank, found, changed, old @tiles)
 
-    changed = grid.union(changed, @tiles.add(index, piece.layer, @pool, ledger))
-    if @cutter.pieces.get(done + 1) is some(next) and next.shares_tile(piece) { continue }
-    square = @tiles.square(piece.column, piece.row)
+    @add_piece(done, rank, ledger, edit found, edit changed, proof_only(old self), proof_only(mark))
+  }
+
+  proof dealing_adds_the_mark(old self, rank, mark, self)
+  proof areas.order_keeps_apart(found, @tiles.extent, 1 << 30)
+  found
+}
+
+// `changed` carries the pixels of a tile's first piece over to its second.
+inline fn Canvas.add_piece(
+  edit self,
+  done: Size,
+  rank: Rank,
+  ledger: Ledger,
+  edit found: List<Area>,
+  edit changed: Mask,
+  start: ProofOnly<Canvas>,
+  mark: ProofOnly<Mark>,
+) {
+  proved require start.is_valid()
+    and not start.scene.has(rank)
+    and is_scene_of(start.scene.with_entry(rank, mark), ledger)
+  proved require are_all_pieces_of(rank, mark, @cutter.pieces, start.tiles)
+    and @has_painted(done, rank, found, changed, start.tiles)
+  claim @has_painted(done + 1, rank, found, changed, start.tiles)
+
+  piece = @cutter.pieces[done]
+  index = @tiles.index(piece.column, piece.row)
+  is_buried = rank < @tiles.floors[index]
+  square = @tiles.square(piece.column, piece.row)
+  spec next_start = start_of_rest(@cutter.pieces, done + 1)
+  proof next_piece_is_new(self, start, rank, mark, done, index)
+  proof areas.order_lasts(found, @tiles.extent, areas.start_of(square), next_start)
+  if is_buried {
+    @pool.release(piece.layer)
+    proof one_more_is_dealt(start.tiles, old @tiles, @tiles, @cutter.pieces, done, index)
+    return
+  }
+
+  changed = grid.union(changed, @tiles.add(index, piece.layer, @pool, ledger))
+  if not (@cutter.pieces.get(done + 1) is some(next) and next.shares_tile(piece)) {
     if areas.around(replace(edit changed, grid.no_pixels), square) is some(area) {
-      areas.push_joined(edit found, area)
+      areas.push_joined(edit found, area, proof_only(square))
+      proof areas.order_lasts(found, @tiles.extent, areas.start_of(square) + tile_size, next_start)
     }
 
     @tiles.bury_if_crowded(index, edit @pool)
   }
 
-  found
+  proof one_more_is_dealt(start.tiles, old @tiles, @tiles, @cutter.pieces, done, index)
 }
 
 // Adds a mark for `finish` to paint. Until then, no later call may be for a newer rank.
@@ -177,63 +217,99 @@ pub fn Canvas.remove(edit self, rank: Rank, mark: Mark) {
   }
 }
 
-// Returns the areas that need showing again, which don't overlap.
+// Returns the areas that need showing again.
 pub simd fn Canvas.finish(edit self, ledger: Ledger) -> List<Area> {
-  claim @is_finished()
+  proved require @is_valid() and @follows(ledger)
+  claim @is_valid() and @is_finished() and @is_reported(result, old self)
   claim if (old self).is_finished() { identical(self, old self) and result.is_empty() }
 
-  if @touched.is_empty() { return [] }
   var found = List<Area>(), holed = List<u32>()
-  for index in @touched.take_all() {
-    finished = @tiles.finish(index, edit @pool, ledger)
-    if finished.has_holes { holed.push(index) } else { @tiles.bury_if_crowded(index, edit @pool) }
-    if finished.area is some(area) { areas.push_joined(edit found, area) }
+  proof areas.order_keeps_apart(found, @tiles.extent, 0)
+  if @touched.is_empty() { return found }
+  indexes = @touched.take_all()
+  spec var end = 0
+  for done, index in indexes {
+    invariant @is_reporting(found, holed, old @tiles)
+    invariant every i in 0..@tiles.count() {
+      @tiles.cell(i).is_at_rest() or holed.has(u32(i)) or indexes[done..].has(u32(i))
+    }
+
+    invariant every i in holed { done > 0 and i <= indexes[done - 1] }
+    invariant every j in 0..holed.size {
+      every i in 0..j { holed[i] < holed[j] }
+    }
+
+    invariant found.is_empty() or areas.are_in_order(found, @tiles.extent, end)
+    invariant end
+      == if done == 0 {
+        0
+      } else {
+        areas.start_of(@tiles.cell(indexes[done - 1]).square) + tile_size
+      }
+
+    prove indexes.has(index) and index < @tiles.count() and not holed.has(index)
+    spec square = @tiles.cell(index).square
+    proof if done > 0 { indexes_go_row_by_row(@tiles, indexes[done - 1], index) }
+    proof areas.order_lasts(found, @tiles.extent, end, areas.start_of(square))
+    spec end = areas.start_of(square) + tile_size
+    @finish_tile(index, ledger, edit found, edit holed, proof_only(old @tiles))
   }
 
+  proof areas.order_keeps_apart(found, @tiles.extent, end)
   @dig(holed, ledger)
-  for index in holed {
-    _ = @tiles.finish(index, edit @pool, ledger)
-    @tiles.bury_if_crowded(index, edit @pool)
-  }
-
+  @fill_holes(holed, ledger)
   found
 }
 
-// Lowers these tiles' floors, a mark at a time, until their holes are filled or the marks run out.
-fn Canvas.dig(edit self, holed: [u32], ledger: Ledger) {
-  var bounds = @tiles.window_around(holed) else return
-  var digging = Set.of(holed)
-  highest = holed.map(index => @tiles.floors[index]).max() else return
-  _ = @sites.settle()
-  var previous = highest
-  for site in reverse @sites.sorted[..@sites.sorted.partition_point(site => site.rank < highest)] {
-    nearby = site.window.overlap(bounds) else continue
-    if site.rank == previous or @buried_part(site.rank, nearby, digging) is none { continue }
+inline fn Canvas.finish_tile(
+  edit self,
+  index: u32,
+  ledger: Ledger,
+  edit found: List<Area>,
+  edit holed: List<u32>,
+  start: ProofOnly<Tiles>,
+) {
+  spec square = (old @tiles).cell(index).square
 
-    // A mark that replaced another has two sites, so its own window is the one to go by.
-    previous = site.rank
-    some(:draw(mark)) = ledger.entries.get(stamps.stamp_of(site.rank))?.unpack() else continue
-    near = pieces.window_of(mark, @tiles.extent)?.overlap(bounds) else continue
-    window = @buried_part(site.rank, near, digging) else continue
+  proved require @is_reporting(found, holed, start)
+    and @follows(ledger)
+    and index < @tiles.count()
+    and not holed.has(index)
+  proved require areas.are_in_order(found, @tiles.extent, areas.start_of(square))
+  claim @is_reporting(found, holed, start) and @tiles.is_the_same_outside(index, old @tiles)
+  claim holed == old holed + [index] or (holed == old holed and @tiles.cell(index).is_at_rest())
+  claim areas.are_in_order(found, @tiles.extent, areas.start_of(square) + tile_size)
 
-    @cutter.cut(site.rank, mark, window, edit @pool)
-    count = digging.size
-    for piece in @cutter.pieces {
-      index = @tiles.index(piece.column, piece.row)
-      if site.rank >= @tiles.floors[index] or not digging.has(index) {
-        @pool.release(piece.layer)
-      } else if @tiles.restore(index, piece.layer, @pool) {
-        _ = digging.swap_remove(index)
-      }
-    }
-
-    if digging.size < count { bounds = @tiles.window_around(digging.keys()) else return }
-  }
-
-  for index in digging { @tiles.clear_floor(index) }
+  proof areas.order_lasts(
+    found,
+    @tiles.extent,
+    areas.start_of(square),
+    areas.start_of(square) + tile_size,
+  )
+  finished = @tiles.finish(index, edit @pool, ledger)
+  if finished.has_holes { holed.push(index) } else { @tiles.bury_if_crowded(index, edit @pool) }
+  prove @tiles.cell(index).matches(@scene)
+  if finished.area is some(area) { areas.push_joined(edit found, area, proof_only(square)) }
 }
 
-// Narrows a window to those of the tiles being dug that lack the mark of this rank.
-fn Canvas.buried_part(self, rank: Rank, window: Window, digging: Set<u32>) -> Window? {
-  @tiles.narrow(window, index => rank < @tiles.floors[index] and digging.has(index))
+inline fn Canvas.fill_holes(edit self, holed: [u32], ledger: Ledger) {
+  proved require @matches_its_scene() and @follows(ledger)
+  proved require every j in 0..holed.size {
+    every i in 0..j { holed[i] < holed[j] }
+  }
+
+  proved require every index in holed {
+    index < @tiles.count() and @tiles.cell(index).is_digging() and @tiles.cell(index).is_dug()
+  }
+
+  claim @has_filled(holed, old @tiles)
+
+  for done, index in holed {
+    invariant @has_filled(holed[..done], old @tiles)
+
+    prove identical(@tiles.cell(index), (old @tiles).cell(index))
+    _ = @tiles.finish(index, edit @pool, ledger)
+    @tiles.bury_if_crowded(index, edit @pool)
+    prove @tiles.cell(index).matches(@scene)
+  }
 }

@@ -267,7 +267,8 @@ pub inline fn Tiles.restore(edit self, index: u32, layer: Layer, pool: MaskPool)
 pub fn Tiles.clear_floor(edit self, index: u32) {
   spec before = (old self).cell(index)
 
-  proved require index < @count() and before.is_digging()
+  require index < @floors.size
+  proved require index >= @count() or before.is_digging()
   claim @is_the_same_outside(index, old self) and @cell(index).floor == stamps.paper_rank
   claim @cell(index).is_still_digging(before)
     and every layer: Layer { @cell(index).has(layer) == before.has(layer) }

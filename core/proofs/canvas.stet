@@ -220,3 +220,83 @@ spec fn Canvas.has_removed(
     if @tiles.is_in(i, window) and is_ahead { cell.matches(before) } else { cell.matches(@scene) }
   }
 }
+
+// Whether the areas hold every pixel that has changed.
+pub spec fn Canvas.is_reported(self, found: [Area], before: Canvas) -> Bool {
+  areas.are_apart(found, @tiles.extent) and every i in 0..@tiles.count() {
+    every spot: Spot {
+      is_reported(@tiles.cell(i), before.tiles.cell(i), found, spot)
+    }
+  }
+}
+
+spec fn is_reported(cell: Cell, before: Cell, found: [Area], spot: Spot) -> Bool {
+  cell.block[spot] == before.block[spot] or areas.any_has(found, cell.square, spot)
+}
+
+// Where the areas of the pieces from this one on can start.
+spec fn start_of_rest(cut: [Piece], done: Int) -> Int {
+  if cut.get(done) is some(piece) { areas.start_of(piece.layer.part.square) } else { 1 << 30 }
+}
+
+spec fn Canvas.has_painted(
+  self,
+  done: Int,
+  rank: Rank,
+  found: [Area],
+  changed: Mask,
+  before: Tiles,
+) -> Bool {
+  next = @cutter.pieces.get(done)?.layer.part.square
+  @has_dealt(done, before)
+    and areas.are_in_order(found, @tiles.extent, start_of_rest(@cutter.pieces, done))
+    and (every spot: Spot {
+      if has(changed, spot) { next is some(square) and square.has(spot) }
+    })
+    and every i in 0..@tiles.count() {
+      cell = @tiles.cell(i)
+      cell.is_at_rest() and every spot: Spot {
+        if has(changed, spot) and next == cell.square {
+          rank >= cell.floor
+        } else {
+          is_reported(cell, before.cell(i), found, spot)
+        }
+      }
+    }
+}
+
+spec fn Canvas.are_holed(self, holed: [u32]) -> Bool {
+  every index in holed {
+    index < @tiles.count()
+      and @tiles.cell(index).is_digging()
+      and @tiles.cell(index).starts_at(@tiles.cell(index).floor)
+  }
+}
+
+// Whether the areas have each pixel that has changed, and each hole that's still to be filled.
+spec fn Canvas.is_reporting(self, found: [Area], holed: [u32], before: Tiles) -> Bool {
+  @matches_its_scene()
+    and @are_holed(holed)
+    and (every i in 0..@tiles.count() {
+      every spot: Spot { is_reported(@tiles.cell(i), before.cell(i), found, spot) }
+    })
+    and every index in holed {
+      every spot: Spot {
+        if @tiles.cell(index).is_stale(spot) {
+          areas.any_has(found, @tiles.cell(index).square, spot)
+        }
+      }
+    }
+}
+
+spec fn Canvas.has_filled(self, holed: [u32], before: Tiles) -> Bool {
+  @matches_its_scene() and every i in 0..@tiles.count() {
+    (now, was) = (@tiles.cell(i), before.cell(i))
+    if holed.has(u32(i)) {
+      now.is_at_rest()
+        and every spot: Spot { was.is_stale(spot) or now.block[spot] == was.block[spot] }
+    } else {
+      identical(now, was)
+    }
+  }
+}

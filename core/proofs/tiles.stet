@@ -269,3 +269,11 @@ pub proof fn finds_the_pixel(tiles: Tiles, x: Int, y: Int) {
   prove tiles.index(u16(x / grid.tile_size), u16(y / grid.tile_size)) == tiles.index_of(x, y)
   unfold tiles.extent.has(x / grid.tile_size, y / grid.tile_size, spot)
 }
+
+pub proof fn indexes_go_row_by_row(tiles: Tiles, a: Int, b: Int) {
+  require 0 <= a < b < tiles.count()
+  claim areas.start_of(tiles.cell(a).square) + grid.tile_size
+    <= areas.start_of(tiles.cell(b).square)
+
+  prove tiles.cell(a).square.row <= tiles.cell(b).square.row
+}
