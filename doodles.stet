@@ -10,6 +10,8 @@ import ./core/marks
 import ./core/own_marks { OwnMarks }
 import ./core/pixels
 import ./core/reader
+import ./core/scene { Square }
+import ./core/tiles
 import ./core/stamps
 import ./core/writer
 
@@ -61,9 +63,64 @@ pub type Drawing {
   own_marks: OwnMarks = OwnMarks.new(),
 }
   claim @own_marks.agrees_with(@ledger, @author)
-  claim every pub method {
-    if (old self).canvas.is_finished() { @canvas.is_finished() }
+  claim @canvas.is_valid() and @canvas.is_finished() and @canvas.follows(@ledger)
+  claim every pub method { @has_canvas_of(old self) }
+
+spec fn Drawing.has_canvas_of(self, other: Drawing) -> Bool {
+  @canvas.tiles.extent == other.canvas.tiles.extent
+    and @canvas.tiles.paper == other.canvas.tiles.paper
+}
+
+spec fn Drawing.has_pixel(self, x: Int, y: Int) -> Bool { 0 <= x < @width() and 0 <= y < @height() }
+
+spec fn Drawing.square_of(self, x: Int, y: Int) -> Square {
+  require @has_pixel(x, y)
+
+  @canvas.tiles.square(u16(x / grid.tile_size), u16(y / grid.tile_size))
+}
+
+// A pixel's color when the marks that count are laid on the paper, oldest first.
+spec fn Drawing.painted(self, x: Int, y: Int) -> pixels.Pixel {
+  require @has_pixel(x, y)
+
+  @square_of(x, y).painted(@canvas.scene, stamps.last_rank, grid.spot_of(x, y))
+}
+
+// Whether the areas hold every pixel that has changed. They're on the canvas, and don't overlap.
+spec fn Drawing.reports(self, found: [Area], before: Drawing) -> Bool {
+  areas.are_apart(found, @canvas.tiles.extent) and every y in 0..@height() {
+    every x in 0..@width() {
+      @pixel(x, y) == before.pixel(x, y) or any area in found { areas.holds(area, x, y) }
+    }
   }
+}
+
+proof fn screen_is_painted(drawing: Drawing, x: Int, y: Int) {
+  spec all = drawing.canvas.tiles
+
+  require drawing.has_pixel(x, y)
+
+  claim all.screen.at(x, y) == drawing.painted(x, y) and 0 <= all.index_of(x, y) < all.count()
+
+  tiles.finds_the_pixel(all, x, y)
+  tiles.cell_shows_the_scene(all, all.index_of(x, y), drawing.canvas.scene, grid.spot_of(x, y))
+}
+
+proof fn tiles_report_pixels(after: Drawing, found: [Area], before: Drawing) {
+  require after.has_canvas_of(before) and after.canvas.is_reported(found, before.canvas)
+  claim after.reports(found, before)
+
+  prove every y in 0..after.height() {
+    every x in 0..after.width() {
+      after.pixel(x, y) == before.pixel(x, y) or any area in found { areas.holds(area, x, y) }
+    }
+  } by {
+    tiles.finds_the_pixel(after.canvas.tiles, x, y)
+    tiles.finds_the_pixel(before.canvas.tiles, x, y)
+    prove areas.any_has(found, after.square_of(x, y), grid.spot_of(x, y))
+    unfold areas.any_has(found, after.square_of(x, y), grid.spot_of(x, y))
+  }
+}
 
 // Whether this is the message that counts for its stamp.
 spec fn Drawing.holds(self, message: Message) -> Bool {
@@ -72,7 +129,10 @@ spec fn Drawing.holds(self, message: Message) -> Bool {
 
 // Every device needs the same paper, and an author that no other device has.
 pub fn Drawing.new(author: Author, width: Side, height: Side, paper: Paper = white) -> Drawing {
-  claim result.canvas.is_finished()
+  claim result.author == author and result.ledger.entries.is_empty()
+  claim result.width() == width
+    and result.height() == height
+    and result.canvas.tiles.paper == pixels.pack(paper)
 
   canvas = Canvas.new(Extent { width, height }, pixels.pack(paper))
   Drawing { author, ledger: Ledger.new(), canvas }
@@ -85,6 +145,11 @@ pub fn Drawing.whole_area(self) -> Area { Area { x: 0, y: 0, width: @width(), he
 // Adds a mark by this device's author, on top of every mark that the device has received.
 pub fn Drawing.draw(edit self, take mark: Mark, now: Moment) -> Change fails OutOfStamps {
   claim fails == (old @ledger.latest == stamps.last_time)
+  claim if succeeds {
+    result.message.action == :draw(mark) and @ledger.has_taken([result.message], old @ledger)
+  }
+
+  claim if succeeds { @reports(result.areas, old self) }
   claim if fails { identical(self, old self) }
   claim if succeeds {
     result.message.stamp.author == @author and @holds(result.message)
@@ -105,6 +170,8 @@ pub fn Drawing.undo(edit self, stamp: Stamp) -> Change fails UndoRefusal {
   claim fails == (stamp.author != @author or not (old @ledger.entries).has(stamp))
   claim if fails { identical(self, old self) } else { @holds(result.message) }
   claim if succeeds { result.message == Message { stamp, action: :undo } }
+  claim if succeeds { @ledger.has_taken([result.message], old @ledger) }
+  claim if succeeds { @reports(result.areas, old self) }
   claim every other: Stamp {
     other == stamp or @ledger.entries.get(other) == (old @ledger.entries).get(other)
   }
@@ -133,9 +200,8 @@ pub fn Drawing.newest_own_mark(self) -> Stamp? {
 // Paints a message from any device, in its place in the agreed order. Returns the areas that need
 // showing again, which don't overlap.
 pub fn Drawing.receive(edit self, message: Message) -> List<Area> {
-  claim if (old self).canvas.is_finished() and (old @ledger).ignores(message) {
-    identical(self, old self) and result.is_empty()
-  }
+  claim @reports(result, old self)
+  claim if (old @ledger).ignores(message) { identical(self, old self) and result.is_empty() }
 
   // These carry the ledger's laws, in proved.stet, over to a drawing.
   claim @ledger.has_taken([message], old @ledger)
@@ -149,19 +215,24 @@ pub fn Drawing.receive(edit self, message: Message) -> List<Area> {
     other == message.stamp or @ledger.entries.get(other) == (old @ledger.entries).get(other)
   }
 
-  rank = stamps.rank_of(message.stamp)
-  outcome = @record(message)
-  if outcome is :added and message.action is :draw(mark) { return @canvas.add(rank, mark, @ledger) }
-  @stage(message, outcome)
-  @canvas.finish(@ledger)
+  outcome = record(edit @ledger, edit @own_marks, @author, message)
+  found = if outcome is :added and message.action is :draw(mark) {
+    @canvas.add(stamps.rank_of(message.stamp), mark, @ledger)
+  } else {
+    stage(edit @canvas, message, outcome, proof_only(old @ledger), proof_only(@ledger))
+    @canvas.finish(@ledger)
+  }
+
+  proof tiles_report_pixels(self, found, old self)
+  found
 }
 
 // The same as receiving each message, but it replays each tile at most once, and reports each pixel
 // at most once. Use it when a connection comes back.
 pub fn Drawing.receive_all(edit self, messages: [Message]) -> List<Area> {
+  claim @reports(result, old self)
   claim @ledger.has_taken(messages, old @ledger)
-  claim if (old self).canvas.is_finished()
-      and every message in messages { (old @ledger).ignores(message) } {
+  claim if every message in messages { (old @ledger).ignores(message) } {
     identical(self, old self) and result.is_empty()
   }
 
@@ -173,9 +244,13 @@ pub fn Drawing.receive_all(edit self, messages: [Message]) -> List<Area> {
   spec batch = order.map(i => messages[i])
   for turn, i in order {
     invariant @own_marks.agrees_with(@ledger, @author)
+    invariant @canvas.is_valid() and @canvas.follows(@ledger)
+    invariant if batch.get(turn) is some(next) { @canvas.can_stage(stamps.rank_of(next.stamp)) }
     invariant @ledger.has_taken(batch[..turn], old @ledger)
     invariant if every message in messages { (old @ledger).ignores(message) } {
-      identical(self, old self)
+      identical(@ledger, old @ledger)
+        and identical(@canvas, old @canvas)
+        and identical(@own_marks, old @own_marks)
     }
 
     if order.get(turn + 2) is some(later) and messages[later].action is :draw(mark) {
@@ -183,40 +258,83 @@ pub fn Drawing.receive_all(edit self, messages: [Message]) -> List<Area> {
     }
 
     spec before = @ledger
-    @stage(messages[i], @record(messages[i]))
+    outcome = record(edit @ledger, edit @own_marks, @author, messages[i])
+    stage(edit @canvas, messages[i], outcome, proof_only(before), proof_only(@ledger))
     proof ledger.batches_join(old @ledger, batch[..turn], before, [messages[i]], @ledger)
   }
 
   prove every i in 0..messages.size { order.has(i) and batch.has(messages[i]) }
 
-  @canvas.finish(@ledger)
+  found = @canvas.finish(@ledger)
+  proof tiles_report_pixels(self, found, old self)
+  found
 }
 
-fn Drawing.record(edit self, message: Message) -> Outcome {
-  claim @ledger.has_taken([message], old @ledger)
-  claim (result is :ignored) == (old @ledger).ignores(message)
-  claim if result is :ignored { identical(self, old self) } else { @holds(message) }
+fn record(edit known: Ledger, edit own: OwnMarks, author: Author, message: Message) -> Outcome {
+  proved require own.agrees_with(known, author)
+  claim own.agrees_with(known, author) and known.has_taken([message], old known)
+  claim (result is :ignored) == (old known).ignores(message)
+  claim if result is :ignored {
+    identical(known, old known) and identical(own, old own)
+  } else {
+    known.action_at(message.stamp) == message.action
+  }
+
   claim every other: Stamp {
-    other == message.stamp or @ledger.entries.get(other) == (old @ledger.entries).get(other)
+    other == message.stamp or known.entries.get(other) == (old known.entries).get(other)
   }
 
-  outcome = @ledger.record(message)
-  if outcome is not :ignored and message.stamp.author == @author {
-    @own_marks.update(message, @ledger, proof_only(old @ledger))
+  claim is_outcome(result, message, old known, known)
+
+  outcome = known.record(message)
+  if outcome is not :ignored and message.stamp.author == author {
+    own.update(message, known, proof_only(old known))
   }
 
+  prove stamps.stamp_of(stamps.rank_of(message.stamp)) == message.stamp
   outcome
 }
 
-fn Drawing.stage(edit self, message: Message, outcome: Outcome) {
+// Whether the outcome says how the message changed the marks that count.
+spec fn is_outcome(outcome: Outcome, message: Message, before: Ledger, after: Ledger) -> Bool {
+  rank = stamps.rank_of(message.stamp)
+  drawn: Mark? = if message.action is :draw(mark) { mark } else { none }
+  (every other: stamps.Rank {
+    other == rank or after.mark_at(other) == before.mark_at(other)
+  })
+    and match outcome {
+      :ignored => after.mark_at(rank) == before.mark_at(rank)
+      :added => before.mark_at(rank) is none and after.mark_at(rank) == drawn
+      :replaced(mark) => before.mark_at(rank) == mark and after.mark_at(rank) == drawn
+    }
+}
+
+fn stage(
+  edit canvas: Canvas,
+  message: Message,
+  outcome: Outcome,
+  before: ProofOnly<Ledger>,
+  after: ProofOnly<Ledger>,
+) {
+  proved require canvas.is_valid()
+    and canvas.follows(before)
+    and is_outcome(outcome, message, before, after)
+  proved require canvas.can_stage(stamps.rank_of(message.stamp))
+  claim canvas.is_valid() and canvas.follows(after)
+  claim every older: stamps.Rank {
+    if older <= stamps.rank_of(message.stamp) { canvas.can_stage(older) }
+  } by {
+    tiles.older_can_be_staged(canvas.tiles, older, stamps.rank_of(message.stamp))
+  }
+
   rank = stamps.rank_of(message.stamp)
   match outcome {
     :ignored => return
     :added => {}
-    :replaced(mark) => @canvas.remove(rank, mark)
+    :replaced(mark) => canvas.remove(rank, mark)
   }
 
-  if message.action is :draw(mark) { @canvas.stage(rank, mark) }
+  if message.action is :draw(mark) { canvas.stage(rank, mark) }
 }
 
 // Returns the messages that make up the drawing, oldest first, to save or to send again. A mark
@@ -234,7 +352,11 @@ pub fn Drawing.history(self) -> List<Message> {
 
 // Returns none if the pixel is off the canvas.
 pub fn Drawing.pixel(self, x: Int, y: Int) -> Color? {
+  claim never panics
+  claim result == if @has_pixel(x, y) { pixels.unpack(@painted(x, y)) } else { none }
+
   if not (0 <= x < @width() and 0 <= y < @height()) { return none }
+  proof screen_is_painted(self, x, y)
   pixels.unpack(@canvas.tiles.screen.pixel(x, y))
 }
 

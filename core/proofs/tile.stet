@@ -307,6 +307,11 @@ proof fn buried_layers_are_not_missed(before: Tile, floor: Rank, after: Tile) {
   stack.fewer_are_distinct(after.all(), before.all())
   sorted_is_a_stack(before)
   sorted_is_a_stack(after)
+  stack.more_layers_hide_more(after.layers.sorted, before.layers.sorted)
+  prove every spot: Spot {
+    if before.is_pending(spot) { after.is_pending(spot) }
+  }
+
   prove every spot: Spot {
     after.is_pending(spot) or after.color(spot) == before.color(spot)
   } by {

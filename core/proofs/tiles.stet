@@ -277,3 +277,13 @@ pub proof fn indexes_go_row_by_row(tiles: Tiles, a: Int, b: Int) {
 
   prove tiles.cell(a).square.row <= tiles.cell(b).square.row
 }
+
+pub proof fn older_can_be_staged(tiles: Tiles, older: Rank, rank: Rank) {
+  require older <= rank
+  claim every i in 0..tiles.count() {
+    if tiles.cell(i).can_stage(rank) { tiles.cell(i).can_stage(older) }
+  } by {
+    unfold tiles.cell(i).can_stage(rank)
+    unfold tiles.cell(i).can_stage(older)
+  }
+}
