@@ -2,6 +2,8 @@
 
 pub module
 
+part rules
+
 import ./core/areas
 import ./core/canvas { Canvas }
 import ./core/grid { Extent }
@@ -95,30 +97,37 @@ spec fn Drawing.reports(self, found: [Area], before: Drawing) -> Bool {
   }
 }
 
-proof fn screen_is_painted(drawing: Drawing, x: Int, y: Int) {
-  spec all = drawing.canvas.tiles
+// The color that a mark puts on a pixel, if it reaches it.
+spec fn Drawing.ink(self, mark: Mark, x: Int, y: Int) -> pixels.Pixel? {
+  require @has_pixel(x, y)
 
-  require drawing.has_pixel(x, y)
-
-  claim all.screen.at(x, y) == drawing.painted(x, y) and 0 <= all.index_of(x, y) < all.count()
-
-  tiles.finds_the_pixel(all, x, y)
-  tiles.cell_shows_the_scene(all, all.index_of(x, y), drawing.canvas.scene, grid.spot_of(x, y))
+  (square, spot) = (@square_of(x, y), grid.spot_of(x, y))
+  if square.is_reached(mark, spot) { square.color(mark, spot) } else { none }
 }
 
-proof fn tiles_report_pixels(after: Drawing, found: [Area], before: Drawing) {
-  require after.has_canvas_of(before) and after.canvas.is_reported(found, before.canvas)
-  claim after.reports(found, before)
-
-  prove every y in 0..after.height() {
-    every x in 0..after.width() {
-      after.pixel(x, y) == before.pixel(x, y) or any area in found { areas.holds(area, x, y) }
+// Whether the picture is that of `before`, with this mark laid over it.
+spec fn Drawing.has_on_top(self, mark: Mark, before: Drawing) -> Bool {
+  @has_canvas_of(before) and every y in 0..@height() {
+    every x in 0..@width() {
+      under = before.painted(x, y)
+      @painted(x, y) == if @ink(mark, x, y) is some(ink) { pixels.over(ink, under) } else { under }
     }
-  } by {
-    tiles.finds_the_pixel(after.canvas.tiles, x, y)
-    tiles.finds_the_pixel(before.canvas.tiles, x, y)
-    prove areas.any_has(found, after.square_of(x, y), grid.spot_of(x, y))
-    unfold areas.any_has(found, after.square_of(x, y), grid.spot_of(x, y))
+  }
+}
+
+// Whether each pixel is as it was, wherever a mark that's newer than this stamp is opaque.
+spec fn Drawing.keeps_work_after(self, stamp: Stamp, before: Drawing) -> Bool {
+  every newer: Stamp {
+    every y in 0..@height() {
+      every x in 0..@width() {
+        if newer > stamp
+            and before.ledger.action_at(newer) is some(:draw(mark))
+            and @ink(mark, x, y) is some(ink)
+            and pixels.is_opaque(ink) {
+          @pixel(x, y) == before.pixel(x, y)
+        }
+      }
+    }
   }
 }
 
@@ -159,14 +168,19 @@ pub fn Drawing.draw(edit self, take mark: Mark, now: Moment) -> Change fails Out
     every stamp, _ in old @ledger.entries { stamp < result.message.stamp }
   }
 
+  // The mark goes over the picture as it was.
+  claim if succeeds { @has_on_top(mark, old self) }
+
   time = stamps.next_time(@ledger.latest, now) else fail OutOfStamps {}
   message = Message { stamp: Stamp { time, author: @author }, action: :draw(mark) }
   areas = @receive(message)
+  proof newest_is_on_top(self, message.stamp, old mark, old self)
   Change { message, areas }
 }
 
 // Takes back one of this author's marks for good. Undoing it again changes nothing.
 pub fn Drawing.undo(edit self, stamp: Stamp) -> Change fails UndoRefusal {
+  claim if succeeds { @keeps_work_after(stamp, old self) }
   claim fails == (stamp.author != @author or not (old @ledger.entries).has(stamp))
   claim if fails { identical(self, old self) } else { @holds(result.message) }
   claim if succeeds { result.message == Message { stamp, action: :undo } }
@@ -200,6 +214,7 @@ pub fn Drawing.newest_own_mark(self) -> Stamp? {
 // Paints a message from any device, in its place in the agreed order. Returns the areas that need
 // showing again, which don't overlap.
 pub fn Drawing.receive(edit self, message: Message) -> List<Area> {
+  claim @keeps_work_after(message.stamp, old self)
   claim @reports(result, old self)
   claim if (old @ledger).ignores(message) { identical(self, old self) and result.is_empty() }
 
@@ -223,6 +238,7 @@ pub fn Drawing.receive(edit self, message: Message) -> List<Area> {
     @canvas.finish(@ledger)
   }
 
+  proof newer_work_stays(self, message.stamp, old self)
   proof tiles_report_pixels(self, found, old self)
   found
 }
@@ -230,6 +246,10 @@ pub fn Drawing.receive(edit self, message: Message) -> List<Area> {
 // The same as receiving each message, but it replays each tile at most once, and reports each pixel
 // at most once. Use it when a connection comes back.
 pub fn Drawing.receive_all(edit self, messages: [Message]) -> List<Area> {
+  claim every stamp: Stamp {
+    if every message in messages { message.stamp <= stamp } { @keeps_work_after(stamp, old self) }
+  }
+
   claim @reports(result, old self)
   claim @ledger.has_taken(messages, old @ledger)
   claim if every message in messages { (old @ledger).ignores(message) } {
@@ -266,6 +286,12 @@ pub fn Drawing.receive_all(edit self, messages: [Message]) -> List<Area> {
   prove every i in 0..messages.size { order.has(i) and batch.has(messages[i]) }
 
   found = @canvas.finish(@ledger)
+  prove every stamp: Stamp {
+    if every message in messages { message.stamp <= stamp } { @keeps_work_after(stamp, old self) }
+  } by {
+    newer_work_stays(self, stamp, old self)
+  }
+
   proof tiles_report_pixels(self, found, old self)
   found
 }

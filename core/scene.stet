@@ -91,3 +91,40 @@ pub spec fn Part.has_mask(self, mask: Mask) -> Bool {
 pub spec fn Part.counts(self, scene: Scene, square: Square) -> Bool {
   @square == square and scene.get(@rank) == @mark and not @is_empty()
 }
+
+// From a rank at which two scenes agree on a pixel, only the newer marks matter.
+pub proof fn same_marks_paint_alike(
+  square: Square,
+  a: Scene,
+  b: Scene,
+  low: Rank,
+  high: Rank,
+  spot: Spot,
+) {
+  require low <= high and square.painted(a, low, spot) == square.painted(b, low, spot)
+  require every rank: Rank {
+    if low < rank <= high { a.get(rank) == b.get(rank) }
+  }
+
+  decreases high
+  claim square.painted(a, high, spot) == square.painted(b, high, spot)
+
+  if high > low { same_marks_paint_alike(square, a, b, low, high - 1, spot) }
+}
+
+pub proof fn no_marks_paint_nothing(
+  square: Square,
+  scene: Scene,
+  low: Rank,
+  high: Rank,
+  spot: Spot,
+) {
+  require low <= high and every rank: Rank {
+    if low < rank { not scene.has(rank) }
+  }
+
+  decreases high
+  claim square.painted(scene, high, spot) == square.painted(scene, low, spot)
+
+  if high > low { no_marks_paint_nothing(square, scene, low, high - 1, spot) }
+}
