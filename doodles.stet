@@ -389,6 +389,23 @@ pub fn Drawing.pixel(self, x: Int, y: Int) -> Color? {
 // Returns an area's pixels row by row, as bytes of red, green, blue and alpha. The alpha is always
 // 255. Returns none if any of the area is off the canvas.
 pub fn Drawing.rgba(self, area: Area) -> List<u8>? {
+  claim (result is not none)
+    == (0 <= area.x <= area.x + area.width <= @width()
+      and 0 <= area.y <= area.y + area.height <= @height())
+  claim if result is some(rgba) {
+    rgba.size == area.width * area.height * 4 and every y in 0..area.height {
+      every x in 0..area.width {
+        pixels.is_stored(@painted(area.x + x, area.y + y), rgba, y * area.width * 4 + x * 4)
+      }
+    }
+  }
+
+  prove every y in 0..@height() {
+    every x in 0..@width() { @canvas.tiles.screen.at(x, y) == @painted(x, y) }
+  } by {
+    screen_is_painted(self, x, y)
+  }
+
   if areas.is_inside(area, @canvas.tiles.extent) { @canvas.tiles.screen.rgba(area) } else { none }
 }
 

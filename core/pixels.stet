@@ -235,8 +235,19 @@ pub inline fn load(rgba: [u8], edit row: [Pixel]) {
   for x, edit pixel in row { pixel = rgba.load_le32(x * 4) }
 }
 
+pub spec fn is_stored(pixel: Pixel, rgba: [u8], at: Int) -> Bool {
+  0 <= at <= rgba.size - 4
+    and unpack(pixel)
+      == Color { red: rgba[at], green: rgba[at + 1], blue: rgba[at + 2], alpha: rgba[at + 3] }
+}
+
 pub inline fn store(row: [Pixel], edit rgba: [u8]) {
   require rgba.size == row.size * 4
+  claim every x, pixel in row { is_stored(pixel, rgba, x * 4) }
 
-  for x, pixel in row { rgba.store_le32(x * 4, pixel) }
+  for x, pixel in row {
+    invariant every k in 0..x { is_stored(row[k], rgba, k * 4) }
+
+    rgba.store_le32(x * 4, pixel)
+  }
 }

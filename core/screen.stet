@@ -105,49 +105,125 @@ pub fn Screen.pixel(self, x: Size, y: Size) -> Pixel {
   @pixels[number * block_size + y % tile_size * tile_size + x % tile_size]
 }
 
-// Returns an area's pixels row by row, as four bytes each. It copies whole strips, and then cuts
-// off what it didn't need.
+// Whether the bytes from `start` on are `count` pixels of the screen's row, from (x, y) on.
+spec fn Screen.is_copied(self, out: [u8], start: Int, x: Size, y: Size, count: Int) -> Bool {
+  0 <= start
+    and start + count * 4 <= out.size
+    and every k in 0..count { pixels.is_stored(@at(x + k, y), out, start + k * 4) }
+}
+
+// Whether the bytes start with the area's first few rows.
+pub spec fn Screen.has_rows(self, out: [u8], area: Area, rows: Int) -> Bool {
+  require 0 <= area.x <= 32_768, 0 <= area.y <= 32_768, rows <= 32_768
+
+  every row in 0..rows {
+    @is_copied(out, row * area.width * 4, area.x, area.y + row, area.width)
+  }
+}
+
+// Returns an area's pixels row by row, as four bytes each.
 pub simd fn Screen.rgba(self, area: Area) -> List<u8> {
   require 0 <= area.x <= 32_768, 0 <= area.width <= 32_768
   require 0 <= area.y <= 32_768, 0 <= area.height <= 32_768
+  claim result.size == area.width * area.height * 4 and @has_rows(result, area, area.height)
 
   var out = List<u8>()
   if area.width == 0 { return out }
   out.reserve_exact((area.width * area.height + strip_size) * 4)
-  (first, skipped) = (area.x / tile_size, area.x % tile_size)
-  last = (area.x + area.width - 1) / tile_size
-  in_first = min(tile_size - skipped, area.width)
-  in_last = area.x + area.width - last * tile_size
+  (first, last) = (area.x / tile_size, (area.x + area.width - 1) / tile_size)
   bottom = area.y + area.height
+  spec var rows = 0
   for band in area.y / tile_size..bottom.ceil_div(tile_size) {
+    invariant rows == (band * tile_size - area.y).clamp(0, area.height)
+    invariant out.size == rows * area.width * 4 and @has_rows(out, area, rows)
+
     numbers = @numbers[band * @columns..][first..=last]
-    middle = numbers[1..max(numbers.size - 1, 1)]
-    (left, right) = (Int(numbers[0]) * block_size, Int(numbers[numbers.size - 1]) * block_size)
-    for y in max(area.y - band * tile_size, 0)..min(bottom - band * tile_size, tile_size) {
-      (row, start) = (y * tile_size, out.size)
-      @copy_strip(left + row + skipped, edit out)
-      if in_first > strip_size { @copy_strip(left + row + skipped + strip_size, edit out) }
-      if last > first {
-        out.truncate(start + in_first * 4)
-        for number in middle {
-          var bytes = [u8(0); tile_size * 4]
-          at = Int(number) * block_size + row
-          pixels.store(@pixels[at..at + tile_size], edit bytes)
-          out.extend(bytes)
-        }
+    for y in max(area.y, band * tile_size)..min(bottom, (band + 1) * tile_size) {
+      invariant rows == y - area.y
+        and out.size == rows * area.width * 4
+        and @has_rows(out, area, rows)
 
-        @copy_strip(right + row, edit out)
-        if in_last > strip_size { @copy_strip(right + row + strip_size, edit out) }
-      }
-
-      out.truncate(start + area.width * 4)
+      prove y / tile_size == band
+      @copy_row(numbers, area.x, y, area.width, edit out)
+      spec rows += 1
     }
   }
 
   out
 }
 
+// `numbers` are the blocks that the row runs through. It copies whole strips, and then cuts off
+// what it didn't need.
+inline fn Screen.copy_row(self, numbers: [u32], x: Size, y: Size, width: Size, edit out: List<u8>) {
+  proved require width > 0 and numbers.size == (x + width - 1) / tile_size - x / tile_size + 1
+  proved require every i, number in numbers {
+    @numbers.get(y / tile_size * @columns + x / tile_size + i) == number
+  }
+
+  claim (old out).is_prefix_of(out) and out.size == old out.size + width * 4
+  claim @is_copied(out, old out.size, x, y, width)
+
+  (start, skipped, last) = (out.size, x % tile_size, numbers.size - 1)
+  in_first = min(tile_size - skipped, width)
+  spec run = Run { start, x }
+  @copy_run(numbers[0], skipped, y, in_first, edit out, proof_only(run))
+  if last == 0 { return }
+  for i in 1..last {
+    invariant (old out).is_prefix_of(out) and out.size == start + (i * tile_size - skipped) * 4
+    invariant @is_copied(out, start, x, y, i * tile_size - skipped)
+
+    @copy_run(numbers[i], 0, y, tile_size, edit out, proof_only(run))
+  }
+
+  @copy_run(numbers[last], 0, y, skipped + width - last * tile_size, edit out, proof_only(run))
+}
+
+// Where a row starts, in the bytes and on the screen.
+spec data Run { start: Size, x: Size }
+
+// Carries on a row with `count` pixels of one block.
+inline fn Screen.copy_run(
+  self,
+  number: u32,
+  skipped: Size,
+  y: Size,
+  count: Int,
+  edit out: List<u8>,
+  run: ProofOnly<Run>,
+) {
+  spec done = (old out.size - run.start) / 4
+
+  proved require done >= 0
+    and out.size == run.start + done * 4
+    and @is_copied(out, run.start, run.x, y, done)
+  proved require (run.x + done) % tile_size == skipped and 0 <= count <= tile_size - skipped
+  proved require @numbers.get(y / tile_size * @columns + (run.x + done) / tile_size) == number
+  claim (old out).is_prefix_of(out) and out.size == old out.size + count * 4
+  claim @is_copied(out, run.start, run.x, y, done + count)
+
+  (at, end) = (Int(number) * block_size + y % tile_size * tile_size + skipped, out.size + count * 4)
+  @copy_strip(at, edit out)
+  if count > strip_size { @copy_strip(at + strip_size, edit out) }
+  out.truncate(end)
+  prove every k in done..done + count {
+    pixels.is_stored(@at(run.x + k, y), out, run.start + k * 4)
+  } by {
+    prove (run.x + k) / tile_size == (run.x + done) / tile_size
+    prove @at(run.x + k, y) == @pixels[at + k - done] by {
+      unfold @block_of(y / tile_size * @columns + (run.x + k) / tile_size)
+    }
+
+    cases k - done < strip_size
+  }
+}
+
 inline fn Screen.copy_strip(self, at: Int, edit out: List<u8>) {
+  claim (old out).is_prefix_of(out) and out.size == old out.size + strip_size * 4
+  claim 0 <= at <= @pixels.size - strip_size
+  claim every k in at..at + strip_size {
+    pixels.is_stored(@pixels[k], out, old out.size + (k - at) * 4)
+  }
+
   var bytes = [u8(0); strip_size * 4]
   pixels.store(@pixels[at..at + strip_size], edit bytes)
   out.extend(bytes)
