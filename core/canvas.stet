@@ -161,7 +161,7 @@ fn Canvas.cut(edit self, rank: Rank, mark: Mark) {
   @cutter.clear()
   window = pieces.window_of(mark, @tiles.extent) else return
   @sites.add(Site { rank, window })
-  unburied = @tiles.narrow(window, index => rank >= @tiles.floors[index]) else return
+  unburied = @tiles.narrow(window, (_, floor) => rank >= floor) else return
   @cut_in(unburied, rank, mark)
 }
 

@@ -189,5 +189,5 @@ inline fn Canvas.buried_part(self, site: Site, bounds: Window, digging: Set<u32>
   }
 
   near = try site.window.overlap(bounds)
-  @tiles.narrow(near, index => site.rank < @tiles.floors[index] and digging.has(index))
+  @tiles.narrow(near, (index, floor) => site.rank < floor and digging.has(index))
 }

@@ -272,9 +272,10 @@ pub simd fn Tile.remove(edit self, rank: Rank, edit pool: MaskPool) -> Bool {
   position = @remove_sorted(rank, edit gone, edit pool)
   @remove_loose(rank, edit pool)
   drop_hidden(edit gone, @layers.sorted[position..], pool.masks)
-  @stale = grid.union(@stale, gone)
+  is_stale = not grid.is_empty(gone)
+  if is_stale { @stale = grid.union(@stale, gone) }
   proof removed_layers_leave_stale_pixels(old self, rank, self)
-  not grid.is_empty(gone)
+  is_stale
 }
 
 inline fn Tile.remove_staged(edit self, rank: Rank, edit gone: Mask, edit pool: MaskPool) {

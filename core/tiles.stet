@@ -279,12 +279,14 @@ pub fn Tiles.clear_floor(edit self, index: u32) {
   proof open_up(@cell(index))
 }
 
-// Returns the smallest window that holds the tiles of this one whose index passes a test.
-pub inline fn Tiles.narrow(self, window: Window, is_wanted: fn(u32) -> Bool) -> Window? {
+// Returns the smallest window that holds the tiles of this one whose index and floor pass a test.
+pub inline fn Tiles.narrow(self, window: Window, is_wanted: fn(u32, Rank) -> Bool) -> Window? {
   require window.left <= window.right
   claim if result is some(part) { part.lies_in(window) }
   claim every i in 0..@count() {
-    if @is_in(i, window) and is_wanted(u32(i)) { result is some(part) and @is_in(i, part) }
+    if @is_in(i, window) and is_wanted(u32(i), @floors[i]) {
+      result is some(part) and @is_in(i, part)
+    }
   }
 
   var left = window.right, right = window.left, top: Place? = none, bottom = window.top
@@ -295,7 +297,7 @@ pub inline fn Tiles.narrow(self, window: Window, is_wanted: fn(u32) -> Bool) -> 
 
     invariant window.left <= left and right <= window.right
     invariant every i in 0..@count() {
-      if @is_in(i, window) and @cell(i).square.row < row and is_wanted(u32(i)) {
+      if @is_in(i, window) and @cell(i).square.row < row and is_wanted(u32(i), @floors[i]) {
         top is some(highest) and @is_in(i, Window { left, top: highest, right, bottom })
       }
     }
@@ -312,32 +314,32 @@ inline fn Tiles.wanted_ends(
   left: Place,
   right: Place,
   row: Place,
-  is_wanted: fn(u32) -> Bool,
+  is_wanted: fn(u32, Rank) -> Bool,
 ) -> (Place, Place)? {
   spec strip = Window { left, top: row, right, bottom: row }
 
   claim if result is some((first, last)) { left <= first and last <= right }
   claim every i in 0..@count() {
-    if @is_in(i, strip) and is_wanted(u32(i)) {
+    if @is_in(i, strip) and is_wanted(u32(i), @floors[i]) {
       result is some((first, last)) and first <= @cell(i).square.column <= last
     }
   }
 
   var first = left, last = right
-  while not is_wanted(@index(first, row)) {
+  while not is_wanted(@index(first, row), @floors[@index(first, row)]) {
     invariant left <= first
     invariant every i in 0..@count() {
-      if @is_in(i, strip) and is_wanted(u32(i)) { first <= @cell(i).square.column }
+      if @is_in(i, strip) and is_wanted(u32(i), @floors[i]) { first <= @cell(i).square.column }
     }
 
     if first >= right { return none }
     first += 1
   }
 
-  while last > first and not is_wanted(@index(last, row)) {
+  while last > first and not is_wanted(@index(last, row), @floors[@index(last, row)]) {
     invariant last <= right
     invariant every i in 0..@count() {
-      if @is_in(i, strip) and is_wanted(u32(i)) { @cell(i).square.column <= last }
+      if @is_in(i, strip) and is_wanted(u32(i), @floors[i]) { @cell(i).square.column <= last }
     }
 
     last -= 1
