@@ -263,7 +263,6 @@ pub fn Drawing.receive_all(edit self, messages: [Message]) -> List<Area> {
   order.sort_by_int(i => -stamps.rank_of(messages[i].stamp))
   spec batch = order.map(i => messages[i])
   for turn, i in order {
-    invariant @own_marks.agrees_with(@ledger, @author)
     invariant @canvas.is_valid() and @canvas.follows(@ledger)
     invariant if batch.get(turn) is some(next) { @canvas.can_stage(stamps.rank_of(next.stamp)) }
     invariant @ledger.has_taken(batch[..turn], old @ledger)
@@ -317,7 +316,6 @@ fn record(edit known: Ledger, edit own: OwnMarks, author: Author, message: Messa
     own.update(message, known, proof_only(old known))
   }
 
-  prove stamps.stamp_of(stamps.rank_of(message.stamp)) == message.stamp
   outcome
 }
 

@@ -42,15 +42,7 @@ fn any_order_gives_one_picture(
     invariant home.has_canvas_of(old home)
       and home.ledger.has_taken(batches[..done].flat_map(each => each), old home.ledger)
 
-    spec before = home.ledger
     _ = home.receive_all(batch)
-    proof ledger.batches_join(
-      old home.ledger,
-      batches[..done].flat_map(each => each),
-      before,
-      batch,
-      home.ledger,
-    )
   }
 
   proof ledger.order_is_ignored(
@@ -100,18 +92,13 @@ fn undone_is_as_if_never_drawn(
 
   stamp = mine.draw(mark, now).message.stamp
   if others.any(message => message.stamp == stamp) { return stamp }
-  spec drawn = mine.ledger
   _ = mine.receive_all(others)
   spec received = mine.ledger
   _ = yours.receive_all(others)
-  prove received.action_at(stamp) == drawn.action_at(stamp)
   _ = mine.undo(stamp)
-  prove (old yours).ledger.action_at(stamp) is none and yours.ledger.action_at(stamp) is none
   prove every other: Stamp {
     other == stamp or mine.ledger.action_at(other) == yours.ledger.action_at(other)
   } by {
-    prove drawn.action_at(other) == (old yours).ledger.action_at(other)
-      and mine.ledger.action_at(other) == received.action_at(other)
     if received.action_at(other) is some(a) and yours.ledger.action_at(other) is some(b) {
       ledger.actions_are_comparable(a, b)
     }
@@ -160,12 +147,6 @@ proof fn newer_work_stays(after: Drawing, stamp: Stamp, before: Drawing) {
 
   claim after.keeps_work_after(stamp, before)
 
-  prove every rank: stamps.Rank {
-    if rank > stamps.rank_of(stamp) {
-      after.canvas.scene.get(rank) == before.canvas.scene.get(rank)
-    }
-  }
-
   prove every newer: Stamp {
     every y in 0..after.height() {
       every x in 0..after.width() {
@@ -179,8 +160,6 @@ proof fn newer_work_stays(after: Drawing, stamp: Stamp, before: Drawing) {
     }
   } by {
     spec rank = stamps.rank_of(newer)
-    prove stamps.stamp_of(rank) == newer
-      and before.canvas.scene.get(rank) == before.ledger.mark_at(rank)
     scene.same_marks_paint_alike(
       after.square_of(x, y),
       after.canvas.scene,
@@ -205,7 +184,6 @@ proof fn newest_is_on_top(after: Drawing, stamp: Stamp, mark: Mark, before: Draw
   spec (was, now) = (before.canvas.scene, after.canvas.scene)
   prove stamps.stamp_of(top) == stamp and now.get(top) == mark
   prove every rank: stamps.Rank { rank == top or now.get(rank) == was.get(rank) }
-  prove every rank: stamps.Rank { rank < top or was.get(rank) is none }
   prove every y in 0..after.height() {
     every x in 0..after.width() {
       under = before.painted(x, y)
@@ -241,8 +219,6 @@ proof fn tiles_report_pixels(after: Drawing, found: [Area], before: Drawing) {
     }
   } by {
     tiles.finds_the_pixel(after.canvas.tiles, x, y)
-    tiles.finds_the_pixel(before.canvas.tiles, x, y)
-    prove areas.any_has(found, after.square_of(x, y), grid.spot_of(x, y))
     unfold areas.any_has(found, after.square_of(x, y), grid.spot_of(x, y))
   }
 }

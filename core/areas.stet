@@ -41,8 +41,6 @@ pub inline fn around(mask: Mask, square: Square) -> Area? {
 
   claim every spot: Spot {
     if grid.has(mask, spot) { result is some(area) and has(area, square, spot) }
-  } by {
-    unfold grid.has(mask, spot)
   }
 
   claim if result is some(area) { lies_in(area, square) }
@@ -53,24 +51,15 @@ pub inline fn around(mask: Mask, square: Square) -> Area? {
         square.left() + x < square.extent.width and square.top() + y < square.extent.height
       }
     }
-  } by {
-    unfold grid.has(mask, y * tile_size + x)
-    unfold square.extent.has(square.column, square.row, y * tile_size + x)
   }
 
   (top, bottom) = try ends(masks.bitmask_x32(y => mask[y] != 0))
-  prove grid.has_bit(mask[bottom], mask[bottom].trailing_zeros())
   columns = columns_of(mask)
   prove every spot: Spot {
     if grid.has(mask, spot) { grid.has_bit(columns, spot % tile_size) }
-  } by {
-    unfold grid.has(mask, spot)
   }
 
   (left, right) = try ends(columns)
-  prove every spot: Spot {
-    if grid.has(mask, spot) { left <= spot % tile_size <= right }
-  }
 
   Area {
     x: square.left() + left,
@@ -89,9 +78,6 @@ inline fn ends(bits: u32) -> (masks.Lane32, masks.Lane32)? {
   claim if result is some((first, last)) { first <= last and grid.has_bit(bits, last) }
 
   if bits == 0 { return none }
-  prove every x in 0..32 {
-    if grid.has_bit(bits, x) { bits.trailing_zeros() <= x < bits.bit_width() }
-  } by bits
 
   (bits.trailing_zeros(), bits.bit_width() - 1)
 }
@@ -102,13 +88,7 @@ inline fn columns_of(mask: Mask) -> u32 {
   }
 
   var columns: u32 = 0
-  for done, bits in mask {
-    invariant every x in 0..tile_size {
-      grid.has_bit(columns, x) == any y in 0..done { grid.has_bit(mask[y], x) }
-    }
-
-    columns |= bits
-  }
+  for bits in mask { columns |= bits }
 
   columns
 }
@@ -165,9 +145,6 @@ spec fn overlap(a: Area, b: Area) -> Bool {
 pub proof fn order_keeps_apart(areas: [Area], extent: Extent, end: Int) {
   require areas.is_empty() or are_in_order(areas, extent, end)
   claim are_apart(areas, extent)
-
-  unfold are_in_order(areas, extent, end)
-  unfold are_apart(areas, extent)
 }
 
 // Adds a tile's area to those of the tiles before it. It's joined to the last one if that's in the
@@ -175,21 +152,14 @@ pub proof fn order_keeps_apart(areas: [Area], extent: Extent, end: Int) {
 // squares.
 pub fn push_joined(edit areas: List<Area>, area: Area, square: ProofOnly<Square>) {
   proved require lies_in(area, square) and are_in_order(areas, square.extent, start_of(square))
-  claim are_in_order(areas, square.extent, start_of(square) + tile_size) by {
-    unfold are_in_order(areas, square.extent, start_of(square) + tile_size)
-  }
+  claim are_in_order(areas, square.extent, start_of(square) + tile_size)
 
   claim every other: Square {
     every spot: Spot {
       if any_has(old areas, other, spot) or has(area, other, spot) { any_has(areas, other, spot) }
     }
-  } by {
-    unfold any_has(old areas, other, spot)
-    unfold any_has(areas, other, spot)
-    prove not has(areas[areas.size - 1], other, spot)
   }
 
-  proof unfold are_in_order(areas, square.extent, start_of(square))
   if edit areas.last() is some(last) and continues(last, area) {
     top = min(last.y, area.y)
     bottom = max(last.y + last.height, area.y + area.height)

@@ -72,13 +72,6 @@ inline fn widen(edit merged: Spans, next: Spans) {
   }
 
   for y in 0..tile_size {
-    invariant every k in 0..tile_size {
-      merged.left[k]
-          == (if k < y { min((old merged).left[k], next.left[k]) } else { (old merged).left[k] })
-        and merged.right[k]
-          == (if k < y { max((old merged).right[k], next.right[k]) } else { (old merged).right[k] })
-    }
-
     merged.left[y] = min(merged.left[y], next.left[y])
     merged.right[y] = max(merged.right[y], next.right[y])
   }
@@ -100,12 +93,6 @@ pub inline fn Band.flush(edit self, merged: Spans, window: Window) {
   (@first, @last) = (min(@first, first), max(@last, last))
   for next in first..last + 1 {
     invariant @lies_in(window)
-    invariant every column in Int(window.left)..window.right + 1 {
-      every spot: Spot {
-        @has(window, column, spot)
-          == ((old self).has(window, column, spot) or (column < next and merged.has(column, spot)))
-      }
-    }
 
     add_spans(edit @masks[next - window.left], merged, next)
   }

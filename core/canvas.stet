@@ -56,10 +56,7 @@ pub simd fn Canvas.add(edit self, rank: Rank, mark: Mark, ledger: Ledger) -> Lis
   for piece in @cutter.pieces { @tiles.prefetch(piece.column, piece.row) }
   var found = List<Area>(), changed = grid.no_pixels
   found.reserve(@cutter.pieces.size)
-  proof areas.order_lasts(found, @tiles.extent, 0, start_of_rest(@cutter.pieces, 0))
   for done in 0..@cutter.pieces.size {
-    invariant @has_painted(done, rank, found, changed, old @tiles)
-
     @add_piece(done, rank, ledger, edit found, edit changed, proof_only(old self), proof_only(mark))
   }
 
@@ -224,7 +221,6 @@ pub simd fn Canvas.finish(edit self, ledger: Ledger) -> List<Area> {
   claim if (old self).is_finished() { identical(self, old self) and result.is_empty() }
 
   var found = List<Area>(), holed = List<u32>()
-  proof areas.order_keeps_apart(found, @tiles.extent, 0)
   if @touched.is_empty() { return found }
   indexes = @touched.take_all()
   spec var end = 0
@@ -235,9 +231,6 @@ pub simd fn Canvas.finish(edit self, ledger: Ledger) -> List<Area> {
     }
 
     invariant every i in holed { done > 0 and i <= indexes[done - 1] }
-    invariant every j in 0..holed.size {
-      every i in 0..j { holed[i] < holed[j] }
-    }
 
     invariant found.is_empty() or areas.are_in_order(found, @tiles.extent, end)
     invariant end
@@ -247,10 +240,8 @@ pub simd fn Canvas.finish(edit self, ledger: Ledger) -> List<Area> {
         areas.start_of(@tiles.cell(indexes[done - 1]).square) + tile_size
       }
 
-    prove indexes.has(index) and index < @tiles.count() and not holed.has(index)
     spec square = @tiles.cell(index).square
     proof if done > 0 { indexes_go_row_by_row(@tiles, indexes[done - 1], index) }
-    proof areas.order_lasts(found, @tiles.extent, end, areas.start_of(square))
     spec end = areas.start_of(square) + tile_size
     @finish_tile(index, ledger, edit found, edit holed, proof_only(old @tiles))
   }

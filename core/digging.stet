@@ -42,9 +42,6 @@ inline fn Canvas.settle_sites(edit self) {
   claim has_sites(@sites, @scene, @tiles.extent) and @sites.loose.is_empty()
 
   _ = @sites.settle()
-  prove every site: Site {
-    if (old @sites).has(site) { @sites.has(site) }
-  }
 }
 
 // Goes down through the marks. A tile that's still in `digging` at the end has all of them.
@@ -70,7 +67,6 @@ inline fn Canvas.dig_down(edit self, edit digging: Set<u32>, ledger: Ledger) {
 
   count = @sites.sorted.partition_point(site => site.rank < previous)
   proof unfold has_sites(@sites, @scene, @tiles.extent)
-  prove every k, site in @sites.sorted { (site.rank < previous) == (k < count) }
   prove every rank: Rank { @has_all_but_sites(count, previous, rank, digging) } by {
     marks_lie_in_their_sites(@tiles, @scene, rank)
   }

@@ -165,23 +165,7 @@ pub inline fn half_rows(mask: Mask) -> [u16; tile_size * 2] {
     (halves[2 * y], halves[2 * y + 1]) = (u16.wrap(mask[y]), u16(mask[y] >> 16))
   }
 
-  prove every spot: Spot {
-    has(mask, spot) == (halves[spot / 16] & (u16(1) << (spot % 16)) != 0)
-  } by {
-    bit_is_in_a_half(mask[spot / 32], spot % 16)
-    prove halves[2 * (spot / 32)] == u16.wrap(mask[spot / 32])
-    prove halves[2 * (spot / 32) + 1] == mask[spot / 32] >> 16
-    unfold has(mask, spot)
-    cases spot % 32 < 16
-  }
-
   halves
-}
-
-proof fn bit_is_in_a_half(bits: u32, x: Int) {
-  require 0 <= x < 16
-  claim has_bit(bits, x) == (u16.wrap(bits) & (u16(1) << x) != 0)
-  claim has_bit(bits, x + 16) == (u16(bits >> 16) & (u16(1) << x) != 0)
 }
 
 pub inline fn overlap(a: Mask, b: Mask) -> Mask {

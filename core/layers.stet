@@ -79,10 +79,7 @@ pub spec fn has_mask(masks: [Mask], layer: Layer) -> Bool {
 
 pub inline fn Layer.mask_in(self, masks: [Mask]) -> Mask {
   proved require has_mask(masks, self)
-  claim every spot: Spot { grid.has(result, spot) == @covers(spot) } by {
-    unfold @part.has_mask(masks[@slot])
-    unfold @covers(spot)
-  }
+  claim every spot: Spot { grid.has(result, spot) == @covers(spot) }
 
   masks[@slot]
 }
@@ -181,20 +178,7 @@ pub inline fn MaskPool.release_below(edit self, floor: Rank, list: [Layer]) {
       or any layer in list { layer.slot == slot and layer.rank < floor }
   }
 
-  prove every j in 0..list.size {
-    every i in 0..j { list[i].slot != list[j].slot }
-  } by {
-    prove list[..j + 1] == list[..j] + [list[j]]
-    stacks.fewer_are_distinct(list[..j + 1], list)
-    stacks.one_less_is_distinct(list[..j + 1], list[j], list[..j])
-  }
-
-  for done, layer in list {
-    invariant every slot: Slot {
-      @parts.get(slot) == (old @parts).get(slot)
-        or any i in 0..done { list[i].slot == slot and list[i].rank < floor }
-    }
-
+  for layer in list {
     if layer.rank < floor { @release(layer) }
   }
 }

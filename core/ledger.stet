@@ -177,12 +177,6 @@ pub proof fn batches_join(
   prove every message in first { end.ignores(message) } by {
     stays_ignored(middle, second, end, message)
   }
-
-  prove every message in second {
-    if start.ignores(message) { middle.ignores(message) }
-  } by {
-    stays_ignored(start, first, middle, message)
-  }
 }
 
 // A repeat is ignored, whatever has come since the original.

@@ -39,9 +39,6 @@ pub fn OwnMarks.update(edit self, message: Message, ledger: Ledger, before: Proo
   }
 
   while @pile.sorted.last() is some(stamp) and ledger.entries.get(stamp) is some(:undo) {
-    invariant pile.in_order(@pile.sorted)
-    invariant every own in @pile.loose { @pile.sorted.last() is some(last) and own <= last }
-    invariant every own in @pile.sorted { own.author == author and ledger.entries.has(own) }
     invariant every own in @pile.loose { own.author == author and ledger.entries.has(own) }
     invariant every own: Stamp {
       if own.author == author and ledger.has_mark(own) { @pile.has(own) }

@@ -146,7 +146,6 @@ pub simd fn PackedLine.unpack(self) -> Line {
   points[0] = first
   for i in 0..count {
     invariant at == @point(first, i)
-    invariant every k in 0..i + 1 { points[k] == @point(first, k) }
 
     at = moved(at, points[i + 1])
     points[i + 1] = at

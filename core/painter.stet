@@ -71,8 +71,6 @@ simd fn paint_sticker(
       } else {
         (old block)[spot]
       }
-  } by {
-    unfold square.color(layer.part.mark, spot)
   }
 
   some(:sticker(corner, picture)) =
@@ -121,9 +119,6 @@ pub inline fn slip_in(
   if layer.is_solid() {
     paint(layer, visible, square, supplies, edit block)
     glaze(above, visible, square, supplies, edit block)
-    prove every spot: Spot { block[spot] == shade(stack, spot, square.paper) } by {
-      stacks.one_slips_in(stack, position, spot, square.paper)
-    }
 
     return
   }
@@ -134,8 +129,6 @@ pub inline fn slip_in(
   stale = grid.overlap(visible, others)
   prove every spot: Spot {
     has(stale, spot) or block[spot] == shade(stack, spot, square.paper)
-  } by {
-    stacks.one_slips_in(stack, position, spot, square.paper)
   }
 
   if not grid.is_empty(stale) {
@@ -153,13 +146,7 @@ inline fn other_glazes(stack: [Layer], color: layers.Paint, masks: [Mask]) -> Ma
   }
 
   var others = grid.no_pixels
-  for at, layer in stack {
-    invariant every seen in stack[..at] {
-      every spot: Spot {
-        if is_other_glaze(seen, color) and seen.covers(spot) { has(others, spot) }
-      }
-    }
-
+  for layer in stack {
     if is_other_glaze(layer, color) { others = grid.union(others, layer.mask_in(masks)) }
   }
 
@@ -191,16 +178,7 @@ inline fn glaze(
       == if has(mask, spot) { shade(stack, spot, (old block)[spot]) } else { (old block)[spot] }
   }
 
-  for at, layer in stack {
-    invariant every spot: Spot {
-      block[spot]
-        == if has(mask, spot) {
-          shade(stack[..at], spot, (old block)[spot])
-        } else {
-          (old block)[spot]
-        }
-    }
-
+  for layer in stack {
     if layer.is_solid() { continue }
     paint(layer, grid.overlap(mask, layer.mask_in(supplies.masks)), square, supplies, edit block)
   }
@@ -248,7 +226,6 @@ pub simd fn replay(
   coats.clear()
   layers.prefetch_top(stack, supplies.masks)
   while at > 0 and not grid.is_empty(open) {
-    invariant at <= stack.size and are_ready(coats, changed, square, supplies)
     invariant every spot: Spot {
       if has(open, spot) or not has(changed, spot) { block[spot] == (old block)[spot] }
     }
@@ -273,22 +250,8 @@ pub simd fn replay(
     at -= 1
     layers.prefetch_below(stack, at, supplies.masks)
     layer = stack[at]
-    prove every spot: Spot {
-      shade(stack[..at + 1], spot, square.paper)
-        == laid(layer, spot, shade(stack[..at], spot, square.paper))
-    }
 
-    if layer.rank <= painted {
-      prove every spot: Spot {
-        if has(open, spot) and not has(stale, spot) {
-          block[spot] == shade(stack[..at + 1], spot, square.paper)
-        }
-      } by {
-        prove at + 1 == shown and not is_hidden(stack, painted, spot)
-      }
-
-      open = grid.overlap(open, stale)
-    }
+    if layer.rank <= painted { open = grid.overlap(open, stale) }
 
     mask = grid.overlap(open, layer.mask_in(supplies.masks))
     if grid.is_empty(mask) { continue }
@@ -302,11 +265,6 @@ pub simd fn replay(
 
   bare = grid.overlap(open, stale)
   screen.fill(edit block, bare, square.paper)
-  prove every spot: Spot {
-    if has(open, spot) { block[spot] == square.paper }
-  } by {
-    prove at == 0 and not is_hidden(stack, painted, spot)
-  }
 
   lay_coats(coats, proof_only(changed), square, supplies, edit block)
   bare

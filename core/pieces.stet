@@ -34,17 +34,6 @@ pub proof fn lies_in_its_window(part: Part) {
   require not part.is_empty()
   claim window_of(part.mark, part.square.extent) is some(window)
     and window.has(part.square.column, part.square.row)
-
-  unfold part.is_empty()
-  prove every spot: Spot {
-    if part.covers(spot) {
-      window_of(part.mark, part.square.extent) is some(window)
-        and window.has(part.square.column, part.square.row)
-    }
-  } by {
-    unfold part.square.is_reached(part.mark, spot)
-    unfold part.square.extent.has(part.square.column, part.square.row, spot)
-  }
 }
 
 // What's to be cut: a mark's parts in one window of a canvas.
@@ -146,15 +135,12 @@ spec fn Job.is_line(self, line: Line, paint: Paint) -> Bool {
 
 proof fn parts_of_a_line(job: Job, line: Line, paint: Paint, part: Part) {
   require job.is_line(line, paint) and job.has(part)
-  claim layers.paint_for(part) == paint by { unfold layers.paint_for(part) }
+  claim layers.paint_for(part) == paint
   claim every spot: Spot {
     part.covers(spot)
       == (part.is_solid == layers.is_solid(paint)
         and part.square.has(spot)
         and raster.covers(line, part.square.column, part.square.row, spot))
-  } by {
-    prove part.color(spot) == paint by { unfold part.square.color(part.mark, spot) }
-    unfold part.square.is_reached(part.mark, spot)
   }
 }
 
@@ -174,7 +160,6 @@ simd fn Cutter.cut_line(
   @tracer.start(line)
   @band.masks.grow_to(Int(window.right) - window.left + 1, grid.no_pixels)
   for row in Int(window.top)..window.bottom + 1 {
-    invariant @band.is_blank() and are_new(@pieces, pool, old pool)
     invariant job.is_cut_up_to(turn_at(0, row), @pieces, pool)
 
     @tracer.trace(line, window, u16(row), edit @band)
@@ -189,8 +174,6 @@ simd fn Cutter.cut_line(
       prove every spot: Spot {
         if part.covers(spot) { traced.has(window, part.square.column, spot) }
       }
-
-      unfold part.is_empty()
     }
 
     for column in @band.first..@band.last + 1 {
@@ -219,8 +202,6 @@ simd fn Cutter.cut_line(
 inline fn keep_on_canvas(edit mask: Mask, extent: Extent, column: Place, row: Place) {
   claim every spot: Spot {
     has(mask, spot) == (has(old mask, spot) and extent.has(column, row, spot))
-  } by {
-    unfold extent.has(column, row, spot)
   }
 
   if not extent.has_whole_tile(column, row) {
@@ -249,8 +230,6 @@ inline fn push_piece(
     (old pieces).has(piece) or not (old pool.parts).has(piece.layer.slot)
   }
 
-  prove part.has_mask(mask) by { unfold part.has_mask(mask) }
-  prove part.is_empty() == grid.is_empty(mask) by { unfold part.is_empty() }
   if grid.is_empty(mask) { return }
   pieces.push(Piece { column, row, layer: pool.add(rank, paint, mask, proof_only(part)) })
 }
@@ -278,8 +257,6 @@ simd fn Cutter.cut_sticker(
 
       square = Square { extent: @extent, paper: @paper, column: u16(column), row: u16(row) }
       (translucent, opaque) = sticker_masks(corner, picture, square)
-      proof unfold layers.paint_for(job.part(square.column, square.row, false))
-      proof unfold layers.paint_for(job.part(square.column, square.row, true))
       push_piece(
         edit @pieces,
         square.column,
@@ -312,9 +289,6 @@ inline fn sticker_masks(corner: Point, picture: Picture, square: Square) -> (Mas
     spec is_opaque = pixels.is_opaque(square.color(mark, spot))
     has(result.0, spot) == (square.is_reached(mark, spot) and not is_opaque)
       and has(result.1, spot) == (square.is_reached(mark, spot) and is_opaque)
-  } by {
-    unfold square.is_reached(mark, spot)
-    unfold square.color(mark, spot)
   }
 
   // This is the tile's corner, as a pixel of the picture.

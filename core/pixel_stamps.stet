@@ -46,10 +46,6 @@ pub inline fn PixelStamps.make_room(edit self, highest: Size) {
 
   @planes.grow_to(highest.bit_width(), grid.no_pixels)
   proof fits_its_width(highest, @planes.size)
-  proof same_planes(@planes, old @planes, old @planes.size)
-  prove every count in old @planes.size..@planes.size + 1 {
-    every spot: Spot { number(@planes, count, spot) == (old self).at(spot) }
-  }
 }
 
 pub inline fn PixelStamps.set(edit self, mask: Mask, stamp: Size) {
@@ -114,8 +110,6 @@ inline fn add_to_plane(edit plane: Mask, edit carry: Mask) {
       plane[k] == (old plane)[k] ^ (old carry)[k] and carry[k] == (old plane)[k] & (old carry)[k]
     }
 
-    invariant every k in y..tile_size { plane[k] == (old plane)[k] and carry[k] == (old carry)[k] }
-
     (plane[y], carry[y]) = (plane[y] ^ carry[y], plane[y] & carry[y])
   }
 }
@@ -161,12 +155,4 @@ proof fn fits_its_width(stamp: Size, planes: Int) {
   claim stamp < weight(planes)
 
   prove every n in 0..planes + 1 { weight(n) == 1 << n }
-  prove stamp < 1 << stamp.bit_width()
-}
-
-proof fn same_planes(a: [Mask], b: [Mask], count: Int) {
-  require 0 <= count <= min(a.size, b.size), a[..count] == b[..count]
-  claim every spot: Spot { number(a, count, spot) == number(b, count, spot) }
-
-  if count > 0 { same_planes(a, b, count - 1) }
 }

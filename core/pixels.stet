@@ -46,7 +46,7 @@ pub spec fn over(top: Pixel, under: Pixel) -> Pixel {
 pub spec fn is_opaque(pixel: Pixel) -> Bool { alpha_of(pixel) == 255 }
 
 pub inline fn blend(top: Pixel, under: Pixel) -> Pixel {
-  claim result == over(top, under) by { unfold over(top, under) }
+  claim result == over(top, under)
 
   alpha = alpha_of(top)
   red_and_blue = mix_pair(top & 0xff_00ff, under & 0xff_00ff, alpha)
@@ -75,8 +75,6 @@ inline fn mix_pair(top: u32, under: u32, alpha: u32) -> u32 {
   prove under == u8.wrap(under) + 65_536 * Int(u8.wrap(under >> 16))
   prove top * alpha + under * (255 - alpha) == low + 65_536 * high
   sums = top *% alpha +% under *% (255 -% alpha) +% 0x80_0080
-  prove sums == low + 65_536 * high + 0x80_0080
-  prove sums % 65_536 == low + 128 and sums / 65_536 == high + 128
   divide_pair(sums)
 }
 
@@ -88,9 +86,7 @@ inline fn divide_pair(sums: u32) -> u32 {
   proved require 128 <= low <= 65_153, 128 <= high <= 65_153
   claim result == (low - 1) / 255 + 65_536 * ((high - 1) / 255)
 
-  pair = ((sums +% ((sums >> 8) & 0xff_00ff)) >> 8) & 0xff_00ff
-  prove pair == (low + low / 256) / 256 + 65_536 * ((high + high / 256) / 256) by bits
-  pair
+  ((sums +% ((sums >> 8) & 0xff_00ff)) >> 8) & 0xff_00ff
 }
 
 // Half of a tile's row, which fills one vector and one line of the cache.
@@ -121,11 +117,6 @@ pub inline fn Tint.new(color: Pixel) -> Tint {
   alpha = alpha_of(color)
   red_and_blue = (color & 0xff_00ff) * alpha + 0x80_0080
   green_and_alpha = (((color >> 8) & 0xff) | 0xff_0000) * alpha + 0x80_0080
-  spec parts = unpack(color)
-  prove color & 0xff_00ff == parts.red + 65_536 * Int(parts.blue)
-  prove ((color >> 8) & 0xff) | 0xff_0000 == Int(parts.green) + 65_536 * 255
-  prove red_and_blue == share(parts.red, color) + 65_536 * share(parts.blue, color)
-  prove green_and_alpha == share(parts.green, color) + 65_536 * share(255, color)
   Tint {
     clearness: u16(255 - alpha),
     low: halves([red_and_blue; strip_size]),
@@ -151,10 +142,6 @@ pub inline fn Tint.over(self, under: Strip) -> Strip {
   }
 
   for x in 0..strip_size {
-    invariant every i in 0..x {
-      if is_opaque(under[i]) { strip[i] == over(@color, under[i]) }
-    }
-
     proof if is_opaque(under[x]) {
       halves_blend(@color, under[x], mixes[2 * x], mixes[2 * x + 1])
     }
@@ -185,11 +172,7 @@ proof fn halves_blend(color: Pixel, under: Pixel, low: u16, high: u16) {
 
   half_blends(color, top.red, top.green, u16.wrap(under))
   half_blends(color, top.blue, 255, u16(under >> 16))
-  prove low
-    == mixed(top.red, below.red, top.alpha) + 256 * Int(mixed(top.green, below.green, top.alpha))
-  prove mixed(255, 255, top.alpha) == 255
   prove high == Int(mixed(top.blue, below.blue, top.alpha)) + 256 * 255
-  unfold over(color, under)
 }
 
 proof fn half_blends(color: Pixel, low: u8, high: u8, half: u16) {
@@ -208,10 +191,6 @@ proof fn channel_blends(color: Pixel, top: u8, under: u16) {
   require under <= 255
 
   claim divide_by_255(sum) == mixed(top, u8(under), unpack(color).alpha)
-
-  prove under * (255 - alpha_of(color)) + share(top, color)
-    == weighted(top, u8(under), unpack(color).alpha) + 128
-  prove sum == weighted(top, u8(under), unpack(color).alpha) + 128
 }
 
 inline fn divide_by_255(sum: u16) -> u16 { u16((u32(sum) * 257) >> 16) }
@@ -245,9 +224,5 @@ pub inline fn store(row: [Pixel], edit rgba: [u8]) {
   require rgba.size == row.size * 4
   claim every x, pixel in row { is_stored(pixel, rgba, x * 4) }
 
-  for x, pixel in row {
-    invariant every k in 0..x { is_stored(row[k], rgba, k * 4) }
-
-    rgba.store_le32(x * 4, pixel)
-  }
+  for x, pixel in row { rgba.store_le32(x * 4, pixel) }
 }

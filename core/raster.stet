@@ -143,24 +143,12 @@ pub inline fn Tracer.start(edit self, line: Line) {
     invariant @groups.size == done
     invariant every g, group in @groups { group.holds(line, g * group_size, @sweeps) }
 
-    spec before = @sweeps
     group = Group.new(line, done * group_size, edit @sweeps)
-    prove every g, earlier in @groups { earlier.holds(line, g * group_size, @sweeps) } by {
-      more_sweeps(earlier, line, g * group_size, before, @sweeps)
-    }
 
     @groups.push(group)
   }
 
   if not @sweeps.is_empty() and @brush.radius != line.radius { @brush = Brush.new(line.radius) }
-}
-
-proof fn more_sweeps(group: Group, line: Line, start: Int, before: [Sweep], after: [Sweep]) {
-  require group.holds(line, start, before), before.is_prefix_of(after)
-  claim every k in 0..group_size { group.holds_one(k, line, start + k, after) } by {
-    unfold group.holds_one(k, line, start + k, before)
-    unfold group.holds_one(k, line, start + k, after)
-  }
 }
 
 inline fn Group.new(line: Line, start: Size, edit sweeps: List<Sweep>) -> Group {
@@ -174,11 +162,6 @@ inline fn Group.new(line: Line, start: Size, edit sweeps: List<Sweep>) -> Group 
   prove every k in 0..group_size + 1 { points[k] == point_at(line, start + k) }
   var tops = [i16(0); group_size], bottoms = tops, xs = tops
   for k in 0..group_size {
-    invariant every i in 0..k {
-      tops[i] == min(points[i].y, points[i + 1].y)
-        and bottoms[i] == max(points[i].y, points[i + 1].y)
-    }
-
     (a, b) = (points[k], points[k + 1])
     (tops[k], bottoms[k]) = (min(a.y, b.y), max(a.y, b.y))
   }
@@ -188,11 +171,6 @@ inline fn Group.new(line: Line, start: Size, edit sweeps: List<Sweep>) -> Group 
   if radius <= steps.max_radius {
     is_listed = masks.bitmask_x64(k => steps.is_listed(points[k], points[k + 1]))
     for k in 0..group_size {
-      invariant every i in 0..k {
-        Step { x: xs[i], left: lefts[i], right: rights[i] }
-          == Step.new(points[i], points[i + 1], radius)
-      }
-
       step = Step.new(points[k], points[k + 1], radius)
       (xs[k], lefts[k], rights[k]) = (step.x, step.left, step.right)
     }
@@ -201,21 +179,8 @@ inline fn Group.new(line: Line, start: Size, edit sweeps: List<Sweep>) -> Group 
   (is_step, is_sweep, first_sweep) = (is_used & is_listed, is_used & ~is_listed, sweeps.size)
   numbers = push_sweeps(points, radius, is_sweep, edit sweeps)
   group = Group { tops, bottoms, xs, lefts, rights, is_step, is_sweep, first_sweep, numbers }
-  prove every k in 0..group_size { group.holds_one(k, line, start + k, sweeps) } by {
-    prove points[k] == point_at(line, start + k) and points[k + 1] == point_at(line, start + k + 1)
-    prove has_bit(is_used, k) == (start + k < segment_count(line))
-    prove has_bit(is_listed, k)
-      == (radius <= steps.max_radius and steps.is_listed(points[k], points[k + 1]))
-    bits_of_both(is_used, is_listed)
-    unfold group.holds_one(k, line, start + k, sweeps)
-  }
 
   group
-}
-
-proof fn bits_of_both(a: u64, b: u64) {
-  claim every k in 0..64 { has_bit(a & b, k) == (has_bit(a, k) and has_bit(b, k)) }
-  claim every k in 0..64 { has_bit(a & ~b, k) == (has_bit(a, k) and not has_bit(b, k)) }
 }
 
 inline fn lowest_bits(count: Int) -> u64 {
@@ -269,7 +234,6 @@ pub inline fn Tracer.trace(self, line: Line, window: Window, row: Place, edit ba
 
   var merged = no_spans
   for g, group in @groups {
-    invariant merged.is_tidy() and band.lies_in(window)
     invariant every column in Int(window.left)..window.right + 1 {
       every spot: Spot {
         band.or_spans_have(merged, window, column, spot)
@@ -277,11 +241,6 @@ pub inline fn Tracer.trace(self, line: Line, window: Window, row: Place, edit ba
             segment_covers(line, i, column, row, spot)
           }
       }
-    }
-
-    prove group.holds(line, g * group_size, @sweeps)
-        and (@sweeps.is_empty() or @brush.radius == line.radius) by {
-      unfold @is_ready_for(line)
     }
 
     @trace_group(group, proof_only(g * group_size), line, window, row, edit merged, edit band)
@@ -324,16 +283,9 @@ inline fn Tracer.trace_group(
     has_bit(wanted, i - start)
       == (i < segment_count(line)
         and is_near(point_at(line, i), point_at(line, i + 1), line.radius, row))
-  } by {
-    prove group.holds_one(i - start, line, i, @sweeps)
-    unfold group.holds_one(i - start, line, i, @sweeps)
-    prove has_bit(wanted, i - start)
-      == (has_bit(near, i - start)
-        and (has_bit(group.is_step, i - start) or has_bit(group.is_sweep, i - start)))
   }
 
   while left != 0 {
-    invariant merged.is_tidy() and band.lies_in(window)
     invariant every k in 0..group_size {
       if has_bit(left, k) { has_bit(wanted, k) }
     }
@@ -349,7 +301,6 @@ inline fn Tracer.trace_group(
     }
 
     k = grid.take_lowest(edit left)
-    prove has_bit(wanted, start + k - start)
     next = @spans(group, k, proof_only(line), proof_only(start + k), row)
     band.merge(edit merged, next, window)
   }
@@ -376,16 +327,8 @@ inline fn Tracer.spans(
     }
   }
 
-  proof unfold group.holds_one(k, line, i, @sweeps)
-  proof unfold spans_of(a, b, line.radius, row)
   band_top = i16(row * tile_size)
-  if (group.is_step >> k) & 1 == 1 {
-    prove group.step(k) == Step.new(a, b, line.radius)
-    return group.step(k).spans(band_top)
-  }
+  if (group.is_step >> k) & 1 == 1 { return group.step(k).spans(band_top) }
 
-  prove has_bit(group.is_sweep, k)
-  prove @sweeps.get(group.first_sweep + group.numbers[k]) == Sweep.new(a, b, line.radius)
-  prove identical(@brush, Brush.new(line.radius))
   @sweeps[group.first_sweep + group.numbers[k]].spans(@brush, band_top)
 }

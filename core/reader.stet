@@ -316,7 +316,6 @@ inline fn Reader.number(edit self, kind: wire.Kind) -> Size? {
         and has_digits(@input[@at + 1..], written, wire.size_of(written))
     }
   } by {
-    prove @input[@at] == kind | wire.low_bits(written) by { unfold wire.head(kind, written) }
     kind_comes_off(kind, wire.low_bits(written))
   }
 
@@ -329,7 +328,6 @@ inline fn Reader.number(edit self, kind: wire.Kind) -> Size? {
   @at += size
   prove if wire.size_of(number) == size { @input[old @at..@at] == wire.head(kind, number) } by {
     prove @input[old @at] == kind | wire.low_bits(number)
-    unfold wire.head(kind, number)
   }
 
   if wire.extra_bytes(number) == size { number } else { none }
@@ -349,11 +347,9 @@ inline fn number_in(input: [u8], size: Int) -> Size {
     if i < size { u8.wrap(u64(number) >> (8 * i)) == u8.wrap(word >> (8 * i)) }
   } by bits
 
-  prove u64(number) >> (8 * size) == 0 by bits
   prove every written: Size {
     if wire.size_of(written) == size and has_digits(input, written, size) { number == written }
   } by {
-    prove u64(written) >> (8 * size) == 0 by { cases size }
     same_digits(u64(number), u64(written), size)
   }
 

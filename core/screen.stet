@@ -60,11 +60,6 @@ pub inline fn Screen.make_block(edit self, tile: Int) {
   if @numbers[tile] > 0 { return }
   @numbers[tile] = u32(@pixels.size / block_size)
   @pixels.grow_by(block_size, @pixels[0])
-  prove every other: Int { @block_of(other) == (old self).block_of(other) } by {
-    unfold @block_of(other)
-    unfold (old self).block_of(other)
-    cases other == tile
-  }
 }
 
 // Returns a tile's own block, to paint in.
@@ -86,9 +81,6 @@ pub proof fn other_blocks_are_apart(before: Screen, tile: Int, after: Screen) {
 
   claim every other: Int {
     other == tile or after.block_of(other) == before.block_of(other)
-  } by {
-    unfold after.block_of(other)
-    unfold before.block_of(other)
   }
 }
 
@@ -135,7 +127,6 @@ pub simd fn Screen.rgba(self, area: Area) -> List<u8> {
   spec var rows = 0
   for band in area.y / tile_size..bottom.ceil_div(tile_size) {
     invariant rows == (band * tile_size - area.y).clamp(0, area.height)
-    invariant out.size == rows * area.width * 4 and @has_rows(out, area, rows)
 
     numbers = @numbers[band * @columns..][first..=last]
     for y in max(area.y, band * tile_size)..min(bottom, (band + 1) * tile_size) {
@@ -170,7 +161,6 @@ inline fn Screen.copy_row(self, numbers: [u32], x: Size, y: Size, width: Size, e
   if last == 0 { return }
   for i in 1..last {
     invariant (old out).is_prefix_of(out) and out.size == start + (i * tile_size - skipped) * 4
-    invariant @is_copied(out, start, x, y, i * tile_size - skipped)
 
     @copy_run(numbers[i], 0, y, tile_size, edit out, proof_only(run))
   }
@@ -205,16 +195,6 @@ inline fn Screen.copy_run(
   @copy_strip(at, edit out)
   if count > strip_size { @copy_strip(at + strip_size, edit out) }
   out.truncate(end)
-  prove every k in done..done + count {
-    pixels.is_stored(@at(run.x + k, y), out, run.start + k * 4)
-  } by {
-    prove (run.x + k) / tile_size == (run.x + done) / tile_size
-    prove @at(run.x + k, y) == @pixels[at + k - done] by {
-      unfold @block_of(y / tile_size * @columns + (run.x + k) / tile_size)
-    }
-
-    cases k - done < strip_size
-  }
 }
 
 inline fn Screen.copy_strip(self, at: Int, edit out: List<u8>) {
@@ -342,7 +322,6 @@ inline fn paint(edit block: [Pixel], mask: Mask, painted: fn(Int, Strip) -> Stri
       block[number * strip_size + x] == (old block)[number * strip_size + x]
     }
 
-    prove under == strip_at(old block, number)
     put_strip(edit block, number, bits, painted(number, under), under)
   }
 }

@@ -78,12 +78,8 @@ pub inline fn Sweep.new(a: Point, b: Point, radius: u8) -> Sweep {
   diameter_squared: Int = (2 * radius + 1) * (2 * radius + 1)
   length_squared = dx * dx + dy * dy
   reach = (diameter_squared * length_squared / 4).isqrt()
-  prove diameter_squared * dx * dx <= 511 * 511 * length_squared
   slant_squared = if dx == 0 { 0 } else { diameter_squared * dx * dx / (4 * length_squared) }
-  prove slant_squared < 65_536
   slant = slant_squared.isqrt()
-  prove slant * slant < 65_536
-  prove slant < 256
   Sweep { top, dx, dy, reach: u32(reach), slant: u8(slant) }
 }
 

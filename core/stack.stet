@@ -46,11 +46,6 @@ pub proof fn fewer_are_distinct(fewer: [Layer], all: [Layer]) {
   require are_distinct(all) and is_part_of(fewer, all)
   claim are_distinct(fewer)
   claim every layer in fewer { all.has(layer) }
-
-  prove every layer in fewer { all.has(layer) } by { prove fewer.count_of(layer) > 0 }
-
-  unfold are_distinct(all)
-  unfold are_distinct(fewer)
 }
 
 pub proof fn one_more_is_distinct(before: [Layer], layer: Layer, after: [Layer]) {
@@ -61,15 +56,6 @@ pub proof fn one_more_is_distinct(before: [Layer], layer: Layer, after: [Layer])
 
   claim are_distinct(after)
   claim every other: Layer { after.has(other) == (before.has(other) or other == layer) }
-
-  prove every other: Layer { after.has(other) == (before.has(other) or other == layer) } by {
-    prove after.count_of(other) == before.count_of(other) + Int(other == layer)
-  }
-
-  prove before.count_of(layer) == 0
-
-  unfold are_distinct(before)
-  unfold are_distinct(after)
 }
 
 pub proof fn one_less_is_distinct(before: [Layer], layer: Layer, after: [Layer]) {
@@ -81,13 +67,6 @@ pub proof fn one_less_is_distinct(before: [Layer], layer: Layer, after: [Layer])
   claim are_distinct(after) and before.has(layer)
   claim every other in after { before.has(other) and other.part != layer.part }
   claim every other in before { other == layer or after.has(other) }
-
-  fewer_are_distinct(after, before)
-  unfold are_distinct(before)
-  prove before.count_of(layer) == 1 and after.count_of(layer) == 0
-  prove every other in before { other == layer or after.has(other) } by {
-    prove before.count_of(other) > 0
-  }
 }
 
 pub proof fn more_layers_hide_more(fewer: [Layer], more: [Layer]) {
@@ -100,8 +79,6 @@ pub proof fn more_layers_hide_more(fewer: [Layer], more: [Layer]) {
       if is_hidden(fewer, rank, spot) { is_hidden(more, rank, spot) }
     }
   }
-
-  prove every layer in fewer { fewer.has(layer) and more.has(layer) }
 }
 
 proof fn shades_join(low: [Layer], high: [Layer], spot: Spot, base: Pixel) {
@@ -110,7 +87,6 @@ proof fn shades_join(low: [Layer], high: [Layer], spot: Spot, base: Pixel) {
 
   if high.size == 0 { return }
   shades_join(low, high[..high.size - 1], spot, base)
-  prove (low + high)[..low.size + high.size - 1] == low + high[..high.size - 1]
 }
 
 proof fn a_solid_hides_the_base(stack: [Layer], spot: Spot, one: Pixel, other: Pixel) {
@@ -154,11 +130,8 @@ pub proof fn one_slips_in(stack: [Layer], position: Size, spot: Spot, base: Pixe
   claim if layer.covers(spot) and is_one_color { after == over(layer.color(spot), before) }
 
   spec under = shade(stack[..position], spot, base)
-  prove stack == stack[..position + 1] + above
-    and stack.without(position) == stack[..position] + above
   shades_join(stack[..position], above, spot, base)
   shades_join(stack[..position + 1], above, spot, base)
-  prove shade(stack[..position + 1], spot, base) == laid(layer, spot, under)
   if is_beneath_a_solid {
     a_solid_hides_the_base(above, spot, under, laid(layer, spot, under))
   }
@@ -180,6 +153,7 @@ pub proof fn only_what_shows_counts(a: [Layer], b: [Layer], spot: Spot, base: Pi
   decreases a.size + b.size
   claim shade(a, spot, base) == shade(b, spot, base)
 
+  // Go down both stacks together, passing over the layers that miss the pixel.
   if a.size > 0 { the_last_is_on_top(a, spot) }
   if b.size > 0 { the_last_is_on_top(b, spot) }
   if a.size > 0 and not a[a.size - 1].covers(spot) {
@@ -195,6 +169,8 @@ pub proof fn only_what_shows_counts(a: [Layer], b: [Layer], spot: Spot, base: Pi
   if a.size == 0 and b.size == 0 { return }
   prove if a.size > 0 { b.has(a[a.size - 1]) }
   prove if b.size > 0 { a.has(b[b.size - 1]) }
+
+  // Each one's top layer shows, so it's in the other too, and is on top there.
   prove a.size > 0 and b.size > 0 and a[a.size - 1] == b[b.size - 1]
   if not a[a.size - 1].hides(spot) {
     only_what_shows_counts(a[..a.size - 1], b[..b.size - 1], spot, base)
@@ -213,8 +189,6 @@ pub proof fn the_last_is_on_top(stack: [Layer], spot: Spot) {
   }
 
   prove stack == rest + [last]
-  one_less_is_distinct(stack, last, rest)
-  prove every layer in rest { are_apart(layer, last) } by { unfold are_distinct(stack) }
 }
 
 // A tile's layers give a pixel the scene's color, if they're all of the marks on it from a floor
@@ -254,7 +228,6 @@ pub proof fn layers_show_the_scene(
   }
 
   if stack.size > 0 and stack[stack.size - 1].rank == top {
-    unfold stack[stack.size - 1].covers(spot)
     if not stack[stack.size - 1].hides(spot) {
       layers_show_the_scene(stack[..stack.size - 1], scene, square, floor, top - 1, spot)
     }

@@ -77,7 +77,7 @@ pub inline fn Step.new(a: Point, b: Point, radius: u8) -> Step {
 
 // Returns the spans in the band that starts at `band_top`, which the shape has to reach.
 pub inline fn Step.spans(self, band_top: i16) -> Spans {
-  claim result == @spans_at(band_top) and result.is_tidy() by { unfold @spans_at(band_top) }
+  claim result == @spans_at(band_top) and result.is_tidy()
 
   spans_around(@x, band_at(Int(@left) + band_top), band_at(Int(@right) + band_top))
 }

@@ -78,7 +78,6 @@ pub inline fn Tile.add(
   mask = layer.mask_in(supplies.masks)
   @layers.sorted.push(layer)
   proof stack.one_more_is_distinct((old self).all(), layer, @all())
-  prove @layers.sorted[..@stamped] == (old @layers.sorted)[..@stamped]
   painter.paint(layer, mask, @square, supplies, edit block)
   mask
 }
@@ -101,8 +100,6 @@ simd fn Tile.slip_in(
   hidden = @stamps.above(position)
   prove every spot: Spot {
     has(hidden, spot) == is_hidden(@layers.sorted, layer.rank, spot)
-  } by {
-    stamps_tell_what_is_hidden(self, layer.rank, spot)
   }
 
   visible = grid.without(layer.mask_in(supplies.masks), hidden)
@@ -231,15 +228,6 @@ pub fn Tile.drop_below(edit self, floor: Rank, edit pool: MaskPool) {
   @layers.loose.retain(layer => layer.rank >= floor)
   proof buried_layers_are_not_missed(old self, floor, self)
   prove @has_stamps()
-  prove every layer in @layers.loose {
-    every spot: Spot {
-      if layer.covers(spot) {
-        @is_stale(spot) or is_hidden(@layers.sorted, layer.rank, spot)
-      }
-    }
-  } by {
-    prove (old @layers.loose).has(layer) and layer.rank >= floor
-  }
 
   prove every layer: Layer {
     @has(layer) == ((old self).has(layer) and layer.rank >= floor)
@@ -418,7 +406,6 @@ pub simd fn Tile.finish(
   spec before = self
   @stale = grid.no_pixels
   @layers.loose.append(@staged.take())
-  prove @all() == before.all()
   prove every spot: Spot { has(changed, spot) or block[spot] == @color(spot) }
   area = areas.around(changed, @square) else return Finished { area: none, has_holes: false }
   @settle()
@@ -450,7 +437,6 @@ pub simd fn Tile.finish(
     edit block,
     edit coats,
   )
-  prove every spot: Spot { block[spot] == @color(spot) }
   prove every spot: Spot {
     if floor > 0 and @square.has(spot) {
       has(bare, spot) or is_hidden(@layers.sorted, floor - 1, spot)
@@ -507,13 +493,8 @@ inline fn Tile.settle(edit self) {
   claim every layer: Layer { @layers.sorted.has(layer) == (old self).has(layer) }
 
   kept = @layers.settle()
-  prove if kept >= @stamped {
-    @layers.sorted[..@stamped] == (old @layers.sorted)[..@stamped]
-  }
 
   @forget_stamps_from(kept)
-  prove is_permutation(@layers.sorted, (old self).all())
-  proof stack.fewer_are_distinct(@layers.sorted, (old self).all())
 }
 
 // Also makes room for one more layer's stamp.
@@ -527,7 +508,6 @@ inline fn Tile.update_stamps(edit self, masks: [Mask]) {
   }
 
   for position in @stamped..@layers.sorted.size {
-    invariant @stamps.has_room_for(@layers.sorted.size + 1)
     invariant every spot: Spot { is_stamp(@stamps.at(spot), @layers.sorted[..position], spot) }
 
     layer = @layers.sorted[position]

@@ -117,15 +117,10 @@ pub inline fn Tiles.add(
   proof open_up(@cell(index))
   @screen.make_block(index)
   spec unpainted = @screen
-  proof unfold @screen.block_of(index)
   edit tile = @all[index] else panic("it was just made")
   visible =
     tile.add(layer, Supplies { masks: pool.masks, ledger }, edit @screen.block(index), edit @coats)
   proof screen.other_blocks_are_apart(unpainted, index, @screen)
-  prove @cell(index).is_sound() by {
-    unfold @screen.block_of(index)
-    unfold @cell(index).is_sound()
-  }
 
   proof open_up(@cell(index))
   visible
@@ -144,7 +139,6 @@ pub inline fn Tiles.bury_if_crowded(edit self, index: u32, edit pool: MaskPool) 
   if not tile.is_crowded() { return }
   proof open_up(before)
   tile.bury(edit @floors[index], edit pool)
-  prove @cell(index).is_sound() by { unfold @cell(index).is_sound() }
   proof open_up(@cell(index))
 }
 
@@ -164,7 +158,6 @@ pub inline fn Tiles.stage(edit self, index: u32, layer: Layer, pool: MaskPool) {
   proof open_up(@cell(index))
   edit tile = @all[index] else panic("it was just made")
   if tile.stage(layer, pool.masks) { @floors[index] = layer.rank }
-  prove @cell(index).is_sound() by { unfold @cell(index).is_sound() }
   proof open_up(@cell(index))
 }
 
@@ -188,7 +181,6 @@ pub inline fn Tiles.remove(edit self, index: u32, rank: Rank, edit pool: MaskPoo
   proof open_up(before)
   edit tile = @all[index] else return false
   is_stale = tile.remove(rank, edit pool)
-  prove @cell(index).is_sound() by { unfold @cell(index).is_sound() }
   proof open_up(@cell(index))
   is_stale
 }
@@ -234,10 +226,7 @@ pub fn Tiles.finish(edit self, index: u32, edit pool: MaskPool, ledger: Ledger) 
   supplies = Supplies { masks: pool.masks, ledger }
   finished = tile.finish(@floors[index], supplies, edit @screen.block(index), edit @coats)
   proof screen.other_blocks_are_apart(unpainted, index, @screen)
-  prove @cell(index).is_sound() by {
-    unfold @screen.block_of(index)
-    unfold @cell(index).is_sound()
-  }
+  prove @cell(index).is_sound()
 
   proof open_up(@cell(index))
   finished
@@ -258,7 +247,6 @@ pub inline fn Tiles.restore(edit self, index: u32, layer: Layer, pool: MaskPool)
   edit tile = @all[index] else panic("a tile is made before it's dug")
   is_filled = tile.restore(layer, pool.masks)
   if is_filled { @floors[index] = layer.rank }
-  prove @cell(index).is_sound() by { unfold @cell(index).is_sound() }
   proof open_up(@cell(index))
   is_filled
 }
@@ -273,9 +261,7 @@ pub fn Tiles.clear_floor(edit self, index: u32) {
   claim @cell(index).is_still_digging(before)
     and every layer: Layer { @cell(index).has(layer) == before.has(layer) }
 
-  proof open_up(before)
   @floors[index] = stamps.paper_rank
-  prove @cell(index).is_sound() by { unfold @cell(index).is_sound() }
   proof open_up(@cell(index))
 }
 
@@ -327,23 +313,11 @@ inline fn Tiles.wanted_ends(
 
   var first = left, last = right
   while not is_wanted(@index(first, row), @floors[@index(first, row)]) {
-    invariant left <= first
-    invariant every i in 0..@count() {
-      if @is_in(i, strip) and is_wanted(u32(i), @floors[i]) { first <= @cell(i).square.column }
-    }
-
     if first >= right { return none }
     first += 1
   }
 
-  while last > first and not is_wanted(@index(last, row), @floors[@index(last, row)]) {
-    invariant last <= right
-    invariant every i in 0..@count() {
-      if @is_in(i, strip) and is_wanted(u32(i), @floors[i]) { @cell(i).square.column <= last }
-    }
-
-    last -= 1
-  }
+  while last > first and not is_wanted(@index(last, row), @floors[@index(last, row)]) { last -= 1 }
 
   (first, last)
 }

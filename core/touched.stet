@@ -33,14 +33,7 @@ pub inline fn Touched.take_all(edit self) -> List<u32> {
   }
 
   all = @indexes.take().sorted()
-  prove every index: u32 { all.count_of(index) == Int((old self).has(index)) }
-  for done, index in all {
-    invariant every other: u32 {
-      (@is_flagged.get(other) == true) == ((old self).has(other) and not all[..done].has(other))
-    }
-
-    @is_flagged[index] = false
-  }
+  for index in all { @is_flagged[index] = false }
 
   prove every j in 0..all.size {
     every i in 0..j { all[i] != all[j] }

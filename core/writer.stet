@@ -163,8 +163,6 @@ inline fn put_head(edit out: [u8], edit at: Size, kind: u8, number: Size) {
   extra = wire.extra_bytes(number)
   out[at] = kind | u8(if extra == 0 { number } else { wire.one_byte_follows + extra - 1 })
   for i in 0..extra { out[at + 1 + i] = u8.wrap(number >> (8 * i)) }
-  prove every i in 0..extra { out[at + 1 + i] == wire.byte_of(number, i) }
-  prove out[at..at + 1 + extra] == wire.head(kind, number) by { unfold wire.head(kind, number) }
   at += 1 + extra
 }
 
@@ -182,10 +180,6 @@ simd fn write_points(edit out: [u8], points: [Point]) -> Size {
     invariant at <= out.size and out[..at] == points[..done].flat_map(wire.point_bytes)
 
     for i in 0..min(run.size, run_size) {
-      invariant every k in 0..i {
-        words[2 * k] == coded(run[k].x) and words[2 * k + 1] == coded(run[k].y)
-      }
-
       (words[2 * i], words[2 * i + 1]) = (coded(run[i].x), coded(run[i].y))
     }
 
@@ -240,8 +234,6 @@ proof fn words_spell(words: [u32], points: [Point]) {
   if points.size == 0 { return }
   spec last = points.size - 1
   words_spell(words[..2 * last], points[..last])
-  prove words == words[..2 * last] + [words[2 * last], words[2 * last + 1]]
-  prove points == points[..last] + [points[last]]
 }
 
 // Returns a coordinate's one to three bytes, with their number in the top byte.

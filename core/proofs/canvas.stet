@@ -112,9 +112,7 @@ spec fn Canvas.has_dealt(self, done: Int, before: Tiles) -> Bool {
 }
 
 proof fn none_is_dealt(tiles: Tiles, cut: [Piece]) {
-  claim every i in 0..tiles.count() { is_dealt(tiles.cell(i), tiles.cell(i), cut, 0) } by {
-    unfold is_dealt(tiles.cell(i), tiles.cell(i), cut, 0)
-  }
+  claim every i in 0..tiles.count() { is_dealt(tiles.cell(i), tiles.cell(i), cut, 0) }
 }
 
 proof fn next_piece_is_new(
@@ -183,9 +181,6 @@ proof fn one_more_is_dealt(
 
   claim every i in 0..after.count() { is_dealt(after.cell(i), start.cell(i), cut, done + 1) } by {
     unfold is_dealt(before.cell(i), start.cell(i), cut, done)
-    unfold is_dealt(after.cell(i), start.cell(i), cut, done + 1)
-    prove i == index or after.cell(i).square != was.square
-    cases i == index
   }
 }
 
@@ -199,7 +194,6 @@ proof fn dealing_adds_the_mark(before: Canvas, rank: Rank, mark: Mark, after: Ca
     and identical(after.scene, before.scene.with_entry(rank, mark))
 
   claim every i in 0..after.tiles.count() { after.tiles.cell(i).matches(after.scene) } by {
-    unfold are_all_pieces_of(rank, mark, cut, before.tiles)
     unfold is_dealt(after.tiles.cell(i), before.tiles.cell(i), cut, cut.size)
     prove before.tiles.cell(i).matches(before.scene)
   }

@@ -31,12 +31,6 @@ proof fn marks_lie_in_their_sites(tiles: Tiles, scene: Scene, rank: Rank) {
   claim every i in 0..tiles.count() {
     has_mark(tiles.cell(i), scene, rank)
       or (site_of(scene, rank, tiles.extent) is some(site) and tiles.is_in(i, site.window))
-  } by {
-    prove every part: Part {
-      not (part.rank == rank and part.counts(scene, tiles.cell(i).square))
-    } by {
-      pieces.lies_in_its_window(part)
-    }
   }
 }
 
@@ -144,10 +138,4 @@ proof fn restoring_digs_up(
   require has_pieces_for(before.square, rank, mark, cut)
     and is_restored(cell, before, rank, is_digging, cut)
   claim is_dug_up(rank, cell, before, is_digging, scene)
-
-  prove every part: Part {
-    if before.has_part(part) { cell.has_part(part) }
-  }
-
-  prove has_mark(cell, scene, rank)
 }

@@ -227,8 +227,6 @@ proof fn stamps_tell_what_is_hidden(tile: Tile, rank: Rank, spot: Spot) {
 
   claim if is_above { is_hidden(sorted, rank, spot) }
   claim if tile.stamped == sorted.size and is_hidden(sorted, rank, spot) { is_above }
-
-  unfold is_stamp(tile.stamps.at(spot), sorted[..tile.stamped], spot)
 }
 
 proof fn stamps_make_way(
@@ -252,10 +250,7 @@ proof fn stamps_make_way(
       }
   }
 
-  claim every spot: Spot { is_stamp(now.at(spot), after, spot) } by {
-    unfold is_stamp(was.at(spot), before, spot)
-    unfold is_stamp(now.at(spot), after, spot)
-  }
+  claim every spot: Spot { is_stamp(now.at(spot), after, spot) }
 }
 
 proof fn lists_share_nothing(tile: Tile, count: Size) {
@@ -267,10 +262,6 @@ proof fn lists_share_nothing(tile: Tile, count: Size) {
 
   stack.fewer_are_distinct(tile.layers.sorted[..count], tile.all())
   stack.fewer_are_distinct(tile.layers.loose, tile.all())
-  unfold are_distinct(tile.all())
-  prove every layer in tile.layers.sorted { not tile.layers.loose.has(layer) } by {
-    prove tile.all().count_of(layer) <= 1
-  }
 }
 
 pub proof fn stays_covered(before: Tile, after: Tile) {
@@ -280,16 +271,11 @@ pub proof fn stays_covered(before: Tile, after: Tile) {
   }
 
   claim after.is_covered()
-
-  prove every layer in before.layers.sorted { before.has(layer) and after.has(layer) }
-  prove every layer in before.layers.loose { before.has(layer) and after.has(layer) }
 }
 
 proof fn sorted_is_a_stack(tile: Tile) {
   require are_distinct(tile.all()) and is_rising(tile.layers.sorted)
   claim stack.is_stack(tile.layers.sorted)
-
-  stack.fewer_are_distinct(tile.layers.sorted, tile.all())
 }
 
 proof fn buried_layers_are_not_missed(before: Tile, floor: Rank, after: Tile) {
@@ -305,8 +291,6 @@ proof fn buried_layers_are_not_missed(before: Tile, floor: Rank, after: Tile) {
   claim are_distinct(after.all()) and after.looks_like(before) and after.rests_on(floor)
 
   stack.fewer_are_distinct(after.all(), before.all())
-  sorted_is_a_stack(before)
-  sorted_is_a_stack(after)
   stack.more_layers_hide_more(after.layers.sorted, before.layers.sorted)
   prove every spot: Spot {
     if before.is_pending(spot) { after.is_pending(spot) }
@@ -315,6 +299,7 @@ proof fn buried_layers_are_not_missed(before: Tile, floor: Rank, after: Tile) {
   prove every spot: Spot {
     after.is_pending(spot) or after.color(spot) == before.color(spot)
   } by {
+    // A pixel that isn't pending has a solid above the floor, so it never showed what's dropped.
     prove if floor > 0 and before.square.has(spot) {
       is_hidden(before.layers.sorted, floor - 1, spot)
     }
@@ -358,7 +343,6 @@ proof fn removed_layers_leave_stale_pixels(before: Tile, rank: Rank, after: Tile
   }
 
   sorted_is_a_stack(before)
-  sorted_is_a_stack(after)
   stack.more_layers_hide_more(after.layers.sorted, before.layers.sorted)
   prove every layer in before.staged {
     every spot: Spot {
@@ -366,9 +350,6 @@ proof fn removed_layers_leave_stale_pixels(before: Tile, rank: Rank, after: Tile
         after.is_pending(spot)
       }
     }
-  } by {
-    prove before.staged.has(layer)
-    cases layer.rank == rank
   }
 
   prove every spot: Spot {
@@ -402,11 +383,8 @@ proof fn settling_shows_nothing_new(
         or is_hidden(tile.layers.sorted, layer.rank, spot)
         or (is_changed and layer.rank > tile.newest())
     }
-  } by {
-    prove settled.has(layer) and tile.has(layer)
   }
 
-  sorted_is_a_stack(tile)
   if not is_changed {
     stack.only_what_shows_counts(tile.layers.sorted, settled, spot, tile.square.paper)
     return
@@ -417,8 +395,6 @@ proof fn settling_shows_nothing_new(
     low.has(layer) == (tile.has(layer) and layer.rank <= tile.newest())
   }
 
-  prove every layer in tile.layers.sorted { low.has(layer) }
-  stack.fewer_are_distinct(low, settled)
   stack.only_what_shows_counts(tile.layers.sorted, low, spot, tile.square.paper)
 }
 
@@ -449,7 +425,6 @@ pub proof fn tile_shows_the_scene(
   claim block[spot] == tile.square.painted(scene, stamps.last_rank, spot)
 
   spec sorted = tile.layers.sorted
-  sorted_is_a_stack(tile)
   prove every layer in sorted { tile.has(layer) }
   prove every rank: Rank {
     if rank >= floor and scene.get(rank) is some(mark) and tile.square.is_reached(mark, spot) {
@@ -464,11 +439,8 @@ pub proof fn tile_shows_the_scene(
       is_solid: is_opaque(tile.square.color(scene[rank], spot)),
     }
 
-    prove part.covers(spot) and not part.is_empty() by { unfold part.is_empty() }
     prove every layer: Layer {
       if layer.part == part { layer.covers(spot) }
-    } by {
-      unfold layer.covers(spot)
     }
 
     prove any layer: Layer { tile.has(layer) and layer.part == part }

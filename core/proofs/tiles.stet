@@ -184,14 +184,10 @@ proof fn open_up(cell: Cell) {
       and tile.is_shown_in(cell.block)
       and tile.rests_on(cell.floor)
       and (every layer in tile.staged { layer.rank >= cell.floor })
-  } by {
-    unfold cell.is_sound()
   }
 
   claim every layer: Layer {
     cell.has(layer) == (cell.tile is some(tile) and tile.has(layer))
-  } by {
-    unfold cell.has(layer)
   }
 
   claim if cell.tile is some(tile) {
@@ -264,26 +260,17 @@ pub proof fn finds_the_pixel(tiles: Tiles, x: Int, y: Int) {
   claim cell.square == tiles.square(u16(x / grid.tile_size), u16(y / grid.tile_size))
     and cell.square.has(spot)
   claim grid.x_of(cell.square.column, spot) == x and grid.y_of(cell.square.row, spot) == y
-
-  prove 0 <= tiles.index_of(x, y) < tiles.count()
-  prove tiles.index(u16(x / grid.tile_size), u16(y / grid.tile_size)) == tiles.index_of(x, y)
-  unfold tiles.extent.has(x / grid.tile_size, y / grid.tile_size, spot)
 }
 
 pub proof fn indexes_go_row_by_row(tiles: Tiles, a: Int, b: Int) {
   require 0 <= a < b < tiles.count()
   claim areas.start_of(tiles.cell(a).square) + grid.tile_size
     <= areas.start_of(tiles.cell(b).square)
-
-  prove tiles.cell(a).square.row <= tiles.cell(b).square.row
 }
 
 pub proof fn older_can_be_staged(tiles: Tiles, older: Rank, rank: Rank) {
   require older <= rank
   claim every i in 0..tiles.count() {
     if tiles.cell(i).can_stage(rank) { tiles.cell(i).can_stage(older) }
-  } by {
-    unfold tiles.cell(i).can_stage(rank)
-    unfold tiles.cell(i).can_stage(older)
   }
 }
