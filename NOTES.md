@@ -11,6 +11,7 @@
 4. Undoing my stroke never takes away your work. The picture is as if I had never drawn it.
 5. What I draw now goes on top of everything that I can see, even if my clock is wrong.
 6. The screen never goes stale: every pixel that a call changes is in an area that it returns.
+7. What I save or send reads back as it was, and damaged bytes never crash the reader.
 
 ## Other rules
 - Of two marks made in the same millisecond, the one with the higher author number is on top.

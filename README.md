@@ -79,12 +79,27 @@ The run peaks at about 400 MB. Most of that is the history and its bytes, in whi
 bench/main.stet times other orders of arrival, and bench/unusual.stet times tiny drawings, dots, long runs of undo and crowded spots.
 
 ## What's proved
-- Which marks count doesn't depend on the order in which `receive` gets the messages, and a mark that was undone never counts again.
-- A message that's given to `receive` a second time changes nothing and returns no areas, whatever it was given in between.
-- A new mark's stamp comes after every stamp that the device has seen, whatever its clock says.
-- `undo` refuses exactly the stamps that are someone else's or unknown, and every other mark still counts after it.
-- Packing a mark for storage loses nothing.
+These hold for every call that returns. The claims are on the public calls in doodles.stet, and those about several calls are in rules.stet and proved.stet.
 
-That the *pixels* are those of the marks that count is only tested, and so is that a mark leaves alone the pixels of a newer opaque one. So are the brush's shape, blending, the replays, `receive_all`, `history`, `newest_own_mark` and the returned areas. The tests compare the package with a plain painter (tests/plain.tests) on random histories that are shuffled and repeated, and check that a screen which copies only the returned areas is never stale.
+**The picture**
+- `pixel` and `rgba` give the color that you get by laying the marks that count on the paper, oldest first, with each blend rounded to the nearest. An eraser lays paper, so it can't affect a later mark. That holds whatever was slipped in late, replayed, buried or dug up. core/scene.stet defines this picture.
+- Adding or undoing a mark leaves alone each pixel where a newer mark is opaque.
+- `draw` lays its mark over the picture as it was, with a stamp after every one that the device has seen, whatever its clock says.
+- Every pixel that `draw`, `undo`, `receive` or `receive_all` changes is in an area that it returns. Those areas are on the canvas, and don't overlap.
 
-That `decode` gives back what `encode` was given is only tested too. It's proved of their plain versions, which the tests compare them with. Indexes and sums are checked at run time.
+**The messages**
+- Two devices with the same size, paper and messages have the same marks and pixels, whatever the order, the repeats and the batches.
+- Messages that come a second time change nothing and return no areas, whatever came in between.
+- `undo` refuses exactly the stamps that are someone else's or unknown. Afterward every other mark still counts, the picture is as if that one had never been drawn, and it never counts again.
+- `history` is exactly the messages that count, oldest first. `newest_own_mark` is this author's newest mark that counts, or none if there isn't one.
+
+**The bytes**
+- `decode` gives back what `encode` was given, so a saved history loads as the same picture.
+- No bytes make `decode` panic.
+
+### Where the proofs stop
+- **The brush's shape is only tested.** A line is proved to cover just the pixels that core/spans.stet and core/steps.stet work out for its segments, within the tiles around it. That those are the track of a round brush isn't proved. test/brushes.sh compares every shape in the built-in table, and some segments of every radius, with a plain painter (tests/plain.stet). A sticker's pixels are proved in full.
+- **That the areas are no larger than they need to be is only tested.**
+- **That the bytes are Stet's standard format is only tested,** against its own writer and reader. So is that `decode` refuses what that reader refuses.
+- **Only `decode` and `pixel` are proved never to panic.** In the other calls, indexes and sums are checked at run time. Nothing is proved about time or memory.
+- **The proofs are about the source, and not the vector code that it's compiled to.** So test/deep.sh plays deep random histories on several rows of tiles, with and without AVX-512. After every call, it compares the pixels, the areas and `newest_own_mark` with the plain painter's.

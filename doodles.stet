@@ -65,6 +65,7 @@ pub type Drawing {
   own_marks: OwnMarks = OwnMarks.new(),
 }
   claim @own_marks.agrees_with(@ledger, @author)
+  // The canvas shows exactly the ledger's marks. `pixel` and `rgba` say what that means.
   claim @canvas.is_valid() and @canvas.is_finished() and @canvas.follows(@ledger)
   claim every pub method { @has_canvas_of(old self) }
 
@@ -218,7 +219,7 @@ pub fn Drawing.receive(edit self, message: Message) -> List<Area> {
   claim @reports(result, old self)
   claim if (old @ledger).ignores(message) { identical(self, old self) and result.is_empty() }
 
-  // These carry the ledger's laws, in proved.stet, over to a drawing.
+  // These carry the ledger's laws over to a drawing, in rules.stet and proved.stet.
   claim @ledger.has_taken([message], old @ledger)
   claim if (old @ledger).ignores(message) {
     identical(@ledger, old @ledger)

@@ -1,6 +1,7 @@
 #!/bin/sh
 # Runs the long voyage. The digest covers every returned area, its pixels and the saved bytes. It
 # comes from the version before tuning, which painted and kept every piece of every mark.
+# When an answer changes on purpose, get deep.sh to pass first, and then take the new digest.
 set -e
 folder=$(mktemp -d)
 trap 'rm -rf "$folder"' EXIT

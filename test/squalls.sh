@@ -1,6 +1,7 @@
 #!/bin/sh
 # Plays random deep histories. The digest comes from the version before tuning, which never dropped a
 # layer. It's built twice, since the vector code differs with and without AVX-512.
+# When an answer changes on purpose, get deep.sh to pass first, and then take the new digest.
 set -e
 folder=$(mktemp -d)
 trap 'rm -rf "$folder"' EXIT
