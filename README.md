@@ -79,7 +79,7 @@ The run peaks at about 400 MB. Most of that is the history and its bytes, in whi
 bench/main.stet times other orders of arrival, and bench/unusual.stet times tiny drawings, dots, long runs of undo and crowded spots.
 
 ## What's proved
-These hold for every call that returns. The claims are on the public calls in doodles.stet, and those about several calls are in rules.stet and proved.stet.
+These hold for every call that returns. The claims are on the public calls in doodles.stet and core/drawing.stet, and those about several calls are in core/rules.stet and proved.stet.
 
 **The picture**
 - `pixel` and `rgba` give the color that you get by laying the marks that count on the paper, oldest first, with each blend rounded to the nearest. An eraser lays paper, so it can't affect a later mark. That holds whatever was slipped in late, replayed, buried or dug up. core/scene.stet defines this picture.

@@ -34,7 +34,7 @@ pub spec fn lies_in(area: Area, square: Square) -> Bool {
 }
 
 // Returns the smallest area that holds these pixels of a tile.
-pub inline fn around(mask: Mask, square: Square) -> Area? {
+internal inline fn around(mask: Mask, square: Square) -> Area? {
   proved require every spot: Spot {
     if grid.has(mask, spot) { square.has(spot) }
   }
@@ -150,7 +150,7 @@ pub proof fn order_keeps_apart(areas: [Area], extent: Extent, end: Int) {
 // Adds a tile's area to those of the tiles before it. It's joined to the last one if that's in the
 // same row of tiles and reaches its left side, so a wide mark makes a few strips and not many
 // squares.
-pub fn push_joined(edit areas: List<Area>, area: Area, square: ProofOnly<Square>) {
+internal fn push_joined(edit areas: List<Area>, area: Area, square: ProofOnly<Square>) {
   proved require lies_in(area, square) and are_in_order(areas, square.extent, start_of(square))
   claim are_in_order(areas, square.extent, start_of(square) + tile_size)
 

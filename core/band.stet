@@ -40,7 +40,7 @@ pub spec fn Band.lies_in(self, window: Window) -> Bool {
 }
 
 // Adds `next` to `merged`, after flushing that if they'd leave a gap in some row.
-pub inline fn Band.merge(edit self, edit merged: Spans, next: Spans, window: Window) {
+internal inline fn Band.merge(edit self, edit merged: Spans, next: Spans, window: Window) {
   proved require merged.is_tidy() and next.is_tidy() and @lies_in(window)
   claim merged.is_tidy() and @lies_in(window)
   claim every column in Int(window.left)..window.right + 1 {
@@ -78,7 +78,7 @@ inline fn widen(edit merged: Spans, next: Spans) {
 }
 
 // Adds the spans' pixels to the masks.
-pub inline fn Band.flush(edit self, merged: Spans, window: Window) {
+internal inline fn Band.flush(edit self, merged: Spans, window: Window) {
   proved require @lies_in(window)
   claim @lies_in(window)
   claim every column in Int(window.left)..window.right + 1 {

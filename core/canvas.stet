@@ -32,7 +32,7 @@ Site is Ranked {
   fn order(self) -> Rank { @rank }
 }
 
-pub fn Canvas.new(extent: Extent, paper: Pixel) -> Canvas {
+internal fn Canvas.new(extent: Extent, paper: Pixel) -> Canvas {
   proved require pixels.is_opaque(paper)
   claim result.is_valid()
     and result.is_finished()
@@ -47,7 +47,7 @@ pub fn Canvas.new(extent: Extent, paper: Pixel) -> Canvas {
 }
 
 // Paints a mark at once, and returns the areas that need showing again.
-pub simd fn Canvas.add(edit self, rank: Rank, mark: Mark, ledger: Ledger) -> List<Area> {
+internal simd fn Canvas.add(edit self, rank: Rank, mark: Mark, ledger: Ledger) -> List<Area> {
   proved require @is_valid() and @is_finished() and not @scene.has(rank)
   proved require is_scene_of(@scene.with_entry(rank, mark), ledger)
   claim @is_valid() and @is_finished() and @follows(ledger) and @is_reported(result, old self)
@@ -110,7 +110,7 @@ inline fn Canvas.add_piece(
 }
 
 // Adds a mark for `finish` to paint. Until then, no later call may be for a newer rank.
-pub simd fn Canvas.stage(edit self, rank: Rank, mark: Mark) {
+internal simd fn Canvas.stage(edit self, rank: Rank, mark: Mark) {
   proved require @is_valid() and @can_stage(rank) and not @scene.has(rank)
   claim @is_valid() and @can_stage(rank) and identical(@scene, (old @scene).with_entry(rank, mark))
 
@@ -178,7 +178,7 @@ inline fn Canvas.cut_in(edit self, window: Window, rank: Rank, mark: Mark) {
 }
 
 // Takes out a mark that was added with this rank. The pixels are wrong until `finish`.
-pub fn Canvas.remove(edit self, rank: Rank, mark: Mark) {
+internal fn Canvas.remove(edit self, rank: Rank, mark: Mark) {
   proved require @is_valid() and @can_stage(rank) and @scene.get(rank) == mark
   claim @is_valid() and @can_stage(rank) and identical(@scene, (old @scene).without(rank))
 
@@ -215,7 +215,7 @@ pub fn Canvas.remove(edit self, rank: Rank, mark: Mark) {
 }
 
 // Returns the areas that need showing again.
-pub simd fn Canvas.finish(edit self, ledger: Ledger) -> List<Area> {
+internal simd fn Canvas.finish(edit self, ledger: Ledger) -> List<Area> {
   proved require @is_valid() and @follows(ledger)
   claim @is_valid() and @is_finished() and @is_reported(result, old self)
   claim if (old self).is_finished() { identical(self, old self) and result.is_empty() }

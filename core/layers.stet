@@ -77,7 +77,7 @@ pub spec fn has_mask(masks: [Mask], layer: Layer) -> Bool {
   masks.get(layer.slot) is some(mask) and layer.part.has_mask(mask)
 }
 
-pub inline fn Layer.mask_in(self, masks: [Mask]) -> Mask {
+internal inline fn Layer.mask_in(self, masks: [Mask]) -> Mask {
   proved require has_mask(masks, self)
   claim every spot: Spot { grid.has(result, spot) == @covers(spot) }
 
@@ -135,7 +135,7 @@ pub spec fn MaskPool.keeps_all_but(self, square: Square, before: MaskPool) -> Bo
 }
 
 // Stores a part's mask, and returns its layer.
-pub inline fn MaskPool.add(
+internal inline fn MaskPool.add(
   edit self,
   rank: Rank,
   paint: Paint,
@@ -160,7 +160,7 @@ pub inline fn MaskPool.add(
   Layer { rank, slot, paint, part }
 }
 
-pub inline fn MaskPool.release(edit self, layer: Layer) {
+internal inline fn MaskPool.release(edit self, layer: Layer) {
   proved require @backs(layer)
   claim every slot: Slot {
     slot == layer.slot or @parts.get(slot) == (old @parts).get(slot)
@@ -171,7 +171,7 @@ pub inline fn MaskPool.release(edit self, layer: Layer) {
 }
 
 // Releases those of the layers that are older than `floor`.
-pub inline fn MaskPool.release_below(edit self, floor: Rank, list: [Layer]) {
+internal inline fn MaskPool.release_below(edit self, floor: Rank, list: [Layer]) {
   proved require stacks.are_distinct(list) and every layer in list { @backs(layer) }
   claim every slot: Slot {
     @parts.get(slot) == (old @parts).get(slot)

@@ -23,7 +23,12 @@ pub spec fn OwnMarks.agrees_with(self, ledger: Ledger, author: Author) -> Bool {
 }
 
 // Takes account of a message of this author's, which has just changed the ledger from `before`.
-pub fn OwnMarks.update(edit self, message: Message, ledger: Ledger, before: ProofOnly<Ledger>) {
+internal fn OwnMarks.update(
+  edit self,
+  message: Message,
+  ledger: Ledger,
+  before: ProofOnly<Ledger>,
+) {
   spec author = message.stamp.author
 
   proved require @agrees_with(before, author) and ledger.action_at(message.stamp) == message.action

@@ -22,7 +22,7 @@ pub spec fn Supplies.can_paint(self, layer: Layer, square: Square) -> Bool {
 pub data Coat { layer: Layer, mask: Mask }
 
 // Lays a layer over some of the pixels that it covers.
-pub inline fn paint(
+internal inline fn paint(
   layer: Layer,
   mask: Mask,
   square: Square,
@@ -80,7 +80,7 @@ simd fn paint_sticker(
 
 // Paints the layer at this position on a block that shows all the others. It's `visible` wherever
 // no later solid hides it.
-pub inline fn slip_in(
+internal inline fn slip_in(
   stack: [Layer],
   position: Size,
   visible: Mask,
@@ -187,7 +187,7 @@ inline fn glaze(
 // Paints the `changed` pixels. Apart from those that are `stale`, they already show the layers up
 // to the rank `painted`, unless a newer solid is about to cover them. Returns the stale pixels that
 // have no solid.
-pub simd fn replay(
+internal simd fn replay(
   stack: [Layer],
   changed: Mask,
   stale: Mask,

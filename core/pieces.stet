@@ -104,7 +104,7 @@ pub fn Cutter.new(extent: Extent, paper: Pixel) -> Cutter { Cutter { extent, pap
 
 pub fn Cutter.clear(edit self) { @pieces.clear() }
 
-pub fn Cutter.cut(edit self, rank: Rank, mark: Mark, window: Window, edit pool: MaskPool) {
+internal fn Cutter.cut(edit self, rank: Rank, mark: Mark, window: Window, edit pool: MaskPool) {
   spec job = Job { extent: old @extent, paper: old @paper, rank, mark, window }
 
   proved require pixels.is_opaque(@paper)

@@ -223,7 +223,7 @@ inline fn push_sweeps(
 }
 
 // Adds the pixels that the line covers in one row of the window's tiles to a band that's blank.
-pub inline fn Tracer.trace(self, line: Line, window: Window, row: Place, edit band: Band) {
+internal inline fn Tracer.trace(self, line: Line, window: Window, row: Place, edit band: Band) {
   proved require @is_ready_for(line) and band.is_blank()
   claim band.lies_in(window)
   claim every column in Int(window.left)..window.right + 1 {

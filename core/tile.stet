@@ -61,7 +61,7 @@ pub fn Tile.new(square: Square) -> Tile {
 pub inline fn Tile.prefetch(self) { @layers.sorted.prefetch(@layers.sorted.size - 1) }
 
 // Paints a layer at once, and returns the pixels that no newer solid hides.
-pub inline fn Tile.add(
+internal inline fn Tile.add(
   edit self,
   layer: Layer,
   supplies: Supplies,
@@ -139,7 +139,7 @@ inline fn Tile.insert(edit self, layer: Layer, position: Size, visible: Mask, hi
 
 // Adds a layer that's no newer than any other since the last `finish`. Returns whether it's a new
 // floor.
-pub inline fn Tile.stage(edit self, layer: Layer, masks: [Mask]) -> Bool {
+internal inline fn Tile.stage(edit self, layer: Layer, masks: [Mask]) -> Bool {
   proved require @is_valid() and @lacks(layer) and layers.has_mask(masks, layer)
   proved require every other in @staged { other.rank >= layer.rank }
   claim @has_added(layer, old self) and @looks_like(old self) and @staged == old @staged + [layer]
@@ -152,7 +152,7 @@ pub inline fn Tile.stage(edit self, layer: Layer, masks: [Mask]) -> Bool {
 }
 
 // Puts back a layer from beneath the floor. Returns whether it fills the last hole.
-pub inline fn Tile.restore(edit self, layer: Layer, masks: [Mask]) -> Bool {
+internal inline fn Tile.restore(edit self, layer: Layer, masks: [Mask]) -> Bool {
   proved require @is_valid() and @lacks(layer) and layers.has_mask(masks, layer)
   proved require @is_digging() and @rests_on(layer.rank + 1)
   claim @has_added(layer, old self) and @looks_like(old self) and @is_digging()
@@ -183,7 +183,7 @@ inline fn close(edit open: Mask, layer: Layer, masks: [Mask]) -> Bool {
 pub inline fn Tile.is_crowded(self) -> Bool { @layers.sorted.size + @layers.loose.size >= @limit }
 
 // Drops the layers that solids have buried, on a tile that's finished.
-pub simd fn Tile.bury(edit self, edit floor: Rank, edit pool: MaskPool) {
+internal simd fn Tile.bury(edit self, edit floor: Rank, edit pool: MaskPool) {
   proved require @is_valid() and @is_finished() and @is_backed_by(pool)
   proved require @rests_on(floor) and @starts_at(floor)
   claim floor >= old floor and @has_dropped_below(floor, old self, pool, old pool)
@@ -211,7 +211,7 @@ pub simd fn Tile.bury(edit self, edit floor: Rank, edit pool: MaskPool) {
   @limit = count + max(count / 2, min_growth)
 }
 
-pub fn Tile.drop_below(edit self, floor: Rank, edit pool: MaskPool) {
+internal fn Tile.drop_below(edit self, floor: Rank, edit pool: MaskPool) {
   proved require @is_valid() and @is_backed_by(pool) and @rests_on(floor)
   proved require every layer in @staged { layer.rank >= floor }
   claim @has_dropped_below(floor, old self, pool, old pool)
@@ -239,7 +239,7 @@ pub fn Tile.drop_below(edit self, floor: Rank, edit pool: MaskPool) {
 
 // Takes out the layers of this rank, if there are any. Returns whether that leaves pixels to
 // `finish`.
-pub simd fn Tile.remove(edit self, rank: Rank, edit pool: MaskPool) -> Bool {
+internal simd fn Tile.remove(edit self, rank: Rank, edit pool: MaskPool) -> Bool {
   proved require @is_valid() and @is_backed_by(pool)
   proved require every layer in @staged { layer.rank >= rank }
   claim @is_valid() and @looks_like(old self) and @is_backed_by(pool)
@@ -370,7 +370,7 @@ inline fn drop_hidden(edit mask: Mask, above: [Layer], masks: [Mask]) {
 pub data Finished { area: Area?, has_holes: Bool }
 
 // Brings the block up to date.
-pub simd fn Tile.finish(
+internal simd fn Tile.finish(
   edit self,
   floor: Rank,
   supplies: Supplies,

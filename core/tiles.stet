@@ -36,7 +36,7 @@ pub type Tiles {
     @extent == old @extent and @paper == old @paper and @count() == (old self).count()
   }
 
-pub fn Tiles.new(extent: Extent, paper: Pixel) -> Tiles {
+internal fn Tiles.new(extent: Extent, paper: Pixel) -> Tiles {
   proved require pixels.is_opaque(paper)
   claim result.extent == extent and result.paper == paper
   claim every i in 0..result.count() {
@@ -90,7 +90,7 @@ inline fn Tiles.make(edit self, index: u32) {
 fn new_tile(square: Square) -> Box<Tile> { Box.of(Tile.new(square)) }
 
 // Paints a layer at once, and returns the pixels that may have changed.
-pub inline fn Tiles.add(
+internal inline fn Tiles.add(
   edit self,
   index: u32,
   layer: Layer,
@@ -126,7 +126,7 @@ pub inline fn Tiles.add(
   visible
 }
 
-pub inline fn Tiles.bury_if_crowded(edit self, index: u32, edit pool: MaskPool) {
+internal inline fn Tiles.bury_if_crowded(edit self, index: u32, edit pool: MaskPool) {
   spec before = (old self).cell(index)
 
   proved require @is_backed_by(pool) and before.is_at_rest()
@@ -143,7 +143,7 @@ pub inline fn Tiles.bury_if_crowded(edit self, index: u32, edit pool: MaskPool) 
 }
 
 // Adds a layer for `finish` to paint.
-pub inline fn Tiles.stage(edit self, index: u32, layer: Layer, pool: MaskPool) {
+internal inline fn Tiles.stage(edit self, index: u32, layer: Layer, pool: MaskPool) {
   spec before = (old self).cell(index)
 
   proved require @can_take(index, layer, pool)
@@ -162,7 +162,7 @@ pub inline fn Tiles.stage(edit self, index: u32, layer: Layer, pool: MaskPool) {
 }
 
 // Takes out the layers of this rank. Returns whether that leaves pixels to `finish`.
-pub inline fn Tiles.remove(edit self, index: u32, rank: Rank, edit pool: MaskPool) -> Bool {
+internal inline fn Tiles.remove(edit self, index: u32, rank: Rank, edit pool: MaskPool) -> Bool {
   spec before = (old self).cell(index)
 
   proved require index < @count()
@@ -186,7 +186,7 @@ pub inline fn Tiles.remove(edit self, index: u32, rank: Rank, edit pool: MaskPoo
 }
 
 // Brings a tile's pixels up to date, apart from any holes.
-pub fn Tiles.finish(edit self, index: u32, edit pool: MaskPool, ledger: Ledger) -> Finished {
+internal fn Tiles.finish(edit self, index: u32, edit pool: MaskPool, ledger: Ledger) -> Finished {
   spec before = (old self).cell(index)
 
   proved require index < @count() and @is_backed_by(pool) and before.follows(ledger)
@@ -234,7 +234,7 @@ pub fn Tiles.finish(edit self, index: u32, edit pool: MaskPool, ledger: Ledger) 
 
 // Puts back a layer from beneath the floor. If it fills the last hole, it's the new floor, and this
 // returns true.
-pub inline fn Tiles.restore(edit self, index: u32, layer: Layer, pool: MaskPool) -> Bool {
+internal inline fn Tiles.restore(edit self, index: u32, layer: Layer, pool: MaskPool) -> Bool {
   spec before = (old self).cell(index)
 
   proved require @can_take(index, layer, pool) and layer.rank < before.floor and before.is_digging()
@@ -252,7 +252,7 @@ pub inline fn Tiles.restore(edit self, index: u32, layer: Layer, pool: MaskPool)
 }
 
 // Call this when a dig has run out of marks.
-pub fn Tiles.clear_floor(edit self, index: u32) {
+internal fn Tiles.clear_floor(edit self, index: u32) {
   spec before = (old self).cell(index)
 
   require index < @floors.size

@@ -371,6 +371,7 @@ proof fn settling_shows_nothing_new(
 ) {
   require tile.is_valid() and tile.is_surveyed(tile.staged, false, is_changed, spot)
   require tile.is_pending(spot) or pixel == tile.color(spot)
+  require settled.size <= Size.max_items()
   require stack.is_stack(settled) and every layer: Layer { settled.has(layer) == tile.has(layer) }
   claim is_ready_to_replay(settled, tile.newest(), is_changed, spot, tile.square.paper, pixel)
 

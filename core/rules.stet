@@ -1,7 +1,7 @@
 // The rules of NOTES.md that take several calls, and the lemmas behind a drawing's claims. This
 // file is only here for its proofs.
 
-part of doodles
+part of drawing
 
 spec fn Drawing.looks_like(self, other: Drawing) -> Bool {
   every y in 0..@height() {
@@ -113,7 +113,7 @@ fn loading_gives_the_same_picture(saved: Drawing, edit loaded: Drawing) {
   proved require loaded.has_canvas_of(saved) and loaded.ledger.entries.is_empty()
   claim loaded.has_ledger_of(saved) and loaded.looks_like(saved)
 
-  _ = loaded.receive_all(decode(encode(saved.history())) else return)
+  _ = loaded.receive_all(reader.decode(writer.encode(saved.history())) else return)
   prove loaded.has_ledger_of(saved)
   proof same_marks_look_alike(loaded, saved)
 }
