@@ -60,6 +60,7 @@ inline fn Canvas.dig_down(edit self, edit digging: Set<u32>, ledger: Ledger) {
   holed = digging.keys()
   prove every i: u32 { digging.has(u32(i)) == holed.has(u32(i)) }
   var bounds = @tiles.window_around(holed) else return
+  var shrink_at = holed.size / 2
   var previous = holed.map(index => @tiles.floors[index]).max() else return
   prove every i in 0..@tiles.count() {
     if digging.has(u32(i)) { @tiles.cell(i).floor <= previous }
@@ -83,10 +84,14 @@ inline fn Canvas.dig_down(edit self, edit digging: Set<u32>, ledger: Ledger) {
     site = @sites.sorted[at]
     proof marks_lie_in_their_sites(@tiles, @scene, site.rank)
     if site.rank == previous or @buried_part(site, bounds, digging) is none { continue }
-    size = digging.size
     @dig_up(site.rank, bounds, edit digging, ledger)
     previous = site.rank
-    if digging.size < size { bounds = @tiles.window_around(digging.keys()) else return }
+
+    // Shrinking the bounds visits every tile that's left, so it waits until half have been filled.
+    if digging.size <= shrink_at {
+      bounds = @tiles.window_around(digging.keys()) else return
+      shrink_at = digging.size / 2
+    }
   }
 }
 
