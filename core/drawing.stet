@@ -142,7 +142,7 @@ pub fn Drawing.whole_area(self) -> Area { Area { x: 0, y: 0, width: @width(), he
 
 // Adds a mark by this device's author, on top of every mark that the device has received.
 pub fn Drawing.draw(edit self, take mark: Mark, now: Moment) -> Change fails OutOfStamps {
-  claim fails == (old @ledger.latest == stamps.last_time)
+  claim fails == any stamp, _ in old @ledger.entries { stamp.time == stamps.last_time }
   claim if succeeds {
     result.message.action == :draw(mark) and @ledger.has_taken([result.message], old @ledger)
   }
@@ -155,6 +155,13 @@ pub fn Drawing.draw(edit self, take mark: Mark, now: Moment) -> Change fails Out
 
   claim if succeeds {
     every stamp, _ in old @ledger.entries { stamp < result.message.stamp }
+  }
+
+  // Its time is the clock's, moved forward no further than that takes.
+  claim if succeeds {
+    time = result.message.stamp.time
+    time == max(now.ms(), 1)
+      or (time > now.ms() and any stamp, _ in old @ledger.entries { time == stamp.time + 1 })
   }
 
   // The mark goes over the picture as it was.

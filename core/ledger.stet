@@ -60,6 +60,9 @@ pub type Ledger {
   album: Album,
 }
   claim every stamp, _ in @entries { @latest is some(time) and stamp.time <= time }
+  claim if @latest is some(time) {
+    any stamp, _ in @entries { stamp.time == time }
+  }
 
 // What a message did to the ledger. `replaced` holds the mark that no longer counts.
 pub type Outcome = ignored | added | replaced(Mark)
