@@ -23,6 +23,16 @@ pub fn paint(messages: [Message], width: Int, height: Int, paper: Color) -> List
   picture
 }
 
+// Returns one pixel of a history, which is oldest first and has one message for each stamp.
+pub fn pixel_of(history: [Message], x: Int, y: Int, paper: Color) -> Color {
+  var pixel = paper
+  for message in history {
+    if color_of(message.action, x, y, paper) is some(color) { pixel = over(color, pixel) }
+  }
+
+  pixel
+}
+
 // Follows a drawing call by call. Each pixel has a list of the marks on it, oldest first.
 pub type Tracker {
   width: Int,
