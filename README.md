@@ -46,7 +46,9 @@ A mark is one of these:
 - `:eraser(line)`, which brings back the paper where older marks were.
 - `:sticker(corner, picture)`, an RGBA picture with an alpha for each pixel.
 
-Messages are trusted. They have no checksum or signature, so carry them over a connection that checks both the bytes and the sender, and limits their size. NOTES.md has the finer rules.
+Messages are trusted. They have no checksum or signature, so carry them over a connection that checks both the bytes and the sender, and limits their size. Give saved bytes a checksum too.
+
+Save each message of your own before you send it. A device that restarts without a mark that it sent may use that stamp again, and then one of the two marks is lost. NOTES.md has the finer rules.
 
 ## The demo
     stet build demo/main.stet -o tmp/demo && tmp/demo
@@ -56,9 +58,11 @@ Two people draw for three days with no connection, and then get each other's mes
 ## How it works
 A mark's stamp is its time and its author. The canvas is cut into tiles of 32 x 32, and each tile keeps the parts of marks that lie in it, in order. Each pixel has an order stamp, which is the place in that list of the newest opaque mark on it. A late opaque stroke or eraser takes only the pixels that have an older stamp, so it's drawn once, however late it is. The stamps are stored as bit planes, and are brought up to date when a late mark needs them.
 
-Translucent marks are replayed on just the pixels where something changed beneath them, and undo replays just the pixels where the mark could be seen. The worst case is a mark that arrives beneath many translucent ones, since each of those is blended again. `receive_all` does that once for a whole batch.
+Translucent marks are replayed on just the pixels where something changed beneath them, and undo replays just the pixels where the mark could be seen. The worst case is a mark that arrives beneath many translucent ones, since each of those is blended again. `receive_all` does that once for a whole batch. But each undo, even in a batch, may look through all the marks that its tiles keep, so undoing 50,000 of 100,000 marks on one spot takes seconds.
 
-Once opaque marks cover a whole tile, it drops what's beneath them, and a late mark that's buried everywhere isn't traced at all. Every mark is still kept until it's undone, because undoing another may uncover it. A point usually takes one byte, and stickers share their pictures. A pixel takes about 5 bytes once its tile has been drawn in.
+Once opaque marks cover a whole tile, it drops what's beneath them, and a late mark that's buried everywhere isn't traced at all. Every mark is still kept until it's undone, because undoing another may uncover it. Such an undo searches the older marks, and can take about as long as loading the drawing.
+
+A point usually takes one byte, and stickers share their pictures. A pixel takes about 5 bytes once its tile has been drawn in, and a message of under 1 KB can draw in every tile, so choose a canvas that fits in memory. A mark also takes about 150 bytes in each tile that keeps it, which is 300 KB for a translucent wash over 1920 x 1080.
 
 `history`, `encode` and `decode` use several cores for thousands of messages. Everything else runs on the caller's thread.
 
@@ -84,7 +88,7 @@ These hold for every call that returns. The claims are on the public calls in do
 **The picture**
 - `pixel` and `rgba` give the color that you get by laying the marks that count on the paper, oldest first, with each blend rounded to the nearest. An eraser lays paper, so it can't affect a later mark. That holds whatever was slipped in late, replayed, buried or dug up. core/scene.stet defines this picture.
 - Adding or undoing a mark leaves alone each pixel where a newer mark is opaque.
-- `draw` lays its mark over the picture as it was, with a stamp after every one that the device has seen, whatever its clock says.
+- `draw` lays its mark over the picture as it was, with a stamp after every one that the device has seen, whatever its clock says. The stamp's time is the clock's, moved forward no further than that takes. It fails only if a message has used the last possible time.
 - Every pixel that `draw`, `undo`, `receive` or `receive_all` changes is in an area that it returns. Those areas are on the canvas, and don't overlap.
 
 **The messages**
@@ -98,8 +102,9 @@ These hold for every call that returns. The claims are on the public calls in do
 - No bytes make `decode` panic.
 
 ### Where the proofs stop
-- **The brush's shape is only tested.** A line is proved to cover just the pixels that core/spans.stet and core/steps.stet work out for its segments, within the tiles around it. That those are the track of a round brush isn't proved. test/brushes.sh compares every shape in the built-in table, and some segments of every radius, with a plain painter (tests/plain.stet). A sticker's pixels are proved in full.
-- **That the areas are no larger than they need to be is only tested.**
+- **The brush's shape is only tested.** A line is proved to cover just the pixels that core/spans.stet and core/steps.stet work out for its segments, within the tiles around it. That those are the track of a round brush isn't proved. test/brushes.sh compares every shape in the built-in table, and some segments of every radius, with a plain painter (tests/plain.stet), and core/spans.tests compares the edges of random segments. A sticker's pixels are proved in full.
+- **How large the areas are is only tested.** They're boxes around the pixels where a mark was added or undone and no newer opaque one hides it, whether or not those changed. The claims would allow the whole canvas.
 - **That the bytes are Stet's standard format is only tested,** against its own writer and reader. So is that `decode` refuses what that reader refuses.
-- **Only `decode` and `pixel` are proved never to panic.** In the other calls, indexes and sums are checked at run time. Nothing is proved about time or memory.
+- **Only `decode` and `pixel` are proved never to panic.** In the other calls, indexes and sums are checked at run time. test/edges.sh plays random histories at the limits of every type.
+- **Nothing is proved about time or memory.** test/digs.sh times the undos that uncover a large drawing, and core/canvas.tests checks that the masks of buried and undone marks are used again.
 - **The proofs are about the source, and not the vector code that it's compiled to.** So test/deep.sh plays deep random histories on several rows of tiles, with and without AVX-512. After every call, it compares the pixels, the areas and `newest_own_mark` with the plain painter's.

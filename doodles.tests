@@ -157,6 +157,19 @@ test "a new mark doesn't take the stamp of an undo that came without its mark" {
   expect letters_of(drawing) == "rrrr...."
 }
 
+test "a device with a slow clock uses a stamp again if it restarts without its last mark" {
+  var ship = Drawing.new(seafarer, 8, 1), home = Drawing.new(child, 8, 1)
+  _ = ship.receive(home.draw(:stroke(across(0, 1), green), noon + 1h).message)
+  earlier_save = ship.history()
+  _ = home.receive(ship.draw(:stroke(across(2, 3), red), noon).message)
+
+  (saved, letters) = each((ship.history(), "ggrrbb.."), (earlier_save, "gg..bb.."))
+  var restarted = Drawing.new(seafarer, 8, 1)
+  _ = restarted.receive_all(saved)
+  _ = home.receive(restarted.draw(:stroke(across(4, 5), blue), noon + 10m).message)
+  expect letters_of(home) == letters
+}
+
 test "drawing is refused once a forged message has used the last time" {
   var drawing = strip_with([undone((1 << 55) - 1, seafarer)])
   expect drawing.draw(:stroke(across(0, 3), red), noon) fails OutOfStamps {}
