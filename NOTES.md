@@ -1,10 +1,7 @@
 # Notes
 
 ## Open questions
-- **What is "the agreed order"?** SPEC.md doesn't say. We order marks by the time at which they were made, and move a slow clock forward so that a new mark is always above all that its author has seen. So an eraser also rubs out an earlier mark that its author hadn't received yet.
-- **May one person undo the other's stroke?** We say no. They can erase it, and that eraser can be undone.
-- **May a mark be lost when a device restarts from an older save?** Today it can. While a device's clock is behind the newest mark, it counts on from that mark's time. So if it sends a mark, restarts without it and draws again, both marks get one stamp, and only one is kept. README.md tells hosts to save before they send. The alternative is a random number in each stamp, which changes the messages and the saved bytes.
-- **Should the bytes have a checksum?** We leave that to the host. About one flipped bit in four reads as a different, valid message, which then spreads to the other device. A checksum would refuse those, but changes the bytes.
+None.
 
 ## Rules that must always hold
 1. Once we both have the same marks, we see the same picture, in whatever order they came.
@@ -14,8 +11,16 @@
 5. What I draw now goes on top of everything that I can see, even if my clock is wrong.
 6. The screen never goes stale: every pixel that a call changes is in an area that it returns.
 7. What I save or send reads back as it was, and damaged bytes never crash the reader.
+8. Nobody undoes another's mark. They can erase it, and that eraser can be undone.
+9. If a link's packets keep getting through and the hosts keep trying again, we both end with all of each other's messages. Neither side says that it's in step unless the other has shown that it held exactly what this one holds now.
+10. No packet is larger than the size that its link was given.
+11. Whatever happens to the packets, a link only adds messages that the other side really had.
+12. A packet that's damaged, shortened or for another drawing is refused, and changes nothing. No bytes crash a link.
 
 ## Other rules
+- The agreed order is by the time at which marks were made, with a slow clock moved forward so that a new mark is above all that its author has seen. So an eraser also rubs out an earlier mark that its author hadn't received yet.
+- A stamp is only a time and an author, so a host saves its own marks before it sends them or asks for packets.
+- The bytes of `encode` have no checksum. Only a link's packets do.
 - Of two marks made in the same millisecond, the one with the higher author number is on top.
 - If one device's clock is far ahead, then until real time catches up, marks made apart are ordered by how many each side has made, and not by when.
 - If two different marks have one stamp, as when two devices share an author number, every device keeps the same one and drops the other.
@@ -27,3 +32,8 @@
 - What lies off the canvas isn't painted, but stays in the history.
 - A returned area may include pixels that didn't change, or have none that did, as for an invisible stroke, or a mark that comes in one batch with its undo.
 - If a forged message uses the last possible time, over a million years away, `draw` fails with `OutOfStamps` from then on. Receiving and undoing still work.
+- A link catches up every message that counts, whoever made it and however it got there. A mark is painted whole, as soon as it has arrived.
+- A mark that's undone before its sending begins travels only as its undo.
+- A sticker's picture isn't sent to a side that has it in a mark that counts.
+- A dropped connection doesn't make a large mark start again, and a device that restarts gets everything back over a new link.
+- Two sides that are in step send nothing until a drawing changes, a packet arrives or a host says to try again. A small new mark then travels in the very next packet.
