@@ -23,7 +23,7 @@ pub type Entry =
   | sticker(Point, Frozen<Picture>)
   | undo
 
-fn Entry.new(action: Action, edit album: Album) -> Entry {
+pub fn Entry.new(action: Action, edit album: Album) -> Entry {
   claim result.action() == action
 
   match action {

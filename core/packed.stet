@@ -1,5 +1,7 @@
-// Lines as they're stored. A point usually takes one byte, since it's near the one before.
+// Lines as they're stored, and as a link sends them. A point usually takes one byte, since it's
+// near the one before.
 
+import cursor { Cursor }
 import ./marks { Line, Point }
 
 // A step is the difference between two neighboring points, plus `bias`, modulo 2^16. `digits` has
@@ -164,6 +166,30 @@ inline fn with_digit(step: Point, digits: u8, place: DigitPlace) -> Point {
 
 inline fn moved(point: Point, step: Point) -> Point {
   Point { x: point.x +% step.x, y: point.y +% step.y }
+}
+
+pub fn PackedLine.put(self, edit out: List<u8>) {
+  out.push(@radius)
+  first = @first else return
+  put_point(edit out, first)
+  out.push(@depth)
+  out.extend(@digits)
+}
+
+// Reads what `put` wrote, which has to be all that's left.
+pub fn read_line(edit input: Cursor) -> Line? {
+  radius = input.u8()
+  if input.is_at_end() { return Line { points: [], radius } }
+  first = read_point(edit input)
+  depth = try Depth.of(input.u8())
+  if input.remaining() % depth != 0 { return none }
+  PackedLine { first, radius, depth, digits: input.bytes(input.remaining()) }.unpack()
+}
+
+pub fn put_point(edit out: List<u8>, point: Point) { out.put_le32(as_word(point)) }
+
+pub fn read_point(edit input: Cursor) -> Point {
+  Point { x: i16.wrap(input.le16()), y: i16.wrap(input.le16()) }
 }
 
 // The line that this stands for.

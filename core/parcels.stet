@@ -1,0 +1,124 @@
+// What a link carries: messages, and their pictures apart from them. A parcel is named by a hash of
+// its bytes, so a name means the same on both sides, however late it comes and whoever restarts.
+
+import cursor { Cursor }
+import siphash
+import ./ledger { Action, Entry, Message }
+import ./marks { Color, Picture, Point }
+import ./packed
+import ./stamps { Rank, Stamp }
+
+// A message's hash only has to differ from the others with its stamp, but a picture's has to differ
+// from every other picture's. So it's twice as long.
+pub data PictureId { low: u64, high: u64 }
+
+pub type Name = message(Rank, u64) | picture(PictureId)
+
+// A sticker, apart from its picture.
+pub data Placing { stamp: Stamp, corner: Point }
+
+pub type Parcel = message(Message) | sticker(Placing, PictureId) | picture(Picture)
+
+// A parcel's first byte is the position of one of these.
+type Kind = stroke | eraser | sticker | undo | picture
+
+pub fn Placing.message(self, picture: Picture) -> Message {
+  Message { stamp: @stamp, action: :draw(:sticker(@corner, picture)) }
+}
+
+// The keys are no secret, since these hashes only guard against chance.
+pub fn hash_of(bytes: [u8]) -> u64 { siphash.siphash([0; 16], bytes) }
+
+pub fn picture_id_of(bytes: [u8]) -> PictureId {
+  PictureId { low: hash_of(bytes), high: siphash.siphash([1; 16], bytes) }
+}
+
+// `bytes` are those that the parcel was read from.
+pub fn Parcel.name(self, bytes: [u8]) -> Name {
+  match self {
+    :message(message) => :message(stamps.rank_of(message.stamp), hash_of(bytes))
+    :sticker(placing, _) => :message(stamps.rank_of(placing.stamp), hash_of(bytes))
+    :picture(_) => :picture(picture_id_of(bytes))
+  }
+}
+
+pub fn message_bytes(stamp: Stamp, entry: Entry, picture: PictureId?) -> List<u8> {
+  var out = List<u8>()
+  out.push(u8(Int(kind_of(entry))))
+  out.put_le64(u64(stamps.rank_of(stamp)))
+  match entry {
+    :stroke(line, color) => {
+      out.extend([color.red, color.green, color.blue, color.alpha])
+      line.put(edit out)
+    }
+    :eraser(line) => line.put(edit out)
+    :sticker(corner, _) => {
+      packed.put_point(edit out, corner)
+      put_picture_id(edit out, picture else panic("a sticker comes with its picture's id"))
+    }
+    :undo => {}
+  }
+
+  out
+}
+
+table kind_of(entry: Entry) -> Kind {
+  :stroke(_, _)  => :stroke
+  :eraser(_)     => :eraser
+  :sticker(_, _) => :sticker
+  :undo          => :undo
+}
+
+pub fn picture_bytes(picture: Picture) -> List<u8> {
+  var out: List<u8> = [u8(Int(Kind.picture))]
+  out.put_le16(picture.width)
+  out.put_le16(picture.height)
+  out.extend(picture.rgba)
+  out
+}
+
+pub fn put_picture_id(edit out: List<u8>, id: PictureId) {
+  out.put_le64(id.low)
+  out.put_le64(id.high)
+}
+
+pub fn read_picture_id(edit input: Cursor) -> PictureId {
+  PictureId { low: input.le64(), high: input.le64() }
+}
+
+pub fn decode(bytes: [u8]) -> Parcel? {
+  claim never panics
+
+  var input = cursor.new(bytes)
+  parcel = read_parcel(edit input) catch cursor.Error(_) { return none }
+  if input.is_at_end() { parcel } else { none }
+}
+
+fn read_parcel(edit input: Cursor) -> Parcel? {
+  match try Kind.all.get(input.u8()) {
+    :stroke => {
+      stamp = try read_stamp(edit input)
+      color = Color { red: input.u8(), green: input.u8(), blue: input.u8(), alpha: input.u8() }
+      line = try packed.read_line(edit input)
+      :message(Message { stamp, action: :draw(:stroke(line, color)) })
+    }
+    :eraser => {
+      stamp = try read_stamp(edit input)
+      :message(Message { stamp, action: :draw(:eraser(try packed.read_line(edit input))) })
+    }
+    :sticker => {
+      placing = Placing { stamp: try read_stamp(edit input), corner: packed.read_point(edit input) }
+      :sticker(placing, read_picture_id(edit input))
+    }
+    :undo => :message(Message { stamp: try read_stamp(edit input), action: :undo })
+    :picture => {
+      (width, height) = (input.le16(), input.le16())
+      :picture(Picture { width, height, rgba: input.bytes(Int(width) * height * 4) })
+    }
+  }
+}
+
+fn read_stamp(edit input: Cursor) -> Stamp? {
+  rank = input.le64()
+  Stamp { time: try stamps.Time.of(Int(rank >> 8)), author: u8.wrap(rank) }
+}
