@@ -30,7 +30,7 @@ pub fn Album.release(edit self, picture: Picture) {
   if page.stickers > 1 { page.stickers -= 1 } else { _ = @pages.swap_remove(key) }
 }
 
-simd fn fingerprint(picture: Picture) -> u64 {
+pub simd fn fingerprint(picture: Picture) -> u64 {
   var lanes = [u32(0); 64], at: Size = 0
   while at + 256 <= picture.rgba.size {
     for k in 0..64 {

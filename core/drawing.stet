@@ -48,9 +48,12 @@ UndoRefusal is Shown {
 // One device's copy of the drawing.
 pub type Drawing {
   pub readonly author: Author,
-  ledger: Ledger,
+  internal readonly ledger: Ledger,
   canvas: Canvas,
   own_marks: OwnMarks = OwnMarks.new(),
+  // Each stamp whose mark was undone or overruled, in turn. Links look here for what has changed,
+  // and at the end of the ledger's entries for what's new.
+  internal readonly replaced: List<Stamp> = [],
 }
   claim @own_marks.agrees_with(@ledger, @author)
   // The canvas shows exactly the ledger's marks. `pixel` and `rgba` say what that means.
@@ -139,6 +142,7 @@ pub fn Drawing.new(author: Author, width: Side, height: Side, paper: Paper = whi
 pub fn Drawing.width(self) -> Side { @canvas.tiles.extent.width }
 pub fn Drawing.height(self) -> Side { @canvas.tiles.extent.height }
 pub fn Drawing.whole_area(self) -> Area { Area { x: 0, y: 0, width: @width(), height: @height() } }
+internal fn Drawing.paper(self) -> Color { pixels.unpack(@canvas.tiles.paper) }
 
 // Adds a mark by this device's author, on top of every mark that the device has received.
 pub fn Drawing.draw(edit self, take mark: Mark, now: Moment) -> Change fails OutOfStamps {
@@ -227,6 +231,7 @@ pub fn Drawing.receive(edit self, message: Message) -> List<Area> {
   }
 
   outcome = record(edit @ledger, edit @own_marks, @author, message)
+  if outcome is :replaced(_) { @replaced.push(message.stamp) }
   found = if outcome is :added and message.action is :draw(mark) {
     @canvas.add(stamps.rank_of(message.stamp), mark, @ledger)
   } else {
@@ -266,6 +271,7 @@ pub fn Drawing.receive_all(edit self, messages: [Message]) -> List<Area> {
       identical(@ledger, old @ledger)
         and identical(@canvas, old @canvas)
         and identical(@own_marks, old @own_marks)
+        and identical(@replaced, old @replaced)
     }
 
     if order.get(turn + 2) is some(later) and messages[later].action is :draw(mark) {
@@ -274,6 +280,7 @@ pub fn Drawing.receive_all(edit self, messages: [Message]) -> List<Area> {
 
     spec before = @ledger
     outcome = record(edit @ledger, edit @own_marks, @author, messages[i])
+    if outcome is :replaced(_) { @replaced.push(messages[i].stamp) }
     stage(edit @canvas, messages[i], outcome, proof_only(before), proof_only(@ledger))
     proof ledger.batches_join(old @ledger, batch[..turn], before, [messages[i]], @ledger)
   }
