@@ -1,0 +1,174 @@
+// Numbers a link's packets, and keeps track of what each side has heard of the other.
+//
+// With no clock and no random numbers, a link can't name its sessions. So one that learns that an
+// earlier link of its device had got to a higher number skips past that, and its packets then count
+// as the newest. The numbers only save bytes: no mix-up of them can add a wrong message.
+
+import cursor { Cursor }
+import leb128
+
+// `sending` has more to send, and `waiting` has only questions that haven't been answered.
+pub type Activity = idle | waiting | sending
+
+// A link's first packet is a `hello`, and its first after trying again is a `retry`.
+pub type Call = plain | retry | hello
+
+// `total` is that of the side's catalog.
+pub data Status { total: u64, activity: Activity }
+
+pub data Header {
+  status: Status,
+  call: Call,
+  wants_reply: Bool,
+  // If the body is a repeat, how many packets ago it was first sent.
+  age: u8,
+  number: Size,
+  // The highest number that the sender has had from the other side, or 0.
+  heard: Size,
+}
+
+pub type Contact {
+  // Every number of this link's own is above `start`, and the latest is `sent`.
+  start: Size,
+  pub readonly sent: Int,
+  pub readonly heard: Size = 0,
+  // The other side's newest header, unless there's reason to doubt it.
+  pub readonly peer: Header? = none,
+  // A body's questions are out of date if its number is up to `floor`, or is in `seen`.
+  floor: Size = 0,
+  seen: Set<Int> = Set(),
+  call: Call = :hello,
+  owes_reply: Bool = false,
+  told: Status? = none,
+  last_body: List<u8> = [],
+  last_body_number: Int = 0,
+  // Our packets up to this number, or their answers, may have been lost.
+  doubted: Int = 0,
+}
+
+// A device that holds more starts at a higher number. So after a restart, a late request for what
+// it has since got usually looks as old as it is.
+pub fn Contact.new(messages_held: Size) -> Contact {
+  start = messages_held * 64
+  Contact { start, sent: start }
+}
+
+pub fn Contact.agrees_with(self, total: u64) -> Bool { @peer?.status.total == total }
+
+pub fn Contact.try_again(edit self) {
+  if @call is :plain { @call = :retry }
+  @doubt()
+}
+
+fn Contact.doubt(edit self) { @doubted = @last_body_number }
+
+// A question that was asked in a packet up to this number, and is still open, won't be answered.
+// Only a call to try again starts that count, since a packet that's merely overtaken costs nothing.
+pub fn Contact.lost_up_to(self) -> Int {
+  if @peer is some(peer) and peer.status.activity is not :sending {
+    min(@doubted, peer.heard)
+  } else {
+    0
+  }
+}
+
+pub fn Contact.forget_last_body(edit self) { @last_body = [] }
+
+// Returns whether the packet's questions should be answered.
+pub fn Contact.hear(edit self, header: Header) -> Bool {
+  if header.heard > @sent {
+    (@start, @sent) = (header.heard, header.heard)
+    @try_again()
+  }
+
+  is_for_an_earlier_link = 0 < header.heard <= @start
+  is_newest = header.number > @heard
+  if is_newest {
+    @heard = header.number
+    @peer = if is_for_an_earlier_link { none } else { header }
+  } else if header.call is :hello {
+    // Either it's late, or the other side has restarted. Its next packet will tell.
+    if not @agrees_with(header.status.total) { @peer = none }
+    @try_again()
+  }
+
+  if header.call is not :plain { @doubt() }
+  if header.wants_reply { @owes_reply = true }
+
+  body_number = header.number - header.age
+  is_new = body_number > @floor and @seen.add(body_number)
+
+  // Its earlier questions have all been answered, or will be asked again.
+  if is_newest and (header.status.activity is :idle or header.call is not :plain) {
+    (@floor, @seen) = (header.number, Set())
+  }
+
+  is_new and not is_for_an_earlier_link
+}
+
+// The room that the next header takes.
+pub fn Contact.header_size(self) -> Size {
+  claim result <= 30
+
+  10 + @numbers().size
+}
+
+fn Contact.numbers(self) -> List<u8> {
+  var out = List<u8>()
+  leb128.put(edit out, u64(@sent + 1))
+  leb128.put(edit out, u64(@heard))
+  out
+}
+
+// Returns a header and a body, or none if there's nothing to say.
+pub fn Contact.speak(edit self, status: Status, body: [u8], room: Size) -> List<u8>? {
+  require body.size <= room
+  claim if result is some(contents) { contents.size <= (old self).header_size() + room }
+
+  if not (body.size > 0 or @call is not :plain or @owes_reply or @is_news(status)) { return none }
+  numbers = @numbers()
+  @sent += 1
+  if body.size > 0 { (@last_body, @last_body_number) = (body, @sent) }
+
+  // A retry with nothing new repeats the last body. Otherwise a connection that only let the first
+  // packet of each try through would never carry an answer.
+  age = @sent - @last_body_number
+  has_body = age == 0 or (@call is :retry and age <= 255 and @last_body.size <= room)
+  wants_reply = @call is not :plain or (status.activity is not :sending and not @is_heard())
+  flags = Int(status.activity) + Int(@call) * 4 + Int(wants_reply) * 16
+  var out: List<u8> = [u8(flags), if has_body { u8(age) } else { 0 }]
+  out.put_le64(status.total)
+  out.extend(numbers)
+  if has_body { out.extend(@last_body) }
+  (@call, @owes_reply, @told) = (:plain, false, status)
+  out
+}
+
+fn Contact.is_heard(self) -> Bool { (@peer?.heard else 0) >= @last_body_number }
+
+// A new status can wait until the other side has finished sending, unless that's waiting for ours.
+fn Contact.is_news(self, status: Status) -> Bool {
+  @told != status and (@peer?.status.activity != :sending or @told?.activity == :sending)
+}
+
+// Returns the header and the body.
+pub fn decode(contents: [u8]) -> (Header, [u8])? {
+  claim never panics
+
+  var input = cursor.new(contents)
+  header = try (read_header(edit input) catch cursor.Error(_) { none })
+  (header, input.rest)
+}
+
+fn read_header(edit input: Cursor) -> Header? {
+  (flags, age) = (input.u8(), input.u8())
+  if flags >= 32 { return none }
+  Header {
+    status: Status { total: input.le64(), activity: try Activity.all.get(flags % 4) },
+    call: try Call.all.get(flags / 4 % 4),
+    wants_reply: flags >= 16,
+    age,
+    number: input.varint_size(),
+    heard: input.varint_size(),
+  }
+}
