@@ -4,8 +4,10 @@ pub module
 
 import ./core/areas
 import ./core/drawing
+import ./core/envelope
 import ./core/grid
 import ./core/ledger
+import ./core/link
 import ./core/marks
 import ./core/reader
 import ./core/stamps
@@ -28,6 +30,9 @@ pub type Change = drawing.Change
 pub type OutOfStamps = drawing.OutOfStamps
 pub type UndoRefusal = drawing.UndoRefusal
 pub type Drawing = drawing.Drawing
+pub type PacketSize = link.PacketSize
+pub type PacketRefusal = envelope.PacketRefusal
+pub type Link = link.Link
 
 pub const white: Paper = drawing.white
 

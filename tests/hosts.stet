@@ -1,0 +1,99 @@
+// Two hosts with a link between them, and what their packets cost.
+
+import doodles { Area, Author, Color, Drawing, Line, Link, Mark, Message, PacketSize, Point, Stamp }
+
+pub type Packet = List<u8>
+
+pub const drawing_number = 7
+
+pub data Setup { width: Int = 1920, height: Int = 1080, max_packet: PacketSize = 340 }
+
+pub data Host { drawing: Drawing, link: Link, bytes_sent: Int = 0 }
+
+pub fn Host.new(author: Author, saved: [Message], setup: Setup = Setup {}) -> Host {
+  var drawing = Drawing.new(author, setup.width, setup.height)
+  _ = drawing.receive_all(saved)
+  link = Link.open(drawing, drawing_number, setup.max_packet)
+  Host { drawing, link }
+}
+
+pub fn Host.draw(edit self, take mark: Mark) -> Message {
+  change = @drawing.draw(mark, Moment.from_seconds(1_800_000_000)) catch _ {
+    panic("out of stamps")
+  }
+
+  change.message
+}
+
+pub fn Host.is_in_step(edit self) -> Bool { @link.is_in_step(@drawing) }
+
+pub fn Host.send(edit self) -> Packet? {
+  packet = try @link.next_packet(@drawing)
+  if packet.size > @link.max_packet { panic("a packet is too large") }
+  @bytes_sent += packet.size
+  packet
+}
+
+pub fn Host.send_all(edit self) -> List<Packet> {
+  var packets = List<Packet>()
+  while @send() is some(packet) { packets.push(packet) }
+  packets
+}
+
+pub fn Host.receive(edit self, packet: [u8]) -> List<Area> { @link.receive(edit @drawing, packet) }
+
+pub fn Host.receive_all(edit self, packets: [Packet]) {
+  for packet in packets { _ = @receive(packet) }
+}
+
+pub data Pair { ship: Host, home: Host }
+
+pub data Cost { bytes: Int, rounds: Int }
+
+pub data NotInStep {}
+
+pub fn Pair.new(at_sea: [Message], at_home: [Message], setup: Setup = Setup {}) -> Pair {
+  Pair { ship: Host.new(1, at_sea, setup), home: Host.new(2, at_home, setup) }
+}
+
+pub fn Pair.in_step(messages: [Message], setup: Setup = Setup {}) -> Pair {
+  var pair = Pair.new(messages, messages, setup)
+  _ = pair.settle()
+  pair
+}
+
+pub fn Pair.is_in_step(edit self) -> Bool { @ship.is_in_step() and @home.is_in_step() }
+
+pub fn Pair.try_again(edit self) {
+  @ship.link.try_again()
+  @home.link.try_again()
+}
+
+// Each side sends all that it has, and then those packets arrive. Returns whether there were any.
+pub fn Pair.round(edit self) -> Bool {
+  (from_ship, from_home) = (@ship.send_all(), @home.send_all())
+  @home.receive_all(from_ship)
+  @ship.receive_all(from_home)
+  from_ship.size + from_home.size > 0
+}
+
+// Plays rounds until both sides are silent. Nothing is lost, so nobody has to try again.
+pub fn Pair.settle(edit self) -> Cost {
+  for rounds in 0..100 {
+    if not @round() { return @finish(rounds) }
+  }
+
+  fail NotInStep {}
+}
+
+// Checks that the sides agree, and returns the cost since the last time that they did.
+pub fn Pair.finish(edit self, rounds: Int) -> Cost {
+  if not @is_in_step() or @ship.drawing.history() != @home.drawing.history() { fail NotInStep {} }
+  Cost { bytes: replace(edit @ship.bytes_sent, 0) + replace(edit @home.bytes_sent, 0), rounds }
+}
+
+// A red stroke of two points, from (x, 10) to (x + 20, 10).
+pub fn dash(x: i16) -> Mark {
+  line = Line { points: [Point { x, y: 10 }, Point { x: x + 20, y: 10 }], radius: 2 }
+  :stroke(line, Color { red: 255, green: 0, blue: 0 })
+}
