@@ -2,12 +2,15 @@
 
 import ./areas { Area }
 import ./catalog { Catalog }
-import ./contact { Activity, Contact, Status }
+import ./contact { Activity, Contact, Header, Status }
 import ./drawing { Drawing }
 import ./envelope { Label, PacketRefusal }
-import ./frames { Body, Frame }
+import ./frames { Body, Frame, Question }
+import ./inbox { Delivery, Inbox }
 import ./ledger { Message }
+import ./outbox { Outbox }
 import ./parcels { Name }
+import ./questions { Questions }
 
 pub type PacketSize = Int where 200 <= it <= envelope.max_packet
 
@@ -19,6 +22,9 @@ pub type Link {
   contact: Contact,
   // What the drawing has gained since the last packet, other than from this link.
   news: List<Name> = [],
+  questions: Questions = Questions.new(),
+  outbox: Outbox = Outbox.new(),
+  inbox: Inbox = Inbox.new(),
 }
 
 // Both sides give the same `number`, which no other drawing of theirs should have.
@@ -44,7 +50,8 @@ pub fn Link.try_again(edit self) { @contact.try_again() }
 pub fn Link.next_packet(edit self, drawing: Drawing) -> List<u8>? {
   @notice_changes(drawing)
   var body = Body.new(@max_packet - envelope.overhead - @label.size - @contact.header_size())
-  @add_news(edit body, drawing)
+  @questions.ask_again(@contact.lost_up_to())
+  @fill(edit body, drawing)
   envelope.seal(@label, try @contact.speak(@status(), body.bytes, body.capacity))
 }
 
@@ -58,16 +65,28 @@ pub fn Link.receive(edit self, edit drawing: Drawing, packet: [u8]) -> List<Area
   @notice_changes(drawing)
   areas = drawing.receive_all(@unpack(said))
   _ = @catalog.update(drawing)
-  _ = @contact.hear(header)
+  @respond(header, said)
   @rest_if_in_step()
   areas
 }
 
-fn Link.status(self) -> Status { Status { total: @catalog.total, activity: :idle } }
+fn Link.status(self) -> Status { Status { total: @catalog.total, activity: @activity() } }
+
+fn Link.activity(self) -> Activity {
+  if not (@questions.are_all_sent() and @outbox.is_empty()) { return :sending }
+  if @questions.are_all_closed() { :idle } else { :waiting }
+}
 
 fn Link.notice_changes(edit self, drawing: Drawing) {
-  for name in @catalog.update(drawing) {
-    if name is :message(_, _) and @contact.heard > 0 { @news.push(name) }
+  was_in_step = @contact.agrees_with(@catalog.total)
+  gained = @catalog.update(drawing)
+  if gained.is_empty() { return }
+  for name in gained {
+    is_picture = name is :picture(_)
+    if @questions.close(:want(name)) and is_picture { @questions.reply(:cancel(name)) }
+
+    // Only a side that was in step is known to lack a picture that's new here.
+    if (was_in_step or not is_picture) and @contact.heard > 0 { @news.push(name) }
   }
 
   @rest_if_in_step()
@@ -75,24 +94,72 @@ fn Link.notice_changes(edit self, drawing: Drawing) {
 
 fn Link.rest_if_in_step(edit self) {
   if not @contact.agrees_with(@catalog.total) { return }
-  @news.clear()
+
+  // The other side may have moved on, and would then still be waiting for what's dropped here.
+  if @activity() is :sending { @contact.try_again() }
+  (@news, @questions, @outbox, @inbox) = ([], Questions.new(), Outbox.new(), Inbox.new())
   @catalog.drop_spares()
   @contact.forget_last_body()
 }
 
-fn Link.add_news(edit self, edit body: Body, drawing: Drawing) {
+fn Link.fill(edit self, edit body: Body, drawing: Drawing) {
   for name in @news.take() {
-    if @catalog.has(name) { _ = body.add(:whole(@catalog.bytes(name, drawing))) }
+    if not @catalog.has(name) or body.add(:whole(@catalog.bytes(name, drawing))) { continue }
+    if name is :message(_, _) { @questions.ask(:offer(name)) }
+  }
+
+  // Parcels and questions take turns to go first, so that neither waits for all of the other.
+  number = @contact.sent + 1
+  if number % 2 == 0 { @outbox.fill(edit body, @catalog, drawing) }
+  @questions.fill(edit body, number, question => words_for(question, @catalog, @inbox))
+  @outbox.fill(edit body, @catalog, drawing)
+}
+
+fn words_for(question: Question, held: Catalog, arriving: Inbox) -> List<Frame> {
+  match question {
+    :compare(period) => [:compare(period, catalog.total_of(held.items(period)))]
+    :list(period) => [:list(period)]
+    :offer(name) => if held.has(name) { [:offer(name)] } else { [] }
+    :want(name) => {
+      if not held.lacks(name) { return [] }
+      gaps = arriving.gaps(name) else return [:want(name, none)]
+      gaps.map(gap => Frame.want(name, gap))
+    }
   }
 }
 
-fn Link.unpack(self, said: [Frame]) -> List<Message> {
-  var arrived = List<Message>()
+// A parcel is good however late it is, since the other side did have it.
+fn Link.unpack(edit self, said: [Frame]) -> List<Message> {
+  var delivery = Delivery {}
   for frame in said {
-    if frame is :whole(bytes) and parcels.decode(bytes) is some(:message(message)) {
-      arrived.push(message)
-    }
+    if frame is :whole(bytes) { @inbox.add_whole(bytes, edit @catalog, edit delivery) }
+    if frame is :fragment(part) { @inbox.add_fragment(part, edit @catalog, edit delivery) }
   }
 
-  arrived
+  for id in delivery.missing_pictures { @questions.ask(:want(:picture(id))) }
+  for name in delivery.names { @questions.close(:want(name)) }
+  delivery.messages
+}
+
+fn Link.respond(edit self, header: Header, said: [Frame]) {
+  is_new = @contact.hear(header)
+  for frame in said {
+    if frame is :settled(question) { @questions.close(question) }
+    if frame is :want(name, _) { @questions.close(:offer(name)) }
+    if is_new { @answer(frame) }
+  }
+
+  // It has restarted, or has got what it asked for some other way.
+  if @contact.peer?.status.activity == :idle { @outbox = Outbox.new() }
+}
+
+fn Link.answer(edit self, frame: Frame) {
+  match frame {
+    :offer(name) => if not (@catalog.lacks(name) and @questions.ask(:want(name))) {
+      @questions.reply(:settled(:offer(name)))
+    }
+    :want(name, stretch) => @outbox.order(name, stretch)
+    :cancel(name) => @outbox.cancel(name)
+    :compare(_, _) | :list(_) | :settled(_) | :whole(_) | :fragment(_) => {}
+  }
 }

@@ -1,6 +1,9 @@
 // Two hosts with a link between them, and what their packets cost.
 
-import doodles { Area, Author, Color, Drawing, Line, Link, Mark, Message, PacketSize, Point, Stamp }
+import doodles {
+  Area, Author, Color, Drawing, Line, Link, Mark, Message, PacketSize, Picture, Point,
+}
+import random { Rng }
 
 pub type Packet = List<u8>
 
@@ -96,4 +99,25 @@ pub fn Pair.finish(edit self, rounds: Int) -> Cost {
 pub fn dash(x: i16) -> Mark {
   line = Line { points: [Point { x, y: 10 }, Point { x: x + 20, y: 10 }], radius: 2 }
   :stroke(line, Color { red: 255, green: 0, blue: 0 })
+}
+
+pub fn noisy_sticker(seed: Int, side: u16 = 128, x: i16 = 0, y: i16 = 0) -> Mark {
+  var rng = random.new(seed)
+  :sticker(
+    Point { x, y },
+    Picture { width: side, height: side, rgba: rng.bytes(Int(side) * side * 4) },
+  )
+}
+
+// Each point is up to `max_step` from the one before, on a canvas of 1920 x 1080.
+pub fn pen_stroke(edit rng: Rng, count: Size = 60, max_step: Int = 5) -> Mark {
+  var x = rng.below(1920), y = rng.below(1080)
+  points = List.filled_by(count, _ => {
+    x = rng.between(max(x - max_step, 0), min(x + max_step, 1919))
+    y = rng.between(max(y - max_step, 0), min(y + max_step, 1079))
+    Point { x: i16(x), y: i16(y) }
+  })
+
+  color = Color { red: u8(rng.below(256)), green: u8(rng.below(256)), blue: u8(rng.below(256)) }
+  :stroke(Line { points, radius: u8(rng.below(4)) }, color)
 }
