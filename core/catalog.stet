@@ -164,3 +164,17 @@ pub fn total_of(items: [Item]) -> u64 {
   for item in items { total = total +% item.hash }
   total
 }
+
+// Cuts a period into at most `count` that cover it, with about as many of its items in each.
+pub fn Period.cut(self, items: [Item], count: Size) -> List<Period> {
+  require count > 0, not items.is_empty()
+
+  step = items.size.ceil_div(count)
+  var parts = List<Period>(), first = @first
+  for at in step..items.size by step {
+    parts.push(Period { first, last: items[at].rank - 1 })
+    first = items[at].rank
+  }
+
+  parts + [Period { first, last: @last }]
+}

@@ -44,7 +44,13 @@ pub type Contact {
   last_body_number: Int = 0,
   // Our packets up to this number, or their answers, may have been lost.
   doubted: Int = 0,
+  // The round trips since a message may have gone astray, and our number when this one began.
+  trips_in_doubt: Int? = none,
+  trip_start: Int = 0,
 }
+
+// How many round trips a comparison waits for a lull, if a message may have gone astray.
+const patience = 6
 
 // A device that holds more starts at a higher number. So after a restart, a late request for what
 // it has since got usually looks as old as it is.
@@ -60,7 +66,21 @@ pub fn Contact.try_again(edit self) {
   @doubt()
 }
 
-fn Contact.doubt(edit self) { @doubted = @last_body_number }
+fn Contact.doubt(edit self) {
+  @doubted = @last_body_number
+  @trips_in_doubt = @trips_in_doubt else 0
+}
+
+// Returns the other side's total, if it's time for this side to look for where they differ. That
+// waits for a lull, since totals also differ while marks are on their way. But someone who never
+// stops drawing mustn't put it off for good.
+pub fn Contact.begin_comparison(edit self, total: u64, is_idle: Bool) -> u64? {
+  theirs = try @peer?.status
+  is_lull = is_idle and theirs.activity is :idle and @is_heard()
+  if total <= theirs.total or not (is_lull or (@trips_in_doubt else 0) >= patience) { return none }
+  @trips_in_doubt = none
+  theirs.total
+}
 
 // A question that was asked in a packet up to this number, and is still open, won't be answered.
 // Only a call to try again starts that count, since a packet that's merely overtaken costs nothing.
@@ -72,7 +92,8 @@ pub fn Contact.lost_up_to(self) -> Int {
   }
 }
 
-pub fn Contact.forget_last_body(edit self) { @last_body = [] }
+// Call this when the sides are in step.
+pub fn Contact.rest(edit self) { (@last_body, @trips_in_doubt) = ([], none) }
 
 // Returns whether the packet's questions should be answered.
 pub fn Contact.hear(edit self, header: Header) -> Bool {
@@ -86,6 +107,7 @@ pub fn Contact.hear(edit self, header: Header) -> Bool {
   if is_newest {
     @heard = header.number
     @peer = if is_for_an_earlier_link { none } else { header }
+    @count_round_trip(header)
   } else if header.call is :hello {
     // Either it's late, or the other side has restarted. Its next packet will tell.
     if not @agrees_with(header.status.total) { @peer = none }
@@ -104,6 +126,13 @@ pub fn Contact.hear(edit self, header: Header) -> Bool {
   }
 
   is_new and not is_for_an_earlier_link
+}
+
+fn Contact.count_round_trip(edit self, header: Header) {
+  is_busy = header.status.activity is :sending or @told?.activity == :sending
+  if is_busy or header.heard <= @trip_start { return }
+  @trip_start = @sent
+  @trips_in_doubt = @trips_in_doubt.map(trips => trips + 1)
 }
 
 // The room that the next header takes.

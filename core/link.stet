@@ -1,7 +1,12 @@
 // Keeps a drawing in step with one other device's, by packets that may be lost, repeated or late.
+//
+// Every packet has its sender's total, which is the sum of its messages' hashes. If the totals
+// differ, the sides compare shorter and shorter periods, until they can offer each other single
+// messages. The side that lacks a message or a picture then asks for it. It alone knows what has
+// arrived, so nothing has to be acknowledged, and after a loss it asks for just what's left.
 
 import ./areas { Area }
-import ./catalog { Catalog }
+import ./catalog { Catalog, Item, Period }
 import ./contact { Activity, Contact, Header, Status }
 import ./drawing { Drawing }
 import ./envelope { Label, PacketRefusal }
@@ -13,6 +18,13 @@ import ./parcels { Name }
 import ./questions { Questions }
 
 pub type PacketSize = Int where 200 <= it <= envelope.max_packet
+
+// A period that differs is cut into this many, unless it has few enough messages to offer them all.
+const parts_per_period = 16
+const few_messages = 8
+
+// Any more news than this is left to a comparison, which is cheaper if the other side has it too.
+const max_news = 64
 
 // One device's end of a link. Every call takes the drawing that it was opened on.
 pub type Link {
@@ -52,6 +64,12 @@ pub fn Link.next_packet(edit self, drawing: Drawing) -> List<u8>? {
   var body = Body.new(@max_packet - envelope.overhead - @label.size - @contact.header_size())
   @questions.ask_again(@contact.lost_up_to())
   @fill(edit body, drawing)
+  is_idle = body.bytes.is_empty() and @activity() is :idle
+  if @contact.begin_comparison(@catalog.total, is_idle) is some(their_total) {
+    @compare(catalog.all_time, their_total)
+    @fill(edit body, drawing)
+  }
+
   envelope.seal(@label, try @contact.speak(@status(), body.bytes, body.capacity))
 }
 
@@ -86,7 +104,8 @@ fn Link.notice_changes(edit self, drawing: Drawing) {
     if @questions.close(:want(name)) and is_picture { @questions.reply(:cancel(name)) }
 
     // Only a side that was in step is known to lack a picture that's new here.
-    if (was_in_step or not is_picture) and @contact.heard > 0 { @news.push(name) }
+    if @contact.heard == 0 or (is_picture and not was_in_step) { continue }
+    if @news.size < max_news { @news.push(name) } else { @contact.try_again() }
   }
 
   @rest_if_in_step()
@@ -99,7 +118,7 @@ fn Link.rest_if_in_step(edit self) {
   if @activity() is :sending { @contact.try_again() }
   (@news, @questions, @outbox, @inbox) = ([], Questions.new(), Outbox.new(), Inbox.new())
   @catalog.drop_spares()
-  @contact.forget_last_body()
+  @contact.rest()
 }
 
 fn Link.fill(edit self, edit body: Body, drawing: Drawing) {
@@ -155,11 +174,34 @@ fn Link.respond(edit self, header: Header, said: [Frame]) {
 
 fn Link.answer(edit self, frame: Frame) {
   match frame {
+    :compare(period, their_total) => {
+      @compare(period, their_total)
+      @questions.reply(:settled(:compare(period)))
+    }
+    :list(period) => {
+      @offer(@catalog.items(period))
+      @questions.reply(:settled(:list(period)))
+    }
     :offer(name) => if not (@catalog.lacks(name) and @questions.ask(:want(name))) {
       @questions.reply(:settled(:offer(name)))
     }
     :want(name, stretch) => @outbox.order(name, stretch)
     :cancel(name) => @outbox.cancel(name)
-    :compare(_, _) | :list(_) | :settled(_) | :whole(_) | :fragment(_) => {}
+    :settled(_) | :whole(_) | :fragment(_) => {}
   }
+}
+
+fn Link.compare(edit self, period: Period, their_total: u64) {
+  items = @catalog.items(period)
+  if catalog.total_of(items) == their_total { return }
+  if their_total == 0 or items.size <= few_messages {
+    @offer(items)
+    if their_total != 0 { @questions.ask(:list(period)) }
+  } else {
+    for part in period.cut(items, parts_per_period) { @questions.ask(:compare(part)) }
+  }
+}
+
+fn Link.offer(edit self, items: [Item]) {
+  for item in items { @questions.ask(:offer(:message(item.rank, item.hash))) }
 }

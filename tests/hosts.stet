@@ -20,6 +20,12 @@ pub fn Host.new(author: Author, saved: [Message], setup: Setup = Setup {}) -> Ho
   Host { drawing, link }
 }
 
+// Starts again from a save, with a new link.
+pub fn Host.restart(edit self, saved: [Message]) {
+  setup = Setup { width: @drawing.width(), height: @drawing.height(), max_packet: @link.max_packet }
+  self = Host { ..Host.new(@drawing.author, saved, setup), bytes_sent: @bytes_sent }
+}
+
 pub fn Host.draw(edit self, take mark: Mark) -> Message {
   change = @drawing.draw(mark, Moment.from_seconds(1_800_000_000)) catch _ {
     panic("out of stamps")
@@ -120,4 +126,14 @@ pub fn pen_stroke(edit rng: Rng, count: Size = 60, max_step: Int = 5) -> Mark {
 
   color = Color { red: u8(rng.below(256)), green: u8(rng.below(256)), blue: u8(rng.below(256)) }
   :stroke(Line { points, radius: u8(rng.below(4)) }, color)
+}
+
+// Pen strokes a few seconds apart, half by each person.
+pub fn pen_drawing(count: Size, max_step: Int = 5) -> List<Message> {
+  var rng = random.new(count), time = 1_700_000_000_000
+  List.filled_by(count, i => {
+    time += rng.between(1, 10_000)
+    stamp = doodles.Stamp { time, author: u8(1 + i % 2) }
+    Message { stamp, action: :draw(pen_stroke(edit rng, max_step: max_step)) }
+  })
 }

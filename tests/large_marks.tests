@@ -29,7 +29,7 @@ fn under_way() -> Pair {
 // "20 turns" may be 20 packets each, or 20 between them.
 test "a sticker gets across in 30 short contacts, and only shows once it's whole" {
   (packets_each, is_home_first) = (each(10, 20), each(false, true))
-  var pair = Pair.in_step([])
+  var pair = if each(false, true) { Pair.in_step([]) } else { Pair.new([], []) }
   message = pair.home.draw(noisy_sticker(1))
   corner = doodles.Area { x: 0, y: 0, width: 128, height: 128 }
   paper = pair.ship.drawing.rgba(corner)
