@@ -44,13 +44,14 @@ pub type Contact {
   last_body_number: Int = 0,
   // Our packets up to this number, or their answers, may have been lost.
   doubted: Int = 0,
-  // The round trips since a message may have gone astray, and our number when this one began.
+  // The round trips that news has made since a message may have gone astray, and our number when
+  // the present one began.
   trips_in_doubt: Int? = none,
-  trip_start: Int = 0,
+  trip_start: Int? = none,
 }
 
 // How many round trips a comparison waits for a lull, if a message may have gone astray.
-const patience = 6
+const patience = 4
 
 // A device that holds more starts at a higher number. So after a restart, a late request for what
 // it has since got usually looks as old as it is.
@@ -77,10 +78,13 @@ fn Contact.doubt(edit self) {
 pub fn Contact.begin_comparison(edit self, total: u64, is_idle: Bool) -> u64? {
   theirs = try @peer?.status
   is_lull = is_idle and theirs.activity is :idle and @is_heard()
-  if total <= theirs.total or not (is_lull or (@trips_in_doubt else 0) >= patience) { return none }
+  is_overdue = (@trips_in_doubt else 0) >= patience
+  if not ((is_lull and total > theirs.total) or is_overdue) { return none }
   @trips_in_doubt = none
   theirs.total
 }
+
+pub fn Contact.note_news(edit self) { @trip_start = @trip_start else @sent }
 
 // A question that was asked in a packet up to this number, and is still open, won't be answered.
 // Only a call to try again starts that count, since a packet that's merely overtaken costs nothing.
@@ -130,8 +134,8 @@ pub fn Contact.hear(edit self, header: Header) -> Bool {
 
 fn Contact.count_round_trip(edit self, header: Header) {
   is_busy = header.status.activity is :sending or @told?.activity == :sending
-  if is_busy or header.heard <= @trip_start { return }
-  @trip_start = @sent
+  if is_busy or not (@trip_start is some(number) and header.heard > number) { return }
+  @trip_start = none
   @trips_in_doubt = @trips_in_doubt.map(trips => trips + 1)
 }
 
@@ -154,7 +158,10 @@ pub fn Contact.speak(edit self, status: Status, body: [u8], room: Size) -> List<
   require body.size <= room
   claim if result is some(contents) { contents.size <= (old self).header_size() + room }
 
-  if not (body.size > 0 or @call is not :plain or @owes_reply or @is_news(status)) { return none }
+  if not (body.size > 0 or @call is not :plain or @owes_reply or @should_tell(status)) {
+    return none
+  }
+
   numbers = @numbers()
   @sent += 1
   if body.size > 0 { (@last_body, @last_body_number) = (body, @sent) }
@@ -176,7 +183,7 @@ pub fn Contact.speak(edit self, status: Status, body: [u8], room: Size) -> List<
 fn Contact.is_heard(self) -> Bool { (@peer?.heard else 0) >= @last_body_number }
 
 // A new status can wait until the other side has finished sending, unless that's waiting for ours.
-fn Contact.is_news(self, status: Status) -> Bool {
+fn Contact.should_tell(self, status: Status) -> Bool {
   @told != status and (@peer?.status.activity != :sending or @told?.activity == :sending)
 }
 

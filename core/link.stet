@@ -99,6 +99,7 @@ fn Link.notice_changes(edit self, drawing: Drawing) {
   was_in_step = @contact.agrees_with(@catalog.total)
   gained = @catalog.update(drawing)
   if gained.is_empty() { return }
+  @contact.note_news()
   for name in gained {
     is_picture = name is :picture(_)
     if @questions.close(:want(name)) and is_picture { @questions.reply(:cancel(name)) }

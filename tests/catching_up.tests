@@ -111,14 +111,14 @@ test "what both sides get some other way costs little" {
   expect pair.settle().bytes < 3000
 }
 
-test "old marks are caught up while both people draw without a pause" {
+test "old marks are caught up while people draw without a pause" {
   history = pen_drawing(300)
   var pair = Pair.in_step(history, small), rng = random.new(1)
   pair.home.restart(history.filter(_ => rng.chance(0.9)))
-  points = each(2, 500)
+  (points, drawers) = (each(2, 500), each((true, false), (false, true), (true, true)))
   for _ in 0..30 {
-    _ = pair.ship.draw(hosts.pen_stroke(edit rng, points))
-    _ = pair.home.draw(hosts.pen_stroke(edit rng, points))
+    if drawers.0 { _ = pair.ship.draw(hosts.pen_stroke(edit rng, points)) }
+    if drawers.1 { _ = pair.home.draw(hosts.pen_stroke(edit rng, points)) }
     expect pair.round()
   }
 
