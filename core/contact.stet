@@ -6,6 +6,7 @@
 
 import cursor { Cursor }
 import leb128
+import ./repeats { Repeats, Said }
 
 // `sending` has more to send, and `waiting` has only questions that haven't been answered.
 pub type Activity = idle | waiting | sending
@@ -21,7 +22,7 @@ pub data Header {
   call: Call,
   wants_reply: Bool,
   // If the body is a repeat, how many packets ago it was first sent.
-  age: u8,
+  age: u32,
   number: Size,
   // The highest number that the sender has had from the other side, or 0.
   heard: Size,
@@ -40,8 +41,7 @@ pub type Contact {
   call: Call = :hello,
   owes_reply: Bool = false,
   told: Status? = none,
-  last_body: List<u8> = [],
-  last_body_number: Int = 0,
+  repeats: Repeats = Repeats.new(),
   // Our packets up to this number, or their answers, may have been lost.
   doubted: Int = 0,
   // The round trips that news has made since a message may have gone astray, and our number when
@@ -68,7 +68,8 @@ pub fn Contact.try_again(edit self) {
 }
 
 fn Contact.doubt(edit self) {
-  @doubted = @last_body_number
+  @repeats.note_try()
+  @doubted = @repeats.last.number
   @trips_in_doubt = @trips_in_doubt else 0
 }
 
@@ -97,7 +98,10 @@ pub fn Contact.lost_up_to(self) -> Int {
 }
 
 // Call this when the sides are in step.
-pub fn Contact.rest(edit self) { (@last_body, @trips_in_doubt) = ([], none) }
+pub fn Contact.rest(edit self) {
+  @repeats.forget_bodies()
+  @trips_in_doubt = none
+}
 
 // Returns whether the packet's questions should be answered.
 pub fn Contact.hear(edit self, header: Header) -> Bool {
@@ -109,6 +113,7 @@ pub fn Contact.hear(edit self, header: Header) -> Bool {
   is_for_an_earlier_link = 0 < header.heard <= @start
   is_newest = header.number > @heard
   if is_newest {
+    if not @agrees_with(header.status.total) { @repeats.note_progress() }
     @heard = header.number
     @peer = if is_for_an_earlier_link { none } else { header }
     @count_round_trip(header)
@@ -119,7 +124,7 @@ pub fn Contact.hear(edit self, header: Header) -> Bool {
   }
 
   if header.call is not :plain { @doubt() }
-  if header.wants_reply { @owes_reply = true }
+  if header.wants_reply or header.call is not :plain { @owes_reply = true }
 
   body_number = header.number - header.age
   is_new = body_number > @floor and @seen.add(body_number)
@@ -139,11 +144,11 @@ fn Contact.count_round_trip(edit self, header: Header) {
   @trips_in_doubt = @trips_in_doubt.map(trips => trips + 1)
 }
 
-// The room that the next header takes.
+// The most room that the next header can take.
 pub fn Contact.header_size(self) -> Size {
-  claim result <= 30
+  claim result <= 33
 
-  10 + @numbers().size
+  13 + @numbers().size
 }
 
 fn Contact.numbers(self) -> List<u8> {
@@ -152,6 +157,9 @@ fn Contact.numbers(self) -> List<u8> {
   leb128.put(edit out, u64(@heard))
   out
 }
+
+// Whether the next packet should be left without a body, so that it can repeat an earlier one.
+pub fn Contact.is_sample_due(self) -> Bool { @repeats.is_sample_due(@sent + 1) }
 
 // Returns a header and a body, or none if there's nothing to say.
 pub fn Contact.speak(edit self, status: Status, body: [u8], room: Size) -> List<u8>? {
@@ -162,25 +170,29 @@ pub fn Contact.speak(edit self, status: Status, body: [u8], room: Size) -> List<
     return none
   }
 
-  numbers = @numbers()
+  (numbers, sends_sample) = (@numbers(), body.is_empty() and @is_sample_due())
   @sent += 1
-  if body.size > 0 { (@last_body, @last_body_number) = (body, @sent) }
+  var said = @repeats.choose(Said { number: @sent, body })
+  if said.body.size > room or @sent - said.number >= 1 << 32 { said = Said { number: @sent } }
+  if @told?.total != status.total { @repeats.note_progress() }
+  if status.activity is not :sending { @repeats.note_all_sent() }
 
-  // A retry with nothing new repeats the last body. Otherwise a connection that only let the first
-  // packet of each try through would never carry an answer.
-  age = @sent - @last_body_number
-  has_body = age == 0 or (@call is :retry and age <= 255 and @last_body.size <= room)
-  wants_reply = @call is not :plain or (status.activity is not :sending and not @is_heard())
-  flags = Int(status.activity) + Int(@call) * 4 + Int(wants_reply) * 16
-  var out: List<u8> = [u8(flags), if has_body { u8(age) } else { 0 }]
+  wants_reply = status.activity is not :sending and not @is_heard()
+  age = @sent - said.number
+  flags = Int(status.activity) + Int(@call) * 4 + Int(wants_reply) * 16 + Int(age > 0) * 32
+  var out: List<u8> = [u8(flags)]
   out.put_le64(status.total)
+  if age > 0 { out.put_le32(u32(age)) }
   out.extend(numbers)
-  if has_body { out.extend(@last_body) }
-  (@call, @owes_reply, @told) = (:plain, false, status)
+  out.extend(said.body)
+  @told = status
+
+  // A sample is an extra packet, so the one that was due is still to come.
+  if not sends_sample { (@call, @owes_reply) = (:plain, false) }
   out
 }
 
-fn Contact.is_heard(self) -> Bool { (@peer?.heard else 0) >= @last_body_number }
+fn Contact.is_heard(self) -> Bool { (@peer?.heard else 0) >= @repeats.last.number }
 
 // A new status can wait until the other side has finished sending, unless that's waiting for ours.
 fn Contact.should_tell(self, status: Status) -> Bool {
@@ -197,13 +209,13 @@ pub fn decode(contents: [u8]) -> (Header, [u8])? {
 }
 
 fn read_header(edit input: Cursor) -> Header? {
-  (flags, age) = (input.u8(), input.u8())
-  if flags >= 32 { return none }
+  flags = input.u8()
+  if flags >= 64 { return none }
   Header {
     status: Status { total: input.le64(), activity: try Activity.all.get(flags % 4) },
     call: try Call.all.get(flags / 4 % 4),
-    wants_reply: flags >= 16,
-    age,
+    wants_reply: flags & 16 != 0,
+    age: if flags & 32 != 0 { input.le32() } else { 0 },
     number: input.varint_size(),
     heard: input.varint_size(),
   }

@@ -62,14 +62,7 @@ pub fn Link.try_again(edit self) { @contact.try_again() }
 pub fn Link.next_packet(edit self, drawing: Drawing) -> List<u8>? {
   @notice_changes(drawing)
   var body = Body.new(@max_packet - envelope.overhead - @label.size - @contact.header_size())
-  @questions.ask_again(@contact.lost_up_to())
-  @fill(edit body, drawing)
-  is_idle = body.bytes.is_empty() and @activity() is :idle
-  if @contact.begin_comparison(@catalog.total, is_idle) is some(their_total) {
-    @compare(catalog.all_time, their_total)
-    @fill(edit body, drawing)
-  }
-
+  if not (@contact.is_sample_due() and @news.is_empty()) { @compose(edit body, drawing) }
   envelope.seal(@label, try @contact.speak(@status(), body.bytes, body.capacity))
 }
 
@@ -120,6 +113,16 @@ fn Link.rest_if_in_step(edit self) {
   (@news, @questions, @outbox, @inbox) = ([], Questions.new(), Outbox.new(), Inbox.new())
   @catalog.drop_spares()
   @contact.rest()
+}
+
+fn Link.compose(edit self, edit body: Body, drawing: Drawing) {
+  @questions.ask_again(@contact.lost_up_to())
+  @fill(edit body, drawing)
+  is_idle = body.bytes.is_empty() and @activity() is :idle
+  if @contact.begin_comparison(@catalog.total, is_idle) is some(their_total) {
+    @compare(catalog.all_time, their_total)
+    @fill(edit body, drawing)
+  }
 }
 
 fn Link.fill(edit self, edit body: Body, drawing: Drawing) {

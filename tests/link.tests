@@ -1,6 +1,7 @@
 import doodles { Color, Drawing, Link }
 import ./helpers { red }
 import ./hosts { Host, Pair, dash }
+import ./storm
 
 test "a new link isn't in step until it has heard the other side" {
   var pair = Pair.new([], [])
@@ -77,3 +78,5 @@ test "a held answer doesn't vouch for a later mark, and one side's retry mends a
   _ = pair.settle()
   expect pair.home.drawing.history() == [first, second]
 }
+
+test "a link keeps its rules through any storm" (seed: u32) { expect storm.play(seed) succeeds }

@@ -1,0 +1,211 @@
+// Plays a link through random drawing, restarts and bad packets, and checks its rules at each step.
+// It only judges by each side's history, so it shares nothing with the link's own bookkeeping.
+
+import doodles { Action, Mark, Message, Stamp }
+import random { Rng }
+import ./hosts { Host, Packet, Setup }
+
+pub type Breach = falsely_in_step | invented_message | never_in_step | lost_message | never_silent
+
+type History = Frozen<List<Message>>
+
+// A packet, and what its sender held.
+data Sent { packet: Packet, history: History }
+
+data Side {
+  host: Host,
+  history: History = Frozen.of(List<Message>()),
+  saves: List<History> = [Frozen.of(List<Message>())],
+  sent: List<Sent> = [],
+  in_transit: List<Sent> = [],
+  // The other side's histories, as of the packets that this side's link has had.
+  shown: List<History> = [],
+}
+
+// Which packets get through once the storm is over. A `pattern` has a bit for each packet in turn.
+type Weather = fair | one_in(Int) | pattern(Int, Int) | first_of_each_try
+
+// A mild storm delays, shuffles and repeats packets, but loses none, and nobody restarts or
+// retries.
+type Storm { rng: Rng, sides: [Side; 2], is_mild: Bool }
+
+pub fn play(seed: Int) {
+  var rng = random.new(seed)
+  common = hosts.pen_drawing(rng.below(200) >> rng.below(8))
+  sides = [any_side(1, common, edit rng), any_side(2, common, edit rng)]
+  var storm = Storm { rng, sides, is_mild: seed % 4 == 0 }
+  for _ in 0..3 {
+    for _ in 0..storm.rng.below(300) >> storm.rng.below(5) { storm.step(storm.rng.below(2)) }
+    if storm.is_mild { storm.run_out() } else { storm.calm_down() }
+  }
+}
+
+fn any_side(author: u8, common: [Message], edit rng: Rng) -> Side {
+  share = [0.0, 0.5, 0.97, 1.0][rng.below(4)]
+  setup = Setup { width: 16, height: 16, max_packet: [200, 200, 340, 5000][rng.below(4)] }
+  var side = Side { host: Host.new(author, common.filter(_ => rng.chance(share)), setup) }
+  _ = side.look()
+  side
+}
+
+// Brings `history` up to date, and returns what it has gained.
+fn Side.look(edit self) -> List<Message> {
+  now = @host.drawing.history()
+  if now == @history.value { return [] }
+  gained = now.filter(message => not @history.value.has(message))
+  @history = Frozen.of(now)
+  gained
+}
+
+fn Storm.any_mark(edit self) -> Mark {
+  match @rng.below(3) {
+    0 => hosts.dash(i16(@rng.below(3)))
+    1 => hosts.pen_stroke(edit @rng, @rng.below(900) >> @rng.below(4))
+    else => hosts.noisy_sticker(1, [u16(0), 2, 6, 7, 20][@rng.below(5)], i16(@rng.below(2)))
+  }
+}
+
+fn Storm.step(edit self, who: Int) {
+  match @rng.below(50) {
+    0..=3 => {
+      mark = @any_mark()
+      _ = @sides[who].host.draw(mark)
+    }
+    4 | 5 => if @sides[who].host.drawing.newest_own_mark() is some(stamp) {
+      _ = @sides[who].host.drawing.undo(stamp)
+    }
+    6..=8 => {
+      action = if @rng.chance(0.2) { Action.undo } else { Action.draw(@any_mark()) }
+      stamp = Stamp { time: 1 + @rng.below(8), author: 3 }
+      _ = @sides[who].host.drawing.receive(Message { stamp, action })
+    }
+    9 | 10 => @sides[who].saves.push(@sides[who].history)
+    11 => if not @is_mild and @rng.choice(@sides[who].saves) is some(save) {
+      @sides[who].host.restart(save.value)
+      @sides[who].shown.clear()
+    }
+    12 | 13 => if not @is_mild { @sides[who].host.link.try_again() }
+    14..=16 => if @rng.choice(@sides[who].sent) is some(late) { @deliver(late, 1 - who) }
+    17..=31 => for _ in 0..=@rng.below(4) {
+      if @send(who) is some(sent) { @sides[who].in_transit.push(sent) }
+    }
+    else => for _ in 0..min(1 + @rng.below(4), @sides[who].in_transit.size) {
+      at = @rng.below(@sides[who].in_transit.size)
+      sent = @sides[who].in_transit.remove(at)
+      if @is_mild or @rng.chance(0.8) { @deliver(sent, 1 - who) }
+    }
+  }
+
+  _ = @sides[who].look()
+  @check_in_step(who)
+}
+
+fn Storm.send(edit self, who: Int) -> Sent? {
+  edit side = @sides[who]
+  sent = Sent { packet: try side.host.send(), history: side.history }
+  side.sent.push(sent)
+  sent
+}
+
+fn Storm.deliver(edit self, sent: Sent, who: Int) {
+  edit side = @sides[who]
+  if side.shown.last() != sent.history { side.shown.push(sent.history) }
+  _ = side.host.receive(sent.packet)
+  gained = side.look()
+
+  // A repeat may bring a mark that its sender has since undone.
+  for message in gained {
+    if @sides[1 - who].sent.last_where(any_sent => any_sent.history.value.has(message)) is none {
+      fail Breach.invented_message
+    }
+  }
+
+  @check_in_step(who)
+}
+
+fn Storm.check_in_step(edit self, who: Int) {
+  edit side = @sides[who]
+  if side.host.is_in_step() and not side.shown.has(side.history) { fail Breach.falsely_in_step }
+}
+
+fn Storm.run_out(edit self) {
+  everything = @sides[0].history.value + @sides[1].history.value
+  for turn in 0..200 {
+    who = turn % 2
+    while @send(who) is some(sent) { @sides[who].in_transit.push(sent) }
+    for sent in reverse @sides[who].in_transit.take() { @deliver(sent, 1 - who) }
+  }
+
+  if not @has_ended() { fail Breach.never_in_step }
+  @check_end(everything)
+}
+
+fn Storm.any_weather(edit self) -> Weather {
+  length = 2 + @rng.below(5)
+  match @rng.below(5) {
+    0 => :fair
+    1 => :one_in(length)
+    2 => :first_of_each_try
+    else => :pattern(length, @rng.between(1, (1 << length) - 1))
+  }
+}
+
+// Packets keep getting through, and a host or both keep trying again, after a silence or all the
+// time.
+fn Storm.calm_down(edit self) {
+  everything = @sides[0].history.value + @sides[1].history.value
+  (weather, is_impatient) = ([@any_weather(), @any_weather()], @rng.chance(0.2))
+  (per_round, never_tries) = ([1, 3, 10_000][@rng.below(3)], @rng.below(4))
+  var since_try = [0, 0], is_silent = true
+  for _ in 0..20_000 {
+    if is_silent or is_impatient {
+      for who in 0..2 {
+        if who != never_tries { @sides[who].host.link.try_again() }
+      }
+
+      since_try = [0, 0]
+    }
+
+    var arriving = List<(Sent, Int)>()
+    for who in 0..2 {
+      for _ in 0..per_round {
+        sent = @send(who) else break
+        gets_through = match weather[who] {
+          :fair => true
+          :one_in(count) => @rng.below(count) == 0
+          :pattern(length, bits) => (bits >> (@sides[who].sent.size % length)) & 1 == 1
+          :first_of_each_try => since_try[who] == 0
+        }
+
+        since_try[who] += 1
+        if gets_through { arriving.push((sent, 1 - who)) }
+      }
+    }
+
+    for (sent, who) in arriving { @deliver(sent, who) }
+    is_silent = arriving.is_empty()
+    if @has_ended() { return @check_end(everything) }
+  }
+
+  fail Breach.never_in_step
+}
+
+fn Storm.has_ended(edit self) -> Bool {
+  @sides[0].host.is_in_step()
+    and @sides[1].host.is_in_step()
+    and @sides[0].host.drawing.history() == @sides[1].host.drawing.history()
+}
+
+fn Storm.check_end(edit self, everything: [Message]) {
+  history = @sides[0].host.drawing.history()
+  if Host.new(0, history + everything, Setup { width: 1, height: 1 }).drawing.history() != history {
+    fail Breach.lost_message
+  }
+
+  for turn in 0..8 {
+    if @send(turn % 2) is some(sent) {
+      if turn >= 6 { fail Breach.never_silent }
+      @deliver(sent, 1 - turn % 2)
+    }
+  }
+}
