@@ -68,3 +68,11 @@ test "a picture isn't mistaken for another with its fingerprint" {
   catalog.likely_ids[album.fingerprint(dot(2))] = catalog.identify(dot(1))
   expect dot_name(2) == :picture(catalog.identify(dot(2)))
 }
+
+test "a catalog can tell a drawing that was loaded again from its own" {
+  messages = [message_of(1, :stroke(1)), message_of(2, :stroke(1))]
+  var own = drawing_of(messages[..1])
+  _ = own.receive(messages[1])
+  catalog = Catalog.new(own)
+  expect catalog.could_be_of(own) and not catalog.could_be_of(drawing_of(messages[..each(0..=2)]))
+}
