@@ -28,10 +28,13 @@ pub data Header {
   heard: Size,
 }
 
+// This has room to count on from any number that a header can hold.
+pub type Count = Int where it >= 0
+
 pub type Contact {
   // Every number of this link's own is above `start`, and the latest is `sent`.
   start: Size,
-  pub readonly sent: Int,
+  pub readonly sent: Count,
   pub readonly heard: Size = 0,
   // The other side's newest header, unless there's reason to doubt it.
   pub readonly peer: Header? = none,
@@ -153,7 +156,7 @@ pub fn Contact.header_size(self) -> Size {
 
 fn Contact.numbers(self) -> List<u8> {
   var out = List<u8>()
-  leb128.put(edit out, u64(@sent + 1))
+  leb128.put(edit out, u64(@sent) + 1)
   leb128.put(edit out, u64(@heard))
   out
 }

@@ -81,7 +81,7 @@ spec fn Drawing.painted(self, x: Int, y: Int) -> pixels.Pixel {
 }
 
 // Whether the areas hold every pixel that has changed. They're on the canvas, and don't overlap.
-spec fn Drawing.reports(self, found: [Area], before: Drawing) -> Bool {
+internal spec fn Drawing.reports(self, found: [Area], before: Drawing) -> Bool {
   areas.are_apart(found, @canvas.tiles.extent) and every y in 0..@height() {
     every x in 0..@width() {
       @pixel(x, y) == before.pixel(x, y) or any area in found { areas.holds(area, x, y) }

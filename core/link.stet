@@ -38,9 +38,12 @@ pub type Link {
   outbox: Outbox = Outbox.new(),
   inbox: Inbox = Inbox.new(),
 }
+  claim every pub method { @max_packet == old @max_packet and @label == old @label }
 
 // Both sides give the same `number`, which no other drawing of theirs should have.
 pub fn Link.open(drawing: Drawing, number: Int, max_packet: PacketSize) -> Link {
+  claim result.max_packet == max_packet
+
   Link {
     max_packet,
     label: envelope.label_of(number, drawing.width(), drawing.height(), drawing.paper()),
@@ -60,6 +63,8 @@ pub fn Link.try_again(edit self) { @contact.try_again() }
 
 // Returns none if there's nothing to send. Save this device's own marks first.
 pub fn Link.next_packet(edit self, drawing: Drawing) -> List<u8>? {
+  claim if result is some(packet) { packet.size <= @max_packet and envelope.is_sound(packet) }
+
   @notice_changes(drawing)
   var body = Body.new(@max_packet - envelope.overhead - @label.size - @contact.header_size())
   if not (@contact.is_sample_due() and @news.is_empty()) { @compose(edit body, drawing) }
@@ -69,12 +74,31 @@ pub fn Link.next_packet(edit self, drawing: Drawing) -> List<u8>? {
 // Paints the marks that a packet completes, and returns the areas that need showing again.
 pub fn Link.receive(edit self, edit drawing: Drawing, packet: [u8]) -> List<Area>
     fails PacketRefusal {
+  claim if not envelope.is_sound(packet) { fails :damaged }
+  claim if fails {
+    identical(self, old self) and identical(drawing, old drawing)
+  }
+
+  claim if succeeds { drawing.reports(result, old drawing) }
+
+  // No packet takes a message away, except by one that overrules it.
+  claim every message: Message {
+    if (old drawing).ledger.ignores(message) { drawing.ledger.ignores(message) }
+  }
+
   contents = envelope.open(@label, packet)
   (header, body) = contact.decode(contents) else fail :damaged
   said = frames.decode(body) else fail :damaged
 
   @notice_changes(drawing)
-  areas = drawing.receive_all(@unpack(said))
+  arrived = @unpack(said)
+  areas = drawing.receive_all(arrived)
+  prove every message: Message {
+    if (old drawing).ledger.ignores(message) { drawing.ledger.ignores(message) }
+  } by {
+    ledger.stays_ignored((old drawing).ledger, arrived, drawing.ledger, message)
+  }
+
   _ = @catalog.update(drawing)
   @respond(header, said)
   @rest_if_in_step()
