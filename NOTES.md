@@ -34,6 +34,8 @@ None.
 - If a forged message uses the last possible time, over a million years away, `draw` fails with `OutOfStamps` from then on. Receiving and undoing still work.
 - A link catches up every message that counts, whoever made it and however it got there. A mark is painted whole, as soon as it has arrived.
 - A mark that's undone before its sending begins travels only as its undo.
-- A sticker's picture isn't sent to a side that has it in a mark that counts.
+- A sticker's picture isn't sent to a side that has it in a mark that counts. There are two exceptions, where the sender can't know: a new picture that fits in one packet goes with its sticker if the sides were in step, and a request that was made before the picture arrived may still be answered.
 - A dropped connection doesn't make a large mark start again, and a device that restarts gets everything back over a new link.
 - Two sides that are in step send nothing until a drawing changes, a packet arrives or a host says to try again. A small new mark then travels in the very next packet.
+- "In step" is about the last word from the other side. It ends when that side is heard to hold something else, as after a restart.
+- If each side has a different mark under one stamp, both marks may travel before the usual one is kept.

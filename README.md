@@ -1,5 +1,5 @@
 # doodles
-A Stet package that paints a shared drawing from strokes, stickers and erasures that arrive late, repeated or out of order. Once two devices have the same messages, they have the same pixels. It does no input or output: you carry the messages, and show the areas that each call returns.
+A Stet package that paints a shared drawing from strokes, stickers and erasures that arrive late, repeated or out of order. Once two devices have the same messages, they have the same pixels. It does no input or output: you carry the messages or a link's packets, and show the areas that each call returns.
 
 Add it with `stet add PATH/TO/THIS/FOLDER family/doodles`.
 
@@ -38,7 +38,7 @@ fn main() {
 | `newest_own_mark()` | Returns the stamp that an undo button should pass. |
 | `receive(message)`, `receive_all(messages)` | Paints what has arrived, and returns the areas to show again. They don't overlap. |
 | `rgba(area)`, `pixel(x, y)` | Reads the picture. `whole_area()` is all of it. |
-| `history()` | Returns all the messages that count. Save them, and pass them to a new drawing's `receive_all` to load it. If you don't know what the other side has missed, send them all. |
+| `history()` | Returns all the messages that count. Save them, and pass them to a new drawing's `receive_all` to load it. If you don't know what the other side has missed, use a link. |
 | `encode(messages)`, `decode(bytes)` | Turns messages into bytes and back. |
 
 A mark is one of these:
@@ -46,9 +46,119 @@ A mark is one of these:
 - `:eraser(line)`, which brings back the paper where older marks were.
 - `:sticker(corner, picture)`, an RGBA picture with an alpha for each pixel.
 
-Messages are trusted. They have no checksum or signature, so carry them over a connection that checks both the bytes and the sender, and limits their size. Give saved bytes a checksum too.
+Messages are trusted. The bytes of `encode` have no checksum or signature, so carry them over a connection that checks both the bytes and the sender, and limits their size. Give saved bytes a checksum too.
 
 Save each message of your own before you send it. A device that restarts without a mark that it sent may use that stamp again, and then one of the two marks is lost. NOTES.md has the finer rules.
+
+## Catching up over a link
+A `Link` keeps a drawing in step with one other device's, by packets that may be lost, repeated, shuffled, damaged or days late. It works out what each side lacks, and sends that. Here's a host's whole loop, with a radio that loses every third packet:
+
+```stet
+import family/doodles { Area, Author, Color, Drawing, Line, Link, Mark, Point }
+
+// `saved` stands for a file.
+type Host { drawing: Drawing, link: Link, saved: List<u8> }
+
+// Only the history is saved. Each start opens a new link, here for drawing 7 and 340-byte packets.
+fn Host.start(author: Author, take saved: List<u8>) -> Host {
+  var drawing = Drawing.new(author, 640, 480)
+  _ = drawing.receive_all(doodles.decode(saved) else panic("the save is damaged"))
+  link = Link.open(drawing, 7, 340)
+  Host { drawing, link, saved }
+}
+
+// Save your own marks and undos before you ask for packets.
+fn Host.draw(edit self, take mark: Mark) {
+  change = @drawing.draw(mark, Clock.now())
+  @saved = doodles.encode(@drawing.history())
+  @show(change.areas)
+}
+
+fn Host.hear(edit self, packet: [u8]) {
+  areas = @link.receive(edit @drawing, packet) catch refusal {
+    Log.line("{refusal}")
+    return
+  }
+
+  @show(areas)
+}
+
+fn Host.show(self, areas: [Area]) {
+  for area in areas { Console.print("author {@drawing.author} shows {area}") }
+}
+
+// Only ask for a packet when the radio can take one. Returns whether one arrived.
+fn transmit(edit from: Host, edit to: Host, edit count: Int) -> Bool {
+  packet = from.link.next_packet(from.drawing) else return false
+  count += 1
+  if count % 3 != 0 { to.hear(packet) }
+  count % 3 != 0
+}
+
+fn connect(edit ship: Host, edit home: Host) {
+  ship.link.try_again()  // The connection has returned.
+  var count = 0
+  loop {
+    home_heard = transmit(edit ship, edit home, edit count)
+    ship_heard = transmit(edit home, edit ship, edit count)
+    if ship.link.is_in_step(ship.drawing) and home.link.is_in_step(home.drawing) { return }
+    if not (home_heard or ship_heard) { ship.link.try_again() }  // There's been a silence.
+  }
+}
+
+fn main() {
+  var ship = Host.start(1, doodles.encode([])), home = Host.start(2, doodles.encode([]))
+  sun = Line { points: [Point { x: 500, y: 80 }], radius: 40 }
+  ship.draw(:stroke(sun, Color { red: 255, green: 200, blue: 0 }))
+  connect(edit ship, edit home)
+
+  // Home restarts from a save that doesn't have the sun, and gets it back.
+  home = Host.start(2, home.saved)
+  connect(edit ship, edit home)
+  if home.drawing.pixel(500, 80) is some(color) { Console.print("the sun is {color}") }
+}
+```
+
+| Call | What it does |
+|-|-|
+| `Link.open(drawing, number, max_packet)` | Opens a link to one other device. Both give the same number for the drawing. `max_packet` is the largest that this side sends, from 200 to 65,535 bytes. |
+| `next_packet(drawing)` | Returns the next packet to send, or none. Ask after each other call, and after any change to the drawing, until there's none. |
+| `receive(edit drawing, packet)` | Paints the marks that the packet completes, and returns the areas to show again. Or it fails with `:damaged` or `:other_drawing`, and changes nothing. |
+| `try_again()` | Has both sides ask again for what was lost. One side's call is enough. |
+| `is_in_step(drawing)` | Whether the other side has shown that it held exactly the messages that the drawing holds now. |
+
+- **Try again** whenever the connection returns, and after a silence that's longer than a round trip. Nothing that's lost is sure to be sent again until then. Do it now and then even in step, since the other side may have drawn or restarted unheard.
+- **Give a link the drawing that it was opened on,** and only its own device's packets. It sees every change to that drawing, including those by other links. If you load the drawing again, open a new link. A link panics if it notices another drawing, but it can't always tell.
+- **Keeping out forgers is your job.** A packet has a checksum, and no signature.
+
+### What it costs
+These are all the bytes sent both ways, lost or not, in packets of up to 340. In a round, each side sends all that it has. The long drawing is 20,000 strokes of 60 points, which saves as 7.7 MB. Its points are up to 5 pixels apart. If they're scattered over the whole canvas, its strokes cost about twice as much.
+
+| Job | Bytes | Rounds |
+|-|-:|-:|
+| Try again while in step | 54 | 2 |
+| One new stroke of 60 points | 138 | 2 |
+| New links, when both have the long drawing | 112 | 2 |
+| The same, when each lacks five strokes | 11,500 | 9 |
+| All of the long drawing, after a restart | 2.4 MB | 7 |
+| The same, with a fifth of the packets lost, and others shuffled, repeated or stale | 3.5 MB | about 160 |
+| A 128 x 128 sticker of random pixels, placed 50 times | 80,400 | 7 |
+| After both restart, one of those undone and another placed | 920 | 7 |
+
+If the connection drops after every 10 packets each way, and loses the last, that sticker takes 27 contacts. With 20 each way it takes 13. `sh test/costs.sh` prints the costs of the long drawings.
+
+Catching up on 100,000 marks takes 0.5 to 1.2 s of computing, for both sides together. When a picture arrives, each sticker that was waiting for it briefly has its own copy, as in `history`.
+
+### The odds of a match by chance
+| Check | What a match would do | Odds |
+|-|-|-|
+| A packet's CRC-32 | Let damage through | 1 in 2^32, or 4.29 billion, for each damaged packet. Never for one changed bit or byte, or a shortened packet |
+| The drawing's number, size and paper | Mix up two drawings | Never, since they're sent in full |
+| The 64-bit sum of some messages' hashes | Hide a difference, or say "in step" wrongly | 1 in 2^64 for each comparison |
+| A message's 64-bit hash | Confuse two messages that have one stamp | 1 in 2^64 for each such pair |
+| A picture's 128-bit hash | Give a sticker the wrong picture | 1 in 2^128 for each pair of pictures |
+
+The hashes are SipHash-2-4 with fixed keys. core/link.stet says how the sides find what's missing.
 
 ## The demo
     stet build demo/main.stet -o tmp/demo && tmp/demo
@@ -83,7 +193,7 @@ The run peaks at about 400 MB. Most of that is the history and its bytes, in whi
 bench/main.stet times other orders of arrival, and bench/unusual.stet times tiny drawings, dots, long runs of undo and crowded spots.
 
 ## What's proved
-These hold for every call that returns. The claims are on the public calls in doodles.stet and core/drawing.stet, and those about several calls are in core/rules.stet and proved.stet.
+These hold for every call that returns. The claims are on the public calls in doodles.stet, core/drawing.stet and core/link.stet, and those about several calls are in core/rules.stet, core/envelope.stet and proved.stet.
 
 **The picture**
 - `pixel` and `rgba` give the color that you get by laying the marks that count on the paper, oldest first, with each blend rounded to the nearest. An eraser lays paper, so it can't affect a later mark. That holds whatever was slipped in late, replayed, buried or dug up. core/scene.stet defines this picture.
@@ -101,10 +211,19 @@ These hold for every call that returns. The claims are on the public calls in do
 - `decode` gives back what `encode` was given, so a saved history loads as the same picture.
 - No bytes make `decode` panic.
 
+**A link**
+- No packet is larger than the size given.
+- A packet with one bit or byte changed, or one that's cut short, is refused as damaged.
+- A refusal changes neither the link nor the drawing.
+- Every pixel that a packet changes is in an area that's returned.
+- No packet takes a message away, except by bringing one that overrules it.
+
 ### Where the proofs stop
 - **The brush's shape is only tested.** A line is proved to cover just the pixels that core/spans.stet and core/steps.stet work out for its segments, within the tiles around it. That those are the track of a round brush isn't proved. test/brushes.sh compares every shape in the built-in table, and some segments of every radius, with a plain painter (tests/plain.stet), and core/spans.tests compares the edges of random segments. A sticker's pixels are proved in full.
 - **How large the areas are is only tested.** They're boxes around the pixels where a mark was added or undone and no newer opaque one hides it, whether or not those changed. The claims would allow the whole canvas.
 - **That the bytes are Stet's standard format is only tested,** against its own writer and reader. So is that `decode` refuses what that reader refuses.
-- **Only `decode` and `pixel` are proved never to panic.** In the other calls, indexes and sums are checked at run time. test/edges.sh plays random histories at the limits of every type.
+- **That links catch up, add only what the other side had, and are only in step when they should be, is only tested.** test/storms.sh checks those in 5,000 random runs, with restarts, stale packets, and losses at random and in patterns. The costs are only tested too, and so is which sound packets are accepted.
+- **Reading a packet's bytes is proved never to panic, but acting on them is only tested,** by core/link.tests, with nonsense under a sound checksum.
+- **Of the public calls, only `decode` and `pixel` are proved never to panic.** In the other calls, indexes and sums are checked at run time. test/edges.sh plays random histories at the limits of every type.
 - **Nothing is proved about time or memory.** test/digs.sh times the undos that uncover a large drawing, and core/canvas.tests checks that the masks of buried and undone marks are used again.
 - **The proofs are about the source, and not the vector code that it's compiled to.** So test/deep.sh plays deep random histories on several rows of tiles, with and without AVX-512. After every call, it compares the pixels, the areas and `newest_own_mark` with the plain painter's.
