@@ -75,10 +75,7 @@ pub proof fn a_changed_byte_shows(packet: [u8], at: Int, byte: u8) {
   claim not is_sound(packet.with_item_at(at, byte))
 
   spec end = packet.size - 4
-  if at < end {
-    crc.crc32_shows_change(0, packet[..end], at, byte)
-    prove packet.with_item_at(at, byte)[..end] == packet[..end].with_item_at(at, byte)
-  }
+  if at < end { crc.crc32_shows_change(0, packet[..end], at, byte) }
 }
 
 pub proof fn a_cut_shows(packet: [u8], size: Int) {
