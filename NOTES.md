@@ -1,7 +1,8 @@
 # Notes
 
 ## Open questions
-None.
+- Redo refuses unless this device has "itself taken that mark off the picture since it started". Does that have to be the latest undo? For now, any will do: if this device undoes and redoes a mark, and one with the same author number undoes it again, this one can still redo it.
+- If a different mark with the same stamp arrives while mine is undone, which should a redo bring back? "As if I had never undone it" could mean the other. But a save drops that one, so devices would then disagree, against rule 1. For now, it's the mark that this device took off.
 
 ## Rules that must always hold
 1. Once we both have the same marks, we see the same picture, in whatever order they came.
@@ -16,6 +17,8 @@ None.
 10. No packet is larger than the size that its link was given.
 11. Whatever happens to the packets, a link only adds messages that the other side really had.
 12. A packet that's damaged, shortened or for another drawing is refused, and changes nothing. No bytes crash a link.
+13. After a redo, the picture is as if I had never undone that mark.
+14. Nobody brings back another's mark.
 
 ## Other rules
 - The agreed order is by the time at which marks were made, with a slow clock moved forward so that a new mark is above all that its author has seen. So an eraser also rubs out an earlier mark that its author hadn't received yet.
@@ -23,9 +26,12 @@ None.
 - The bytes of `encode` have no checksum. Only a link's packets do.
 - Of two marks made in the same millisecond, the one with the higher author number is on top.
 - If one device's clock is far ahead, then until real time catches up, marks made apart are ordered by how many each side has made, and not by when.
-- If two different marks have one stamp, as when two devices share an author number, every device keeps the same one and drops the other.
+- If two different marks have one stamp, as when two devices share an author number, every device keeps the same one and drops the other. One that has been redone more often is kept first.
 - Two devices that share an author number count as one person, so each can undo the other's marks.
-- An undo is for good, even if it arrives before its mark. To redo, draw the mark again, which puts it on top.
+- An undo lasts until its author redoes the mark, even if it arrives before that mark. Of a mark's undos and redos, the last that was made counts, in whatever order they arrive.
+- Only a call of `undo` that takes a mark off lets this device redo it. An undo that's received or loaded doesn't, and nor does undoing a mark that's already undone.
+- If two devices with one author number undo and redo a mark while apart, the one that has redone it more often wins, and in a tie an undo wins. The same goes for a device that restarts from an old save.
+- If a forged message says that a mark has been redone 2^56 - 1 times, it can still be undone, but `redo` then fails with `:nothing_to_redo`.
 - Undoing an eraser brings back what it rubbed out, whoever drew it.
 - A line is 2 * radius + 1 pixels wide, with round ends and hard edges. One point makes a dot, and a line with none draws nothing.
 - A translucent stroke doesn't get darker where it crosses itself. Each translucent mark is blended in turn, on the color values as they are, rounded to the nearest.
@@ -33,7 +39,7 @@ None.
 - A returned area may include pixels that didn't change, or have none that did, as for an invisible stroke, or a mark that comes in one batch with its undo.
 - If a forged message uses the last possible time, over a million years away, `draw` fails with `OutOfStamps` from then on. Receiving and undoing still work.
 - A link catches up every message that counts, whoever made it and however it got there. A mark is painted whole, as soon as it has arrived.
-- A mark that's undone before its sending begins travels only as its undo.
+- A mark that's undone before its sending begins travels only as its undo, and one that's redone by then only as its redo.
 - A sticker's picture isn't sent to a side that has it in a mark that counts. There are two exceptions, where the sender can't know: a new picture that fits in one packet goes with its sticker if the sides were in step, and a request that was made before the picture arrived may still be answered.
 - A dropped connection doesn't make a large mark start again, and a device that restarts gets everything back over a new link.
 - Two sides that are in step send nothing until a drawing changes, a packet arrives or a host says to try again. A small new mark then travels in the very next packet.
