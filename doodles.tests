@@ -1,3 +1,4 @@
+import codec
 import ./tests/helpers { across, blue, child, drawn, green, letters_of, red, seafarer, undone }
 
 // A drawing of one row of eight pixels.
@@ -250,6 +251,16 @@ fn one_of_each() -> List<Message> {
 }
 
 test "messages read back from their bytes" { expect decode(encode(one_of_each())) == one_of_each() }
+
+test "a save from before there was redo still loads, and saves as the same bytes" {
+  old_save = "a402c60d9bea82d8c62cf50202c1985cc14a6f82094153db00a2028badf8b20000010082d8c62cf5"
+    + "0302c1985cc25ef3828badf8b2040083ff6ea1e598fb014cff0000ff090909000000ff800382d8c6"
+    + "2cf50401c07f0f82d8c62cf51d000a3819a30101c1985cc213b482094153db00a2028badf8b22200"
+    + "0700842030367728c0a1ed188018ff0000"
+  messages = try decode(try codec.from_hex(old_save))
+  expect messages == strip_with(one_of_each()).history()
+  expect codec.hex(encode(strip_with(messages).history())) == old_save
+}
 
 test "bytes that were cut short are refused" {
   encoded = encode(one_of_each())

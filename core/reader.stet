@@ -4,7 +4,7 @@
 import bytes
 import parallel
 import ./ledger { Action, Message }
-import ./marks { Color, Line, Picture, Point }
+import ./marks { Color, Line, Mark, Picture, Point }
 import ./stamps { Stamp, Time }
 import ./wire
 
@@ -128,16 +128,25 @@ fn Reader.action(edit self) -> Action? {
     if (old self).rest().starts_with(wire.action_bytes(written)) { result == written }
   }
 
-  if @skip(wire.stroke) {
-    line = try @line()
-    return :draw(:stroke(line, try @color()))
+  if @skip(wire.draw) { return :draw(try @mark()) }
+  if @skip(wire.undo) { :undo } else { none }
+}
+
+fn Reader.mark(edit self) -> Mark? {
+  claim if result is some(found) { (old self).rest() == wire.mark_bytes(found) + @rest() }
+  claim every written: Mark {
+    if (old self).rest().starts_with(wire.mark_bytes(written)) { result == written }
   }
 
-  if @skip(wire.eraser) { return :draw(:eraser(try @line())) }
-  if @skip(wire.undo) { return :undo }
+  if @skip(wire.stroke) {
+    line = try @line()
+    return :stroke(line, try @color())
+  }
+
+  if @skip(wire.eraser) { return :eraser(try @line()) }
   if not (@skip(wire.sticker) and @skip(wire.point)) { return none }
   corner = try point_at(@input, edit @at)
-  :draw(:sticker(corner, try @picture()))
+  :sticker(corner, try @picture())
 }
 
 inline fn Reader.color(edit self) -> Color? {

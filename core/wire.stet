@@ -2,7 +2,7 @@
 // two bytes, and a record's fields go in the order of those numbers.
 
 import ./ledger { Action, Message }
-import ./marks { Color, Line, Picture, Point }
+import ./marks { Color, Line, Mark, Picture, Point }
 
 // The kinds of value, as the top three bits of the first byte.
 pub const natural: u8 = 0x00
@@ -45,13 +45,14 @@ pub const color: [u8; 9] = [0x84, 0x20, 0x30, 0x36, 0x77, 0x28, 0xc0, 0xa1, 0xed
 // A record of height, rgba and width.
 pub const picture: [u8; 7] = [0x83, 0xff, 0x6e, 0xa1, 0xe5, 0x98, 0xfb]
 
-// The case undo.
+// The cases of an action.
+pub const draw: [u8; 3] = [0xc1, 0x98, 0x5c]
 pub const undo: [u8; 3] = [0xc0, 0x7f, 0x0f]
 
-// The case draw, and then each case of a mark.
-pub const stroke: [u8; 6] = [0xc1, 0x98, 0x5c, 0xc2, 0x13, 0xb4]
-pub const eraser: [u8; 6] = [0xc1, 0x98, 0x5c, 0xc1, 0x4a, 0x6f]
-pub const sticker: [u8; 6] = [0xc1, 0x98, 0x5c, 0xc2, 0x5e, 0xf3]
+// The cases of a mark.
+pub const stroke: [u8; 3] = [0xc2, 0x13, 0xb4]
+pub const eraser: [u8; 3] = [0xc1, 0x4a, 0x6f]
+pub const sticker: [u8; 3] = [0xc2, 0x5e, 0xf3]
 
 // The rest says how messages are spelled. The writer is proved to write exactly this, and the
 // reader to read exactly this.
@@ -69,10 +70,16 @@ pub spec fn message_bytes(message: Message) -> List<u8> {
 
 pub spec fn action_bytes(action: Action) -> List<u8> {
   match action {
+    :draw(mark) => draw + mark_bytes(mark)
     :undo => undo
-    :draw(:stroke(track, ink)) => stroke + line_bytes(track) + color_bytes(ink)
-    :draw(:eraser(track)) => eraser + line_bytes(track)
-    :draw(:sticker(corner, image)) => sticker + point + point_bytes(corner) + picture_bytes(image)
+  }
+}
+
+pub spec fn mark_bytes(mark: Mark) -> List<u8> {
+  match mark {
+    :stroke(track, ink) => stroke + line_bytes(track) + color_bytes(ink)
+    :eraser(track) => eraser + line_bytes(track)
+    :sticker(corner, image) => sticker + point + point_bytes(corner) + picture_bytes(image)
   }
 }
 

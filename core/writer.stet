@@ -4,7 +4,7 @@
 import bytes
 import parallel
 import ./ledger { Action, Message }
-import ./marks { Color, Line, Picture, Point }
+import ./marks { Color, Line, Mark, Picture, Point }
 import ./wire
 
 pub fn plain_encode(messages: List<Message>) -> List<u8> {
@@ -84,17 +84,28 @@ inline fn put_action(edit out: [u8], edit at: Size, action: Action) {
   claim at <= out.size and out[..at] == (old out)[..old at] + wire.action_bytes(action)
 
   match action {
+    :draw(mark) => {
+      put(edit out, edit at, wire.draw)
+      put_mark(edit out, edit at, mark)
+    }
     :undo => put(edit out, edit at, wire.undo)
-    :draw(:stroke(line, color)) => {
+  }
+}
+
+inline fn put_mark(edit out: [u8], edit at: Size, mark: Mark) {
+  claim at <= out.size and out[..at] == (old out)[..old at] + wire.mark_bytes(mark)
+
+  match mark {
+    :stroke(line, color) => {
       put(edit out, edit at, wire.stroke)
       put_line(edit out, edit at, line)
       put_color(edit out, edit at, color)
     }
-    :draw(:eraser(line)) => {
+    :eraser(line) => {
       put(edit out, edit at, wire.eraser)
       put_line(edit out, edit at, line)
     }
-    :draw(:sticker(corner, picture)) => {
+    :sticker(corner, picture) => {
       put(edit out, edit at, wire.sticker)
       put(edit out, edit at, wire.point)
       put_points(edit out, edit at, [corner])
@@ -262,21 +273,29 @@ fn message_size(message: Message) -> Int {
   claim result == wire.message_bytes(message).size
 
   action_size = match message.action {
+    :draw(mark) => wire.draw.size + mark_size(mark)
     :undo => wire.undo.size
-    :draw(:stroke(line, color)) => {
+  }
+
+  wire.stamp.size + head_size(message.stamp.time) + head_size(message.stamp.author) + action_size
+}
+
+inline fn mark_size(mark: Mark) -> Int {
+  claim result == wire.mark_bytes(mark).size
+
+  match mark {
+    :stroke(line, color) => {
       channels =
         [color.alpha, color.blue, color.red, color.green].sum(channel => head_size(channel))
       wire.stroke.size + line_size(line) + wire.color.size + channels
     }
-    :draw(:eraser(line)) => wire.eraser.size + line_size(line)
-    :draw(:sticker(corner, picture)) => {
+    :eraser(line) => wire.eraser.size + line_size(line)
+    :sticker(corner, picture) => {
       heads = head_size(picture.height) + head_size(picture.rgba.size) + head_size(picture.width)
       names = wire.sticker.size + wire.point.size + wire.picture.size
       names + points_size([corner]) + heads + picture.rgba.size
     }
   }
-
-  wire.stamp.size + head_size(message.stamp.time) + head_size(message.stamp.author) + action_size
 }
 
 fn line_size(line: Line) -> Int {
