@@ -4,7 +4,7 @@
 import sorted { SortedMap }
 import ./album
 import ./drawing { Drawing }
-import ./ledger { Entry }
+import ./ledger { Entry, Redos }
 import ./marks { Picture }
 import ./parcels { Name, PictureId }
 import ./stamps { Rank, Stamp }
@@ -14,7 +14,9 @@ pub data Period { first: Rank, last: Rank } where first <= last
 
 pub const all_time = Period { first: 0, last: stamps.last_rank }
 
-pub data Item { rank: Rank, hash: u64 }
+pub data Item { rank: Rank, redos: Redos, hash: u64 }
+
+pub fn Item.name(self) -> Name { :message(@rank, @redos, @hash) }
 
 data Card { hash: u64, is_undo: Bool, picture: PictureId? }
 
@@ -81,7 +83,7 @@ fn Catalog.file(edit self, stamp: Stamp, entry: Entry, edit gained: List<Name>) 
     if before.hash == hash { return }
   }
 
-  gained.push(:message(rank, hash))
+  gained.push(:message(rank, 0, hash))
 }
 
 fn Catalog.count_sticker(
@@ -128,7 +130,7 @@ pub fn Catalog.drop_spares(edit self) {
 // Whether this is a message that counts, or the picture of one.
 pub fn Catalog.has(self, name: Name) -> Bool {
   match name {
-    :message(rank, hash) => @cards.get(rank)?.hash == hash
+    :message(rank, _, hash) => @cards.get(rank)?.hash == hash
     :picture(id) => @pictures.get(id) is some(held) and held.stickers > 0
   }
 }
@@ -136,7 +138,7 @@ pub fn Catalog.has(self, name: Name) -> Bool {
 // Whether getting this could be of use. Nothing overrules an undo.
 pub fn Catalog.lacks(self, name: Name) -> Bool {
   match name {
-    :message(rank, hash) =>
+    :message(rank, _, hash) =>
       not (@cards.get(rank) is some(card) and (card.hash == hash or card.is_undo))
     :picture(id) => not @pictures.has(id)
   }
@@ -145,7 +147,7 @@ pub fn Catalog.lacks(self, name: Name) -> Bool {
 // Returns a parcel's bytes. The catalog has to be up to date, and to have the name.
 pub fn Catalog.bytes(self, name: Name, drawing: Drawing) -> List<u8> {
   match name {
-    :message(rank, _) => {
+    :message(rank, _, _) => {
       stamp = stamps.stamp_of(rank)
       parcels.message_bytes(stamp, drawing.ledger.entries[stamp], @cards.get(rank)?.picture)
     }
@@ -156,7 +158,7 @@ pub fn Catalog.bytes(self, name: Name, drawing: Drawing) -> List<u8> {
 // Returns a period's messages, oldest first.
 pub fn Catalog.items(self, period: Period) -> List<Item> {
   within = @cards.iter().at_least(period.first).at_most(period.last)
-  within.map((rank, card) => Item { rank, hash: card.hash })
+  within.map((rank, card) => Item { rank, redos: 0, hash: card.hash })
 }
 
 pub fn total_of(items: [Item]) -> u64 {

@@ -41,8 +41,7 @@ test "a catalog that follows a drawing agrees with one made from its history" (
     expect catalog.total == total_of(fresh.items(all_time))
     expect (catalog.total == total) == (followed.history() == history)
     for item in fresh.items(all_time) {
-      expect gained.count(name => name == :message(item.rank, item.hash))
-        == Int(not items.has(item))
+      expect gained.count(name => name == item.name()) == Int(not items.has(item))
     }
 
     for shade in u8(1)..=3 {

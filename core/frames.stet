@@ -4,6 +4,7 @@
 import cursor { Cursor }
 import leb128
 import ./catalog { Period }
+import ./ledger { Redos }
 import ./parcels { Name }
 import ./stamps { Rank }
 
@@ -33,7 +34,7 @@ pub type Frame =
   | whole(List<u8>)
   | fragment(Fragment)
 
-// A frame's first byte is the position of one of these.
+// A frame's first byte has the position of one of these. The redos of its name go with that.
 type Tag = compare | list | offer | want | want_stretch | cancel | settled | whole | fragment
 
 // The frames of one packet, as bytes. A rank is written as a step from the one before.
@@ -133,13 +134,14 @@ fn Writer.dated(edit self, tag: Tag, period: Period) {
 
 // A picture's name starts with 0, and a message's with its step plus 1.
 fn Writer.named(edit self, tag: Tag, name: Name) {
-  @tag(tag)
   match name {
     :picture(id) => {
+      @tag(tag)
       @number(0)
       parcels.put_picture_id(edit @out, id)
     }
-    :message(rank, hash) => {
+    :message(rank, redos, hash) => {
+      @tag(tag, redos)
       leb128.put(edit @out, leb128.zigzag(rank - @rank) + 1)
       @out.put_le64(hash)
       @rank = rank
@@ -147,7 +149,7 @@ fn Writer.named(edit self, tag: Tag, name: Name) {
   }
 }
 
-fn Writer.tag(edit self, tag: Tag) { @out.push(u8(Int(tag))) }
+fn Writer.tag(edit self, tag: Tag, redos: Redos = 0) { parcels.put_tag(edit @out, Int(tag), redos) }
 fn Writer.number(edit self, number: Int) { leb128.put(edit @out, u64(number)) }
 
 pub fn decode(body: [u8]) -> List<Frame>? {
@@ -161,7 +163,8 @@ pub fn decode(body: [u8]) -> List<Frame>? {
   found
 }
 
-type Reader { input: Cursor, rank: Rank = 0 }
+// `redos` came with the last tag.
+type Reader { input: Cursor, rank: Rank = 0, redos: Redos = 0 }
 
 fn Reader.frame(edit self) -> Frame? {
   match try @tag() {
@@ -205,7 +208,7 @@ fn Reader.period(edit self) -> Period? {
 fn Reader.name(edit self) -> Name? {
   code = @input.varint()
   if code == 0 { return :picture(parcels.read_picture_id(edit @input)) }
-  :message(try @step(leb128.from_zigzag(code - 1)), @input.le64())
+  :message(try @step(leb128.from_zigzag(code - 1)), @redos, @input.le64())
 }
 
 fn Reader.step(edit self, step: Int) -> Rank? {
@@ -213,7 +216,11 @@ fn Reader.step(edit self, step: Int) -> Rank? {
   @rank
 }
 
-fn Reader.tag(edit self) -> Tag? { Tag.all.get(@input.u8()) }
+fn Reader.tag(edit self) -> Tag? {
+  (position, redos) = try parcels.read_tag(edit @input)
+  @redos = redos
+  Tag.all.get(position)
+}
 
 fn Reader.bytes(edit self) -> List<u8> {
   count = @input.varint_size()

@@ -1,3 +1,4 @@
+import codec
 import ./parcels { PictureId }
 
 const some_picture = Name.picture(PictureId { low: 1, high: 2 })
@@ -13,14 +14,29 @@ test "the frames that fit in a body read back" (frames: List<Frame>, capacity: u
 
 test "the longest steps between ranks read back" {
   frames: List<Frame> = [
-    :offer(:message(stamps.last_rank, 7)),
+    :offer(:message(stamps.last_rank, 0, 7)),
     :compare(catalog.all_time, 7),
-    :want(:message(0, 7), Stretch { from: 0, to: Size.largest() }),
+    :want(:message(0, 0, 7), Stretch { from: 0, to: Size.largest() }),
   ]
 
   var body = Body.new(200)
   for frame in frames { expect body.add(frame) }
   expect decode(body.bytes) == frames
+}
+
+test "each name reads back with its own redos" {
+  redone = Name.message(256, each(1, 127, 128, ledger.max_redos), 7)
+  frames: List<Frame> = [:offer(redone), :offer(:message(256, 0, 7)), :settled(:want(redone))]
+  var body = Body.new(200)
+  for frame in frames { expect body.add(frame) }
+  expect decode(body.bytes) == frames
+}
+
+// Two devices may run different releases.
+test "a name with no redos keeps its bytes" {
+  var body = Body.new(200)
+  expect body.add(:offer(:message(256, 0, 7)))
+  expect codec.hex(body.bytes) == "0281040700000000000000"
 }
 
 test "a parcel of any size is cut into fragments that make it up" {

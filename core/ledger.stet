@@ -7,6 +7,13 @@ import ./marks { Color, Mark, Picture, Point }
 import ./packed { PackedLine }
 import ./stamps { Rank, Stamp, Time }
 
+// How many times a mark has been redone. Only a forger gets near the limit, which is what seven
+// bytes hold.
+pub type Redos = Int where 0 <= it <= max_redos
+pub type RedoNumber = Int where 1 <= it <= max_redos
+
+pub const max_redos = (1 << 56) - 1
+
 // An undo carries the stamp of the mark that it takes back. It stays in the ledger in that mark's
 // place, so the mark can't return by arriving later.
 pub type Action = draw(Mark) | undo

@@ -152,7 +152,7 @@ fn Link.compose(edit self, edit body: Body, drawing: Drawing) {
 fn Link.fill(edit self, edit body: Body, drawing: Drawing) {
   for name in @news.take() {
     if not @catalog.has(name) or body.add(:whole(@catalog.bytes(name, drawing))) { continue }
-    if name is :message(_, _) { @questions.ask(:offer(name)) }
+    if name is :message(_, _, _) { @questions.ask(:offer(name)) }
   }
 
   // Parcels and questions take turns to go first, so that neither waits for all of the other.
@@ -231,5 +231,5 @@ fn Link.compare(edit self, period: Period, their_total: u64) {
 }
 
 fn Link.offer(edit self, items: [Item]) {
-  for item in items { @questions.ask(:offer(:message(item.rank, item.hash))) }
+  for item in items { @questions.ask(:offer(item.name())) }
 }

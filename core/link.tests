@@ -45,9 +45,9 @@ test "made-up frames crash nothing" (
 ) {
   var pair = busy_pair(3), said = copy made_up
   for item in pair.home.link.catalog.items(catalog.all_time).first_items(2) {
-    said.push(:want(:message(item.rank, item.hash), stretch))
+    said.push(:want(item.name(), stretch))
     if 0 < bytes.size <= size {
-      said.push(:fragment(Fragment { name: :message(item.rank, 1), size, offset: 0, bytes }))
+      said.push(:fragment(Fragment { name: :message(item.rank, 0, 1), size, offset: 0, bytes }))
     }
   }
 

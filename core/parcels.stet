@@ -2,8 +2,9 @@
 // its bytes, so a name means the same on both sides, however late it comes and whoever restarts.
 
 import cursor { Cursor }
+import leb128
 import siphash
-import ./ledger { Action, Entry, Message }
+import ./ledger { Action, Entry, Message, RedoNumber, Redos }
 import ./marks { Color, Picture, Point }
 import ./packed
 import ./stamps { Rank, Stamp }
@@ -12,7 +13,8 @@ import ./stamps { Rank, Stamp }
 // from every other picture's. So it's twice as long.
 pub data PictureId { low: u64, high: u64 }
 
-pub type Name = message(Rank, u64) | picture(PictureId)
+// A message's redos let a side tell that it's out of date, without getting it first.
+pub type Name = message(Rank, Redos, u64) | picture(PictureId)
 
 // A sticker, apart from its picture.
 pub data Placing { stamp: Stamp, corner: Point }
@@ -36,8 +38,8 @@ pub fn picture_id_of(bytes: [u8]) -> PictureId {
 // `bytes` are those that the parcel was read from.
 pub fn Parcel.name(self, bytes: [u8]) -> Name {
   match self {
-    :message(message) => :message(stamps.rank_of(message.stamp), hash_of(bytes))
-    :sticker(placing, _) => :message(stamps.rank_of(placing.stamp), hash_of(bytes))
+    :message(message) => :message(stamps.rank_of(message.stamp), 0, hash_of(bytes))
+    :sticker(placing, _) => :message(stamps.rank_of(placing.stamp), 0, hash_of(bytes))
     :picture(_) => :picture(picture_id_of(bytes))
   }
 }
@@ -75,6 +77,21 @@ pub fn picture_bytes(picture: Picture) -> List<u8> {
   out.put_le16(picture.height)
   out.extend(picture.rgba)
   out
+}
+
+const has_redos: u8 = 0x80
+
+// Puts the first byte of a parcel or a frame, and then any redos. A message that has none is
+// spelled as it was before there was redo, so its hash is the same in every release.
+pub fn put_tag(edit out: List<u8>, position: Int, redos: Redos) {
+  out.push(if redos > 0 { u8(position) | has_redos } else { u8(position) })
+  if redos > 0 { leb128.put(edit out, u64(redos)) }
+}
+
+pub fn read_tag(edit input: Cursor) -> (u8, Redos)? {
+  first = input.u8()
+  if first < has_redos { return (first, 0) }
+  (first - has_redos, try RedoNumber.of(input.varint()))
 }
 
 pub fn put_picture_id(edit out: List<u8>, id: PictureId) {

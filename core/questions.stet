@@ -37,7 +37,7 @@ pub fn Questions.close(edit self, question: Question) -> ignorable Bool {
   asked = @open.swap_remove(question) else return false
 
   // This want would have been the answer to an offer, which now needs another.
-  if asked is :not_yet and question is :want(name) and name is :message(_, _) {
+  if asked is :not_yet and question is :want(name) and name is :message(_, _, _) {
     @reply(:settled(:offer(name)))
   }
 
