@@ -21,6 +21,7 @@ pub type Point = marks.Point
 pub type Line = marks.Line
 pub type Picture = marks.Picture
 pub type Mark = marks.Mark
+pub type RedoNumber = ledger.RedoNumber
 pub type Action = ledger.Action
 pub type Message = ledger.Message
 pub type Side = grid.Side

@@ -1,5 +1,7 @@
 import codec
-import ./tests/helpers { across, blue, child, drawn, green, letters_of, red, seafarer, undone }
+import ./tests/helpers {
+  across, blue, child, drawn, green, letters_of, red, redone, seafarer, undone, undone_again,
+}
 
 // A drawing of one row of eight pixels.
 fn strip_with(messages: [Message]) -> Drawing {
@@ -130,6 +132,25 @@ test "a mark stays undone if it arrives after its undo" {
   mark = drawn(1, seafarer, :stroke(across(0, 7), blue))
   undo = undone(1, seafarer)
   expect letters_of(strip_with(each([undo, mark, mark], [mark, undo, mark]))) == "........"
+}
+
+test "of a mark's undos and redos, the last that was made counts, in any order" {
+  sea = Mark.stroke(across(0, 7), blue)
+  made = [
+    drawn(1, seafarer, sea),
+    undone(1, seafarer),
+    redone(1, seafarer, 1, sea),
+    undone_again(1, seafarer, 1),
+    redone(1, seafarer, 2, sea),
+    undone_again(1, seafarer, 2),
+  ]
+
+  (a, b, c) = (each(0..6), each(0..6), each(0..6))
+  last = max(a, max(b, c))
+  fish = drawn(2, child, :stroke(across(3, 4), red))
+  drawing = strip_with([made[a], fish, made[b], made[c]])
+  expect drawing.history() == [made[last], fish]
+  expect letters_of(drawing) == if last % 2 == 0 { "bbbrrbbb" } else { "...rr..." }
 }
 
 const noon = Moment.from_seconds(1_800_014_400)

@@ -39,10 +39,20 @@ pub fn repeat_after(edit ledger: Ledger, message: Message, others: [Message]) ->
   ledger.record(message) is :ignored
 }
 
-// A mark that was undone never comes back.
-pub fn undo_before(edit ledger: Ledger, stamp: Stamp, others: [Message]) {
-  claim ledger.action_at(stamp) == :undo
+// An undo lasts until a message comes that says that its mark has since been redone.
+pub fn undo_before(edit ledger: Ledger, undo: Message, others: [Message]) {
+  spec redos = if undo.action is :undo_redo(number) { Int(number) } else { 0 }
 
-  _ = ledger.record(Message { stamp, action: :undo })
+  require undo.action is :undo | :undo_redo(_)
+
+  claim ledger.action_at(undo.stamp) == undo.action
+    or (ledger.action_at(undo.stamp) is some(:redo(later, _) | :undo_redo(later)) and later > redos)
+  claim ledger.action_at(undo.stamp) == undo.action
+    or ledger.action_at(undo.stamp) == (old ledger).action_at(undo.stamp)
+    or any other in others {
+      other.stamp == undo.stamp and ledger.action_at(undo.stamp) == other.action
+    }
+
+  _ = ledger.record(undo)
   for other in others { _ = ledger.record(other) }
 }

@@ -18,7 +18,7 @@ pub data Item { rank: Rank, redos: Redos, hash: u64 }
 
 pub fn Item.name(self) -> Name { :message(@rank, @redos, @hash) }
 
-data Card { hash: u64, is_undo: Bool, picture: PictureId? }
+data Card { hash: u64, redos: Redos, is_undo: Bool, picture: PictureId? }
 
 data Held { picture: Frozen<Picture>, stickers: Size = 0 }
 
@@ -69,11 +69,12 @@ fn Catalog.could_be_of(self, drawing: Drawing) -> Bool {
 
 fn Catalog.file(edit self, stamp: Stamp, entry: Entry, edit gained: List<Name>) {
   var picture: PictureId? = none
-  if entry is :sticker(_, shown) { picture = @count_sticker(shown, edit gained) }
+  if entry.content is :sticker(_, shown) { picture = @count_sticker(shown, edit gained) }
   rank = stamps.rank_of(stamp)
   hash = parcels.hash_of(parcels.message_bytes(stamp, entry, picture))
   @total = @total +% hash
-  if @cards.put(rank, Card { hash, is_undo: entry is :undo, picture }) is some(before) {
+  card = Card { hash, redos: entry.redos, is_undo: entry.content is :undo, picture }
+  if @cards.put(rank, card) is some(before) {
     @total = @total -% before.hash
     if before.picture is some(id) {
       @pictures[id].stickers -= 1
@@ -83,7 +84,7 @@ fn Catalog.file(edit self, stamp: Stamp, entry: Entry, edit gained: List<Name>) 
     if before.hash == hash { return }
   }
 
-  gained.push(:message(rank, 0, hash))
+  gained.push(:message(rank, entry.redos, hash))
 }
 
 fn Catalog.count_sticker(
@@ -135,11 +136,13 @@ pub fn Catalog.has(self, name: Name) -> Bool {
   }
 }
 
-// Whether getting this could be of use. Nothing overrules an undo.
+// Whether getting this could be of use. Only a message with more redos overrules an undo.
 pub fn Catalog.lacks(self, name: Name) -> Bool {
   match name {
-    :message(rank, _, hash) =>
-      not (@cards.get(rank) is some(card) and (card.hash == hash or card.is_undo))
+    :message(rank, redos, hash) => {
+      card = @cards.get(rank) else return true
+      if redos == card.redos { not (card.hash == hash or card.is_undo) } else { redos > card.redos }
+    }
     :picture(id) => not @pictures.has(id)
   }
 }
@@ -158,7 +161,7 @@ pub fn Catalog.bytes(self, name: Name, drawing: Drawing) -> List<u8> {
 // Returns a period's messages, oldest first.
 pub fn Catalog.items(self, period: Period) -> List<Item> {
   within = @cards.iter().at_least(period.first).at_most(period.last)
-  within.map((rank, card) => Item { rank, redos: 0, hash: card.hash })
+  within.map((rank, card) => Item { rank, redos: card.redos, hash: card.hash })
 }
 
 pub fn total_of(items: [Item]) -> u64 {

@@ -112,7 +112,8 @@ inline fn Canvas.dig_up(
 
   proof marks_lie_in_their_sites(@tiles, @scene, rank)
   prove @scene.get(rank) == ledger.mark_at(rank)
-  some(:draw(mark)) = ledger.entries.get(stamps.stamp_of(rank))?.unpack() else return
+  action = ledger.entries.get(stamps.stamp_of(rank))?.unpack() else return
+  mark = action.mark() else return
 
   // A mark that replaced another has two sites, so its own window is the one to go by.
   own = pieces.window_of(mark, @tiles.extent) else return

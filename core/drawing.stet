@@ -8,7 +8,7 @@ part rules
 import ./areas { Area }
 import ./canvas { Canvas }
 import ./grid { Extent, Side }
-import ./ledger { Ledger, Message, Outcome }
+import ./ledger { Action, Ledger, Message, Outcome }
 import ./marks { Color, Mark }
 import ./own_marks { OwnMarks }
 import ./pixels
@@ -51,8 +51,8 @@ pub type Drawing {
   internal readonly ledger: Ledger,
   canvas: Canvas,
   own_marks: OwnMarks = OwnMarks.new(),
-  // Each stamp whose mark was undone or overruled, in turn. Links look here for what has changed,
-  // and at the end of the ledger's entries for what's new.
+  // Each stamp whose mark was undone, redone or overruled, in turn. Links look here for what has
+  // changed, and at the end of the ledger's entries for what's new.
   internal readonly replaced: List<Stamp> = [],
 }
   claim @own_marks.agrees_with(@ledger, @author)
@@ -113,7 +113,7 @@ spec fn Drawing.keeps_work_after(self, stamp: Stamp, before: Drawing) -> Bool {
     every y in 0..@height() {
       every x in 0..@width() {
         if newer > stamp
-            and before.ledger.action_at(newer) is some(:draw(mark))
+            and before.ledger.mark_of(newer) is some(mark)
             and @ink(mark, x, y) is some(ink)
             and pixels.is_opaque(ink) {
           @pixel(x, y) == before.pixel(x, y)
@@ -178,12 +178,15 @@ pub fn Drawing.draw(edit self, take mark: Mark, now: Moment) -> Change fails Out
   Change { message, areas }
 }
 
-// Takes back one of this author's marks for good. Undoing it again changes nothing.
+// Takes back one of this author's marks until it's redone. Undoing it again changes nothing.
 pub fn Drawing.undo(edit self, stamp: Stamp) -> Change fails UndoRefusal {
   claim if succeeds { @keeps_work_after(stamp, old self) }
   claim fails == (stamp.author != @author or not (old @ledger.entries).has(stamp))
   claim if fails { identical(self, old self) } else { @holds(result.message) }
-  claim if succeeds { result.message == Message { stamp, action: :undo } }
+  claim if succeeds {
+    result.message == Message { stamp, action: Action.undoing((old @ledger.entries)[stamp].redos) }
+  }
+
   claim if succeeds { @ledger.has_taken([result.message], old @ledger) }
   claim if succeeds { @reports(result.areas, old self) }
   claim every other: Stamp {
@@ -191,19 +194,19 @@ pub fn Drawing.undo(edit self, stamp: Stamp) -> Change fails UndoRefusal {
   }
 
   if stamp.author != @author { fail :not_yours }
-  if not @ledger.entries.has(stamp) { fail :no_such_mark }
-  message = Message { stamp, action: :undo }
+  entry = @ledger.entries.get(stamp) else fail :no_such_mark
+  message = Message { stamp, action: Action.undoing(entry.redos) }
   Change { message, areas: @receive(message) }
 }
 
 // Returns this author's newest mark that hasn't been undone, which is the one for an undo button.
 pub fn Drawing.newest_own_mark(self) -> Stamp? {
   claim if result is some(stamp) {
-    stamp.author == @author and @ledger.action_at(stamp) is some(:draw(_))
+    stamp.author == @author and @ledger.mark_of(stamp) is not none
   }
 
   claim every stamp: Stamp {
-    if stamp.author == @author and @ledger.action_at(stamp) is some(:draw(_)) {
+    if stamp.author == @author and @ledger.mark_of(stamp) is not none {
       result is some(newest) and stamp <= newest
     }
   }
@@ -231,8 +234,8 @@ pub fn Drawing.receive(edit self, message: Message) -> List<Area> {
   }
 
   outcome = record(edit @ledger, edit @own_marks, @author, message)
-  if outcome is :replaced(_) { @replaced.push(message.stamp) }
-  found = if outcome is :added and message.action is :draw(mark) {
+  if outcome is :replaced(_) | :replaced_undo { @replaced.push(message.stamp) }
+  found = if outcome is :added | :replaced_undo and message.action.mark() is some(mark) {
     @canvas.add(stamps.rank_of(message.stamp), mark, @ledger)
   } else {
     stage(edit @canvas, message, outcome, proof_only(old @ledger), proof_only(@ledger))
@@ -274,13 +277,13 @@ pub fn Drawing.receive_all(edit self, messages: [Message]) -> List<Area> {
         and identical(@replaced, old @replaced)
     }
 
-    if order.get(turn + 2) is some(later) and messages[later].action is :draw(mark) {
+    if order.get(turn + 2) is some(later) and messages[later].action.mark() is some(mark) {
       marks.prefetch(mark)
     }
 
     spec before = @ledger
     outcome = record(edit @ledger, edit @own_marks, @author, messages[i])
-    if outcome is :replaced(_) { @replaced.push(messages[i].stamp) }
+    if outcome is :replaced(_) | :replaced_undo { @replaced.push(messages[i].stamp) }
     stage(edit @canvas, messages[i], outcome, proof_only(before), proof_only(@ledger))
     proof ledger.batches_join(old @ledger, batch[..turn], before, [messages[i]], @ledger)
   }
@@ -325,13 +328,13 @@ fn record(edit known: Ledger, edit own: OwnMarks, author: Author, message: Messa
 // Whether the outcome says how the message changed the marks that count.
 spec fn is_outcome(outcome: Outcome, message: Message, before: Ledger, after: Ledger) -> Bool {
   rank = stamps.rank_of(message.stamp)
-  drawn: Mark? = if message.action is :draw(mark) { mark } else { none }
+  drawn: Mark? = if message.action is :draw(mark) | :redo(_, mark) { mark } else { none }
   (every other: stamps.Rank {
     other == rank or after.mark_at(other) == before.mark_at(other)
   })
     and match outcome {
       :ignored => after.mark_at(rank) == before.mark_at(rank)
-      :added => before.mark_at(rank) is none and after.mark_at(rank) == drawn
+      :added | :replaced_undo => before.mark_at(rank) is none and after.mark_at(rank) == drawn
       :replaced(mark) => before.mark_at(rank) == mark and after.mark_at(rank) == drawn
     }
 }
@@ -357,11 +360,11 @@ fn stage(
   rank = stamps.rank_of(message.stamp)
   match outcome {
     :ignored => return
-    :added => {}
+    :added | :replaced_undo => {}
     :replaced(mark) => canvas.remove(rank, mark)
   }
 
-  if message.action is :draw(mark) { canvas.stage(rank, mark) }
+  if message.action.mark() is some(mark) { canvas.stage(rank, mark) }
 }
 
 // Returns the messages that make up the drawing, oldest first, to save or to send again. A mark

@@ -14,9 +14,33 @@ pub type RedoNumber = Int where 1 <= it <= max_redos
 
 pub const max_redos = (1 << 56) - 1
 
-// An undo carries the stamp of the mark that it takes back. It stays in the ledger in that mark's
-// place, so the mark can't return by arriving later.
-pub type Action = draw(Mark) | undo
+// A mark's actions all carry its stamp, and go `draw`, `undo`, `redo(1, _)`, `undo_redo(1)`,
+// `redo(2, _)` and so on. The ledger keeps the last, so an earlier one can't return by arriving
+// late. A redo brings the mark along, since the other side dropped it at the undo.
+pub type Action = draw(Mark) | undo | redo(RedoNumber, Mark) | undo_redo(RedoNumber)
+
+internal inline fn Action.showing(take mark: Mark, redos: Redos) -> Action {
+  if redos == 0 { :draw(mark) } else { :redo(redos, mark) }
+}
+
+internal fn Action.undoing(redos: Redos) -> Action {
+  if redos == 0 { :undo } else { :undo_redo(redos) }
+}
+
+// Returns none for an undo.
+pub fn Action.mark(self) -> read Mark? {
+  match self {
+    :draw(mark) | :redo(_, mark) => mark
+    :undo | :undo_redo(_) => none
+  }
+}
+
+internal fn Action.redos(self) -> Redos {
+  match self {
+    :draw(_) | :undo => 0
+    :redo(number, _) | :undo_redo(number) => number
+  }
+}
 
 // What one device tells another.
 pub data Message { stamp: Stamp, action: Action }
@@ -24,7 +48,9 @@ pub data Message { stamp: Stamp, action: Action }
 pub Message is Bytes
 
 // An action as it's stored.
-pub type Entry =
+pub data Entry { content: Content, redos: Redos }
+
+pub type Content =
   | stroke(PackedLine, Color)
   | eraser(PackedLine)
   | sticker(Point, Frozen<Picture>)
@@ -33,31 +59,33 @@ pub type Entry =
 pub fn Entry.new(action: Action, edit album: Album) -> Entry {
   claim result.action() == action
 
-  match action {
-    :draw(:stroke(line, color)) => :stroke(PackedLine.new(line), color)
-    :draw(:eraser(line)) => :eraser(PackedLine.new(line))
-    :draw(:sticker(corner, picture)) => :sticker(corner, album.share(picture))
-    :undo => :undo
+  content: Content = match action.mark() {
+    some(:stroke(line, color)) => :stroke(PackedLine.new(line), color)
+    some(:eraser(line)) => :eraser(PackedLine.new(line))
+    some(:sticker(corner, picture)) => :sticker(corner, album.share(picture))
+    none => :undo
   }
+
+  Entry { content, redos: action.redos() }
 }
 
 spec fn Entry.action(self) -> Action {
-  match self {
-    :stroke(packed, color) => :draw(:stroke(packed.line(), color))
-    :eraser(packed) => :draw(:eraser(packed.line()))
-    :sticker(corner, picture) => :draw(:sticker(corner, picture.value))
-    :undo => :undo
+  match @content {
+    :stroke(packed, color) => Action.showing(:stroke(packed.line(), color), @redos)
+    :eraser(packed) => Action.showing(:eraser(packed.line()), @redos)
+    :sticker(corner, picture) => Action.showing(:sticker(corner, picture.value), @redos)
+    :undo => Action.undoing(@redos)
   }
 }
 
 pub fn Entry.unpack(self) -> Action {
   claim result == @action()
 
-  match self {
-    :stroke(line, color) => :draw(:stroke(line.unpack(), color))
-    :eraser(line) => :draw(:eraser(line.unpack()))
-    :sticker(corner, picture) => :draw(:sticker(corner, picture.value))
-    :undo => :undo
+  match @content {
+    :stroke(line, color) => Action.showing(:stroke(line.unpack(), color), @redos)
+    :eraser(line) => Action.showing(:eraser(line.unpack()), @redos)
+    :sticker(corner, picture) => Action.showing(:sticker(corner, picture.value), @redos)
+    :undo => Action.undoing(@redos)
   }
 }
 
@@ -72,20 +100,25 @@ pub type Ledger {
   }
 
 // What a message did to the ledger. `replaced` holds the mark that no longer counts.
-pub type Outcome = ignored | added | replaced(Mark)
+pub type Outcome = ignored | added | replaced(Mark) | replaced_undo
 
 pub fn Ledger.new() -> Ledger { Ledger { entries: Map(), latest: none, album: Album.new() } }
 
 // The action that counts for a stamp.
 pub spec fn Ledger.action_at(self, stamp: Stamp) -> Action? { @entries.get(stamp)?.action() }
 
+// The mark that counts for a stamp.
+pub spec fn Ledger.mark_of(self, stamp: Stamp) -> Mark? {
+  if @action_at(stamp) is some(:draw(mark) | :redo(_, mark)) { mark } else { none }
+}
+
 // The mark that counts for a rank.
 pub spec fn Ledger.mark_at(self, rank: Rank) -> Mark? {
-  if rank >= 256 and @action_at(stamps.stamp_of(rank)) is some(:draw(mark)) { mark } else { none }
+  if rank >= 256 { @mark_of(stamps.stamp_of(rank)) } else { none }
 }
 
 pub spec fn Ledger.has_mark(self, stamp: Stamp) -> Bool {
-  @entries.get(stamp) is some(entry) and entry is not :undo
+  @entries.get(stamp) is some(entry) and entry.content is not :undo
 }
 
 pub spec fn Ledger.ignores(self, message: Message) -> Bool {
@@ -112,7 +145,8 @@ pub fn Ledger.record(edit self, message: Message) -> Outcome {
     @action_at(message.stamp) == message.action
   }
 
-  claim if result is :replaced(mark) { known is some(:draw(before)) and before == mark }
+  claim if result is :replaced(mark) { (old self).mark_of(message.stamp) == mark }
+  claim if result is :replaced_undo { known is some(:undo | :undo_redo(_)) }
   claim (result is :added) == (known is none)
   claim every other: Stamp {
     other == message.stamp or @entries.get(other) == (old @entries).get(other)
@@ -121,10 +155,12 @@ pub fn Ledger.record(edit self, message: Message) -> Outcome {
   if edit @entries.get(message.stamp) is some(entry) {
     action = entry.unpack()
     if not overrules(message.action, action) { return :ignored }
-    :draw(mark) = action else panic("nothing overrules an undo")
-    if mark is :sticker(_, picture) { @album.release(picture) }
+    if action.mark() is some(:sticker(_, picture)) { @album.release(picture) }
     entry = Entry.new(message.action, edit @album)
-    return :replaced(mark)
+    return match take action {
+      :draw(mark) | :redo(_, mark) => :replaced(mark)
+      :undo | :undo_redo(_) => :replaced_undo
+    }
   }
 
   @entries[message.stamp] = Entry.new(message.action, edit @album)
@@ -151,15 +187,15 @@ fn Ledger.message_at(self, position: Int) -> Message {
   Message { stamp: @entries.key_at(position), action: @entries.value_at(position).unpack() }
 }
 
-// Decides between two actions with the same stamp. An undo beats any mark. Two different marks can
-// share one if a device is restored from an old backup. Keeping whichever came first would leave
-// the two sides with different pictures for good, so the choice depends only on the marks.
+// Decides between two actions with the same stamp. The one with more redos wins, and after that an
+// undo beats any mark. Two different marks can share a stamp if a device is restored from an old
+// backup. Keeping whichever came first would leave the two sides with different pictures for good,
+// so the choice depends only on the marks.
 pub fn overrules(action: Action, known: Action) -> Bool {
-  match (action, known) {
-    (:draw(mark), :draw(known_mark)) => marks.sorts_before(known_mark, mark)
-    (:undo, :draw(_)) => true
-    (_, :undo) => false
-  }
+  if action.redos() != known.redos() { return action.redos() > known.redos() }
+  known_mark = known.mark() else return false
+  mark = action.mark() else return true
+  marks.sorts_before(known_mark, mark)
 }
 
 // `overrules` is a strict total order, which is why the ledger ends the same in any order of

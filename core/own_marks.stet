@@ -4,7 +4,8 @@ import ./ledger { Ledger, Message }
 import ./pile { Pile }
 import ./stamps { Author, Stamp }
 
-// A mark that's undone stays until it's the newest.
+// A mark that's undone stays until it's the newest, so one that's redone may be here more than
+// once.
 pub type OwnMarks { pile: Pile<Stamp> = Pile {} }
   claim pile.in_order(@pile.sorted)
   claim every stamp in @pile.loose { @pile.sorted.last() is some(last) and stamp <= last }
@@ -38,12 +39,12 @@ internal fn OwnMarks.update(
 
   claim @agrees_with(ledger, author)
 
-  if message.action is :draw(_) {
+  if message.action.mark() is not none {
     @pile.add(message.stamp)
     return
   }
 
-  while @pile.sorted.last() is some(stamp) and ledger.entries.get(stamp) is some(:undo) {
+  while @pile.sorted.last() is some(stamp) and ledger.entries.get(stamp)?.content is some(:undo) {
     invariant every own in @pile.loose { own.author == author and ledger.entries.has(own) }
     invariant every own: Stamp {
       if own.author == author and ledger.has_mark(own) { @pile.has(own) }

@@ -73,8 +73,8 @@ simd fn paint_sticker(
       }
   }
 
-  some(:sticker(corner, picture)) =
-    marks.entries.get(stamps.stamp_of(layer.rank)) else panic("a sticker's layers go when it does")
+  some(:sticker(corner, picture)) = marks.entries.get(stamps.stamp_of(layer.rank))?.content
+    else panic("a sticker's layers go when it does")
   screen.stick(edit block, mask, picture.value, square.left() - corner.x, square.top() - corner.y)
 }
 

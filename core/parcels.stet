@@ -4,7 +4,7 @@
 import cursor { Cursor }
 import leb128
 import siphash
-import ./ledger { Action, Entry, Message, RedoNumber, Redos }
+import ./ledger { Action, Content, Entry, Message, RedoNumber, Redos }
 import ./marks { Color, Picture, Point }
 import ./packed
 import ./stamps { Rank, Stamp }
@@ -17,15 +17,15 @@ pub data PictureId { low: u64, high: u64 }
 pub type Name = message(Rank, Redos, u64) | picture(PictureId)
 
 // A sticker, apart from its picture.
-pub data Placing { stamp: Stamp, corner: Point }
+pub data Placing { stamp: Stamp, redos: Redos, corner: Point }
 
 pub type Parcel = message(Message) | sticker(Placing, PictureId) | picture(Picture)
 
-// A parcel's first byte is the position of one of these.
+// A parcel's first byte has the position of one of these.
 type Kind = stroke | eraser | sticker | undo | picture
 
 pub fn Placing.message(self, picture: Picture) -> Message {
-  Message { stamp: @stamp, action: :draw(:sticker(@corner, picture)) }
+  Message { stamp: @stamp, action: Action.showing(:sticker(@corner, picture), @redos) }
 }
 
 // The keys are no secret, since these hashes only guard against chance.
@@ -38,17 +38,18 @@ pub fn picture_id_of(bytes: [u8]) -> PictureId {
 // `bytes` are those that the parcel was read from.
 pub fn Parcel.name(self, bytes: [u8]) -> Name {
   match self {
-    :message(message) => :message(stamps.rank_of(message.stamp), 0, hash_of(bytes))
-    :sticker(placing, _) => :message(stamps.rank_of(placing.stamp), 0, hash_of(bytes))
+    :message(message) =>
+      :message(stamps.rank_of(message.stamp), message.action.redos(), hash_of(bytes))
+    :sticker(placing, _) => :message(stamps.rank_of(placing.stamp), placing.redos, hash_of(bytes))
     :picture(_) => :picture(picture_id_of(bytes))
   }
 }
 
 pub fn message_bytes(stamp: Stamp, entry: Entry, picture: PictureId?) -> List<u8> {
   var out = List<u8>()
-  out.push(u8(Int(kind_of(entry))))
+  put_tag(edit out, Int(kind_of(entry.content)), entry.redos)
   out.put_le64(u64(stamps.rank_of(stamp)))
-  match entry {
+  match entry.content {
     :stroke(line, color) => {
       out.extend([color.red, color.green, color.blue, color.alpha])
       line.put(edit out)
@@ -64,7 +65,7 @@ pub fn message_bytes(stamp: Stamp, entry: Entry, picture: PictureId?) -> List<u8
   out
 }
 
-table kind_of(entry: Entry) -> Kind {
+table kind_of(content: Content) -> Kind {
   :stroke(_, _)  => :stroke
   :eraser(_)     => :eraser
   :sticker(_, _) => :sticker
@@ -112,22 +113,25 @@ pub fn decode(bytes: [u8]) -> Parcel? {
 }
 
 fn read_parcel(edit input: Cursor) -> Parcel? {
-  match try Kind.all.get(input.u8()) {
+  (position, redos) = try read_tag(edit input)
+  match try Kind.all.get(position) {
     :stroke => {
       stamp = try read_stamp(edit input)
       color = Color { red: input.u8(), green: input.u8(), blue: input.u8(), alpha: input.u8() }
       line = try packed.read_line(edit input)
-      :message(Message { stamp, action: :draw(:stroke(line, color)) })
+      :message(Message { stamp, action: Action.showing(:stroke(line, color), redos) })
     }
     :eraser => {
       stamp = try read_stamp(edit input)
-      :message(Message { stamp, action: :draw(:eraser(try packed.read_line(edit input))) })
+      line = try packed.read_line(edit input)
+      :message(Message { stamp, action: Action.showing(:eraser(line), redos) })
     }
     :sticker => {
-      placing = Placing { stamp: try read_stamp(edit input), corner: packed.read_point(edit input) }
+      stamp = try read_stamp(edit input)
+      placing = Placing { stamp, redos, corner: packed.read_point(edit input) }
       :sticker(placing, read_picture_id(edit input))
     }
-    :undo => :message(Message { stamp: try read_stamp(edit input), action: :undo })
+    :undo => :message(Message { stamp: try read_stamp(edit input), action: Action.undoing(redos) })
     :picture => {
       (width, height) = (input.le16(), input.le16())
       :picture(Picture { width, height, rgba: input.bytes(Int(width) * height * 4) })

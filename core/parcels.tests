@@ -12,8 +12,11 @@ fn bytes_of(message: Message) -> List<u8> {
 
 fn reads_back(message: Message) -> Bool {
   decode(bytes_of(message))
-    == if message.action is :draw(:sticker(corner, _)) {
-      Parcel.sticker(Placing { stamp: message.stamp, corner }, some_id)
+    == if message.action.mark() is some(:sticker(corner, _)) {
+      Parcel.sticker(
+        Placing { stamp: message.stamp, redos: message.action.redos(), corner },
+        some_id,
+      )
     } else {
       Parcel.message(message)
     }

@@ -3,7 +3,7 @@
 
 import bytes
 import parallel
-import ./ledger { Action, Message }
+import ./ledger { Action, Message, RedoNumber }
 import ./marks { Color, Line, Mark, Picture, Point }
 import ./stamps { Stamp, Time }
 import ./wire
@@ -129,7 +129,14 @@ fn Reader.action(edit self) -> Action? {
   }
 
   if @skip(wire.draw) { return :draw(try @mark()) }
-  if @skip(wire.undo) { :undo } else { none }
+  if @skip(wire.undo) { return :undo }
+  if @skip(wire.undo_redo) {
+    return :undo_redo(try RedoNumber.of(try @number(wire.natural)))
+  }
+
+  if not @skip(wire.redo) { return none }
+  number = try RedoNumber.of(try @number(wire.natural))
+  :redo(number, try @mark())
 }
 
 fn Reader.mark(edit self) -> Mark? {

@@ -1,4 +1,4 @@
-import /tests/helpers { across, awkward_messages, blue, drawn, undone }
+import /tests/helpers { across, awkward_messages, blue, drawn, redone, undone, undone_again }
 import ./writer
 
 test "what's written is read without the plain reader" (messages: List<Message>) {
@@ -28,6 +28,8 @@ test "damaged or short bytes are only accepted if the plain reader agrees" {
       :sticker(Point { x: 4, y: 300 }, Picture { width: 1, height: 1, rgba: [1, 2, 3, 4] }),
     ),
     undone(256, 1),
+    redone(4, 1, 1, :eraser(across(0, 1))),
+    undone_again(5, 1, 24),
     drawn(2, 2, :eraser(Line { points: [Point { x: 24, y: each(i16(0), 24, -300) }], radius: 0 })),
   ])
 

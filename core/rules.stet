@@ -151,7 +151,7 @@ proof fn newer_work_stays(after: Drawing, stamp: Stamp, before: Drawing) {
     every y in 0..after.height() {
       every x in 0..after.width() {
         if newer > stamp
-            and before.ledger.action_at(newer) is some(:draw(mark))
+            and before.ledger.mark_of(newer) is some(mark)
             and after.ink(mark, x, y) is some(ink)
             and pixels.is_opaque(ink) {
           after.pixel(x, y) == before.pixel(x, y)

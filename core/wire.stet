@@ -48,6 +48,8 @@ pub const picture: [u8; 7] = [0x83, 0xff, 0x6e, 0xa1, 0xe5, 0x98, 0xfb]
 // The cases of an action.
 pub const draw: [u8; 3] = [0xc1, 0x98, 0x5c]
 pub const undo: [u8; 3] = [0xc0, 0x7f, 0x0f]
+pub const redo: [u8; 3] = [0xc2, 0x2f, 0x6a]
+pub const undo_redo: [u8; 3] = [0xc1, 0x35, 0x01]
 
 // The cases of a mark.
 pub const stroke: [u8; 3] = [0xc2, 0x13, 0xb4]
@@ -72,6 +74,8 @@ pub spec fn action_bytes(action: Action) -> List<u8> {
   match action {
     :draw(mark) => draw + mark_bytes(mark)
     :undo => undo
+    :redo(number, mark) => redo + head(natural, number) + mark_bytes(mark)
+    :undo_redo(number) => undo_redo + head(natural, number)
   }
 }
 

@@ -89,6 +89,15 @@ inline fn put_action(edit out: [u8], edit at: Size, action: Action) {
       put_mark(edit out, edit at, mark)
     }
     :undo => put(edit out, edit at, wire.undo)
+    :redo(number, mark) => {
+      put(edit out, edit at, wire.redo)
+      put_head(edit out, edit at, wire.natural, number)
+      put_mark(edit out, edit at, mark)
+    }
+    :undo_redo(number) => {
+      put(edit out, edit at, wire.undo_redo)
+      put_head(edit out, edit at, wire.natural, number)
+    }
   }
 }
 
@@ -275,6 +284,8 @@ fn message_size(message: Message) -> Int {
   action_size = match message.action {
     :draw(mark) => wire.draw.size + mark_size(mark)
     :undo => wire.undo.size
+    :redo(number, mark) => wire.redo.size + head_size(number) + mark_size(mark)
+    :undo_redo(number) => wire.undo_redo.size + head_size(number)
   }
 
   wire.stamp.size + head_size(message.stamp.time) + head_size(message.stamp.author) + action_size

@@ -1,6 +1,6 @@
 import doodles { Message }
 import random
-import ./helpers { awkward_messages, drawn }
+import ./helpers { awkward_messages, drawn, redone, undone, undone_again }
 import ./hosts { Host, Packet, Pair, Setup, dash, noisy_sticker, pen_drawing }
 
 const small = Setup { width: 64, height: 64 }
@@ -78,6 +78,26 @@ test "a mark isn't sent to a side that has its undo" {
   sticker = drawn(1, 1, noisy_sticker(1))
   var pair = Pair.new([Message { ..sticker, action: :undo }], [sticker], small)
   expect pair.settle().bytes < 500
+}
+
+test "only the last of a mark's undos and redos is sent" {
+  var rng = random.new(1)
+  large = each(noisy_sticker(1, side: 32), hosts.pen_stroke(edit rng, 4096))
+  made = [
+    drawn(1, 1, large),
+    undone(1, 1),
+    redone(1, 1, 1, large),
+    undone_again(1, 1, 1),
+    redone(1, 1, 2, large),
+  ]
+
+  (at_sea, at_home) = (each(0..5), each(0..5))
+  (first, last) = (min(at_sea, at_home), max(at_sea, at_home))
+  has_picture = large is :sticker(_, _) and first % 2 == 0
+  must_travel = first < last and last % 2 == 0 and not has_picture
+  var pair = Pair.new([made[at_sea]], [made[at_home]], small)
+  expect pair.settle().bytes < if must_travel { 5500 } else { 500 }
+  expect pair.home.drawing.history() == [made[last]]
 }
 
 test "a device that restarts gets everything back from an old link, with nobody trying again" {

@@ -1,4 +1,6 @@
-import /doodles { Author, Color, Drawing, Line, Mark, Message, Picture, Point, Stamp, Time }
+import /doodles {
+  Author, Color, Drawing, Line, Mark, Message, Picture, Point, RedoNumber, Stamp, Time,
+}
 
 pub const seafarer: Author = 1
 pub const child: Author = 2
@@ -18,6 +20,14 @@ pub fn drawn(time: Time, author: Author, mark: Mark) -> Message {
 
 pub fn undone(time: Time, author: Author) -> Message {
   Message { stamp: Stamp { time, author }, action: :undo }
+}
+
+pub fn redone(time: Time, author: Author, number: RedoNumber, mark: Mark) -> Message {
+  Message { stamp: Stamp { time, author }, action: :redo(number, mark) }
+}
+
+pub fn undone_again(time: Time, author: Author, number: RedoNumber) -> Message {
+  Message { stamp: Stamp { time, author }, action: :undo_redo(number) }
 }
 
 // The drawing's pixels, row by row.
@@ -54,6 +64,13 @@ pub fn awkward_messages() -> List<Message> {
     messages.push(drawn(1 + count, 0, :stroke(line, Color { red: 1, green: 23, blue: 24 })))
     messages.push(drawn((1 << 55) - 1, 255, :eraser(line)))
     messages.push(drawn(1, 1, :sticker(points[count], picture)))
+  }
+
+  for i, number in [1, 23, 24, 127, 128, 255, 256, (1 << 56) - 1] {
+    messages.extend([
+      redone(1 + i, 3, number, :eraser(across(0, 1))),
+      undone_again(1 + i, 4, number),
+    ])
   }
 
   messages

@@ -2,12 +2,16 @@
 
 import /doodles { Action, Area, Color, Line, Mark, Message, Picture, Point, Stamp }
 
-// Paints the marks that weren't undone, oldest first, and returns the pixels row by row.
+// Paints the marks that aren't undone, oldest first, and returns the pixels row by row.
 pub fn paint(messages: [Message], width: Int, height: Int, paper: Color) -> List<Color> {
   var picture = List.filled(width * height, paper)
   for message in messages.sorted_by(message => (message.stamp.time, message.stamp.author)) {
-    :draw(mark) = message.action else continue
-    if messages.has(Message { stamp: message.stamp, action: :undo }) { continue }
+    mark = mark_in(message.action) else continue
+    turn = turn_of(message.action)
+    if messages.any(other => other.stamp == message.stamp and turn_of(other.action) > turn) {
+      continue
+    }
+
     for at, edit pixel in picture {
       (x, y) = (at % width, at / width)
       match mark {
@@ -21,6 +25,18 @@ pub fn paint(messages: [Message], width: Int, height: Int, paper: Color) -> List
   }
 
   picture
+}
+
+// How many times the mark had been undone or redone, once this action was made.
+table turn_of(action: Action) -> Int {
+  :draw(_)           => 0
+  :undo              => 1
+  :redo(number, _)   => 2 * number
+  :undo_redo(number) => 2 * number + 1
+}
+
+pub fn mark_in(action: Action) -> read Mark? {
+  if action is :draw(mark) | :redo(_, mark) { mark } else { none }
 }
 
 // Returns one pixel of a history, which is oldest first and has one message for each stamp.
@@ -90,27 +106,27 @@ fn put(edit dabs: List<Dab>, stamp: Stamp, color: Color?) -> Bool {
   not is_hidden
 }
 
-// Decides between two actions with one stamp. The choice is arbitrary, but every version has to
-// make the same one.
+// Decides between two actions with one stamp. Between two marks of one turn the choice is
+// arbitrary, but every version has to make the same one.
 fn beats(action: Action, known: Action) -> Bool {
-  match (action, known) {
-    (_, :undo) => false
-    (:undo, _) => true
-    (:draw(:sticker(a, b)), :draw(:sticker(c, d))) => (a, b) > (c, d)
-    (:draw(:eraser(a)), :draw(:eraser(b))) => a > b
-    (:draw(:stroke(a, b)), :draw(:stroke(c, d))) => (a, b) > (c, d)
-    (:draw(:sticker(_, _)), _) | (_, :draw(:stroke(_, _))) => true
+  if turn_of(action) != turn_of(known) { return turn_of(action) > turn_of(known) }
+  mark = mark_in(action) else return false
+  known_mark = mark_in(known) else return false
+  match (mark, known_mark) {
+    (:sticker(a, b), :sticker(c, d)) => (a, b) > (c, d)
+    (:eraser(a), :eraser(b)) => a > b
+    (:stroke(a, b), :stroke(c, d)) => (a, b) > (c, d)
+    (:sticker(_, _), _) | (_, :stroke(_, _)) => true
     else => false
   }
 }
 
 // Returns none if the action puts nothing on the pixel.
 fn color_of(action: Action, x: Int, y: Int, paper: Color) -> Color? {
-  match action {
-    :undo => none
-    :draw(:stroke(line, color)) => if line_covers(line, x, y) { color } else { none }
-    :draw(:eraser(line)) => if line_covers(line, x, y) { paper } else { none }
-    :draw(:sticker(corner, image)) => {
+  match try mark_in(action) {
+    :stroke(line, color) => if line_covers(line, x, y) { color } else { none }
+    :eraser(line) => if line_covers(line, x, y) { paper } else { none }
+    :sticker(corner, image) => {
       color = try color_at(image, x - corner.x, y - corner.y)
       if color.alpha > 0 { color } else { none }
     }
