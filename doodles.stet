@@ -30,6 +30,7 @@ pub type Paper = drawing.Paper
 pub type Change = drawing.Change
 pub type OutOfStamps = drawing.OutOfStamps
 pub type UndoRefusal = drawing.UndoRefusal
+pub type RedoRefusal = drawing.RedoRefusal
 pub type Drawing = drawing.Drawing
 pub type PacketSize = link.PacketSize
 pub type PacketRefusal = envelope.PacketRefusal

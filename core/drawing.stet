@@ -8,11 +8,12 @@ part rules
 import ./areas { Area }
 import ./canvas { Canvas }
 import ./grid { Extent, Side }
-import ./ledger { Action, Ledger, Message, Outcome }
+import ./ledger { Action, Ledger, Message, Outcome, RedoNumber }
 import ./marks { Color, Mark }
 import ./own_marks { OwnMarks }
 import ./pixels
 import ./scene { Square }
+import ./shelf { Shelf }
 import ./tiles
 import ./stamps { Author, Stamp }
 import ./reader
@@ -22,8 +23,8 @@ pub type Paper = Color where it.alpha == 255
 
 pub const white: Paper = Color { red: 255, green: 255, blue: 255 }
 
-// What this device's own drawing or undoing did: the message to send to the others, and the areas
-// to show again here.
+// What this device's own drawing, undoing or redoing did: the message to send to the others, and
+// the areas to show again here.
 pub data Change { message: Message, areas: List<Area> }
 
 // A message has used the last time that there is. No clock gets that far, so it was damaged or
@@ -45,12 +46,24 @@ UndoRefusal is Shown {
   }
 }
 
+pub type RedoRefusal = not_yours | nothing_to_redo
+
+RedoRefusal is Shown {
+  fn text(self) -> Text {
+    match self {
+      :not_yours => "not yours"
+      :nothing_to_redo => "nothing to redo"
+    }
+  }
+}
+
 // One device's copy of the drawing.
 pub type Drawing {
   pub readonly author: Author,
   internal readonly ledger: Ledger,
   canvas: Canvas,
   own_marks: OwnMarks = OwnMarks.new(),
+  shelf: Shelf = Shelf.new(),
   // Each stamp whose mark was undone, redone or overruled, in turn. Links look here for what has
   // changed, and at the end of the ledger's entries for what's new.
   internal readonly replaced: List<Stamp> = [],
@@ -59,6 +72,7 @@ pub type Drawing {
   // The canvas shows exactly the ledger's marks. `pixel` and `rgba` say what that means.
   claim @canvas.is_valid() and @canvas.is_finished() and @canvas.follows(@ledger)
   claim every pub method { @has_canvas_of(old self) }
+  claim every pub method except [undo] { identical(@shelf, old @shelf) }
 
 spec fn Drawing.has_canvas_of(self, other: Drawing) -> Bool {
   @canvas.tiles.extent == other.canvas.tiles.extent
@@ -131,6 +145,7 @@ spec fn Drawing.holds(self, message: Message) -> Bool {
 // Every device needs the same paper, and an author that no other device has.
 pub fn Drawing.new(author: Author, width: Side, height: Side, paper: Paper = white) -> Drawing {
   claim result.author == author and result.ledger.entries.is_empty()
+  claim every stamp: Stamp { result.shelf.mark_of(stamp) is none }
   claim result.width() == width
     and result.height() == height
     and result.canvas.tiles.paper == pixels.pack(paper)
@@ -193,10 +208,67 @@ pub fn Drawing.undo(edit self, stamp: Stamp) -> Change fails UndoRefusal {
     other == stamp or @ledger.entries.get(other) == (old @ledger.entries).get(other)
   }
 
+  // The shelf gains just the mark that's taken off, if there is one.
+  claim every other: Stamp {
+    @shelf.mark_of(other)
+      == if succeeds and other == stamp and (old @ledger).has_mark(stamp) {
+        (old @ledger).mark_of(stamp)
+      } else {
+        (old @shelf).mark_of(other)
+      }
+  }
+
   if stamp.author != @author { fail :not_yours }
   entry = @ledger.entries.get(stamp) else fail :no_such_mark
   message = Message { stamp, action: Action.undoing(entry.redos) }
+  if entry.content is not :undo { @shelf.put(stamp, entry) }
   Change { message, areas: @receive(message) }
+}
+
+// Puts a mark back in its old place in the order. It has to be one that `undo` took off this
+// drawing, since a history leaves those out.
+pub fn Drawing.redo(edit self, stamp: Stamp) -> Change fails RedoRefusal {
+  claim if stamp.author != @author {
+    fails :not_yours
+  } else if (old self).can_redo(stamp) {
+    succeeds
+  } else {
+    fails :nothing_to_redo
+  }
+
+  claim if fails { identical(self, old self) } else { @holds(result.message) }
+  claim if succeeds {
+    result.message.stamp == stamp
+      and result.message.action is :redo(number, mark)
+      and number == (old @ledger.entries)[stamp].redos + 1
+      and mark == @shelf.mark_of(stamp)
+  }
+
+  claim if succeeds { @ledger.has_taken([result.message], old @ledger) }
+  claim if succeeds { @keeps_work_after(stamp, old self) }
+  claim if succeeds { @reports(result.areas, old self) }
+
+  // No other mark comes or goes, and nobody brings back another's.
+  claim every other: Stamp {
+    (other == stamp and other.author == @author)
+      or @ledger.entries.get(other) == (old @ledger.entries).get(other)
+  }
+
+  if stamp.author != @author { fail :not_yours }
+  entry = @ledger.entries.get(stamp) else fail :nothing_to_redo
+  if entry.content is not :undo { fail :nothing_to_redo }
+  mark = @shelf.get(stamp) else fail :nothing_to_redo
+  number = RedoNumber.of(entry.redos + 1) else fail :nothing_to_redo
+  message = Message { stamp, action: :redo(number, mark) }
+  areas = @receive(message)
+  Change { message, areas }
+}
+
+spec fn Drawing.can_redo(self, stamp: Stamp) -> Bool {
+  @ledger.entries.get(stamp) is some(entry)
+    and not @ledger.has_mark(stamp)
+    and @shelf.mark_of(stamp) is not none
+    and entry.redos < ledger.max_redos
 }
 
 // Returns this author's newest mark that hasn't been undone, which is the one for an undo button.

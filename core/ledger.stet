@@ -69,7 +69,7 @@ pub fn Entry.new(action: Action, edit album: Album) -> Entry {
   Entry { content, redos: action.redos() }
 }
 
-spec fn Entry.action(self) -> Action {
+pub spec fn Entry.action(self) -> Action {
   match @content {
     :stroke(packed, color) => Action.showing(:stroke(packed.line(), color), @redos)
     :eraser(packed) => Action.showing(:eraser(packed.line()), @redos)
