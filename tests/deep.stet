@@ -8,7 +8,8 @@ import random
 import ./histories
 import ./plain { Tracker }
 
-const history_count = 60
+const history_count = 90
+const first_with_redos = 60
 const paper: doodles.Paper = Color { red: 250, green: 240, blue: 220 }
 
 data Differs { what: Text }
@@ -32,7 +33,7 @@ fn play(seed: Int) {
   (width, height) = (1 + rng.below(170), 1 + rng.below(130))
   var drawing = Drawing.new(1, width, height, paper), tracker = Tracker.new(width, height, paper)
   var screen = copy tracker.picture
-  for batch in histories.any_batches(edit rng, drawing) {
+  for batch in histories.any_batches(edit rng, drawing, has_redos: seed >= first_with_redos) {
     areas = drawing.receive_all(batch)
     check("the areas", areas == tracker.receive_all(batch))
     for area in areas { show(drawing, area, edit screen) }
@@ -40,7 +41,7 @@ fn play(seed: Int) {
     show(drawing, drawing.whole_area(), edit screen)
     check("the whole picture", screen == tracker.picture)
     own = tracker.history()
-      .last_where(sent => sent.stamp.author == 1 and sent.action != :undo)?.stamp
+      .last_where(sent => sent.stamp.author == 1 and plain.mark_in(sent.action) is not none)?.stamp
     check("the newest own mark", drawing.newest_own_mark() == own)
   }
 

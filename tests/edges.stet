@@ -73,6 +73,15 @@ fn any_message(edit rng: Rng, canvas: Area, undo_chance: F64) -> Message {
   }
 }
 
+// Turns a mark into a redo of it, and an undo into the undo of a redo.
+fn with_redos(edit rng: Rng, message: Message) -> Message {
+  number = one_of(edit rng, [1, 2, 256, (1 << 56) - 1])
+  Message {
+    stamp: message.stamp,
+    action: if message.action is :draw(mark) { :redo(number, mark) } else { :undo_redo(number) },
+  }
+}
+
 fn any_side(edit rng: Rng) -> Int {
   one_of(edit rng, [1, 31, 32, 33, 100, 32_737, 32_767, 32_768])
 }
@@ -91,8 +100,12 @@ fn play(seed: Int) {
 
   // It's only here for its history.
   var tracker = Tracker.new(1, 1, white)
-  for round in 0..12 {
+  for round in 0..15 {
     batch = List.filled_by(one_of(edit rng, [0, 1, 1, 5, 40]), _ => {
+      if round >= 12 {
+        return with_redos(edit rng, any_message(edit rng, canvas, 0.4))
+      }
+
       any_message(edit rng, canvas, if round < 8 { 0.03 } else { 0.9 })
     })
 

@@ -38,11 +38,24 @@ fn any_mark(edit rng: Rng, drawing: Drawing, max_radius: Int) -> Mark {
   })
 }
 
+// Some of the marks so far are redone, and the newest of those are then undone again.
+fn any_redos(edit rng: Rng, earlier: [Message], number: doodles.RedoNumber) -> List<Message> {
+  var redos = List<Message>()
+  for message in earlier {
+    if message.action is :draw(mark) and rng.chance(0.4) {
+      redos.push(Message { stamp: message.stamp, action: :redo(number, mark) })
+    }
+  }
+
+  undone = redos.last_items(rng.below(redos.size + 1)).reversed()
+  redos + undone.map(redo => Message { stamp: redo.stamp, action: :undo_redo(number) })
+}
+
 // Marks and undos come in waves, and then each is moved by some way or by none.
-fn any_arrivals(edit rng: Rng, drawing: Drawing) -> List<Message> {
+fn any_arrivals(edit rng: Rng, drawing: Drawing, has_redos: Bool) -> List<Message> {
   max_radius = [2, 12, 40, 255][rng.below(4)]
   var arrivals = List<Message>(), standing = List<Stamp>(), time = 1
-  for _ in 0..3 {
+  for wave in 1..=3 {
     for _ in 0..rng.below(150) {
       time += Int(rng.chance(0.9))
       stamp = Stamp { time, author: u8(1 + rng.below(2)) }
@@ -53,6 +66,8 @@ fn any_arrivals(edit rng: Rng, drawing: Drawing) -> List<Message> {
     for stamp in reverse standing.split_off(rng.below(standing.size + 1)) {
       if rng.chance(0.95) { arrivals.push(Message { stamp, action: :undo }) }
     }
+
+    if has_redos { arrivals.append(any_redos(edit rng, arrivals, wave)) }
   }
 
   arrivals.append(arrivals.filter(_ => rng.chance(0.1)))
@@ -65,8 +80,12 @@ fn any_arrivals(edit rng: Rng, drawing: Drawing) -> List<Message> {
 }
 
 // Returns a history as it arrives, in batches of every size.
-pub fn any_batches(edit rng: Rng, drawing: Drawing) -> List<List<Message>> {
-  arrivals = any_arrivals(edit rng, drawing)
+pub fn any_batches(
+  edit rng: Rng,
+  drawing: Drawing,
+  has_redos: Bool = false,
+) -> List<List<Message>> {
+  arrivals = any_arrivals(edit rng, drawing, has_redos)
   largest = [1, 4, 40, 600][rng.below(4)]
   var rest = arrivals[..], batches = List<List<Message>>()
   while not rest.is_empty() {

@@ -197,6 +197,62 @@ test "two people who draw at once over a bad connection end with one picture" (s
   }
 }
 
+// What the author of a mark knows of it, with no thought for how messages say so.
+type Standing = shown | taken_off | gone_for_good
+data Made { message: Message, standing: Standing = :shown }
+
+test "after any undos, redos and restarts, it's as if just the shown marks were drawn" (seed: u32) {
+  var rng = random.new(seed), sent = List<Message>(), made = List<Made>()
+  var sides = [Drawing.new(1, width, height, paper), Drawing.new(2, width, height, paper)]
+  for _ in 0..150 {
+    edit side = sides[rng.below(2)]
+    if made.is_empty() or rng.chance(0.05) {
+      message = side.draw(any_mark(edit rng), Moment.from_ms(rng.below(12))).message
+      sent.push(message)
+      made.push(Made { message })
+    }
+
+    edit picked = made[rng.below(made.size)]
+    stamp = picked.message.stamp
+    match rng.below(20) {
+      0 => {
+        saved = side.history()
+        side = Drawing.new(side.author, width, height, paper)
+        _ = side.receive_all(saved)
+        for edit mark in made {
+          if mark.message.stamp.author == side.author and mark.standing is :taken_off {
+            mark.standing = :gone_for_good
+          }
+        }
+      }
+      1..=5 => if stamp.author == side.author {
+        sent.push(side.undo(stamp).message)
+        if picked.standing is :shown { picked.standing = :taken_off }
+      }
+      6..=14 => if stamp.author != side.author {
+        expect side.redo(stamp) fails :not_yours
+      } else if picked.standing is :taken_off {
+        sent.push(side.redo(stamp).message)
+        picked.standing = :shown
+      } else {
+        expect side.redo(stamp) fails :nothing_to_redo
+      }
+      else => _ = side.receive_all(sent.filter(_ => rng.chance(0.1)))
+    }
+
+    own = made.filter(mark => mark.message.stamp.author == side.author and mark.standing is :shown)
+    expect side.newest_own_mark() == own.last()?.message.stamp
+  }
+
+  shown = made.filter(mark => mark.standing is :shown).map(mark => mark.message)
+  expected = plain.paint(shown, width, height, paper)
+  expect plain.paint(sent, width, height, paper) == expected
+  for edit side in sides {
+    for message in shuffled_with_repeats(sent, edit rng) { _ = side.receive(message) }
+    expect picture_of(side) == expected
+  }
+}
+
 test "adding or undoing a mark leaves alone each pixel of a newer opaque one" (seed: u32) {
   var rng = random.new(seed), drawing = Drawing.new(1, width, height, paper)
   (line, color) = (any_line(edit rng), Color { ..any_color(edit rng), alpha: 255 })
