@@ -70,6 +70,29 @@ test "moving the only sticker doesn't send its picture again" {
   expect pair.settle().bytes < 200
 }
 
+test "a redo doesn't send a picture to a side that still shows it" {
+  var pair = Pair.in_step([])
+  stamp = pair.home.draw(noisy_sticker(1)).stamp
+  has_another = each(false, true)
+  if has_another { _ = pair.ship.draw(noisy_sticker(1, x: 500)) }
+  _ = pair.settle()
+  _ = pair.home.drawing.undo(stamp)
+
+  // With no other sticker, the ship only keeps the picture because the undo is lost.
+  if has_another { _ = pair.settle() } else { _ = pair.home.send_all() }
+  _ = pair.home.drawing.redo(stamp)
+  expect pair.settle().bytes < 300
+}
+
+test "a sticker that's undone and redone on its way gets across" {
+  var pair = under_way()
+  stamp = pair.home.drawing.history()[0].stamp
+  _ = pair.home.drawing.undo(stamp)
+  for _ in 0..each(0..4) { _ = pair.round() }
+  redo = pair.home.drawing.redo(stamp).message
+  expect pair.settle().bytes < picture_size * 125 / 100 and pair.ship.drawing.history() == [redo]
+}
+
 test "a picture stops when its sticker is undone" {
   var pair = under_way()
   undo = pair.home.drawing.undo(pair.home.drawing.history()[0].stamp).message

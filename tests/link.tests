@@ -28,6 +28,37 @@ test "a small mark travels in the very next packet" {
   expect pair.ship.send() is none and pair.home.send() is none
 }
 
+test "each undo and redo of a small mark travels in the very next packet, and none acts twice" {
+  var pair = Pair.in_step([]), earlier = List<hosts.Packet>()
+  stamp = pair.ship.draw(each(dash(30), hosts.noisy_sticker(1, side: 6))).stamp
+  for turn in 0..6 {
+    _ = pair.settle()
+    change = if turn % 2 == 0 {
+      pair.ship.drawing.undo(stamp)
+    } else {
+      pair.ship.drawing.redo(stamp)
+    }
+
+    expect not pair.ship.is_in_step()
+    packet = pair.ship.send() else panic("nothing was sent")
+    expect pair.home.receive(packet) == change.areas
+    for late in earlier { expect pair.home.receive(late) == [] }
+    expect pair.home.drawing.history() == [change.message]
+    earlier.push(packet)
+  }
+}
+
+test "a redo reaches a side that has restarted without the mark" {
+  var pair = Pair.in_step([])
+  stamp = pair.ship.draw(dash(30)).stamp
+  undo = pair.ship.drawing.undo(stamp).message
+  _ = pair.settle()
+  pair.home.restart(each([undo].list(), []))
+  _ = pair.ship.drawing.redo(stamp)
+  _ = pair.settle()
+  expect pair.home.drawing.pixel(30, 10) == red
+}
+
 test "a damaged or shortened packet is refused, and changes nothing" {
   var pair = Pair.in_step([])
   message = pair.ship.draw(dash(30))

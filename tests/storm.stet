@@ -66,7 +66,7 @@ fn Storm.any_mark(edit self) -> Mark {
 }
 
 fn Storm.step(edit self, who: Int) {
-  match @rng.below(50) {
+  match @rng.below(54) {
     0..=3 => {
       mark = @any_mark()
       _ = @sides[who].host.draw(mark)
@@ -76,8 +76,7 @@ fn Storm.step(edit self, who: Int) {
     }
     6..=8 => {
       action = if @rng.chance(0.2) { Action.undo } else { Action.draw(@any_mark()) }
-      stamp = Stamp { time: 1 + @rng.below(8), author: 3 }
-      _ = @sides[who].host.drawing.receive(Message { stamp, action })
+      @receive_from_third(action, who)
     }
     9 | 10 => @sides[who].saves.push(@sides[who].history)
     11 => if not @is_mild and @rng.choice(@sides[who].saves) is some(save) {
@@ -89,6 +88,17 @@ fn Storm.step(edit self, who: Int) {
     17..=31 => for _ in 0..=@rng.below(4) {
       if @send(who) is some(sent) { @sides[who].in_transit.push(sent) }
     }
+    32..=34 => @redo_any(who)
+    35 => {
+      number = 1 + @rng.below(2)
+      action: Action = if @rng.chance(0.4) {
+        :undo_redo(number)
+      } else {
+        :redo(number, @any_mark())
+      }
+
+      @receive_from_third(action, who)
+    }
     else => for _ in 0..min(1 + @rng.below(4), @sides[who].in_transit.size) {
       at = @rng.below(@sides[who].in_transit.size)
       sent = @sides[who].in_transit.remove(at)
@@ -98,6 +108,23 @@ fn Storm.step(edit self, who: Int) {
 
   _ = @sides[who].look()
   @check_in_step(who)
+}
+
+fn Storm.receive_from_third(edit self, take action: Action, who: Int) {
+  stamp = Stamp { time: 1 + @rng.below(8), author: 3 }
+  _ = @sides[who].host.drawing.receive(Message { stamp, action })
+}
+
+fn Storm.redo_any(edit self, who: Int) {
+  edit drawing = @sides[who].host.drawing
+  undone = drawing.history().filter(message => {
+    message.stamp.author == drawing.author and message.action.mark() is none
+  })
+
+  // It's refused if the undo was before a restart.
+  if @rng.choice(undone) is some(undo) {
+    _ = drawing.redo(undo.stamp) catch :nothing_to_redo {}
+  }
 }
 
 fn Storm.send(edit self, who: Int) -> Sent? {
