@@ -1,4 +1,5 @@
-// Takes each limit to its end: the largest canvas, brush and sticker sides, and a crowded tile.
+// Takes each limit to its end: the largest canvas, brush and sticker sides, a crowded tile, and a
+// mark that's redone again and again.
 
 import doodles { Area, Color, Drawing, Line, Mark, Message, Picture, Point, Stamp }
 
@@ -31,6 +32,8 @@ fn largest_canvas() {
   check("past the brush's edge", drawing.pixel(20_362, 20_000) == doodles.white)
   for time in 1..=2 { _ = drawing.undo(Stamp { time, author: 1 }) }
   check("undo", drawing.pixel(32_767, 32_767) == doodles.white)
+  for time in [2, 1] { _ = drawing.redo(Stamp { time, author: 1 }) }
+  check("redo", drawing.pixel(32_767, 32_767) == purple)
 }
 
 fn longest_stickers() {
@@ -41,6 +44,9 @@ fn longest_stickers() {
     packet = doodles.encode([drawn(1 + i, :sticker(corner, picture))])
     areas = drawing.receive_all(doodles.decode(packet) else fail Wrong { what: "decoding" })
     check("a sticker's area", areas.sum(area => area.width * area.height) == 32_767 * 32)
+    stamp = Stamp { time: 1 + i, author: 1 }
+    _ = drawing.undo(stamp)
+    check("a redone sticker's area", drawing.redo(stamp).areas == areas)
   }
 }
 
@@ -58,8 +64,22 @@ fn crowded_tile() {
   check("a crowded tile", backward.rgba(tile) == in_order.rgba(tile))
 }
 
+fn many_redos() {
+  var ship = Drawing.new(1, 32, 32), home = Drawing.new(2, 32, 32)
+  var sent = [drawn(1, :stroke(Line { points: [Point { x: 9, y: 9 }], radius: 40 }, red))].list()
+  stamp = sent[0].stamp
+  _ = ship.receive(sent[0])
+  for _ in 0..70_000 {
+    sent.extend([ship.undo(stamp).message, ship.redo(stamp).message])
+  }
+
+  _ = home.receive_all(sent)
+  check("many redos", home.pixel(9, 9) == red and home.history() == sent.last_items(1))
+}
+
 fn main() {
   largest_canvas()
   longest_stickers()
   crowded_tile()
+  many_redos()
 }
