@@ -195,6 +195,7 @@ pub fn Drawing.draw(edit self, take mark: Mark, now: Moment) -> Change fails Out
 
 // Takes back one of this author's marks until it's redone. Undoing it again changes nothing.
 pub fn Drawing.undo(edit self, stamp: Stamp) -> Change fails UndoRefusal {
+  claim if succeeds { @ledger.mark_of(stamp) is none }
   claim if succeeds { @keeps_work_after(stamp, old self) }
   claim fails == (stamp.author != @author or not (old @ledger.entries).has(stamp))
   claim if fails { identical(self, old self) } else { @holds(result.message) }

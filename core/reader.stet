@@ -96,6 +96,15 @@ fn read_all(input: [u8]) -> List<Message>? {
 
     decreases input.size - reader.at
 
+    prove every written: List<Message> {
+      if input == written.flat_map(wire.message_bytes) {
+        messages.size < written.size
+          and reader.rest()
+            == wire.message_bytes(written[messages.size])
+              + written[messages.size + 1..].flat_map(wire.message_bytes)
+      }
+    }
+
     messages.push(try reader.message())
   }
 

@@ -108,6 +108,34 @@ fn undone_is_as_if_never_drawn(
   stamp
 }
 
+// After a redo, the picture and the undo button are those of a device where the mark was never
+// undone, whatever has happened to other marks in between.
+fn redone_is_as_if_never_undone(
+  edit mine: Drawing,
+  stamp: Stamp,
+  others: [Message],
+  edit yours: Drawing,
+) {
+  proved require mine.has_ledger_of(yours) and stamp.author == mine.author
+  proved require mine.ledger.has_mark(stamp) and mine.ledger.entries[stamp].redos < ledger.max_redos
+  proved require every message in others { message.stamp != stamp or mine.ledger.ignores(message) }
+  claim succeeds and mine.looks_like(yours)
+  claim if yours.author == mine.author { mine.newest_own_mark() == yours.newest_own_mark() }
+
+  _ = mine.undo(stamp)
+  _ = mine.receive_all(others)
+  spec received = mine.ledger
+  _ = yours.receive_all(others)
+  _ = mine.redo(stamp)
+  prove every other: Stamp { mine.ledger.mark_of(other) == yours.ledger.mark_of(other) } by {
+    if received.action_at(other) is some(a) and yours.ledger.action_at(other) is some(b) {
+      ledger.actions_are_comparable(a, b)
+    }
+  }
+
+  proof same_marks_look_alike(mine, yours)
+}
+
 // A history that's saved as bytes, and loaded into a new drawing, gives the same picture.
 fn loading_gives_the_same_picture(saved: Drawing, edit loaded: Drawing) {
   proved require loaded.has_canvas_of(saved) and loaded.ledger.entries.is_empty()
