@@ -35,6 +35,7 @@ fn main() {
 | `Drawing.new(author, width, height, paper)` | Makes one device's copy, up to 32,768 pixels each way. The paper is an opaque color, white unless you give one, and has to be the same on every device. |
 | `draw(mark, now)` | Adds a mark on top. Returns a `Change`, with the `message` to send and the `areas` to show again. |
 | `undo(stamp)` | Takes back one of this author's marks, and returns a `Change`. It refuses anyone else's. |
+| `redo(stamp)` | Puts a mark that `undo` took off back in its old place in the order, and returns a `Change`. It fails with `:not_yours` for anyone else's stamp, and with `:nothing_to_redo` unless the mark is undone and this device has itself taken it off since it started. |
 | `newest_own_mark()` | Returns the stamp that an undo button should pass. |
 | `receive(message)`, `receive_all(messages)` | Paints what has arrived, and returns the areas to show again. They don't overlap. |
 | `rgba(area)`, `pixel(x, y)` | Reads the picture. `whole_area()` is all of it. |
@@ -45,6 +46,10 @@ A mark is one of these:
 - `:stroke(line, color)`, by a round brush with a radius from 0 to 255. It's translucent if the color's alpha is below 255.
 - `:eraser(line)`, which brings back the paper where older marks were.
 - `:sticker(corner, picture)`, an RGBA picture with an alpha for each pixel.
+
+A message's action is `:draw(mark)`, `:undo`, `:redo(number, mark)` or `:undo_redo(number)`, where the number counts that mark's redos. `action.mark()` gives the mark of a draw or a redo. A redo carries its whole mark, so it costs a few bytes more than drawing that did. The history leaves out an undone mark, so it can't be redone after a restart.
+
+Until someone redoes a mark, saves and packets are the same bytes as in releases without redo. Those releases can't read a redo, or a save that has one, so update every device first.
 
 Messages are trusted. The bytes of `encode` have no checksum or signature, so carry them over a connection that checks both the bytes and the sender, and limits their size. Give saved bytes a checksum too.
 
@@ -67,7 +72,7 @@ fn Host.start(author: Author, take saved: List<u8>) -> Host {
   Host { drawing, link, saved }
 }
 
-// Save your own marks and undos before you ask for packets.
+// Save your own marks, undos and redos before you ask for packets.
 fn Host.draw(edit self, take mark: Mark) {
   change = @drawing.draw(mark, Clock.now())
   @saved = doodles.encode(@drawing.history())
@@ -172,6 +177,8 @@ Translucent marks are replayed on just the pixels where something changed beneat
 
 Once opaque marks cover a whole tile, it drops what's beneath them, and a late mark that's buried everywhere isn't traced at all. Every mark is still kept until it's undone, because undoing another may uncover it. Such an undo searches the older marks, and can take about as long as loading the drawing.
 
+A redo is painted like any late mark. To have it ready, a drawing keeps each mark that its own `undo` has taken off in memory, with one copy of each picture.
+
 A point usually takes one byte, and stickers share their pictures. A pixel takes about 5 bytes once its tile has been drawn in, and a message of under 1 KB can draw in every tile, so choose a canvas that fits in memory. A mark also takes about 150 bytes in each tile that keeps it, which is 300 KB for a translucent wash over 1920 x 1080.
 
 `history`, `encode` and `decode` use several cores for thousands of messages. Everything else runs on the caller's thread.
@@ -197,14 +204,16 @@ These hold for every call that returns. The claims are on the public calls in do
 
 **The picture**
 - `pixel` and `rgba` give the color that you get by laying the marks that count on the paper, oldest first, with each blend rounded to the nearest. An eraser lays paper, so it can't affect a later mark. That holds whatever was slipped in late, replayed, buried or dug up. core/scene.stet defines this picture.
-- Adding or undoing a mark leaves alone each pixel where a newer mark is opaque.
+- Adding, undoing or redoing a mark leaves alone each pixel where a newer mark is opaque.
 - `draw` lays its mark over the picture as it was, with a stamp after every one that the device has seen, whatever its clock says. The stamp's time is the clock's, moved forward no further than that takes. It fails only if a message has used the last possible time.
-- Every pixel that `draw`, `undo`, `receive` or `receive_all` changes is in an area that it returns. Those areas are on the canvas, and don't overlap.
+- Every pixel that `draw`, `undo`, `redo`, `receive` or `receive_all` changes is in an area that it returns. Those areas are on the canvas, and don't overlap.
 
 **The messages**
 - Two devices with the same size, paper and messages have the same marks and pixels, whatever the order, the repeats and the batches.
 - Messages that come a second time change nothing and return no areas, whatever came in between.
-- `undo` refuses exactly the stamps that are someone else's or unknown. Afterward every other mark still counts, the picture is as if that one had never been drawn, and it never counts again.
+- `undo` refuses exactly the stamps that are someone else's or unknown. Afterward every other mark still counts, the picture is as if that one had never been drawn, and it doesn't count again without a later redo.
+- After an `undo` and then a `redo`, the picture and `newest_own_mark` are as if that mark had never been undone, whatever repeats and messages about other marks came in between.
+- `redo` changes no other mark, and so never brings back someone else's. It refuses exactly the stamps that are someone else's, unknown, not undone, never taken off by this drawing's `undo`, or already redone 2^56 - 1 times. A refusal changes nothing.
 - `history` is exactly the messages that count, oldest first. `newest_own_mark` is this author's newest mark that counts, or none if there isn't one.
 
 **The bytes**
@@ -220,7 +229,7 @@ These hold for every call that returns. The claims are on the public calls in do
 
 ### Where the proofs stop
 - **The brush's shape is only tested.** A line is proved to cover just the pixels that core/spans.stet and core/steps.stet work out for its segments, within the tiles around it. That those are the track of a round brush isn't proved. test/brushes.sh compares every shape in the built-in table, and some segments of every radius, with a plain painter (tests/plain.stet), and core/spans.tests compares the edges of random segments. A sticker's pixels are proved in full.
-- **How large the areas are is only tested.** They're boxes around the pixels where a mark was added or undone and no newer opaque one hides it, whether or not those changed. The claims would allow the whole canvas.
+- **How large the areas are is only tested.** They're boxes around the pixels where a mark was added, undone or redone and no newer opaque one hides it, whether or not those changed. The claims would allow the whole canvas.
 - **That the bytes are Stet's standard format is only tested,** against its own writer and reader. So is that `decode` refuses what that reader refuses.
 - **That links catch up, add only what the other side had, and are only in step when they should be, is only tested.** test/storms.sh checks those in 5,000 random runs, with restarts, stale packets, and losses at random and in patterns. The costs are only tested too, and so is which sound packets are accepted.
 - **Reading a packet's bytes is proved never to panic, but acting on them is only tested,** by core/link.tests, with nonsense under a sound checksum.
