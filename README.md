@@ -202,8 +202,10 @@ bench/main.stet times other orders of arrival, and bench/unusual.stet times tiny
 ## What's proved
 These hold for every call that returns. The claims are on the public calls in doodles.stet, core/drawing.stet and core/link.stet, and those about several calls are in core/rules.stet, core/envelope.stet and proved.stet.
 
+For each stamp, one message *counts*: the last of that mark's draw, undos and redos, in whatever order they arrived. A mark counts unless that message is an undo. If two different marks have one stamp, only one of them can count.
+
 **The picture**
-- `pixel` and `rgba` give the color that you get by laying the marks that count on the paper, oldest first, with each blend rounded to the nearest. An eraser lays paper, so it can't affect a later mark. That holds whatever was slipped in late, replayed, buried or dug up. core/scene.stet defines this picture.
+- `pixel` and `rgba` give the color that you get by laying the marks that count on the paper, oldest first, with each blend rounded to the nearest. An eraser lays paper, so it can't affect a later mark. That holds however late a mark came, and whatever was undone. core/scene.stet defines this picture.
 - Adding, undoing or redoing a mark leaves alone each pixel where a newer mark is opaque.
 - `draw` lays its mark over the picture as it was, with a stamp after every one that the device has seen, whatever its clock says. The stamp's time is the clock's, moved forward no further than that takes. It fails only if a message has used the last possible time.
 - Every pixel that `draw`, `undo`, `redo`, `receive` or `receive_all` changes is in an area that it returns. Those areas are on the canvas, and don't overlap.
@@ -211,8 +213,8 @@ These hold for every call that returns. The claims are on the public calls in do
 **The messages**
 - Two devices with the same size, paper and messages have the same marks and pixels, whatever the order, the repeats and the batches.
 - Messages that come a second time change nothing and return no areas, whatever came in between.
-- `undo` refuses exactly the stamps that are someone else's or unknown. Afterward every other mark still counts, the picture is as if that one had never been drawn, and it doesn't count again without a later redo.
-- After an `undo` and then a `redo`, the picture and `newest_own_mark` are as if that mark had never been undone, whatever repeats and messages about other marks came in between.
+- `undo` refuses exactly the stamps that are someone else's or unknown. It changes no other mark, and leaves the picture as if that one had never been drawn. Only a later redo brings it back.
+- After an `undo` and then a `redo`, the picture and `newest_own_mark` are as if that mark had never been undone, whatever happened to other marks in between. That leaves out a new message under the mark's own stamp, as from a device with the same author number.
 - `redo` changes no other mark, and so never brings back someone else's. It refuses exactly the stamps that are someone else's, unknown, not undone, never taken off by this drawing's `undo`, or already redone 2^56 - 1 times. A refusal changes nothing.
 - `history` is exactly the messages that count, oldest first. `newest_own_mark` is this author's newest mark that counts, or none if there isn't one.
 
@@ -225,13 +227,14 @@ These hold for every call that returns. The claims are on the public calls in do
 - A packet with one bit or byte changed, or one that's cut short, is refused as damaged.
 - A refusal changes neither the link nor the drawing.
 - Every pixel that a packet changes is in an area that's returned.
-- No packet takes a message away, except by bringing one that overrules it.
+- No packet makes the drawing forget a stamp, or go back to an earlier draw, undo or redo of a mark.
 
 ### Where the proofs stop
-- **The brush's shape is only tested.** A line is proved to cover just the pixels that core/spans.stet and core/steps.stet work out for its segments, within the tiles around it. That those are the track of a round brush isn't proved. test/brushes.sh compares every shape in the built-in table, and some segments of every radius, with a plain painter (tests/plain.stet), and core/spans.tests compares the edges of random segments. A sticker's pixels are proved in full.
+- **Nothing checks who made a message.** Only `undo` and `redo` refuse someone else's stamp. `receive`, `receive_all` and a link accept an undo or a redo of anyone's mark.
+- **The brush's shape is only tested.** The proofs take the pixels of a stroke or an eraser from the code in core/spans.stet and core/steps.stet, so they would still hold if those were the wrong pixels, or none. test/brushes.sh compares every shape in the built-in table, and some segments of every radius, with a plain painter (tests/plain.stet), and core/spans.tests compares the edges of random segments. A sticker's pixels are proved in full.
 - **How large the areas are is only tested.** They're boxes around the pixels where a mark was added, undone or redone and no newer opaque one hides it, whether or not those changed. The claims would allow the whole canvas.
 - **That the bytes are Stet's standard format is only tested,** against its own writer and reader. So is that `decode` refuses what that reader refuses.
-- **That links catch up, add only what the other side had, and are only in step when they should be, is only tested.** test/storms.sh checks those in 5,000 random runs, with restarts, stale packets, and losses at random and in patterns. The costs are only tested too, and so is which sound packets are accepted.
+- **That links catch up, add only what the other side had, and are only in step when they should be, is only tested.** test/storms.sh checks those in 5,000 random runs, with restarts, stale packets, and losses at random and in patterns. It's also only tested that a mark crosses a link unchanged, that a good packet is accepted, that one for another drawing is refused, and what it all costs.
 - **Reading a packet's bytes is proved never to panic, but acting on them is only tested,** by core/link.tests, with nonsense under a sound checksum.
 - **Of the public calls, only `decode` and `pixel` are proved never to panic.** In the other calls, indexes and sums are checked at run time. test/edges.sh plays random histories at the limits of every type.
 - **Nothing is proved about time or memory.** test/digs.sh times the undos that uncover a large drawing, and core/canvas.tests checks that the masks of buried and undone marks are used again.
