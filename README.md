@@ -231,6 +231,7 @@ For each stamp, one message *counts*: the last of that mark's draw, undos and re
 
 ### Where the proofs stop
 - **Nothing checks who made a message.** Only `undo` and `redo` refuse someone else's stamp. `receive`, `receive_all` and a link accept an undo or a redo of anyone's mark.
+- **Undos and redos are ordered by counting them, and not by the clock.** So if a device restarts from an old save and undoes a mark, a redo from before the restart can still bring it back.
 - **The brush's shape is only tested.** The proofs take the pixels of a stroke or an eraser from the code in core/spans.stet and core/steps.stet, so they would still hold if those were the wrong pixels, or none. test/brushes.sh compares every shape in the built-in table, and some segments of every radius, with a plain painter (tests/plain.stet), and core/spans.tests compares the edges of random segments. A sticker's pixels are proved in full.
 - **How large the areas are is only tested.** They're boxes around the pixels where a mark was added, undone or redone and no newer opaque one hides it, whether or not those changed. The claims would allow the whole canvas.
 - **That the bytes are Stet's standard format is only tested,** against its own writer and reader. So is that `decode` refuses what that reader refuses.
