@@ -22,7 +22,7 @@
 
 ## Other rules
 - The agreed order is by the time at which marks were made, with a slow clock moved forward so that a new mark is above all that its author has seen. So an eraser also rubs out an earlier mark that its author hadn't received yet.
-- A stamp is only a time and an author, so a host saves its own marks before it sends them or asks for packets.
+- A stamp is only a time and an author, so a host saves its own marks before it sends them or asks for packets. A device that starts from anything but its latest save takes an unused author number before it draws or undoes.
 - The bytes of `encode` have no checksum. Only a link's packets do.
 - Of two marks made in the same millisecond, the one with the higher author number is on top.
 - If one device's clock is far ahead, then until real time catches up, marks made apart are ordered by how many each side has made, and not by when.
@@ -30,7 +30,7 @@
 - Two devices that share an author number count as one person, so each can undo the other's marks.
 - An undo lasts until its author redoes the mark, even if it arrives before that mark. Of a mark's undos and redos, the last that was made counts, in whatever order they arrive.
 - Only a call of `undo` that takes a mark off lets this device redo it. An undo that's received or loaded doesn't, and nor does undoing a mark that's already undone.
-- If two devices with one author number undo and redo a mark while apart, the one that has redone it more often wins, and in a tie an undo wins. The same goes for a device that restarts from an old save.
+- If two devices with one author number undo and redo a mark while apart, the one that has redone it more often wins, and in a tie an undo wins. The same goes for a device that restarts from an old save and keeps its number.
 - If a forged message says that a mark has been redone 2^56 - 1 times, it can still be undone, but `redo` then fails with `:nothing_to_redo`.
 - Undoing an eraser brings back what it rubbed out, whoever drew it.
 - A line is 2 * radius + 1 pixels wide, with round ends and hard edges. One point makes a dot, and a line with none draws nothing.

@@ -55,6 +55,13 @@ Messages are trusted. The bytes of `encode` have no checksum or signature, so ca
 
 Save each message of your own before you send it. A device that restarts without a mark that it sent may use that stamp again, and then one of the two marks is lost. NOTES.md has the finer rules.
 
+### Starting from a backup
+**A device that starts from anything but its latest save, and means to draw or undo, must take an author number that the drawing has never used.** That goes for a backup, an older save, or an empty start after the save was lost. The package can't tell that a save is old, so this is the host's job. The device then loses nothing, and catching up brings back all that the other side has of its work. The rule has limits:
+- **It can't undo or redo its earlier marks,** which are now someone else's. It can still erase them.
+- **Nothing checks the rule.** Under its old number, a new mark may take the stamp of one that the backup lacks, above all if anyone's clock has been fast. One of the two then vanishes on both sides, with no warning. An undo may also be reversed by a redo from before the restore.
+- **There are only 256 numbers, and a backup doesn't show which have been used since.** So keep track of them apart from the backup, or catch up before you choose. A device that hasn't drawn yet, or whose marks are still on their way, has a number that no history here shows.
+- **A mark that's neither in the backup nor on another device is gone.**
+
 ## Catching up over a link
 A `Link` keeps a drawing in step with one other device's, by packets that may be lost, repeated, shuffled, damaged or days late. It works out what each side lacks, and sends that. Here's a host's whole loop, with a radio that loses every third packet:
 
@@ -117,7 +124,7 @@ fn main() {
   ship.draw(:stroke(sun, Color { red: 255, green: 200, blue: 0 }))
   connect(edit ship, edit home)
 
-  // Home restarts from a save that doesn't have the sun, and gets it back.
+  // Home restarts from its latest save, so it keeps its number. It gets the sun back.
   home = Host.start(2, home.saved)
   connect(edit ship, edit home)
   if home.drawing.pixel(500, 80) is some(color) { Console.print("the sun is {color}") }
@@ -231,7 +238,7 @@ For each stamp, one message *counts*: the last of that mark's draw, undos and re
 
 ### Where the proofs stop
 - **Nothing checks who made a message.** Only `undo` and `redo` refuse someone else's stamp. `receive`, `receive_all` and a link accept an undo or a redo of anyone's mark.
-- **Undos and redos are ordered by counting them, and not by the clock.** So if a device restarts from an old save and undoes a mark, a redo from before the restart can still bring it back.
+- **Undos and redos are ordered by counting them, and not by the clock.** So if a device restarts from an old save, keeps its author number and undoes a mark, a redo from before the restart can still bring it back.
 - **The brush's shape is only tested.** The proofs take the pixels of a stroke or an eraser from the code in core/spans.stet and core/steps.stet, so they would still hold if those were the wrong pixels, or none. test/brushes.sh compares every shape in the built-in table, and some segments of every radius, with a plain painter (tests/plain.stet), and core/spans.tests compares the edges of random segments. A sticker's pixels are proved in full.
 - **How large the areas are is only tested.** They're boxes around the pixels where a mark was added, undone or redone and no newer opaque one hides it, whether or not those changed. The claims would allow the whole canvas.
 - **That the bytes are Stet's standard format is only tested,** against its own writer and reader. So is that `decode` refuses what that reader refuses.
