@@ -1,0 +1,66 @@
+// Catching up beneath many translucent strokes should take seconds. It has to be optimized, so
+// test/glazes.sh builds it.
+
+import doodles { Color, Line, Mark, Message, Point, Stamp }
+import random { Rng }
+import ./hosts { Host, Pair, Setup }
+
+const setup = Setup { width: 640, height: 480 }
+const time_limit = 20s
+
+data TooSlow { took: Duration, limit: Duration }
+data WrongPicture {}
+
+fn any_stroke(edit rng: Rng, canvas: Setup, alpha: u8) -> Mark {
+  var x = rng.below(canvas.width), y = rng.below(canvas.height)
+  points = List.filled_by(60, _ => {
+    x = rng.between(max(x - 5, 0), min(x + 5, canvas.width - 1))
+    y = rng.between(max(y - 5, 0), min(y + 5, canvas.height - 1))
+    Point { x: i16(x), y: i16(y) }
+  })
+
+  [red, green, blue] = rng.bytes(3) else panic("that's three bytes")
+  :stroke(Line { points, radius: 30 }, Color { red, green, blue, alpha })
+}
+
+// Marks a second apart, by the ship and home in turn.
+fn in_turn(count: Size, mark: fn() -> Mark) -> List<Message> {
+  List.filled_by(count, i => {
+    Message { stamp: Stamp { time: 1 + i * 1000, author: u8(1 + i % 2) }, action: :draw(mark()) }
+  })
+}
+
+fn undos_of(messages: [Message]) -> List<Message> {
+  messages.map(message => Message { stamp: message.stamp, action: :undo })
+}
+
+fn picture_of(host: Host) -> List<u8>? { host.drawing.rgba(host.drawing.whole_area()) }
+
+fn catch_up(title: Str, at_sea: [Message], at_home: [Message], loss: F64 = 0.0) {
+  var pair = Pair.new(at_sea, at_home, setup), rng = random.new(2)
+  start = Clock.monotonic()
+  while not pair.is_in_step() {
+    to_home = pair.ship.send_all().filter(_ => not rng.chance(loss))
+    to_ship = pair.home.send_all().filter(_ => not rng.chance(loss))
+    pair.home.receive_all(to_home)
+    pair.ship.receive_all(to_ship)
+    if to_home.size + to_ship.size == 0 { pair.try_again() }
+    took = Clock.monotonic() - start
+    if took > time_limit { fail TooSlow { took, limit: time_limit } }
+  }
+
+  Console.print("{title}: {(Clock.monotonic() - start).ms()} ms")
+  _ = pair.settle()
+  expected = picture_of(Host.new(3, at_sea + at_home, setup))
+  if picture_of(pair.ship) != expected or picture_of(pair.home) != expected { fail WrongPicture {} }
+}
+
+fn main() {
+  var rng = random.new(1)
+  strokes = in_turn(100_000, () => any_stroke(edit rng, setup, 128))
+  by_ship = strokes.filter(stroke => stroke.stamp.author == 1)
+  by_home = strokes.filter(stroke => stroke.stamp.author == 2)
+  catch_up("each side has half", by_ship, by_home)
+  catch_up("home has none, and packets are lost", strokes, [], loss: 0.2)
+  catch_up("only undos are missing", strokes, strokes + undos_of(by_home))
+}
