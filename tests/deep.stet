@@ -8,8 +8,11 @@ import random
 import ./histories
 import ./plain { Tracker }
 
-const history_count = 90
+const history_count = 130
 const first_with_redos = 60
+
+// From here on, the canvases are small, and hundreds of translucent marks deep.
+const first_glazed = 90
 const paper: doodles.Paper = Color { red: 250, green: 240, blue: 220 }
 
 data Differs { what: Text }
@@ -30,10 +33,12 @@ fn show(drawing: Drawing, area: Area, edit screen: [Color]) {
 
 fn play(seed: Int) {
   var rng = random.new(seed)
-  (width, height) = (1 + rng.below(170), 1 + rng.below(130))
+  is_glazed = seed >= first_glazed
+  (max_width, max_height) = if is_glazed { (48, 4) } else { (170, 130) }
+  (width, height) = (1 + rng.below(max_width), 1 + rng.below(max_height))
   var drawing = Drawing.new(1, width, height, paper), tracker = Tracker.new(width, height, paper)
   var screen = copy tracker.picture
-  for batch in histories.any_batches(edit rng, drawing, has_redos: seed >= first_with_redos) {
+  for batch in histories.any_batches(edit rng, drawing, seed >= first_with_redos, is_glazed) {
     areas = drawing.receive_all(batch)
     check("the areas", areas == tracker.receive_all(batch))
     for area in areas { show(drawing, area, edit screen) }

@@ -55,8 +55,74 @@ fn catch_up(title: Str, at_sea: [Message], at_home: [Message], loss: F64 = 0.0) 
   if picture_of(pair.ship) != expected or picture_of(pair.home) != expected { fail WrongPicture {} }
 }
 
+type Lateness = glazes | erasers | stickers | undos | redos
+type Order = oldest_first | newest_first | shuffled
+
+// On this canvas, 12,000 strokes lie about as deep as 100,000 do on the larger one.
+const small = Setup { width: 128, height: 128 }
+
+// How many times as long the late messages may take as drawing the strokes above them did.
+const max_slowdown = 30
+
+fn any_late_mark(edit rng: Rng, lateness: Lateness) -> Mark {
+  corner = Point { x: i16(rng.below(small.width)), y: i16(rng.below(small.height)) }
+  match lateness {
+    :glazes | :undos | :redos => any_stroke(edit rng, small, u8(rng.below(255)))
+    :erasers => :eraser(Line { points: [corner, Point { ..corner, x: corner.x + 9 }], radius: 0 })
+    :stickers => hosts.noisy_sticker(rng.below(9), 16, corner.x, corner.y)
+  }
+}
+
+// Whatever comes late, in any order and in batches as small as a packet's, doesn't cost a replay of
+// all the strokes. It leaves the picture that drawing everything in turn gives.
+fn arrive_late(edit rng: Rng, lateness: Lateness, order: Order) {
+  (least_alpha, batch_size) = (rng.between(40, 200), rng.between(1, 3))
+  var early = in_turn(12_000, () => any_stroke(edit rng, small, u8(rng.between(least_alpha, 254))))
+  marks = early.filter(_ => rng.chance(0.25)).map(above => {
+    Message {
+      stamp: Stamp { ..above.stamp, author: 0 },
+      action: :draw(any_late_mark(edit rng, lateness)),
+    }
+  })
+
+  var in_order = Host.new(1, [], small)
+  shown = if lateness is :undos {
+    copy early
+  } else {
+    (early + marks).sorted_by(sent => sent.stamp)
+  }
+
+  limit = time_to_receive(edit in_order, shown, 1) * max_slowdown
+
+  if lateness is :undos { early.extend(marks) }
+  if lateness is :redos { early.append(undos_of(marks)) }
+  var host = Host.new(1, early, small)
+  var late = match lateness {
+    :undos => undos_of(marks)
+    :redos => marks.filter_map(sent => Message { ..sent, action: :redo(1, try sent.action.mark()) })
+    else => marks
+  }
+
+  if order is :newest_first { late.reverse() }
+  if order is :shuffled { rng.shuffle(edit late) }
+  took = time_to_receive(edit host, late, batch_size)
+  Console.print("{lateness.name}, {order.name}, by {batch_size}: {took.ms()} of {limit.ms()} ms")
+  if picture_of(host) != picture_of(in_order) { fail WrongPicture {} }
+  if took > limit { fail TooSlow { took, limit } }
+}
+
+fn time_to_receive(edit host: Host, messages: [Message], batch_size: Size) -> Duration {
+  start = Clock.monotonic()
+  for batch in messages.chunks(batch_size) { _ = host.drawing.receive_all(batch) }
+  Clock.monotonic() - start
+}
+
 fn main() {
   var rng = random.new(1)
+  for lateness in Lateness.all {
+    for order in Order.all { arrive_late(edit rng, lateness, order) }
+  }
+
   strokes = in_turn(100_000, () => any_stroke(edit rng, setup, 128))
   by_ship = strokes.filter(stroke => stroke.stamp.author == 1)
   by_home = strokes.filter(stroke => stroke.stamp.author == 2)

@@ -38,6 +38,15 @@ fn any_mark(edit rng: Rng, drawing: Drawing, max_radius: Int) -> Mark {
   })
 }
 
+// Wide translucent strokes, and now and then any other mark.
+fn mostly_glaze(edit rng: Rng, drawing: Drawing, max_radius: Int) -> Mark {
+  if rng.chance(0.02) { return any_mark(edit rng, drawing, max_radius) }
+  place = Point { x: i16(rng.below(drawing.width())), y: i16(rng.below(drawing.height())) }
+  [red, green, blue] = rng.bytes(3) else panic("that's three bytes")
+  color = Color { red, green, blue, alpha: u8(rng.below(255)) }
+  :stroke(Line { points: [place], radius: u8(rng.below(40)) }, color)
+}
+
 // Some of the marks so far are redone, and the newest of those are then undone again.
 fn any_redos(edit rng: Rng, earlier: [Message], number: doodles.RedoNumber) -> List<Message> {
   var redos = List<Message>()
@@ -52,15 +61,26 @@ fn any_redos(edit rng: Rng, earlier: [Message], number: doodles.RedoNumber) -> L
 }
 
 // Marks and undos come in waves, and then each is moved by some way or by none.
-fn any_arrivals(edit rng: Rng, drawing: Drawing, has_redos: Bool) -> List<Message> {
+fn any_arrivals(
+  edit rng: Rng,
+  drawing: Drawing,
+  has_redos: Bool,
+  is_glazed: Bool,
+) -> List<Message> {
   max_radius = [2, 12, 40, 255][rng.below(4)]
   var arrivals = List<Message>(), standing = List<Stamp>(), time = 1
   for wave in 1..=3 {
-    for _ in 0..rng.below(150) {
+    for _ in 0..rng.below(if is_glazed { 1200 } else { 150 }) {
       time += Int(rng.chance(0.9))
       stamp = Stamp { time, author: u8(1 + rng.below(2)) }
       standing.push(stamp)
-      arrivals.push(Message { stamp, action: :draw(any_mark(edit rng, drawing, max_radius)) })
+      mark = if is_glazed {
+        mostly_glaze(edit rng, drawing, max_radius)
+      } else {
+        any_mark(edit rng, drawing, max_radius)
+      }
+
+      arrivals.push(Message { stamp, action: :draw(mark) })
     }
 
     for stamp in reverse standing.split_off(rng.below(standing.size + 1)) {
@@ -84,8 +104,9 @@ pub fn any_batches(
   edit rng: Rng,
   drawing: Drawing,
   has_redos: Bool = false,
+  is_glazed: Bool = false,
 ) -> List<List<Message>> {
-  arrivals = any_arrivals(edit rng, drawing, has_redos)
+  arrivals = any_arrivals(edit rng, drawing, has_redos, is_glazed)
   largest = [1, 4, 40, 600][rng.below(4)]
   var rest = arrivals[..], batches = List<List<Message>>()
   while not rest.is_empty() {
