@@ -180,7 +180,7 @@ Two people draw for three days with no connection, and then get each other's mes
 ## How it works
 A mark's stamp is its time and its author. The canvas is cut into tiles of 32 x 32, and each tile keeps the parts of marks that lie in it, in order. Each pixel has an order stamp, which is the place in that list of the newest opaque mark on it. A late opaque stroke or eraser takes only the pixels that have an older stamp, so it's drawn once, however late it is. The stamps are stored as bit planes, and are brought up to date when a late mark needs them.
 
-Translucent marks are replayed on just the pixels where something changed beneath them, and undo replays just the pixels where the mark could be seen. The worst case is a mark that arrives beneath many translucent ones, since each of those is blended again. `receive_all` does that once for a whole batch. But each undo, even in a batch, may look through all the marks that its tiles keep, so undoing 50,000 of 100,000 marks on one spot takes seconds.
+Translucent marks are replayed on just the pixels where something changed beneath them, and undo replays just the pixels where the mark could be seen. `receive_all` does that once for a whole batch. Since each blend is rounded, enough translucent marks hide what's beneath them. So a tile that has had a long replay lays its top marks on black and on white, and wherever those agree, a change further down needs no replay. But each undo, even in a batch, may look through all the marks that its tiles keep, so undoing 50,000 of 100,000 marks on one spot takes seconds.
 
 Once opaque marks cover a whole tile, it drops what's beneath them, and a late mark that's buried everywhere isn't traced at all. Every mark is still kept until it's undone, because undoing another may uncover it. Such an undo searches the older marks, and can take about as long as loading the drawing.
 
@@ -205,6 +205,17 @@ That's a long voyage of 100,000 marks on a 1920 x 1080 canvas, with every return
 The run peaks at about 400 MB. Most of that is the history and its bytes, in which each sticker has its own copy of its picture.
 
 bench/main.stet times other orders of arrival, and bench/unusual.stet times tiny drawings, dots, long runs of undo and crowded spots.
+
+### Beneath translucent strokes
+`sh test/glazes.sh` times catching up on 100,000 strokes of random colors, with alpha 128 and radius 30, on 640 x 480. The hosts hand in one 340-byte packet at a time, and the times are for both sides together.
+
+| Job | Time |
+|-|-:|
+| Each side has half | 7 s |
+| One side has none, and a fifth of the packets are lost | 5 s |
+| Only 50,000 undos are missing | 4 s |
+
+**What's still slow** is a late mark or an undo beneath many translucent marks that don't hide it, since all of those are blended again for each packet. The first job takes 25 s with alpha 32, and about 5 minutes with alpha 8. It also takes minutes if each person keeps to one color with an alpha of 64, since one color below 128 never quite hides anything. So does a mark at the rim of a deep pile, if some of its pixels in a tile are hidden and others aren't. One `receive_all` of the other side's history takes seconds for any of these.
 
 ## What's proved
 These hold for every call that returns. The claims are on the public calls in doodles.stet, core/drawing.stet and core/link.stet, and those about several calls are in core/rules.stet, core/envelope.stet and proved.stet.

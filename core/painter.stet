@@ -79,7 +79,7 @@ simd fn paint_sticker(
 }
 
 // Paints the layer at this position on a block that shows all the others. It's `visible` wherever
-// no later solid hides it.
+// no later solid hides it. Returns how many glazes it had to go through.
 internal inline fn slip_in(
   stack: [Layer],
   position: Size,
@@ -88,7 +88,7 @@ internal inline fn slip_in(
   supplies: Supplies,
   edit block: [Pixel],
   edit coats: List<Coat>,
-) {
+) -> Size {
   proved require block.size == block_size and is_opaque(square.paper) and is_rising(stack)
   proved require position < stack.size
     and every layer in stack { supplies.can_paint(layer, square) }
@@ -112,15 +112,17 @@ internal inline fn slip_in(
     stacks.one_slips_in(stack, position, spot, square.paper)
   }
 
+  var glazes: Size = 0
   for later in above {
-    if not later.is_solid() { layers.prefetch(supplies.masks, later.slot) }
+    if later.is_solid() { continue }
+    layers.prefetch(supplies.masks, later.slot)
+    glazes += 1
   }
 
   if layer.is_solid() {
     paint(layer, visible, square, supplies, edit block)
     glaze(above, visible, square, supplies, edit block)
-
-    return
+    return glazes
   }
 
   // Glazes of one color can be blended in any order, so only the others call for a replay.
@@ -131,9 +133,9 @@ internal inline fn slip_in(
     has(stale, spot) or block[spot] == shade(stack, spot, square.paper)
   }
 
-  if not grid.is_empty(stale) {
-    _ = replay(stack, stale, stale, stamps.paper_rank, square, supplies, edit block, edit coats)
-  }
+  if grid.is_empty(stale) { return glazes }
+  _ = replay(stack, stale, stale, stamps.paper_rank, square, supplies, edit block, edit coats)
+  max(glazes, coats.size)
 }
 
 // Returns the pixels of the glazes that may not be of this color.
@@ -184,9 +186,33 @@ inline fn glaze(
   }
 }
 
-// Paints the `changed` pixels. Apart from those that are `stale`, they already show the layers up
-// to the rank `painted`, unless a newer solid is about to cover them. Returns the stale pixels that
-// have no solid.
+// Apart from those that are `stale`, the `changed` pixels have to show the layers up to the rank
+// `painted` already, unless a newer solid is about to cover them.
+pub spec fn can_replay(
+  stack: [Layer],
+  changed: Mask,
+  stale: Mask,
+  painted: Rank,
+  square: Square,
+  supplies: Supplies,
+  block: [Pixel],
+) -> Bool {
+  block.size == block_size
+    and is_opaque(square.paper)
+    and is_rising(stack)
+    and (every layer in stack { supplies.can_paint(layer, square) })
+    and every spot: Spot {
+      if has(stale, spot) {
+        has(changed, spot)
+      } else {
+        not has(changed, spot)
+          or is_hidden(stack, painted, spot)
+          or block[spot] == shade(stack[..layers.count_up_to(stack, painted)], spot, square.paper)
+      }
+    }
+}
+
+// Paints the `changed` pixels, and returns the stale ones that have no solid.
 internal simd fn replay(
   stack: [Layer],
   changed: Mask,
@@ -199,18 +225,7 @@ internal simd fn replay(
 ) -> Mask {
   spec shown = layers.count_up_to(stack, painted)
 
-  proved require block.size == block_size and is_opaque(square.paper) and is_rising(stack)
-  proved require every layer in stack { supplies.can_paint(layer, square) }
-  proved require every spot: Spot {
-    if has(stale, spot) {
-      has(changed, spot)
-    } else {
-      not has(changed, spot)
-        or is_hidden(stack, painted, spot)
-        or block[spot] == shade(stack[..shown], spot, square.paper)
-    }
-  }
-
+  proved require can_replay(stack, changed, stale, painted, square, supplies, block)
   claim every spot: Spot {
     block[spot]
       == if has(changed, spot) { shade(stack, spot, square.paper) } else { (old block)[spot] }

@@ -5,6 +5,9 @@ import ./marks { Color }
 // Red is in the lowest byte, and then come green, blue and alpha.
 pub type Pixel = u32
 
+pub const black: Pixel = 0xff00_0000
+pub const white: Pixel = 0xffff_ffff
+
 pub fn pack(color: Color) -> Pixel {
   claim unpack(result) == color
   claim result
@@ -44,6 +47,18 @@ pub spec fn over(top: Pixel, under: Pixel) -> Pixel {
 }
 
 pub spec fn is_opaque(pixel: Pixel) -> Bool { alpha_of(pixel) == 255 }
+
+pub spec fn is_no_lighter(one: Pixel, other: Pixel) -> Bool {
+  opaque
+
+  (a, b) = (unpack(one), unpack(other))
+  a.red <= b.red and a.green <= b.green and a.blue <= b.blue
+}
+
+pub proof fn blending_keeps_the_order(top: Pixel, dark: Pixel, light: Pixel) {
+  require is_no_lighter(dark, light)
+  claim is_no_lighter(over(top, dark), over(top, light))
+}
 
 pub inline fn blend(top: Pixel, under: Pixel) -> Pixel {
   claim result == over(top, under)

@@ -209,6 +209,19 @@ inline fn Screen.copy_strip(self, at: Int, edit out: List<u8>) {
   out.extend(bytes)
 }
 
+// Returns the pixels that have the same color in both blocks.
+pub inline fn matching(one: [Pixel], other: [Pixel]) -> Mask {
+  require one.size == block_size, other.size == block_size
+  claim every spot: Spot { has(result, spot) == (one[spot] == other[spot]) }
+
+  var same = grid.no_pixels
+  for y in 0..tile_size {
+    same[y] = masks.bitmask_x32(x => one[y * tile_size + x] == other[y * tile_size + x])
+  }
+
+  same
+}
+
 // Gives the mask's pixels an opaque color.
 pub inline fn fill(edit block: [Pixel], mask: Mask, color: Pixel) {
   require block.size == block_size
@@ -217,6 +230,16 @@ pub inline fn fill(edit block: [Pixel], mask: Mask, color: Pixel) {
   }
 
   paint(edit block, mask, (_, _) => [color; strip_size])
+}
+
+// Gives the mask's pixels the colors that they have in another block.
+pub inline fn paste(edit block: [Pixel], mask: Mask, source: [Pixel]) {
+  require block.size == block_size, source.size == block_size
+  claim every spot: Spot {
+    block[spot] == if has(mask, spot) { source[spot] } else { (old block)[spot] }
+  }
+
+  paint(edit block, mask, (number, _) => strip_at(source, number))
 }
 
 // Lays a translucent color over the mask's pixels.

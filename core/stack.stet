@@ -112,6 +112,50 @@ proof fn one_color_blends_in_any_order(stack: [Layer], spot: Spot, color: Pixel,
   }
 }
 
+proof fn shading_keeps_the_order(stack: [Layer], spot: Spot, dark: Pixel, light: Pixel) {
+  require pixels.is_no_lighter(dark, light)
+  decreases stack.size
+  claim pixels.is_no_lighter(shade(stack, spot, dark), shade(stack, spot, light))
+
+  if stack.size == 0 { return }
+  spec (rest, last) = (stack[..stack.size - 1], stack[stack.size - 1])
+  shading_keeps_the_order(rest, spot, dark, light)
+  pixels.blending_keeps_the_order(
+    last.color(spot),
+    shade(rest, spot, dark),
+    shade(rest, spot, light),
+  )
+}
+
+// If the top layers give a pixel one color on black and on white, nothing beneath them matters.
+pub proof fn glazes_can_hide_the_base(stack: [Layer], start: Size, spot: Spot, base: Pixel) {
+  spec top = stack[start..]
+
+  require start <= stack.size and is_opaque(base)
+  require shade(top, spot, pixels.black) == shade(top, spot, pixels.white)
+
+  claim shade(stack, spot, base) == shade(top, spot, pixels.black)
+
+  spec under = shade(stack[..start], spot, base)
+  shades_join(stack[..start], top, spot, base)
+  shading_keeps_the_order(top, spot, pixels.black, under)
+  shading_keeps_the_order(top, spot, under, pixels.white)
+}
+
+// The end of a stack is a stack, of just the layers above some rank.
+pub proof fn the_top_is_a_stack(stack: [Layer], rank: Int, start: Size) {
+  require is_stack(stack) and start <= stack.size
+  require every i, layer in stack { (layer.rank <= rank) == (i < start) }
+  claim is_stack(stack[start..])
+  claim every layer: Layer {
+    stack[start..].has(layer) == (stack.has(layer) and layer.rank > rank)
+  }
+
+  prove stack == stack[..start] + stack[start..]
+
+  fewer_are_distinct(stack[start..], stack)
+}
+
 // What one layer adds to the others' color.
 pub proof fn one_slips_in(stack: [Layer], position: Size, spot: Spot, base: Pixel) {
   require position < stack.size

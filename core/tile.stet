@@ -5,7 +5,8 @@
 // stamp is below its own, so it slips beneath newer work.
 //
 // A translucent layer, or "glaze", depends on what's beneath it. When that changes, the layers are
-// replayed on just those pixels, from the newest solid there upward.
+// replayed on just those pixels, from the newest solid there upward. Where glazes lie deep, a
+// "veil" saves most of those replays.
 //
 // Once solids cover the whole tile, the layers beneath them are dropped. The rank of the oldest
 // layer that's kept is the tile's "floor". If an undo opens a hole down to it, the canvas digs up
@@ -24,6 +25,7 @@ import ./scene { Part, Scene, Square }
 import ./screen { block_size }
 import ./stack { are_apart, are_distinct, is_hidden, laid, shade }
 import ./stamps { Rank }
+import ./veil { Veil }
 
 pub type Tile {
   pub readonly square: Square,
@@ -33,6 +35,7 @@ pub type Tile {
   // They take account of the first `stamped` sorted layers.
   stamps: PixelStamps = PixelStamps.new(),
   stamped: Size = 0,
+  veil: Veil = Veil.new(),
   // Layers that wait for `finish`, newest first.
   pub readonly staged: List<Layer> = [],
   // The pixels that are wrong until `finish` replays the layers on them.
@@ -77,6 +80,7 @@ internal inline fn Tile.add(
   if layer.rank < @newest() { return @slip_in(layer, supplies, edit block, edit coats) }
   mask = layer.mask_in(supplies.masks)
   @layers.sorted.push(layer)
+  @veil.note_change(layer.rank)
   proof stack.one_more_is_distinct((old self).all(), layer, @all())
   painter.paint(layer, mask, @square, supplies, edit block)
   mask
@@ -111,7 +115,14 @@ simd fn Tile.slip_in(
 
   @insert(layer, position, visible, hidden)
   prove @layers.sorted.without(position) == old @layers.sorted
-  painter.slip_in(@layers.sorted, position, visible, @square, supplies, edit block, edit coats)
+  prove every spot: Spot { has(visible, spot) or block[spot] == @color(spot) } by {
+    stack.one_slips_in(@layers.sorted, position, spot, @square.paper)
+  }
+
+  if @veil.paint(@layers.sorted, visible, @square, supplies, edit block) { return visible }
+  glazes =
+    painter.slip_in(@layers.sorted, position, visible, @square, supplies, edit block, edit coats)
+  @veil.note_replay(glazes)
   visible
 }
 
@@ -130,6 +141,7 @@ inline fn Tile.insert(edit self, layer: Layer, position: Size, visible: Mask, hi
     == (old @layers.sorted)[..position] + [layer] + (old @layers.sorted)[position..]
 
   @layers.sorted.insert(position, layer)
+  @veil.note_change(layer.rank)
   @stamps.increment(hidden)
   @stamped += 1
   if layer.is_solid() { @stamps.set(visible, position + 1) }
@@ -221,6 +233,7 @@ internal fn Tile.drop_below(edit self, floor: Rank, edit pool: MaskPool) {
   pool.release_below(floor, @layers.sorted[..count])
   pool.release_below(floor, @layers.loose)
   if count > 0 {
+    @veil.note_change(@layers.sorted[count - 1].rank)
     @layers.sorted.remove_range(0, count)
     @forget_stamps_from(0)
   }
@@ -295,6 +308,8 @@ inline fn Tile.remove_staged(edit self, rank: Rank, edit gone: Mask, edit pool: 
 // Returns where the layers were.
 inline fn Tile.remove_sorted(edit self, rank: Rank, edit gone: Mask, edit pool: MaskPool) -> Size {
   proved require @owns_masks_in(pool) and is_rising(@layers.sorted) and @has_stamps()
+  proved require @veil.fits(@layers.sorted)
+  claim @veil.fits(@layers.sorted)
   claim @owns_masks_in(pool)
     and pool.keeps_all_but(@square, old pool)
     and is_rising(@layers.sorted)
@@ -308,6 +323,7 @@ inline fn Tile.remove_sorted(edit self, rank: Rank, edit gone: Mask, edit pool: 
   spec end = position
   while position > 0 and @layers.sorted[position - 1].rank == rank {
     invariant @owns_masks_in(pool) and pool.keeps_all_but(@square, old pool) and @has_stamps()
+    invariant @veil.fits(@layers.sorted)
     invariant position <= end
       and @layers.sorted == (old @layers.sorted)[..position] + (old @layers.sorted)[end..]
     invariant every i in position..end { (old @layers.sorted)[i].rank == rank }
@@ -327,6 +343,7 @@ inline fn Tile.remove_sorted(edit self, rank: Rank, edit gone: Mask, edit pool: 
     gone = grid.union(gone, layer.mask_in(pool.masks))
     pool.release(layer)
     @forget_stamps_from(position)
+    @veil.note_change(rank)
   }
 
   position
@@ -427,6 +444,52 @@ internal simd fn Tile.finish(
     settling_shows_nothing_new(before, @layers.sorted, has(changed, spot), spot, block[spot])
   }
 
+  bare = @repaint(changed, stale, painted, floor, supplies, edit block, edit coats)
+  prove every spot: Spot {
+    if floor > 0 and @square.has(spot) {
+      has(bare, spot) or is_hidden(@layers.sorted, floor - 1, spot)
+    }
+  }
+
+  has_holes = floor > stamps.paper_rank and not grid.is_empty(bare)
+  if has_holes { (@stale, @open) = (bare, bare) }
+  Finished { area, has_holes }
+}
+
+// Paints the changed pixels as `painter.replay` does, by the veil if it can. If there's a floor, it
+// returns the stale pixels that have no solid.
+inline fn Tile.repaint(
+  edit self,
+  changed: Mask,
+  stale: Mask,
+  painted: Rank,
+  floor: Rank,
+  supplies: Supplies,
+  edit block: [Pixel],
+  edit coats: List<Coat>,
+) -> Mask {
+  spec sorted = old @layers.sorted
+
+  proved require painter.can_replay(sorted, changed, stale, painted, @square, supplies, block)
+  proved require are_distinct(sorted) and @veil.fits(sorted)
+  claim @veil.fits(sorted)
+  claim every spot: Spot {
+    block[spot] == if has(changed, spot) { @color(spot) } else { (old block)[spot] }
+  }
+
+  claim every spot: Spot {
+    if floor > stamps.paper_rank {
+      has(result, spot) == (has(stale, spot) and not is_hidden(sorted, -1, spot))
+    }
+  }
+
+  is_all_on_top = grid.is_empty(stale)
+  if not is_all_on_top and @veil.paint(@layers.sorted, changed, @square, supplies, edit block) {
+    var holes = stale
+    if floor > stamps.paper_rank { drop_hidden(edit holes, @layers.sorted, supplies.masks) }
+    return holes
+  }
+
   bare = painter.replay(
     @layers.sorted,
     changed,
@@ -437,15 +500,8 @@ internal simd fn Tile.finish(
     edit block,
     edit coats,
   )
-  prove every spot: Spot {
-    if floor > 0 and @square.has(spot) {
-      has(bare, spot) or is_hidden(@layers.sorted, floor - 1, spot)
-    }
-  }
-
-  has_holes = floor > stamps.paper_rank and not grid.is_empty(bare)
-  if has_holes { (@stale, @open) = (bare, bare) }
-  Finished { area, has_holes }
+  if not is_all_on_top { @veil.note_replay(coats.size) }
+  bare
 }
 
 // Returns the pixels that have to be replayed from their newest solid, and then those together with
@@ -485,15 +541,23 @@ inline fn Tile.settle(edit self) {
   proved require are_distinct(@all())
     and is_rising(@layers.sorted)
     and @has_stamps()
+    and @veil.fits(@layers.sorted)
     and @staged.is_empty()
   claim are_distinct(@layers.sorted)
     and is_rising(@layers.sorted)
     and @has_stamps()
+    and @veil.fits(@layers.sorted)
     and @layers.loose.is_empty()
   claim every layer: Layer { @layers.sorted.has(layer) == (old self).has(layer) }
 
-  kept = @layers.settle()
+  for done, layer in @layers.loose {
+    invariant @veil.fits(@layers.sorted)
+    invariant every i in 0..done { not @veil.depends_on(@layers.loose[i].rank) }
 
+    @veil.note_change(layer.rank)
+  }
+
+  kept = @layers.settle()
   @forget_stamps_from(kept)
 }
 
@@ -517,9 +581,15 @@ inline fn Tile.update_stamps(edit self, masks: [Mask]) {
   @stamped = @layers.sorted.size
 }
 
-// Call this when the sorted layers from this position on have moved.
-fn Tile.forget_stamps_from(edit self, position: Int) {
-  if position < @stamped { (@stamps, @stamped) = (PixelStamps.new(), 0) }
+// Call this when the sorted layers from this position on have moved. If those were all glazes, the
+// stamps are still right for the rest.
+inline fn Tile.forget_stamps_from(edit self, position: Size) {
+  if position >= @stamped { return }
+  if grid.is_empty(@stamps.above(position)) {
+    @stamped = position
+  } else {
+    (@stamps, @stamped) = (PixelStamps.new(), 0)
+  }
 }
 
 inline fn Tile.newest(self) -> Rank { @layers.sorted.last()?.rank else stamps.paper_rank }

@@ -17,6 +17,7 @@ pub spec fn Tile.is_valid(self) -> Bool {
     and are_distinct(@all())
     and is_rising(@layers.sorted)
     and @has_stamps()
+    and @veil.fits(@layers.sorted)
     and @is_staging()
     and (every layer: Layer {
       if @has(layer) { layer.part.square == @square }
