@@ -3,6 +3,7 @@
 
 import doodles { Action, Mark, Message, Stamp }
 import random { Rng }
+import ./earlier/link as earlier
 import ./hosts { Host, Packet, Setup }
 
 pub type Breach = falsely_in_step | invented_message | never_in_step | lost_message | never_silent
@@ -14,6 +15,8 @@ data Sent { packet: Packet, history: History }
 
 data Side {
   host: Host,
+  // A side that's on the earlier release uses this in place of its host's link.
+  earlier_link: earlier.Link? = none,
   history: History = Frozen.of(List<Message>()),
   saves: List<History> = [Frozen.of(List<Message>())],
   sent: List<Sent> = [],
@@ -29,11 +32,12 @@ type Weather = fair | one_in(Int) | pattern(Int, Int) | first_of_each_try
 // retries.
 type Storm { rng: Rng, sides: [Side; 2], is_mild: Bool }
 
-pub fn play(seed: Int) {
+pub fn play(seed: Int, is_ship_out_of_date: Bool = false) {
   var rng = random.new(seed)
   common = hosts.pen_drawing(rng.below(200) >> rng.below(8))
   sides = [any_side(1, common, edit rng), any_side(2, common, edit rng)]
   var storm = Storm { rng, sides, is_mild: seed % 4 == 0 }
+  if is_ship_out_of_date { storm.sides[0].open_earlier_link() }
   for _ in 0..3 {
     for _ in 0..storm.rng.below(300) >> storm.rng.below(5) { storm.step(storm.rng.below(2)) }
     if storm.is_mild { storm.run_out() } else { storm.calm_down() }
@@ -46,6 +50,36 @@ fn any_side(author: u8, common: [Message], edit rng: Rng) -> Side {
   var side = Side { host: Host.new(author, common.filter(_ => rng.chance(share)), setup) }
   _ = side.look()
   side
+}
+
+fn Side.open_earlier_link(edit self) {
+  @earlier_link = earlier.Link.open(@host.drawing, hosts.drawing_number, @host.link.max_packet)
+}
+
+fn Side.restart(edit self, saved: [Message]) {
+  @host.restart(saved)
+  if @earlier_link is not none { @open_earlier_link() }
+  @shown.clear()
+}
+
+fn Side.try_again(edit self) {
+  if edit @earlier_link is some(link) { link.try_again() } else { @host.link.try_again() }
+}
+
+fn Side.send(edit self) -> Packet? {
+  if edit @earlier_link is some(link) { link.next_packet(@host.drawing) } else { @host.send() }
+}
+
+fn Side.receive(edit self, packet: [u8]) {
+  if edit @earlier_link is some(link) {
+    _ = link.receive(edit @host.drawing, packet)
+  } else {
+    _ = @host.receive(packet)
+  }
+}
+
+fn Side.is_in_step(edit self) -> Bool {
+  if edit @earlier_link is some(link) { link.is_in_step(@host.drawing) } else { @host.is_in_step() }
 }
 
 // Brings `history` up to date, and returns what it has gained.
@@ -80,10 +114,9 @@ fn Storm.step(edit self, who: Int) {
     }
     9 | 10 => @sides[who].saves.push(@sides[who].history)
     11 => if not @is_mild and @rng.choice(@sides[who].saves) is some(save) {
-      @sides[who].host.restart(save.value)
-      @sides[who].shown.clear()
+      @sides[who].restart(save.value)
     }
-    12 | 13 => if not @is_mild { @sides[who].host.link.try_again() }
+    12 | 13 => if not @is_mild { @sides[who].try_again() }
     14..=16 => if @rng.choice(@sides[who].sent) is some(late) { @deliver(late, 1 - who) }
     17..=31 => for _ in 0..=@rng.below(4) {
       if @send(who) is some(sent) { @sides[who].in_transit.push(sent) }
@@ -129,7 +162,7 @@ fn Storm.redo_any(edit self, who: Int) {
 
 fn Storm.send(edit self, who: Int) -> Sent? {
   edit side = @sides[who]
-  sent = Sent { packet: try side.host.send(), history: side.history }
+  sent = Sent { packet: try side.send(), history: side.history }
   side.sent.push(sent)
   sent
 }
@@ -137,7 +170,7 @@ fn Storm.send(edit self, who: Int) -> Sent? {
 fn Storm.deliver(edit self, sent: Sent, who: Int) {
   edit side = @sides[who]
   if side.shown.last() != sent.history { side.shown.push(sent.history) }
-  _ = side.host.receive(sent.packet)
+  side.receive(sent.packet)
   gained = side.look()
 
   // A repeat may bring a mark that its sender has since undone.
@@ -152,7 +185,7 @@ fn Storm.deliver(edit self, sent: Sent, who: Int) {
 
 fn Storm.check_in_step(edit self, who: Int) {
   edit side = @sides[who]
-  if side.host.is_in_step() and not side.shown.has(side.history) { fail Breach.falsely_in_step }
+  if side.is_in_step() and not side.shown.has(side.history) { fail Breach.falsely_in_step }
 }
 
 fn Storm.run_out(edit self) {
@@ -187,7 +220,7 @@ fn Storm.calm_down(edit self) {
   for _ in 0..20_000 {
     if is_silent or is_impatient {
       for who in 0..2 {
-        if who != never_tries { @sides[who].host.link.try_again() }
+        if who != never_tries { @sides[who].try_again() }
       }
 
       since_try = [0, 0]
@@ -218,8 +251,8 @@ fn Storm.calm_down(edit self) {
 }
 
 fn Storm.has_ended(edit self) -> Bool {
-  @sides[0].host.is_in_step()
-    and @sides[1].host.is_in_step()
+  @sides[0].is_in_step()
+    and @sides[1].is_in_step()
     and @sides[0].host.drawing.history() == @sides[1].host.drawing.history()
 }
 
