@@ -108,6 +108,11 @@ pub fn Contact.rest(edit self) {
 
 // Returns whether the packet's questions should be answered.
 pub fn Contact.hear(edit self, header: Header) -> Bool {
+  // No packet leaves us in step with anything but what it shows.
+  claim every total: u64 {
+    if @agrees_with(total) { total == header.status.total }
+  }
+
   if header.heard > @sent {
     (@start, @sent) = (header.heard, header.heard)
     @try_again()

@@ -10,8 +10,8 @@ pub type Breach = falsely_in_step | invented_message | never_in_step | lost_mess
 
 type History = Frozen<List<Message>>
 
-// A packet, and what its sender held.
-data Sent { packet: Packet, history: History }
+// A packet, how many its device had sent before it, and what that held.
+data Sent { packet: Packet, turn: Size, history: History }
 
 data Side {
   host: Host,
@@ -23,6 +23,13 @@ data Side {
   in_transit: List<Sent> = [],
   // The other side's histories, as of the packets that this side's link has had.
   shown: List<History> = [],
+  // Of those packets, the one that was sent last.
+  latest_word: Sent? = none,
+  // How many packets each device had sent when this side's link was opened.
+  opened_at: [Size; 2] = [0, 0],
+  // Whether a packet from before both links has come since the latest word. With no clock or random
+  // numbers, that can have the very bytes of a fresh answer.
+  may_be_fooled: Bool = false,
 }
 
 // Which packets get through once the storm is over. A `pattern` has a bit for each packet in turn.
@@ -59,7 +66,7 @@ fn Side.open_earlier_link(edit self) {
 fn Side.restart(edit self, saved: [Message]) {
   @host.restart(saved)
   if @earlier_link is not none { @open_earlier_link() }
-  @shown.clear()
+  (@shown, @latest_word) = ([], none)
 }
 
 fn Side.try_again(edit self) {
@@ -80,6 +87,13 @@ fn Side.receive(edit self, packet: [u8]) {
 
 fn Side.is_in_step(edit self) -> Bool {
   if edit @earlier_link is some(link) { link.is_in_step(@host.drawing) } else { @host.is_in_step() }
+}
+
+// Both the last packet to arrive and the last to be sent have to show what this side holds. The
+// earlier release only needed any one to.
+fn Side.may_be_in_step(self) -> Bool {
+  if @earlier_link is not none { return @shown.has(@history) }
+  @shown.last() == @history and (@latest_word?.history == @history or @may_be_fooled)
 }
 
 // Brings `history` up to date, and returns what it has gained.
@@ -115,6 +129,7 @@ fn Storm.step(edit self, who: Int) {
     9 | 10 => @sides[who].saves.push(@sides[who].history)
     11 => if not @is_mild and @rng.choice(@sides[who].saves) is some(save) {
       @sides[who].restart(save.value)
+      @sides[who].opened_at = [@sides[0].sent.size, @sides[1].sent.size]
     }
     12 | 13 => if not @is_mild { @sides[who].try_again() }
     14..=16 => if @rng.choice(@sides[who].sent) is some(late) { @deliver(late, 1 - who) }
@@ -162,14 +177,21 @@ fn Storm.redo_any(edit self, who: Int) {
 
 fn Storm.send(edit self, who: Int) -> Sent? {
   edit side = @sides[who]
-  sent = Sent { packet: try side.send(), history: side.history }
+  sent = Sent { packet: try side.send(), turn: side.sent.size, history: side.history }
   side.sent.push(sent)
   sent
 }
 
 fn Storm.deliver(edit self, sent: Sent, who: Int) {
+  is_before_both_links = @sides.all(either => sent.turn < either.opened_at[1 - who])
   edit side = @sides[who]
   if side.shown.last() != sent.history { side.shown.push(sent.history) }
+  if sent.turn > (side.latest_word?.turn else -1) {
+    (side.latest_word, side.may_be_fooled) = (sent, false)
+  } else if is_before_both_links {
+    side.may_be_fooled = true
+  }
+
   side.receive(sent.packet)
   gained = side.look()
 
@@ -185,7 +207,7 @@ fn Storm.deliver(edit self, sent: Sent, who: Int) {
 
 fn Storm.check_in_step(edit self, who: Int) {
   edit side = @sides[who]
-  if side.is_in_step() and not side.shown.has(side.history) { fail Breach.falsely_in_step }
+  if side.is_in_step() and not side.may_be_in_step() { fail Breach.falsely_in_step }
 }
 
 fn Storm.run_out(edit self) {
