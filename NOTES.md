@@ -13,7 +13,7 @@
 6. The screen never goes stale: every pixel that a call changes is in an area that it returns.
 7. What I save or send reads back as it was, and damaged bytes never crash the reader.
 8. Nobody undoes another's mark. They can erase it, and that eraser can be undone.
-9. If a link's packets keep getting through and the hosts keep trying again, we both end with all of each other's messages. Neither side says that it's in step unless the other has shown that it held exactly what this one holds now.
+9. If a link's packets keep getting through and the hosts keep trying again, we both end with all of each other's messages. Neither side says that it's in step unless the other has shown that it held exactly what this one holds now, and never when the other's latest word shows something else.
 10. No packet is larger than the size that its link was given.
 11. Whatever happens to the packets, a link only adds messages that the other side really had.
 12. A packet that's damaged, shortened or for another drawing is refused, and changes nothing. No bytes crash a link.
@@ -43,5 +43,5 @@
 - A sticker's picture isn't sent to a side that has it in a mark that counts. There are two exceptions, where the sender can't know: a new picture that fits in one packet goes with its sticker if the sides were in step, and a request that was made before the picture arrived may still be answered.
 - A dropped connection doesn't make a large mark start again, and a device that restarts gets everything back over a new link.
 - Two sides that are in step send nothing until a drawing changes, a packet arrives or a host says to try again. A small new mark then travels in the very next packet.
-- "In step" is about the last word from the other side. It ends when that side is heard to hold something else, as after a restart.
+- "In step" is about the last word from the other side. It ends as soon as that side is heard to hold something else. If that packet could be either late or from a restart, the side asks, and isn't in step until it has an answer. If the question or its answer is lost, that takes a try.
 - If each side has a different mark under one stamp, both marks may travel before the usual one is kept.

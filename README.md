@@ -137,7 +137,7 @@ fn main() {
 | `next_packet(drawing)` | Returns the next packet to send, or none. Ask after each other call, and after any change to the drawing, until there's none. |
 | `receive(edit drawing, packet)` | Paints the marks that the packet completes, and returns the areas to show again. Or it fails with `:damaged` or `:other_drawing`, and changes nothing. |
 | `try_again()` | Has both sides ask again for what was lost. One side's call is enough. |
-| `is_in_step(drawing)` | Whether the other side has shown that it held exactly the messages that the drawing holds now. |
+| `is_in_step(drawing)` | Whether the other side's latest word shows exactly the messages that the drawing holds now. After a late packet that shows something else, it's false until the link has asked and had an answer. |
 
 - **Try again** whenever the connection returns, and after a silence that's longer than a round trip. Nothing that's lost is sure to be sent again until then. Do it now and then even in step, since the other side may have drawn or restarted unheard.
 - **Give a link the drawing that it was opened on,** and only its own device's packets. It sees every change to that drawing, including those by other links. If you load the drawing again, open a new link. A link panics if it notices another drawing, but it can't always tell.

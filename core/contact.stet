@@ -38,6 +38,13 @@ pub type Contact {
   pub readonly heard: Size = 0,
   // The other side's newest header, unless there's reason to doubt it.
   pub readonly peer: Header? = none,
+  // The highest of our numbers that the other side has said it heard.
+  acknowledged: Size = 0,
+  // Our number when a packet came that could be either late or from a restart. Until a later one of
+  // ours is answered, nothing shows which of the other side's words is its latest.
+  wary_since: Count? = none,
+  // Whether those words differ.
+  is_unsure: Bool = false,
   // A body's questions are out of date if its number is up to `floor`, or is in `seen`.
   floor: Size = 0,
   seen: Set<Int> = Set(),
@@ -64,6 +71,8 @@ pub fn Contact.new(messages_held: Size) -> Contact {
 }
 
 pub fn Contact.agrees_with(self, total: u64) -> Bool { @peer?.status.total == total }
+
+pub fn Contact.is_in_step(self, total: u64) -> Bool { @agrees_with(total) and not @is_unsure }
 
 pub fn Contact.try_again(edit self) {
   if @call is :plain { @call = :retry }
@@ -100,7 +109,7 @@ pub fn Contact.lost_up_to(self) -> Int {
   }
 }
 
-// Call this when the sides are in step.
+// Call this when the totals agree.
 pub fn Contact.rest(edit self) {
   @repeats.forget_bodies()
   @trips_in_doubt = none
@@ -110,7 +119,7 @@ pub fn Contact.rest(edit self) {
 pub fn Contact.hear(edit self, header: Header) -> Bool {
   // No packet leaves us in step with anything but what it shows.
   claim every total: u64 {
-    if @agrees_with(total) { total == header.status.total }
+    if @is_in_step(total) { total == header.status.total }
   }
 
   if header.heard > @sent {
@@ -118,6 +127,8 @@ pub fn Contact.hear(edit self, header: Header) -> Bool {
     @try_again()
   }
 
+  @update_trust(header)
+  @acknowledged = max(@acknowledged, header.heard)
   is_for_an_earlier_link = 0 < header.heard <= @start
   is_newest = header.number > @heard
   if is_newest {
@@ -143,6 +154,19 @@ pub fn Contact.hear(edit self, header: Header) -> Bool {
   }
 
   is_new and not is_for_an_earlier_link
+}
+
+fn Contact.update_trust(edit self, header: Header) {
+  has_heard_this_link = header.heard > @start
+  if has_heard_this_link and @wary_since is some(number) and header.heard > number {
+    (@wary_since, @is_unsure) = (none, false)
+  }
+
+  // Along one link, neither of a header's numbers ever falls.
+  is_latest = header.number > @heard and header.heard >= @acknowledged and @wary_since is none
+  is_at_odds = not (is_latest or @agrees_with(header.status.total))
+  if is_at_odds { @is_unsure = true }
+  if is_at_odds or not has_heard_this_link { @wary_since = @sent }
 }
 
 fn Contact.count_round_trip(edit self, header: Header) {
@@ -174,9 +198,8 @@ pub fn Contact.speak(edit self, status: Status, body: [u8], room: Size) -> List<
   require body.size <= room
   claim if result is some(contents) { contents.size <= (old self).header_size() + room }
 
-  if not (body.size > 0 or @call is not :plain or @owes_reply or @should_tell(status)) {
-    return none
-  }
+  is_due = @call is not :plain or @owes_reply or @should_tell(status) or @should_ask(status)
+  if body.is_empty() and not is_due { return none }
 
   (numbers, sends_sample) = (@numbers(), body.is_empty() and @is_sample_due())
   @sent += 1
@@ -185,7 +208,7 @@ pub fn Contact.speak(edit self, status: Status, body: [u8], room: Size) -> List<
   if @told?.total != status.total { @repeats.note_progress() }
   if status.activity is not :sending { @repeats.note_all_sent() }
 
-  wants_reply = status.activity is not :sending and not @is_heard()
+  wants_reply = status.activity is not :sending and (@is_unsure or not @is_heard())
   age = @sent - said.number
   flags = Int(status.activity) + Int(@call) * 4 + Int(wants_reply) * 16 + Int(age > 0) * 32
   var out: List<u8> = [u8(flags)]
@@ -205,6 +228,11 @@ fn Contact.is_heard(self) -> Bool { (@peer?.heard else 0) >= @repeats.last.numbe
 // A new status can wait until the other side has finished sending, unless that's waiting for ours.
 fn Contact.should_tell(self, status: Status) -> Bool {
   @told != status and (@peer?.status.activity != :sending or @told?.activity == :sending)
+}
+
+// A side that isn't idle has answers coming anyway.
+fn Contact.should_ask(self, status: Status) -> Bool {
+  @is_unsure and @wary_since == @sent and status.activity is :idle
 }
 
 // Returns the header and the body.

@@ -52,10 +52,10 @@ pub fn Link.open(drawing: Drawing, number: Int, max_packet: PacketSize) -> Link 
   }
 }
 
-// Whether the other side has shown that it held exactly the messages that the drawing holds now.
+// Whether the other side's latest word shows exactly the messages that the drawing holds now.
 pub fn Link.is_in_step(edit self, drawing: Drawing) -> Bool {
   @notice_changes(drawing)
-  @contact.agrees_with(@catalog.total)
+  @contact.is_in_step(@catalog.total)
 }
 
 // Call this after a silence, or when the connection returns. One side's call is enough.
@@ -101,7 +101,7 @@ pub fn Link.receive(edit self, edit drawing: Drawing, packet: [u8]) -> List<Area
 
   _ = @catalog.update(drawing)
   @respond(header, said)
-  @rest_if_in_step()
+  @rest_if_agreed()
   areas
 }
 
@@ -113,7 +113,7 @@ fn Link.activity(self) -> Activity {
 }
 
 fn Link.notice_changes(edit self, drawing: Drawing) {
-  was_in_step = @contact.agrees_with(@catalog.total)
+  was_in_step = @contact.is_in_step(@catalog.total)
   gained = @catalog.update(drawing)
   if gained.is_empty() { return }
   @contact.note_news()
@@ -126,10 +126,10 @@ fn Link.notice_changes(edit self, drawing: Drawing) {
     if @news.size < max_news { @news.push(name) } else { @contact.try_again() }
   }
 
-  @rest_if_in_step()
+  @rest_if_agreed()
 }
 
-fn Link.rest_if_in_step(edit self) {
+fn Link.rest_if_agreed(edit self) {
   if not @contact.agrees_with(@catalog.total) { return }
 
   // The other side may have moved on, and would then still be waiting for what's dropped here.

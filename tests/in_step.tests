@@ -27,4 +27,45 @@ test "the ship isn't in step with a restarted home whose first packet was lost" 
   expect pair.ship.drawing.history().size == 6
 }
 
+test "a late packet that shows something else ends being in step, until it's been asked about" {
+  var pair = Pair.in_step([], setup)
+  _ = pair.home.draw(dash(0))
+  late = pair.home.send_all()
+  _ = pair.home.draw(dash(1))
+  pair.ship.receive_all(late)
+  _ = pair.settle()
+
+  // Home's retry is newer than that packet, but it's no answer.
+  pair.home.link.try_again()
+  pair.ship.receive_all(late + pair.home.send_all())
+  expect not pair.ship.is_in_step()
+  expect pair.settle().bytes < 100
+}
+
+test "a late packet is asked about even if its number is the highest yet" {
+  var pair = Pair.in_step(hosts.pen_drawing(each(0..4)), setup)
+  for _ in 0..100 {
+    pair.home.link.try_again()
+    _ = pair.home.send_all()
+  }
+
+  _ = pair.home.draw(noisy_sticker(1))
+  late = pair.home.send_all()
+  pair.home.restart(pair.ship.drawing.history())
+  _ = pair.settle()
+  pair.ship.receive_all(late)
+  expect not pair.ship.is_in_step()
+  expect pair.settle() succeeds
+}
+
+test "a mark from before a restart doesn't vouch for the restarted side" {
+  var pair = Pair.in_step([], setup)
+  _ = pair.home.draw(dash(0))
+  late = pair.home.send_all()
+  pair.home.restart([])
+  pair.ship.receive_all(pair.home.send_all() + late)
+  expect not pair.ship.is_in_step()
+  expect pair.settle() succeeds
+}
+
 fn Host.has_history_of(self, other: Host) -> Bool { @drawing.history() == other.drawing.history() }
