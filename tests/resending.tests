@@ -1,0 +1,38 @@
+import doodles { PacketSize }
+import ./hosts { Pair, Setup, noisy_sticker }
+
+fn new_links(max_packet: PacketSize) -> Pair {
+  Pair.new([], [], Setup { width: 640, height: 480, max_packet })
+}
+
+// At each contact, both try again, each makes one packet, and then both packets arrive.
+fn Pair.catch_up_in_short_contacts(edit self) {
+  for _ in 0..1000 {
+    if @is_in_step() { return }
+    @try_again()
+    (from_ship, from_home) = (@ship.send(), @home.send())
+    if from_ship is some(packet) { _ = @home.receive(packet) }
+    if from_home is some(packet) { _ = @ship.receive(packet) }
+  }
+
+  fail hosts.NotInStep {}
+}
+
+test "trying again doesn't resend a small picture while a large one comes the other way" {
+  (max_packet, small, large, limit) = each((65_535, 120, 512, 130_000), (340, 7, 128, 25_000))
+  var pair = new_links(max_packet)
+  _ = pair.ship.draw(noisy_sticker(1, u16(small)))
+  _ = pair.home.draw(noisy_sticker(2, u16(large)))
+  pair.catch_up_in_short_contacts()
+  expect pair.ship.bytes_sent <= limit
+  expect pair.settle() succeeds
+}
+
+test "trying again doesn't resend the parts of a picture that have arrived" {
+  (max_packet, side, limit) = each((340, 128, 100_000), (65_535, 512, 1_300_000))
+  var pair = new_links(max_packet)
+  _ = pair.home.draw(noisy_sticker(2, u16(side)))
+  pair.catch_up_in_short_contacts()
+  expect pair.home.bytes_sent <= limit
+  expect pair.settle() succeeds
+}
