@@ -1,4 +1,5 @@
 import doodles { PacketSize }
+import ./crossing
 import ./hosts { Pair, Setup, noisy_sticker }
 
 fn new_links(max_packet: PacketSize) -> Pair {
@@ -36,3 +37,5 @@ test "trying again doesn't resend the parts of a picture that have arrived" {
   expect pair.home.bytes_sent <= limit
   expect pair.settle() succeeds
 }
+
+test "no picture is paid for twice" (seed: u32) { expect crossing.play(seed) succeeds }
