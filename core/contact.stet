@@ -129,6 +129,7 @@ pub fn Contact.hear(edit self, header: Header) -> Bool {
 
   @update_trust(header)
   @acknowledged = max(@acknowledged, header.heard)
+  @repeats.note_heard(header.heard)
   is_for_an_earlier_link = 0 < header.heard <= @start
   is_newest = header.number > @heard
   if is_newest {

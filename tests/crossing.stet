@@ -8,9 +8,6 @@ import ./hosts { Host, Packet, Setup }
 
 pub type Waste = resent_what_had_arrived | resent_too_much | never_in_step
 
-// Until it's heard that the last packet arrived, a side may repeat this much, or that one packet.
-const allowance = 2000
-
 // `had` is how many of the other side's packets its sender had got.
 data Sent { packet: Packet, arrival: Int, had: Size }
 
@@ -99,9 +96,13 @@ fn Side.send(edit self, take packet: Packet, arrival: Int) {
     }
   }
 
-  if @bytes_resent > max(allowance, @host.link.max_packet) { fail Waste.resent_too_much }
+  if @bytes_resent > @allowance() { fail Waste.resent_too_much }
   @in_transit.push_back(Sent { packet, arrival, had: @received })
 }
+
+// Until word comes, a side may repeat 2,000 bytes of small packets, or one large one. That can
+// happen as a picture begins, and again when it ends.
+fn Side.allowance(self) -> Size { 2 * 2000 + min(@words.size * 8, 2 * @host.link.max_packet) }
 
 fn Side.receive(edit self, sent: Sent) {
   _ = @host.receive(sent.packet)
