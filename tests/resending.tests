@@ -39,3 +39,26 @@ test "trying again doesn't resend the parts of a picture that have arrived" {
 }
 
 test "no picture is paid for twice" (seed: u32) { expect crossing.play(seed) succeeds }
+
+test "a late packet from before a restart doesn't make a large mark start again" {
+  (tries, turns) = each((300, 200), (150, 100))
+  var pair = new_links(340), held = List<hosts.Packet>()
+  _ = pair.settle()
+  for _ in 0..tries {
+    pair.ship.link.try_again()
+    held = [pair.ship.send() else panic("a try sends a packet")]
+  }
+
+  pair.ship.restart([])
+  _ = pair.settle()
+  _ = pair.ship.draw(noisy_sticker(1))
+  for _ in 0..turns {
+    if pair.ship.send() is some(packet) { _ = pair.home.receive(packet) }
+    if pair.home.send() is some(packet) { _ = pair.ship.receive(packet) }
+  }
+
+  pair.home.receive_all(held)
+  expect not pair.home.is_in_step()
+  pair.try_again()
+  expect pair.settle().bytes <= 85_000
+}
