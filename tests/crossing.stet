@@ -1,6 +1,6 @@
-// Sends pictures over a link that loses nothing, however slow it is and however often the hosts try
-// again. It looks for the pictures' bytes in the packets, so it shares nothing with the link's own
-// bookkeeping.
+// Sends pictures over a link that loses nothing, however slow it is, however often the hosts try
+// again, and whatever old packets turn up. It looks for the pictures' bytes in the packets, so it
+// shares nothing with the link's own bookkeeping.
 
 import doodles { Mark }
 import random { Rng }
@@ -17,6 +17,8 @@ data Side {
   impatience: F64,
   per_contact: Int,
   in_transit: Deque<Sent> = Deque(),
+  // Packets that have arrived before, or were held up.
+  late: List<Packet> = [],
   sent: Size = 0,
   received: Size = 0,
   known_to_have_arrived: Size = 0,
@@ -32,10 +34,12 @@ pub fn play(seed: Int) {
   sides = [any_side(1, edit rng), any_side(2, edit rng)]
   stickers = List.filled_by(1 + rng.below(2), who => hosts.noisy_sticker(who, u16(rng.below(50))))
   delay = [0, 1, 8][rng.below(3)]
+  lateness = [0.0, 0.2, 0.8][rng.below(3)]
   var crossing = Crossing { rng, sides, delay }
+  if crossing.rng.chance(0.7) { crossing.live_and_restart(stickers[0]) }
   if crossing.rng.chance(0.5) { crossing.catch_up() }
   for who, sticker in stickers { crossing.sides[who].place(sticker) }
-  crossing.catch_up()
+  crossing.catch_up(lateness)
 }
 
 fn any_side(author: u8, edit rng: Rng) -> Side {
@@ -53,9 +57,26 @@ fn Side.place(edit self, sticker: Mark) {
   _ = @host.draw(sticker)
 }
 
-fn Crossing.catch_up(edit self) {
-  for _ in 0..2000 {
-    @contact()
+// Leaves late packets from an earlier link, which may have carried this very picture. Only one side
+// restarts, since a packet from before both links can have the very bytes of a fresh request.
+fn Crossing.live_and_restart(edit self, sticker: Mark) {
+  if @rng.chance(0.5) { _ = @sides[0].host.draw(sticker) }
+  @catch_up()
+  for edit side in @sides {
+    for _ in 0..@rng.below(300) >> @rng.below(8) {
+      side.host.link.try_again()
+      side.late.append(side.host.send_all())
+    }
+  }
+
+  @sides[@rng.below(2)].host.restart([])
+}
+
+// Late packets begin at any time. Each may have to be asked about, so they stop at last.
+fn Crossing.catch_up(edit self, lateness: F64 = 0.0) {
+  first_late = @rng.below(100) >> @rng.below(6)
+  for count in 0..2000 {
+    @contact(if first_late <= count < 200 { lateness } else { 0.0 })
     if @sides[0].host.is_in_step()
         and @sides[1].host.is_in_step()
         and @sides[0].host.drawing.history() == @sides[1].host.drawing.history() {
@@ -66,7 +87,7 @@ fn Crossing.catch_up(edit self) {
   fail Waste.never_in_step
 }
 
-fn Crossing.contact(edit self) {
+fn Crossing.contact(edit self, lateness: F64) {
   @contacts += 1
   for edit side in @sides {
     if @rng.chance(side.impatience) { side.host.link.try_again() }
@@ -77,9 +98,13 @@ fn Crossing.contact(edit self) {
   }
 
   for who in 0..2 {
-    while @sides[who].in_transit.first() is some(sent) and sent.arrival <= @contacts {
+    while @sides[who].next_arrival(@contacts) is some(sent) {
       @sides[1 - who].receive(sent)
-      @sides[who].in_transit.pop_front()
+      @sides[who].late.push(sent.packet)
+    }
+
+    while @rng.chance(lateness) and @rng.choice(@sides[who].late) is some(packet) {
+      _ = @sides[1 - who].host.receive(packet)
     }
   }
 }
@@ -103,6 +128,10 @@ fn Side.send(edit self, take packet: Packet, arrival: Int) {
 // Until word comes, a side may repeat 2,000 bytes of small packets, or one large one. That can
 // happen as a picture begins, and again when it ends.
 fn Side.allowance(self) -> Size { 2 * 2000 + min(@words.size * 8, 2 * @host.link.max_packet) }
+
+fn Side.next_arrival(edit self, now: Int) -> Sent? {
+  if (try @in_transit.first()).arrival <= now { @in_transit.pop_front() } else { none }
+}
 
 fn Side.receive(edit self, sent: Sent) {
   _ = @host.receive(sent.packet)

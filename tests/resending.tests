@@ -1,6 +1,6 @@
 import doodles { PacketSize }
 import ./crossing
-import ./hosts { Pair, Setup, noisy_sticker }
+import ./hosts { Host, Packet, Pair, Setup, noisy_sticker }
 
 fn new_links(max_packet: PacketSize) -> Pair {
   Pair.new([], [], Setup { width: 640, height: 480, max_packet })
@@ -40,25 +40,72 @@ test "trying again doesn't resend the parts of a picture that have arrived" {
 
 test "no picture is paid for twice" (seed: u32) { expect crossing.play(seed) succeeds }
 
-test "a late packet from before a restart doesn't make a large mark start again" {
-  (tries, turns) = each((300, 200), (150, 100))
-  var pair = new_links(340), held = List<hosts.Packet>()
-  _ = pair.settle()
-  for _ in 0..tries {
-    pair.ship.link.try_again()
-    held = [pair.ship.send() else panic("a try sends a packet")]
+// Tries again many times, with one packet each time. All but the last are lost.
+fn Host.last_of_tries(edit self, tries: Int) -> Packet {
+  for _ in 1..tries {
+    @link.try_again()
+    _ = @send()
   }
 
+  @link.try_again()
+  @send() else panic("a try sends a packet")
+}
+
+fn Pair.take_turns(edit self, turns: Int) {
+  for _ in 0..turns {
+    if @ship.send() is some(packet) { _ = @home.receive(packet) }
+    if @home.send() is some(packet) { _ = @ship.receive(packet) }
+  }
+}
+
+test "a late packet from before a restart doesn't make a large mark start again" {
+  (tries, turns) = each((300, 200), (150, 100))
+  var pair = new_links(340)
+  _ = pair.settle()
+  held = pair.ship.last_of_tries(tries)
   pair.ship.restart([])
   _ = pair.settle()
   _ = pair.ship.draw(noisy_sticker(1))
-  for _ in 0..turns {
-    if pair.ship.send() is some(packet) { _ = pair.home.receive(packet) }
-    if pair.home.send() is some(packet) { _ = pair.ship.receive(packet) }
-  }
-
-  pair.home.receive_all(held)
+  pair.take_turns(turns)
+  _ = pair.home.receive(held)
   expect not pair.home.is_in_step()
   pair.try_again()
+  expect pair.settle().bytes <= 85_000
+}
+
+// For one of these counts, nothing in the packet shows that it's late.
+test "nor does one from before both sides restarted" {
+  var pair = new_links(340)
+  _ = pair.ship.receive(pair.home.last_of_tries(each(1..10)))
+  held = pair.ship.last_of_tries(300)
+  pair = new_links(340)
+  _ = pair.settle()
+  _ = pair.ship.draw(noisy_sticker(1))
+  pair.take_turns(200)
+  _ = pair.home.receive(held)
+  pair.try_again()
+  expect pair.settle().bytes <= 85_000
+}
+
+test "a late request from before a restart doesn't have a picture sent again" {
+  var pair = new_links(340)
+  _ = pair.settle()
+  _ = pair.home.last_of_tries(300)
+  pair.home.bytes_sent = 0
+  _ = pair.ship.draw(noisy_sticker(1))
+  pair.home.receive_all(pair.ship.send_all())
+  held = pair.home.last_of_tries(1)
+  pair.home.restart([])
+  pair.take_turns(200)
+  _ = pair.ship.receive(held)
+  expect pair.settle().bytes <= 85_000
+}
+
+test "a side that restarts while it sends a picture only sends the rest" {
+  var pair = new_links(340)
+  _ = pair.settle()
+  _ = pair.ship.draw(noisy_sticker(1))
+  pair.take_turns(each(50, 200))
+  pair.ship.restart(pair.ship.drawing.history())
   expect pair.settle().bytes <= 85_000
 }
