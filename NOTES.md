@@ -42,6 +42,7 @@
 - A mark that's undone before its sending begins travels only as its undo, and one that's redone by then only as its redo.
 - A sticker's picture isn't sent to a side that has it in a mark that counts. There are two exceptions, where the sender can't know: a new picture that fits in one packet goes with its sticker if the sides were in step, and a request that was made before the picture arrived may still be answered.
 - Trying again doesn't resend what the other side is known to have. Until word comes, tries may repeat up to 2,000 bytes of the latest packets. A larger packet is repeated only once, and only after four tries have got nowhere.
+- A link keeps the part of a picture that has arrived until the rest comes or the link is closed, even if its sticker is undone.
 - A dropped connection doesn't make a large mark start again, and a device that restarts gets everything back over a new link.
 - Two sides that are in step send nothing until a drawing changes, a packet arrives or a host says to try again. A small new mark then travels in the very next packet.
 - "In step" is about the last word from the other side. It ends as soon as that side is heard to hold something else. If that packet could be either late or from a restart, the side asks, and isn't in step until it has an answer. If the question or its answer is lost, that takes a try.

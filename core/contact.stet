@@ -109,7 +109,7 @@ pub fn Contact.lost_up_to(self) -> Int {
   }
 }
 
-// Call this when the totals agree.
+// Call this when the sides are in step.
 pub fn Contact.rest(edit self) {
   @repeats.forget_bodies()
   @trips_in_doubt = none
@@ -126,6 +126,11 @@ pub fn Contact.hear(edit self, header: Header) -> Bool {
     (@start, @sent) = (header.heard, header.heard)
     @try_again()
   }
+
+  // Along one link, neither of a header's numbers ever falls. So this is late, or from a restart.
+  // Its questions are dropped, and will be asked again if they still stand.
+  is_from_another_link = header.number > @heard and header.heard < @acknowledged
+  if is_from_another_link { @try_again() }
 
   @update_trust(header)
   @acknowledged = max(@acknowledged, header.heard)
@@ -150,11 +155,12 @@ pub fn Contact.hear(edit self, header: Header) -> Bool {
   is_new = body_number > @floor and @seen.add(body_number)
 
   // Its earlier questions have all been answered, or will be asked again.
-  if is_newest and (header.status.activity is :idle or header.call is not :plain) {
+  is_fresh_start = header.status.activity is :idle or header.call is not :plain
+  if (is_newest and is_fresh_start) or is_from_another_link {
     (@floor, @seen) = (header.number, Set())
   }
 
-  is_new and not is_for_an_earlier_link
+  is_new and not (is_for_an_earlier_link or is_from_another_link)
 }
 
 fn Contact.update_trust(edit self, header: Header) {
@@ -163,7 +169,6 @@ fn Contact.update_trust(edit self, header: Header) {
     (@wary_since, @is_unsure) = (none, false)
   }
 
-  // Along one link, neither of a header's numbers ever falls.
   is_latest = header.number > @heard and header.heard >= @acknowledged and @wary_since is none
   is_at_odds = not (is_latest or @agrees_with(header.status.total))
   if is_at_odds { @is_unsure = true }

@@ -79,6 +79,17 @@ fn Inbox.deliver(
   }
 }
 
+// Call this when the sides are in step. That may be by a late packet, so it keeps all that has come
+// of any parcel that could still be of use.
+pub fn Inbox.tidy(edit self, held: Catalog) {
+  claim every name: Name {
+    if held.lacks(name) { identical(@partials.get(name), (old @partials).get(name)) }
+  }
+
+  @partials.retain((name, _) => held.lacks(name))
+  @waiting.retain((id, _) => @partials.has(:picture(id)))
+}
+
 // Returns what's missing of a parcel, or none if nothing of it has come.
 pub fn Inbox.gaps(self, name: Name) -> List<Stretch>? { @partials.get(name)?.gaps.values() }
 

@@ -101,7 +101,7 @@ pub fn Link.receive(edit self, edit drawing: Drawing, packet: [u8]) -> List<Area
 
   _ = @catalog.update(drawing)
   @respond(header, said)
-  @rest_if_agreed()
+  @rest_if_in_step()
   areas
 }
 
@@ -126,15 +126,16 @@ fn Link.notice_changes(edit self, drawing: Drawing) {
     if @news.size < max_news { @news.push(name) } else { @contact.try_again() }
   }
 
-  @rest_if_agreed()
+  @rest_if_in_step()
 }
 
-fn Link.rest_if_agreed(edit self) {
-  if not @contact.agrees_with(@catalog.total) { return }
+fn Link.rest_if_in_step(edit self) {
+  if not @contact.is_in_step(@catalog.total) { return }
 
   // The other side may have moved on, and would then still be waiting for what's dropped here.
   if @activity() is :sending { @contact.try_again() }
-  (@news, @questions, @outbox, @inbox) = ([], Questions.new(), Outbox.new(), Inbox.new())
+  (@news, @questions, @outbox) = ([], Questions.new(), Outbox.new())
+  @inbox.tidy(@catalog)
   @catalog.drop_spares()
   @contact.rest()
 }
