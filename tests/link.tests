@@ -115,3 +115,7 @@ test "a link keeps its rules through any storm" (seed: u32) { expect storm.play(
 test "it does so with a device on the earlier release too" (seed: u32) {
   expect storm.play(seed, is_ship_out_of_date: true) succeeds
 }
+
+test "and through the rare storms in which a restart is easy to miss" {
+  expect storm.play(each(34_239, 37_642, 40_207)) succeeds
+}

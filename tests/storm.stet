@@ -10,8 +10,8 @@ pub type Breach = falsely_in_step | invented_message | never_in_step | lost_mess
 
 type History = Frozen<List<Message>>
 
-// A packet, how many its device had sent before it, and what that held.
-data Sent { packet: Packet, turn: Size, history: History }
+// A packet, how many its device had sent before it, and what that had heard and held.
+data Sent { packet: Packet, turn: Size, oldest_heard: Size, history: History }
 
 data Side {
   host: Host,
@@ -25,10 +25,11 @@ data Side {
   shown: List<History> = [],
   // Of those packets, the one that was sent last.
   latest_word: Sent? = none,
-  // How many packets each device had sent when this side's link was opened.
-  opened_at: [Size; 2] = [0, 0],
-  // Whether a packet from before both links has come since the latest word. With no clock or random
-  // numbers, that can have the very bytes of a fresh answer.
+  // The turns of this link's first packet, and of the oldest that it has had.
+  first_turn: Size = 0,
+  oldest_heard: Size = Size.largest(),
+  // Whether a packet has come, since the latest word, in which an earlier link answered an earlier
+  // link. With no clock or random numbers, that can have the very bytes of a fresh answer.
   may_be_fooled: Bool = false,
 }
 
@@ -66,7 +67,7 @@ fn Side.open_earlier_link(edit self) {
 fn Side.restart(edit self, saved: [Message]) {
   @host.restart(saved)
   if @earlier_link is not none { @open_earlier_link() }
-  (@shown, @latest_word) = ([], none)
+  (@shown, @latest_word, @first_turn, @oldest_heard) = ([], none, @sent.size, Size.largest())
 }
 
 fn Side.try_again(edit self) {
@@ -129,7 +130,6 @@ fn Storm.step(edit self, who: Int) {
     9 | 10 => @sides[who].saves.push(@sides[who].history)
     11 => if not @is_mild and @rng.choice(@sides[who].saves) is some(save) {
       @sides[who].restart(save.value)
-      @sides[who].opened_at = [@sides[0].sent.size, @sides[1].sent.size]
     }
     12 | 13 => if not @is_mild { @sides[who].try_again() }
     14..=16 => if @rng.choice(@sides[who].sent) is some(late) { @deliver(late, 1 - who) }
@@ -177,21 +177,30 @@ fn Storm.redo_any(edit self, who: Int) {
 
 fn Storm.send(edit self, who: Int) -> Sent? {
   edit side = @sides[who]
-  sent = Sent { packet: try side.send(), turn: side.sent.size, history: side.history }
+  packet = try side.send()
+  sent = Sent {
+    packet,
+    turn: side.sent.size,
+    oldest_heard: side.oldest_heard,
+    history: side.history,
+  }
+
   side.sent.push(sent)
   sent
 }
 
 fn Storm.deliver(edit self, sent: Sent, who: Int) {
-  is_before_both_links = @sides.all(either => sent.turn < either.opened_at[1 - who])
+  is_between_earlier_links =
+    sent.turn < @sides[1 - who].first_turn and sent.oldest_heard < @sides[who].first_turn
   edit side = @sides[who]
   if side.shown.last() != sent.history { side.shown.push(sent.history) }
   if sent.turn > (side.latest_word?.turn else -1) {
     (side.latest_word, side.may_be_fooled) = (sent, false)
-  } else if is_before_both_links {
+  } else if is_between_earlier_links {
     side.may_be_fooled = true
   }
 
+  side.oldest_heard = min(side.oldest_heard, sent.turn)
   side.receive(sent.packet)
   gained = side.look()
 
