@@ -1,8 +1,8 @@
 # Notes
 
 ## Open questions
-- Redo refuses unless this device has "itself taken that mark off the picture since it started". Does that have to be the latest undo? For now, any will do: if this device undoes and redoes a mark, and one with the same author number undoes it again, this one can still redo it.
-- If a different mark with the same stamp arrives while mine is undone, which should a redo bring back? "As if I had never undone it" could mean the other. But a save drops that one, so devices would then disagree, against rule 1. For now, it's the mark that this device took off.
+- May a host give each link a fresh number, such as a count of its starts? Without one, once both devices have restarted, a late packet between their earlier links can have the very bytes of a fresh one. It may then bring a false "in step" until the next real packet, or have a picture sent again, against rules 9 and 15. Curing that needs a new kind of packet too. For now, it's a limit in README.md.
+- A picture that fits in one large packet may go twice if the hosts keep trying while word of it is on its way. Is that against rule 15? For now it isn't, since a limit of 130,000 bytes for a picture of 57,600 allows it, and one repeat is what gets a packet past some patterns of loss.
 
 ## Rules that must always hold
 1. Once we both have the same marks, we see the same picture, in whatever order they came.
@@ -19,6 +19,8 @@
 12. A packet that's damaged, shortened or for another drawing is refused, and changes nothing. No bytes crash a link.
 13. After a redo, the picture is as if I had never undone that mark.
 14. Nobody brings back another's mark.
+15. Neither trying again nor a late packet makes me pay for a large mark all over again.
+16. A device still catches up with one on the release of 2027-01-08, whose link is in tests/earlier.
 
 ## Other rules
 - The agreed order is by the time at which marks were made, with a slow clock moved forward so that a new mark is above all that its author has seen. So an eraser also rubs out an earlier mark that its author hadn't received yet.
@@ -29,7 +31,8 @@
 - If two different marks have one stamp, as when two devices share an author number, every device keeps the same one and drops the other. One that has been redone more often is kept first.
 - Two devices that share an author number count as one person, so each can undo the other's marks.
 - An undo lasts until its author redoes the mark, even if it arrives before that mark. Of a mark's undos and redos, the last that was made counts, in whatever order they arrive.
-- Only a call of `undo` that takes a mark off lets this device redo it. An undo that's received or loaded doesn't, and nor does undoing a mark that's already undone.
+- Only a call of `undo` that takes a mark off lets this device redo it. An undo that's received or loaded doesn't, and nor does undoing a mark that's already undone. Any such call since it started will do, and it needn't be the mark's latest undo.
+- A redo brings back the mark that this device took off, even if a different one with that stamp has arrived since.
 - If two devices with one author number undo and redo a mark while apart, the one that has redone it more often wins, and in a tie an undo wins. The same goes for a device that restarts from an old save and keeps its number.
 - If a forged message says that a mark has been redone 2^56 - 1 times, it can still be undone, but `redo` then fails with `:nothing_to_redo`.
 - Undoing an eraser brings back what it rubbed out, whoever drew it.

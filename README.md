@@ -140,7 +140,11 @@ fn main() {
 | `is_in_step(drawing)` | Whether the other side's latest word shows exactly the messages that the drawing holds now. After a late packet that shows something else, it's false until the link has asked and had an answer. |
 
 - **Try again** whenever the connection returns, and after a silence that's longer than a round trip. Nothing that's lost is sure to be sent again until then. Do it now and then even in step, since the other side may have drawn or restarted unheard.
-- **Give a link the drawing that it was opened on,** and only its own device's packets. It sees every change to that drawing, including those by other links. If you load the drawing again, open a new link. A link panics if it notices another drawing, but it can't always tell.
+- **A link takes packets only from the one other device, and never its own.** It can't tell who sent a packet, so an echo or a third device's packet can make it say "in step" wrongly. Open a link for each other device.
+- **Give a link the drawing that it was opened on.** It sees every change to that drawing, including those by other links. If you load the drawing again, open a new link. A link panics if it notices another drawing, but it can't always tell.
+- **Only ask for packets while the connection is up,** since the rest are lost and have to go again.
+- **Keep a link open between contacts.** It holds the part of a large mark that has arrived, so a device that restarts has to get that mark from the beginning.
+- **Once both devices have restarted, throw away any packets that you still hold from before.** A link has no clock or random numbers, so one that passed between the two earlier links can happen to look fresh. That loses nothing, but may have a picture sent again, or bring a false "in step" until the next real packet.
 - **Keeping out forgers is your job.** A packet has a checksum, and no signature.
 
 ### What it costs
@@ -157,9 +161,9 @@ These are all the bytes sent both ways, lost or not, in packets of up to 340. In
 | A 128 x 128 sticker of random pixels, placed 50 times | 80,400 | 7 |
 | After both restart, one of those undone and another placed | 920 | 7 |
 
-If the connection drops after every 10 packets each way, and loses the last, that sticker takes 27 contacts. With 20 each way it takes 13. `sh test/costs.sh` prints the costs of the long drawings.
+If the connection drops after every 10 packets each way, and loses the last, that sticker takes 27 contacts. With 20 each way it takes 13. If each contact carries one packet each way, and both hosts try again at every one, its sender sends 78,000 bytes. A device on the release of 2027-01-08 still catches up, but its own tries cost more, and it may miss a restart. `sh test/costs.sh` prints the costs of the long drawings.
 
-Catching up on 100,000 marks takes 0.5 to 1.2 s of computing, for both sides together. When a picture arrives, each sticker that was waiting for it briefly has its own copy, as in `history`.
+Catching up on 100,000 mostly opaque marks takes 0.5 to 1.2 s of computing, for both sides together. When a picture arrives, each sticker that was waiting for it briefly has its own copy, as in `history`.
 
 ### The odds of a match by chance
 | Check | What a match would do | Odds |
@@ -215,7 +219,7 @@ bench/main.stet times other orders of arrival, and bench/unusual.stet times tiny
 | One side has none, and a fifth of the packets are lost | 5 s |
 | Only 50,000 undos are missing | 4 s |
 
-**What's still slow** is a late mark or an undo beneath many translucent marks that don't hide it, since all of those are blended again for each packet. The first job takes 25 s with alpha 32, and about 5 minutes with alpha 8. It also takes minutes if each person keeps to one color with an alpha of 64, since one color below 128 never quite hides anything. So does a mark at the rim of a deep pile, if some of its pixels in a tile are hidden and others aren't. One `receive_all` of the other side's history takes seconds for any of these.
+**What's still slow** is a late mark or an undo beneath many translucent marks that don't hide it, since all of those are blended again for each packet. The first job takes 25 s with alpha 32, and about 5 minutes with alpha 8. It also takes minutes if each person keeps to one color with an alpha of 64, since one color below 128 never quite hides anything. A mark at the rim of a deep pile is slow too, if some of its pixels in a tile are hidden and others aren't. One `receive_all` of the other side's history takes seconds for any of these.
 
 ## What's proved
 These hold for every call that returns. The claims are on the public calls in doodles.stet, core/drawing.stet and core/link.stet, and those about several calls are in core/rules.stet, core/envelope.stet and proved.stet.
@@ -253,8 +257,8 @@ For each stamp, one message *counts*: the last of that mark's draw, undos and re
 - **The brush's shape is only tested.** The proofs take the pixels of a stroke or an eraser from the code in core/spans.stet and core/steps.stet, so they would still hold if those were the wrong pixels, or none. test/brushes.sh compares every shape in the built-in table, and some segments of every radius, with a plain painter (tests/plain.stet), and core/spans.tests compares the edges of random segments. A sticker's pixels are proved in full.
 - **How large the areas are is only tested.** They're boxes around the pixels where a mark was added, undone or redone and no newer opaque one hides it, whether or not those changed. The claims would allow the whole canvas.
 - **That the bytes are Stet's standard format is only tested,** against its own writer and reader. So is that `decode` refuses what that reader refuses.
-- **That links catch up, add only what the other side had, and are only in step when they should be, is only tested.** test/storms.sh checks those in 5,000 random runs, with restarts, stale packets, and losses at random and in patterns. It's also only tested that a mark crosses a link unchanged, that a good packet is accepted, that one for another drawing is refused, and what it all costs.
+- **That links catch up, add only what the other side had, and are only in step when they should be, is only tested.** test/storms.sh checks those in 5,000 random runs, with restarts, stale packets, and losses at random and in patterns, and in 5,000 more with a device on the release of 2027-01-08. One step is proved, in core/contact.stet: taking in a packet's header never leaves a side in step with any total but that header's. test/crossings.sh checks that tries and late packets don't resend a picture that's known to have arrived. It's also only tested that a mark crosses a link unchanged, that a good packet is accepted, that one for another drawing is refused, and what it all costs.
 - **Reading a packet's bytes is proved never to panic, but acting on them is only tested,** by core/link.tests, with nonsense under a sound checksum.
 - **Of the public calls, only `decode` and `pixel` are proved never to panic.** In the other calls, indexes and sums are checked at run time. test/edges.sh plays random histories at the limits of every type.
-- **Nothing is proved about time or memory.** test/digs.sh times the undos that uncover a large drawing, and core/canvas.tests checks that the masks of buried and undone marks are used again.
+- **Nothing is proved about time or memory.** test/digs.sh times the undos that uncover a large drawing, test/glazes.sh times what arrives beneath translucent strokes, and core/canvas.tests checks that the masks of buried and undone marks are used again.
 - **The proofs are about the source, and not the vector code that it's compiled to.** So test/deep.sh plays deep random histories on several rows of tiles, with and without AVX-512. After every call, it compares the pixels, the areas and `newest_own_mark` with the plain painter's.
