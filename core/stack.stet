@@ -150,10 +150,6 @@ pub proof fn the_top_is_a_stack(stack: [Layer], rank: Int, start: Size) {
   claim every layer: Layer {
     stack[start..].has(layer) == (stack.has(layer) and layer.rank > rank)
   }
-
-  prove stack == stack[..start] + stack[start..]
-
-  fewer_are_distinct(stack[start..], stack)
 }
 
 // What one layer adds to the others' color.

@@ -101,6 +101,7 @@ internal inline fn Veil.paint(
   prove every spot: Spot {
     if has(mask, spot) { sheet.colors[spot] == shade(stack, spot, square.paper) }
   } by {
+    // The stack's top has the sheet's layers, so it too looks the same on black and on white.
     spec start = layers.count_up_to(stack, sheet.above)
     stacks.the_top_is_a_stack(stack, sheet.above, start)
     stacks.only_what_shows_counts(stack[start..], sheet.layers, spot, pixels.black)
