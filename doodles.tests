@@ -1,6 +1,6 @@
 import codec
 import ./tests/helpers {
-  across, blue, child, drawn, green, letters_of, red, redone, seafarer, undone, undone_again,
+  across, blue, child, dot, drawn, green, letters_of, red, redone, seafarer, undone, undone_again,
 }
 
 // A drawing of one row of eight pixels.
@@ -99,6 +99,25 @@ test "a translucent stroke doesn't darken where it doubles back" {
   there_and_back = Line { points: across(0, 7).points + across(7, 0).points, radius: 0 }
   expect strip_with([drawn(1, child, :stroke(there_and_back, pale_blue))]).pixel(3, 0)
     == Color { red: 127, green: 127, blue: 255 }
+}
+
+test "late marks that 400 translucent ones hide are there once those are undone" {
+  var drawing = Drawing.new(seafarer, 32, 32)
+  cover = dot(16, 16, 40)
+  glazes = List.filled_by(400, i => {
+    drawn(10 + i, child, :stroke(cover, Color { ..[red, blue][i % 2], alpha: 128 }))
+  })
+
+  _ = drawing.receive_all(glazes)
+  purple = Color { red: 85, green: 0, blue: 170 }
+  expect drawing.pixel(0, 0) == purple
+  for time in 1..=3 {
+    expect drawing.receive(drawn(time, child, :stroke(cover, green))) == [drawing.whole_area()]
+    expect drawing.pixel(0, 0) == purple
+  }
+
+  for glaze in reverse glazes[1..] { _ = drawing.receive(undone(glaze.stamp.time, child)) }
+  expect drawing.pixel(0, 0) == Color { red: 128, green: 127, blue: 0 }
 }
 
 test "undoing a stroke leaves the other person's work above and beneath it" {

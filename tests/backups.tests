@@ -36,6 +36,25 @@ test "one that keeps its number can lose a mark, as README.md warns" {
   expect pair.ship.dots() == [blue, doodles.white, green] and pair.home.dots() == pair.ship.dots()
 }
 
+test "and its undo can be reversed by a redo from before the restore" {
+  var pair = Pair.new([], [], setup)
+  stamp = pair.home.dot(100, red, 0s).stamp
+  backup = pair.home.drawing.history()
+  _ = pair.home.drawing.undo(stamp)
+  _ = pair.home.drawing.redo(stamp)
+  _ = pair.settle()
+
+  pair.home.restart(backup)
+  _ = pair.home.drawing.undo(stamp)
+  expect pair.home.drawing.pixel(100, 100) == doodles.white
+  _ = pair.settle()
+  expect pair.pixel(100, 100) == red
+
+  _ = pair.home.drawing.undo(stamp)
+  _ = pair.settle()
+  expect pair.pixel(100, 100) == doodles.white
+}
+
 type Step = draw | undo | redo | back_up | restore(u8)
 
 test "all that home does counts, if it takes a new number at each restore" (steps: List<Step>) {

@@ -14,6 +14,8 @@ pub fn across(left: i16, right: i16) -> Line {
   Line { points: [Point { x: left, y: 0 }, Point { x: right, y: 0 }], radius: 0 }
 }
 
+pub fn dot(x: i16, y: i16, radius: u8 = 10) -> Line { Line { points: [Point { x, y }], radius } }
+
 pub fn drawn(time: Time, author: Author, mark: Mark) -> Message {
   Message { stamp: Stamp { time, author }, action: :draw(mark) }
 }

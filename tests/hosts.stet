@@ -26,8 +26,9 @@ pub fn Host.restart(edit self, saved: [Message]) {
   self = Host { ..Host.new(@drawing.author, saved, setup), bytes_sent: @bytes_sent }
 }
 
-pub fn Host.draw(edit self, take mark: Mark) -> Message {
-  change = @drawing.draw(mark, Moment.from_seconds(1_800_000_000)) catch _ {
+// The clock stands still, unless `later` moves it on.
+pub fn Host.draw(edit self, take mark: Mark, later: Duration = 0s) -> Message {
+  change = @drawing.draw(mark, Moment.from_seconds(1_800_000_000) + later) catch _ {
     panic("out of stamps")
   }
 
@@ -72,6 +73,12 @@ pub fn Pair.in_step(messages: [Message], setup: Setup = Setup {}) -> Pair {
 }
 
 pub fn Pair.is_in_step(edit self) -> Bool { @ship.is_in_step() and @home.is_in_step() }
+
+// Returns none unless the sides agree.
+pub fn Pair.pixel(self, x: Int, y: Int) -> Color? {
+  at_sea = @ship.drawing.pixel(x, y)
+  if at_sea == @home.drawing.pixel(x, y) { at_sea } else { none }
+}
 
 pub fn Pair.try_again(edit self) {
   @ship.link.try_again()

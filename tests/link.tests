@@ -1,7 +1,10 @@
-import doodles { Color, Drawing, Link }
-import ./helpers { red }
-import ./hosts { Host, Pair, dash }
+import codec
+import doodles { Area, Color, Drawing, Line, Link }
+import ./helpers { blue, dot, red }
+import ./hosts { Host, Pair, Setup, dash }
 import ./storm
+
+const setup = Setup { width: 640, height: 480 }
 
 test "a new link isn't in step until it has heard the other side" {
   var pair = Pair.new([], [])
@@ -26,6 +29,52 @@ test "a small mark travels in the very next packet" {
   expect pair.home.receive(packet) == []
   expect pair.settle().rounds == 1
   expect pair.ship.send() is none and pair.home.send() is none
+}
+
+test "a link's first packet, and one with a new mark, keep their bytes" {
+  var pair = Pair.new([], [], setup)
+  hello = try pair.ship.send()
+  expect codec.hex(hello) == "1900ffffff8002e0010e0800000000000000000100f9b4e4f4"
+  _ = pair.home.receive(hello)
+  _ = pair.settle()
+  _ = pair.ship.draw(:stroke(dot(100, 100), red))
+  expect pair.ship.send_all().map(packet => codec.hex(packet)) == [
+    "2e00ffffff8002e0010e1053f1225ca5cbebd803010713000100505c18a30100ff0000ff0a6400640001995463f8",
+  ]
+}
+
+test "links work on colored paper, with a negative number and packets of different sizes" {
+  paper = Color { red: 250, green: 240, blue: 220 }
+  (at_sea, at_home) = (Drawing.new(1, 640, 480, paper), Drawing.new(2, 640, 480, paper))
+  var pair = Pair {
+    ship: Host { drawing: at_sea, link: Link.open(at_sea, -7, 200) },
+    home: Host { drawing: at_home, link: Link.open(at_home, -7, 65_535) },
+  }
+
+  _ = pair.ship.draw(:stroke(dot(100, 100, 30), blue))
+  _ = pair.home.draw(:eraser(dot(100, 100)), later: 1s)
+  _ = pair.ship.draw(:stroke(dot(100, 100, 5), Color { ..red, alpha: 128 }), later: 2s)
+  _ = pair.settle()
+  expect pair.pixel(100, 100) == Color { red: 253, green: 120, blue: 110 }
+  expect pair.pixel(108, 100) == paper and pair.pixel(120, 100) == blue
+}
+
+test "marks that paint nothing are still caught up" {
+  var pair = Pair.new([], [], setup)
+  marks: List<doodles.Mark> = [
+    :stroke(Line { points: [], radius: 10 }, red),
+    :stroke(dot(-100, -100), red),
+    :stroke(dot(16, 16), Color { ..red, alpha: 0 }),
+  ]
+
+  changes = marks.map(mark => pair.ship.drawing.draw(mark, Moment.epoch()))
+  expect changes[0].areas == [] and changes[1].areas == []
+  expect changes[2].areas == [Area { x: 6, y: 6, width: 21, height: 21 }]
+  _ = pair.settle()
+  for drawing in [pair.ship.drawing, pair.home.drawing] {
+    expect drawing.history() == changes.map(change => change.message)
+    expect drawing.rgba(drawing.whole_area()) == List.filled(640 * 480 * 4, u8(255))
+  }
 }
 
 test "each undo and redo of a small mark travels in the very next packet, and none acts twice" {

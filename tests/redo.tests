@@ -1,6 +1,6 @@
 import doodles { Area, Change, Color, Drawing, Line, Mark, Picture, Point, Stamp, white }
 import random
-import ./helpers { blue, child, drawn, green, red, redone, seafarer, undone, undone_again }
+import ./helpers { blue, child, dot, drawn, green, red, redone, seafarer, undone, undone_again }
 
 const sea_blue = Color { red: 0, green: 90, blue: 200 }
 const orange = Color { red: 255, green: 140, blue: 0 }
@@ -22,8 +22,6 @@ fn Family.new() -> Family {
 fn level(left: i16, right: i16, radius: u8) -> Line {
   Line { points: [Point { x: left, y: 400 }, Point { x: right, y: 400 }], radius }
 }
-
-fn dot(x: i16, y: i16, radius: u8) -> Line { Line { points: [Point { x, y }], radius } }
 
 fn Family.ship_draws(edit self, mark: Mark) -> Stamp {
   message = @ship.draw(mark, Moment.epoch()).message
