@@ -4,49 +4,25 @@
 // earlier link of its device had got to a higher number skips past that, and its packets then count
 // as the newest. The numbers only save bytes: no mix-up of them can add a wrong message.
 
-import cursor { Cursor }
-import leb128
+import ./headers { Call, Header, PacketNumber, Status }
 import ./repeats { Repeats, Said }
-
-// `sending` has more to send, and `waiting` has only questions that haven't been answered.
-pub type Activity = idle | waiting | sending
-
-// A link's first packet is a `hello`, and its first after trying again is a `retry`.
-pub type Call = plain | retry | hello
-
-// `total` is that of the side's catalog.
-pub data Status { total: u64, activity: Activity }
-
-pub data Header {
-  status: Status,
-  call: Call,
-  wants_reply: Bool,
-  // If the body is a repeat, how many packets ago it was first sent.
-  age: u32,
-  number: Size,
-  // The highest number that the sender has had from the other side, or 0.
-  heard: Size,
-}
-
-// This has room to count on from any number that a header can hold.
-pub type Count = Int where it >= 0
 
 pub type Contact {
   // Every number of this link's own is above `start`, and the latest is `sent`.
-  start: Size,
-  pub readonly sent: Count,
-  pub readonly heard: Size = 0,
+  start: PacketNumber,
+  pub readonly sent: PacketNumber,
+  pub readonly heard: PacketNumber = 0,
   // The other side's newest header, unless there's reason to doubt it.
   pub readonly peer: Header? = none,
   // The highest of our numbers that the other side has said it heard.
-  acknowledged: Size = 0,
+  acknowledged: PacketNumber = 0,
   // Our number when a packet came that could be either late or from a restart. Until a later one of
   // ours is answered, nothing shows which of the other side's words is its latest.
-  wary_since: Count? = none,
+  wary_since: PacketNumber? = none,
   // Whether those words differ.
   is_unsure: Bool = false,
   // A body's questions are out of date if its number is up to `floor`, or is in `seen`.
-  floor: Size = 0,
+  floor: PacketNumber = 0,
   seen: Set<Int> = Set(),
   call: Call = :hello,
   owes_reply: Bool = false,
@@ -186,14 +162,7 @@ fn Contact.count_round_trip(edit self, header: Header) {
 pub fn Contact.header_size(self) -> Size {
   claim result <= 33
 
-  13 + @numbers().size
-}
-
-fn Contact.numbers(self) -> List<u8> {
-  var out = List<u8>()
-  leb128.put(edit out, u64(@sent) + 1)
-  leb128.put(edit out, u64(@heard))
-  out
+  headers.max_size(@sent + 1, @heard)
 }
 
 // Whether the next packet should be left without a body, so that it can repeat an earlier one.
@@ -207,26 +176,27 @@ pub fn Contact.speak(edit self, status: Status, body: [u8], room: Size) -> List<
   is_due = @call is not :plain or @owes_reply or @should_tell(status) or @should_ask(status)
   if body.is_empty() and not is_due { return none }
 
-  (numbers, sends_sample) = (@numbers(), body.is_empty() and @is_sample_due())
+  sends_sample = body.is_empty() and @is_sample_due()
   @sent += 1
   var said = @repeats.choose(Said { number: @sent, body })
   if said.body.size > room or @sent - said.number >= 1 << 32 { said = Said { number: @sent } }
   if @told?.total != status.total { @repeats.note_progress() }
   if status.activity is not :sending { @repeats.note_all_sent() }
 
-  wants_reply = status.activity is not :sending and (@is_unsure or not @is_heard())
-  age = @sent - said.number
-  flags = Int(status.activity) + Int(@call) * 4 + Int(wants_reply) * 16 + Int(age > 0) * 32
-  var out: List<u8> = [u8(flags)]
-  out.put_le64(status.total)
-  if age > 0 { out.put_le32(u32(age)) }
-  out.extend(numbers)
-  out.extend(said.body)
+  header = Header {
+    status,
+    call: @call,
+    wants_reply: status.activity is not :sending and (@is_unsure or not @is_heard()),
+    age: u32(@sent - said.number),
+    number: @sent,
+    heard: @heard,
+  }
+
   @told = status
 
   // A sample is an extra packet, so the one that was due is still to come.
   if not sends_sample { (@call, @owes_reply) = (:plain, false) }
-  out
+  headers.encode(header, said.body)
 }
 
 fn Contact.is_heard(self) -> Bool { (@peer?.heard else 0) >= @repeats.last.number }
@@ -239,26 +209,4 @@ fn Contact.should_tell(self, status: Status) -> Bool {
 // A side that isn't idle has answers coming anyway.
 fn Contact.should_ask(self, status: Status) -> Bool {
   @is_unsure and @wary_since == @sent and status.activity is :idle
-}
-
-// Returns the header and the body.
-pub fn decode(contents: [u8]) -> (Header, [u8])? {
-  claim never panics
-
-  var input = cursor.new(contents)
-  header = try (read_header(edit input) catch cursor.Error(_) { none })
-  (header, input.rest)
-}
-
-fn read_header(edit input: Cursor) -> Header? {
-  flags = input.u8()
-  if flags >= 64 { return none }
-  Header {
-    status: Status { total: input.le64(), activity: try Activity.all.get(flags % 4) },
-    call: try Call.all.get(flags / 4 % 4),
-    wants_reply: flags & 16 != 0,
-    age: if flags & 32 != 0 { input.le32() } else { 0 },
-    number: input.varint_size(),
-    heard: input.varint_size(),
-  }
 }

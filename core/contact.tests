@@ -1,6 +1,8 @@
+import ./headers { Activity }
+
 fn Contact.says(edit self, activity: Activity, body: [u8] = []) -> Header? {
   contents = try @speak(Status { total: 7, activity }, body, 100)
-  (header, _) = decode(contents) else panic("a header reads back")
+  (header, _) = headers.decode(contents) else panic("a header reads back")
   header
 }
 

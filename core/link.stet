@@ -7,10 +7,11 @@
 
 import ./areas { Area }
 import ./catalog { Catalog, Item, Period }
-import ./contact { Activity, Contact, Header, Status }
+import ./contact { Contact }
 import ./drawing { Drawing }
 import ./envelope { Label, PacketRefusal }
 import ./frames { Body, Frame, Question }
+import ./headers { Activity, Header, Status }
 import ./inbox { Delivery, Inbox }
 import ./ledger { Message }
 import ./outbox { Outbox }
@@ -87,7 +88,7 @@ pub fn Link.receive(edit self, edit drawing: Drawing, packet: [u8]) -> List<Area
   }
 
   contents = envelope.open(@label, packet)
-  (header, body) = contact.decode(contents) else fail :damaged
+  (header, body) = headers.decode(contents) else fail :damaged
   said = frames.decode(body) else fail :damaged
 
   @notice_changes(drawing)

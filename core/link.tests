@@ -64,6 +64,6 @@ test "the largest numbers in a header crash nothing" {
   var pair = busy_pair(3)
   var contents = List.filled(9, u8(0))
   for _ in 0..2 { contents.extend(List.filled(8, u8(0x80)) + [1]) }
-  expect contact.decode(contents)?.0.heard == Size.largest()
+  expect headers.decode(contents)?.0.heard == Size.largest()
   expect pair.survives(contents)
 }
