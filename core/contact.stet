@@ -87,7 +87,7 @@ pub fn Contact.lost_up_to(self) -> Int {
 
 // Call this when the sides are in step.
 pub fn Contact.rest(edit self) {
-  @repeats.forget_bodies()
+  @repeats.reset()
   @trips_in_doubt = none
 }
 

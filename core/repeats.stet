@@ -19,12 +19,17 @@ pub type Repeats {
   candidates: Size = 0,
   // What's been sent again since the last new body.
   bytes_repeated: Size = 0,
-  // Either side has tried again since our last packet, and whether that counted as a fruitless try.
-  is_retrying: Bool = false,
-  has_try_counted: Bool = false,
+  pending_try: PendingTry = :no_try,
+  // The tries that have counted since either side's total last changed.
   fruitless_tries: Size = 0,
-  has_finished_since_try: Bool = false,
+  // A large mark changes no total until it's whole, so the tries in the middle of one mustn't look
+  // fruitless. A try only counts if we've sent all that we had since the one before.
+  next_try_counts: Bool = false,
 }
+
+// Whether either side has tried again since our last packet, and if so whether that was counted in
+// `fruitless_tries`.
+type PendingTry = no_try | uncounted | counted
 
 const max_fruitless_tries = 3
 
@@ -40,8 +45,9 @@ pub fn Repeats.choose(edit self, take fresh: Said) -> Said {
     return @repeat(@sample) else fresh
   }
 
-  repeated = if fresh.body.is_empty() and @is_retrying { @repeat(@last) } else { none }
-  (@is_retrying, @has_try_counted) = (false, false)
+  is_retrying = @pending_try is not :no_try
+  repeated = if fresh.body.is_empty() and is_retrying { @repeat(@last) } else { none }
+  @pending_try = :no_try
   if fresh.body.is_empty() { return repeated else fresh }
 
   // A new body doesn't earn the old ones more repeats.
@@ -69,23 +75,28 @@ pub fn Repeats.note_heard(edit self, number: Int) {
   if @sample.number <= number { (@sample, @candidates) = (@last, min(@candidates, 1)) }
 }
 
-// A large mark changes no total until it's whole, so the tries in the middle of one don't count.
 pub fn Repeats.note_try(edit self) {
-  @is_retrying = true
-  if not replace(edit @has_finished_since_try, false) { return }
-  @fruitless_tries += 1
-  @has_try_counted = true
+  if @next_try_counts {
+    (@pending_try, @next_try_counts) = (:counted, false)
+    @fruitless_tries += 1
+  } else if @pending_try is :no_try {
+    @pending_try = :uncounted
+  }
 }
 
-pub fn Repeats.note_all_sent(edit self) { @has_finished_since_try = true }
+pub fn Repeats.note_all_sent(edit self) { @next_try_counts = true }
 pub fn Repeats.note_progress(edit self) { @fruitless_tries = 0 }
-pub fn Repeats.forget_bodies(edit self) { self = Repeats { last: Said { number: @last.number } } }
+
+// Forgets the bodies and the tries. The last body's number stays, since it may yet be unheard.
+pub fn Repeats.reset(edit self) { self = Repeats { last: Said { number: @last.number } } }
 
 pub fn Repeats.is_sample_due(self, packet_number: Int) -> Bool {
   @is_stuck() and @candidates > 0 and lot(-packet_number, 2) == 0
 }
 
-fn Repeats.is_stuck(self) -> Bool { @has_try_counted and @fruitless_tries > max_fruitless_tries }
+fn Repeats.is_stuck(self) -> Bool {
+  @pending_try is :counted and @fruitless_tries > max_fruitless_tries
+}
 
 fn lot(packet_number: Int, choices: Size) -> u64 {
   splitmix.mix(u64.wrap(packet_number) *% splitmix.increment) % u64(choices)
