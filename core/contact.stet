@@ -5,6 +5,7 @@
 // as the newest. The numbers only save bytes: no mix-up of them can add a wrong message.
 
 import ./headers { Call, Header, PacketNumber, Status }
+import ./patience { Patience }
 import ./repeats { Repeats, Said }
 
 pub type Contact {
@@ -29,15 +30,9 @@ pub type Contact {
   told: Status? = none,
   repeats: Repeats = Repeats.new(),
   // Our packets up to this number, or their answers, may have been lost.
-  doubted: Int = 0,
-  // The round trips that news has made since a message may have gone astray, and our number when
-  // the present one began.
-  trips_in_doubt: Int? = none,
-  trip_start: Int? = none,
+  maybe_lost_up_to: Int = 0,
+  patience: Patience = Patience.new(),
 }
-
-// How many round trips a comparison waits for a lull, if a message may have gone astray.
-const patience = 4
 
 // A device that holds more starts at a higher number. So after a restart, a late request for what
 // it has since got usually looks as old as it is.
@@ -52,13 +47,13 @@ pub fn Contact.is_in_step(self, total: u64) -> Bool { @agrees_with(total) and no
 
 pub fn Contact.try_again(edit self) {
   if @call is :plain { @call = :retry }
-  @doubt()
+  @suspect_losses()
 }
 
-fn Contact.doubt(edit self) {
+fn Contact.suspect_losses(edit self) {
   @repeats.note_try()
-  @doubted = @repeats.last.number
-  @trips_in_doubt = @trips_in_doubt else 0
+  @maybe_lost_up_to = @repeats.last.number
+  @patience.start_counting()
 }
 
 // Returns the other side's total, if it's time for this side to look for where they differ. That
@@ -67,19 +62,18 @@ fn Contact.doubt(edit self) {
 pub fn Contact.begin_comparison(edit self, total: u64, is_idle: Bool) -> u64? {
   theirs = try @peer?.status
   is_lull = is_idle and theirs.activity is :idle and @is_heard()
-  is_overdue = (@trips_in_doubt else 0) >= patience
-  if not ((is_lull and total > theirs.total) or is_overdue) { return none }
-  @trips_in_doubt = none
+  if not ((is_lull and total > theirs.total) or @patience.has_run_out()) { return none }
+  @patience.stop_counting()
   theirs.total
 }
 
-pub fn Contact.note_news(edit self) { @trip_start = @trip_start else @sent }
+pub fn Contact.note_news(edit self) { @patience.begin_trip(@sent) }
 
 // A question that was asked in a packet up to this number, and is still open, won't be answered.
 // Only a call to try again starts that count, since a packet that's merely overtaken costs nothing.
 pub fn Contact.lost_up_to(self) -> Int {
   if @peer is some(peer) and peer.status.activity is not :sending {
-    min(@doubted, peer.heard)
+    min(@maybe_lost_up_to, peer.heard)
   } else {
     0
   }
@@ -88,7 +82,7 @@ pub fn Contact.lost_up_to(self) -> Int {
 // Call this when the sides are in step.
 pub fn Contact.rest(edit self) {
   @repeats.reset()
-  @trips_in_doubt = none
+  @patience.stop_counting()
 }
 
 // Returns whether the packet's questions should be answered.
@@ -124,7 +118,7 @@ pub fn Contact.hear(edit self, header: Header) -> Bool {
     @try_again()
   }
 
-  if header.call is not :plain { @doubt() }
+  if header.call is not :plain { @suspect_losses() }
   if header.wants_reply or header.call is not :plain { @owes_reply = true }
 
   body_number = header.number - header.age
@@ -153,9 +147,7 @@ fn Contact.update_trust(edit self, header: Header) {
 
 fn Contact.count_round_trip(edit self, header: Header) {
   is_busy = header.status.activity is :sending or @told?.activity == :sending
-  if is_busy or not (@trip_start is some(number) and header.heard > number) { return }
-  @trip_start = none
-  @trips_in_doubt = @trips_in_doubt.map(trips => trips + 1)
+  if not is_busy { @patience.note_heard(header.heard) }
 }
 
 // The most room that the next header can take.
