@@ -1,30 +1,21 @@
-// Numbers a link's packets, and keeps track of what each side has heard of the other.
-//
-// With no clock and no random numbers, a link can't name its sessions. So one that learns that an
-// earlier link of its device had got to a higher number skips past that, and its packets then count
-// as the newest. The numbers only save bytes: no mix-up of them can add a wrong message.
+// Keeps track of what each side of a link has heard of the other, and decides when to speak.
 
 import ./headers { Call, Header, PacketNumber, Status }
+import ./numbering { Arrival, Numbering }
 import ./patience { Patience }
 import ./repeats { Repeats, Said }
+import ./seen_bodies { SeenBodies }
 
 pub type Contact {
-  // Every number of this link's own is above `start`, and the latest is `sent`.
-  start: PacketNumber,
-  pub readonly sent: PacketNumber,
-  pub readonly heard: PacketNumber = 0,
+  pub readonly numbers: Numbering,
   // The other side's newest header, unless there's reason to doubt it.
   pub readonly peer: Header? = none,
-  // The highest of our numbers that the other side has said it heard.
-  acknowledged: PacketNumber = 0,
   // Our number when a packet came that could be either late or from a restart. Until a later one of
   // ours is answered, nothing shows which of the other side's words is its latest.
   wary_since: PacketNumber? = none,
   // Whether those words differ.
   is_unsure: Bool = false,
-  // A body's questions are out of date if its number is up to `floor`, or is in `seen`.
-  floor: PacketNumber = 0,
-  seen: Set<Int> = Set(),
+  seen: SeenBodies = SeenBodies.new(),
   call: Call = :hello,
   owes_reply: Bool = false,
   told: Status? = none,
@@ -34,11 +25,8 @@ pub type Contact {
   patience: Patience = Patience.new(),
 }
 
-// A device that holds more starts at a higher number. So after a restart, a late request for what
-// it has since got usually looks as old as it is.
 pub fn Contact.new(messages_held: Size) -> Contact {
-  start = messages_held * 64
-  Contact { start, sent: start }
+  Contact { numbers: Numbering.new(messages_held) }
 }
 
 pub fn Contact.agrees_with(self, total: u64) -> Bool { @peer?.status.total == total }
@@ -67,7 +55,7 @@ pub fn Contact.begin_comparison(edit self, total: u64, is_idle: Bool) -> u64? {
   theirs.total
 }
 
-pub fn Contact.note_news(edit self) { @patience.begin_trip(@sent) }
+pub fn Contact.note_news(edit self) { @patience.begin_trip(@numbers.sent) }
 
 // A question that was asked in a packet up to this number, and is still open, won't be answered.
 // Only a call to try again starts that count, since a packet that's merely overtaken costs nothing.
@@ -92,57 +80,34 @@ pub fn Contact.hear(edit self, header: Header) -> Bool {
     if @is_in_step(total) { total == header.status.total }
   }
 
-  if header.heard > @sent {
-    (@start, @sent) = (header.heard, header.heard)
-    @try_again()
-  }
-
-  // Along one link, neither of a header's numbers ever falls. So this is late, or from a restart.
-  // Its questions are dropped, and will be asked again if they still stand.
-  is_from_another_link = header.number > @heard and header.heard < @acknowledged
-  if is_from_another_link { @try_again() }
-
-  @update_trust(header)
-  @acknowledged = max(@acknowledged, header.heard)
+  arrival = @numbers.hear(header)
+  if arrival.may_follow_restart { @try_again() }
+  @update_trust(header, arrival)
   @repeats.note_heard(header.heard)
-  is_for_an_earlier_link = 0 < header.heard <= @start
-  is_newest = header.number > @heard
-  if is_newest {
+  if arrival.order.is_highest {
     if not @agrees_with(header.status.total) { @repeats.note_progress() }
-    @heard = header.number
-    @peer = if is_for_an_earlier_link { none } else { header }
+    @peer = if arrival.addressee is :earlier_link { none } else { header }
     @count_round_trip(header)
-  } else if header.call is :hello {
+  } else if header.call is :hello and not @agrees_with(header.status.total) {
     // Either it's late, or the other side has restarted. Its next packet will tell.
-    if not @agrees_with(header.status.total) { @peer = none }
-    @try_again()
+    @peer = none
   }
 
   if header.call is not :plain { @suspect_losses() }
   if header.wants_reply or header.call is not :plain { @owes_reply = true }
-
-  body_number = header.number - header.age
-  is_new = body_number > @floor and @seen.add(body_number)
-
-  // Its earlier questions have all been answered, or will be asked again.
-  is_fresh_start = header.status.activity is :idle or header.call is not :plain
-  if (is_newest and is_fresh_start) or is_from_another_link {
-    (@floor, @seen) = (header.number, Set())
-  }
-
-  is_new and not (is_for_an_earlier_link or is_from_another_link)
+  @seen.admit(header, arrival)
 }
 
-fn Contact.update_trust(edit self, header: Header) {
-  has_heard_this_link = header.heard > @start
+fn Contact.update_trust(edit self, header: Header, arrival: Arrival) {
+  has_heard_this_link = arrival.addressee is :this_link
   if has_heard_this_link and @wary_since is some(number) and header.heard > number {
     (@wary_since, @is_unsure) = (none, false)
   }
 
-  is_latest = header.number > @heard and header.heard >= @acknowledged and @wary_since is none
+  is_latest = arrival.order is :in_order and @wary_since is none
   is_at_odds = not (is_latest or @agrees_with(header.status.total))
   if is_at_odds { @is_unsure = true }
-  if is_at_odds or not has_heard_this_link { @wary_since = @sent }
+  if is_at_odds or not has_heard_this_link { @wary_since = @numbers.sent }
 }
 
 fn Contact.count_round_trip(edit self, header: Header) {
@@ -154,11 +119,11 @@ fn Contact.count_round_trip(edit self, header: Header) {
 pub fn Contact.header_size(self) -> Size {
   claim result <= 33
 
-  headers.max_size(@sent + 1, @heard)
+  headers.max_size(@numbers.next(), @numbers.heard)
 }
 
 // Whether the next packet should be left without a body, so that it can repeat an earlier one.
-pub fn Contact.is_sample_due(self) -> Bool { @repeats.is_sample_due(@sent + 1) }
+pub fn Contact.is_sample_due(self) -> Bool { @repeats.is_sample_due(@numbers.next()) }
 
 // Returns a header and a body, or none if there's nothing to say.
 pub fn Contact.speak(edit self, status: Status, body: [u8], room: Size) -> List<u8>? {
@@ -169,9 +134,9 @@ pub fn Contact.speak(edit self, status: Status, body: [u8], room: Size) -> List<
   if body.is_empty() and not is_due { return none }
 
   sends_sample = body.is_empty() and @is_sample_due()
-  @sent += 1
-  var said = @repeats.choose(Said { number: @sent, body })
-  if said.body.size > room or @sent - said.number >= 1 << 32 { said = Said { number: @sent } }
+  number = @numbers.take_next()
+  var said = @repeats.choose(Said { number, body })
+  if said.body.size > room or number - said.number >= 1 << 32 { said = Said { number } }
   if @told?.total != status.total { @repeats.note_progress() }
   if status.activity is not :sending { @repeats.note_all_sent() }
 
@@ -179,9 +144,9 @@ pub fn Contact.speak(edit self, status: Status, body: [u8], room: Size) -> List<
     status,
     call: @call,
     wants_reply: status.activity is not :sending and (@is_unsure or not @is_heard()),
-    age: u32(@sent - said.number),
-    number: @sent,
-    heard: @heard,
+    age: u32(number - said.number),
+    number,
+    heard: @numbers.heard,
   }
 
   @told = status
@@ -200,5 +165,5 @@ fn Contact.should_tell(self, status: Status) -> Bool {
 
 // A side that isn't idle has answers coming anyway.
 fn Contact.should_ask(self, status: Status) -> Bool {
-  @is_unsure and @wary_since == @sent and status.activity is :idle
+  @is_unsure and @wary_since == @numbers.sent and status.activity is :idle
 }

@@ -123,7 +123,7 @@ fn Link.notice_changes(edit self, drawing: Drawing) {
     if @questions.close(:want(name)) and is_picture { @questions.reply(:cancel(name)) }
 
     // Only a side that was in step is known to lack a picture that's new here.
-    if @contact.heard == 0 or (is_picture and not was_in_step) { continue }
+    if @contact.numbers.heard == 0 or (is_picture and not was_in_step) { continue }
     if @news.size < max_news { @news.push(name) } else { @contact.try_again() }
   }
 
@@ -158,7 +158,7 @@ fn Link.fill(edit self, edit body: Body, drawing: Drawing) {
   }
 
   // Parcels and questions take turns to go first, so that neither waits for all of the other.
-  number = @contact.sent + 1
+  number = @contact.numbers.next()
   if number % 2 == 0 { @outbox.fill(edit body, @catalog, drawing) }
   @questions.fill(edit body, number, question => words_for(question, @catalog, @inbox))
   @outbox.fill(edit body, @catalog, drawing)
