@@ -1,40 +1,35 @@
-// Keeps track of what each side of a link has heard of the other, and decides when to speak.
+// One side's half of a link's conversation. It takes in each header that arrives, and decides when
+// to send a packet and what its header says. It never looks inside a body.
 
-import ./headers { Call, Header, PacketNumber, Status }
-import ./numbering { Arrival, Numbering }
+import ./headers { Call, Header, Status }
+import ./numbering { Numbering }
 import ./patience { Patience }
+import ./peer { Peer }
 import ./repeats { Repeats, Said }
 import ./seen_bodies { SeenBodies }
 
 pub type Contact {
   pub readonly numbers: Numbering,
-  // The other side's newest header, unless there's reason to doubt it.
-  pub readonly peer: Header? = none,
-  // Our number when a packet came that could be either late or from a restart. Until a later one of
-  // ours is answered, nothing shows which of the other side's words is its latest.
-  wary_since: PacketNumber? = none,
-  // Whether those words differ.
-  is_unsure: Bool = false,
+  pub readonly peer: Peer = :unheard,
   seen: SeenBodies = SeenBodies.new(),
-  call: Call = :hello,
-  owes_reply: Bool = false,
-  told: Status? = none,
   repeats: Repeats = Repeats.new(),
+  patience: Patience = Patience.new(),
   // Our packets up to this number, or their answers, may have been lost.
   maybe_lost_up_to: Int = 0,
-  patience: Patience = Patience.new(),
+  // The status in our last packet.
+  told: Status? = none,
+  next_call: Call = :hello,
+  owes_reply: Bool = false,
 }
 
 pub fn Contact.new(messages_held: Size) -> Contact {
   Contact { numbers: Numbering.new(messages_held) }
 }
 
-pub fn Contact.agrees_with(self, total: u64) -> Bool { @peer?.status.total == total }
-
-pub fn Contact.is_in_step(self, total: u64) -> Bool { @agrees_with(total) and not @is_unsure }
+pub fn Contact.is_in_step(self, total: u64) -> Bool { @peer.surely_holds(total) }
 
 pub fn Contact.try_again(edit self) {
-  if @call is :plain { @call = :retry }
+  if @next_call is :plain { @next_call = :retry }
   @suspect_losses()
 }
 
@@ -48,7 +43,7 @@ fn Contact.suspect_losses(edit self) {
 // waits for a lull, since totals also differ while marks are on their way. But someone who never
 // stops drawing mustn't put it off for good.
 pub fn Contact.begin_comparison(edit self, total: u64, is_idle: Bool) -> u64? {
-  theirs = try @peer?.status
+  theirs = try @peer.word()?.status
   is_lull = is_idle and theirs.activity is :idle and @is_heard()
   if not ((is_lull and total > theirs.total) or @patience.has_run_out()) { return none }
   @patience.stop_counting()
@@ -60,8 +55,8 @@ pub fn Contact.note_news(edit self) { @patience.begin_trip(@numbers.sent) }
 // A question that was asked in a packet up to this number, and is still open, won't be answered.
 // Only a call to try again starts that count, since a packet that's merely overtaken costs nothing.
 pub fn Contact.lost_up_to(self) -> Int {
-  if @peer is some(peer) and peer.status.activity is not :sending {
-    min(@maybe_lost_up_to, peer.heard)
+  if @peer.word() is some(word) and word.status.activity is not :sending {
+    min(@maybe_lost_up_to, word.heard)
   } else {
     0
   }
@@ -82,35 +77,17 @@ pub fn Contact.hear(edit self, header: Header) -> Bool {
 
   arrival = @numbers.hear(header)
   if arrival.may_follow_restart { @try_again() }
-  @update_trust(header, arrival)
   @repeats.note_heard(header.heard)
-  if arrival.order.is_highest {
-    if not @agrees_with(header.status.total) { @repeats.note_progress() }
-    @peer = if arrival.addressee is :earlier_link { none } else { header }
-    @count_round_trip(header)
-  } else if header.call is :hello and not @agrees_with(header.status.total) {
-    // Either it's late, or the other side has restarted. Its next packet will tell.
-    @peer = none
-  }
-
+  if arrival.order.is_highest { @note_progress(header) }
+  @peer.hear(header, arrival, @numbers.sent)
   if header.call is not :plain { @suspect_losses() }
   if header.wants_reply or header.call is not :plain { @owes_reply = true }
   @seen.admit(header, arrival)
 }
 
-fn Contact.update_trust(edit self, header: Header, arrival: Arrival) {
-  has_heard_this_link = arrival.addressee is :this_link
-  if has_heard_this_link and @wary_since is some(number) and header.heard > number {
-    (@wary_since, @is_unsure) = (none, false)
-  }
-
-  is_latest = arrival.order is :in_order and @wary_since is none
-  is_at_odds = not (is_latest or @agrees_with(header.status.total))
-  if is_at_odds { @is_unsure = true }
-  if is_at_odds or not has_heard_this_link { @wary_since = @numbers.sent }
-}
-
-fn Contact.count_round_trip(edit self, header: Header) {
+// This compares the header with the word before it, so it has to come before `peer` hears it.
+fn Contact.note_progress(edit self, header: Header) {
+  if not @peer.seems_to_hold(header.status.total) { @repeats.note_progress() }
   is_busy = header.status.activity is :sending or @told?.activity == :sending
   if not is_busy { @patience.note_heard(header.heard) }
 }
@@ -130,7 +107,7 @@ pub fn Contact.speak(edit self, status: Status, body: [u8], room: Size) -> List<
   require body.size <= room
   claim if result is some(contents) { contents.size <= (old self).header_size() + room }
 
-  is_due = @call is not :plain or @owes_reply or @should_tell(status) or @should_ask(status)
+  is_due = @next_call is not :plain or @owes_reply or @should_tell(status) or @should_ask(status)
   if body.is_empty() and not is_due { return none }
 
   sends_sample = body.is_empty() and @is_sample_due()
@@ -142,8 +119,8 @@ pub fn Contact.speak(edit self, status: Status, body: [u8], room: Size) -> List<
 
   header = Header {
     status,
-    call: @call,
-    wants_reply: status.activity is not :sending and (@is_unsure or not @is_heard()),
+    call: @next_call,
+    wants_reply: status.activity is not :sending and (@peer.words_differ() or not @is_heard()),
     age: u32(number - said.number),
     number,
     heard: @numbers.heard,
@@ -152,18 +129,18 @@ pub fn Contact.speak(edit self, status: Status, body: [u8], room: Size) -> List<
   @told = status
 
   // A sample is an extra packet, so the one that was due is still to come.
-  if not sends_sample { (@call, @owes_reply) = (:plain, false) }
+  if not sends_sample { (@next_call, @owes_reply) = (:plain, false) }
   headers.encode(header, said.body)
 }
 
-fn Contact.is_heard(self) -> Bool { (@peer?.heard else 0) >= @repeats.last.number }
+fn Contact.is_heard(self) -> Bool { (@peer.word()?.heard else 0) >= @repeats.last.number }
 
 // A new status can wait until the other side has finished sending, unless that's waiting for ours.
 fn Contact.should_tell(self, status: Status) -> Bool {
-  @told != status and (@peer?.status.activity != :sending or @told?.activity == :sending)
+  @told != status and (@peer.word()?.status.activity != :sending or @told?.activity == :sending)
 }
 
 // A side that isn't idle has answers coming anyway.
 fn Contact.should_ask(self, status: Status) -> Bool {
-  @is_unsure and @wary_since == @numbers.sent and status.activity is :idle
+  @peer.needs_asking(@numbers.sent) and status.activity is :idle
 }

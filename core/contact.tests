@@ -26,9 +26,9 @@ fn acquainted() -> (Contact, Contact) {
 test "two sides agree and fall silent, even after one restarts with any number" {
   var (ship, home) = acquainted()
   home = Contact.new(each(0, 1, 2))
-  expect not home.agrees_with(7)
+  expect not home.peer.seems_to_hold(7)
   chat(edit ship, edit home)
-  expect ship.agrees_with(7) and home.agrees_with(7)
+  expect ship.peer.seems_to_hold(7) and home.peer.seems_to_hold(7)
   expect ship.says(:idle) is none and home.says(:idle) is none
   expect ship.hear(home.must_say(:waiting, "?")) and home.hear(ship.must_say(:waiting, "?"))
 }
@@ -65,5 +65,5 @@ test "a question isn't lost until someone tries again and the other side has fin
 test "a new link doesn't go by a packet that was meant for an earlier one" {
   var (ship, home) = acquainted()
   home = Contact.new(each(0, 1, 2))
-  expect not home.hear(ship.must_say(:waiting, "?")) and not home.agrees_with(7)
+  expect not home.hear(ship.must_say(:waiting, "?")) and not home.peer.seems_to_hold(7)
 }

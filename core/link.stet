@@ -3,7 +3,11 @@
 // Every packet has its sender's total, which is the sum of its messages' hashes. If the totals
 // differ, the sides compare shorter and shorter periods, until they can offer each other single
 // messages. The side that lacks a message or a picture then asks for it. It alone knows what has
-// arrived, so nothing has to be acknowledged, and after a loss it asks for just what's left.
+// arrived, so after a loss it asks for just what's left.
+//
+// Each packet also acknowledges the highest number that its sender has heard. That shows which
+// questions went unanswered, what a try needn't repeat, and whether a packet is a fresh answer.
+// contact.stet keeps track of those.
 
 import ./areas { Area }
 import ./catalog { Catalog, Item, Period }
@@ -199,7 +203,7 @@ fn Link.respond(edit self, header: Header, said: [Frame]) {
   }
 
   // It has restarted, or has got what it asked for some other way.
-  if @contact.peer?.status.activity == :idle { @outbox = Outbox.new() }
+  if @contact.peer.word()?.status.activity == :idle { @outbox = Outbox.new() }
 }
 
 fn Link.answer(edit self, frame: Frame) {
