@@ -222,7 +222,7 @@ bench/main.stet times other orders of arrival, and bench/unusual.stet times tiny
 **What's still slow** is a late mark or an undo beneath many translucent marks that don't hide it, since all of those are blended again for each packet. The first job takes 25 s with alpha 32, and about 5 minutes with alpha 8. It also takes minutes if each person keeps to one color with an alpha of 64, since one color below 128 never quite hides anything. A mark at the rim of a deep pile is slow too, if some of its pixels in a tile are hidden and others aren't. One `receive_all` of the other side's history takes seconds for any of these.
 
 ## What's proved
-These hold for every call that returns. The claims are on the public calls in doodles.stet, core/drawing.stet and core/link.stet, and those about several calls are in core/rules.stet, core/envelope.stet and proved.stet.
+These hold for every call that returns. The claims are on the public calls in doodles.stet, core/drawing.stet and core/link.stet, and those about several calls are in core/rules.stet and core/envelope.stet.
 
 For each stamp, one message *counts*: the last of that mark's draw, undos and redos, in whatever order they arrived. A mark counts unless that message is an undo. If two different marks have one stamp, only one of them can count.
 

@@ -223,12 +223,6 @@ inline fn halves(strip: Strip) -> Halves {
   both
 }
 
-pub inline fn load(rgba: [u8], edit row: [Pixel]) {
-  require rgba.size == row.size * 4
-
-  for x, edit pixel in row { pixel = rgba.load_le32(x * 4) }
-}
-
 pub spec fn is_stored(pixel: Pixel, rgba: [u8], at: Int) -> Bool {
   0 <= at <= rgba.size - 4
     and unpack(pixel)

@@ -108,6 +108,24 @@ fn undone_is_as_if_never_drawn(
   stamp
 }
 
+// An undo lasts until a message comes that says that its mark has since been redone.
+fn undo_before(edit ledger: Ledger, undo: Message, others: [Message]) {
+  spec redos = if undo.action is :undo_redo(number) { Int(number) } else { 0 }
+
+  require undo.action is :undo | :undo_redo(_)
+
+  claim ledger.action_at(undo.stamp) == undo.action
+    or (ledger.action_at(undo.stamp) is some(:redo(later, _) | :undo_redo(later)) and later > redos)
+  claim ledger.action_at(undo.stamp) == undo.action
+    or ledger.action_at(undo.stamp) == (old ledger).action_at(undo.stamp)
+    or any other in others {
+      other.stamp == undo.stamp and ledger.action_at(undo.stamp) == other.action
+    }
+
+  _ = ledger.record(undo)
+  for other in others { _ = ledger.record(other) }
+}
+
 // After a redo, the picture and the undo button are those of a device where the mark was never
 // undone, whatever has happened to other marks in between.
 fn redone_is_as_if_never_undone(
