@@ -3,7 +3,7 @@
 import ./grid { Mask, Spot }
 import ./pixels { Pixel }
 import ./scene { Part, Square }
-import ./stack as stacks
+import ./proofs/stack as stacks
 import ./stamps { Rank, Ranked }
 
 // A color, or one of the two values below, which say to use the pixels of the layer's sticker.

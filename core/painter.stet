@@ -6,7 +6,7 @@ import ./ledger { Ledger }
 import ./pixels { Pixel, is_opaque, over }
 import ./scene { Square }
 import ./screen { block_size }
-import ./stack as stacks { is_hidden, laid, shade }
+import ./proofs/stack as stacks { is_hidden, laid, shade }
 import ./stamps { Rank }
 
 // What a tile paints from.

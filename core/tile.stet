@@ -23,7 +23,7 @@ import ./pixel_stamps { PixelStamps }
 import ./pixels { Pixel, is_opaque, over }
 import ./scene { Part, Scene, Square }
 import ./screen { block_size }
-import ./stack { are_apart, are_distinct, is_hidden, laid, shade }
+import ./proofs/stack { are_apart, are_distinct, is_hidden, laid, shade }
 import ./stamps { Rank }
 import ./veil { Veil }
 

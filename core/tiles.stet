@@ -11,7 +11,7 @@ import ./painter { Coat, Supplies }
 import ./pixels { Pixel }
 import ./scene { Part, Scene, Square }
 import ./screen { Screen }
-import ./stack
+import ./proofs/stack
 import ./stamps { Rank }
 import ./tile { Finished, Tile, stays_covered, tile_shows_the_scene }
 

@@ -11,7 +11,7 @@ import ./painter { Supplies }
 import ./pixels { Pixel, is_opaque }
 import ./scene { Square }
 import ./screen { block_size }
-import ./stack as stacks { is_stack, shade }
+import ./proofs/stack as stacks { is_stack, shade }
 import ./stamps { Rank }
 
 // `depth` is how many layers are worth trying, whenever there's no sheet, or else 0.

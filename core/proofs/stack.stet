@@ -1,9 +1,9 @@
 // What a list of layers looks like at one pixel. This file is only for proofs.
 
-import ./grid { Spot }
-import ./layers { Layer, is_rising }
-import ./pixels { Pixel, is_opaque, over }
-import ./scene { Scene, Square }
+import ../grid { Spot }
+import ../layers { Layer, is_rising }
+import ../pixels { Pixel, is_opaque, over }
+import ../scene { Scene, Square }
 
 // The color that the layers give a pixel, if they're laid on `base` from first to last.
 pub spec fn shade(stack: [Layer], spot: Spot, base: Pixel) -> Pixel {
