@@ -96,7 +96,8 @@ fn Contact.note_progress(edit self, header: Header) {
 pub fn Contact.header_size(self) -> Size {
   claim result <= 33
 
-  headers.max_size(@numbers.next(), @numbers.heard)
+  // In a u64 this can't overflow, which the claim on `speak` would otherwise have to assume.
+  headers.max_size(u64(@numbers.sent) + 1, u64(@numbers.heard))
 }
 
 // Whether the next packet should be left without a body, so that it can repeat an earlier one.

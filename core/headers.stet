@@ -45,14 +45,14 @@ fn Flag.value_in(self, flags: u8) -> u8 { (flags >> @lowest_bit) & @mask }
 const max_fixed_size = 1 + 8 + 4
 
 // The most room that a header with these numbers can take.
-pub fn max_size(number: PacketNumber, heard: PacketNumber) -> Size {
+pub fn max_size(number: u64, heard: u64) -> Size {
   claim result <= 33
 
   max_fixed_size + encode_numbers(number, heard).size
 }
 
 pub fn encode(header: Header, body: [u8]) -> List<u8> {
-  claim result.size <= max_size(header.number, header.heard) + body.size
+  claim result.size <= max_size(u64(header.number), u64(header.heard)) + body.size
 
   flags = Flag.activity.holding(Int(header.status.activity))
     | Flag.call.holding(Int(header.call))
@@ -61,15 +61,15 @@ pub fn encode(header: Header, body: [u8]) -> List<u8> {
   var out: List<u8> = [flags]
   out.put_le64(header.status.total)
   if header.age > 0 { out.put_le32(header.age) }
-  out.extend(encode_numbers(header.number, header.heard))
+  out.extend(encode_numbers(u64(header.number), u64(header.heard)))
   out.extend(body)
   out
 }
 
-fn encode_numbers(number: PacketNumber, heard: PacketNumber) -> List<u8> {
+fn encode_numbers(number: u64, heard: u64) -> List<u8> {
   var out = List<u8>()
-  leb128.put(edit out, u64(number))
-  leb128.put(edit out, u64(heard))
+  leb128.put(edit out, number)
+  leb128.put(edit out, heard)
   out
 }
 
