@@ -1,8 +1,8 @@
 // One square of the canvas.
 //
-// A tile keeps its layers in order. Each pixel's stamp is the position, from 1, of the newest
+// A tile keeps its layers in order. Each pixel's level is the position, from 1, of the newest
 // opaque layer, or "solid", that covers it. A solid that comes late takes just the pixels whose
-// stamp is below its own, so it slips beneath newer work.
+// level is below its own, so it slips beneath newer work.
 //
 // A translucent layer, or "glaze", depends on what's beneath it. When that changes, the layers are
 // replayed on just those pixels, from the newest solid there upward. Where glazes lie deep, a
@@ -19,7 +19,7 @@ import ./grid { Mask, Spot, has }
 import ./layers { Layer, MaskPool, is_rising }
 import ./painter { Coat, Supplies }
 import ./pile { Pile }
-import ./pixel_stamps { PixelStamps }
+import ./pixel_levels { PixelLevels }
 import ./pixels { Pixel, is_opaque, over }
 import ./scene { Part, Scene, Square }
 import ./screen { block_size }
@@ -31,10 +31,10 @@ pub type Tile {
   pub readonly square: Square,
   // A layer is only left loose if newer solids hide all of it.
   layers: Pile<Layer> = Pile {},
-  // A mark that goes on top doesn't need the stamps, so they only catch up when a late one comes.
-  // They take account of the first `stamped` sorted layers.
-  stamps: PixelStamps = PixelStamps.new(),
-  stamped: Size = 0,
+  // A mark that goes on top doesn't need the levels, so they only catch up when a late one comes.
+  // They take account of the first `leveled` sorted layers.
+  levels: PixelLevels = PixelLevels.new(),
+  leveled: Size = 0,
   veil: Veil = Veil.new(),
   // Layers that wait for `finish`, newest first.
   pub readonly staged: List<Layer> = [],
@@ -99,9 +99,9 @@ simd fn Tile.slip_in(
     if has(result, spot) { layer.covers(spot) } else { block[spot] == (old block)[spot] }
   }
 
-  @update_stamps(supplies.masks)
+  @update_levels(supplies.masks)
   position = layers.count_up_to(@layers.sorted, layer.rank)
-  hidden = @stamps.above(position)
+  hidden = @levels.above(position)
   prove every spot: Spot {
     has(hidden, spot) == is_hidden(@layers.sorted, layer.rank, spot)
   }
@@ -130,9 +130,9 @@ inline fn Tile.insert(edit self, layer: Layer, position: Size, visible: Mask, hi
   proved require @is_valid()
     and @lacks(layer)
     and position == layers.count_up_to(@layers.sorted, layer.rank)
-  proved require @stamped == @layers.sorted.size and @stamps.has_room_for(@stamped + 1)
+  proved require @leveled == @layers.sorted.size and @levels.has_room_for(@leveled + 1)
   proved require every spot: Spot {
-    has(hidden, spot) == (@stamps.at(spot) > position)
+    has(hidden, spot) == (@levels.at(spot) > position)
       and has(visible, spot) == (layer.covers(spot) and not has(hidden, spot))
   }
 
@@ -142,11 +142,11 @@ inline fn Tile.insert(edit self, layer: Layer, position: Size, visible: Mask, hi
 
   @layers.sorted.insert(position, layer)
   @veil.note_change(layer.rank)
-  @stamps.increment(hidden)
-  @stamped += 1
-  if layer.is_solid() { @stamps.set(visible, position + 1) }
+  @levels.increment(hidden)
+  @leveled += 1
+  if layer.is_solid() { @levels.set(visible, position + 1) }
   proof stack.one_more_is_distinct((old self).all(), layer, @all())
-  proof stamps_make_way(old @stamps, old @layers.sorted, layer, position, @stamps, @layers.sorted)
+  proof levels_make_way(old @levels, old @layers.sorted, layer, position, @levels, @layers.sorted)
 }
 
 // Adds a layer that's no newer than any other since the last `finish`. Returns whether it's a new
@@ -235,12 +235,12 @@ internal fn Tile.drop_below(edit self, floor: Rank, edit pool: MaskPool) {
   if count > 0 {
     @veil.note_change(@layers.sorted[count - 1].rank)
     @layers.sorted.remove_range(0, count)
-    @forget_stamps_from(0)
+    @forget_levels_from(0)
   }
 
   @layers.loose.retain(layer => layer.rank >= floor)
   proof buried_layers_are_not_missed(old self, floor, self)
-  prove @has_stamps()
+  prove @has_levels()
 
   prove every layer: Layer {
     @has(layer) == ((old self).has(layer) and layer.rank >= floor)
@@ -307,13 +307,13 @@ inline fn Tile.remove_staged(edit self, rank: Rank, edit gone: Mask, edit pool: 
 
 // Returns where the layers were.
 inline fn Tile.remove_sorted(edit self, rank: Rank, edit gone: Mask, edit pool: MaskPool) -> Size {
-  proved require @owns_masks_in(pool) and is_rising(@layers.sorted) and @has_stamps()
+  proved require @owns_masks_in(pool) and is_rising(@layers.sorted) and @has_levels()
   proved require @veil.fits(@layers.sorted)
   claim @veil.fits(@layers.sorted)
   claim @owns_masks_in(pool)
     and pool.keeps_all_but(@square, old pool)
     and is_rising(@layers.sorted)
-    and @has_stamps()
+    and @has_levels()
   claim is_without(rank, @layers.sorted, old @layers.sorted)
     and has_gone(gone, old gone, old @layers.sorted, rank)
   claim result <= @layers.sorted.size
@@ -322,7 +322,7 @@ inline fn Tile.remove_sorted(edit self, rank: Rank, edit gone: Mask, edit pool: 
   var position = layers.count_up_to(@layers.sorted, rank)
   spec end = position
   while position > 0 and @layers.sorted[position - 1].rank == rank {
-    invariant @owns_masks_in(pool) and pool.keeps_all_but(@square, old pool) and @has_stamps()
+    invariant @owns_masks_in(pool) and pool.keeps_all_but(@square, old pool) and @has_levels()
     invariant @veil.fits(@layers.sorted)
     invariant position <= end
       and @layers.sorted == (old @layers.sorted)[..position] + (old @layers.sorted)[end..]
@@ -336,13 +336,13 @@ inline fn Tile.remove_sorted(edit self, rank: Rank, edit gone: Mask, edit pool: 
     spec before = self
     layer = @layers.sorted.remove(position)
     proof stack.one_less_is_distinct(before.all(), layer, @all())
-    prove if position >= @stamped {
-      @layers.sorted[..@stamped] == before.layers.sorted[..@stamped]
+    prove if position >= @leveled {
+      @layers.sorted[..@leveled] == before.layers.sorted[..@leveled]
     }
 
     gone = grid.union(gone, layer.mask_in(pool.masks))
     pool.release(layer)
-    @forget_stamps_from(position)
+    @forget_levels_from(position)
     @veil.note_change(rank)
   }
 
@@ -418,7 +418,7 @@ internal simd fn Tile.finish(
   }
 
   painted = @newest()
-  if @staged.last() is some(oldest) and oldest.rank < painted { @update_stamps(supplies.masks) }
+  if @staged.last() is some(oldest) and oldest.rank < painted { @update_levels(supplies.masks) }
   (stale, changed) = @survey(supplies.masks)
   spec before = self
   @stale = grid.no_pixels
@@ -523,11 +523,11 @@ inline fn Tile.survey(self, masks: [Mask]) -> (Mask, Mask) {
     if layer.rank > painted {
       on_top = grid.union(on_top, mask)
     } else if not grid.is_empty(grid.without(mask, stale)) {
-      hidden = @stamps.above(layers.count_up_to(@layers.sorted, layer.rank))
+      hidden = @levels.above(layers.count_up_to(@layers.sorted, layer.rank))
       prove every spot: Spot {
         if has(hidden, spot) { is_hidden(@layers.sorted, layer.rank, spot) }
       } by {
-        stamps_tell_what_is_hidden(self, layer.rank, spot)
+        levels_tell_what_is_hidden(self, layer.rank, spot)
       }
 
       stale = grid.union(stale, grid.without(mask, hidden))
@@ -540,12 +540,12 @@ inline fn Tile.survey(self, masks: [Mask]) -> (Mask, Mask) {
 inline fn Tile.settle(edit self) {
   proved require are_distinct(@all())
     and is_rising(@layers.sorted)
-    and @has_stamps()
+    and @has_levels()
     and @veil.fits(@layers.sorted)
     and @staged.is_empty()
   claim are_distinct(@layers.sorted)
     and is_rising(@layers.sorted)
-    and @has_stamps()
+    and @has_levels()
     and @veil.fits(@layers.sorted)
     and @layers.loose.is_empty()
   claim every layer: Layer { @layers.sorted.has(layer) == (old self).has(layer) }
@@ -558,37 +558,37 @@ inline fn Tile.settle(edit self) {
   }
 
   kept = @layers.settle()
-  @forget_stamps_from(kept)
+  @forget_levels_from(kept)
 }
 
-// Also makes room for one more layer's stamp.
-inline fn Tile.update_stamps(edit self, masks: [Mask]) {
-  proved require @has_stamps() and every layer in @layers.sorted { layers.has_mask(masks, layer) }
-  claim @has_stamps() and @stamped == @layers.sorted.size and @stamps.has_room_for(@stamped + 1)
+// Also makes room for one more layer's level.
+inline fn Tile.update_levels(edit self, masks: [Mask]) {
+  proved require @has_levels() and every layer in @layers.sorted { layers.has_mask(masks, layer) }
+  claim @has_levels() and @leveled == @layers.sorted.size and @levels.has_room_for(@leveled + 1)
 
-  @stamps.make_room(@layers.sorted.size + 1)
-  for layer in @layers.sorted[@stamped..] {
+  @levels.make_room(@layers.sorted.size + 1)
+  for layer in @layers.sorted[@leveled..] {
     if layer.is_solid() { layers.prefetch(masks, layer.slot) }
   }
 
-  for position in @stamped..@layers.sorted.size {
-    invariant every spot: Spot { is_stamp(@stamps.at(spot), @layers.sorted[..position], spot) }
+  for position in @leveled..@layers.sorted.size {
+    invariant every spot: Spot { is_level(@levels.at(spot), @layers.sorted[..position], spot) }
 
     layer = @layers.sorted[position]
-    if layer.is_solid() { @stamps.set(layer.mask_in(masks), position + 1) }
+    if layer.is_solid() { @levels.set(layer.mask_in(masks), position + 1) }
   }
 
-  @stamped = @layers.sorted.size
+  @leveled = @layers.sorted.size
 }
 
 // Call this when the sorted layers from this position on have moved. If those were all glazes, the
-// stamps are still right for the rest.
-inline fn Tile.forget_stamps_from(edit self, position: Size) {
-  if position >= @stamped { return }
-  if grid.is_empty(@stamps.above(position)) {
-    @stamped = position
+// levels are still right for the rest.
+inline fn Tile.forget_levels_from(edit self, position: Size) {
+  if position >= @leveled { return }
+  if grid.is_empty(@levels.above(position)) {
+    @leveled = position
   } else {
-    (@stamps, @stamped) = (PixelStamps.new(), 0)
+    (@levels, @leveled) = (PixelLevels.new(), 0)
   }
 }
 

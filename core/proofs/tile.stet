@@ -16,7 +16,7 @@ pub spec fn Tile.is_valid(self) -> Bool {
   is_opaque(@square.paper)
     and are_distinct(@all())
     and is_rising(@layers.sorted)
-    and @has_stamps()
+    and @has_levels()
     and @veil.fits(@layers.sorted)
     and @is_staging()
     and (every layer: Layer {
@@ -34,18 +34,18 @@ pub spec fn Tile.is_valid(self) -> Bool {
     }
 }
 
-spec fn Tile.has_stamps(self) -> Bool {
-  @stamped <= @layers.sorted.size
-    and every spot: Spot { is_stamp(@stamps.at(spot), @layers.sorted[..@stamped], spot) }
+spec fn Tile.has_levels(self) -> Bool {
+  @leveled <= @layers.sorted.size
+    and every spot: Spot { is_level(@levels.at(spot), @layers.sorted[..@leveled], spot) }
 }
 
 // Whether this is the position, from 1, of the last solid on the pixel, or 0 if there's none.
-spec fn is_stamp(stamp: Int, sorted: [Layer], spot: Spot) -> Bool {
+spec fn is_level(level: Int, sorted: [Layer], spot: Spot) -> Bool {
   opaque
 
-  0 <= stamp <= sorted.size
-    and (stamp == 0 or sorted[stamp - 1].hides(spot))
-    and every i in stamp..sorted.size { not sorted[i].hides(spot) }
+  0 <= level <= sorted.size
+    and (level == 0 or sorted[level - 1].hides(spot))
+    and every i in level..sorted.size { not sorted[i].hides(spot) }
 }
 
 spec fn Tile.is_staging(self) -> Bool {
@@ -220,26 +220,26 @@ spec fn is_ready_to_replay(
     or pixel == shade(sorted[..layers.count_up_to(sorted, painted)], spot, paper)
 }
 
-proof fn stamps_tell_what_is_hidden(tile: Tile, rank: Rank, spot: Spot) {
+proof fn levels_tell_what_is_hidden(tile: Tile, rank: Rank, spot: Spot) {
   spec sorted = tile.layers.sorted
-  spec is_above = tile.stamps.at(spot) > layers.count_up_to(sorted, rank)
+  spec is_above = tile.levels.at(spot) > layers.count_up_to(sorted, rank)
 
-  require tile.has_stamps() and is_rising(sorted)
+  require tile.has_levels() and is_rising(sorted)
 
   claim if is_above { is_hidden(sorted, rank, spot) }
-  claim if tile.stamped == sorted.size and is_hidden(sorted, rank, spot) { is_above }
+  claim if tile.leveled == sorted.size and is_hidden(sorted, rank, spot) { is_above }
 }
 
-proof fn stamps_make_way(
-  was: PixelStamps,
+proof fn levels_make_way(
+  was: PixelLevels,
   before: [Layer],
   layer: Layer,
   position: Size,
-  now: PixelStamps,
+  now: PixelLevels,
   after: [Layer],
 ) {
   require position <= before.size and after == before[..position] + [layer] + before[position..]
-  require every spot: Spot { is_stamp(was.at(spot), before, spot) }
+  require every spot: Spot { is_level(was.at(spot), before, spot) }
   require every spot: Spot {
     now.at(spot)
       == if was.at(spot) > position {
@@ -251,7 +251,7 @@ proof fn stamps_make_way(
       }
   }
 
-  claim every spot: Spot { is_stamp(now.at(spot), after, spot) }
+  claim every spot: Spot { is_level(now.at(spot), after, spot) }
 }
 
 proof fn lists_share_nothing(tile: Tile, count: Size) {

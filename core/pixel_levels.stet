@@ -1,24 +1,25 @@
-// The order stamp of each pixel in a tile, as a small number.
+// The level of each pixel in a tile, which is the position of its newest solid among the tile's
+// layers. These are the "per-pixel order stamps" of SPEC.md. In the code, only a mark has a stamp.
 //
-// They're stored a bit at a time: plane b is a mask of the pixels whose stamp has bit b set. So a
+// They're stored a bit at a time: plane b is a mask of the pixels whose level has bit b set. So a
 // few vector operations compare or set all 1,024 of them, and there are only as many planes as
 // needed.
 
 import ./grid { Mask, Spot, has, tile_size }
 
-pub type PixelStamps { planes: List<Mask> = [] }
+pub type PixelLevels { planes: List<Mask> = [] }
 
 type Bit = u32 where it <= 1
 
-pub spec fn PixelStamps.at(self, spot: Spot) -> Int {
+pub spec fn PixelLevels.at(self, spot: Spot) -> Int {
   opaque
 
   number(@planes, @planes.size, spot)
 }
 
-pub spec fn PixelStamps.has_room_for(self, stamp: Int) -> Bool { stamp < weight(@planes.size) }
+pub spec fn PixelLevels.has_room_for(self, level: Int) -> Bool { level < weight(@planes.size) }
 
-// A pixel's stamp, as far as the first few planes give it.
+// A pixel's level, as far as the first few planes give it.
 spec fn number(planes: [Mask], count: Int, spot: Spot) -> Int {
   claim 0 <= result < weight(count)
 
@@ -33,14 +34,14 @@ spec fn weight(plane: Int) -> Int {
   if plane <= 0 { 1 } else { 2 * weight(plane - 1) }
 }
 
-pub fn PixelStamps.new() -> PixelStamps {
+pub fn PixelLevels.new() -> PixelLevels {
   claim every spot: Spot { result.at(spot) == 0 }
 
-  PixelStamps {}
+  PixelLevels {}
 }
 
-// Call this before any stamp might reach `highest`.
-pub inline fn PixelStamps.make_room(edit self, highest: Size) {
+// Call this before any level might reach `highest`.
+pub inline fn PixelLevels.make_room(edit self, highest: Size) {
   claim @has_room_for(highest)
   claim every spot: Spot { @at(spot) == (old self).at(spot) }
 
@@ -48,17 +49,17 @@ pub inline fn PixelStamps.make_room(edit self, highest: Size) {
   proof fits_its_width(highest, @planes.size)
 }
 
-pub inline fn PixelStamps.set(edit self, mask: Mask, stamp: Size) {
-  require stamp.bit_width() <= @planes.size
+pub inline fn PixelLevels.set(edit self, mask: Mask, level: Size) {
+  require level.bit_width() <= @planes.size
   claim every spot: Spot {
-    @at(spot) == if has(mask, spot) { stamp } else { (old self).at(spot) }
+    @at(spot) == if has(mask, spot) { level } else { (old self).at(spot) }
   }
 
-  proof fits_its_width(stamp, @planes.size)
-  var rest = stamp
+  proof fits_its_width(level, @planes.size)
+  var rest = level
   spec var low = 0
   for done, edit plane in @planes {
-    invariant stamp == low + rest * weight(done) and 0 <= low < weight(done)
+    invariant level == low + rest * weight(done) and 0 <= low < weight(done)
     invariant every spot: Spot {
       number(@planes, done, spot)
         == if has(mask, spot) { low } else { number(old @planes, done, spot) }
@@ -78,8 +79,8 @@ inline fn set_plane(edit plane: Mask, mask: Mask, bit: Bit) {
   for y in 0..tile_size { plane[y] = (plane[y] & ~mask[y]) | ((0 -% bit) & mask[y]) }
 }
 
-// Adds 1 to the stamps of the mask's pixels.
-pub inline fn PixelStamps.increment(edit self, mask: Mask) {
+// Adds 1 to the levels of the mask's pixels.
+pub inline fn PixelLevels.increment(edit self, mask: Mask) {
   claim every spot: Spot {
     spec sum = (old self).at(spot) + Int(has(mask, spot))
     if (old self).has_room_for(sum) { @at(spot) == sum }
@@ -114,16 +115,16 @@ inline fn add_to_plane(edit plane: Mask, edit carry: Mask) {
   }
 }
 
-// Returns the pixels whose stamp is higher than this one.
-pub inline fn PixelStamps.above(self, stamp: Size) -> Mask {
-  require stamp.bit_width() <= @planes.size
-  claim every spot: Spot { has(result, spot) == (@at(spot) > stamp) }
+// Returns the pixels whose level is higher than this one.
+pub inline fn PixelLevels.above(self, level: Size) -> Mask {
+  require level.bit_width() <= @planes.size
+  claim every spot: Spot { has(result, spot) == (@at(spot) > level) }
 
-  proof fits_its_width(stamp, @planes.size)
-  var higher = grid.no_pixels, rest = stamp
+  proof fits_its_width(level, @planes.size)
+  var higher = grid.no_pixels, rest = level
   spec var low = 0
   for done, plane in @planes {
-    invariant stamp == low + rest * weight(done) and 0 <= low < weight(done)
+    invariant level == low + rest * weight(done) and 0 <= low < weight(done)
     invariant every spot: Spot { has(higher, spot) == (number(@planes, done, spot) > low) }
 
     compare_plane(plane, u32(rest & 1), edit higher)
@@ -150,9 +151,9 @@ inline fn compare_plane(plane: Mask, bit: Bit, edit higher: Mask) {
   }
 }
 
-proof fn fits_its_width(stamp: Size, planes: Int) {
-  require stamp.bit_width() <= planes
-  claim stamp < weight(planes)
+proof fn fits_its_width(level: Size, planes: Int) {
+  require level.bit_width() <= planes
+  claim level < weight(planes)
 
   prove every n in 0..planes + 1 { weight(n) == 1 << n }
 }
