@@ -119,10 +119,7 @@ simd fn Tile.slip_in(
     stack.one_slips_in(@layers.sorted, position, spot, @square.paper)
   }
 
-  if @veil.paint(@layers.sorted, visible, @square, supplies, edit block) { return visible }
-  glazes =
-    painter.slip_in(@layers.sorted, position, visible, @square, supplies, edit block, edit coats)
-  @veil.note_replay(glazes)
+  _ = @paint_beneath(visible, :late_layer(position), supplies, edit block, edit coats)
   visible
 }
 
@@ -483,24 +480,53 @@ inline fn Tile.repaint(
     }
   }
 
-  is_all_on_top = grid.is_empty(stale)
-  if not is_all_on_top and @veil.paint(@layers.sorted, changed, @square, supplies, edit block) {
-    var holes = stale
-    if floor > stamps.paper_rank { drop_hidden(edit holes, @layers.sorted, supplies.masks) }
-    return holes
+  // With nothing stale, the new layers all go on top.
+  if grid.is_empty(stale) {
+    all = @layers.sorted
+    return painter.replay(all, changed, stale, painted, @square, supplies, edit block, edit coats)
   }
 
-  bare = painter.replay(
-    @layers.sorted,
-    changed,
-    stale,
-    painted,
-    @square,
-    supplies,
-    edit block,
-    edit coats,
-  )
-  if not is_all_on_top { @veil.note_replay(coats.size) }
+  cause = Cause.stale_pixels(stale, painted)
+  if @paint_beneath(changed, cause, supplies, edit block, edit coats) is some(bare) { return bare }
+  var holes = stale
+  if floor > stamps.paper_rank { drop_hidden(edit holes, @layers.sorted, supplies.masks) }
+  holes
+}
+
+// What has changed beneath the top layers, as `painter.slip_in` or `painter.replay` takes it.
+type Cause = late_layer(Size) | stale_pixels(Mask, Rank)
+
+// Paints the changed pixels by the veil if it can, and otherwise by a replay. If it has replayed
+// stale pixels, it returns those that have no solid.
+inline fn Tile.paint_beneath(
+  edit self,
+  changed: Mask,
+  cause: Cause,
+  supplies: Supplies,
+  edit block: [Pixel],
+  edit coats: List<Coat>,
+) -> Mask? {
+  if @veil.paint(@layers.sorted, changed, @square, supplies, edit block) { return none }
+  var bare: Mask? = none
+  glazes = match cause {
+    :late_layer(position) =>
+      painter.slip_in(@layers.sorted, position, changed, @square, supplies, edit block, edit coats)
+    :stale_pixels(stale, painted) => {
+      bare = painter.replay(
+        @layers.sorted,
+        changed,
+        stale,
+        painted,
+        @square,
+        supplies,
+        edit block,
+        edit coats,
+      )
+      coats.size
+    }
+  }
+
+  @veil.note_replay(glazes)
   bare
 }
 
