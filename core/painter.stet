@@ -78,8 +78,32 @@ simd fn paint_sticker(
   screen.stick(edit block, mask, picture.value, square.left() - corner.x, square.top() - corner.y)
 }
 
-// Paints the layer at this position on a block that shows all the others. It's `visible` wherever
-// no later solid hides it. Returns how many glazes it had to go through.
+// The block has to show all the layers but the one at this position, which is `visible` wherever no
+// later solid hides it.
+pub spec fn can_slip_in(
+  stack: [Layer],
+  position: Size,
+  visible: Mask,
+  square: Square,
+  supplies: Supplies,
+  block: [Pixel],
+) -> Bool {
+  block.size == block_size
+    and is_opaque(square.paper)
+    and is_rising(stack)
+    and position < stack.size
+    and (every layer in stack { supplies.can_paint(layer, square) })
+    and (every spot: Spot {
+      block[spot] == shade(stack.without(position), spot, square.paper)
+    })
+    and every spot: Spot {
+      has(visible, spot)
+        == (stack[position].covers(spot)
+          and every later in stack[position + 1..] { not later.hides(spot) })
+    }
+}
+
+// Paints the layer at this position, and returns how many glazes it had to go through.
 internal inline fn slip_in(
   stack: [Layer],
   position: Size,
@@ -89,19 +113,7 @@ internal inline fn slip_in(
   edit block: [Pixel],
   edit coats: List<Coat>,
 ) -> Size {
-  proved require block.size == block_size and is_opaque(square.paper) and is_rising(stack)
-  proved require position < stack.size
-    and every layer in stack { supplies.can_paint(layer, square) }
-  proved require every spot: Spot {
-    block[spot] == shade(stack.without(position), spot, square.paper)
-  }
-
-  proved require every spot: Spot {
-    has(visible, spot)
-      == (stack[position].covers(spot)
-        and every later in stack[position + 1..] { not later.hides(spot) })
-  }
-
+  proved require can_slip_in(stack, position, visible, square, supplies, block)
   claim every spot: Spot { block[spot] == shade(stack, spot, square.paper) }
   claim every spot: Spot { has(visible, spot) or block[spot] == (old block)[spot] }
 

@@ -1,12 +1,11 @@
 // One square of the canvas.
 //
-// A tile keeps its layers in order. Each pixel's level is the position, from 1, of the newest
-// opaque layer, or "solid", that covers it. A solid that comes late takes just the pixels whose
-// level is below its own, so it slips beneath newer work.
+// A tile keeps its layers in order. An opaque layer, or "solid", that comes late takes just the
+// pixels that no newer solid covers, so it slips beneath newer work.
 //
 // A translucent layer, or "glaze", depends on what's beneath it. When that changes, the layers are
-// replayed on just those pixels, from the newest solid there upward. Where glazes lie deep, a
-// "veil" saves most of those replays.
+// replayed on just those pixels, from the newest solid there upward. sorted_layers.stet has the
+// caches that make both jobs quick.
 //
 // Once solids cover the whole tile, the layers beneath them are dropped. The rank of the oldest
 // layer that's kept is the tile's "floor". If an undo opens a hole down to it, the canvas digs up
@@ -16,26 +15,20 @@ part proofs/tile
 
 import ./areas { Area }
 import ./grid { Mask, Spot, has }
-import ./layers { Layer, MaskPool, is_rising }
+import ./layers { Layer, MaskPool }
 import ./painter { Coat, Supplies }
-import ./pile { Pile }
-import ./pixel_levels { PixelLevels }
 import ./pixels { Pixel, is_opaque, over }
 import ./scene { Part, Scene, Square }
 import ./screen { block_size }
 import ./proofs/stack { are_apart, are_distinct, is_hidden, laid, shade }
+import ./sorted_layers { Cause, SortedLayers }
 import ./stamps { Rank }
-import ./veil { Veil }
 
 pub type Tile {
   pub readonly square: Square,
-  // A layer is only left loose if newer solids hide all of it.
-  layers: Pile<Layer> = Pile {},
-  // A mark that goes on top doesn't need the levels, so they only catch up when a late one comes.
-  // They take account of the first `leveled` sorted layers.
-  levels: PixelLevels = PixelLevels.new(),
-  leveled: Size = 0,
-  veil: Veil = Veil.new(),
+  sorted: SortedLayers = SortedLayers.new(),
+  // A layer is only left loose, in no order, if newer solids hide all of it.
+  loose: List<Layer> = [],
   // Layers that wait for `finish`, newest first.
   pub readonly staged: List<Layer> = [],
   // The pixels that are wrong until `finish` replays the layers on them.
@@ -61,7 +54,7 @@ pub fn Tile.new(square: Square) -> Tile {
 }
 
 // Asks for the newest layers ahead of an `add`.
-pub inline fn Tile.prefetch(self) { @layers.sorted.prefetch(@layers.sorted.size - 1) }
+pub inline fn Tile.prefetch(self) { @sorted.layers.prefetch(@sorted.layers.size - 1) }
 
 // Paints a layer at once, and returns the pixels that no newer solid hides.
 internal inline fn Tile.add(
@@ -77,10 +70,9 @@ internal inline fn Tile.add(
     if has(result, spot) { layer.covers(spot) } else { block[spot] == (old block)[spot] }
   }
 
-  if layer.rank < @newest() { return @slip_in(layer, supplies, edit block, edit coats) }
+  if layer.rank < @sorted.newest() { return @slip_in(layer, supplies, edit block, edit coats) }
   mask = layer.mask_in(supplies.masks)
-  @layers.sorted.push(layer)
-  @veil.note_change(layer.rank)
+  @sorted.push(layer)
   proof stack.one_more_is_distinct((old self).all(), layer, @all())
   painter.paint(layer, mask, @square, supplies, edit block)
   mask
@@ -99,51 +91,31 @@ simd fn Tile.slip_in(
     if has(result, spot) { layer.covers(spot) } else { block[spot] == (old block)[spot] }
   }
 
-  @update_levels(supplies.masks)
-  position = layers.count_up_to(@layers.sorted, layer.rank)
-  hidden = @levels.above(position)
-  prove every spot: Spot {
-    has(hidden, spot) == is_hidden(@layers.sorted, layer.rank, spot)
-  }
-
+  @sorted.update_levels(supplies.masks)
+  (position, hidden) = @sorted.find_place(layer.rank)
   visible = grid.without(layer.mask_in(supplies.masks), hidden)
   if grid.is_empty(visible) {
-    @layers.loose.push(layer)
+    @loose.push(layer)
     proof stack.one_more_is_distinct((old self).all(), layer, @all())
     return visible
   }
 
-  @insert(layer, position, visible, hidden)
-  prove @layers.sorted.without(position) == old @layers.sorted
-  prove every spot: Spot { has(visible, spot) or block[spot] == @color(spot) } by {
-    stack.one_slips_in(@layers.sorted, position, spot, @square.paper)
-  }
-
-  _ = @paint_beneath(visible, :late_layer(position), supplies, edit block, edit coats)
-  visible
-}
-
-inline fn Tile.insert(edit self, layer: Layer, position: Size, visible: Mask, hidden: Mask) {
-  proved require @is_valid()
-    and @lacks(layer)
-    and position == layers.count_up_to(@layers.sorted, layer.rank)
-  proved require @leveled == @layers.sorted.size and @levels.has_room_for(@leveled + 1)
-  proved require every spot: Spot {
-    has(hidden, spot) == (@levels.at(spot) > position)
-      and has(visible, spot) == (layer.covers(spot) and not has(hidden, spot))
-  }
-
-  claim @has_added(layer, old self)
-  claim @layers.sorted
-    == (old @layers.sorted)[..position] + [layer] + (old @layers.sorted)[position..]
-
-  @layers.sorted.insert(position, layer)
-  @veil.note_change(layer.rank)
-  @levels.increment(hidden)
-  @leveled += 1
-  if layer.is_solid() { @levels.set(visible, position + 1) }
+  @sorted.insert(layer, position, visible, hidden)
   proof stack.one_more_is_distinct((old self).all(), layer, @all())
-  proof levels_make_way(old @levels, old @layers.sorted, layer, position, @levels, @layers.sorted)
+  prove @sorted.layers.without(position) == old @sorted.layers
+  prove every spot: Spot { has(visible, spot) or block[spot] == @color(spot) } by {
+    stack.one_slips_in(@sorted.layers, position, spot, @square.paper)
+  }
+
+  _ = @sorted.paint_beneath(
+    visible,
+    :late_layer(position),
+    @square,
+    supplies,
+    edit block,
+    edit coats,
+  )
+  visible
 }
 
 // Adds a layer that's no newer than any other since the last `finish`. Returns whether it's a new
@@ -168,7 +140,7 @@ internal inline fn Tile.restore(edit self, layer: Layer, masks: [Mask]) -> Bool 
   claim every spot: Spot { @is_stale(spot) == (old self).is_stale(spot) }
   claim if result { @is_covered() and layer.part.is_solid }
 
-  @layers.loose.push(layer)
+  @loose.push(layer)
   proof stack.one_more_is_distinct((old self).all(), layer, @all())
   close(edit @open, layer, masks)
 }
@@ -189,7 +161,7 @@ inline fn close(edit open: Mask, layer: Layer, masks: [Mask]) -> Bool {
   grid.is_empty(open)
 }
 
-pub inline fn Tile.is_crowded(self) -> Bool { @layers.sorted.size + @layers.loose.size >= @limit }
+pub inline fn Tile.is_crowded(self) -> Bool { @sorted.layers.size + @loose.size >= @limit }
 
 // Drops the layers that solids have buried, on a tile that's finished.
 internal simd fn Tile.bury(edit self, edit floor: Rank, edit pool: MaskPool) {
@@ -198,13 +170,13 @@ internal simd fn Tile.bury(edit self, edit floor: Rank, edit pool: MaskPool) {
   claim floor >= old floor and @has_dropped_below(floor, old self, pool, old pool)
 
   var open = copy @on_canvas
-  below_margin = @layers.sorted[..max(@layers.sorted.size - undo_margin, 0)]
+  below_margin = @sorted.layers[..max(@sorted.layers.size - undo_margin, 0)]
   layers.prefetch_top(below_margin, pool.masks)
   for at, layer in reverse below_margin {
     invariant floor == old floor
     invariant every spot: Spot {
       if @square.has(spot) {
-        has(open, spot) or any i in at..below_margin.size { @layers.sorted[i].hides(spot) }
+        has(open, spot) or any i in at..below_margin.size { @sorted.layers[i].hides(spot) }
       }
     }
 
@@ -216,7 +188,7 @@ internal simd fn Tile.bury(edit self, edit floor: Rank, edit pool: MaskPool) {
   }
 
   @drop_below(floor, edit pool)
-  count = @layers.sorted.size + @layers.loose.size
+  count = @sorted.layers.size + @loose.size
   @limit = count + max(count / 2, min_growth)
 }
 
@@ -225,20 +197,13 @@ internal fn Tile.drop_below(edit self, floor: Rank, edit pool: MaskPool) {
   proved require every layer in @staged { layer.rank >= floor }
   claim @has_dropped_below(floor, old self, pool, old pool)
 
-  count = @layers.sorted.find_where(layer => layer.rank >= floor) else @layers.sorted.size
+  count = @sorted.layers.find_where(layer => layer.rank >= floor) else @sorted.layers.size
   proof lists_share_nothing(self, count)
-  pool.release_below(floor, @layers.sorted[..count])
-  pool.release_below(floor, @layers.loose)
-  if count > 0 {
-    @veil.note_change(@layers.sorted[count - 1].rank)
-    @layers.sorted.remove_range(0, count)
-    @forget_levels_from(0)
-  }
-
-  @layers.loose.retain(layer => layer.rank >= floor)
+  pool.release_below(floor, @sorted.layers[..count])
+  pool.release_below(floor, @loose)
+  @sorted.remove_oldest(count)
+  @loose.retain(layer => layer.rank >= floor)
   proof buried_layers_are_not_missed(old self, floor, self)
-  prove @has_levels()
-
   prove every layer: Layer {
     @has(layer) == ((old self).has(layer) and layer.rank >= floor)
   }
@@ -269,7 +234,7 @@ internal simd fn Tile.remove(edit self, rank: Rank, edit pool: MaskPool) -> Bool
   @remove_staged(rank, edit gone, edit pool)
   position = @remove_sorted(rank, edit gone, edit pool)
   @remove_loose(rank, edit pool)
-  drop_hidden(edit gone, @layers.sorted[position..], pool.masks)
+  drop_hidden(edit gone, @sorted.layers[position..], pool.masks)
   is_stale = not grid.is_empty(gone)
   if is_stale { @stale = grid.union(@stale, gone) }
   proof removed_layers_leave_stale_pixels(old self, rank, self)
@@ -304,43 +269,31 @@ inline fn Tile.remove_staged(edit self, rank: Rank, edit gone: Mask, edit pool: 
 
 // Returns where the layers were.
 inline fn Tile.remove_sorted(edit self, rank: Rank, edit gone: Mask, edit pool: MaskPool) -> Size {
-  proved require @owns_masks_in(pool) and is_rising(@layers.sorted) and @has_levels()
-  proved require @veil.fits(@layers.sorted)
-  claim @veil.fits(@layers.sorted)
-  claim @owns_masks_in(pool)
-    and pool.keeps_all_but(@square, old pool)
-    and is_rising(@layers.sorted)
-    and @has_levels()
-  claim is_without(rank, @layers.sorted, old @layers.sorted)
-    and has_gone(gone, old gone, old @layers.sorted, rank)
-  claim result <= @layers.sorted.size
-    and every layer in @layers.sorted[result..] { layer.rank > rank }
+  proved require @owns_masks_in(pool)
+  claim @owns_masks_in(pool) and pool.keeps_all_but(@square, old pool)
+  claim is_without(rank, @sorted.layers, old @sorted.layers)
+    and has_gone(gone, old gone, old @sorted.layers, rank)
+  claim result <= @sorted.layers.size
+    and every layer in @sorted.layers[result..] { layer.rank > rank }
 
-  var position = layers.count_up_to(@layers.sorted, rank)
+  var position = layers.count_up_to(@sorted.layers, rank)
   spec end = position
-  while position > 0 and @layers.sorted[position - 1].rank == rank {
-    invariant @owns_masks_in(pool) and pool.keeps_all_but(@square, old pool) and @has_levels()
-    invariant @veil.fits(@layers.sorted)
+  while position > 0 and @sorted.layers[position - 1].rank == rank {
+    invariant @owns_masks_in(pool) and pool.keeps_all_but(@square, old pool)
     invariant position <= end
-      and @layers.sorted == (old @layers.sorted)[..position] + (old @layers.sorted)[end..]
-    invariant every i in position..end { (old @layers.sorted)[i].rank == rank }
+      and @sorted.layers == (old @sorted.layers)[..position] + (old @sorted.layers)[end..]
+    invariant every i in position..end { (old @sorted.layers)[i].rank == rank }
     invariant every spot: Spot {
       has(gone, spot)
-        == (has(old gone, spot) or any i in position..end { (old @layers.sorted)[i].covers(spot) })
+        == (has(old gone, spot) or any i in position..end { (old @sorted.layers)[i].covers(spot) })
     }
 
     position -= 1
-    spec before = self
-    layer = @layers.sorted.remove(position)
-    proof stack.one_less_is_distinct(before.all(), layer, @all())
-    prove if position >= @leveled {
-      @layers.sorted[..@leveled] == before.layers.sorted[..@leveled]
-    }
-
+    spec before = @all()
+    layer = @sorted.remove(position)
+    proof stack.one_less_is_distinct(before, layer, @all())
     gone = grid.union(gone, layer.mask_in(pool.masks))
     pool.release(layer)
-    @forget_levels_from(position)
-    @veil.note_change(rank)
   }
 
   position
@@ -349,15 +302,15 @@ inline fn Tile.remove_sorted(edit self, rank: Rank, edit gone: Mask, edit pool: 
 inline fn Tile.remove_loose(edit self, rank: Rank, edit pool: MaskPool) {
   proved require @owns_masks_in(pool)
   claim @owns_masks_in(pool) and pool.keeps_all_but(@square, old pool)
-  claim is_without(rank, @layers.loose, old @layers.loose)
+  claim is_without(rank, @loose, old @loose)
 
-  while @layers.loose.find_last_where(layer => layer.rank == rank) is some(at) {
+  while @loose.find_last_where(layer => layer.rank == rank) is some(at) {
     invariant @owns_masks_in(pool) and pool.keeps_all_but(@square, old pool)
-    invariant every layer in @layers.loose { (old @layers.loose).has(layer) }
-    invariant every layer in old @layers.loose { layer.rank == rank or @layers.loose.has(layer) }
+    invariant every layer in @loose { (old @loose).has(layer) }
+    invariant every layer in old @loose { layer.rank == rank or @loose.has(layer) }
 
     spec before = @all()
-    found = @layers.loose.swap_remove(at)
+    found = @loose.swap_remove(at)
     proof stack.one_less_is_distinct(before, found, @all())
     pool.release(found)
   }
@@ -414,23 +367,26 @@ internal simd fn Tile.finish(
     }
   }
 
-  painted = @newest()
-  if @staged.last() is some(oldest) and oldest.rank < painted { @update_levels(supplies.masks) }
+  painted = @sorted.newest()
+  if @staged.last() is some(oldest) and oldest.rank < painted {
+    @sorted.update_levels(supplies.masks)
+  }
+
   (stale, changed) = @survey(supplies.masks)
   spec before = self
   @stale = grid.no_pixels
-  @layers.loose.append(@staged.take())
+  @loose.append(@staged.take())
   prove every spot: Spot { has(changed, spot) or block[spot] == @color(spot) }
   area = areas.around(changed, @square) else return Finished { area: none, has_holes: false }
   @settle()
-  proof stack.more_layers_hide_more(before.layers.sorted, @layers.sorted)
-  proof stack.more_layers_hide_more(before.layers.loose, @layers.sorted)
-  proof stack.more_layers_hide_more(before.staged, @layers.sorted)
-  prove every layer in @layers.sorted { layer.rank >= floor } by { prove @layers.sorted.has(layer) }
+  proof stack.more_layers_hide_more(before.sorted.layers, @sorted.layers)
+  proof stack.more_layers_hide_more(before.loose, @sorted.layers)
+  proof stack.more_layers_hide_more(before.staged, @sorted.layers)
+  prove every layer in @sorted.layers { layer.rank >= floor } by { prove @sorted.layers.has(layer) }
   prove every spot: Spot {
     has(stale, spot)
       or is_ready_to_replay(
-        @layers.sorted,
+        @sorted.layers,
         painted,
         has(changed, spot),
         spot,
@@ -438,13 +394,13 @@ internal simd fn Tile.finish(
         block[spot],
       )
   } by {
-    settling_shows_nothing_new(before, @layers.sorted, has(changed, spot), spot, block[spot])
+    settling_shows_nothing_new(before, @sorted.layers, has(changed, spot), spot, block[spot])
   }
 
   bare = @repaint(changed, stale, painted, floor, supplies, edit block, edit coats)
   prove every spot: Spot {
     if floor > 0 and @square.has(spot) {
-      has(bare, spot) or is_hidden(@layers.sorted, floor - 1, spot)
+      has(bare, spot) or is_hidden(@sorted.layers, floor - 1, spot)
     }
   }
 
@@ -453,8 +409,8 @@ internal simd fn Tile.finish(
   Finished { area, has_holes }
 }
 
-// Paints the changed pixels as `painter.replay` does, by the veil if it can. If there's a floor, it
-// returns the stale pixels that have no solid.
+// Paints the changed pixels as `painter.replay` does. If there's a floor, it returns the stale
+// pixels that have no solid.
 inline fn Tile.repaint(
   edit self,
   changed: Mask,
@@ -465,11 +421,10 @@ inline fn Tile.repaint(
   edit block: [Pixel],
   edit coats: List<Coat>,
 ) -> Mask {
-  spec sorted = old @layers.sorted
+  spec sorted = old @sorted.layers
 
   proved require painter.can_replay(sorted, changed, stale, painted, @square, supplies, block)
-  proved require are_distinct(sorted) and @veil.fits(sorted)
-  claim @veil.fits(sorted)
+  proved require are_distinct(sorted)
   claim every spot: Spot {
     block[spot] == if has(changed, spot) { @color(spot) } else { (old block)[spot] }
   }
@@ -482,52 +437,19 @@ inline fn Tile.repaint(
 
   // With nothing stale, the new layers all go on top.
   if grid.is_empty(stale) {
-    all = @layers.sorted
+    all = @sorted.layers
     return painter.replay(all, changed, stale, painted, @square, supplies, edit block, edit coats)
   }
 
   cause = Cause.stale_pixels(stale, painted)
-  if @paint_beneath(changed, cause, supplies, edit block, edit coats) is some(bare) { return bare }
-  var holes = stale
-  if floor > stamps.paper_rank { drop_hidden(edit holes, @layers.sorted, supplies.masks) }
-  holes
-}
-
-// What has changed beneath the top layers, as `painter.slip_in` or `painter.replay` takes it.
-type Cause = late_layer(Size) | stale_pixels(Mask, Rank)
-
-// Paints the changed pixels by the veil if it can, and otherwise by a replay. If it has replayed
-// stale pixels, it returns those that have no solid.
-inline fn Tile.paint_beneath(
-  edit self,
-  changed: Mask,
-  cause: Cause,
-  supplies: Supplies,
-  edit block: [Pixel],
-  edit coats: List<Coat>,
-) -> Mask? {
-  if @veil.paint(@layers.sorted, changed, @square, supplies, edit block) { return none }
-  var bare: Mask? = none
-  glazes = match cause {
-    :late_layer(position) =>
-      painter.slip_in(@layers.sorted, position, changed, @square, supplies, edit block, edit coats)
-    :stale_pixels(stale, painted) => {
-      bare = painter.replay(
-        @layers.sorted,
-        changed,
-        stale,
-        painted,
-        @square,
-        supplies,
-        edit block,
-        edit coats,
-      )
-      coats.size
-    }
+  if @sorted.paint_beneath(changed, cause, @square, supplies, edit block, edit coats)
+      is some(bare) {
+    return bare
   }
 
-  @veil.note_replay(glazes)
-  bare
+  var holes = stale
+  if floor > stamps.paper_rank { drop_hidden(edit holes, @sorted.layers, supplies.masks) }
+  holes
 }
 
 // Returns the pixels that have to be replayed from their newest solid, and then those together with
@@ -539,7 +461,7 @@ inline fn Tile.survey(self, masks: [Mask]) -> (Mask, Mask) {
   }
 
   var stale = @stale, on_top = grid.no_pixels
-  painted = @newest()
+  painted = @sorted.newest()
   for done, layer in @staged {
     invariant every spot: Spot {
       @is_surveyed(@staged[..done], has(stale, spot), has(stale, spot) or has(on_top, spot), spot)
@@ -549,13 +471,7 @@ inline fn Tile.survey(self, masks: [Mask]) -> (Mask, Mask) {
     if layer.rank > painted {
       on_top = grid.union(on_top, mask)
     } else if not grid.is_empty(grid.without(mask, stale)) {
-      hidden = @levels.above(layers.count_up_to(@layers.sorted, layer.rank))
-      prove every spot: Spot {
-        if has(hidden, spot) { is_hidden(@layers.sorted, layer.rank, spot) }
-      } by {
-        levels_tell_what_is_hidden(self, layer.rank, spot)
-      }
-
+      (_, hidden) = @sorted.find_place(layer.rank)
       stale = grid.union(stale, grid.without(mask, hidden))
     }
   }
@@ -564,58 +480,9 @@ inline fn Tile.survey(self, masks: [Mask]) -> (Mask, Mask) {
 }
 
 inline fn Tile.settle(edit self) {
-  proved require are_distinct(@all())
-    and is_rising(@layers.sorted)
-    and @has_levels()
-    and @veil.fits(@layers.sorted)
-    and @staged.is_empty()
-  claim are_distinct(@layers.sorted)
-    and is_rising(@layers.sorted)
-    and @has_levels()
-    and @veil.fits(@layers.sorted)
-    and @layers.loose.is_empty()
-  claim every layer: Layer { @layers.sorted.has(layer) == (old self).has(layer) }
+  proved require are_distinct(@all()) and @staged.is_empty()
+  claim are_distinct(@sorted.layers) and @loose.is_empty()
+  claim every layer: Layer { @sorted.layers.has(layer) == (old self).has(layer) }
 
-  for done, layer in @layers.loose {
-    invariant @veil.fits(@layers.sorted)
-    invariant every i in 0..done { not @veil.depends_on(@layers.loose[i].rank) }
-
-    @veil.note_change(layer.rank)
-  }
-
-  kept = @layers.settle()
-  @forget_levels_from(kept)
+  if not @loose.is_empty() { @sorted.merge(@loose.take()) }
 }
-
-// Also makes room for one more layer's level.
-inline fn Tile.update_levels(edit self, masks: [Mask]) {
-  proved require @has_levels() and every layer in @layers.sorted { layers.has_mask(masks, layer) }
-  claim @has_levels() and @leveled == @layers.sorted.size and @levels.has_room_for(@leveled + 1)
-
-  @levels.make_room(@layers.sorted.size + 1)
-  for layer in @layers.sorted[@leveled..] {
-    if layer.is_solid() { layers.prefetch(masks, layer.slot) }
-  }
-
-  for position in @leveled..@layers.sorted.size {
-    invariant every spot: Spot { is_level(@levels.at(spot), @layers.sorted[..position], spot) }
-
-    layer = @layers.sorted[position]
-    if layer.is_solid() { @levels.set(layer.mask_in(masks), position + 1) }
-  }
-
-  @leveled = @layers.sorted.size
-}
-
-// Call this when the sorted layers from this position on have moved. If those were all glazes, the
-// levels are still right for the rest.
-inline fn Tile.forget_levels_from(edit self, position: Size) {
-  if position >= @leveled { return }
-  if grid.is_empty(@levels.above(position)) {
-    @leveled = position
-  } else {
-    (@levels, @leveled) = (PixelLevels.new(), 0)
-  }
-}
-
-inline fn Tile.newest(self) -> Rank { @layers.sorted.last()?.rank else stamps.paper_rank }

@@ -2,22 +2,19 @@
 
 part of tile
 
-pub spec fn Tile.all(self) -> [Layer] { @layers.sorted + @layers.loose + @staged }
+pub spec fn Tile.all(self) -> [Layer] { @sorted.layers + @loose + @staged }
 
 pub spec fn Tile.has(self, layer: Layer) -> Bool {
-  @layers.sorted.has(layer) or @layers.loose.has(layer) or @staged.has(layer)
+  @sorted.layers.has(layer) or @loose.has(layer) or @staged.has(layer)
 }
 
 pub spec fn Tile.is_stale(self, spot: Spot) -> Bool { has(@stale, spot) }
-pub spec fn Tile.color(self, spot: Spot) -> Pixel { shade(@layers.sorted, spot, @square.paper) }
+pub spec fn Tile.color(self, spot: Spot) -> Pixel { shade(@sorted.layers, spot, @square.paper) }
 
 // What's true of a tile between any two calls.
 pub spec fn Tile.is_valid(self) -> Bool {
   is_opaque(@square.paper)
     and are_distinct(@all())
-    and is_rising(@layers.sorted)
-    and @has_levels()
-    and @veil.fits(@layers.sorted)
     and @is_staging()
     and (every layer: Layer {
       if @has(layer) { layer.part.square == @square }
@@ -25,27 +22,13 @@ pub spec fn Tile.is_valid(self) -> Bool {
     and (every spot: Spot {
       if @is_stale(spot) { @square.has(spot) }
     })
-    and every layer in @layers.loose {
+    and every layer in @loose {
       every spot: Spot {
         if layer.covers(spot) {
-          @is_stale(spot) or is_hidden(@layers.sorted, layer.rank, spot)
+          @is_stale(spot) or is_hidden(@sorted.layers, layer.rank, spot)
         }
       }
     }
-}
-
-spec fn Tile.has_levels(self) -> Bool {
-  @leveled <= @layers.sorted.size
-    and every spot: Spot { is_level(@levels.at(spot), @layers.sorted[..@leveled], spot) }
-}
-
-// Whether this is the position, from 1, of the last solid on the pixel, or 0 if there's none.
-spec fn is_level(level: Int, sorted: [Layer], spot: Spot) -> Bool {
-  opaque
-
-  0 <= level <= sorted.size
-    and (level == 0 or sorted[level - 1].hides(spot))
-    and every i in level..sorted.size { not sorted[i].hides(spot) }
 }
 
 spec fn Tile.is_staging(self) -> Bool {
@@ -77,13 +60,13 @@ pub spec fn Tile.is_covered(self) -> Bool {
 }
 
 spec fn Tile.has_solid_on(self, spot: Spot) -> Bool {
-  is_hidden(@layers.sorted, -1, spot) or is_hidden(@layers.loose, -1, spot)
+  is_hidden(@sorted.layers, -1, spot) or is_hidden(@loose, -1, spot)
 }
 
 // Whether `finish` will paint the pixel without looking at what's there.
 spec fn Tile.is_pending(self, spot: Spot) -> Bool {
   @is_stale(spot) or any layer in @staged {
-    layer.hides(spot) and not is_hidden(@layers.sorted, layer.rank, spot)
+    layer.hides(spot) and not is_hidden(@sorted.layers, layer.rank, spot)
   }
 }
 
@@ -103,7 +86,7 @@ pub spec fn Tile.rests_on(self, floor: Int) -> Bool {
   every spot: Spot {
     if floor > stamps.paper_rank and @square.has(spot) {
       @is_stale(spot)
-        or is_hidden(@layers.sorted, floor - 1, spot)
+        or is_hidden(@sorted.layers, floor - 1, spot)
         or is_hidden(@staged, floor - 1, spot)
     }
   }
@@ -201,8 +184,8 @@ spec fn Tile.is_surveyed(
     and every layer in staged {
       if layer.covers(spot) {
         is_stale
-          or is_hidden(@layers.sorted, layer.rank, spot)
-          or (is_changed and layer.rank > @newest())
+          or is_hidden(@sorted.layers, layer.rank, spot)
+          or (is_changed and layer.rank > @sorted.newest())
       }
     }
 }
@@ -220,49 +203,15 @@ spec fn is_ready_to_replay(
     or pixel == shade(sorted[..layers.count_up_to(sorted, painted)], spot, paper)
 }
 
-proof fn levels_tell_what_is_hidden(tile: Tile, rank: Rank, spot: Spot) {
-  spec sorted = tile.layers.sorted
-  spec is_above = tile.levels.at(spot) > layers.count_up_to(sorted, rank)
-
-  require tile.has_levels() and is_rising(sorted)
-
-  claim if is_above { is_hidden(sorted, rank, spot) }
-  claim if tile.leveled == sorted.size and is_hidden(sorted, rank, spot) { is_above }
-}
-
-proof fn levels_make_way(
-  was: PixelLevels,
-  before: [Layer],
-  layer: Layer,
-  position: Size,
-  now: PixelLevels,
-  after: [Layer],
-) {
-  require position <= before.size and after == before[..position] + [layer] + before[position..]
-  require every spot: Spot { is_level(was.at(spot), before, spot) }
-  require every spot: Spot {
-    now.at(spot)
-      == if was.at(spot) > position {
-        was.at(spot) + 1
-      } else if layer.hides(spot) {
-        position + 1
-      } else {
-        was.at(spot)
-      }
-  }
-
-  claim every spot: Spot { is_level(now.at(spot), after, spot) }
-}
-
 proof fn lists_share_nothing(tile: Tile, count: Size) {
-  require are_distinct(tile.all()) and count <= tile.layers.sorted.size
-  claim are_distinct(tile.layers.sorted[..count]) and are_distinct(tile.layers.loose)
-  claim every a in tile.layers.sorted {
-    every b in tile.layers.loose { a.part != b.part }
+  require are_distinct(tile.all()) and count <= tile.sorted.layers.size
+  claim are_distinct(tile.sorted.layers[..count]) and are_distinct(tile.loose)
+  claim every a in tile.sorted.layers {
+    every b in tile.loose { a.part != b.part }
   }
 
-  stack.fewer_are_distinct(tile.layers.sorted[..count], tile.all())
-  stack.fewer_are_distinct(tile.layers.loose, tile.all())
+  stack.fewer_are_distinct(tile.sorted.layers[..count], tile.all())
+  stack.fewer_are_distinct(tile.loose, tile.all())
 }
 
 pub proof fn stays_covered(before: Tile, after: Tile) {
@@ -275,8 +224,8 @@ pub proof fn stays_covered(before: Tile, after: Tile) {
 }
 
 proof fn sorted_is_a_stack(tile: Tile) {
-  require are_distinct(tile.all()) and is_rising(tile.layers.sorted)
-  claim stack.is_stack(tile.layers.sorted)
+  require are_distinct(tile.all())
+  claim stack.is_stack(tile.sorted.layers)
 }
 
 proof fn buried_layers_are_not_missed(before: Tile, floor: Rank, after: Tile) {
@@ -284,15 +233,15 @@ proof fn buried_layers_are_not_missed(before: Tile, floor: Rank, after: Tile) {
   require after.square == before.square
     and after.staged == before.staged
     and after.stale == before.stale
-  require stack.is_part_of(after.all(), before.all()) and is_rising(after.layers.sorted)
+  require stack.is_part_of(after.all(), before.all())
   require every layer: Layer {
-    after.layers.sorted.has(layer) == (before.layers.sorted.has(layer) and layer.rank >= floor)
+    after.sorted.layers.has(layer) == (before.sorted.layers.has(layer) and layer.rank >= floor)
   }
 
   claim are_distinct(after.all()) and after.looks_like(before) and after.rests_on(floor)
 
   stack.fewer_are_distinct(after.all(), before.all())
-  stack.more_layers_hide_more(after.layers.sorted, before.layers.sorted)
+  stack.more_layers_hide_more(after.sorted.layers, before.sorted.layers)
   prove every spot: Spot {
     if before.is_pending(spot) { after.is_pending(spot) }
   }
@@ -302,19 +251,19 @@ proof fn buried_layers_are_not_missed(before: Tile, floor: Rank, after: Tile) {
   } by {
     // A pixel that isn't pending has a solid above the floor, so it never showed what's dropped.
     prove if floor > 0 and before.square.has(spot) {
-      is_hidden(before.layers.sorted, floor - 1, spot)
+      is_hidden(before.sorted.layers, floor - 1, spot)
     }
 
     stack.only_what_shows_counts(
-      before.layers.sorted, after.layers.sorted, spot, before.square.paper,
+      before.sorted.layers, after.sorted.layers, spot, before.square.paper,
     )
   }
 }
 
 proof fn removed_layers_leave_stale_pixels(before: Tile, rank: Rank, after: Tile) {
   require before.is_valid() and after.square == before.square
-  require are_distinct(after.all()) and is_rising(after.layers.sorted)
-  require is_without(rank, after.layers.sorted, before.layers.sorted)
+  require are_distinct(after.all())
+  require is_without(rank, after.sorted.layers, before.sorted.layers)
     and is_without(rank, after.staged, before.staged)
   require every spot: Spot {
     if before.is_stale(spot) { after.is_stale(spot) }
@@ -322,10 +271,10 @@ proof fn removed_layers_leave_stale_pixels(before: Tile, rank: Rank, after: Tile
 
   require every layer: Layer {
     every spot: Spot {
-      if (before.layers.sorted.has(layer) or before.staged.has(layer))
+      if (before.sorted.layers.has(layer) or before.staged.has(layer))
           and layer.rank == rank
           and layer.covers(spot) {
-        after.is_stale(spot) or is_hidden(after.layers.sorted, rank, spot)
+        after.is_stale(spot) or is_hidden(after.sorted.layers, rank, spot)
       }
     }
   }
@@ -335,19 +284,19 @@ proof fn removed_layers_leave_stale_pixels(before: Tile, rank: Rank, after: Tile
     if before.rests_on(floor) { after.rests_on(floor) }
   }
 
-  claim every layer in before.layers.loose {
+  claim every layer in before.loose {
     every spot: Spot {
       if layer.covers(spot) {
-        after.is_stale(spot) or is_hidden(after.layers.sorted, layer.rank, spot)
+        after.is_stale(spot) or is_hidden(after.sorted.layers, layer.rank, spot)
       }
     }
   }
 
   sorted_is_a_stack(before)
-  stack.more_layers_hide_more(after.layers.sorted, before.layers.sorted)
+  stack.more_layers_hide_more(after.sorted.layers, before.sorted.layers)
   prove every layer in before.staged {
     every spot: Spot {
-      if layer.hides(spot) and not is_hidden(before.layers.sorted, layer.rank, spot) {
+      if layer.hides(spot) and not is_hidden(before.sorted.layers, layer.rank, spot) {
         after.is_pending(spot)
       }
     }
@@ -357,7 +306,7 @@ proof fn removed_layers_leave_stale_pixels(before: Tile, rank: Rank, after: Tile
     after.is_stale(spot) or after.color(spot) == before.color(spot)
   } by {
     stack.only_what_shows_counts(
-      before.layers.sorted, after.layers.sorted, spot, before.square.paper,
+      before.sorted.layers, after.sorted.layers, spot, before.square.paper,
     )
   }
 }
@@ -374,30 +323,37 @@ proof fn settling_shows_nothing_new(
   require tile.is_pending(spot) or pixel == tile.color(spot)
   require settled.size <= Size.max_items()
   require stack.is_stack(settled) and every layer: Layer { settled.has(layer) == tile.has(layer) }
-  claim is_ready_to_replay(settled, tile.newest(), is_changed, spot, tile.square.paper, pixel)
+  claim is_ready_to_replay(
+    settled,
+    tile.sorted.newest(),
+    is_changed,
+    spot,
+    tile.square.paper,
+    pixel,
+  )
 
-  if is_changed and is_hidden(settled, tile.newest(), spot) { return }
+  if is_changed and is_hidden(settled, tile.sorted.newest(), spot) { return }
   prove pixel == tile.color(spot)
-  stack.more_layers_hide_more(tile.layers.sorted, settled)
+  stack.more_layers_hide_more(tile.sorted.layers, settled)
   prove every layer in settled {
     if layer.covers(spot) {
-      tile.layers.sorted.has(layer)
-        or is_hidden(tile.layers.sorted, layer.rank, spot)
-        or (is_changed and layer.rank > tile.newest())
+      tile.sorted.layers.has(layer)
+        or is_hidden(tile.sorted.layers, layer.rank, spot)
+        or (is_changed and layer.rank > tile.sorted.newest())
     }
   }
 
   if not is_changed {
-    stack.only_what_shows_counts(tile.layers.sorted, settled, spot, tile.square.paper)
+    stack.only_what_shows_counts(tile.sorted.layers, settled, spot, tile.square.paper)
     return
   }
 
-  spec low = settled[..layers.count_up_to(settled, tile.newest())]
+  spec low = settled[..layers.count_up_to(settled, tile.sorted.newest())]
   prove every layer: Layer {
-    low.has(layer) == (tile.has(layer) and layer.rank <= tile.newest())
+    low.has(layer) == (tile.has(layer) and layer.rank <= tile.sorted.newest())
   }
 
-  stack.only_what_shows_counts(tile.layers.sorted, low, spot, tile.square.paper)
+  stack.only_what_shows_counts(tile.sorted.layers, low, spot, tile.square.paper)
 }
 
 pub proof fn tile_shows_the_scene(
@@ -426,7 +382,7 @@ pub proof fn tile_shows_the_scene(
 
   claim block[spot] == tile.square.painted(scene, stamps.last_rank, spot)
 
-  spec sorted = tile.layers.sorted
+  spec sorted = tile.sorted.layers
   prove every layer in sorted { tile.has(layer) }
   prove every rank: Rank {
     if rank >= floor and scene.get(rank) is some(mark) and tile.square.is_reached(mark, spot) {

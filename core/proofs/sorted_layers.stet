@@ -1,0 +1,47 @@
+// What it means for the caches to be right, and a lemma about that.
+
+part of sorted_layers
+
+spec fn Caches.fit(self, sorted: [Layer]) -> Bool {
+  @leveled <= sorted.size
+    and @veil.fits(sorted)
+    and every spot: Spot { is_level(@levels.at(spot), sorted[..@leveled], spot) }
+}
+
+// Whether the levels take account of every layer, and have room for one more.
+pub spec fn SortedLayers.is_leveled(self) -> Bool {
+  @caches.leveled == @layers.size and @caches.levels.has_room_for(@layers.size + 1)
+}
+
+// Whether this is the position, from 1, of the last solid on the pixel, or 0 if there's none.
+spec fn is_level(level: Int, sorted: [Layer], spot: Spot) -> Bool {
+  opaque
+
+  0 <= level <= sorted.size
+    and (level == 0 or sorted[level - 1].hides(spot))
+    and every i in level..sorted.size { not sorted[i].hides(spot) }
+}
+
+proof fn levels_make_way(
+  was: PixelLevels,
+  before: [Layer],
+  layer: Layer,
+  position: Size,
+  now: PixelLevels,
+  after: [Layer],
+) {
+  require position <= before.size and after == before[..position] + [layer] + before[position..]
+  require every spot: Spot { is_level(was.at(spot), before, spot) }
+  require every spot: Spot {
+    now.at(spot)
+      == if was.at(spot) > position {
+        was.at(spot) + 1
+      } else if layer.hides(spot) {
+        position + 1
+      } else {
+        was.at(spot)
+      }
+  }
+
+  claim every spot: Spot { is_level(now.at(spot), after, spot) }
+}
