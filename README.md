@@ -161,7 +161,7 @@ These are all the bytes sent both ways, lost or not, in packets of up to 340. In
 | A 128 x 128 sticker of random pixels, placed 50 times | 80,400 | 7 |
 | After both restart, one of those undone and another placed | 920 | 7 |
 
-If the connection drops after every 10 packets each way, and loses the last, that sticker takes 27 contacts. With 20 each way it takes 13. If each contact carries one packet each way, and both hosts try again at every one, its sender sends 78,000 bytes. A device on the release of 2027-01-08 still catches up, but its own tries cost more, and it may miss a restart. `sh test/costs.sh` prints the costs of the long drawings.
+If the connection drops after every 10 packets each way, and loses the last, that sticker takes 27 contacts. With 20 each way it takes 13. If each contact carries one packet each way, and both hosts try again at every one, its sender sends 78,000 bytes. A device on the earlier release, whose link is in tests/earlier, still catches up, but its own tries cost more, and it may miss a restart. `sh test/costs.sh` prints the costs of the long drawings.
 
 Catching up on 100,000 mostly opaque marks takes 0.5 to 1.2 s of computing, for both sides together. When a picture arrives, each sticker that was waiting for it briefly has its own copy, as in `history`.
 
@@ -208,7 +208,7 @@ That's a long voyage of 100,000 marks on a 1920 x 1080 canvas, with every return
 
 The run peaks at about 400 MB. Most of that is the history and its bytes, in which each sticker has its own copy of its picture.
 
-bench/main.stet times other orders of arrival, and bench/unusual.stet times tiny drawings, dots, long runs of undo and crowded spots.
+bench/arrival_orders.stet times other orders of arrival, and bench/unusual.stet times tiny drawings, dots, long runs of undo and crowded spots.
 
 ### Beneath translucent strokes
 `sh test/glazes.sh` times catching up on 100,000 strokes of random colors, with alpha 128 and radius 30, on 640 x 480. The hosts hand in one 340-byte packet at a time, and the times are for both sides together.
@@ -257,7 +257,7 @@ For each stamp, one message *counts*: the last of that mark's draw, undos and re
 - **The brush's shape is only tested.** The proofs take the pixels of a stroke or an eraser from the code in core/spans.stet and core/steps.stet, so they would still hold if those were the wrong pixels, or none. test/brushes.sh compares every shape in the built-in table, and some segments of every radius, with a plain painter (tests/plain.stet), and core/spans.tests compares the edges of random segments. A sticker's pixels are proved in full.
 - **How large the areas are is only tested.** They're boxes around the pixels where a mark was added, undone or redone and no newer opaque one hides it, whether or not those changed. The claims would allow the whole canvas.
 - **That the bytes are Stet's standard format is only tested,** against its own writer and reader. So is that `decode` refuses what that reader refuses.
-- **That links catch up, add only what the other side had, and are only in step when they should be, is only tested.** test/storms.sh checks those in 5,000 random runs, with restarts, stale packets, and losses at random and in patterns, and in 5,000 more with a device on the release of 2027-01-08. One step is proved, in core/contact.stet: taking in a packet's header never leaves a side in step with any total but that header's. test/crossings.sh checks that tries and late packets don't resend a picture that's known to have arrived. It's also only tested that a mark crosses a link unchanged, that a good packet is accepted, that one for another drawing is refused, and what it all costs.
+- **That links catch up, add only what the other side had, and are only in step when they should be, is only tested.** test/storms.sh checks those in 5,000 random runs, with restarts, stale packets, and losses at random and in patterns, and in 5,000 more with a device on the earlier release. One step is proved, in core/contact.stet: taking in a packet's header never leaves a side in step with any total but that header's. test/crossings.sh checks that tries and late packets don't resend a picture that's known to have arrived. It's also only tested that a mark crosses a link unchanged, that a good packet is accepted, that one for another drawing is refused, and what it all costs.
 - **Reading a packet's bytes is proved never to panic, but acting on them is only tested,** by core/link.tests, with nonsense under a sound checksum.
 - **Of the public calls, only `decode` and `pixel` are proved never to panic.** In the other calls, indexes and sums are checked at run time. test/edges.sh plays random histories at the limits of every type.
 - **Nothing is proved about time or memory.** test/digs.sh times the undos that uncover a large drawing, test/glazes.sh times what arrives beneath translucent strokes, and core/canvas.tests checks that the masks of buried and undone marks are used again.

@@ -1,7 +1,5 @@
 #!/bin/sh
 # Plays links through random losses, repeats, delays and restarts.
-set -e
-folder=$(mktemp -d)
-trap 'rm -rf "$folder"' EXIT
-stet build tests/storms.stet -o "$folder/storms"
-"$folder/storms" 5000
+. test/programs/run.sh
+run test/programs/random_links.stet storm 5000
+run test/programs/random_links.stet storm_with_earlier_release 5000

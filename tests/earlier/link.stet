@@ -1,5 +1,5 @@
-// core/link.stet as it was released on 2027-01-08, without its comments and claims. Ships may still
-// run that, so don't change what this does. It only works on white paper.
+// core/link.stet as it was in the earlier release (commit 4f443d4), without its comments and
+// claims. Ships may still run that, so don't change what this does. It only works on white paper.
 
 import /core/areas { Area }
 import /core/catalog { Catalog, Item, Period }

@@ -3,7 +3,7 @@
 
 import doodles { Area, Color, Drawing, Line, Point }
 import random
-import ./plain
+import ../../tests/plain
 
 data WrongShape { line: Line, x: Int, y: Int }
 

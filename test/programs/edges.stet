@@ -4,7 +4,7 @@
 
 import doodles { Area, Color, Drawing, Line, Mark, Message, Picture, Point, Stamp, white }
 import random { Rng }
-import ./plain { Tracker }
+import ../../tests/plain { Tracker }
 
 const history_count = 500
 

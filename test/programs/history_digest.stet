@@ -30,7 +30,7 @@ fn play(seed: Int, edit digest: u64) {
 
 fn main() -> u8 {
   count = Env.args().first()?.to_int() else {
-    Log.line("usage: squalls HISTORIES")
+    Log.line("usage: history_digest HISTORIES")
     return 2
   }
 

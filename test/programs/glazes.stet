@@ -3,7 +3,7 @@
 
 import doodles { Color, Line, Mark, Message, Point, Stamp }
 import random { Rng }
-import ./hosts { Host, Pair, Setup }
+import ../../tests/hosts { Host, Pair, Setup }
 
 const setup = Setup { width: 640, height: 480 }
 const time_limit = 20s

@@ -3,7 +3,7 @@
 import doodles { Message, PacketSize }
 import random { Rng }
 import /bench/voyage/artist { Artist }
-import ./hosts { Cost, Host, Packet, Pair, Setup }
+import ../../tests/hosts { Cost, Host, Packet, Pair, Setup }
 
 data TooCostly { cost: Cost, max_bytes: Int, max_rounds: Int }
 data TooSlow { took: Duration }

@@ -5,8 +5,8 @@
 import bytes
 import doodles { Area, Color, Drawing }
 import random
-import ./histories
-import ./plain { Tracker }
+import ../../tests/histories
+import ../../tests/plain { Tracker }
 
 const history_count = 130
 const first_with_redos = 60
