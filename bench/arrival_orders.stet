@@ -65,7 +65,7 @@ fn receive_each(label: Str, messages: [Message]) -> Drawing {
   drawing
 }
 
-fn check(order: Str, drawing: Drawing, expected: List<u8>?) {
+fn check_picture(order: Str, drawing: Drawing, expected: List<u8>?) {
   if drawing.rgba(drawing.whole_area()) != expected { fail PicturesDiffer { order } }
 }
 
@@ -84,15 +84,15 @@ fn main() -> u8 {
   var drawing = receive_each("in order", messages)
   var expected: List<u8>? = none
   timed("read the whole canvas", 1, () => { expected = drawing.rgba(drawing.whole_area()) })
-  check("newest first", receive_each("newest first", messages.reversed()), expected)
+  check_picture("newest first", receive_each("newest first", messages.reversed()), expected)
   rng.shuffle(edit messages)
-  check("shuffled", receive_each("shuffled", messages), expected)
+  check_picture("shuffled", receive_each("shuffled", messages), expected)
 
   var batched = Drawing.new(0, width, height)
   timed("shuffled, in one batch", count, () => { _ = batched.receive_all(messages) })
-  check("in one batch", batched, expected)
+  check_picture("in one batch", batched, expected)
   timed("repeats", count, () => for message in messages { _ = drawing.receive(message) })
-  check("repeats", drawing, expected)
+  check_picture("repeats", drawing, expected)
 
   (undone, kept) = (messages[..count.ceil_div(2)], messages[count.ceil_div(2)..])
   timed(
@@ -105,6 +105,6 @@ fn main() -> u8 {
 
   batched = Drawing.new(0, width, height)
   _ = batched.receive_all(kept)
-  check("undo", drawing, batched.rgba(batched.whole_area()))
+  check_picture("undo", drawing, batched.rgba(batched.whole_area()))
   0
 }

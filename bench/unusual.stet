@@ -1,8 +1,9 @@
 // Times inputs that are unlike the long voyage, so that tuning for it doesn't slow them unnoticed.
 // It prints the pixels that each reported, for comparing two builds.
 
-import doodles { Area, Color, Drawing, Line, Mark, Message, Point, Stamp }
+import doodles { Area, Color, Drawing, Line, Mark, Message, Point }
 import random { Rng }
+import /tests/helpers { in_turn, undos_of }
 
 fn scribble(edit rng: Rng, side: Int, count: Int, radius: u8, alpha: u8) -> Mark {
   var x = rng.below(side), y = rng.below(side)
@@ -15,14 +16,7 @@ fn scribble(edit rng: Rng, side: Int, count: Int, radius: u8, alpha: u8) -> Mark
 }
 
 fn messages_of(count: Int, mark: fn() -> Mark) -> List<Message> {
-  List.filled_by(count, i => Message {
-    stamp: Stamp { time: 1 + i, author: 1 },
-    action: :draw(mark()),
-  })
-}
-
-fn undos_of(messages: [Message]) -> List<Message> {
-  messages.map(message => Message { stamp: message.stamp, action: :undo })
+  in_turn(List.filled_by(count, _ => mark()), 1ms)
 }
 
 fn pixels_in(areas: [Area]) -> Int { areas.sum(area => area.width * area.height) }

@@ -2,7 +2,7 @@
 
 import random { Rng }
 import /doodles { Area, Color, Drawing, Line, Mark, Message, Picture, Point }
-import ./helpers { drawn, picture_of }
+import ./helpers { drawn, picture_of, undos_of }
 import ./plain
 
 // Four tiles, three of which the canvas's edge cuts short.
@@ -58,7 +58,7 @@ fn any_mark(edit rng: Rng) -> Mark {
 // Both authors make a mark at each time, and undo about a quarter of them.
 fn any_history(edit rng: Rng) -> List<Message> {
   marks = List.filled_by(rng.below(20), i => drawn(1 + i / 2, u8(1 + i % 2), any_mark(edit rng)))
-  marks + marks.filter(_ => rng.chance(0.25)).map(mark => Message { ..mark, action: :undo })
+  marks + undos_of(marks.filter(_ => rng.chance(0.25)))
 }
 
 fn shuffled_with_repeats(messages: [Message], edit rng: Rng) -> List<Message> {
@@ -287,8 +287,7 @@ test "undoing digs up buried marks, with the plain pixels and areas" (seed: u32)
   set_time_limit(120s)
   var rng = random.new(seed), drawing = Drawing.new(1, width, 1, paper)
   var tracker = plain.Tracker.new(width, 1, paper), arrivals = deep_history(edit rng)
-  undos =
-    arrivals.reversed().filter(_ => rng.chance(0.9)).map(mark => Message { ..mark, action: :undo })
+  undos = undos_of(arrivals.reversed().filter(_ => rng.chance(0.9)))
   arrivals.extend(undos.first_items(rng.below(200)))
 
   // The marks come oldest first and their undos newest first, each moved by some way or by none.
@@ -308,7 +307,7 @@ test "undoing digs up buried marks, with the plain pixels and areas" (seed: u32)
 test "marks that replace others under a stamp are buried and dug up too" (seed: u32) {
   var rng = random.new(seed), drawing = Drawing.new(1, width, 2, paper)
   marks = shuffled_with_repeats(deep_history(edit rng) + deep_history(edit rng), edit rng)
-  undos = marks.filter(mark => mark.stamp.time > 12).map(mark => Message { ..mark, action: :undo })
+  undos = undos_of(marks.filter(mark => mark.stamp.time > 12))
   for messages in [marks, undos] {
     for batch in messages.chunks([1, 30, 500][rng.below(3)]) { _ = drawing.receive_all(batch) }
     expect picture_of(drawing) == plain.paint(drawing.history(), width, 2, paper)

@@ -1,13 +1,14 @@
 // Compares the brush's shape, which no proof covers, with the plain painter's. It's too slow for a
 // test that isn't optimized, so test/brushes.sh builds it.
 
-import doodles { Area, Color, Drawing, Line, Point }
+import doodles { Color, Drawing, Line, Point }
 import random
-import ../../tests/plain
+import /tests/helpers { point }
+import /tests/plain
 
 data WrongShape { line: Line, x: Int, y: Int }
 
-fn check(a: Point, b: Point, radius: u8, side: doodles.Side) {
+fn check_shape(a: Point, b: Point, radius: u8, side: doodles.Side) {
   line = Line { points: [a, b], radius }
   var drawing = Drawing.new(1, side, side)
   _ = drawing.draw(:stroke(line, Color { red: 0, green: 0, blue: 0 }), Moment.epoch())
@@ -21,8 +22,6 @@ fn check(a: Point, b: Point, radius: u8, side: doodles.Side) {
   }
 }
 
-fn point(x: Int, y: Int) -> Point { Point { x: i16(x), y: i16(y) } }
-
 fn main() {
   var rng = random.new(1)
 
@@ -31,7 +30,7 @@ fn main() {
     for dy in -10..=10 {
       for dx in -10..=10 {
         (x, y) = (radius + 11 + rng.below(32), radius + 11 + rng.below(32))
-        check(point(x, y), point(x + dx, y + dy), u8(radius), 2 * radius + 56)
+        check_shape(point(x, y), point(x + dx, y + dy), u8(radius), 2 * radius + 56)
       }
     }
   }
@@ -42,7 +41,7 @@ fn main() {
     for reach in [0, 3, 30, 300, 3000, 30_000] {
       (x, y) = (side / 2 + rng.between(-16, 16), side / 2 + rng.between(-16, 16))
       end = point(x + rng.between(-reach, reach), y + rng.between(-reach, reach))
-      check(point(x, y), end, u8(radius), side)
+      check_shape(point(x, y), end, u8(radius), side)
     }
   }
 }

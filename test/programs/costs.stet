@@ -3,10 +3,11 @@
 import doodles { Message, PacketSize }
 import random { Rng }
 import /bench/voyage/artist { Artist }
-import ../../tests/hosts { Cost, Host, Packet, Pair, Setup }
+import /tests/helpers { in_turn }
+import /tests/hosts { Cost, Packet, Pair, Setup }
+import ./checks { check_time }
 
 data TooCostly { cost: Cost, max_bytes: Int, max_rounds: Int }
-data TooSlow { took: Duration }
 
 fn report(title: Str, cost: Cost, max_bytes: Int, max_rounds: Int = Int.max_value()) {
   Console.print("{title}: {cost.bytes.with_commas()} bytes in {cost.rounds} rounds")
@@ -94,13 +95,7 @@ fn from_nothing(title: Str, history: List<Message>, max_packet: PacketSize = 340
   cost = pair.settle()
   took = Clock.monotonic() - start
   report("{title}, in {took.ms()} ms", cost, doodles.encode(history).size * 3 / 2)
-  if took > 30s { fail TooSlow { took } }
-}
-
-fn in_turn(marks: [doodles.Mark]) -> List<Message> {
-  List.filled_by(marks.size, i => {
-    Message { stamp: doodles.Stamp { time: 1 + i * 1000, author: 1 }, action: :draw(marks[i]) }
-  })
+  check_time(took, 30s)
 }
 
 fn main() {
@@ -111,12 +106,12 @@ fn main() {
   from_nothing("The same in the largest packets", hosts.pen_drawing(100_000), 65_535)
   from_nothing(
     "100,000 marks of all kinds",
-    in_turn(List.filled(100, 1000).flat_map(count => people.sitting(count))),
+    in_turn(List.filled(100, 1000).flat_map(count => people.sitting(count)), 1s),
   )
-  from_nothing("A sticker of 4096 x 4096", in_turn([hosts.noisy_sticker(1, 4096)]), 200)
+  from_nothing("A sticker of 4096 x 4096", in_turn([hosts.noisy_sticker(1, 4096)], 1s), 200)
   from_nothing(
     "A stroke of 5 million points",
-    in_turn([hosts.pen_stroke(edit rng, 5_000_000)]),
+    in_turn([hosts.pen_stroke(edit rng, 5_000_000)], 1s),
     200,
   )
 }

@@ -5,8 +5,9 @@
 import bytes
 import doodles { Area, Color, Drawing }
 import random
-import ../../tests/histories
-import ../../tests/plain { Tracker }
+import /tests/histories
+import /tests/plain { Tracker }
+import ./checks { Wrong, check }
 
 const history_count = 130
 const first_with_redos = 60
@@ -14,12 +15,6 @@ const first_with_redos = 60
 // From here on, the canvases are small, and hundreds of translucent marks deep.
 const first_glazed = 90
 const paper: doodles.Paper = Color { red: 250, green: 240, blue: 220 }
-
-data Differs { what: Text }
-
-fn check(what: Str, is_same: Bool) {
-  if not is_same { fail Differs { what } }
-}
 
 // Copies an area to the screen, as a host would.
 fn show(drawing: Drawing, area: Area, edit screen: [Color]) {
@@ -53,7 +48,7 @@ fn play(seed: Int) {
   saved = doodles.encode(drawing.history())
   check("the saved history", saved == bytes.encode(tracker.history()))
   var loaded = Drawing.new(1, width, height, paper)
-  _ = loaded.receive_all(doodles.decode(saved) else fail Differs { what: "the decoded history" })
+  _ = loaded.receive_all(doodles.decode(saved) else fail Wrong { what: "the decoded history" })
   show(loaded, loaded.whole_area(), edit screen)
   check("the loaded picture", screen == tracker.picture)
 }

@@ -2,8 +2,10 @@
 // whatever they are. This compares the two on a large canvas. It has to be optimized, so
 // test/digs.sh builds it.
 
-import doodles { Color, Drawing, Line, Mark, Message, Picture, Point, Stamp }
+import doodles { Color, Drawing, Line, Mark, Message, Picture, Point }
 import random { Rng }
+import /tests/helpers { drawn, in_turn, point, undos_of }
+import ./checks { TooSlow, check, check_time, time_to_receive }
 
 const side = 8192
 const tiles_across = side / 32
@@ -16,10 +18,6 @@ const max_tries = 3
 type Style = mosaic | dabs | stickers | long_lines | specks | washes
 type Uncovering = in_one_batch | newest_first | oldest_first
 
-data TooSlow { digging: Duration, loading: Duration }
-data WrongPicture {}
-
-fn point(x: Int, y: Int) -> Point { Point { x: i16(x), y: i16(y) } }
 fn any_point(edit rng: Rng) -> Point { point(rng.below(side), rng.below(side)) }
 
 fn stroke(edit rng: Rng, points: [Point], radius: u8, alpha: u8 = 255) -> Mark {
@@ -47,49 +45,37 @@ fn any_marks(edit rng: Rng, style: Style) -> List<Mark> {
   }
 }
 
-fn drawn(time: doodles.Time, mark: Mark) -> Message {
-  Message { stamp: Stamp { time, author: 1 }, action: :draw(mark) }
-}
-
 // Enough erasers of the whole canvas to bury all that's older.
 fn wipes(first_time: Int) -> List<Message> {
   var points = List<Point>()
   for y in 0..=side by 256 { points.extend([point(0, y), point(side, y)]) }
-  List.filled_by(5, i => drawn(first_time + i, :eraser(Line { points: copy points, radius: 255 })))
-}
-
-// Returns the time of the slowest call.
-fn time_to_receive(edit drawing: Drawing, messages: [Message], batch_size: Size) -> Duration {
-  var slowest = 0s
-  for batch in messages.chunks(batch_size) {
-    start = Clock.monotonic()
-    _ = drawing.receive_all(batch)
-    slowest = max(slowest, Clock.monotonic() - start)
-  }
-
-  slowest
+  List.filled_by(5, i => drawn(first_time + i, 1, :eraser(Line {
+    points: copy points,
+    radius: 255,
+  })))
 }
 
 fn compare(history: [Message], uncovering: Uncovering) {
   var loaded = Drawing.new(1, side, side), dug = Drawing.new(1, side, side)
-  loading = time_to_receive(edit loaded, history, history.size)
+  loading = time_to_receive(edit loaded, history, history.size).total
 
   erasers = wipes(1 + history.size)
   _ = dug.receive_all(history + erasers)
-  undos = erasers.map(eraser => Message { ..eraser, action: :undo })
-  digging = match uncovering {
+  undos = undos_of(erasers)
+  timing = match uncovering {
     :in_one_batch => time_to_receive(edit dug, undos, undos.size)
     :newest_first => time_to_receive(edit dug, undos.reversed(), 1)
     :oldest_first => time_to_receive(edit dug, undos, 1)
   }
 
-  if dug.rgba(dug.whole_area()) != loaded.rgba(loaded.whole_area()) { fail WrongPicture {} }
+  check("the picture", dug.rgba(dug.whole_area()) == loaded.rgba(loaded.whole_area()))
+  digging = timing.slowest_call
   Console.print("  {digging.ms()} ms to dig, {loading.ms()} ms to load")
-  if digging > loading * max_slowdown { fail TooSlow { digging, loading } }
+  check_time(digging, loading * max_slowdown)
 }
 
 // Other programs can slow one try, but a slow algorithm slows them all.
-fn check(history: [Message], uncovering: Uncovering) {
+fn compare_with_retries(history: [Message], uncovering: Uncovering) {
   for _ in 1..max_tries {
     compare(history, uncovering) catch TooSlow(_) { continue }
     return
@@ -104,7 +90,7 @@ fn main() -> u8 {
     uncovering = Uncovering.all[i % Uncovering.all.size]
     Console.print("{style.name}, uncovered {uncovering.name}")
     marks = any_marks(edit rng, style)
-    check(List.filled_by(marks.size, k => drawn(1 + k, marks[k])), uncovering) catch e {
+    compare_with_retries(in_turn(marks, 1ms), uncovering) catch e {
       Log.line("{style.name}: {e}")
       status = 1
     }

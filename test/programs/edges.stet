@@ -4,15 +4,10 @@
 
 import doodles { Area, Color, Drawing, Line, Mark, Message, Picture, Point, Stamp, white }
 import random { Rng }
-import ../../tests/plain { Tracker }
+import /tests/plain { Tracker }
+import ./checks { check }
 
 const history_count = 500
-
-data Differs { what: Text }
-
-fn check(what: Str, is_same: Bool) {
-  if not is_same { fail Differs { what } }
-}
 
 fn one_of(edit rng: Rng, choices: [Int]) -> Int { choices[rng.below(choices.size)] }
 

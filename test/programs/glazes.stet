@@ -3,13 +3,12 @@
 
 import doodles { Color, Line, Mark, Message, Point, Stamp }
 import random { Rng }
-import ../../tests/hosts { Host, Pair, Setup }
+import /tests/helpers { in_turn, undos_of }
+import /tests/hosts { Host, Pair, Setup }
+import ./checks { check, check_time, time_to_receive }
 
 const setup = Setup { width: 640, height: 480 }
 const time_limit = 20s
-
-data TooSlow { took: Duration, limit: Duration }
-data WrongPicture {}
 
 fn any_stroke(edit rng: Rng, canvas: Setup, alpha: u8) -> Mark {
   var x = rng.below(canvas.width), y = rng.below(canvas.height)
@@ -23,17 +22,6 @@ fn any_stroke(edit rng: Rng, canvas: Setup, alpha: u8) -> Mark {
   :stroke(Line { points, radius: 30 }, Color { red, green, blue, alpha })
 }
 
-// Marks a second apart, by the ship and home in turn.
-fn in_turn(count: Size, mark: fn() -> Mark) -> List<Message> {
-  List.filled_by(count, i => {
-    Message { stamp: Stamp { time: 1 + i * 1000, author: u8(1 + i % 2) }, action: :draw(mark()) }
-  })
-}
-
-fn undos_of(messages: [Message]) -> List<Message> {
-  messages.map(message => Message { stamp: message.stamp, action: :undo })
-}
-
 fn picture_of(host: Host) -> List<u8>? { host.drawing.rgba(host.drawing.whole_area()) }
 
 fn catch_up(title: Str, at_sea: [Message], at_home: [Message], loss: F64 = 0.0) {
@@ -45,14 +33,13 @@ fn catch_up(title: Str, at_sea: [Message], at_home: [Message], loss: F64 = 0.0) 
     pair.home.receive_all(to_home)
     pair.ship.receive_all(to_ship)
     if to_home.size + to_ship.size == 0 { pair.try_again() }
-    took = Clock.monotonic() - start
-    if took > time_limit { fail TooSlow { took, limit: time_limit } }
+    check_time(Clock.monotonic() - start, time_limit)
   }
 
   Console.print("{title}: {(Clock.monotonic() - start).ms()} ms")
   _ = pair.settle()
   expected = picture_of(Host.new(3, at_sea + at_home, setup))
-  if picture_of(pair.ship) != expected or picture_of(pair.home) != expected { fail WrongPicture {} }
+  check("the pictures", picture_of(pair.ship) == expected and picture_of(pair.home) == expected)
 }
 
 type Lateness = glazes | erasers | stickers | undos | redos
@@ -77,7 +64,9 @@ fn any_late_mark(edit rng: Rng, lateness: Lateness) -> Mark {
 // all the strokes. It leaves the picture that drawing everything in turn gives.
 fn arrive_late(edit rng: Rng, lateness: Lateness, order: Order) {
   (least_alpha, batch_size) = (rng.between(40, 200), rng.between(1, 3))
-  var early = in_turn(12_000, () => any_stroke(edit rng, small, u8(rng.between(least_alpha, 254))))
+  strokes =
+    List.filled_by(12_000, _ => any_stroke(edit rng, small, u8(rng.between(least_alpha, 254))))
+  var early = in_turn(strokes, 1s, authors: 2)
   marks = early.filter(_ => rng.chance(0.25)).map(above => {
     Message {
       stamp: Stamp { ..above.stamp, author: 0 },
@@ -92,7 +81,7 @@ fn arrive_late(edit rng: Rng, lateness: Lateness, order: Order) {
     (early + marks).sorted_by(sent => sent.stamp)
   }
 
-  limit = time_to_receive(edit in_order, shown, 1) * max_slowdown
+  limit = time_to_receive(edit in_order.drawing, shown, 1).total * max_slowdown
 
   if lateness is :undos { early.extend(marks) }
   if lateness is :redos { early.append(undos_of(marks)) }
@@ -105,16 +94,10 @@ fn arrive_late(edit rng: Rng, lateness: Lateness, order: Order) {
 
   if order is :newest_first { late.reverse() }
   if order is :shuffled { rng.shuffle(edit late) }
-  took = time_to_receive(edit host, late, batch_size)
+  took = time_to_receive(edit host.drawing, late, batch_size).total
   Console.print("{lateness.name}, {order.name}, by {batch_size}: {took.ms()} of {limit.ms()} ms")
-  if picture_of(host) != picture_of(in_order) { fail WrongPicture {} }
-  if took > limit { fail TooSlow { took, limit } }
-}
-
-fn time_to_receive(edit host: Host, messages: [Message], batch_size: Size) -> Duration {
-  start = Clock.monotonic()
-  for batch in messages.chunks(batch_size) { _ = host.drawing.receive_all(batch) }
-  Clock.monotonic() - start
+  check("the picture", picture_of(host) == picture_of(in_order))
+  check_time(took, limit)
 }
 
 fn main() {
@@ -123,7 +106,8 @@ fn main() {
     for order in Order.all { arrive_late(edit rng, lateness, order) }
   }
 
-  strokes = in_turn(100_000, () => any_stroke(edit rng, setup, 128))
+  marks = List.filled_by(100_000, _ => any_stroke(edit rng, setup, 128))
+  strokes = in_turn(marks, 1s, authors: 2)
   by_ship = strokes.filter(stroke => stroke.stamp.author == 1)
   by_home = strokes.filter(stroke => stroke.stamp.author == 2)
   catch_up("each side has half", by_ship, by_home)

@@ -1,3 +1,5 @@
+// Colors, marks and messages for the tests and benchmarks.
+
 import /doodles {
   Author, Color, Drawing, Line, Mark, Message, Picture, Point, RedoNumber, Stamp, Time,
 }
@@ -8,6 +10,8 @@ pub const child: Author = 2
 pub const red = Color { red: 255, green: 0, blue: 0 }
 pub const green = Color { red: 0, green: 255, blue: 0 }
 pub const blue = Color { red: 0, green: 0, blue: 255 }
+
+pub fn point(x: Int, y: Int) -> Point { Point { x: i16(x), y: i16(y) } }
 
 // A line along the top row, one pixel wide.
 pub fn across(left: i16, right: i16) -> Line {
@@ -30,6 +34,15 @@ pub fn redone(time: Time, author: Author, number: RedoNumber, mark: Mark) -> Mes
 
 pub fn undone_again(time: Time, author: Author, number: RedoNumber) -> Message {
   Message { stamp: Stamp { time, author }, action: :undo_redo(number) }
+}
+
+// Marks at even gaps from time 1, by the first few authors in turn.
+pub fn in_turn(marks: [Mark], gap: Duration, authors: Int = 1) -> List<Message> {
+  List.filled_by(marks.size, i => drawn(1 + i * gap.ms(), u8(1 + i % authors), marks[i]))
+}
+
+pub fn undos_of(messages: [Message]) -> List<Message> {
+  messages.map(message => Message { stamp: message.stamp, action: :undo })
 }
 
 // The drawing's pixels, row by row.
