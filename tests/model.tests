@@ -1,7 +1,8 @@
 // Compares the package with the plain painter, on random histories.
 
 import random { Rng }
-import /doodles { Area, Color, Drawing, Line, Mark, Message, Picture, Point }
+import /doodles { Color, Drawing, Line, Mark, Message, Picture, Point }
+import ./displays { Display }
 import ./helpers { drawn, picture_of, undos_of }
 import ./plain
 
@@ -74,43 +75,27 @@ test "any order of arrival, with repeats, gives the plain painter's picture" (se
   expect picture_of(drawing) == plain.paint(history, width, height, paper)
 }
 
-// Copies the areas to the screen, as a host would.
-fn show(drawing: Drawing, areas: [Area], edit screen: [Color]) {
-  var shown = Set<Int>()
-  for area in areas {
-    rgba = drawing.rgba(area) else panic("a returned area is on the canvas")
-    expect not rgba.is_empty()
-    for i in 0..area.width * area.height {
-      at = (area.y + i / area.width) * width + area.x + i % area.width
-      expect not shown.has(at)
-      shown.add(at)
-      [red, green, blue, alpha] = rgba[i * 4..i * 4 + 4] else panic("that's four bytes")
-      screen[at] = Color { red, green, blue, alpha }
-    }
-  }
-}
-
 test "a screen that copies only the returned areas is never stale" (seed: u32) {
   var rng = random.new(seed), drawing = Drawing.new(1, width, height, paper)
-  var screen = picture_of(drawing)
+  var screen = Display.of(drawing)
   for message in shuffled_with_repeats(any_history(edit rng), edit rng) {
     areas = drawing.receive(message)
-    show(drawing, areas, edit screen)
-    expect screen == picture_of(drawing)
+    screen.show(drawing, areas)
+    expect screen.picture() == picture_of(drawing)
   }
 }
 
 test "batches of any size give the same picture, and leave no screen stale" (seed: u32) {
   var rng = random.new(seed), drawing = Drawing.new(1, width, height, paper)
-  var screen = picture_of(drawing)
+  var screen = Display.of(drawing)
   history = any_history(edit rng)
   for batch in shuffled_with_repeats(history, edit rng).chunks(1 + rng.below(30)) {
     areas = drawing.receive_all(batch)
-    show(drawing, areas, edit screen)
+    screen.show(drawing, areas)
   }
 
-  expect screen == picture_of(drawing)
-  expect screen == plain.paint(history, width, height, paper)
+  expect screen.picture() == picture_of(drawing)
+  expect screen.picture() == plain.paint(history, width, height, paper)
 }
 
 test "each call gives exactly the plain tracker's areas and pixels" (seed: u32, is_batched: Bool) {

@@ -1,5 +1,6 @@
 import doodles { Area, Change, Color, Drawing, Line, Mark, Picture, Point, Stamp, white }
 import random
+import ./displays { Display }
 import ./helpers { blue, child, dot, drawn, green, red, redone, seafarer, undone, undone_again }
 
 const sea_blue = Color { red: 0, green: 90, blue: 200 }
@@ -54,36 +55,20 @@ fn Family.pixel(self, x: Int, y: Int) -> Color? {
   if @ship.pixel(x, y) == @home.pixel(x, y) { @ship.pixel(x, y) } else { none }
 }
 
-fn screen_of(drawing: Drawing) -> List<u8> {
-  drawing.rgba(drawing.whole_area()) else panic("it's the whole canvas")
-}
-
-// Copies just the areas to a screen, as a host would.
-fn refreshed(take screen: List<u8>, drawing: Drawing, areas: [Area]) -> List<u8> {
-  for area in areas {
-    rgba = drawing.rgba(area) else panic("a returned area is on the canvas")
-    for y, row in rgba.chunks(area.width * 4).list() {
-      at = ((area.y + y) * drawing.width() + area.x) * 4
-      screen[at..at + row.size].copy_from(row)
-    }
-  }
-
-  screen
-}
-
 test "the sea comes back beneath the fish, and no screen goes stale" {
   var family = Family.new()
-  with_sea = screen_of(family.ship)
+  with_sea = Display.of(family.ship)
   family.ship_undoes(sea)
   expect family.pixel(100, 400) == white
 
-  without_sea = screen_of(family.ship)
+  var at_sea = Display.of(family.ship), at_home = copy at_sea
   change = family.ship.redo(sea)
   areas_at_home = family.send_home(change)
   expect change.message.stamp == sea
   expect family.pixel(100, 400) == sea_blue and family.pixel(310, 400) == orange
-  expect refreshed(without_sea, family.ship, change.areas) == with_sea
-  expect refreshed(without_sea, family.home, areas_at_home) == with_sea
+  at_sea.show(family.ship, change.areas)
+  at_home.show(family.home, areas_at_home)
+  expect at_sea == with_sea and at_home == with_sea
 }
 
 test "the sea comes back beneath what was drawn and erased while it was gone" {
@@ -126,12 +111,12 @@ test "an eraser is undone and redone again and again" {
 test "nobody redoes another's mark, one that isn't undone, or one that isn't there" {
   var family = Family.new()
   _ = family.ship.receive(family.home.undo(fish).message)
-  (screen, history) = (screen_of(family.ship), family.ship.history())
+  (screen, history) = (Display.of(family.ship), family.ship.history())
   expect family.ship.redo(fish) fails :not_yours
   expect family.ship.redo(Stamp { time: 99, author: child }) fails :not_yours
   expect family.ship.redo(sea) fails :nothing_to_redo
   expect family.ship.redo(Stamp { time: 99, author: seafarer }) fails :nothing_to_redo
-  expect screen_of(family.ship) == screen and family.ship.history() == history
+  expect Display.of(family.ship) == screen and family.ship.history() == history
 }
 
 test "a redone sticker is saved, and an undone one can't be redone after a restart" {

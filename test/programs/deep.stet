@@ -3,8 +3,9 @@
 // builds it.
 
 import bytes
-import doodles { Area, Color, Drawing }
+import doodles { Color, Drawing }
 import random
+import /tests/displays { Display }
 import /tests/histories
 import /tests/plain { Tracker }
 import ./checks { Wrong, check }
@@ -16,30 +17,19 @@ const first_with_redos = 60
 const first_glazed = 90
 const paper: doodles.Paper = Color { red: 250, green: 240, blue: 220 }
 
-// Copies an area to the screen, as a host would.
-fn show(drawing: Drawing, area: Area, edit screen: [Color]) {
-  rgba = drawing.rgba(area) else panic("a returned area is on the canvas")
-  for i in 0..area.width * area.height {
-    [red, green, blue, alpha] = rgba[i * 4..i * 4 + 4] else panic("that's four bytes")
-    (x, y) = (area.x + i % area.width, area.y + i / area.width)
-    screen[y * drawing.width() + x] = Color { red, green, blue, alpha }
-  }
-}
-
 fn play(seed: Int) {
   var rng = random.new(seed)
   is_glazed = seed >= first_glazed
   (max_width, max_height) = if is_glazed { (48, 4) } else { (170, 130) }
   (width, height) = (1 + rng.below(max_width), 1 + rng.below(max_height))
   var drawing = Drawing.new(1, width, height, paper), tracker = Tracker.new(width, height, paper)
-  var screen = copy tracker.picture
+  var screen = Display.of(drawing)
   for batch in histories.any_batches(edit rng, drawing, seed >= first_with_redos, is_glazed) {
     areas = drawing.receive_all(batch)
     check("the areas", areas == tracker.receive_all(batch))
-    for area in areas { show(drawing, area, edit screen) }
-    check("a screen that copies only the areas", screen == tracker.picture)
-    show(drawing, drawing.whole_area(), edit screen)
-    check("the whole picture", screen == tracker.picture)
+    screen.show(drawing, areas)
+    check("a screen that copies only the areas", screen.picture() == tracker.picture)
+    check("the whole picture", Display.of(drawing) == screen)
     own = tracker.history()
       .last_where(sent => sent.stamp.author == 1 and plain.mark_in(sent.action) is not none)?.stamp
     check("the newest own mark", drawing.newest_own_mark() == own)
@@ -49,8 +39,7 @@ fn play(seed: Int) {
   check("the saved history", saved == bytes.encode(tracker.history()))
   var loaded = Drawing.new(1, width, height, paper)
   _ = loaded.receive_all(doodles.decode(saved) else fail Wrong { what: "the decoded history" })
-  show(loaded, loaded.whole_area(), edit screen)
-  check("the loaded picture", screen == tracker.picture)
+  check("the loaded picture", Display.of(loaded).picture() == tracker.picture)
 }
 
 fn main() -> u8 {

@@ -3,6 +3,7 @@
 
 import doodles { Color, Line, Mark, Message, Point, Stamp }
 import random { Rng }
+import /tests/displays { Display }
 import /tests/helpers { in_turn, undos_of }
 import /tests/hosts { Host, Pair, Setup }
 import ./checks { check, check_time, time_to_receive }
@@ -22,8 +23,6 @@ fn any_stroke(edit rng: Rng, canvas: Setup, alpha: u8) -> Mark {
   :stroke(Line { points, radius: 30 }, Color { red, green, blue, alpha })
 }
 
-fn picture_of(host: Host) -> List<u8>? { host.drawing.rgba(host.drawing.whole_area()) }
-
 fn catch_up(title: Str, at_sea: [Message], at_home: [Message], loss: F64 = 0.0) {
   var pair = Pair.new(at_sea, at_home, setup), rng = random.new(2)
   start = Clock.monotonic()
@@ -38,8 +37,9 @@ fn catch_up(title: Str, at_sea: [Message], at_home: [Message], loss: F64 = 0.0) 
 
   Console.print("{title}: {(Clock.monotonic() - start).ms()} ms")
   _ = pair.settle()
-  expected = picture_of(Host.new(3, at_sea + at_home, setup))
-  check("the pictures", picture_of(pair.ship) == expected and picture_of(pair.home) == expected)
+  expected = Display.of(Host.new(3, at_sea + at_home, setup).drawing)
+  check("the ship's picture", Display.of(pair.ship.drawing) == expected)
+  check("home's picture", Display.of(pair.home.drawing) == expected)
 }
 
 type Lateness = glazes | erasers | stickers | undos | redos
@@ -96,7 +96,7 @@ fn arrive_late(edit rng: Rng, lateness: Lateness, order: Order) {
   if order is :shuffled { rng.shuffle(edit late) }
   took = time_to_receive(edit host.drawing, late, batch_size).total
   Console.print("{lateness.name}, {order.name}, by {batch_size}: {took.ms()} of {limit.ms()} ms")
-  check("the picture", picture_of(host) == picture_of(in_order))
+  check("the picture", Display.of(host.drawing) == Display.of(in_order.drawing))
   check_time(took, limit)
 }
 
