@@ -162,18 +162,14 @@ test "marks pass through a device with two links" {
 }
 
 test "losses in a fixed pattern don't keep hitting the same answer" {
-  (at_sea, at_home) = (each(1..7), each(1..7))
+  patterns = [each(1..7), each(1..7)]
   history = pen_drawing(40)
   var rng = random.new(1), turns = [0, 0]
   var pair =
     Pair.new(rng.sample(history, 25), rng.sample(history, 25), Setup { ..small, max_packet: 200 })
   for _ in 0..3000 {
     if pair.is_in_step() { break }
-    to_home = in_pattern(pair.ship.send_all(), at_sea, edit turns[0])
-    to_ship = in_pattern(pair.home.send_all(), at_home, edit turns[1])
-    pair.home.receive_all(to_home)
-    pair.ship.receive_all(to_ship)
-    if to_home.size + to_ship.size == 0 { pair.try_again() }
+    _ = pair.lossy_round((packets, who) => in_pattern(packets, patterns[who], edit turns[who]))
   }
 
   expect pair.is_in_step()

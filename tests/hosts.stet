@@ -93,6 +93,19 @@ pub fn Pair.round(edit self) -> Bool {
   from_ship.size + from_home.size > 0
 }
 
+// A round in which `radio` says what arrives of each side's packets. It's told whose they are, with
+// 0 for the ship and 1 for home. If nothing arrives, both try again. Returns false, with no more
+// done, once the sides are silent and in step.
+pub fn Pair.lossy_round(edit self, radio: fn([Packet], Int) -> List<Packet>) -> Bool {
+  (from_ship, from_home) = (@ship.send_all(), @home.send_all())
+  if from_ship.size + from_home.size == 0 and @is_in_step() { return false }
+  (to_home, to_ship) = (radio(from_ship, 0), radio(from_home, 1))
+  @home.receive_all(to_home)
+  @ship.receive_all(to_ship)
+  if to_home.size + to_ship.size == 0 { @try_again() }
+  true
+}
+
 // Plays rounds until both sides are silent. Nothing is lost, so nobody has to try again.
 pub fn Pair.settle(edit self) -> Cost {
   for rounds in 0..100 {

@@ -50,14 +50,10 @@ fn restart_in_a_storm(history: [Message], edit rng: Rng) -> Cost {
 
   _ = pair.settle()
   pair.home.restart([])
+  old_ones = [old_ship, old_home]
   for rounds in 0..1000 {
-    (from_ship, from_home) = (pair.ship.send_all(), pair.home.send_all())
-    if from_ship.size + from_home.size == 0 and pair.is_in_step() { return pair.finish(rounds) }
-    to_home = battered(from_ship, old_ship, edit rng)
-    to_ship = battered(from_home, old_home, edit rng)
-    pair.home.receive_all(to_home)
-    pair.ship.receive_all(to_ship)
-    if to_home.size + to_ship.size == 0 { pair.try_again() }
+    is_busy = pair.lossy_round((packets, who) => battered(packets, old_ones[who], edit rng))
+    if not is_busy { return pair.finish(rounds) }
   }
 
   fail hosts.NotInStep {}

@@ -27,11 +27,7 @@ fn catch_up(title: Str, at_sea: [Message], at_home: [Message], loss: F64 = 0.0) 
   var pair = Pair.new(at_sea, at_home, setup), rng = random.new(2)
   start = Clock.monotonic()
   while not pair.is_in_step() {
-    to_home = pair.ship.send_all().filter(_ => not rng.chance(loss))
-    to_ship = pair.home.send_all().filter(_ => not rng.chance(loss))
-    pair.home.receive_all(to_home)
-    pair.ship.receive_all(to_ship)
-    if to_home.size + to_ship.size == 0 { pair.try_again() }
+    _ = pair.lossy_round((packets, _) => packets.filter(_ => not rng.chance(loss)))
     check_time(Clock.monotonic() - start, time_limit)
   }
 
