@@ -8,14 +8,20 @@ import random { Rng }
 pub type Packet = List<u8>
 
 pub const drawing_number = 7
+pub const now = Moment.from_seconds(1_800_000_000)
 
 pub data Setup { width: Int = 1920, height: Int = 1080, max_packet: PacketSize = 340 }
+
+pub fn Setup.load(self, author: Author, saved: [Message]) -> Drawing {
+  var drawing = Drawing.new(author, @width, @height)
+  _ = drawing.receive_all(saved)
+  drawing
+}
 
 pub data Host { drawing: Drawing, link: Link, bytes_sent: Int = 0 }
 
 pub fn Host.new(author: Author, saved: [Message], setup: Setup = Setup {}) -> Host {
-  var drawing = Drawing.new(author, setup.width, setup.height)
-  _ = drawing.receive_all(saved)
+  drawing = setup.load(author, saved)
   link = Link.open(drawing, drawing_number, setup.max_packet)
   Host { drawing, link }
 }
@@ -28,9 +34,7 @@ pub fn Host.restart(edit self, saved: [Message]) {
 
 // The clock stands still, unless `later` moves it on.
 pub fn Host.draw(edit self, take mark: Mark, later: Duration = 0s) -> Message {
-  change = @drawing.draw(mark, Moment.from_seconds(1_800_000_000) + later) catch _ {
-    panic("out of stamps")
-  }
+  change = @drawing.draw(mark, now + later) catch _ { panic("out of stamps") }
 
   change.message
 }

@@ -162,7 +162,7 @@ test "a held answer doesn't vouch for a later mark, and one side's retry mends a
 test "a link keeps its rules through any storm" (seed: u32) { expect storm.play(seed) succeeds }
 
 test "it does so with a device on the earlier release too" (seed: u32) {
-  expect storm.play(seed, is_ship_out_of_date: true) succeeds
+  expect storm.play(seed, ship_release: :earlier) succeeds
 }
 
 test "and through the rare storms in which a restart is easy to miss" {

@@ -1,10 +1,10 @@
 // Plays a link through random drawing, restarts and bad packets, and checks its rules at each step.
 // It only judges by each side's history, so it shares nothing with the link's own bookkeeping.
 
-import doodles { Action, Mark, Message, Stamp }
+import doodles { Action, Drawing, Mark, Message, Stamp }
 import random { Rng }
-import ./earlier/link as earlier
-import ./hosts { Host, Packet, Setup }
+import ./hosts { Packet, Setup }
+import ./releases { EitherLink, Release }
 
 pub type Breach = falsely_in_step | invented_message | never_in_step | lost_message | never_silent
 
@@ -14,9 +14,10 @@ type History = Frozen<List<Message>>
 data Sent { packet: Packet, turn: Size, oldest_heard: Size, history: History }
 
 data Side {
-  host: Host,
-  // A side that's on the earlier release uses this in place of its host's link.
-  earlier_link: earlier.Link? = none,
+  release: Release,
+  setup: Setup,
+  drawing: Drawing,
+  link: EitherLink,
   history: History = Frozen.of(List<Message>()),
   saves: List<History> = [Frozen.of(List<Message>())],
   sent: List<Sent> = [],
@@ -40,66 +41,45 @@ type Weather = fair | one_in(Int) | pattern(Int, Int) | first_of_each_try
 // retries.
 type Storm { rng: Rng, sides: [Side; 2], is_mild: Bool }
 
-pub fn play(seed: Int, is_ship_out_of_date: Bool = false) {
+pub fn play(seed: Int, ship_release: Release = :current) {
   var rng = random.new(seed)
   common = hosts.pen_drawing(rng.below(200) >> rng.below(8))
-  sides = [any_side(1, common, edit rng), any_side(2, common, edit rng)]
+  sides = [any_side(1, ship_release, common, edit rng), any_side(2, :current, common, edit rng)]
   var storm = Storm { rng, sides, is_mild: seed % 4 == 0 }
-  if is_ship_out_of_date { storm.sides[0].open_earlier_link() }
   for _ in 0..3 {
     for _ in 0..storm.rng.below(300) >> storm.rng.below(5) { storm.step(storm.rng.below(2)) }
     if storm.is_mild { storm.run_out() } else { storm.calm_down() }
   }
 }
 
-fn any_side(author: u8, common: [Message], edit rng: Rng) -> Side {
+fn any_side(author: u8, release: Release, common: [Message], edit rng: Rng) -> Side {
   share = [0.0, 0.5, 0.97, 1.0][rng.below(4)]
   setup = Setup { width: 16, height: 16, max_packet: [200, 200, 340, 5000][rng.below(4)] }
-  var side = Side { host: Host.new(author, common.filter(_ => rng.chance(share)), setup) }
+  drawing = setup.load(author, common.filter(_ => rng.chance(share)))
+  link = release.open_link(drawing, setup.max_packet)
+  var side = Side { release, setup, drawing, link }
   _ = side.look()
   side
 }
 
-fn Side.open_earlier_link(edit self) {
-  @earlier_link = earlier.Link.open(@host.drawing, hosts.drawing_number, @host.link.max_packet)
-}
-
 fn Side.restart(edit self, saved: [Message]) {
-  @host.restart(saved)
-  if @earlier_link is not none { @open_earlier_link() }
+  @drawing = @setup.load(@drawing.author, saved)
+  @link = @release.open_link(@drawing, @setup.max_packet)
   (@shown, @latest_word, @first_turn, @oldest_heard) = ([], none, @sent.size, Size.largest())
 }
 
-fn Side.try_again(edit self) {
-  if edit @earlier_link is some(link) { link.try_again() } else { @host.link.try_again() }
-}
-
-fn Side.send(edit self) -> Packet? {
-  if edit @earlier_link is some(link) { link.next_packet(@host.drawing) } else { @host.send() }
-}
-
-fn Side.receive(edit self, packet: [u8]) {
-  if edit @earlier_link is some(link) {
-    _ = link.receive(edit @host.drawing, packet)
-  } else {
-    _ = @host.receive(packet)
-  }
-}
-
-fn Side.is_in_step(edit self) -> Bool {
-  if edit @earlier_link is some(link) { link.is_in_step(@host.drawing) } else { @host.is_in_step() }
-}
+fn Side.is_in_step(edit self) -> Bool { @link.is_in_step(@drawing) }
 
 // Both the last packet to arrive and the last to be sent have to show what this side holds. The
 // earlier release only needed any one to.
 fn Side.may_be_in_step(self) -> Bool {
-  if @earlier_link is not none { return @shown.has(@history) }
+  if @release is :earlier { return @shown.has(@history) }
   @shown.last() == @history and (@latest_word?.history == @history or @may_be_fooled)
 }
 
 // Brings `history` up to date, and returns what it has gained.
 fn Side.look(edit self) -> List<Message> {
-  now = @host.drawing.history()
+  now = @drawing.history()
   if now == @history.value { return [] }
   gained = now.filter(message => not @history.value.has(message))
   @history = Frozen.of(now)
@@ -118,10 +98,10 @@ fn Storm.step(edit self, who: Int) {
   match @rng.below(54) {
     0..=3 => {
       mark = @any_mark()
-      _ = @sides[who].host.draw(mark)
+      _ = @sides[who].drawing.draw(mark, hosts.now)
     }
-    4 | 5 => if @sides[who].host.drawing.newest_own_mark() is some(stamp) {
-      _ = @sides[who].host.drawing.undo(stamp)
+    4 | 5 => if @sides[who].drawing.newest_own_mark() is some(stamp) {
+      _ = @sides[who].drawing.undo(stamp)
     }
     6..=8 => {
       action = if @rng.chance(0.2) { Action.undo } else { Action.draw(@any_mark()) }
@@ -131,7 +111,7 @@ fn Storm.step(edit self, who: Int) {
     11 => if not @is_mild and @rng.choice(@sides[who].saves) is some(save) {
       @sides[who].restart(save.value)
     }
-    12 | 13 => if not @is_mild { @sides[who].try_again() }
+    12 | 13 => if not @is_mild { @sides[who].link.try_again() }
     14..=16 => if @rng.choice(@sides[who].sent) is some(late) { @deliver(late, 1 - who) }
     17..=31 => for _ in 0..=@rng.below(4) {
       if @send(who) is some(sent) { @sides[who].in_transit.push(sent) }
@@ -160,11 +140,11 @@ fn Storm.step(edit self, who: Int) {
 
 fn Storm.receive_from_third(edit self, take action: Action, who: Int) {
   stamp = Stamp { time: 1 + @rng.below(8), author: 3 }
-  _ = @sides[who].host.drawing.receive(Message { stamp, action })
+  _ = @sides[who].drawing.receive(Message { stamp, action })
 }
 
 fn Storm.redo_any(edit self, who: Int) {
-  edit drawing = @sides[who].host.drawing
+  edit drawing = @sides[who].drawing
   undone = drawing.history().filter(message => {
     message.stamp.author == drawing.author and message.action.mark() is none
   })
@@ -177,7 +157,8 @@ fn Storm.redo_any(edit self, who: Int) {
 
 fn Storm.send(edit self, who: Int) -> Sent? {
   edit side = @sides[who]
-  packet = try side.send()
+  packet = try side.link.next_packet(side.drawing)
+  if packet.size > side.setup.max_packet { panic("a packet is too large") }
   sent = Sent {
     packet,
     turn: side.sent.size,
@@ -201,7 +182,7 @@ fn Storm.deliver(edit self, sent: Sent, who: Int) {
   }
 
   side.oldest_heard = min(side.oldest_heard, sent.turn)
-  side.receive(sent.packet)
+  _ = side.link.receive(edit side.drawing, sent.packet)
   gained = side.look()
 
   // A repeat may bring a mark that its sender has since undone.
@@ -251,7 +232,7 @@ fn Storm.calm_down(edit self) {
   for _ in 0..20_000 {
     if is_silent or is_impatient {
       for who in 0..2 {
-        if who != never_tries { @sides[who].try_again() }
+        if who != never_tries { @sides[who].link.try_again() }
       }
 
       since_try = [0, 0]
@@ -284,14 +265,13 @@ fn Storm.calm_down(edit self) {
 fn Storm.has_ended(edit self) -> Bool {
   @sides[0].is_in_step()
     and @sides[1].is_in_step()
-    and @sides[0].host.drawing.history() == @sides[1].host.drawing.history()
+    and @sides[0].drawing.history() == @sides[1].drawing.history()
 }
 
 fn Storm.check_end(edit self, everything: [Message]) {
-  history = @sides[0].host.drawing.history()
-  if Host.new(0, history + everything, Setup { width: 1, height: 1 }).drawing.history() != history {
-    fail Breach.lost_message
-  }
+  history = @sides[0].drawing.history()
+  complete = Setup { width: 1, height: 1 }.load(0, history + everything)
+  if complete.history() != history { fail Breach.lost_message }
 
   for turn in 0..8 {
     if @send(turn % 2) is some(sent) {

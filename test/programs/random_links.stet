@@ -9,7 +9,7 @@ type Trial = storm | storm_with_earlier_release | crossing
 fn play(trial: Trial, seed: Int) {
   match trial {
     :storm => storm.play(seed)
-    :storm_with_earlier_release => storm.play(seed, is_ship_out_of_date: true)
+    :storm_with_earlier_release => storm.play(seed, ship_release: :earlier)
     :crossing => crossing.play(seed)
   }
 }
