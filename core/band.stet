@@ -91,11 +91,7 @@ internal inline fn Band.flush(edit self, merged: Spans, window: Window) {
   first = max(Int(left).floor_div(tile_size), window.left)
   last = min(Int(right).floor_div(tile_size), window.right)
   (@first, @last) = (min(@first, first), max(@last, last))
-  for next in first..last + 1 {
-    invariant @lies_in(window)
-
-    add_spans(edit @masks[next - window.left], merged, next)
-  }
+  for next in first..last + 1 { add_spans(edit @masks[next - window.left], merged, next) }
 }
 
 inline fn ends(merged: Spans) -> (i16, i16) {

@@ -340,7 +340,6 @@ pub fn Drawing.receive_all(edit self, messages: [Message]) -> List<Area> {
   order.sort_by_int(i => -stamps.rank_of(messages[i].stamp))
   spec batch = order.map(i => messages[i])
   for turn, i in order {
-    invariant @canvas.is_valid() and @canvas.follows(@ledger)
     invariant if batch.get(turn) is some(next) { @canvas.can_stage(stamps.rank_of(next.stamp)) }
     invariant @ledger.has_taken(batch[..turn], old @ledger)
     invariant if every message in messages { (old @ledger).ignores(message) } {

@@ -45,7 +45,6 @@ internal fn OwnMarks.update(
   }
 
   while @pile.sorted.last() is some(stamp) and ledger.entries.get(stamp)?.content is some(:undo) {
-    invariant every own in @pile.loose { own.author == author and ledger.entries.has(own) }
     invariant every own: Stamp {
       if own.author == author and ledger.has_mark(own) { @pile.has(own) }
     }

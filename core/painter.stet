@@ -141,10 +141,6 @@ internal inline fn slip_in(
   others = other_glazes(above, layer.paint, supplies.masks)
   paint(layer, grid.without(visible, others), square, supplies, edit block)
   stale = grid.overlap(visible, others)
-  prove every spot: Spot {
-    has(stale, spot) or block[spot] == shade(stack, spot, square.paper)
-  }
-
   if grid.is_empty(stale) { return glazes }
   _ = replay(stack, stale, stale, stamps.paper_rank, square, supplies, edit block, edit coats)
   max(glazes, coats.size)

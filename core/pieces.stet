@@ -177,10 +177,6 @@ simd fn Cutter.cut_line(
     }
 
     for column in @band.first..@band.last + 1 {
-      invariant every i, mask in @band.masks {
-        mask == if column <= window.left + i { traced.masks[i] } else { grid.no_pixels }
-      }
-
       invariant are_new(@pieces, pool, old pool)
       invariant job.is_cut_up_to(turn_at(min(column, 1024), row), @pieces, pool)
 

@@ -159,7 +159,6 @@ inline fn Group.new(line: Line, start: Size, edit sweeps: List<Sweep>) -> Group 
   given = line.points[start..].first_items(group_size + 1)
   var points = [line.points[line.points.size - 1]; group_size + 1]
   points[..given.size].copy_from(given)
-  prove every k in 0..group_size + 1 { points[k] == point_at(line, start + k) }
   var tops = [i16(0); group_size], bottoms = tops, xs = tops
   for k in 0..group_size {
     (a, b) = (points[k], points[k + 1])

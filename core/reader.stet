@@ -85,7 +85,6 @@ fn read_all(input: [u8]) -> List<Message>? {
 
   var reader = Reader { input }, messages = List<Message>()
   while reader.at < input.size {
-    invariant reader.input == input and messages.size <= reader.at
     invariant input == messages.flat_map(wire.message_bytes) + reader.rest()
     invariant every written: List<Message> {
       if input == written.flat_map(wire.message_bytes) {

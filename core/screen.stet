@@ -134,7 +134,6 @@ pub simd fn Screen.rgba(self, area: Area) -> List<u8> {
         and out.size == rows * area.width * 4
         and @has_rows(out, area, rows)
 
-      prove y / tile_size == band
       @copy_row(numbers, area.x, y, area.width, edit out)
       spec rows += 1
     }

@@ -75,13 +75,11 @@ internal inline fn SortedLayers.insert(
 
   claim @layers == (old @layers)[..position] + [layer] + (old @layers)[position..]
 
-  prove every spot: Spot { has(hidden, spot) == (@caches.levels.at(spot) > position) }
   @layers.insert(position, layer)
   @caches.veil.note_change(layer.rank)
   @caches.levels.increment(hidden)
   @caches.leveled += 1
   if layer.is_solid() { @caches.levels.set(visible, position + 1) }
-  proof levels_make_way(old @caches.levels, old @layers, layer, position, @caches.levels, @layers)
 }
 
 internal inline fn SortedLayers.remove(edit self, position: Size) -> Layer {
@@ -89,10 +87,6 @@ internal inline fn SortedLayers.remove(edit self, position: Size) -> Layer {
   claim result == (old @layers)[position] and @layers == (old @layers).without(position)
 
   layer = @layers.remove(position)
-  prove if position >= @caches.leveled {
-    @layers[..@caches.leveled] == (old @layers)[..@caches.leveled]
-  }
-
   @caches.note_change(position, layer.rank)
   layer
 }
@@ -132,8 +126,6 @@ internal inline fn SortedLayers.update_levels(edit self, masks: [Mask]) {
   }
 
   for position in @caches.leveled..@layers.size {
-    invariant every spot: Spot { is_level(@caches.levels.at(spot), @layers[..position], spot) }
-
     layer = @layers[position]
     if layer.is_solid() { @caches.levels.set(layer.mask_in(masks), position + 1) }
   }

@@ -249,14 +249,8 @@ inline fn Tile.remove_staged(edit self, rank: Rank, edit gone: Mask, edit pool: 
   claim is_without(rank, @staged, old @staged) and has_gone(gone, old gone, old @staged, rank)
 
   while @staged.last() is some(last) and last.rank == rank {
-    invariant @owns_masks_in(pool) and pool.keeps_all_but(@square, old pool) and @is_staging()
     invariant @staged.is_prefix_of(old @staged)
     invariant every i in @staged.size..old @staged.size { (old @staged)[i].rank == rank }
-    invariant every spot: Spot {
-      has(gone, spot)
-        == (has(old gone, spot)
-          or any i in @staged.size..old @staged.size { (old @staged)[i].covers(spot) })
-    }
 
     spec before = @all()
     layer = @staged.remove(@staged.size - 1)

@@ -81,7 +81,6 @@ inline fn Tiles.make(edit self, index: u32) {
   claim @cell(index).is_finished() == before.is_finished()
   claim every rank: Rank { @cell(index).can_stage(rank) == before.can_stage(rank) }
 
-  proof unfold @cell(index).is_sound()
   if @all[index] is none {
     @all[index] = new_tile(@square(u16(index % @columns), u16(index / @columns)))
   }
@@ -215,7 +214,6 @@ internal fn Tiles.finish(edit self, index: u32, edit pool: MaskPool, ledger: Led
   proof open_up(before)
   @screen.make_block(index)
   spec unpainted = @screen
-  proof unfold @screen.block_of(index)
   edit tile = @all[index] else panic("a tile is made before it's touched")
   spec whole = tile.value
   tile.drop_below(@floors[index], edit pool)
@@ -262,7 +260,6 @@ internal fn Tiles.clear_floor(edit self, index: u32) {
     and every layer: Layer { @cell(index).has(layer) == before.has(layer) }
 
   @floors[index] = stamps.paper_rank
-  proof open_up(@cell(index))
 }
 
 // Returns the smallest window that holds the tiles of this one whose index and floor pass a test.

@@ -105,6 +105,8 @@ internal inline fn Veil.paint(
     spec start = layers.count_up_to(stack, sheet.above)
     stacks.the_top_is_a_stack(stack, sheet.above, start)
     stacks.only_what_shows_counts(stack[start..], sheet.layers, spot, pixels.black)
+
+    // The prover can do without this step, but the argument needs white as much as black.
     stacks.only_what_shows_counts(stack[start..], sheet.layers, spot, pixels.white)
     stacks.glazes_can_hide_the_base(stack, start, spot, square.paper)
   }

@@ -1,4 +1,4 @@
-// What it means for the caches to be right, and a lemma about that.
+// What it means for the caches to be right.
 
 part of sorted_layers
 
@@ -20,28 +20,4 @@ spec fn is_level(level: Int, sorted: [Layer], spot: Spot) -> Bool {
   0 <= level <= sorted.size
     and (level == 0 or sorted[level - 1].hides(spot))
     and every i in level..sorted.size { not sorted[i].hides(spot) }
-}
-
-proof fn levels_make_way(
-  was: PixelLevels,
-  before: [Layer],
-  layer: Layer,
-  position: Size,
-  now: PixelLevels,
-  after: [Layer],
-) {
-  require position <= before.size and after == before[..position] + [layer] + before[position..]
-  require every spot: Spot { is_level(was.at(spot), before, spot) }
-  require every spot: Spot {
-    now.at(spot)
-      == if was.at(spot) > position {
-        was.at(spot) + 1
-      } else if layer.hides(spot) {
-        position + 1
-      } else {
-        was.at(spot)
-      }
-  }
-
-  claim every spot: Spot { is_level(now.at(spot), after, spot) }
 }

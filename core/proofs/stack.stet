@@ -207,8 +207,6 @@ pub proof fn only_what_shows_counts(a: [Layer], b: [Layer], spot: Spot, base: Pi
   }
 
   if a.size == 0 and b.size == 0 { return }
-  prove if a.size > 0 { b.has(a[a.size - 1]) }
-  prove if b.size > 0 { a.has(b[b.size - 1]) }
 
   // Each one's top layer shows, so it's in the other too, and is on top there.
   prove a.size > 0 and b.size > 0 and a[a.size - 1] == b[b.size - 1]

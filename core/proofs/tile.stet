@@ -223,11 +223,6 @@ pub proof fn stays_covered(before: Tile, after: Tile) {
   claim after.is_covered()
 }
 
-proof fn sorted_is_a_stack(tile: Tile) {
-  require are_distinct(tile.all())
-  claim stack.is_stack(tile.sorted.layers)
-}
-
 proof fn buried_layers_are_not_missed(before: Tile, floor: Rank, after: Tile) {
   require before.is_valid() and before.rests_on(floor)
   require after.square == before.square
@@ -292,7 +287,6 @@ proof fn removed_layers_leave_stale_pixels(before: Tile, rank: Rank, after: Tile
     }
   }
 
-  sorted_is_a_stack(before)
   stack.more_layers_hide_more(after.sorted.layers, before.sorted.layers)
   prove every layer in before.staged {
     every spot: Spot {
@@ -383,7 +377,6 @@ pub proof fn tile_shows_the_scene(
   claim block[spot] == tile.square.painted(scene, stamps.last_rank, spot)
 
   spec sorted = tile.sorted.layers
-  prove every layer in sorted { tile.has(layer) }
   prove every rank: Rank {
     if rank >= floor and scene.get(rank) is some(mark) and tile.square.is_reached(mark, spot) {
       is_hidden(sorted, rank, spot)
