@@ -261,4 +261,4 @@ For each stamp, one message *counts*: the last of that mark's draw, undos and re
 - **Reading a packet's bytes is proved never to panic, but acting on them is only tested,** by core/link.tests, with nonsense under a sound checksum.
 - **Of the public calls, only `decode` and `pixel` are proved never to panic.** In the other calls, indexes and sums are checked at run time. test/edges.sh plays random histories at the limits of every type.
 - **Nothing is proved about time or memory.** test/digs.sh times the undos that uncover a large drawing, test/glazes.sh times what arrives beneath translucent strokes, and core/canvas.tests checks that the masks of buried and undone marks are used again.
-- **The proofs are about the source, and not the vector code that it's compiled to.** So test/deep.sh plays deep random histories on several rows of tiles, with and without AVX-512. After every call, it compares the pixels, the areas and `newest_own_mark` with the plain painter's.
+- **The proofs are about the source, and not the vector code that it's compiled to.** So test/deep_*.sh play deep random histories on several rows of tiles, with and without AVX-512. After every call, it compares the pixels, the areas and `newest_own_mark` with the plain painter's.

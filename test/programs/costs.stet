@@ -1,4 +1,5 @@
-// Catches up on long drawings, prints what that costs, and fails if it's over a limit.
+// Catches up on long drawings, prints what that costs, and fails if it's over a limit. With the
+// argument `scattered`, it uses a drawing whose points are all over the canvas.
 
 import doodles { Message, PacketSize }
 import random { Rng }
@@ -36,9 +37,10 @@ fn battered(packets: [Packet], old_ones: [Packet], edit rng: Rng) -> List<Packet
   arriving
 }
 
-fn restart_in_a_storm(history: [Message], edit rng: Rng) -> Cost {
-  // The old packets are those of a whole catching up, with all of its requests. Only a few are the
-  // ship's, since those bring strokes for nothing.
+// Returns a pair whose home has restarted empty, and each side's old packets. Those are from a
+// whole catching up, with all of its requests. Only a few are the ship's, since they bring strokes
+// for nothing.
+fn after_a_restart(history: [Message]) -> (Pair, [List<Packet>; 2]) {
   var pair = Pair.new(history, []), old_ship = List<Packet>(), old_home = List<Packet>()
   for _ in 0..10 {
     (from_ship, from_home) = (pair.ship.send_all(), pair.home.send_all())
@@ -50,7 +52,10 @@ fn restart_in_a_storm(history: [Message], edit rng: Rng) -> Cost {
 
   _ = pair.settle()
   pair.home.restart([])
-  old_ones = [old_ship, old_home]
+  (pair, [old_ship, old_home])
+}
+
+fn catch_up_in_a_storm(take pair: Pair, old_ones: [List<Packet>; 2], edit rng: Rng) -> Cost {
   for rounds in 0..1000 {
     is_busy = pair.lossy_round((packets, who) => battered(packets, old_ones[who], edit rng))
     if not is_busy { return pair.finish(rounds) }
@@ -79,8 +84,10 @@ fn long_drawing(max_step: Int) {
   report("  an undo", pair.settle(), 100)
   _ = pair.ship.draw(hosts.pen_stroke(edit rng, max_step: max_step))
   report("  a new stroke", pair.settle(), 340)
+  (restarted, old_ones) = after_a_restart(history)
   for _ in 0..3 {
-    report("  home restarts empty in a storm", restart_in_a_storm(history, edit rng), saved * 2)
+    cost = catch_up_in_a_storm(restarted, old_ones, edit rng)
+    report("  home restarts empty in a storm", cost, saved * 2)
   }
 }
 
@@ -95,7 +102,8 @@ fn from_nothing(title: Str, history: List<Message>, max_packet: PacketSize = 340
 }
 
 fn main() {
-  for max_step in [5, 1920] { long_drawing(max_step) }
+  if Env.args().any(arg => arg == "scattered") { return long_drawing(1920) }
+  long_drawing(5)
 
   var people = Artist.new(1, :steady), rng = random.new(1)
   from_nothing("100,000 strokes", hosts.pen_drawing(100_000))

@@ -1,6 +1,5 @@
 // Plays random deep histories on canvases of up to 6 x 5 tiles, and compares every answer with the
-// plain painter's after each call. It's too slow for a test that isn't optimized, so test/deep.sh
-// builds it.
+// plain painter's after each call. Its one argument is the kind of history.
 
 import bytes
 import doodles { Color, Drawing }
@@ -10,21 +9,23 @@ import /tests/histories
 import /tests/plain { Tracker }
 import ./checks { Wrong, check }
 
-const history_count = 130
-const first_with_redos = 60
+// The histories of glazes are on small canvases, and hundreds of translucent marks deep.
+table Kind | first_seed: Int | last_seed: Int | has_redos: Bool {
+  undos    | 0               | 59             | false
+  redos    | 60              | 89             | true
+  glazes   | 90              | 129            | true
+}
 
-// From here on, the canvases are small, and hundreds of translucent marks deep.
-const first_glazed = 90
 const paper: doodles.Paper = Color { red: 250, green: 240, blue: 220 }
 
-fn play(seed: Int) {
+fn play(kind: Kind, seed: Int) {
   var rng = random.new(seed)
-  is_glazed = seed >= first_glazed
+  is_glazed = kind is :glazes
   (max_width, max_height) = if is_glazed { (48, 4) } else { (170, 130) }
   (width, height) = (1 + rng.below(max_width), 1 + rng.below(max_height))
   var drawing = Drawing.new(1, width, height, paper), tracker = Tracker.new(width, height, paper)
   var screen = Display.of(drawing)
-  for batch in histories.any_batches(edit rng, drawing, seed >= first_with_redos, is_glazed) {
+  for batch in histories.any_batches(edit rng, drawing, kind.has_redos, is_glazed) {
     areas = drawing.receive_all(batch)
     check("the areas", areas == tracker.receive_all(batch))
     screen.show(drawing, areas)
@@ -43,8 +44,10 @@ fn play(seed: Int) {
 }
 
 fn main() -> u8 {
-  for seed in 0..history_count {
-    play(seed) catch e {
+  [name] = Env.args() else return 2
+  kind = Kind.all.first_where(each_kind => name == each_kind.name) else return 2
+  for seed in kind.first_seed..=kind.last_seed {
+    play(kind, seed) catch e {
       Log.line("history {seed} differs from the plain painter in {e.what}")
       return 1
     }

@@ -1,4 +1,0 @@
-#!/bin/sh
-# Compares deep histories with the plain painter.
-. test/programs/run.sh
-both_ways run test/programs/deep.stet
