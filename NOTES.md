@@ -24,9 +24,7 @@
 ## Other rules
 **The order**
 - The agreed order is by the time in each mark's stamp, and within a millisecond the higher author number is on top. So an eraser also rubs out an earlier mark that its author hadn't received yet.
-- Two devices with one author number count as one person, so each can undo the other's marks. The same goes for a device before and after it restarts from an old save. Where they disagree about a stamp, every device keeps the same message and drops the other: the one with more redos, then an undo, and then a choice that depends only on the two marks. Both marks may cross a link before one is dropped.
-- If one device's clock is far ahead, then until real time catches up, marks made apart are ordered by how many each side has made, and not by when.
-- If a forged message uses the last possible time, over a million years away, `draw` fails with `OutOfStamps` from then on. Receiving, undoing and redoing still work.
+- Two devices with one author number can disagree about a stamp, and so can one device before and after it restarts from an old save. Every device then keeps the same message and drops the other: the one with more redos, then an undo, and then a choice that depends only on the two marks. Both marks may cross a link before one is dropped.
 
 **Undo and redo**
 - Only a call of `undo` that takes a mark off lets this device redo it. An undo that's received or loaded doesn't, and nor does undoing a mark that's already undone. Any such call since it started will do, and it needn't be the mark's latest undo. The redo brings back the mark that this device took off, even if a different one with that stamp has arrived since.

@@ -1,7 +1,15 @@
 # doodles
-A Stet package that paints a shared drawing from strokes, stickers and erasures that arrive late, repeated or out of order. Once two devices have the same messages, they have the same pixels. It does no input or output: you carry the messages or a link's packets, and show the areas that each call returns.
+This Stet package lets people share a drawing over a connection that comes and goes, such as a seafarer and a child at home. Their strokes, stickers and erasures may arrive late, repeated or out of order. Once two devices have the same messages, they have the same pixels.
 
-Add it with `stet add PATH/TO/THIS/FOLDER family/doodles`.
+The package does no input or output. Your program, which is called the *host*, carries the bytes, saves the drawing, and shows the areas that each call returns.
+
+## A first drawing
+Make a project, and add this folder to it:
+
+    stet new sketch tool empty && cd sketch
+    stet add PATH/TO/THIS/FOLDER family/doodles
+
+Put this in src/main.stet, and run it with `stet run src/main.stet`.
 
 ```stet
 import family/doodles { Color, Drawing, Line, Point }
@@ -30,40 +38,12 @@ fn main() {
 }
 ```
 
-| Call | What it does |
-|-|-|
-| `Drawing.new(author, width, height, paper)` | Makes one device's copy, up to 32,768 pixels each way. The paper is an opaque color, white unless you give one, and has to be the same on every device. |
-| `draw(mark, now)` | Adds a mark on top. Returns a `Change`, with the `message` to send and the `areas` to show again. |
-| `undo(stamp)` | Takes back one of this author's marks, and returns a `Change`. It refuses anyone else's. |
-| `redo(stamp)` | Puts a mark that `undo` took off back in its old place in the order, and returns a `Change`. It fails with `:not_yours` for anyone else's stamp, and with `:nothing_to_redo` unless the mark is undone and this device has itself taken it off since it started. |
-| `newest_own_mark()` | Returns the stamp that an undo button should pass. |
-| `receive(message)`, `receive_all(messages)` | Paints what has arrived, and returns the areas to show again. They don't overlap. |
-| `rgba(area)`, `pixel(x, y)` | Reads the picture. `whole_area()` is all of it. |
-| `history()` | Returns all the messages that count. Save them, and pass them to a new drawing's `receive_all` to load it. If you don't know what the other side has missed, use a link. |
-| `encode(messages)`, `decode(bytes)` | Turns messages into bytes and back. |
+It lists the areas where the sea arrived, and then prints `the fish is still Color { red: 255, green: 140, blue: 0, alpha: 255 }`.
 
-A mark is one of these:
-- `:stroke(line, color)`, by a round brush with a radius from 0 to 255. It's translucent if the color's alpha is below 255.
-- `:eraser(line)`, which brings back the paper where older marks were.
-- `:sticker(corner, picture)`, an RGBA picture with an alpha for each pixel.
-
-A message's action is `:draw(mark)`, `:undo`, `:redo(number, mark)` or `:undo_redo(number)`, where the number counts that mark's redos. `action.mark()` gives the mark of a draw or a redo. A redo carries its whole mark, so it costs a few bytes more than drawing that did. The history leaves out an undone mark, so it can't be redone after a restart.
-
-Until someone redoes a mark, saves and packets are the same bytes as in releases without redo. Those releases can't read a redo, or a save that has one, so update every device first.
-
-Messages are trusted. The bytes of `encode` have no checksum or signature, so carry them over a connection that checks both the bytes and the sender, and limits their size. Give saved bytes a checksum too.
-
-Save each message of your own before you send it. A device that restarts without a mark that it sent may use that stamp again, and then one of the two marks is lost. NOTES.md has the finer rules.
-
-### Starting from a backup
-**A device that starts from anything but its latest save, and means to draw or undo, must take an author number that the drawing has never used.** That goes for a backup, an older save, or an empty start after the save was lost. The package can't tell that a save is old, so this is the host's job. The device then loses nothing, and catching up brings back all that the other side has of its work. The rule has limits:
-- **It can't undo or redo its earlier marks,** which are now someone else's. It can still erase them.
-- **Nothing checks the rule.** Under its old number, a new mark may take the stamp of one that the backup lacks, above all if anyone's clock has been fast. One of the two then vanishes on both sides, with no warning. An undo may also be reversed by a redo from before the restore.
-- **There are only 256 numbers, and a backup doesn't show which have been used since.** So keep track of them apart from the backup, or catch up before you choose. A device that hasn't drawn yet, or whose marks are still on their way, has a number that no history here shows.
-- **A mark that's neither in the backup nor on another device is gone.**
+To see a picture, run `stet build demo/main.stet -o tmp/demo && tmp/demo` in this package's folder. It writes voyage.bmp, which shows what two people drew apart, and what they then share.
 
 ## Catching up over a link
-A `Link` keeps a drawing in step with one other device's, by packets that may be lost, repeated, shuffled, damaged or days late. It works out what each side lacks, and sends that. Here's a host's whole loop, with a radio that loses every third packet:
+If messages can be lost, use a `Link`. It works out what each of two devices lacks, and sends that in packets that may be lost, repeated, shuffled, damaged or days late. This program has a host's whole loop, with a radio that loses every third packet. It runs in the same way, and ends by printing the sun's color.
 
 ```stet
 import family/doodles { Area, Author, Color, Drawing, Line, Link, Mark, Point }
@@ -131,100 +111,65 @@ fn main() {
 }
 ```
 
+## What a host has to do
+The package can't check these duties, so each says what goes wrong without it.
+
+### For every drawing
+1. **Give each device an author number of its own, and all of them the same size and paper.** Two devices with one number count as one person. They can undo and redo each other's marks, and if two of their marks get the same stamp, one vanishes.
+2. **Save each of your own marks, undos and redos before you send it or ask for packets.** A device that restarts without a mark that it sent may use that stamp again, and then one of the two marks is lost.
+3. **If a device starts from anything but its latest save, give it an author number that the drawing has never used, before it draws or undoes.** That goes for a backup, an older save, or an empty start after the save was lost. Catching up then brings back all that the other side has of its work, though it can only erase those marks, and can't undo or redo them. A mark that's neither in the backup nor on another device is gone.
+   - Under its old number, a new mark may take the stamp of one that the backup lacks, above all if anyone's clock has been fast. One of the two then vanishes on both sides, with no warning. A mark that it undoes may also come back, because of a redo from before the restore, and has to be undone again.
+   - There are only 256 numbers, so keep track of them apart from the backup, or catch up before you choose. Even then, the history doesn't show a device that hasn't drawn yet, or whose marks are still on their way.
+4. **Add a checksum to the bytes of `encode`, whether you save them or send them.** They have none, so a damaged save may load as a different drawing.
+5. **Check who sent each message or packet, and limit its size.** Nothing is signed. Anyone who can send a message can undo or redo anyone's mark, or put a different mark in its place. One forged message with the last possible time stops everyone from drawing, for good: `draw` fails with `OutOfStamps` on each device that it reaches, though receiving, undoing and redoing still work.
+6. **Choose a canvas that fits in memory, at about 5 bytes a pixel.** A stroke of under 1 KB can make the package use all of that, which is 5 GB on the largest canvas.
+7. **Before anyone redoes a mark, update any device whose release has no redo.** Such a device never gets the redone mark, refuses some sound packets, and is never in step again. Nor can it read a save that has a redo. Without redos, its saves and packets have the same format as today's.
+
+### For a link
+8. **Open a link for each other device, and give it only that device's packets, never its own.** It can't tell who sent a packet, so an echo or a third device's packet can make it say "in step" while the other side has nothing.
+9. **Give a link the drawing that it was opened on, and open a new link if you load the drawing again.** A link sees every change to its drawing, including those by other links. If it's given another drawing, it may panic, or both sides may say "in step" with different pictures.
+10. **Ask for packets after each other call and each change to the drawing, until there are none, but only while the connection is up.** The rest are lost and have to go again. A host that never noticed the drops paid 93 MB for a drawing that costs 2.4 MB.
+11. **Call `try_again` whenever the connection returns, and after a silence that's longer than a round trip.** Nothing that's lost is sure to be sent again until then. Do it now and then even in step, since the other side may have drawn or restarted unheard.
+12. **Keep a link open between contacts.** It holds the part of a large mark that has arrived. A device that restarts has to get that mark from the beginning, so one that restarts between short contacts may never get it.
+13. **Once both devices have restarted, throw away any packets that you still hold from before.** A link has no clock or random numbers, so such a packet can look fresh. That loses nothing, but may have a picture sent again, or bring a false "in step" until the next real packet.
+
+## Limits that remain
+- **After one mark with a date in the future, an older eraser can rub out newer work.** Until that date comes, marks that are made apart are ordered by how many each side has made, and not by when. Undoing the misdated mark doesn't help. So if the seafarer draws and then erases a spot, and the child draws a dot there six days later, the dot vanishes when they catch up. If the child then draws it again, it stays.
+- **A picture that fits in one large packet may be paid for twice,** if the hosts keep trying again while word of it is on its way.
+- **Many large stickers take much memory.** When their picture arrives, and in `history`, each has its own copy. Catching up on one 512 x 512 picture that was placed 1,000 times took 1.2 GB.
+- **Catching up beneath very many faint strokes is slow.** For 100,000 marks, it takes about 1 s if they're mostly opaque, and 4 to 7 s with alpha 128. But it takes 25 s with alpha 32, and minutes with alpha 8, or if each person keeps to one color with an alpha of 64.
+
+[COSTS.md](COSTS.md) has the measured bytes, times and memory.
+
+## The calls
+A *mark* is one of these:
+- `:stroke(line, color)`, by a round brush with a radius from 0 to 255. It's translucent if the color's alpha is below 255.
+- `:eraser(line)`, which brings back the paper where older marks were.
+- `:sticker(corner, picture)`, an RGBA picture with an alpha for each pixel.
+
+A *message* is a stamp and an action. The *stamp* is a mark's time and author, which name it and give its place in the order. The action is `:draw(mark)`, `:undo`, `:redo(number, mark)` or `:undo_redo(number)`, where the number counts that mark's redos. `action.mark()` gives the mark of a draw or a redo.
+
 | Call | What it does |
 |-|-|
+| `Drawing.new(author, width, height, paper)` | Makes one device's copy, up to 32,768 pixels each way. The paper is an opaque color, white unless you give one, and has to be the same on every device. |
+| `draw(mark, now)` | Adds a mark on top. Returns a `Change`, with the `message` to send and the `areas` to show again. |
+| `undo(stamp)` | Takes back one of this author's marks, and returns a `Change`. It refuses anyone else's. |
+| `redo(stamp)` | Puts a mark that `undo` took off back in its old place in the order, and returns a `Change`. It fails with `:not_yours` for anyone else's stamp, and with `:nothing_to_redo` unless the mark is undone and this device has itself taken it off since it started. |
+| `newest_own_mark()` | Returns the stamp that an undo button should pass. |
+| `receive(message)`, `receive_all(messages)` | Paints what has arrived, and returns the areas to show again. They don't overlap. |
+| `rgba(area)`, `pixel(x, y)` | Reads the picture. `whole_area()` is all of it. |
+| `history()` | Returns all the messages that count. Save them, and pass them to a new drawing's `receive_all` to load it. They leave out an undone mark, so that can't be redone after a restart. |
+| `encode(messages)`, `decode(bytes)` | Turns messages into bytes and back. |
 | `Link.open(drawing, number, max_packet)` | Opens a link to one other device. Both give the same number for the drawing. `max_packet` is the largest that this side sends, from 200 to 65,535 bytes. |
-| `next_packet(drawing)` | Returns the next packet to send, or none. Ask after each other call, and after any change to the drawing, until there's none. |
+| `next_packet(drawing)` | Returns the next packet to send, or none. |
 | `receive(edit drawing, packet)` | Paints the marks that the packet completes, and returns the areas to show again. Or it fails with `:damaged` or `:other_drawing`, and changes nothing. |
 | `try_again()` | Has both sides ask again for what was lost. One side's call is enough. |
-| `is_in_step(drawing)` | Whether the other side's latest word shows exactly the messages that the drawing holds now. After a late packet that shows something else, it's false until the link has asked and had an answer. |
-
-- **Try again** whenever the connection returns, and after a silence that's longer than a round trip. Nothing that's lost is sure to be sent again until then. Do it now and then even in step, since the other side may have drawn or restarted unheard.
-- **A link takes packets only from the one other device, and never its own.** It can't tell who sent a packet, so an echo or a third device's packet can make it say "in step" wrongly. Open a link for each other device.
-- **Give a link the drawing that it was opened on.** It sees every change to that drawing, including those by other links. If you load the drawing again, open a new link. A link panics if it notices another drawing, but it can't always tell.
-- **Only ask for packets while the connection is up,** since the rest are lost and have to go again.
-- **Keep a link open between contacts.** It holds the part of a large mark that has arrived, so a device that restarts has to get that mark from the beginning.
-- **Once both devices have restarted, throw away any packets that you still hold from before.** A link has no clock or random numbers, so one that passed between the two earlier links can happen to look fresh. That loses nothing, but may have a picture sent again, or bring a false "in step" until the next real packet.
-- **Keeping out forgers is your job.** A packet has a checksum, and no signature.
-
-### What it costs
-These are all the bytes sent both ways, lost or not, in packets of up to 340. In a round, each side sends all that it has. The long drawing is 20,000 strokes of 60 points, which saves as 7.7 MB. Its points are up to 5 pixels apart. If they're scattered over the whole canvas, its strokes cost about twice as much.
-
-| Job | Bytes | Rounds |
-|-|-:|-:|
-| Try again while in step | 54 | 2 |
-| One new stroke of 60 points | 138 | 2 |
-| New links, when both have the long drawing | 112 | 2 |
-| The same, when each lacks five strokes | 11,500 | 9 |
-| All of the long drawing, after a restart | 2.4 MB | 7 |
-| The same, with a fifth of the packets lost, and others shuffled, repeated or stale | 3.5 MB | about 160 |
-| A 128 x 128 sticker of random pixels, placed 50 times | 80,400 | 7 |
-| After both restart, one of those undone and another placed | 920 | 7 |
-
-If the connection drops after every 10 packets each way, and loses the last, that sticker takes 27 contacts. With 20 each way it takes 13. If each contact carries one packet each way, and both hosts try again at every one, its sender sends 78,000 bytes. A device on the earlier release, whose link is in tests/earlier, still catches up, but its own tries cost more, and it may miss a restart. `sh test/costs.sh` prints the costs of the long drawings.
-
-Catching up on 100,000 mostly opaque marks takes 0.5 to 1.2 s of computing, for both sides together. When a picture arrives, each sticker that was waiting for it briefly has its own copy, as in `history`.
-
-### The odds of a match by chance
-| Check | What a match would do | Odds |
-|-|-|-|
-| A packet's CRC-32 | Let damage through | 1 in 2^32, or 4.29 billion, for each damaged packet. Never for one changed bit or byte, or a shortened packet |
-| The drawing's number, size and paper | Mix up two drawings | Never, since they're sent in full |
-| The 64-bit sum of some messages' hashes | Hide a difference, or say "in step" wrongly | 1 in 2^64 for each comparison |
-| A message's 64-bit hash | Confuse two messages that have one stamp | 1 in 2^64 for each such pair |
-| A picture's 128-bit hash | Give a sticker the wrong picture | 1 in 2^128 for each pair of pictures |
-
-The hashes are SipHash-2-4 with fixed keys. core/link.stet says how the sides find what's missing.
-
-## The demo
-    stet build demo/main.stet -o tmp/demo && tmp/demo
-
-Two people draw for three days with no connection, and then get each other's messages shuffled and twice over. It writes voyage.bmp, with the ship's copy, the child's copy, and the picture that they then share.
-
-## How it works
-A mark's stamp is its time and its author. The canvas is cut into tiles of 32 x 32, and each tile keeps the parts of marks that lie in it, in order. Each pixel has an order stamp, which is the place in that list of the newest opaque mark on it. A late opaque stroke or eraser takes only the pixels that have an older stamp, so it's drawn once, however late it is. The stamps are stored as bit planes, and are brought up to date when a late mark needs them.
-
-Translucent marks are replayed on just the pixels where something changed beneath them, and undo replays just the pixels where the mark could be seen. `receive_all` does that once for a whole batch. Since each blend is rounded, enough translucent marks hide what's beneath them. So a tile that has had a long replay lays its top marks on black and on white, and wherever those agree, a change further down needs no replay. But each undo, even in a batch, may look through all the marks that its tiles keep, so undoing 50,000 of 100,000 marks on one spot takes seconds.
-
-Once opaque marks cover a whole tile, it drops what's beneath them, and a late mark that's buried everywhere isn't traced at all. Every mark is still kept until it's undone, because undoing another may uncover it. Such an undo searches the older marks, and can take about as long as loading the drawing.
-
-A redo is painted like any late mark. To have it ready, a drawing keeps each mark that its own `undo` has taken off in memory, with one copy of each picture.
-
-A point usually takes one byte, and stickers share their pictures. A pixel takes about 5 bytes once its tile has been drawn in, and a message of under 1 KB can draw in every tile, so choose a canvas that fits in memory. A mark also takes about 150 bytes in each tile that keeps it, which is 300 KB for a translucent wash over 1920 x 1080.
-
-`history`, `encode` and `decode` use several cores for thousands of messages. Everything else runs on the caller's thread.
-
-## Speed
-    stet build bench/voyage/main.stet -o tmp/voyage && tmp/voyage 100000
-
-That's a long voyage of 100,000 marks on a 1920 x 1080 canvas, with every returned area read. On a shared server with four cores, it takes about 1 s, or 1.4 s without AVX-512:
-
-| Job | Time |
-|-|-|
-| Draw and encode 50,000 marks, and undo one in twenty | 540 ms |
-| Decode and receive the other 50,000, late and shuffled, with their undos and repeats | 270 ms |
-| Save the history as bytes | 55 ms |
-| Load those into a new drawing | 85 ms |
-
-The run peaks at about 400 MB. Most of that is the history and its bytes, in which each sticker has its own copy of its picture.
-
-bench/arrival_orders.stet times other orders of arrival, and bench/unusual.stet times tiny drawings, dots, long runs of undo and crowded spots.
-
-### Beneath translucent strokes
-`sh test/glazes.sh` times catching up on 100,000 strokes of random colors, with alpha 128 and radius 30, on 640 x 480. The hosts hand in one 340-byte packet at a time, and the times are for both sides together.
-
-| Job | Time |
-|-|-:|
-| Each side has half | 7 s |
-| One side has none, and a fifth of the packets are lost | 5 s |
-| Only 50,000 undos are missing | 4 s |
-
-**What's still slow** is a late mark or an undo beneath many translucent marks that don't hide it, since all of those are blended again for each packet. The first job takes 25 s with alpha 32, and about 5 minutes with alpha 8. It also takes minutes if each person keeps to one color with an alpha of 64, since one color below 128 never quite hides anything. A mark at the rim of a deep pile is slow too, if some of its pixels in a tile are hidden and others aren't. One `receive_all` of the other side's history takes seconds for any of these.
+| `is_in_step(drawing)` | Says whether the other side's latest word shows exactly the messages that the drawing holds now. After a late packet that shows something else, it's false until the link has asked and had an answer. |
 
 ## What's proved
-These hold for every call that returns. The claims are on the public calls in doodles.stet, core/drawing.stet and core/link.stet, and those about several calls are in core/rules.stet and core/envelope.stet.
+These hold for every call that returns. The claims are on the public calls in doodles.stet, core/drawing.stet and core/link.stet. The laws about several calls are in core/rules.stet, and those about damaged packets are in core/envelope.stet.
 
-For each stamp, one message *counts*: the last of that mark's draw, undos and redos, in whatever order they arrived. A mark counts unless that message is an undo. If two different marks have one stamp, only one of them can count.
+For each stamp, one message *counts*: the last of that mark's draw, undos and redos, in whatever order they arrived. A mark counts unless that message is an undo. If two different marks have one stamp, only one of them can count. What's said of someone else's stamps is only about `undo` and `redo`, since nothing checks who made a message that's received.
 
 **The picture**
 - `pixel` and `rgba` give the color that you get by laying the marks that count on the paper, oldest first, with each blend rounded to the nearest. An eraser lays paper, so it can't affect a later mark. That holds however late a mark came, and whatever was undone. core/scene.stet defines this picture.
@@ -251,14 +196,26 @@ For each stamp, one message *counts*: the last of that mark's draw, undos and re
 - Every pixel that a packet changes is in an area that's returned.
 - No packet makes the drawing forget a stamp, or go back to an earlier draw, undo or redo of a mark.
 
-### Where the proofs stop
-- **Nothing checks who made a message.** Only `undo` and `redo` refuse someone else's stamp. `receive`, `receive_all` and a link accept an undo or a redo of anyone's mark.
-- **Undos and redos are ordered by counting them, and not by the clock.** So if a device restarts from an old save, keeps its author number and undoes a mark, a redo from before the restart can still bring it back.
-- **The brush's shape is only tested.** The proofs take the pixels of a stroke or an eraser from the code in core/spans.stet and core/steps.stet, so they would still hold if those were the wrong pixels, or none. test/brushes.sh compares every shape in the built-in table, and some segments of every radius, with a plain painter (tests/plain.stet), and core/spans.tests compares the edges of random segments. A sticker's pixels are proved in full.
+## What's only tested
+- **That links catch up, add only what the other side had, and are only in step when they should be, is only tested.** test/storms.sh checks those in 5,000 random runs with restarts, stale packets and losses, and in 5,000 more with a device on the earlier release. One step is proved, in core/contact.stet: taking in a packet's header never leaves a side in step with any total but that header's.
+- **So is the rest of what a link does.** Tests check that a mark crosses unchanged, that a good packet is accepted, that one for another drawing is refused, that a picture which is known to have arrived isn't sent again, and what it all costs.
+- **The brush's shape is only tested,** against a plain painter (tests/plain.stet). The proofs take the pixels of a stroke or an eraser from the code in core/spans.stet and core/steps.stet, so they would still hold if those were the wrong pixels, or none. A sticker's pixels are proved in full.
 - **How large the areas are is only tested.** They're boxes around the pixels where a mark was added, undone or redone and no newer opaque one hides it, whether or not those changed. The claims would allow the whole canvas.
 - **That the bytes are Stet's standard format is only tested,** against its own writer and reader. So is that `decode` refuses what that reader refuses.
-- **That links catch up, add only what the other side had, and are only in step when they should be, is only tested.** test/storms.sh checks those in 5,000 random runs, with restarts, stale packets, and losses at random and in patterns, and in 5,000 more with a device on the earlier release. One step is proved, in core/contact.stet: taking in a packet's header never leaves a side in step with any total but that header's. test/crossings.sh checks that tries and late packets don't resend a picture that's known to have arrived. It's also only tested that a mark crosses a link unchanged, that a good packet is accepted, that one for another drawing is refused, and what it all costs.
-- **Reading a packet's bytes is proved never to panic, but acting on them is only tested,** by core/link.tests, with nonsense under a sound checksum.
-- **Of the public calls, only `decode` and `pixel` are proved never to panic.** In the other calls, indexes and sums are checked at run time. test/edges.sh plays random histories at the limits of every type.
+- **That calls don't panic is mostly only tested.** It's proved of `decode`, `pixel` and reading a packet's bytes. Elsewhere, indexes and sums are checked at run time. test/edges.sh plays random histories at the limits of every type, and core/link.tests gives a link nonsense under a sound checksum.
 - **Nothing is proved about time or memory.** test/digs.sh times the undos that uncover a large drawing, test/glazes.sh times what arrives beneath translucent strokes, and core/canvas.tests checks that the masks of buried and undone marks are used again.
-- **The proofs are about the source, and not the vector code that it's compiled to.** So test/deep_*.sh play deep random histories on several rows of tiles, with and without AVX-512. After every call, it compares the pixels, the areas and `newest_own_mark` with the plain painter's.
+- **The vector code that the source is compiled to is only tested.** The scripts test/deep_*.sh compare every answer with the plain painter's, with and without AVX-512.
+
+A link also relies on its checks not matching by chance. Random damage passes a packet's CRC-32 once in 2^32 times. A 64-bit hash hides a difference between messages, or brings a false "in step", once in 2^64 comparisons. Two pictures are mixed up once in 2^128 pairs. The hashes are SipHash-2-4 with fixed keys. A drawing's number, size and paper are sent in full, so those never match by chance.
+
+## Working on the package
+| Where | What's there |
+|-|-|
+| NOTES.md | It has the rules that must always hold, and the finer ones that this page leaves out. |
+| doodles.stet, core/ | These are the package. The tops of core/tile.stet and core/link.stet say how it paints and how it catches up. core/proofs has the terms and lemmas for the proofs about painting. |
+| tests/ | These are the quick tests of the public calls, and the helpers that all tests share. `stet test` runs them, and the .tests files that lie beside the modules. |
+| test/ | These are the long tests, as scripts that only `stet test --scripts` runs. Most build and run an optimized program from test/programs. |
+| tests/earlier | This is the link of the *earlier release* (commit 4f443d4), which has redo, and which ships may still run. A device on it catches up with today's, but its own tries cost more, and it may miss a restart. |
+| bench/, demo/ | These are the benchmarks and the demo. |
+
+A change has to pass `stet prove --thorough`, and then `stet test --thorough --scripts`.

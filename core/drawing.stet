@@ -294,7 +294,7 @@ pub fn Drawing.receive(edit self, message: Message) -> List<Area> {
   claim @reports(result, old self)
   claim if (old @ledger).ignores(message) { identical(self, old self) and result.is_empty() }
 
-  // These carry the ledger's laws over to a drawing, in rules.stet and proved.stet.
+  // These carry the ledger's laws over to a drawing, in rules.stet.
   claim @ledger.has_taken([message], old @ledger)
   claim if (old @ledger).ignores(message) {
     identical(@ledger, old @ledger)
