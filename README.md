@@ -214,7 +214,7 @@ A link also relies on its checks not matching by chance. Random damage passes a 
 | NOTES.md | It has the rules that must always hold, and the finer ones that this page leaves out. |
 | doodles.stet, core/ | These are the package. The tops of core/tile.stet and core/link.stet say how it paints and how it catches up. core/proofs has the terms and lemmas for the proofs about painting. |
 | tests/ | These are the quick tests of the public calls, and the helpers that all tests share. `stet test` runs them, and the .tests files that lie beside the modules. |
-| test/ | These are the long tests, as scripts that only `stet test --scripts` runs. Most build and run an optimized program from test/programs. |
+| test/ | These are the long tests, as scripts that only `stet test --scripts` runs. Most build and run an optimized program from tests/programs. |
 | tests/earlier | This is the link of the *earlier release* (commit 4f443d4), which has redo, and which ships may still run. A device on it catches up with today's, but its own tries cost more, and it may miss a restart. |
 | bench/, demo/ | These are the benchmarks and the demo. |
 

@@ -1,4 +1,4 @@
 #!/bin/sh
 # Compares the brush's shapes with the plain painter.
-. test/programs/run.sh
-both_ways run test/programs/brushes.stet
+. tests/programs/run.sh
+both_ways run tests/programs/brushes.stet

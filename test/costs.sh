@@ -1,4 +1,4 @@
 #!/bin/sh
 # Holds a link to its limits on bytes, rounds and time, on drawings of full size.
-. test/programs/run.sh
-run test/programs/costs.stet
+. tests/programs/run.sh
+run tests/programs/costs.stet

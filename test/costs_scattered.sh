@@ -1,4 +1,4 @@
 #!/bin/sh
 # Holds a link to its limits on bytes and rounds, on a long drawing whose points are scattered.
-. test/programs/run.sh
-run test/programs/costs.stet scattered
+. tests/programs/run.sh
+run tests/programs/costs.stet scattered

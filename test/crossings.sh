@@ -1,4 +1,4 @@
 #!/bin/sh
 # Checks that no picture is paid for twice, on random links that lose nothing.
-. test/programs/run.sh
-run test/programs/random_links.stet crossing 5000
+. tests/programs/run.sh
+run tests/programs/random_links.stet crossing 5000

@@ -1,4 +1,4 @@
 #!/bin/sh
 # Compares deep histories of translucent marks with the plain painter.
-. test/programs/run.sh
-both_ways run test/programs/deep.stet glazes
+. tests/programs/run.sh
+both_ways run tests/programs/deep.stet glazes

@@ -1,4 +1,4 @@
 #!/bin/sh
 # Compares deep histories of marks and undos with the plain painter.
-. test/programs/run.sh
-both_ways run test/programs/deep.stet undos
+. tests/programs/run.sh
+both_ways run tests/programs/deep.stet undos

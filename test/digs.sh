@@ -1,4 +1,4 @@
 #!/bin/sh
 # Checks that digging up a large drawing takes about as long as loading it.
-. test/programs/run.sh
-run test/programs/digs.stet
+. tests/programs/run.sh
+run tests/programs/digs.stet

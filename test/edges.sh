@@ -1,4 +1,4 @@
 #!/bin/sh
 # Plays histories at the edges of what the types allow.
-. test/programs/run.sh
-both_ways run test/programs/edges.stet
+. tests/programs/run.sh
+both_ways run tests/programs/edges.stet

@@ -1,4 +1,4 @@
 #!/bin/sh
 # Checks that marks which arrive beneath many translucent ones are painted in good time.
-. test/programs/run.sh
-run test/programs/glazes.stet
+. tests/programs/run.sh
+run tests/programs/glazes.stet

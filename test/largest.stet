@@ -3,7 +3,7 @@
 
 import doodles { Area, Color, Drawing, Line, Picture, Point, Stamp }
 import /tests/helpers { drawn, red }
-import ./programs/checks { Wrong, check }
+import /tests/programs/checks { Wrong, check }
 
 const pale_blue = Color { red: 0, green: 0, blue: 255, alpha: 128 }
 const purple = Color { red: 127, green: 0, blue: 128 }
